@@ -1,0 +1,7 @@
+// What someone uses the app as. They choose when they join. A role opens nobody's records by
+// itself.
+pub table Role | title: Str   | purpose: Str {
+  employee     | "Employee"   | "I check in about my own tasks."
+  coach        | "Job coach"  | "I support employees, and plan visits."
+  supervisor   | "Supervisor" | "I need to know what support is agreed."
+}
