@@ -7,6 +7,18 @@
 
 .shell > main { max-width: 68rem }
 .account { display: flex; align-items: center; gap: 0.5rem; color: inherit; text-decoration: none }
+.back-link { display: flex; align-items: center; gap: 0.375rem; width: fit-content; text-decoration: none }
+.reading-width { max-width: 40rem }
+h1, h2, h3 { overflow-wrap: anywhere }
+
+/* A list whose items are cards. */
+.cards { display: grid; gap: 0.875rem; padding: 0; list-style: none }
+.cards:empty { display: none }
+.cards :is(h2, h3) { font-size: 1.125rem }
+
+/* A task's name and what helps, with its level of support at the end. */
+.task-line { display: flex; flex-wrap: wrap; align-items: baseline; gap: 0.25rem 1.5rem }
+.task-line > :first-child { flex: 1 1 14rem; min-width: 0 }
 
 /* Radio buttons that each have a name and a line of explanation. */
 .options { display: grid; gap: 0.5rem; padding: 0; border: 0 }

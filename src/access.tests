@@ -2,6 +2,7 @@ import server/access_test { Customer }
 import server/scenarios
 import ./account { joined }
 import ./main { play }
+import ./task_list { add_task }
 
 // This fails if a user can see or change what's another's. It finds each export by itself.
 test "each route keeps users apart" with scenarios {
@@ -16,5 +17,6 @@ test "each route keeps users apart" with scenarios {
 fn set_up_users(name: Str) -> Customer {
   (user, signed_out) = (joined(name), joined("old-{name}"))
   expect signed_out.post("/_calls/sign_out", "").status() == 204
+  _ = add_task(user, "{name}'s task")
   Customer { people: [user], refused: [(signed_out, "/_calls/account/profile")] }
 }

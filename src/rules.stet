@@ -5,3 +5,12 @@ import ./state { State }
 pub fn profiles_are_own(before: State, after: State, author: Str) -> Bool {
   after.people.all_changes(before.people, (id, _, _) => id == author)
 }
+
+pub fn tasks_are_own(before: State, after: State, author: Str) -> Bool {
+  after.tasks.all_changes(before.tasks, (key, _, _) => key.0 == author)
+}
+
+// Otherwise its number would be given to another task, along with its entries.
+pub fn tasks_stay(before: State, after: State) -> Bool {
+  after.tasks.all_changes(before.tasks, (_, _, new_task) => new_task is not none)
+}

@@ -3,17 +3,29 @@ import server/members
 import server/saved_state
 import server/store
 import ../share/roles { Role }
+import ../share/support { Support }
 import ./rules
 
 // A form shows the message that follows each `where`.
 pub type UserName = Text
   where not it.is_blank() and it.char_count() <= 100, "Enter a name of up to 100 characters."
 
+pub type TaskName = Text
+  where not it.is_blank() and it.char_count() <= 80, "Name the task in up to 80 characters."
+
+pub type HelpNote = Text where it.char_count() <= 300, "Keep this to 300 characters."
+
 // The time zone decides which day is today for them.
 pub data Person { name: UserName, email: Text, role: Role, time_zone: Text }
 
+// All of this is the agreed support, which her whole team may see.
+pub data Task { name: TaskName, helps: HelpNote, support: Support, is_active: Bool = true }
+
+// An employee's rows have her id first in their keys. She has her own numbering, from 1, since ids
+// that the whole server shared would show how many hidden rows came between two visible ones.
 pub type State {
   pub people: store.Table<Text, Person> = store.Table(),  // by account id
+  pub tasks: store.Table<(Text, Int), Task> = store.Table(),
 }
 
 pub State is store.Tables
@@ -33,11 +45,13 @@ pub State is saved_state.Stored {
   // saved.
   fn rules(before: State, after: State, edit tx: saved_state.Tx) {
     // A new table won't compile until it's listed here.
-    State { people: _ } = after
+    State { people: _, tasks: _ } = after
 
     tx.guard_rule(
       "only they can change their own profile",
       rules.profiles_are_own(before, after, tx.user_id),
     )
+    tx.guard_rule("only she can change her tasks", rules.tasks_are_own(before, after, tx.user_id))
+    tx.guard_rule("a task is never deleted", rules.tasks_stay(before, after))
   }
 }

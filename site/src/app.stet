@@ -6,6 +6,8 @@ import ./layout { Layout }
 import ./account_screen
 import ./home_screen
 import ./reset_screens
+import ./task_screen
+import ./tasks_screen
 import ./welcome { Welcome }
 
 // The page's settings, which an ordinary app leaves as they are.

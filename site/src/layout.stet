@@ -1,6 +1,7 @@
 // The frames that go around the screens.
 import avatar { Avatar }
 import icons { Icon }
+import router
 import ../../src/account
 import ./sign_in { SignInAgain }
 
@@ -28,6 +29,11 @@ pub view Shell(children: view()) in Layout {
   <div class="shell">
     <header>
       <a class="brand" href="/"><Icon name={icons.footprints}/>"My Pace"</a>
+      if @profile.role is :employee {
+        <nav>
+          <NavLink section="tasks"><Icon name={icons.list_checks}/>"My tasks"</NavLink>
+        </nav>
+      }
       <div class="row">
         <a class="account" href="/account" aria-label="Your account">
           <Avatar name={@profile.name}/>
@@ -38,6 +44,16 @@ pub view Shell(children: view()) in Layout {
     </header>
     <main class="flow">children()</main>
   </div>
+}
+
+view NavLink(section: Str, children: view()) {
+  <a href="/{section}" aria-current={if router.segments().first() == section { "page" }}>
+    children()
+  </a>
+}
+
+pub view BackLink(label: Str, ...a) {
+  <a class="back-link" ...><Icon name={icons.arrow_left}/>{label}</a>
 }
 
 // An input and its label. If what's typed is refused, Stet puts the reason after the label, inside

@@ -1,0 +1,65 @@
+// An employee's list of the regular tasks of her job.
+import calls { Edit }
+import unicode
+import server/backend { User }
+import ../share/support { Support }
+import ./access { Employee }
+import ./state { HelpNote, State, Task, TaskName }
+
+pub data Details { name: TaskName, helps: HelpNote }
+pub data OwnTask { key number: Int, details: Details, support: Support, is_active: Bool }
+
+fn Details.new(saved: Task) -> Details { Details { name: saved.name, helps: saved.helps } }
+
+fn OwnTask.new(number: Int, saved: Task) -> OwnTask {
+  OwnTask { number, details: Details(saved), support: saved.support, is_active: saved.is_active }
+}
+
+export query all(user: User, db: State) -> List<OwnTask> {
+  access.as_employee(db, user).tasks(db).map(((number, saved)) => OwnTask(number, saved))
+}
+
+export query one(user: User, db: State, number: Int) -> OwnTask {
+  OwnTask(number, access.as_employee(db, user).task(db, number))
+}
+
+// Returns the new task's number.
+export mutation add(user: User, edit db: State, details: Details, support: Support) -> Int {
+  me = access.as_employee(db, user)
+  number = db.tasks.count_under(me.id) + 1
+  check_name_is_free(db, me, number, details.name)
+  db.tasks.insert((me.id, number), Task { name: details.name, helps: details.helps, support })
+  number
+}
+
+export mutation describe(
+  user: User,
+  edit db: State,
+  number: Int,
+  change: Edit<Details>,
+) -> Details {
+  me = access.as_employee(db, user)
+  saved = me.task(db, number)
+  details = change.over(Details(saved))
+  check_name_is_free(db, me, number, details.name)
+  db.tasks.put((me.id, number), Task { ..saved, name: details.name, helps: details.helps })
+  details
+}
+
+// A task that she no longer does is put away and not deleted, so that its entries keep their
+// meaning.
+export mutation set_active(user: User, edit db: State, number: Int, is_active: Bool) {
+  me = access.as_employee(db, user)
+  db.tasks.put((me.id, number), Task { ..me.task(db, number), is_active })
+}
+
+fn check_name_is_free(db: State, me: Employee, number: Int, name: Str) {
+  for (other_number, other) in me.tasks(db) {
+    if other_number == number or unicode.name_key(other.name) != unicode.name_key(name) { continue }
+    if other.is_active {
+      fail calls.invalid("You already have a task with that name.")
+    }
+
+    fail calls.invalid("You put away a task with that name. You can bring it back from My tasks.")
+  }
+}

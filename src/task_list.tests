@@ -1,0 +1,70 @@
+import test_tabs { css }
+import server/scenarios { TestClient, anonymous }
+import ./account { joined }
+import ./main { play }
+
+with scenarios
+
+pub fn add_task(employee: TestClient, name: Str, support: Support = :alongside) -> Int {
+  employee.send(Server.task_list.add(Details { name, helps: "" }, support))
+}
+
+test "an employee adds a task, edits it, puts it away and brings it back" with test_tabs {
+  play(() => {
+    tab = joined("maya").open_tab("/tasks")
+    expect tab.has_text(css(".empty"), "You have no tasks yet.")
+    tab.click("Add a task")
+    tab.type("Task", "Till")
+    tab.click(css("input[value=nearby]"))
+    tab.type("What helps (optional)", "A quiet lane")
+    tab.click("Add task")
+    expect tab.texts(css("#current-tasks .support-level")) == ["Coach nearby"]
+    expect tab.texts(css(".helps")) == ["What helps: A quiet lane"]
+
+    tab.click("Till")
+    tab.click("Edit")
+    tab.type("Task", " ")
+    tab.click("Save")
+    expect tab.is_visible("Name the task in up to 80 characters.")
+    tab.type("Task", "Checkout")
+    tab.click("Save")
+    tab.click("Put away")
+    tab.click("All my tasks")
+    expect tab.count(css("#current-tasks li")) == 0
+    tab.click("Bring back Checkout")
+    expect tab.texts(css("#current-tasks h2")) == ["Checkout"]
+  })
+}
+
+test "two of her tasks can't have the same name" {
+  play(() => {
+    maya = joined("maya")
+    (till, bins) = (add_task(maya, "Till"), add_task(maya, "Bins"))
+    expect add_task(maya, " TILL") fails e and e.message.contains("already have a task")
+    renaming = Edit.of(Details { name: "Bins", helps: "" }, Details { name: "till", helps: "" })
+    expect maya.send(Server.task_list.describe(bins, renaming)) fails e and e.kind is :invalid
+    maya.send(Server.task_list.set_active(till, false))
+    expect add_task(maya, "Till") fails e and e.message.contains("bring it back")
+    expect add_task(joined("leo"), "Till") == 1
+  })
+}
+
+test "an edit from a screen that's out of date is refused" {
+  play(() => {
+    maya = joined("maya")
+    (till, was) = (add_task(maya, "Till"), Details { name: "Till", helps: "" })
+    _ = maya.send(Server.task_list.describe(till, Edit.of(was, Details { ..was, helps: "Quiet" })))
+    stale = Edit.of(was, Details { ..was, name: "Checkout" })
+    expect maya.send(Server.task_list.describe(till, stale)) fails _
+    expect maya.send(Server.task_list.one(till)).details.helps == "Quiet"
+  })
+}
+
+test "only an employee has tasks, and only her own" {
+  play(() => {
+    till = add_task(joined("maya"), "Till")
+    expect add_task(joined("dana", :coach), "Till") fails e and e.kind is :forbidden
+    expect joined("leo").send(Server.task_list.one(till)) fails e and e.kind is :not_found
+    expect anonymous().send(Server.task_list.all()) fails e and e.kind is :signed_out
+  })
+}
