@@ -20,6 +20,13 @@ h1, h2, h3 { overflow-wrap: anywhere }
 .task-line { display: flex; flex-wrap: wrap; align-items: baseline; gap: 0.25rem 1.5rem }
 .task-line > :first-child { flex: 1 1 14rem; min-width: 0 }
 
+/* Each mark's colors. */
+[data-mark=fine_alone] { --mark-fill: light-dark(#dfefe4, #1e3a2b); --mark-ink: light-dark(#235c3a, #a3dcb6) }
+[data-mark=with_reminder] { --mark-fill: light-dark(#f8ecd0, #40341a); --mark-ink: light-dark(#70500c, #efd08c) }
+[data-mark=needed_help] { --mark-fill: light-dark(#e7e4f6, #302b4f); --mark-ink: light-dark(#4b4194, #c9c2f7) }
+
+.note { padding: 0.5rem 0.75rem; border-radius: var(--radius); background: var(--muted); white-space: pre-line; overflow-wrap: anywhere }
+
 /* Radio buttons that each have a name and a line of explanation. */
 .options { display: grid; gap: 0.5rem; padding: 0; border: 0 }
 .options label { padding: 0.625rem 0.875rem; border: 1px solid var(--border); border-radius: var(--radius); cursor: pointer }

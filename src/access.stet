@@ -1,8 +1,10 @@
 // Who may see and do what. Queries and mutations get their rows from these functions, and don't
 // test the user themselves.
 import calls
+import time { Date }
 import server/backend { User }
-import ./state { Person, State, Task }
+import server/private_rows { Reader }
+import ./state { Entry, Person, State, Task }
 
 pub fn own_profile(db: State, user: User) -> Person {
   db.people.get(user.id) else panic("joining saves a profile")
@@ -11,18 +13,20 @@ pub fn own_profile(db: State, user: User) -> Person {
 // ## An employee
 
 // An employee who is asking about her own rows. Only this module can make one.
-pub check Employee { pub readonly id: Text, person: Person }
+pub check Employee { pub readonly id: Text, person: Person, reader: Reader }
 
 pub fn as_employee(db: State, user: User) -> Employee {
-  claim if succeeds { result.id == user.id }
+  claim if succeeds { result.id == user.id and result.reader.owner == user.id }
 
   person = own_profile(db, user)
   if person.role != :employee {
     fail calls.forbidden("This is only for an employee's account.")
   }
 
-  Employee { id: user.id, person }
+  Employee { id: user.id, person, reader: private_rows.read_as(user.id) }
 }
+
+pub fn Employee.today(self, now: Moment) -> Date { @person.today(now) }
 
 // Each task with its number, including those that she has put away.
 pub fn Employee.tasks(self, db: State) -> List<(Int, Task)> {
@@ -31,4 +35,9 @@ pub fn Employee.tasks(self, db: State) -> List<(Int, Task)> {
 
 pub fn Employee.task(self, db: State, number: Int) -> Task {
   db.tasks.get((@id, number)) else fail calls.not_found("That task isn't on your list.")
+}
+
+pub fn Employee.entry(self, db: State, number: Int, day: Date) -> Entry? {
+  stored = try db.entries.get((@id, number, day))
+  stored.read(@reader)
 }

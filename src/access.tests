@@ -1,6 +1,7 @@
 import server/access_test { Customer }
 import server/scenarios
 import ./account { joined }
+import ./check_in { add_note, mark_days }
 import ./main { play }
 import ./task_list { add_task }
 
@@ -17,6 +18,8 @@ test "each route keeps users apart" with scenarios {
 fn set_up_users(name: Str) -> Customer {
   (user, signed_out) = (joined(name), joined("old-{name}"))
   expect signed_out.post("/_calls/sign_out", "").status() == 204
-  _ = add_task(user, "{name}'s task")
+  number = add_task(user, "{name}'s task")
+  mark_days(user, number, [0])
+  add_note(user, number, 0, "{name}'s note")
   Customer { people: [user], refused: [(signed_out, "/_calls/account/profile")] }
 }

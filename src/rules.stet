@@ -14,3 +14,18 @@ pub fn tasks_are_own(before: State, after: State, author: Str) -> Bool {
 pub fn tasks_stay(before: State, after: State) -> Bool {
   after.tasks.all_changes(before.tasks, (_, _, new_task) => new_task is not none)
 }
+
+pub fn entries_are_own(before: State, after: State, author: Str) -> Bool {
+  after.entries.all_changes(before.entries, (key, _, new_entry) => {
+    key.0 == author and (new_entry is none or new_entry?.owner == author)
+  })
+}
+
+pub fn new_entries_are_real(before: State, after: State, now: Moment) -> Bool {
+  after.entries.all_changes(before.entries, (key, old_entry, _) => {
+    if old_entry is not none { return true }
+    (employee, number, day) = key
+    person = after.people.get(employee) else return false
+    after.tasks.has((employee, number)) and day <= person.today(now)
+  })
+}

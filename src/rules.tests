@@ -1,8 +1,11 @@
 // These tests break each rule on purpose. The mutations never do, so nothing else would notice if
 // one were weakened or removed.
+import server/private_rows { Private }
 import server/saved_state
+import ../share/marks { Mark }
 import ../share/roles { Role }
-import ./state { Person, Task }
+import ./check_in { nth_day }
+import ./state { Entry, Person, Task }
 
 fn person(name: Str, role: Role) -> Person {
   Person { name, email: "{name}@example.com", role, time_zone: "UTC" }
@@ -14,12 +17,17 @@ fn sample_state() -> State {
   var sample = State {}
   sample.people.insert("maya", person("maya", :employee))
   sample.tasks.insert(("maya", 1), till)
+  set_entry(edit sample, -1)
   sample
+}
+
+fn set_entry(edit db: State, offset: Int, mark: Mark = :fine_alone, number: Int = 1) {
+  db.entries.put(("maya", number, nth_day(offset)), Private("maya", Entry { mark }))
 }
 
 fn is_allowed(author: Str, make_edit: fn(edit State)) -> Bool {
   before = sample_state()
-  var after = copy before, tx = saved_state.fake_tx(author, Moment.epoch())
+  var after = copy before, tx = saved_state.fake_tx(author, nth_day(0).start_of_day())
   make_edit(edit after)
   saved_state.run_rules(before, after, edit tx)
   tx.broken_rule is none
@@ -39,4 +47,19 @@ test "only she can change her tasks" {
 
 test "a task is never deleted" {
   expect not is_allowed("maya", db => db.tasks.remove(("maya", 1)))
+}
+
+test "only she can change her entries" {
+  offset = each(-1, 0)
+  expect is_allowed("maya", db => set_entry(edit db, offset, :needed_help))
+  expect not is_allowed("sam", db => set_entry(edit db, offset, :needed_help))
+  expect not is_allowed("sam", db => db.entries.remove(("maya", 1, nth_day(-1))))
+
+  given_away = Private("sam", Entry { mark: :fine_alone })
+  expect not is_allowed("maya", db => db.entries.put(("maya", 1, nth_day(offset)), given_away))
+}
+
+test "an entry is for one of her tasks, on a day that has come" {
+  expect not is_allowed("maya", db => set_entry(edit db, 1))
+  expect not is_allowed("maya", db => set_entry(edit db, 0, number: 2))
 }

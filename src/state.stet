@@ -1,7 +1,11 @@
 // What the server saves. rules.stet says how it may change, and access.stet says who may see it.
+import time { Date }
+import tzdata
 import server/members
+import server/private_rows { Private }
 import server/saved_state
 import server/store
+import ../share/marks { Mark }
 import ../share/roles { Role }
 import ../share/support { Support }
 import ./rules
@@ -14,18 +18,27 @@ pub type TaskName = Text
   where not it.is_blank() and it.char_count() <= 80, "Name the task in up to 80 characters."
 
 pub type HelpNote = Text where it.char_count() <= 300, "Keep this to 300 characters."
+pub type Note = Text where it.char_count() <= 1_000, "Keep the note to 1,000 characters."
 
 // The time zone decides which day is today for them.
 pub data Person { name: UserName, email: Text, role: Role, time_zone: Text }
 
+pub fn Person.today(self, now: Moment) -> Date {
+  tzdata.load(@time_zone)?.to_local(now).date else time.date(now)
+}
+
 // All of this is the agreed support, which her whole team may see.
 pub data Task { name: TaskName, helps: HelpNote, support: Support, is_active: Bool = true }
+
+// How one task went on one day. A day without the task has no entry.
+pub data Entry { mark: Mark, note: Note = "" }
 
 // An employee's rows have her id first in their keys. She has her own numbering, from 1, since ids
 // that the whole server shared would show how many hidden rows came between two visible ones.
 pub type State {
   pub people: store.Table<Text, Person> = store.Table(),  // by account id
   pub tasks: store.Table<(Text, Int), Task> = store.Table(),
+  pub entries: store.Table<(Text, Int, Date), Private<Entry>> = store.Table(),  // by task and day
 }
 
 pub State is store.Tables
@@ -45,7 +58,7 @@ pub State is saved_state.Stored {
   // saved.
   fn rules(before: State, after: State, edit tx: saved_state.Tx) {
     // A new table won't compile until it's listed here.
-    State { people: _, tasks: _ } = after
+    State { people: _, tasks: _, entries: _ } = after
 
     tx.guard_rule(
       "only they can change their own profile",
@@ -53,5 +66,13 @@ pub State is saved_state.Stored {
     )
     tx.guard_rule("only she can change her tasks", rules.tasks_are_own(before, after, tx.user_id))
     tx.guard_rule("a task is never deleted", rules.tasks_stay(before, after))
+    tx.guard_rule(
+      "only she can change her entries",
+      rules.entries_are_own(before, after, tx.user_id),
+    )
+    tx.guard_rule(
+      "an entry is for one of her tasks, on a day that has come",
+      rules.new_entries_are_real(before, after, tx.now),
+    )
   }
 }

@@ -1,9 +1,14 @@
-// The first screen after signing in.
+// Sends each person on to the first screen for their role.
+import router
 import ../../src/account
 import ./layout { Shell }
 
 view HomeScreen() at "/" in Shell {
   live profile = await Server.account.profile()
+
+  task go_on {
+    if @profile.role is :employee { router.replace("/check-in") }
+  }
 
   <h1>"Hello, {@profile.name}"</h1>
 }

@@ -2,6 +2,7 @@
 import avatar { Avatar }
 import icons { Icon }
 import router
+import widgets/dialog
 import ../../src/account
 import ./sign_in { SignInAgain }
 
@@ -31,6 +32,7 @@ pub view Shell(children: view()) in Layout {
       <a class="brand" href="/"><Icon name={icons.footprints}/>"My Pace"</a>
       if @profile.role is :employee {
         <nav>
+          <NavLink section="check-in"><Icon name={icons.circle_check}/>"Check in"</NavLink>
           <NavLink section="tasks"><Icon name={icons.list_checks}/>"My tasks"</NavLink>
         </nav>
       }
@@ -44,6 +46,7 @@ pub view Shell(children: view()) in Layout {
     </header>
     <main class="flow">children()</main>
   </div>
+  <dialog.ConfirmDialog/>
 }
 
 view NavLink(section: Str, children: view()) {

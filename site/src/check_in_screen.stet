@@ -1,0 +1,84 @@
+// An employee's check-in for one day.
+import icons { Icon }
+import locale
+import time { Date }
+import ../../src/check_in { CheckIn, WeekDay }
+import ./check_in_line { CheckInLine }
+import ./dates { long_day }
+import ./layout { Shell }
+
+view CheckInScreen(day: Date? = none) at "/check-in" in Shell {
+  live shown = await Server.check_in.on_day(day)
+  live marked = @shown.lines.count(line => line.entry is not none)
+
+  <title>"Check in"</title>
+  <hgroup>
+    <h1>
+      if @shown.day == @shown.today { "How did today go?" } else { "How did that day go?" }
+    </h1>
+    <p>{locale.date(@shown.day, :full)}</p>
+  </hgroup>
+  if @shown.lines.is_empty() {
+    <div class="empty">
+      <p>
+        "Start by listing the regular tasks of your job. They will appear here after each shift."
+      </p>
+      <a class="button primary" href="/new-task">"Add my first task"</a>
+    </div>
+  } else {
+    <Week shown={@shown}/>
+    <p class="muted">"Each choice is saved when you press it. Skip any task that you didn't do."</p>
+    <ul class="cards">
+      for line in @shown.lines {
+        <CheckInLine key={@shown.day} day={@shown.day} line={line}/>
+      }
+    </ul>
+    <p role="status" id="marked" class="muted">
+      "{@marked} of {@shown.lines.size.with_noun("task", "tasks")} marked and saved."
+    </p>
+  }
+}
+
+view Week(shown: CheckIn) {
+  live has_next_week = shown.week.all(it => it.day < shown.today)
+
+  <nav class="week" aria-label="Choose a day">
+    if shown.day.plus_days(-7) is some(earlier) {
+      <a href="/check-in?day={earlier}" aria-label="The week before">
+        <Icon name={icons.chevron_left}/>
+      </a>
+    }
+    for week_day in shown.week { <DayLink week_day={week_day} shown={shown}/> }
+    if @has_next_week and shown.day.plus_days(7) is some(later) {
+      next = if later < shown.today { later } else { shown.today }
+      <a href="/check-in?day={next}" aria-label="The week after">
+        <Icon name={icons.chevron_right}/>
+      </a>
+    }
+  </nav>
+}
+
+view DayLink(week_day: WeekDay, shown: CheckIn) {
+  live day = week_day.day
+
+  if @day > shown.today {
+    <span class="day to-come"><DayLabel week_day={week_day} today={shown.today}/></span>
+  } else {
+    <a
+      class="day"
+      href="/check-in?day={@day}"
+      aria-label="{long_day(@day)}, {week_day.entry_count} marked"
+      aria-current={if @day == shown.day { "date" }}
+    >
+      <DayLabel week_day={week_day} today={shown.today}/>
+    </a>
+  }
+}
+
+view DayLabel(week_day: WeekDay, today: Date) {
+  <small>
+    if week_day.day == today { "Today" } else { {locale.date(week_day.day, :short_weekday)} }
+  </small>
+  <b>"{week_day.day.day}"</b>
+  <span class="dot" class.filled={week_day.entry_count > 0}></span>
+}

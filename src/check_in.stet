@@ -1,0 +1,97 @@
+// An employee's check-in, where she marks how each task went on one day.
+import calls { Edit, Seen }
+import time { Date }
+import server/backend { Now, User }
+import server/private_rows { Private }
+import ../share/marks { Mark }
+import ./access { Employee }
+import ./state { Entry, State }
+
+pub type Note = state.Note
+
+pub data OwnEntry { task_number: Int, day: Date, mark: Mark, note: Note }
+pub data Line { key task_number: Int, task_name: Text, entry: OwnEntry? }
+pub data WeekDay { key day: Date, entry_count: Int }
+pub data CheckIn { day: Date, today: Date, week: List<WeekDay>, lines: List<Line> }
+
+fn OwnEntry.new(task_number: Int, day: Date, saved: Entry) -> OwnEntry {
+  OwnEntry { task_number, day, mark: saved.mark, note: saved.note }
+}
+
+// With no day, this gives today's.
+export query on_day(user: User, db: State, now: Now, day: Date?) -> CheckIn {
+  me = access.as_employee(db, user)
+  today = me.today(now)
+  shown = day else today
+  check_has_come(shown, today)
+  week = week_of(shown).map(date => WeekDay {
+    day: date,
+    entry_count: lines_on(db, me, date).count(line => line.entry is not none),
+  })
+
+  CheckIn { day: shown, today, week, lines: lines_on(db, me, shown) }
+}
+
+// A task that's put away still has a line on the days when she marked it.
+fn lines_on(db: State, me: Employee, day: Date) -> List<Line> {
+  var lines = List<Line>()
+  for (number, saved) in me.tasks(db) {
+    entry = me.entry(db, number, day).map(found => OwnEntry(number, day, found))
+    if saved.is_active or entry is not none {
+      lines.push(Line { task_number: number, task_name: saved.name, entry })
+    }
+  }
+
+  lines
+}
+
+fn week_of(day: Date) -> List<Date> {
+  [1, 2, 3, 4, 5, 6, 7].filter_map(weekday => day.plus_days(weekday - day.weekday()))
+}
+
+// A task has one entry a day, so marking it again corrects that entry, and keeps its note.
+export mutation mark(user: User, edit db: State, now: Now, number: Int, day: Date, mark: Mark) {
+  me = access.as_employee(db, user)
+  check_has_come(day, me.today(now))
+  earlier = me.entry(db, number, day)
+  if not me.task(db, number).is_active and earlier is none {
+    fail calls.invalid("You have put that task away. Bring it back to mark it.")
+  }
+
+  var entry = earlier else Entry { mark }
+  entry.mark = mark
+  db.entries.put((me.id, number, day), Private(me.id, entry))
+}
+
+export mutation write_note(
+  user: User,
+  edit db: State,
+  number: Int,
+  day: Date,
+  change: Edit<Note>,
+) -> Note {
+  me = access.as_employee(db, user)
+  var entry = me.entry(db, number, day) else fail entry_is_gone()
+  entry.note = change.over(entry.note)
+  db.entries.put((me.id, number, day), Private(me.id, entry))
+  entry.note
+}
+
+// Makes it a day without that task again.
+export mutation clear(user: User, edit db: State, seen: Seen<OwnEntry>) {
+  me = access.as_employee(db, user)
+  (number, day) = (seen.value.task_number, seen.value.day)
+  saved = me.entry(db, number, day) else return
+  seen.check_unchanged(OwnEntry(number, day, saved))
+  db.entries.remove((me.id, number, day))
+}
+
+fn check_has_come(day: Date, today: Date) {
+  if day > today {
+    fail calls.invalid("That day hasn't come yet. You can check in on the day.")
+  }
+}
+
+fn entry_is_gone() -> calls.CallError {
+  calls.not_found("That task has no entry on that day. Mark how it went first.")
+}
