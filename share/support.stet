@@ -7,3 +7,6 @@ pub table Support | title: Str        | meaning: Str {
 }
 
 pub fn Support.is_less_than(self, other: Support) -> Bool { Int(self) > Int(other) }
+
+// How many straight entries of fine alone it takes before less support is offered.
+pub const steady_run = 5

@@ -4,7 +4,10 @@ import calls
 import time { Date }
 import server/backend { User }
 import server/private_rows { Reader }
-import ./state { Entry, Person, State, Task }
+import ../share/support { Support }
+import ./pace { DayMark }
+import ./runs
+import ./state { Decision, Entry, Person, State, Task }
 
 pub fn own_profile(db: State, user: User) -> Person {
   db.people.get(user.id) else panic("joining saves a profile")
@@ -41,3 +44,13 @@ pub fn Employee.entry(self, db: State, number: Int, day: Date) -> Entry? {
   stored = try db.entries.get((@id, number, day))
   stored.read(@reader)
 }
+
+pub fn Employee.latest_marks(self, db: State, number: Int) -> List<DayMark> {
+  runs.latest_marks(db, @reader, number)
+}
+
+pub fn Employee.decisions(self, db: State, number: Int) -> List<Decision> {
+  runs.decisions(db, @reader, number)
+}
+
+pub fn Employee.offer(self, db: State, number: Int) -> Support? { runs.offer(db, @reader, number) }

@@ -4,6 +4,7 @@ import server/http
 import ./account
 import ./account_mail
 import ./check_in
+import ./offers
 import ./reset
 import ./state { database }
 import ./task_list
@@ -19,6 +20,7 @@ pub fn config() -> http.Config {
 pub fn add(edit router: backend.Router) {
   account.add_routes(edit router)
   check_in.add_routes(edit router)
+  offers.add_routes(edit router)
   reset.add_routes(edit router)
   task_list.add_routes(edit router)
   backend.add_sign_out(edit router, database)

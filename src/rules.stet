@@ -1,5 +1,7 @@
 // How the saved data may change. Each function compares the State before a change with the State
 // after it, and `State.rules` calls them all. `author` is the id of whoever made the change.
+import server/private_rows { Reader }
+import ./runs
 import ./state { State }
 
 pub fn profiles_are_own(before: State, after: State, author: Str) -> Bool {
@@ -27,5 +29,28 @@ pub fn new_entries_are_real(before: State, after: State, now: Moment) -> Bool {
     (employee, number, day) = key
     person = after.people.get(employee) else return false
     after.tasks.has((employee, number)) and day <= person.today(now)
+  })
+}
+
+pub fn decisions_are_own(before: State, after: State, author: Str) -> Bool {
+  after.decisions.all_changes(before.decisions, (key, _, new_row) => {
+    key.0 == author and new_row?.owner == author
+  })
+}
+
+pub fn less_support_was_offered(before: State, after: State, author: Reader) -> Bool {
+  after.tasks.all_changes(before.tasks, (key, old_task, new_task) => {
+    (some(was), some(now)) = (old_task?.support, new_task?.support) else return true
+    if not now.is_less_than(was) { return true }
+    key.0 == author.owner and runs.offer(before, author, key.1) == now
+  })
+}
+
+// Otherwise one run could take her down two levels.
+pub fn new_support_has_no_run(before: State, after: State, author: Reader) -> Bool {
+  after.tasks.all_changes(before.tasks, (key, old_task, new_task) => {
+    old_task is none
+      or old_task?.support == new_task?.support
+      or runs.length(after, author, key.1) == 0
   })
 }

@@ -4,8 +4,9 @@ import server/private_rows { Private }
 import server/saved_state
 import ../share/marks { Mark }
 import ../share/roles { Role }
+import ../share/support { Support }
 import ./check_in { nth_day }
-import ./state { Entry, Person, Task }
+import ./state { Decision, Entry, Person, Task }
 
 fn person(name: Str, role: Role) -> Person {
   Person { name, email: "{name}@example.com", role, time_zone: "UTC" }
@@ -13,11 +14,14 @@ fn person(name: Str, role: Role) -> Person {
 
 const till = Task { name: "Till", helps: "", support: :alongside }
 
+// Maya has a steady run at the till, and is one entry short of one at the bins.
 fn sample_state() -> State {
   var sample = State {}
   sample.people.insert("maya", person("maya", :employee))
   sample.tasks.insert(("maya", 1), till)
-  set_entry(edit sample, -1)
+  sample.tasks.insert(("maya", 2), Task { ..till, name: "Bins" })
+  for offset in -5..0 { set_entry(edit sample, offset) }
+  for offset in -4..0 { set_entry(edit sample, offset, number: 2) }
   sample
 }
 
@@ -39,7 +43,7 @@ test "only they can change their own profile" {
 }
 
 test "only she can change her tasks" {
-  key: (Text, Int) = ("maya", each(1, 2))
+  key: (Text, Int) = ("maya", each(1, 3))
   bins = Task { ..till, name: "Bins" }
   expect is_allowed("maya", db => db.tasks.put(key, bins))
   expect not is_allowed("sam", db => db.tasks.put(key, bins))
@@ -61,5 +65,30 @@ test "only she can change her entries" {
 
 test "an entry is for one of her tasks, on a day that has come" {
   expect not is_allowed("maya", db => set_entry(edit db, 1))
-  expect not is_allowed("maya", db => set_entry(edit db, 0, number: 2))
+  expect not is_allowed("maya", db => set_entry(edit db, 0, number: 3))
+}
+
+fn set_support(edit db: State, number: Int, support: Support) {
+  _ = db.tasks.update(("maya", number), saved => { saved.support = support })
+}
+
+fn decide(edit db: State, number: Int, to: Support) {
+  decision = Decision { day: nth_day(0), from: :alongside, to, next_run_starts: nth_day(0) }
+  db.decisions.put(("maya", number), Private("maya", [decision]))
+  set_support(edit db, number, to)
+}
+
+test "only she can answer an offer" {
+  level = each(Support.alongside, Support.nearby)
+  expect is_allowed("maya", db => decide(edit db, 1, level))
+  expect not is_allowed("dana", db => decide(edit db, 1, level))
+}
+
+test "support goes down only to the level that she was offered" {
+  expect not is_allowed("maya", db => decide(edit db, 1, :reminders))
+  expect not is_allowed("maya", db => decide(edit db, 2, :nearby))
+}
+
+test "a change of support starts a new run" {
+  expect not is_allowed("maya", db => set_support(edit db, 1, :nearby))
 }

@@ -33,12 +33,16 @@ pub data Task { name: TaskName, helps: HelpNote, support: Support, is_active: Bo
 // How one task went on one day. A day without the task has no entry.
 pub data Entry { mark: Mark, note: Note = "" }
 
+// Her answer to an offer, or her choice of more support. `from` and `to` are equal if she declined.
+pub data Decision { day: Date, from: Support, to: Support, next_run_starts: Date }
+
 // An employee's rows have her id first in their keys. She has her own numbering, from 1, since ids
 // that the whole server shared would show how many hidden rows came between two visible ones.
 pub type State {
   pub people: store.Table<Text, Person> = store.Table(),  // by account id
   pub tasks: store.Table<(Text, Int), Task> = store.Table(),
   pub entries: store.Table<(Text, Int, Date), Private<Entry>> = store.Table(),  // by task and day
+  pub decisions: store.Table<(Text, Int), Private<List<Decision>>> = store.Table(),  // by task
 }
 
 pub State is store.Tables
@@ -58,7 +62,8 @@ pub State is saved_state.Stored {
   // saved.
   fn rules(before: State, after: State, edit tx: saved_state.Tx) {
     // A new table won't compile until it's listed here.
-    State { people: _, tasks: _, entries: _ } = after
+    State { people: _, tasks: _, entries: _, decisions: _ } = after
+    reader = private_rows.read_as(tx.user_id)
 
     tx.guard_rule(
       "only they can change their own profile",
@@ -73,6 +78,18 @@ pub State is saved_state.Stored {
     tx.guard_rule(
       "an entry is for one of her tasks, on a day that has come",
       rules.new_entries_are_real(before, after, tx.now),
+    )
+    tx.guard_rule(
+      "only she can answer an offer",
+      rules.decisions_are_own(before, after, tx.user_id),
+    )
+    tx.guard_rule(
+      "support goes down only to the level that she was offered",
+      rules.less_support_was_offered(before, after, reader),
+    )
+    tx.guard_rule(
+      "a change of support starts a new run",
+      rules.new_support_has_no_run(before, after, reader),
     )
   }
 }

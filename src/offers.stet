@@ -1,0 +1,70 @@
+// An employee's decisions about her support: answering an offer of less, and choosing more.
+import calls { Seen }
+import time { Date }
+import server/backend { Now, User }
+import server/private_rows { Private }
+import ../share/support { Support }
+import ./access { Employee }
+import ./pace
+import ./state { Decision, State, Task }
+
+// `round` counts her earlier decisions, so that an answer can't be taken for a later offer's.
+pub data Offer { key task_number: Int, task_name: Text, from: Support, to: Support, round: Int }
+
+// `from` and `to` are the same if she declined.
+pub data PastDecision { day: Date, from: Support, to: Support }
+
+pub fn offer_for(db: State, me: Employee, number: Int, saved: Task) -> Offer? {
+  Offer {
+    task_number: number,
+    task_name: saved.name,
+    from: saved.support,
+    to: try me.offer(db, number),
+    round: me.decisions(db, number).size,
+  }
+}
+
+export query open(user: User, db: State) -> List<Offer> {
+  me = access.as_employee(db, user)
+  me.tasks(db).filter_map(((number, saved)) => offer_for(db, me, number, saved))
+}
+
+// Newest first.
+export query past_decisions(user: User, db: State, number: Int) -> List<PastDecision> {
+  decisions = access.as_employee(db, user).decisions(db, number)
+  decisions.reversed().map(it => PastDecision { day: it.day, from: it.from, to: it.to })
+}
+
+export mutation answer(user: User, edit db: State, now: Now, seen: Seen<Offer>, accepts: Bool) {
+  me = access.as_employee(db, user)
+  number = seen.value.task_number
+  offer = offer_for(db, me, number, me.task(db, number))
+    else fail calls.invalid("That offer is no longer open, so this hasn't changed your support.")
+  seen.check_unchanged(offer)
+  decide(edit db, me, me.today(now), number, if accepts { offer.to } else { offer.from })
+}
+
+// She needs no run and nobody's approval for this.
+export mutation choose_more(user: User, edit db: State, now: Now, number: Int, support: Support) {
+  me = access.as_employee(db, user)
+  if not me.task(db, number).support.is_less_than(support) {
+    fail calls.invalid("That isn't more support than you have now.")
+  }
+
+  decide(edit db, me, me.today(now), number, support)
+}
+
+// Every decision starts a new run.
+fn decide(edit db: State, me: Employee, today: Date, number: Int, support: Support) {
+  saved = me.task(db, number)
+  var decisions = me.decisions(db, number)
+  decisions.push(Decision {
+    day: today,
+    from: saved.support,
+    to: support,
+    next_run_starts: pace.next_start(today, me.latest_marks(db, number).first()?.day),
+  })
+
+  db.decisions.put((me.id, number), Private(me.id, decisions))
+  db.tasks.put((me.id, number), Task { ..saved, support })
+}
