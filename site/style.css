@@ -5,11 +5,17 @@
 
 :root { --font-size: 16px; --spacing: 4.5px; --radius: 0.625rem }
 
-.shell > main { max-width: 68rem }
 .account { display: flex; align-items: center; gap: 0.5rem; color: inherit; text-decoration: none }
 .back-link { display: flex; align-items: center; gap: 0.375rem; width: fit-content; text-decoration: none }
 .reading-width { max-width: 40rem }
+.small-print { color: var(--muted-foreground); font-size: 0.875rem }
+.list:empty, .row:empty { display: none }
 h1, h2, h3 { overflow-wrap: anywhere }
+
+/* A main column with a narrower one beside it, which goes below on a small screen. */
+.with-aside { display: grid; grid-template-columns: minmax(0, 1fr); align-items: start; gap: 1.25rem 2rem }
+.with-aside > aside .card { --gap: 0.75rem }
+@media (width >= 60rem) { .with-aside { grid-template-columns: minmax(0, 1fr) 23rem } }
 
 /* A list whose items are cards. */
 .cards { display: grid; gap: 0.875rem; padding: 0; list-style: none }

@@ -53,4 +53,6 @@ pub fn Employee.decisions(self, db: State, number: Int) -> List<Decision> {
   runs.decisions(db, @reader, number)
 }
 
+pub fn Employee.run(self, db: State, number: Int) -> Int { runs.length(db, @reader, number) }
+
 pub fn Employee.offer(self, db: State, number: Int) -> Support? { runs.offer(db, @reader, number) }

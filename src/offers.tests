@@ -1,4 +1,5 @@
 import tasks
+import test_tabs { css }
 import server/scenarios { TestClient, wait }
 import ./account { joined }
 import ./check_in { entry_on, mark_days }
@@ -118,5 +119,64 @@ test "an answer that's sent again after a crash is one step, and not two" {
     same_call.send(accepting)
     expect support_of(maya, till) == :nearby
     expect maya.send(Server.offers.past_decisions(till)).size == 1
+  })
+}
+
+// ## Through the page
+
+test "her fifth mark brings an offer, which she accepts and later takes back" with test_tabs {
+  play(() => {
+    maya = joined("maya")
+    till = add_task(maya, "Till")
+    mark_days(maya, till, [-7, -5, -4, -3])
+    tab = maya.open_tab("/check-in")
+    expect tab.count(css(".offer")) == 0
+    tab.click("Till: Fine alone")
+    expect tab.texts(css(".offer .support-level")) == ["Coach alongside", "Coach nearby"]
+    tab.click("Yes, less support for Till")
+    expect tab.is_visible("Your support for Till is now: Coach nearby.")
+    expect tab.count(css(".offer")) == 0
+
+    tab.visit("/tasks/{till}")
+    expect tab.texts(css(".ladder [aria-current] .support-level")) == ["Coach nearby"]
+    expect tab.is_visible("0 of 5 fine alone in a row")
+    tab.click("I want more support")
+    expect tab.count(css(".options input")) == 1
+    tab.click(css("input[value=alongside]"))
+    tab.click("Change my support")
+    expect tab.texts(css("#decisions li"))
+      == ["Chose more: Coach alongside Mar 1, 2027", "Chose less: Coach nearby Mar 1, 2027"]
+    expect not tab.is_visible("I want more support")
+  })
+}
+
+test "her list shows each run, and she declines an offer" with test_tabs {
+  play(() => {
+    maya = joined("maya")
+    (till, bins) = (add_task(maya, "Till"), add_task(maya, "Bins"))
+    for number in [till, bins] { mark_days(maya, number, five_days) }
+    mark_days(maya, bins, [-2], :with_reminder)
+    tab = maya.open_tab("/tasks")
+    expect tab.texts(css(".run")) == ["5 of 5 fine alone in a row", "2 of 5 fine alone in a row"]
+    expect tab.count(css(".taken")) == 7 and tab.count(css(".badge")) == 1
+    tab.click("Till")
+    tab.click("No, keep it for Till")
+    expect tab.texts(css("#decisions li")) == ["Kept: Coach alongside Mar 1, 2027"]
+    expect support_of(maya, till) == :alongside
+  })
+}
+
+test "an answer that arrives after the offer has closed is refused in words" with test_tabs {
+  play(() => {
+    maya = joined("maya")
+    till = add_task(maya, "Till")
+    mark_days(maya, till, five_days)
+    tab = maya.open_tab("/check-in")
+    tab.set_network(:late_request(2s))
+    tab.click("Yes, less support for Till")
+    mark_days(maya, till, [0], :needed_help)
+    wait(5s)
+    expect tab.has_text(css("body"), "That offer is no longer open")
+    expect support_of(maya, till) == :alongside
   })
 }

@@ -4,23 +4,41 @@ import unicode
 import server/backend { User }
 import ../share/support { Support }
 import ./access { Employee }
+import ./offers { Offer }
 import ./state { HelpNote, State, Task, TaskName }
 
 pub data Details { name: TaskName, helps: HelpNote }
-pub data OwnTask { key number: Int, details: Details, support: Support, is_active: Bool }
+
+pub data OwnTask {
+  key number: Int,
+  details: Details,
+  support: Support,
+  is_active: Bool,
+  run: Int,
+  offer: Offer?,
+}
 
 fn Details.new(saved: Task) -> Details { Details { name: saved.name, helps: saved.helps } }
 
-fn OwnTask.new(number: Int, saved: Task) -> OwnTask {
-  OwnTask { number, details: Details(saved), support: saved.support, is_active: saved.is_active }
+fn OwnTask.new(db: State, me: Employee, number: Int, saved: Task) -> OwnTask {
+  OwnTask {
+    number,
+    details: Details(saved),
+    support: saved.support,
+    is_active: saved.is_active,
+    run: me.run(db, number),
+    offer: offers.offer_for(db, me, number, saved),
+  }
 }
 
 export query all(user: User, db: State) -> List<OwnTask> {
-  access.as_employee(db, user).tasks(db).map(((number, saved)) => OwnTask(number, saved))
+  me = access.as_employee(db, user)
+  me.tasks(db).map(((number, saved)) => OwnTask(db, me, number, saved))
 }
 
 export query one(user: User, db: State, number: Int) -> OwnTask {
-  OwnTask(number, access.as_employee(db, user).task(db, number))
+  me = access.as_employee(db, user)
+  OwnTask(db, me, number, me.task(db, number))
 }
 
 // Returns the new task's number.

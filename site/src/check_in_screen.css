@@ -1,4 +1,4 @@
-.week { display: grid; grid-template-columns: 1.75rem repeat(7, minmax(0, 1fr)) 1.75rem; gap: 0.25rem; max-width: 40rem }
+.week { display: grid; grid-template-columns: 1.75rem repeat(7, minmax(0, 1fr)) 1.75rem; gap: 0.25rem }
 .week > * { display: grid; place-content: center; justify-items: center; border-radius: var(--radius); color: inherit; text-decoration: none }
 .week > a:hover { background: var(--accent) }
 .day { padding-block: 0.375rem 0.5rem; line-height: 1.35 }

@@ -3,13 +3,15 @@ import icons { Icon }
 import locale
 import time { Date }
 import ../../src/check_in { CheckIn, WeekDay }
+import ../../src/offers
 import ./check_in_line { CheckInLine }
 import ./dates { long_day }
 import ./layout { Shell }
+import ./offer_card { OfferCard }
 
 view CheckInScreen(day: Date? = none) at "/check-in" in Shell {
   live shown = await Server.check_in.on_day(day)
-  live marked = @shown.lines.count(line => line.entry is not none)
+  live open_offers = await Server.offers.open()
 
   <title>"Check in"</title>
   <hgroup>
@@ -26,17 +28,32 @@ view CheckInScreen(day: Date? = none) at "/check-in" in Shell {
       <a class="button primary" href="/new-task">"Add my first task"</a>
     </div>
   } else {
-    <Week shown={@shown}/>
+    <div class="with-aside">
+      <DayToMark shown={@shown}/>
+      // Offers go beside the list or below it, so that one can't move a button that she's about to
+      // press.
+      <aside class="stack">
+        for offer in @open_offers { <OfferCard offer={offer}/> }
+      </aside>
+    </div>
+  }
+}
+
+view DayToMark(shown: CheckIn) {
+  live marked = shown.lines.count(line => line.entry is not none)
+
+  <div class="stack">
+    <Week shown={shown}/>
     <p class="muted">"Each choice is saved when you press it. Skip any task that you didn't do."</p>
     <ul class="cards">
-      for line in @shown.lines {
-        <CheckInLine key={@shown.day} day={@shown.day} line={line}/>
+      for line in shown.lines {
+        <CheckInLine key={shown.day} day={shown.day} line={line}/>
       }
     </ul>
-    <p role="status" id="marked" class="muted">
-      "{@marked} of {@shown.lines.size.with_noun("task", "tasks")} marked and saved."
+    <p role="status" class="muted">
+      "{@marked} of {shown.lines.size.with_noun("task", "tasks")} marked and saved."
     </p>
-  }
+  </div>
 }
 
 view Week(shown: CheckIn) {

@@ -1,12 +1,18 @@
 // One of an employee's tasks.
 import editing { Draft }
 import icons { Icon }
+import locale
+import ../../share/support { Support }
+import ../../src/offers { PastDecision }
 import ../../src/task_list { OwnTask }
 import ./layout { BackLink, Field, Shell }
-import ./support_parts { SupportLevel, WhatHelps }
+import ./offer_card { OfferCard }
+import ./run_meter { RunMeter }
+import ./support_parts { SupportLevel, SupportOptions, WhatHelps }
 
 view TaskScreen(number: Int) at "/tasks/{number}" in Shell {
   live own = await Server.task_list.one(number)
+  live decisions = await Server.offers.past_decisions(number)
   var is_editing = false
 
   <title>{@own.details.name}</title>
@@ -22,12 +28,90 @@ view TaskScreen(number: Int) at "/tasks/{number}" in Shell {
       <button on.click={@is_editing = true}><Icon name={icons.pencil}/>"Edit"</button>
     </header>
   }
+  <div class="with-aside">
+    <div class="stack">
+      if @own.offer is some(offer) { <OfferCard offer={offer}/> }
+      <AgreedSupport own={@own}/>
+    </div>
+    <aside class="stack">
+      <Progress own={@own}/>
+      <Decisions decisions={@decisions}/>
+    </aside>
+  </div>
+  <PutAway own={@own}/>
+}
+
+view AgreedSupport(own: OwnTask) {
+  live more = Support.all.filter(level => own.support.is_less_than(level))
+  var is_choosing = false
+
   <section class="card stack">
     <h2>"Agreed support"</h2>
-    <SupportLevel support={@own.support}/>
-    <p class="muted">{@own.support.meaning}</p>
+    <ol class="ladder">
+      for level in Support.all key level {
+        <li aria-current={if level == own.support { "step" }}>
+          <SupportLevel support={level}/>
+          if level == own.support { <span class="badge primary">"Agreed now"</span> }
+          <p class="small-print">{level.meaning}</p>
+        </li>
+      }
+    </ol>
+    if @is_choosing {
+      <MoreSupportForm number={own.number} levels={@more} on.close={@is_choosing = false}/>
+    } else if not @more.is_empty() {
+      <div><button on.click={@is_choosing = true}>"I want more support"</button></div>
+    }
   </section>
-  <PutAway own={@own}/>
+}
+
+view MoreSupportForm(number: Int, levels: List<Support>, on.close) {
+  <form
+    on.submit={
+      await Server.offers.choose_more(number, form)
+      on.close()
+    }
+  >
+    <SupportOptions legend="Which support do you want?" levels={levels}/>
+    <p class="small-print">
+      "You don't need a reason. Your job coach and supervisor will see the new level, and your count of five starts again."
+    </p>
+    <footer>
+      <button class="primary">"Change my support"</button>
+      <button type="button" on.click={on.close()}>"Cancel"</button>
+    </footer>
+  </form>
+}
+
+view Progress(own: OwnTask) {
+  if own.is_active and own.support != :independent {
+    <section class="card stack">
+      <h2>"Your run"</h2>
+      <RunMeter own={own}/>
+      <p class="small-print">
+        "At five, you are offered less support. Days without this task don't count, and don't break the run. Only you can see this."
+      </p>
+    </section>
+  }
+}
+
+view Decisions(decisions: List<PastDecision>) {
+  <section class="card stack">
+    <h2>"Your decisions"</h2>
+    if decisions.is_empty() {
+      <p class="small-print">"You haven't made any for this task yet."</p>
+    }
+    <ul class="list" id="decisions">
+      for at, decision in decisions key at {
+        <li><div>{in_words(decision)} <small>{locale.date(decision.day)}</small></div></li>
+      }
+    </ul>
+  </section>
+}
+
+fn in_words(decision: PastDecision) -> Text {
+  if decision.to == decision.from { return "Kept: {decision.to.title}" }
+  direction = if decision.to.is_less_than(decision.from) { "less" } else { "more" }
+  "Chose {direction}: {decision.to.title}"
 }
 
 view DetailsEditor(own: OwnTask, on.close) {

@@ -4,6 +4,7 @@ import router
 import ../../share/support { Support }
 import ../../src/task_list { OwnTask }
 import ./layout { Field, Shell }
+import ./run_meter { RunMeter }
 import ./support_parts { SupportLevel, SupportOptions, WhatHelps }
 
 view TasksScreen() at "/tasks" in Shell {
@@ -23,7 +24,7 @@ view TasksScreen() at "/tasks" in Shell {
     <p class="empty">"You have no tasks yet. Add something that you do on most shifts."</p>
   }
   <ul class="cards" id="current-tasks">
-    for own in @current { <li class="card"><TaskSummary own={own}/></li> }
+    for own in @current { <li class="card stack"><TaskSummary own={own}/></li> }
   </ul>
   if not @put_away.is_empty() {
     <section>
@@ -42,6 +43,10 @@ view TaskSummary(own: OwnTask) {
       <WhatHelps helps={own.details.helps}/>
     </div>
     <SupportLevel support={own.support}/>
+  </div>
+  <div class="row">
+    <RunMeter own={own}/>
+    if own.offer is not none { <span class="badge primary">"An offer is waiting"</span> }
   </div>
 }
 
