@@ -18,7 +18,7 @@ Who may see and do what:
 | An employee | Everything of her own, and nothing of another employee's | Lists her tasks, checks in, shares entries, answers offers and visits, and chooses her team |
 | Her job coach | Her tasks and their agreed support, the entries that she has shared with that coach, and the visits | Plans, moves and cancels visits, and may leave her team |
 | Her supervisor | Her current tasks and their agreed support | May leave her team |
-| Anyone else | Nothing, except her name if she has invited them | Accepts or declines that invitation |
+| Anyone else | Nothing, except her name and address if she has invited them | Accepts or declines that invitation |
 
 Nobody is in charge of the app, and no account can see everyone.
 

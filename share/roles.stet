@@ -5,3 +5,9 @@ pub table Role | title: Str   | purpose: Str {
   coach        | "Job coach"  | "I support employees, and plan visits."
   supervisor   | "Supervisor" | "I need to know what support is agreed."
 }
+
+// The two places on an employee's team, and the role that someone needs to take each.
+pub table Seat | role: Role  | noun: Str {
+  coach        | :coach      | "job coach"
+  supervisor   | :supervisor | "supervisor"
+}

@@ -4,10 +4,11 @@ import calls
 import time { Date }
 import server/backend { User }
 import server/private_rows { Reader }
+import ../share/roles { Seat }
 import ../share/support { Support }
 import ./pace { DayMark }
 import ./runs
-import ./state { Decision, Entry, Person, State, Task }
+import ./state { Decision, Entry, Person, State, Task, Team }
 
 pub fn own_profile(db: State, user: User) -> Person {
   db.people.get(user.id) else panic("joining saves a profile")
@@ -30,6 +31,14 @@ pub fn as_employee(db: State, user: User) -> Employee {
 }
 
 pub fn Employee.today(self, now: Moment) -> Date { @person.today(now) }
+
+pub fn Employee.team(self, db: State) -> Team { db.team_of(@id) }
+
+// Whoever has accepted that seat on her team.
+pub fn Employee.teammate(self, db: State, seat: Seat) -> Person? {
+  :joined(person_id) = @team(db).holder(seat) else return none
+  db.people.get(person_id)
+}
 
 // Each task with its number, including those that she has put away.
 pub fn Employee.tasks(self, db: State) -> List<(Int, Task)> {
@@ -56,3 +65,32 @@ pub fn Employee.decisions(self, db: State, number: Int) -> List<Decision> {
 pub fn Employee.run(self, db: State, number: Int) -> Int { runs.length(db, @reader, number) }
 
 pub fn Employee.offer(self, db: State, number: Int) -> Support? { runs.offer(db, @reader, number) }
+
+// ## Someone who is invited
+
+// All that an invitation tells them about her.
+pub data Invitation { employee_id: Text, name: Text, email: Text, seat: Seat }
+
+pub fn invitations(db: State, user: User) -> List<Invitation> {
+  email = own_profile(db, user).email
+  db.teams.all_with_key(it => it.invited, email).keys().map(employee_id => {
+    inviter = db.people.get(employee_id) else panic("only someone with a profile can invite")
+    seat: Seat = if db.team_of(employee_id).coach == :invited(email) { :coach } else { :supervisor }
+    Invitation { employee_id, name: inviter.name, email: inviter.email, seat }
+  })
+}
+
+pub fn check_invited(db: State, user: User, employee_id: Str, seat: Seat) {
+  if db.team_of(employee_id).holder(seat) != :invited(own_profile(db, user).email) {
+    fail calls.not_found("That invitation is no longer open.")
+  }
+}
+
+// ## Someone on her team
+
+pub fn seat_held(db: State, user: User, employee_id: Str) -> Seat {
+  team = db.team_of(employee_id)
+  if team.coach == :joined(user.id) { return :coach }
+  if team.supervisor == :joined(user.id) { return :supervisor }
+  fail calls.not_found("You aren't on that person's team.")
+}

@@ -1,11 +1,12 @@
 import server/access_test { Customer }
-import server/scenarios
+import server/scenarios { TestClient }
 import ../share/support { Support }
 import ./account { joined }
 import ./check_in { add_note, mark_days }
 import ./main { play }
 import ./offers { answer_offer, five_days }
 import ./task_list { add_task }
+import ./team { add_to_team, send_invitation }
 
 // This fails if a user can see or change what's another's. It finds each export by itself.
 test "each route keeps users apart" with scenarios {
@@ -16,18 +17,33 @@ test "each route keeps users apart" with scenarios {
   ])
 }
 
-// This is called for each of two users, on one server.
+// This is called for each of two employees, on one server.
 fn set_up_users(name: Str) -> Customer {
-  (user, signed_out) = (joined(name), joined("old-{name}"))
+  (employee, signed_out) = (joined(name), joined("old-{name}"))
   expect signed_out.post("/_calls/sign_out", "").status() == 204
-  (answered, number) = (add_task(user, "{name}'s first task"), add_task(user, "{name}'s task"))
-  mark_days(user, answered, five_days)
-  answer_offer(user, true)
-  mark_days(user, number, five_days)
-  add_note(user, number, 0, "{name}'s note")
-  for level in [Support.reminders, Support.nearby] {
-    user.send(Server.offers.choose_more(add_task(user, "{name} {level.name}", :independent), level))
+  (coach, supervisor) = (joined("coach-{name}", :coach), joined("boss-{name}", :supervisor))
+  id = add_to_team(employee, :coach, "coach-{name}", coach)
+  coach.send(Server.team.leave(id))
+  _ = add_to_team(employee, :coach, "coach-{name}", coach)
+  _ = add_to_team(employee, :supervisor, "boss-{name}", supervisor)
+  add_records(employee, name)
+  newcomer = joined("new-{name}")
+  send_invitation(newcomer, :coach, "coach-{name}")
+  Customer {
+    people: [employee, coach, supervisor],
+    refused: [(signed_out, "/_calls/account/profile")],
   }
+}
 
-  Customer { people: [user], refused: [(signed_out, "/_calls/account/profile")] }
+fn add_records(employee: TestClient, name: Str) {
+  (answered, open) =
+    (add_task(employee, "{name}'s first task"), add_task(employee, "{name}'s task"))
+  mark_days(employee, answered, five_days)
+  answer_offer(employee, true)
+  mark_days(employee, open, five_days)
+  add_note(employee, open, 0, "{name}'s note")
+  for level in [Support.reminders, Support.nearby] {
+    number = add_task(employee, "{name} {level.name}", :independent)
+    employee.send(Server.offers.choose_more(number, level))
+  }
 }

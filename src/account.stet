@@ -31,7 +31,13 @@ export mutation join(
   // A browser that names an unknown zone shouldn't stop someone from joining.
   time_zone: Text = if tzdata.load(profile.time_zone) is none { "UTC" } else { profile.time_zone }
   backend.sign_up_with_code(edit session, email, password, code, database, (draft, user) => {
-    person = Person { name: profile.name, email: user.name, role: profile.role, time_zone }
+    person = Person {
+      name: profile.name,
+      email: user.name.lower_ascii(),
+      role: profile.role,
+      time_zone,
+    }
+
     draft.state.people.insert(draft.tx.user_id, person)
   })
 }

@@ -1,11 +1,38 @@
 // How the saved data may change. Each function compares the State before a change with the State
 // after it, and `State.rules` calls them all. `author` is the id of whoever made the change.
 import server/private_rows { Reader }
+import ../share/roles { Seat }
 import ./runs
-import ./state { State }
+import ./state { Holder, State, Team }
 
 pub fn profiles_are_own(before: State, after: State, author: Str) -> Bool {
   after.people.all_changes(before.people, (id, _, _) => id == author)
+}
+
+pub fn team_changes_are_agreed(before: State, after: State, author: Str) -> Bool {
+  after.teams.all_changes(before.teams, (employee_id, old_team, new_team) => {
+    (was, now) = (old_team else Team {}, new_team else Team {})
+    may_change_seat(before, author, employee_id, :coach, was.coach, now.coach)
+      and may_change_seat(before, author, employee_id, :supervisor, was.supervisor, now.supervisor)
+  })
+}
+
+fn may_change_seat(
+  db: State,
+  author: Str,
+  employee_id: Str,
+  seat: Seat,
+  was: Holder,
+  now: Holder,
+) -> Bool {
+  if was == now { return true }
+  person = db.people.get(author) else return false
+  is_invitee = was == :invited(person.email)
+  match now {
+    :invited(_) => author == employee_id
+    :joined(id) => id == author and is_invitee and person.role == seat.role
+    :nobody => author == employee_id or is_invitee or was == :joined(author)
+  }
 }
 
 pub fn tasks_are_own(before: State, after: State, author: Str) -> Bool {

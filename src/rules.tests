@@ -14,10 +14,19 @@ fn person(name: Str, role: Role) -> Person {
 
 const till = Task { name: "Till", helps: "", support: :alongside }
 
+// Dana is Maya's coach, and Sam is invited to be her supervisor.
 // Maya has a steady run at the till, and is one entry short of one at the bins.
 fn sample_state() -> State {
   var sample = State {}
   sample.people.insert("maya", person("maya", :employee))
+  sample.people.insert("dana", person("dana", :coach))
+  sample.people.insert("sam", person("sam", :supervisor))
+  sample.people.insert("mal", person("mal", :supervisor))
+  sample.teams.insert("maya", Team {
+    coach: :joined("dana"),
+    supervisor: :invited("sam@example.com"),
+  })
+
   sample.tasks.insert(("maya", 1), till)
   sample.tasks.insert(("maya", 2), Task { ..till, name: "Bins" })
   for offset in -5..0 { set_entry(edit sample, offset) }
@@ -40,6 +49,24 @@ fn is_allowed(author: Str, make_edit: fn(edit State)) -> Bool {
 test "only they can change their own profile" {
   expect is_allowed("maya", db => db.people.put("maya", person("may", :employee)))
   expect not is_allowed("sam", db => db.people.put("maya", person("may", :employee)))
+}
+
+fn may_seat(author: Str, seat: Seat, holder: Holder) -> Bool {
+  is_allowed(author, db => db.teams.put("maya", db.team_of("maya").with_holder(seat, holder)))
+}
+
+test "someone joins her team only by accepting her invitation" {
+  expect may_seat("sam", :supervisor, :joined("sam"))
+  expect not may_seat(each("maya", "dana"), :supervisor, :joined("sam"))
+  expect not may_seat(each("mal", "sam"), :supervisor, :joined("mal"))
+  expect not may_seat("sam", :coach, :joined("sam"))
+  expect not may_seat(each("mal", "sam"), :supervisor, :invited("mal@example.com"))
+}
+
+test "only she or its holder can empty a seat" {
+  expect may_seat(each("maya", "dana"), :coach, :nobody)
+  expect not may_seat("sam", :coach, :nobody)
+  expect not is_allowed("dana", db => db.teams.remove("maya"))
 }
 
 test "only she can change her tasks" {

@@ -6,7 +6,7 @@ import server/private_rows { Private }
 import server/saved_state
 import server/store
 import ../share/marks { Mark }
-import ../share/roles { Role }
+import ../share/roles { Role, Seat }
 import ../share/support { Support }
 import ./rules
 
@@ -20,7 +20,8 @@ pub type TaskName = Text
 pub type HelpNote = Text where it.char_count() <= 300, "Keep this to 300 characters."
 pub type Note = Text where it.char_count() <= 1_000, "Keep the note to 1,000 characters."
 
-// The time zone decides which day is today for them.
+// The address is in lower case, as an invitation's is. The time zone decides which day is today for
+// them.
 pub data Person { name: UserName, email: Text, role: Role, time_zone: Text }
 
 pub fn Person.today(self, now: Moment) -> Date {
@@ -36,16 +37,44 @@ pub data Entry { mark: Mark, note: Note = "" }
 // Her answer to an offer, or her choice of more support. `from` and `to` are equal if she declined.
 pub data Decision { day: Date, from: Support, to: Support, next_run_starts: Date }
 
+pub type Holder = nobody | invited(email: Text) | joined(person_id: Text)
+
+// Nobody is both her coach and her supervisor.
+pub data Team { coach: Holder = :nobody, supervisor: Holder = :nobody }
+  where coach == :nobody or coach != supervisor
+
+pub fn Team.holder(self, seat: Seat) -> Holder {
+  if seat == :coach { @coach } else { @supervisor }
+}
+
+pub fn Team.with_holder(self, seat: Seat, holder: Holder) -> Team {
+  if seat == :coach { Team { ..self, coach: holder } } else { Team { ..self, supervisor: holder } }
+}
+
+pub data TeamIndexes { invited: store.Index<Text>, joined: store.Index<Text> }
+
+pub TeamIndexes is store.Indexes<Text, Team> {
+  fn add_keys(edit self, _employee_id: Text, team: Team) {
+    if team.coach is :invited(email) { @invited.add(email) }
+    if team.supervisor is :invited(email) { @invited.add(email) }
+    if team.coach is :joined(id) { @joined.add(id) }
+    if team.supervisor is :joined(id) { @joined.add(id) }
+  }
+}
+
 // An employee's rows have her id first in their keys. She has her own numbering, from 1, since ids
 // that the whole server shared would show how many hidden rows came between two visible ones.
 pub type State {
   pub people: store.Table<Text, Person> = store.Table(),  // by account id
+  pub teams: store.Table<Text, Team, store.InMemory, TeamIndexes> = store.Table(),
   pub tasks: store.Table<(Text, Int), Task> = store.Table(),
   pub entries: store.Table<(Text, Int, Date), Private<Entry>> = store.Table(),  // by task and day
   pub decisions: store.Table<(Text, Int), Private<List<Decision>>> = store.Table(),  // by task
 }
 
 pub State is store.Tables
+
+pub fn State.team_of(self, employee_id: Str) -> Team { @teams.get(employee_id) else Team {} }
 
 pub const database = saved_state.Database<State>.new()
 
@@ -62,12 +91,16 @@ pub State is saved_state.Stored {
   // saved.
   fn rules(before: State, after: State, edit tx: saved_state.Tx) {
     // A new table won't compile until it's listed here.
-    State { people: _, tasks: _, entries: _, decisions: _ } = after
+    State { people: _, teams: _, tasks: _, entries: _, decisions: _ } = after
     reader = private_rows.read_as(tx.user_id)
 
     tx.guard_rule(
       "only they can change their own profile",
       rules.profiles_are_own(before, after, tx.user_id),
+    )
+    tx.guard_rule(
+      "someone joins her team only by accepting her invitation",
+      rules.team_changes_are_agreed(before, after, tx.user_id),
     )
     tx.guard_rule("only she can change her tasks", rules.tasks_are_own(before, after, tx.user_id))
     tx.guard_rule("a task is never deleted", rules.tasks_stay(before, after))

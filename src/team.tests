@@ -1,0 +1,107 @@
+import tasks
+import server/scenarios { TestClient }
+import ./account { joined }
+import ./main { play }
+
+with scenarios
+
+pub fn send_invitation(employee: TestClient, seat: Seat, name: Str) {
+  address = Email.read("{name}@example.com") else panic("that's an address")
+  employee.send(Server.team.invite(seat, address))
+}
+
+// Has someone accept her invitation, and returns her id.
+pub fn add_to_team(employee: TestClient, seat: Seat, name: Str, invitee: TestClient) -> Text {
+  send_invitation(employee, seat, name)
+  employee_id = copy invitee.send(Server.team.invitations())[0].employee_id
+  invitee.send(Server.team.respond(employee_id, seat, true))
+  employee_id
+}
+
+pub fn place_of(employee: TestClient, seat: Seat) -> Place {
+  copy employee.send(Server.team.places())[Int(seat)]
+}
+
+pub fn dismiss(employee: TestClient, seat: Seat) {
+  employee.send(Server.team.remove(Seen.of(place_of(employee, seat))))
+}
+
+test "an invitation waits for whoever joins with that address, however it's capitalized" {
+  play(() => {
+    maya = joined("maya")
+    send_invitation(maya, :coach, "DANA")
+    dana = joined("Dana", :coach)
+    [invitation] = dana.send(Server.team.invitations()) else panic("there should be one")
+    expect invitation.name == "maya" and invitation.seat == :coach
+    dana.send(Server.team.respond(invitation.employee_id, :coach, true))
+    expect place_of(maya, :coach).occupant == :joined("Dana", "dana@example.com")
+    expect dana.send(Server.team.invitations()).is_empty()
+  })
+}
+
+test "only the person who was invited can take a seat, and only that seat" {
+  play(() => {
+    (maya, dana, mal) = (joined("maya"), joined("dana", :coach), joined("mal", :coach))
+    send_invitation(maya, :coach, "dana")
+    id = copy dana.send(Server.team.invitations())[0].employee_id
+    expect mal.send(Server.team.invitations()).is_empty()
+    expect mal.send(Server.team.respond(id, :coach, each(true, false))) fails e
+      and e.kind is :not_found
+    expect mal.send(Server.team.leave(id)) fails e and e.kind is :not_found
+    expect dana.send(Server.team.respond(id, :supervisor, true)) fails e and e.kind is :not_found
+  })
+}
+
+test "a supervisor who is invited as a coach by mistake can only decline" {
+  play(() => {
+    (maya, sam) = (joined("maya"), joined("sam", :supervisor))
+    expect add_to_team(maya, :coach, "sam", sam) fails e and e.message.contains("for a job coach")
+    id = copy sam.send(Server.team.invitations())[0].employee_id
+    sam.send(Server.team.respond(id, :coach, false))
+    expect place_of(maya, :coach).occupant == :nobody
+  })
+}
+
+test "she can't invite herself, a second supervisor, or her supervisor as her coach" {
+  play(() => {
+    maya = joined("maya")
+    if each(true, false) {
+      send_invitation(maya, :supervisor, "sam")
+    } else {
+      _ = add_to_team(maya, :supervisor, "sam", joined("sam", :supervisor))
+    }
+
+    expect send_invitation(maya, :coach, "maya") fails e and e.message.contains("your own")
+    expect send_invitation(maya, :supervisor, "jo") fails e and e.message.contains("already")
+    expect send_invitation(maya, :coach, "Sam") fails e and e.message.contains("can't be both")
+  })
+}
+
+test "either side can end it, and coming back takes a new invitation" {
+  play(() => {
+    (maya, dana) = (joined("maya"), joined("dana", :coach))
+    id = add_to_team(maya, :coach, "dana", dana)
+    if each(true, false) { dismiss(maya, :coach) } else { dana.send(Server.team.leave(id)) }
+    expect place_of(maya, :coach).occupant == :nobody
+    expect dana.send(Server.team.respond(id, :coach, true)) fails e and e.kind is :not_found
+  })
+}
+
+test "if she withdraws an invitation as it's accepted, just one of them succeeds" {
+  play(() => {
+    simulate(only: [], () => {
+      (maya, dana) = (joined("maya"), joined("dana", :coach))
+      send_invitation(maya, :coach, "dana")
+      id = copy dana.send(Server.team.invitations())[0].employee_id
+      seen = Seen.of(place_of(maya, :coach))
+      replies = tasks.map_index(2, i => if i == 0 {
+        maya.post_call(Server.team.remove(seen))
+      } else {
+        dana.post_call(Server.team.respond(id, :coach, true))
+      })
+
+      expect replies.count(reply => reply.status() == 200) == 1
+      expect (place_of(maya, :coach).occupant == :nobody) == (replies[0].status() == 200)
+    })
+  })
+}
