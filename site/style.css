@@ -10,6 +10,7 @@
 .reading-width { max-width: 40rem }
 .small-print { color: var(--muted-foreground); font-size: 0.875rem }
 .list:empty, .row:empty { display: none }
+@media print { .screen-only { display: none } }
 h1, h2, h3 { overflow-wrap: anywhere }
 
 /* A main column with a narrower one beside it, which goes below on a small screen. */

@@ -10,8 +10,15 @@ import ./pace { DayMark }
 import ./runs
 import ./state { Decision, Entry, Person, State, Task, Team }
 
-pub fn own_profile(db: State, user: User) -> Person {
-  db.people.get(user.id) else panic("joining saves a profile")
+pub fn own_profile(db: State, user: User) -> Person { profile_of(db, user.id) }
+
+fn profile_of(db: State, id: Str) -> Person {
+  db.people.get(id) else panic("joining saves a profile")
+}
+
+// Each task with its number, including those that she has put away.
+fn tasks_of(db: State, employee_id: Str) -> List<(Int, Task)> {
+  db.tasks.all().under(employee_id).map(row => (row.key().1, row.value()))
 }
 
 // ## An employee
@@ -40,10 +47,7 @@ pub fn Employee.teammate(self, db: State, seat: Seat) -> Person? {
   db.people.get(person_id)
 }
 
-// Each task with its number, including those that she has put away.
-pub fn Employee.tasks(self, db: State) -> List<(Int, Task)> {
-  db.tasks.all().under(@id).map(row => (row.key().1, row.value()))
-}
+pub fn Employee.tasks(self, db: State) -> List<(Int, Task)> { tasks_of(db, @id) }
 
 pub fn Employee.task(self, db: State, number: Int) -> Task {
   db.tasks.get((@id, number)) else fail calls.not_found("That task isn't on your list.")
@@ -74,7 +78,7 @@ pub data Invitation { employee_id: Text, name: Text, email: Text, seat: Seat }
 pub fn invitations(db: State, user: User) -> List<Invitation> {
   email = own_profile(db, user).email
   db.teams.all_with_key(it => it.invited, email).keys().map(employee_id => {
-    inviter = db.people.get(employee_id) else panic("only someone with a profile can invite")
+    inviter = profile_of(db, employee_id)
     seat: Seat = if db.team_of(employee_id).coach == :invited(email) { :coach } else { :supervisor }
     Invitation { employee_id, name: inviter.name, email: inviter.email, seat }
   })
@@ -93,4 +97,18 @@ pub fn seat_held(db: State, user: User, employee_id: Str) -> Seat {
   if team.coach == :joined(user.id) { return :coach }
   if team.supervisor == :joined(user.id) { return :supervisor }
   fail calls.not_found("You aren't on that person's team.")
+}
+
+// Someone who may see her name and her agreed support. It has no Reader, so it opens nothing
+// private.
+pub check Teammate { pub readonly employee_id: Text }
+
+pub fn teams_joined(db: State, user: User) -> List<Teammate> {
+  db.teams.all_with_key(it => it.joined, user.id).keys().map(id => Teammate { employee_id: id })
+}
+
+pub fn Teammate.employee_name(self, db: State) -> Text { profile_of(db, @employee_id).name }
+
+pub fn Teammate.current_tasks(self, db: State) -> List<(Int, Task)> {
+  tasks_of(db, @employee_id).filter(((_, saved)) => saved.is_active)
 }

@@ -3,6 +3,7 @@ import server/backend
 import server/http
 import ./account
 import ./account_mail
+import ./agreed
 import ./check_in
 import ./offers
 import ./reset
@@ -20,6 +21,7 @@ pub fn config() -> http.Config {
 // A file's add_routes serves its queries and mutations.
 pub fn add(edit router: backend.Router) {
   account.add_routes(edit router)
+  agreed.add_routes(edit router)
   check_in.add_routes(edit router)
   offers.add_routes(edit router)
   reset.add_routes(edit router)

@@ -7,6 +7,7 @@ import ./account_screen
 import ./check_in_screen
 import ./home_screen
 import ./reset_screens
+import ./supervisor_screen
 import ./task_screen
 import ./tasks_screen
 import ./welcome { Welcome }

@@ -8,6 +8,7 @@ view HomeScreen() at "/" in Shell {
 
   task go_on {
     if @profile.role is :employee { router.replace("/check-in") }
+    if @profile.role is :supervisor { router.replace("/support") }
   }
 
   <h1>"Hello, {@profile.name}"</h1>

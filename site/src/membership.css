@@ -1,0 +1,3 @@
+.invitation { border-color: var(--primary) }
+.invitation h2 { font-size: 1.125rem }
+@media print { .invitation { display: none } }

@@ -1,0 +1,25 @@
+// The support that's currently agreed. This is all that a supervisor is ever sent.
+import server/backend { User }
+import ../share/support { Support }
+import ./access { Teammate }
+import ./state { State }
+
+pub data AgreedTask { key name: Text, helps: Text, support: Support }
+pub data Agreement { key employee_id: Text, name: Text, tasks: List<AgreedTask> }
+
+fn agreement(db: State, teammate: Teammate) -> Agreement {
+  Agreement {
+    employee_id: teammate.employee_id,
+    name: teammate.employee_name(db),
+    tasks: teammate.current_tasks(db).map(((_, saved)) => AgreedTask {
+      name: saved.name,
+      helps: saved.helps,
+      support: saved.support,
+    }),
+  }
+}
+
+// One for each employee whose team the user is on.
+export query for_my_teams(user: User, db: State) -> List<Agreement> {
+  access.teams_joined(db, user).map(teammate => agreement(db, teammate))
+}

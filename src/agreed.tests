@@ -1,0 +1,57 @@
+import test_tabs { becomes_true, css }
+import server/scenarios
+import ./account { joined }
+import ./check_in { add_note, mark_days }
+import ./main { play }
+import ./offers { answer_offer, five_days }
+import ./task_list { add_task }
+import ./team { add_to_team, dismiss, send_invitation }
+
+with scenarios
+
+test "a supervisor sees each current task's support, and nothing of the entries" with test_tabs {
+  play(() => {
+    (maya, leo, sam) = (joined("maya"), joined("leo"), joined("sam", :supervisor))
+    (till, _, mail) =
+      (add_task(maya, "Till"), add_task(maya, "Bins", :reminders), add_task(maya, "Mail"))
+    maya.send(Server.task_list.set_active(mail, false))
+    mark_days(maya, till, five_days)
+    add_note(maya, till, 0, "A secret")
+    _ = add_task(leo, "Carts")
+    send_invitation(maya, :supervisor, "sam")
+
+    tab = sam.open_tab("/")
+    expect tab.count(css(".agreed")) == 0
+    tab.click("Accept maya's invitation")
+    expect tab.texts(css(".agreed h3")) == ["Till", "Bins"]
+    expect tab.texts(css(".support-level")) == ["Coach alongside", "Reminders only"]
+
+    answer_offer(maya, true)
+    expect becomes_true(5s, () => {
+      tab.texts(css(".support-level")) == ["Coach nearby", "Reminders only"]
+    })
+
+    received = tab.received_text()
+    for word in ["A secret", `"mark":"fine_alone"`, "Mail", "Carts"] {
+      expect not received.contains(word)
+    }
+  })
+}
+
+test "a supervisor who is removed or leaves sees nothing more" with test_tabs {
+  play(() => {
+    (maya, sam) = (joined("maya"), joined("sam", :supervisor))
+    _ = (add_task(maya, "Till"), add_to_team(maya, :supervisor, "sam", sam))
+    tab = sam.open_tab("/")
+    expect tab.is_visible("Till")
+    if each(true, false) {
+      dismiss(maya, :supervisor)
+    } else {
+      tab.click("Leave maya's team")
+      tab.click("Leave")
+    }
+
+    expect becomes_true(5s, () => tab.count(css(".empty")) == 1 and not tab.is_visible("Till"))
+    expect sam.send(Server.agreed.for_my_teams()).is_empty()
+  })
+}
