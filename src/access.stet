@@ -104,8 +104,14 @@ pub fn seat_held(db: State, user: User, employee_id: Str) -> Seat {
 pub check Teammate { pub readonly employee_id: Text }
 
 pub fn teams_joined(db: State, user: User) -> List<Teammate> {
+  if own_profile(db, user).role == :employee {
+    fail calls.forbidden("This is only for a job coach or a supervisor.")
+  }
+
   db.teams.all_with_key(it => it.joined, user.id).keys().map(id => Teammate { employee_id: id })
 }
+
+pub fn Employee.as_teammate(self) -> Teammate { Teammate { employee_id: @id } }
 
 pub fn Teammate.employee_name(self, db: State) -> Text { profile_of(db, @employee_id).name }
 

@@ -23,3 +23,8 @@ fn agreement(db: State, teammate: Teammate) -> Agreement {
 export query for_my_teams(user: User, db: State) -> List<Agreement> {
   access.teams_joined(db, user).map(teammate => agreement(db, teammate))
 }
+
+// Lets an employee check exactly what her supervisor is sent.
+export query preview(user: User, db: State) -> Agreement {
+  agreement(db, access.as_employee(db, user).as_teammate())
+}

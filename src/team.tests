@@ -1,7 +1,9 @@
 import tasks
+import test_tabs { becomes_true, css, wait }
 import server/scenarios { TestClient }
 import ./account { joined }
 import ./main { play }
+import ./task_list { add_task }
 
 with scenarios
 
@@ -103,5 +105,41 @@ test "if she withdraws an invitation as it's accepted, just one of them succeeds
       expect replies.count(reply => reply.status() == 200) == 1
       expect (place_of(maya, :coach).occupant == :nobody) == (replies[0].status() == 200)
     })
+  })
+}
+
+// ## Through the page
+
+test "she invites her supervisor, sees just what they see, and removes them" with test_tabs {
+  play(() => {
+    (maya, sam) = (joined("maya"), joined("sam", :supervisor))
+    _ = add_task(maya, "Till", :nearby)
+    (hers, theirs) = (maya.open_tab("/team"), sam.open_tab("/"))
+    hers.type("Your supervisor's email", "maya@example.com")
+    hers.click("Invite my supervisor")
+    expect hers.is_visible("That is your own address.")
+    hers.type("Your supervisor's email", "sam@example.com")
+    hers.click("Invite my supervisor")
+    hers.click("Copy the message for sam@example.com")
+    expect hers.copied()?.contains("sign in as sam@example.com") == true
+
+    wait(3s)
+    theirs.click("Accept maya's invitation")
+    expect hers.texts(css(".agreed li")) == theirs.texts(css(".agreed li"))
+    expect hers.texts(css(".agreed .support-level")) == ["Coach nearby"]
+    wait(3s)
+    hers.click("Remove sam")
+    hers.click("Remove")
+    expect hers.is_visible("Invite my supervisor")
+    expect becomes_true(5s, () => not theirs.is_visible("Till"))
+  })
+}
+
+test "she withdraws an invitation that went to the wrong address" with test_tabs {
+  play(() => {
+    maya = joined("maya")
+    send_invitation(maya, :coach, "dnaa")
+    maya.open_tab("/team").click("Withdraw the invitation to dnaa@example.com")
+    expect joined("dnaa", :coach).send(Server.team.invitations()).is_empty()
   })
 }

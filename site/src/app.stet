@@ -10,6 +10,7 @@ import ./reset_screens
 import ./supervisor_screen
 import ./task_screen
 import ./tasks_screen
+import ./team_screen
 import ./welcome { Welcome }
 
 // The page's settings, which an ordinary app leaves as they are.
