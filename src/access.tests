@@ -5,6 +5,7 @@ import ./account { joined }
 import ./check_in { add_note, mark_days }
 import ./main { play }
 import ./offers { answer_offer, five_days }
+import ./sharing { share_days }
 import ./task_list { add_task }
 import ./team { add_to_team, send_invitation }
 
@@ -42,6 +43,7 @@ fn add_records(employee: TestClient, name: Str) {
   answer_offer(employee, true)
   mark_days(employee, open, five_days)
   add_note(employee, open, 0, "{name}'s note")
+  share_days(employee, open, [0])
   for level in [Support.reminders, Support.nearby] {
     number = add_task(employee, "{name} {level.name}", :independent)
     employee.send(Server.offers.choose_more(number, level))

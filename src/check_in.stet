@@ -9,13 +9,15 @@ import ./state { Entry, State }
 
 pub type Note = state.Note
 
-pub data OwnEntry { task_number: Int, day: Date, mark: Mark, note: Note }
+pub data OwnEntry { task_number: Int, day: Date, mark: Mark, note: Note, is_shared: Bool }
 pub data Line { key task_number: Int, task_name: Text, entry: OwnEntry? }
 pub data WeekDay { key day: Date, entry_count: Int }
 pub data CheckIn { day: Date, today: Date, week: List<WeekDay>, lines: List<Line> }
 
-fn OwnEntry.new(task_number: Int, day: Date, saved: Entry) -> OwnEntry {
-  OwnEntry { task_number, day, mark: saved.mark, note: saved.note }
+pub fn own_entry(db: State, me: Employee, task_number: Int, day: Date) -> OwnEntry? {
+  saved = try me.entry(db, task_number, day)
+  is_shared = saved.shared_in_term is some(term) and me.team(db).current_term() == term
+  OwnEntry { task_number, day, mark: saved.mark, note: saved.note, is_shared }
 }
 
 // With no day, this gives today's.
@@ -36,7 +38,7 @@ export query on_day(user: User, db: State, now: Now, day: Date?) -> CheckIn {
 fn lines_on(db: State, me: Employee, day: Date) -> List<Line> {
   var lines = List<Line>()
   for (number, saved) in me.tasks(db) {
-    entry = me.entry(db, number, day).map(found => OwnEntry(number, day, found))
+    entry = own_entry(db, me, number, day)
     if saved.is_active or entry is not none {
       lines.push(Line { task_number: number, task_name: saved.name, entry })
     }
@@ -49,7 +51,7 @@ fn week_of(day: Date) -> List<Date> {
   [1, 2, 3, 4, 5, 6, 7].filter_map(weekday => day.plus_days(weekday - day.weekday()))
 }
 
-// A task has one entry a day, so marking it again corrects that entry, and keeps its note.
+// A task has one entry a day, so marking it again corrects that entry, and keeps the rest.
 export mutation mark(user: User, edit db: State, now: Now, number: Int, day: Date, mark: Mark) {
   me = access.as_employee(db, user)
   check_has_come(day, me.today(now))
@@ -81,8 +83,8 @@ export mutation write_note(
 export mutation clear(user: User, edit db: State, seen: Seen<OwnEntry>) {
   me = access.as_employee(db, user)
   (number, day) = (seen.value.task_number, seen.value.day)
-  saved = me.entry(db, number, day) else return
-  seen.check_unchanged(OwnEntry(number, day, saved))
+  current = own_entry(db, me, number, day) else return
+  seen.check_unchanged(current)
   db.entries.remove((me.id, number, day))
 }
 

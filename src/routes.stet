@@ -7,6 +7,7 @@ import ./agreed
 import ./check_in
 import ./offers
 import ./reset
+import ./sharing
 import ./state { database }
 import ./task_list
 import ./team
@@ -25,6 +26,7 @@ pub fn add(edit router: backend.Router) {
   check_in.add_routes(edit router)
   offers.add_routes(edit router)
   reset.add_routes(edit router)
+  sharing.add_routes(edit router)
   task_list.add_routes(edit router)
   team.add_routes(edit router)
   backend.add_sign_out(edit router, database)

@@ -35,6 +35,14 @@ fn may_change_seat(
   }
 }
 
+pub fn terms_are_new(before: State, after: State) -> Bool {
+  after.teams.all_changes(before.teams, (_, old_team, new_team) => {
+    (was, now) = (old_team else Team {}, new_team else Team {})
+    has_new_coach = now.coach is :joined(_) and now.coach != was.coach
+    if has_new_coach { now.coach_term > was.coach_term } else { now.coach_term == was.coach_term }
+  })
+}
+
 pub fn tasks_are_own(before: State, after: State, author: Str) -> Bool {
   after.tasks.all_changes(before.tasks, (key, _, _) => key.0 == author)
 }
@@ -56,6 +64,13 @@ pub fn new_entries_are_real(before: State, after: State, now: Moment) -> Bool {
     (employee, number, day) = key
     person = after.people.get(employee) else return false
     after.tasks.has((employee, number)) and day <= person.today(now)
+  })
+}
+
+pub fn sharing_is_current(before: State, after: State, author: Reader) -> Bool {
+  after.entries.all_changes(before.entries, (key, old_entry, new_entry) => {
+    term = new_entry?.read(author)?.shared_in_term else return true
+    old_entry?.read(author)?.shared_in_term == term or after.team_of(key.0).current_term() == term
   })
 }
 

@@ -69,6 +69,10 @@ test "only she or its holder can empty a seat" {
   expect not is_allowed("dana", db => db.teams.remove("maya"))
 }
 
+test "each coach has a term of their own" {
+  expect not is_allowed("maya", db => _ = db.teams.update("maya", team => { team.coach_term = 7 }))
+}
+
 test "only she can change her tasks" {
   key: (Text, Int) = ("maya", each(1, 3))
   bins = Task { ..till, name: "Bins" }
@@ -93,6 +97,12 @@ test "only she can change her entries" {
 test "an entry is for one of her tasks, on a day that has come" {
   expect not is_allowed("maya", db => set_entry(edit db, 1))
   expect not is_allowed("maya", db => set_entry(edit db, 0, number: 3))
+}
+
+test "an entry is shared only with the coach that she has now" {
+  term = each(0, 1)
+  shared = Private("maya", Entry { mark: :fine_alone, shared_in_term: term })
+  expect is_allowed("maya", db => db.entries.put(("maya", 1, nth_day(0)), shared)) == (term == 0)
 }
 
 fn set_support(edit db: State, number: Int, support: Support) {

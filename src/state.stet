@@ -31,16 +31,17 @@ pub fn Person.today(self, now: Moment) -> Date {
 // All of this is the agreed support, which her whole team may see.
 pub data Task { name: TaskName, helps: HelpNote, support: Support, is_active: Bool = true }
 
-// How one task went on one day. A day without the task has no entry.
-pub data Entry { mark: Mark, note: Note = "" }
+// How one task went on one day. A day without the task has no entry. It's shared with the coach of
+// one term, so a later coach starts with nothing.
+pub data Entry { mark: Mark, note: Note = "", shared_in_term: Int? = none }
 
 // Her answer to an offer, or her choice of more support. `from` and `to` are equal if she declined.
 pub data Decision { day: Date, from: Support, to: Support, next_run_starts: Date }
 
 pub type Holder = nobody | invited(email: Text) | joined(person_id: Text)
 
-// Nobody is both her coach and her supervisor.
-pub data Team { coach: Holder = :nobody, supervisor: Holder = :nobody }
+// Nobody is both her coach and her supervisor. Each time that a coach joins, a new term begins.
+pub data Team { coach: Holder = :nobody, supervisor: Holder = :nobody, coach_term: Int = 0 }
   where coach == :nobody or coach != supervisor
 
 pub fn Team.holder(self, seat: Seat) -> Holder {
@@ -48,7 +49,14 @@ pub fn Team.holder(self, seat: Seat) -> Holder {
 }
 
 pub fn Team.with_holder(self, seat: Seat, holder: Holder) -> Team {
-  if seat == :coach { Team { ..self, coach: holder } } else { Team { ..self, supervisor: holder } }
+  if seat == :supervisor { return Team { ..self, supervisor: holder } }
+  coach_term = if holder is :joined(_) { @coach_term + 1 } else { @coach_term }
+  Team { ..self, coach: holder, coach_term }
+}
+
+// The term that's running, or none if she has no coach.
+pub fn Team.current_term(self) -> Int? {
+  if @coach is :joined(_) { @coach_term } else { none }
 }
 
 pub data TeamIndexes { invited: store.Index<Text>, joined: store.Index<Text> }
@@ -102,6 +110,7 @@ pub State is saved_state.Stored {
       "someone joins her team only by accepting her invitation",
       rules.team_changes_are_agreed(before, after, tx.user_id),
     )
+    tx.guard_rule("each coach has a term of their own", rules.terms_are_new(before, after))
     tx.guard_rule("only she can change her tasks", rules.tasks_are_own(before, after, tx.user_id))
     tx.guard_rule("a task is never deleted", rules.tasks_stay(before, after))
     tx.guard_rule(
@@ -111,6 +120,10 @@ pub State is saved_state.Stored {
     tx.guard_rule(
       "an entry is for one of her tasks, on a day that has come",
       rules.new_entries_are_real(before, after, tx.now),
+    )
+    tx.guard_rule(
+      "an entry is shared only with the coach that she has now",
+      rules.sharing_is_current(before, after, reader),
     )
     tx.guard_rule(
       "only she can answer an offer",

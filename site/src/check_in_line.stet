@@ -6,9 +6,11 @@ import time { Date }
 import widgets/dialog
 import ../../share/marks { Mark }
 import ../../src/check_in { Line, OwnEntry }
+import ../../src/sharing { CurrentCoach }
 import ./mark_parts { MarkIcon }
+import ./sharing_parts { SharingControl }
 
-pub view CheckInLine(day: Date, line: Line) {
+pub view CheckInLine(day: Date, line: Line, coach: CurrentCoach?) {
   <li class="card stack">
     <h2>{line.task_name}</h2>
     <div class="marks" role="group" aria-label="How {line.task_name} went">
@@ -25,14 +27,14 @@ pub view CheckInLine(day: Date, line: Line) {
       }
     </div>
     if line.entry is some(entry) {
-      <EntryDetails task_name={line.task_name} entry={entry}/>
+      <EntryDetails task_name={line.task_name} entry={entry} coach={coach}/>
     } else {
       <p class="details muted">"Not marked"</p>
     }
   </li>
 }
 
-view EntryDetails(task_name: Str, entry: OwnEntry) {
+view EntryDetails(task_name: Str, entry: OwnEntry, coach: CurrentCoach?) {
   live decision = calls.deciding_on(entry)
   var is_writing = false
 
@@ -62,6 +64,7 @@ view EntryDetails(task_name: Str, entry: OwnEntry) {
       <Icon name={icons.eraser}/>
       "Clear"
     </button>
+    <span class="end"><SharingControl entry={entry} coach={coach} subject={task_name}/></span>
   </div>
 }
 
@@ -78,6 +81,9 @@ view NoteEditor(entry: OwnEntry, on.close) {
     }
   >
     <label>"Note" <textarea value={edit @draft} autofocus></textarea></label>
+    if entry.is_shared {
+      <p class="small-print">"This entry is shared, so your job coach will see the note too."</p>
+    }
     <footer>
       <button class="primary">"Save note"</button>
       <button type="button" on.click={on.close()}>"Cancel"</button>

@@ -4,14 +4,17 @@ import locale
 import time { Date }
 import ../../src/check_in { CheckIn, WeekDay }
 import ../../src/offers
+import ../../src/sharing { CurrentCoach }
 import ./check_in_line { CheckInLine }
 import ./dates { long_day }
 import ./layout { Shell }
 import ./offer_card { OfferCard }
+import ./sharing_parts { ShareButton }
 
 view CheckInScreen(day: Date? = none) at "/check-in" in Shell {
   live shown = await Server.check_in.on_day(day)
   live open_offers = await Server.offers.open()
+  live coach = await Server.sharing.my_coach()
 
   <title>"Check in"</title>
   <hgroup>
@@ -29,7 +32,7 @@ view CheckInScreen(day: Date? = none) at "/check-in" in Shell {
     </div>
   } else {
     <div class="with-aside">
-      <DayToMark shown={@shown}/>
+      <DayToMark shown={@shown} coach={@coach}/>
       // Offers go beside the list or below it, so that one can't move a button that she's about to
       // press.
       <aside class="stack">
@@ -39,20 +42,27 @@ view CheckInScreen(day: Date? = none) at "/check-in" in Shell {
   }
 }
 
-view DayToMark(shown: CheckIn) {
-  live marked = shown.lines.count(line => line.entry is not none)
+view DayToMark(shown: CheckIn, coach: CurrentCoach?) {
+  live entries = shown.lines.filter_map(line => line.entry)
 
   <div class="stack">
     <Week shown={shown}/>
     <p class="muted">"Each choice is saved when you press it. Skip any task that you didn't do."</p>
     <ul class="cards">
       for line in shown.lines {
-        <CheckInLine key={shown.day} day={shown.day} line={line}/>
+        <CheckInLine key={shown.day} day={shown.day} line={line} coach={coach}/>
       }
     </ul>
-    <p role="status" class="muted">
-      "{@marked} of {shown.lines.size.with_noun("task", "tasks")} marked and saved."
-    </p>
+    <div class="row">
+      <p role="status" class="muted">
+        "{@entries.size} of {shown.lines.size.with_noun("task", "tasks")} marked and saved."
+      </p>
+      if coach is some(reader) and @entries.any(entry => not entry.is_shared) {
+        <ShareButton coach={reader} entries={@entries} class="end">
+          "Share this day with {reader.name}"
+        </ShareButton>
+      }
+    </div>
   </div>
 }
 

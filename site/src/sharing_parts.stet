@@ -1,0 +1,35 @@
+// Says who can see an entry, and lets her change that.
+import calls { Seen }
+import icons { Icon }
+import ../../src/check_in { OwnEntry }
+import ../../src/sharing { CurrentCoach, Sharing }
+
+// `subject` tells this entry's button from the others, for a screen reader.
+pub view SharingControl(entry: OwnEntry, coach: CurrentCoach?, subject: Str) {
+  <span class="sharing">
+    if entry.is_shared and coach is some(reader) {
+      <span class="who shared"><Icon name={icons.eye}/>"Shared with {reader.name}"</span>
+      <button
+        class="small"
+        aria-label="Make private: {subject}"
+        on.click={await Server.sharing.make_private(entry.task_number, entry.day)}
+      >
+        "Make private"
+      </button>
+    } else {
+      <span class="who"><Icon name={icons.lock}/>"Only you"</span>
+      if coach is some(reader) {
+        <ShareButton coach={reader} entries={[entry]} class="small" aria-label="Share: {subject}">
+          "Share with {reader.name}"
+        </ShareButton>
+      }
+    }
+  </span>
+}
+
+// Only she changes these entries, so the server's check that they're as shown is enough.
+pub view ShareButton(coach: CurrentCoach, entries: List<OwnEntry>, children: view(), ...button) {
+  <button on.click={await Server.sharing.share(Seen.of(Sharing { coach, entries }))} ...>
+    children()
+  </button>
+}

@@ -1,0 +1,44 @@
+// An employee's choice of which entries her coach sees. An entry is private until she shares it.
+import calls { Seen }
+import time { Date }
+import server/backend { User }
+import server/private_rows { Private }
+import ./access { Employee }
+import ./check_in { OwnEntry }
+import ./state { Entry, State }
+
+pub data CurrentCoach { name: Text, term: Int }
+
+// What she saw when she chose to share: who would read it, and what it said.
+pub data Sharing { coach: CurrentCoach, entries: List<OwnEntry> }
+
+fn current_coach(db: State, me: Employee) -> CurrentCoach? {
+  person = try me.teammate(db, :coach)
+  CurrentCoach { name: person.name, term: me.team(db).coach_term }
+}
+
+export query my_coach(user: User, db: State) -> CurrentCoach? {
+  current_coach(db, access.as_employee(db, user))
+}
+
+export mutation share(user: User, edit db: State, seen: Seen<Sharing>) {
+  me = access.as_employee(db, user)
+  coach = current_coach(db, me)
+    else fail calls.invalid("You have no job coach now, so nothing was shared.")
+  entries = seen.value.entries.filter_map(it => check_in.own_entry(db, me, it.task_number, it.day))
+  seen.check_unchanged(Sharing { coach, entries })
+  for entry in entries {
+    set_sharing(edit db, me, entry.task_number, entry.day, coach.term)
+  }
+}
+
+// This takes no `Seen`, since making an entry private should never be refused.
+export mutation make_private(user: User, edit db: State, number: Int, day: Date) {
+  me = access.as_employee(db, user)
+  set_sharing(edit db, me, number, day, none)
+}
+
+fn set_sharing(edit db: State, me: Employee, number: Int, day: Date, term: Int?) {
+  entry = me.entry(db, number, day) else return
+  db.entries.put((me.id, number, day), Private(me.id, Entry { ..entry, shared_in_term: term }))
+}
