@@ -4,3 +4,6 @@ pub table Mark  | title: Str {
   with_reminder | "Fine with a reminder"
   needed_help   | "Needed help"
 }
+
+// How many days a coach's summary of a task covers, counting today.
+pub const recent_days = 14

@@ -3,7 +3,7 @@
 import calls
 import time { Date }
 import server/backend { User }
-import server/private_rows { Reader }
+import server/private_rows { Private, Reader }
 import ../share/roles { Seat }
 import ../share/support { Support }
 import ./pace { DayMark }
@@ -117,4 +117,53 @@ pub fn Teammate.employee_name(self, db: State) -> Text { profile_of(db, @employe
 
 pub fn Teammate.current_tasks(self, db: State) -> List<(Int, Task)> {
   tasks_of(db, @employee_id).filter(((_, saved)) => saved.is_active)
+}
+
+// ## Her coach
+
+pub check Coach { pub readonly employee_id: Text, pub readonly term: Int, reader: Reader }
+
+pub fn as_coach(db: State, user: User, employee_id: Str) -> Coach {
+  spec team = db.team_of(employee_id)
+  claim succeeds == (team.coach == :joined(user.id))
+  claim if succeeds {
+    result.reader.owner == employee_id and result.term == team.coach_term
+  }
+
+  claim if team.supervisor == :joined(user.id) { fails }
+
+  saved = db.team_of(employee_id)
+  if saved.coach != :joined(user.id) { fail calls.not_found("You aren't that person's job coach.") }
+  Coach { employee_id, term: saved.coach_term, reader: private_rows.read_as(employee_id) }
+}
+
+pub fn teams_coached(db: State, user: User) -> List<Coach> {
+  if own_profile(db, user).role != :coach { fail calls.forbidden("This is only for a job coach.") }
+  teams_joined(db, user).map(teammate => as_coach(db, user, teammate.employee_id))
+}
+
+pub fn Coach.as_teammate(self) -> Teammate { Teammate { employee_id: @employee_id } }
+
+pub fn Coach.employee_today(self, db: State, now: Moment) -> Date {
+  profile_of(db, @employee_id).today(now)
+}
+
+pub fn Coach.task(self, db: State, number: Int) -> Task {
+  db.tasks.get((@employee_id, number)) else fail calls.not_found("That task isn't on their list.")
+}
+
+pub data DatedEntry { task_number: Int, day: Date, entry: Entry }
+
+pub fn Coach.entries(self, db: State) -> List<DatedEntry> {
+  claim every it in result { it.entry.shared_in_term == @term }
+
+  var found = List<DatedEntry>()
+  for row in db.entries.all_with_key(it => it.shared, (@employee_id, @term)) {
+    stored = row.value()
+    if stored.read(@reader) is some(entry) and entry.shared_in_term == @term {
+      found.push(DatedEntry { task_number: row.key().1, day: row.key().2, entry })
+    }
+  }
+
+  found
 }

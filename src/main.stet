@@ -18,7 +18,11 @@ import ./state { database }
 
 // Only these functions can look inside a private row. Those in access.stet have claims about whom
 // they let in, and the rules return nothing.
-claim never uses private_rows.read_as except [access.as_employee, state.State.rules]
+claim never uses private_rows.read_as except [
+  access.as_employee,
+  access.as_coach,
+  state.State.rules,
+]
 
 fn main() {
   system.private_file_modes()  // so that this machine's other users can't read what it saves

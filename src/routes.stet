@@ -5,6 +5,7 @@ import ./account
 import ./account_mail
 import ./agreed
 import ./check_in
+import ./coaching
 import ./offers
 import ./reset
 import ./sharing
@@ -24,6 +25,7 @@ pub fn add(edit router: backend.Router) {
   account.add_routes(edit router)
   agreed.add_routes(edit router)
   check_in.add_routes(edit router)
+  coaching.add_routes(edit router)
   offers.add_routes(edit router)
   reset.add_routes(edit router)
   sharing.add_routes(edit router)

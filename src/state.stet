@@ -35,6 +35,16 @@ pub data Task { name: TaskName, helps: HelpNote, support: Support, is_active: Bo
 // one term, so a later coach starts with nothing.
 pub data Entry { mark: Mark, note: Note = "", shared_in_term: Int? = none }
 
+// An employee and a coach's term. With this, nothing that's done for a coach walks a private entry.
+pub data EntryIndexes { shared: store.Index<(Text, Int)> }
+
+pub EntryIndexes is store.Indexes<(Text, Int, Date), Private<Entry>> {
+  fn add_keys(edit self, _key: (Text, Int, Date), stored: Private<Entry>) {
+    term = stored.read_for_index(@shared).shared_in_term
+    if term is some(number) { @shared.add((stored.owner, number)) }
+  }
+}
+
 // Her answer to an offer, or her choice of more support. `from` and `to` are equal if she declined.
 pub data Decision { day: Date, from: Support, to: Support, next_run_starts: Date }
 
@@ -76,7 +86,9 @@ pub type State {
   pub people: store.Table<Text, Person> = store.Table(),  // by account id
   pub teams: store.Table<Text, Team, store.InMemory, TeamIndexes> = store.Table(),
   pub tasks: store.Table<(Text, Int), Task> = store.Table(),
-  pub entries: store.Table<(Text, Int, Date), Private<Entry>> = store.Table(),  // by task and day
+  // by task and day
+  pub entries: store.Table<(Text, Int, Date), Private<Entry>, store.InMemory, EntryIndexes> =
+    store.Table(),
   pub decisions: store.Table<(Text, Int), Private<List<Decision>>> = store.Table(),  // by task
 }
 

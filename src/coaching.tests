@@ -1,0 +1,81 @@
+import server/scenarios { TestClient }
+import ./account { joined }
+import ./check_in { add_note, mark_days, nth_day }
+import ./main { play }
+import ./needs { Need }
+import ./sharing { share_days }
+import ./task_list { add_task }
+import ./team { add_to_team, dismiss }
+
+with scenarios
+
+pub data Scene { maya: TestClient, dana: TestClient, id: Text }
+
+// Dana coaches Maya, whose tasks are numbered from 1 as they're listed here.
+pub fn coached() -> Scene {
+  (maya, dana) = (joined("maya"), joined("dana", :coach))
+  for name in ["Till", "Bins", "Mail", "Carts"] { _ = add_task(maya, name) }
+  id = add_to_team(maya, :coach, "dana", dana)
+  Scene { maya, dana, id }
+}
+
+pub fn mark_and_share(employee: TestClient, number: Int, offsets: [Int], how: Mark) {
+  mark_days(employee, number, offsets, how)
+  share_days(employee, number, offsets)
+}
+
+fn days_seen(coach: TestClient, id: Str) -> List<Date> {
+  coach.send(Server.coaching.shared_entries(id)).map(entry => entry.day)
+}
+
+test "her coach sees an entry only while it's shared" {
+  play(() => {
+    Scene { maya, dana, id } = coached()
+    mark_days(maya, 1, [-2, -1, 0])
+    expect days_seen(dana, id).is_empty()
+    share_days(maya, 1, [-2, 0])
+    expect days_seen(dana, id) == [nth_day(-2), nth_day(0)]
+    maya.send(Server.sharing.make_private(1, nth_day(0)))
+    expect days_seen(dana, id) == [nth_day(-2)]
+  })
+}
+
+test "a new coach starts with nothing, and so does one who comes back" {
+  play(() => {
+    Scene { maya, dana, id } = coached()
+    mark_and_share(maya, 1, [0], :needed_help)
+    dismiss(maya, :coach)
+    expect days_seen(dana, id) fails e and e.kind is :not_found
+    name = each("dana", "noor")
+    next = if name == "dana" { copy dana } else { joined(name, :coach) }
+    _ = add_to_team(maya, :coach, name, next)
+    expect days_seen(next, id).is_empty()
+  })
+}
+
+test "her supervisor and another coach are both refused" {
+  play(() => {
+    Scene { maya, id, .. } = coached()
+    mark_and_share(maya, 1, [0], :needed_help)
+    (sam, noor) = (joined("sam", :supervisor), joined("noor", :coach))
+    _ = add_to_team(maya, :supervisor, "sam", sam)
+    for outsider in [sam, noor] {
+      expect days_seen(outsider, id) fails e and e.kind is :not_found
+      expect outsider.send(Server.coaching.one_client(id)) fails e and e.kind is :not_found
+    }
+  })
+}
+
+test "tasks are in order of need, by the last 14 days' shared entries" {
+  play(() => {
+    Scene { maya, dana, id } = coached()
+    mark_and_share(maya, 1, [-14], :needed_help)
+    mark_and_share(maya, 1, [0], :fine_alone)
+    mark_days(maya, 2, [-1, 0], :needed_help)
+    mark_and_share(maya, 3, [-2, -1, 0], :with_reminder)
+    mark_and_share(maya, 4, [-13], :needed_help)
+    tasks = dana.send(Server.coaching.one_client(id)).tasks
+    expect tasks.map(it => it.name) == ["Carts", "Mail", "Bins", "Till"]
+    expect tasks.map(it => it.recent.need) == Need.all
+  })
+}
