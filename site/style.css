@@ -32,6 +32,20 @@ h1, h2, h3 { overflow-wrap: anywhere }
 [data-mark=with_reminder] { --mark-fill: light-dark(#f8ecd0, #40341a); --mark-ink: light-dark(#70500c, #efd08c) }
 [data-mark=needed_help] { --mark-fill: light-dark(#e7e4f6, #302b4f); --mark-ink: light-dark(#4b4194, #c9c2f7) }
 
+.mark-badge {
+  display: inline-flex;
+  align-items: center;
+  gap: 0.375rem;
+  padding: 0.125rem 0.625rem;
+  border-radius: 1rem;
+  background: var(--mark-fill, var(--muted));
+  color: var(--mark-ink, var(--muted-foreground));
+  font-size: 0.875rem;
+  font-weight: 500;
+  white-space: nowrap;
+}
+
+td.note-cell { max-width: 26rem; white-space: pre-line; overflow-wrap: anywhere }
 .note { padding: 0.5rem 0.75rem; border-radius: var(--radius); background: var(--muted); white-space: pre-line; overflow-wrap: anywhere }
 
 /* Radio buttons that each have a name and a line of explanation. */

@@ -1,3 +1,4 @@
+import test_tabs { becomes_true, css }
 import server/scenarios { TestClient }
 import ./account { joined }
 import ./check_in { add_note, mark_days, nth_day }
@@ -77,5 +78,41 @@ test "tasks are in order of need, by the last 14 days' shared entries" {
     tasks = dana.send(Server.coaching.one_client(id)).tasks
     expect tasks.map(it => it.name) == ["Carts", "Mail", "Bins", "Till"]
     expect tasks.map(it => it.recent.need) == Need.all
+  })
+}
+
+// ## Through the page
+
+test "a coach reads each task's need, its days and the shared notes" with test_tabs {
+  play(() => {
+    Scene { maya, dana, .. } = coached()
+    mark_and_share(maya, 1, [-1], :fine_alone)
+    mark_and_share(maya, 2, [-13], :needed_help)
+    mark_and_share(maya, 3, [-4, -3], :needed_help)
+    mark_and_share(maya, 3, [0], :with_reminder)
+    mark_days(maya, 2, [-2, -1, 0], :needed_help)
+    add_note(maya, 3, 0, "The franker jammed")
+    add_note(maya, 2, 0, "A secret")
+
+    tab = dana.open_tab("/")
+    expect tab.texts(css(".needs li"))
+      == ["Mail Needed help on 2 days", "Bins Needed help on 1 day"]
+    tab.click("maya")
+    expect tab.texts(css("#coached-tasks h2")) == ["Mail", "Bins", "Carts", "Till"]
+    expect tab.texts(css("#coached-tasks .mark-badge"))[2..]
+      == ["Nothing shared lately", "Fine alone"]
+    expect tab.texts(css(".strip li:has([data-mark=needed_help]) small")) == ["25", "26", "16"]
+    expect tab.texts(css(".strip li:has([data-mark=with_reminder]) small")) == ["1"]
+    expect tab.texts(css("tbody tr")) == [
+      "Mar 1, 2027 Mail Fine with a reminder The franker jammed",
+      "Feb 28, 2027 Till Fine alone",
+      "Feb 26, 2027 Mail Needed help",
+      "Feb 25, 2027 Mail Needed help",
+      "Feb 16, 2027 Bins Needed help",
+    ]
+    expect not tab.received_text().contains("A secret")
+
+    maya.send(Server.sharing.make_private(3, nth_day(0)))
+    expect becomes_true(5s, () => not tab.has_text(css("main"), "franker"))
   })
 }

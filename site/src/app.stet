@@ -5,6 +5,8 @@ import site
 import ./layout { Layout }
 import ./account_screen
 import ./check_in_screen
+import ./client_screen
+import ./clients_screen
 import ./home_screen
 import ./reset_screens
 import ./supervisor_screen

@@ -7,8 +7,11 @@ view HomeScreen() at "/" in Shell {
   live profile = await Server.account.profile()
 
   task go_on {
-    if @profile.role is :employee { router.replace("/check-in") }
-    if @profile.role is :supervisor { router.replace("/support") }
+    match @profile.role {
+      :employee => router.replace("/check-in")
+      :coach => router.replace("/employees")
+      :supervisor => router.replace("/support")
+    }
   }
 
   <h1>"Hello, {@profile.name}"</h1>

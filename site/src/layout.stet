@@ -37,6 +37,10 @@ pub view Shell(children: view()) in Layout {
           <NavLink section="tasks"><Icon name={icons.list_checks}/>"My tasks"</NavLink>
           <NavLink section="team"><Icon name={icons.users}/>"My team"</NavLink>
         </nav>
+      } else if @profile.role is :coach {
+        <nav>
+          <NavLink section="employees"><Icon name={icons.users}/>"Employees"</NavLink>
+        </nav>
       }
       <div class="row">
         <a class="account" href="/account" aria-label="Your account">

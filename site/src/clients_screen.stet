@@ -1,0 +1,45 @@
+// A coach's first screen: each employee that they support, with the tasks that need attention.
+import avatar { Avatar }
+import ../../share/marks { recent_days }
+import ../../src/coaching { Client }
+import ../../src/team
+import ./layout { Shell }
+import ./membership { Invitations, NoTeamsYet }
+import ./need_parts { NeedBadge }
+
+view ClientsScreen() at "/employees" in Shell {
+  live clients = await Server.coaching.clients()
+  live invitations = await Server.team.invitations()
+
+  <title>"Employees"</title>
+  <hgroup>
+    <h1>"The people you support"</h1>
+    <p>"From the entries that they have shared with you for the last {recent_days} days."</p>
+  </hgroup>
+  <Invitations invitations={@invitations}/>
+  if @clients.is_empty() and @invitations.is_empty() { <NoTeamsYet/> }
+  <ul class="cards">
+    for client in @clients.sorted_by(it => it.name.lower_ascii()) { <ClientCard client={client}/> }
+  </ul>
+}
+
+view ClientCard(client: Client) {
+  live needing = client.tasks.filter(it => it.recent.need is :help | :reminders)
+
+  <li class="card stack">
+    <div class="row">
+      <Avatar name={client.name}/>
+      <h2><a href="/employees/{client.employee_id}">{client.name}</a></h2>
+    </div>
+    if client.tasks.all(it => it.recent.need is :unknown) {
+      <p class="muted">"Nothing has been shared lately."</p>
+    } else if @needing.is_empty() {
+      <p class="muted">"Everything that was shared lately was fine alone."</p>
+    }
+    <ul class="list needs">
+      for coached in @needing {
+        <li><div>{coached.name}</div><NeedBadge recent={coached.recent}/></li>
+      }
+    </ul>
+  </li>
+}
