@@ -8,7 +8,7 @@ import ../share/roles { Seat }
 import ../share/support { Support }
 import ./pace { DayMark }
 import ./runs
-import ./state { Decision, Entry, Person, State, Task, Team }
+import ./state { Decision, Entry, Person, State, Task, Team, Visit }
 
 pub fn own_profile(db: State, user: User) -> Person { profile_of(db, user.id) }
 
@@ -20,6 +20,17 @@ fn profile_of(db: State, id: Str) -> Person {
 fn tasks_of(db: State, employee_id: Str) -> List<(Int, Task)> {
   db.tasks.all().under(employee_id).map(row => (row.key().1, row.value()))
 }
+
+fn visits_of(db: State, reader: Reader) -> List<(Int, Visit)> {
+  db.visits.all().under(reader.owner).keys().map(key => (key.1, visit_of(db, reader, key.1)))
+}
+
+fn visit_of(db: State, reader: Reader, number: Int) -> Visit {
+  stored = db.visits.get((reader.owner, number)) else fail no_such_visit()
+  stored.read(reader) else panic("a visit's owner is in its key")
+}
+
+fn no_such_visit() -> calls.CallError { calls.not_found("There is no such visit.") }
 
 // ## An employee
 
@@ -38,6 +49,8 @@ pub fn as_employee(db: State, user: User) -> Employee {
 }
 
 pub fn Employee.today(self, now: Moment) -> Date { @person.today(now) }
+
+pub fn Employee.clock(self, now: Moment) -> Moment { @person.wall_clock(now) }
 
 pub fn Employee.team(self, db: State) -> Team { db.team_of(@id) }
 
@@ -69,6 +82,10 @@ pub fn Employee.decisions(self, db: State, number: Int) -> List<Decision> {
 pub fn Employee.run(self, db: State, number: Int) -> Int { runs.length(db, @reader, number) }
 
 pub fn Employee.offer(self, db: State, number: Int) -> Support? { runs.offer(db, @reader, number) }
+
+pub fn Employee.visits(self, db: State) -> List<(Int, Visit)> { visits_of(db, @reader) }
+
+pub fn Employee.visit(self, db: State, number: Int) -> Visit { visit_of(db, @reader, number) }
 
 // ## Someone who is invited
 
@@ -144,8 +161,8 @@ pub fn teams_coached(db: State, user: User) -> List<Coach> {
 
 pub fn Coach.as_teammate(self) -> Teammate { Teammate { employee_id: @employee_id } }
 
-pub fn Coach.employee_today(self, db: State, now: Moment) -> Date {
-  profile_of(db, @employee_id).today(now)
+pub fn Coach.employee_clock(self, db: State, now: Moment) -> Moment {
+  profile_of(db, @employee_id).wall_clock(now)
 }
 
 pub fn Coach.task(self, db: State, number: Int) -> Task {
@@ -166,4 +183,15 @@ pub fn Coach.entries(self, db: State) -> List<DatedEntry> {
   }
 
   found
+}
+
+// An earlier coach's visits are left out, since they were planned around what that coach was shown.
+pub fn Coach.visits(self, db: State) -> List<(Int, Visit)> {
+  visits_of(db, @reader).filter(((_, saved)) => saved.term == @term)
+}
+
+pub fn Coach.visit(self, db: State, number: Int) -> Visit {
+  saved = visit_of(db, @reader, number)
+  if saved.term != @term { fail no_such_visit() }
+  saved
 }

@@ -1,3 +1,4 @@
+import calls { Edit, Seen }
 import server/access_test { Customer }
 import server/scenarios { TestClient }
 import ../share/support { Support }
@@ -8,6 +9,8 @@ import ./offers { answer_offer, five_days }
 import ./sharing { share_days }
 import ./task_list { add_task }
 import ./team { add_to_team, send_invitation }
+import ./visit_plan { Plan }
+import ./visits { next_visit, plan_at }
 
 // This fails if a user can see or change what's another's. It finds each export by itself.
 test "each route keeps users apart" with scenarios {
@@ -28,6 +31,7 @@ fn set_up_users(name: Str) -> Customer {
   _ = add_to_team(employee, :coach, "coach-{name}", coach)
   _ = add_to_team(employee, :supervisor, "boss-{name}", supervisor)
   add_records(employee, name)
+  add_visits(employee, coach, id, name)
   newcomer = joined("new-{name}")
   send_invitation(newcomer, :coach, "coach-{name}")
   Customer {
@@ -48,4 +52,11 @@ fn add_records(employee: TestClient, name: Str) {
     number = add_task(employee, "{name} {level.name}", :independent)
     employee.send(Server.offers.choose_more(number, level))
   }
+}
+
+fn add_visits(employee: TestClient, coach: TestClient, id: Str, name: Str) {
+  for day in [6, 7] { coach.send(Server.visits.add(id, plan_at(day, 10))) }
+  coach.send(Server.visits.cancel(Seen.of(next_visit(employee))))
+  with_message = Plan { ..plan_at(7, 10), message: "{name}'s visit" }
+  _ = coach.send(Server.visits.change(id, 2, Edit.of(plan_at(7, 10), with_message)))
 }

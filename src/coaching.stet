@@ -21,7 +21,7 @@ pub SharedEntry is fields.Fields
 
 fn client(db: State, coach: Coach, now: Moment) -> Client {
   (teammate, today, shared) =
-    (coach.as_teammate(), coach.employee_today(db, now), coach.entries(db))
+    (coach.as_teammate(), time.date(coach.employee_clock(db, now)), coach.entries(db))
   var tasks = teammate.current_tasks(db).map(((number, saved)) => {
     marks = shared
       .filter(it => it.task_number == number)

@@ -3,7 +3,7 @@
 import server/private_rows { Reader }
 import ../share/roles { Seat }
 import ./runs
-import ./state { Holder, State, Team }
+import ./state { Holder, State, Team, Visit }
 
 pub fn profiles_are_own(before: State, after: State, author: Str) -> Bool {
   after.people.all_changes(before.people, (id, _, _) => id == author)
@@ -95,4 +95,24 @@ pub fn new_support_has_no_run(before: State, after: State, author: Reader) -> Bo
       or old_task?.support == new_task?.support
       or runs.length(after, author, key.1) == 0
   })
+}
+
+pub fn visit_changes_are_allowed(before: State, after: State, author: Str) -> Bool {
+  after.visits.all_changes(before.visits, (key, old_row, new_row) => {
+    reader = private_rows.read_as(key.0)
+    was = old_row?.read(reader)
+    now = new_row?.read(reader) else return false
+    if now.status is :confirmed | :other_time_wanted {
+      return author == key.0 and was is some(earlier) and is_reply(earlier, now)
+    }
+
+    team = before.team_of(key.0)
+    team.coach == :joined(author)
+      and now.term == team.coach_term
+      and (was?.term else now.term) == now.term
+  })
+}
+
+fn is_reply(was: Visit, now: Visit) -> Bool {
+  was.status != :canceled and was.term == now.term and was.plan == now.plan
 }

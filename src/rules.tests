@@ -6,6 +6,8 @@ import ../share/marks { Mark }
 import ../share/roles { Role }
 import ../share/support { Support }
 import ./check_in { nth_day }
+import ./visit_plan { Status }
+import ./visits { plan_at }
 import ./state { Decision, Entry, Person, Task }
 
 fn person(name: Str, role: Role) -> Person {
@@ -31,6 +33,7 @@ fn sample_state() -> State {
   sample.tasks.insert(("maya", 2), Task { ..till, name: "Bins" })
   for offset in -5..0 { set_entry(edit sample, offset) }
   for offset in -4..0 { set_entry(edit sample, offset, number: 2) }
+  set_visit(edit sample, :proposed)
   sample
 }
 
@@ -128,4 +131,17 @@ test "support goes down only to the level that she was offered" {
 
 test "a change of support starts a new run" {
   expect not is_allowed("maya", db => set_support(edit db, 1, :nearby))
+}
+
+fn set_visit(edit db: State, status: Status, hour: Int = 10) {
+  db.visits.put(("maya", 1), Private("maya", Visit { term: 0, plan: plan_at(1, hour), status }))
+}
+
+test "only her coach plans a visit, and only she replies to it" {
+  expect is_allowed("dana", db => set_visit(edit db, :changed, hour: 11))
+  expect not is_allowed(each("maya", "sam"), db => set_visit(edit db, :changed, hour: 11))
+  expect is_allowed("maya", db => set_visit(edit db, :confirmed))
+  expect not is_allowed("maya", db => set_visit(edit db, :confirmed, hour: 11))
+  expect not is_allowed("dana", db => set_visit(edit db, :confirmed))
+  expect not is_allowed("dana", db => db.visits.remove(("maya", 1)))
 }

@@ -9,6 +9,7 @@ import ../share/marks { Mark }
 import ../share/roles { Role, Seat }
 import ../share/support { Support }
 import ./rules
+import ./visit_plan { Plan, Status }
 
 // A form shows the message that follows each `where`.
 pub type UserName = Text
@@ -24,9 +25,14 @@ pub type Note = Text where it.char_count() <= 1_000, "Keep the note to 1,000 cha
 // them.
 pub data Person { name: UserName, email: Text, role: Role, time_zone: Text }
 
-pub fn Person.today(self, now: Moment) -> Date {
-  tzdata.load(@time_zone)?.to_local(now).date else time.date(now)
+// What their clock shows, as the Moment at which a clock in UTC would show the same.
+pub fn Person.wall_clock(self, now: Moment) -> Moment {
+  zone = tzdata.load(@time_zone) else return now
+  local = zone.to_local(now)
+  local.date.at(local.time)
 }
+
+pub fn Person.today(self, now: Moment) -> Date { time.date(@wall_clock(now)) }
 
 // All of this is the agreed support, which her whole team may see.
 pub data Task { name: TaskName, helps: HelpNote, support: Support, is_active: Bool = true }
@@ -80,6 +86,9 @@ pub TeamIndexes is store.Indexes<Text, Team> {
   }
 }
 
+// `term` is that of the coach who planned it.
+pub data Visit { term: Int, plan: Plan, status: Status }
+
 // An employee's rows have her id first in their keys. She has her own numbering, from 1, since ids
 // that the whole server shared would show how many hidden rows came between two visible ones.
 pub type State {
@@ -90,6 +99,7 @@ pub type State {
   pub entries: store.Table<(Text, Int, Date), Private<Entry>, store.InMemory, EntryIndexes> =
     store.Table(),
   pub decisions: store.Table<(Text, Int), Private<List<Decision>>> = store.Table(),  // by task
+  pub visits: store.Table<(Text, Int), Private<Visit>> = store.Table(),
 }
 
 pub State is store.Tables
@@ -111,7 +121,7 @@ pub State is saved_state.Stored {
   // saved.
   fn rules(before: State, after: State, edit tx: saved_state.Tx) {
     // A new table won't compile until it's listed here.
-    State { people: _, teams: _, tasks: _, entries: _, decisions: _ } = after
+    State { people: _, teams: _, tasks: _, entries: _, decisions: _, visits: _ } = after
     reader = private_rows.read_as(tx.user_id)
 
     tx.guard_rule(
@@ -148,6 +158,10 @@ pub State is saved_state.Stored {
     tx.guard_rule(
       "a change of support starts a new run",
       rules.new_support_has_no_run(before, after, reader),
+    )
+    tx.guard_rule(
+      "only her coach plans a visit, and only she replies to it",
+      rules.visit_changes_are_allowed(before, after, tx.user_id),
     )
   }
 }

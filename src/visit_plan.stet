@@ -1,0 +1,24 @@
+// What a coach plans for a visit, and how it stands.
+import time { Date, TimeOfDay }
+
+pub type Minutes = Int where 5 <= it <= 720, "Enter from 5 to 720 minutes."
+pub type Message = Text where it.char_count() <= 1_000, "Keep this to 1,000 characters."
+
+// The day and the time are as the clock shows them at her workplace.
+pub data Plan {
+  day: Date,
+  starts: TimeOfDay,
+  minutes: Minutes,
+  task_numbers: List<Int>,
+  message: Message,
+}
+
+pub type Status = proposed | changed | confirmed | other_time_wanted | canceled
+
+// These two are readings of that clock, to compare with `Person.wall_clock`.
+pub fn Plan.start(self) -> Moment { @day.at(@starts) }
+pub fn Plan.end(self) -> Moment { @start() + 1m * @minutes }
+
+pub fn Plan.overlaps(self, other: Plan) -> Bool {
+  @start() < other.end() and other.start() < @end()
+}

@@ -1,0 +1,159 @@
+// Visits. Her coach plans them around tasks, and she says whether the time suits her.
+import calls { Edit, Seen }
+import server/backend { Now, User }
+import server/private_rows { Private }
+import ./access { Coach, Employee, Teammate }
+import ./state { State, Visit }
+import ./visit_plan { Plan, Status }
+
+// What a reply or a cancellation depends on.
+pub data Booking { employee_id: Text, number: Int, plan: Plan, status: Status }
+
+pub data ShownVisit { booking: Booking, employee_name: Text, task_names: List<Text>, is_over: Bool }
+
+fn Booking.new(employee_id: Str, number: Int, saved: Visit) -> Booking {
+  Booking { employee_id, number, plan: saved.plan, status: saved.status }
+}
+
+fn shown(
+  booking: Booking,
+  employee_name: Str,
+  task_names: List<Text>,
+  clock: Moment,
+) -> ShownVisit {
+  ShownVisit { booking, employee_name, task_names, is_over: booking.plan.end() <= clock }
+}
+
+fn check_is_open(saved: Visit, clock: Moment) {
+  if saved.status == :canceled { fail calls.invalid("That visit has been canceled.") }
+  if saved.plan.end() <= clock { fail calls.invalid("That visit is already over.") }
+}
+
+// ## Her coach's side
+
+// Every visit to the employees that they coach, soonest first.
+export query agenda(user: User, db: State, now: Now) -> List<ShownVisit> {
+  var visits = List<ShownVisit>()
+  for coach in access.teams_coached(db, user) {
+    (name, clock) = (coach.as_teammate().employee_name(db), coach.employee_clock(db, now))
+    for (number, saved) in coach.visits(db) {
+      task_names = saved.plan.task_numbers.map(it => coach.task(db, it).name)
+      visits.push(shown(Booking(coach.employee_id, number, saved), name, task_names, clock))
+    }
+  }
+
+  visits.sorted_by(it => it.booking.plan.start())
+}
+
+export query plan_of(user: User, db: State, employee_id: Text, number: Int) -> Plan {
+  access.as_coach(db, user, employee_id).visit(db, number).plan
+}
+
+export mutation add(user: User, edit db: State, now: Now, employee_id: Text, plan: Plan) {
+  coach = access.as_coach(db, user, employee_id)
+  number = db.visits.count_under(employee_id) + 1
+  check_plan(db, coach, plan, now, [])
+  check_is_free(db, user, employee_id, number, plan)
+  visit = Visit { term: coach.term, plan, status: :proposed }
+  db.visits.insert((employee_id, number), Private(employee_id, visit))
+}
+
+// She's asked again after any change, since she agreed to the plan as it was.
+export mutation change(
+  user: User,
+  edit db: State,
+  now: Now,
+  employee_id: Text,
+  number: Int,
+  edited: Edit<Plan>,
+) -> Plan {
+  coach = access.as_coach(db, user, employee_id)
+  saved = coach.visit(db, number)
+  check_is_open(saved, coach.employee_clock(db, now))
+  plan = edited.over(saved.plan)
+  if plan == saved.plan { return plan }
+
+  check_plan(db, coach, plan, now, saved.plan.task_numbers)
+  check_is_free(db, user, employee_id, number, plan)
+  db.visits.put((employee_id, number), Private(employee_id, Visit {
+    ..saved,
+    plan,
+    status: :changed,
+  }))
+
+  plan
+}
+
+// The visit stays on her list, marked as canceled, so that it doesn't vanish without a word.
+export mutation cancel(user: User, edit db: State, now: Now, seen: Seen<Booking>) {
+  Booking { employee_id, number, .. } = seen.value
+  coach = access.as_coach(db, user, employee_id)
+  saved = coach.visit(db, number)
+  check_is_open(saved, coach.employee_clock(db, now))
+  seen.check_unchanged(Booking(employee_id, number, saved))
+  db.visits.put((employee_id, number), Private(employee_id, Visit { ..saved, status: :canceled }))
+}
+
+// `planned_before` has the tasks that may stay in the plan, even if she has since put them away.
+fn check_plan(db: State, coach: Coach, plan: Plan, now: Moment, planned_before: [Int]) {
+  if plan.start() < coach.employee_clock(db, now) {
+    fail calls.invalid("That time has already passed.")
+  }
+
+  if plan.task_numbers.is_empty() {
+    fail calls.invalid("Choose at least one task for the visit.")
+  }
+
+  current = coach.as_teammate().current_tasks(db).map(it => it.0)
+  for at, number in plan.task_numbers {
+    if not current.has(number) and not planned_before.has(number) {
+      fail calls.invalid("One of those tasks is no longer on their list.")
+    }
+
+    if plan.task_numbers[..at].has(number) { fail calls.invalid("Choose each task only once.") }
+  }
+}
+
+fn check_is_free(db: State, user: User, employee_id: Str, number: Int, plan: Plan) {
+  for coach in access.teams_coached(db, user) {
+    for (other_number, other) in coach.visits(db) {
+      is_same_visit = coach.employee_id == employee_id and other_number == number
+      if is_same_visit or other.status == :canceled or not other.plan.overlaps(plan) { continue }
+      name = coach.as_teammate().employee_name(db)
+      fail calls.invalid("You already have a visit with {name} at that time.")
+    }
+  }
+}
+
+// ## Her side
+
+// Her visits that are still to come, soonest first.
+export query mine(user: User, db: State, now: Now) -> List<ShownVisit> {
+  me = access.as_employee(db, user)
+  (name, clock) = (me.as_teammate().employee_name(db), me.clock(now))
+  visits = me.visits(db).map(((number, saved)) => {
+    task_names = saved.plan.task_numbers.map(it => me.task(db, it).name)
+    shown(Booking(me.id, number, as_it_stands(db, me, saved)), name, task_names, clock)
+  })
+
+  visits.filter(it => not it.is_over).sorted_by(it => it.booking.plan.start())
+}
+
+export mutation reply(user: User, edit db: State, now: Now, seen: Seen<Booking>, suits_her: Bool) {
+  me = access.as_employee(db, user)
+  number = seen.value.number
+  saved = me.visit(db, number)
+  check_is_open(as_it_stands(db, me, saved), me.clock(now))
+  seen.check_unchanged(Booking(me.id, number, saved))
+  status: Status = if suits_her { :confirmed } else { :other_time_wanted }
+  db.visits.put((me.id, number), Private(me.id, Visit { ..saved, status }))
+}
+
+// A coach who is no longer on her team won't be coming.
+fn as_it_stands(db: State, me: Employee, saved: Visit) -> Visit {
+  if me.team(db).current_term() == saved.term {
+    saved
+  } else {
+    Visit { ..saved, status: :canceled }
+  }
+}

@@ -1,0 +1,103 @@
+import tasks
+import time { TimeOfDay }
+import server/scenarios { TestClient, wait }
+import ./account { joined }
+import ./check_in { nth_day }
+import ./coaching { coached, Scene }
+import ./main { play }
+import ./task_list { add_task }
+import ./team { add_to_team, dismiss }
+
+with scenarios
+
+// An hour's visit about her first task.
+pub fn plan_at(offset: Int, hour: Int, minute: Int = 0) -> Plan {
+  starts = TimeOfDay.of(hour, minute, 0) else panic("that's a time")
+  Plan { day: nth_day(offset), starts, minutes: 60, task_numbers: [1], message: "" }
+}
+
+pub fn next_visit(employee: TestClient) -> Booking {
+  copy employee.send(Server.visits.mine())[0].booking
+}
+
+test "she replies to a visit, and is asked again when it's moved" {
+  play(() => {
+    Scene { maya, dana, id } = coached()
+    dana.send(Server.visits.add(id, plan_at(2, 10)))
+    maya.send(Server.visits.reply(Seen.of(next_visit(maya)), true))
+    _ = dana.send(Server.visits.change(id, 1, Edit.of(plan_at(2, 10), plan_at(2, 10))))
+    seen = next_visit(maya)
+    expect seen.status == :confirmed
+
+    _ = dana.send(Server.visits.change(id, 1, Edit.of(plan_at(2, 10), plan_at(2, 10, 30))))
+    expect maya.send(Server.visits.reply(Seen.of(seen), true)) fails e
+      and e.code == "changed_elsewhere"
+    expect next_visit(maya).status == :changed
+  })
+}
+
+test "a visit needs a time that's still to come where she works, and some of her current tasks" {
+  play(() => {
+    Scene { maya, dana, id } = coached()
+    maya.send(Server.task_list.set_active(2, false))
+    expect dana.send(Server.visits.add(id, plan_at(0, 8))) fails e and e.message.contains("passed")
+    choices: List<List<Int>> = [[], [2], [9], [1, 1]]
+    for task_numbers in choices {
+      plan = Plan { ..plan_at(1, 10), task_numbers }
+      expect dana.send(Server.visits.add(id, plan)) fails e and e.kind is :invalid
+    }
+
+    kai = joined("kai", time_zone: "Pacific/Honolulu")
+    _ = add_task(kai, "Till")
+    dana.send(Server.visits.add(add_to_team(kai, :coach, "dana", dana), plan_at(0, 8)))
+  })
+}
+
+test "a coach can't be in two places at once, even by sending both together" {
+  play(() => {
+    simulate(only: [], () => {
+      (Scene { maya, dana, id }, leo) = (coached(), joined("leo"))
+      _ = add_task(leo, "Till")
+      ids = [copy id, add_to_team(leo, :coach, "dana", dana)]
+      replies =
+        tasks.map_index(2, i => dana.post_call(Server.visits.add(ids[i], plan_at(1, 10, 30 * i))))
+      expect replies.count(reply => reply.status() == 200) == 1
+      dana.send(Server.visits.add(id, plan_at(1, 9)))
+      dana.send(Server.visits.cancel(Seen.of(next_visit(maya))))
+      dana.send(Server.visits.add(id, plan_at(1, 9)))
+    })
+  })
+}
+
+test "a visit that's canceled or over can't be answered or changed" {
+  play(() => {
+    Scene { maya, dana, id } = coached()
+    dana.send(Server.visits.add(id, plan_at(0, 10)))
+    seen = Seen.of(next_visit(maya))
+    reason = each("canceled", "over")
+    if reason == "over" { wait(2h) } else { dana.send(Server.visits.cancel(seen)) }
+    expect maya.send(Server.visits.reply(seen, true)) fails e and e.message.contains(reason)
+    moving = Server.visits.change(id, 1, Edit.of(plan_at(0, 10), plan_at(1, 10)))
+    expect dana.send(moving) fails e and e.message.contains(reason)
+    expect maya.send(Server.visits.mine()).is_empty() == (reason == "over")
+  })
+}
+
+test "only her coach plans her visits, and they're off when that coach goes" {
+  play(() => {
+    Scene { maya, dana, id } = coached()
+    (sam, noor) = (joined("sam", :supervisor), joined("noor", :coach))
+    _ = add_to_team(maya, :supervisor, "sam", sam)
+    dana.send(Server.visits.add(id, plan_at(1, 10)))
+    seen = Seen.of(next_visit(maya))
+    expect dana.send(Server.visits.reply(seen, true)) fails e and e.kind is :forbidden
+    dismiss(maya, :coach)
+    for caller in [copy maya, dana, sam, copy noor] {
+      expect caller.send(Server.visits.add(id, plan_at(2, 10))) fails e and e.kind is :not_found
+    }
+
+    _ = add_to_team(maya, :coach, "noor", noor)
+    expect next_visit(maya).status == :canceled and noor.send(Server.visits.agenda()).is_empty()
+    expect noor.send(Server.visits.plan_of(id, 1)) fails e and e.kind is :not_found
+  })
+}
