@@ -22,6 +22,7 @@ h1, h2, h3 { overflow-wrap: anywhere }
 .cards { display: grid; gap: 0.875rem; padding: 0; list-style: none }
 .cards:empty { display: none }
 .cards :is(h2, h3) { font-size: 1.125rem }
+.tiles { display: grid; grid-template-columns: repeat(auto-fill, minmax(min(100%, 20rem), 1fr)); gap: 0.875rem }
 
 /* A task's name and what helps, with its level of support at the end. */
 .task-line { display: flex; flex-wrap: wrap; align-items: baseline; gap: 0.25rem 1.5rem }

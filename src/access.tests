@@ -56,6 +56,7 @@ fn add_records(employee: TestClient, name: Str) {
 
 fn add_visits(employee: TestClient, coach: TestClient, id: Str, name: Str) {
   for day in [6, 7] { coach.send(Server.visits.add(id, plan_at(day, 10))) }
+  employee.send(Server.visits.reply(Seen.of(next_visit(employee)), false))
   coach.send(Server.visits.cancel(Seen.of(next_visit(employee))))
   with_message = Plan { ..plan_at(7, 10), message: "{name}'s visit" }
   _ = coach.send(Server.visits.change(id, 2, Edit.of(plan_at(7, 10), with_message)))

@@ -95,8 +95,10 @@ test "a coach reads each task's need, its days and the shared notes" with test_t
     add_note(maya, 2, 0, "A secret")
 
     tab = dana.open_tab("/")
-    expect tab.texts(css(".needs li"))
-      == ["Mail Needed help on 2 days", "Bins Needed help on 1 day"]
+    expect tab.texts(css(".needs li")) == [
+      "Mail No visit planned yet Needed help on 2 days",
+      "Bins No visit planned yet Needed help on 1 day",
+    ]
     tab.click("maya")
     expect tab.texts(css("#coached-tasks h2")) == ["Mail", "Bins", "Carts", "Till"]
     expect tab.texts(css("#coached-tasks .mark-badge"))[2..]

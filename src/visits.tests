@@ -1,9 +1,10 @@
 import tasks
+import test_tabs { css }
 import time { TimeOfDay }
 import server/scenarios { TestClient, wait }
 import ./account { joined }
 import ./check_in { nth_day }
-import ./coaching { coached, Scene }
+import ./coaching { coached, mark_and_share, Scene }
 import ./main { play }
 import ./task_list { add_task }
 import ./team { add_to_team, dismiss }
@@ -99,5 +100,66 @@ test "only her coach plans her visits, and they're off when that coach goes" {
     _ = add_to_team(maya, :coach, "noor", noor)
     expect next_visit(maya).status == :canceled and noor.send(Server.visits.agenda()).is_empty()
     expect noor.send(Server.visits.plan_of(id, 1)) fails e and e.kind is :not_found
+  })
+}
+
+// ## Through the page
+
+test "a coach plans a visit around the tasks that need one, and moves it when she asks"
+    with test_tabs {
+  play(() => {
+    Scene { maya, dana, .. } = coached()
+    mark_and_share(maya, 1, [0], :fine_alone)
+    mark_and_share(maya, 2, [0], :with_reminder)
+    mark_and_share(maya, 3, [0], :needed_help)
+    theirs = dana.open_tab("/")
+    theirs.click("Plan a visit with maya")
+    expect theirs.value("Day") == "2027-03-02"
+    theirs.type("Day", "2027-02-26")
+    theirs.click("Plan this visit")
+    expect theirs.is_visible("That time has already passed.")
+    theirs.type("Day", "2027-03-04")
+    theirs.type("Minutes", "90")
+    theirs.click("Plan this visit")
+
+    hers = maya.open_tab("/visits")
+    expect hers.texts(css(".facts > *"))
+      == ["Thursday, Mar 4", "10:00 AM to 11:30 AM", "Mail and Bins"]
+    hers.click("Ask for another time: Thursday, Mar 4 at 10:00 AM")
+    wait(4s)
+    expect theirs.texts(css(".visit .badge")) == ["Asked for another time"]
+    theirs.click("Change: Thursday, Mar 4 at 10:00 AM")
+    theirs.type("Starts at", "14:00")
+    theirs.click(css("input[value='2']"))
+    theirs.click("Save changes")
+
+    hers.visit("/check-in")
+    expect hers.texts(css(".visit .badge")) == ["Changed. Does this work?"]
+    hers.click("That works: Thursday, Mar 4 at 2:00 PM")
+    theirs.visit("/employees")
+    expect theirs.texts(css(".needs small")) == ["Visit on Thursday, Mar 4", "No visit planned yet"]
+  })
+}
+
+test "a coach's agenda is in order of time, and she sees a visit that's canceled" with test_tabs {
+  play(() => {
+    (Scene { maya, dana, id }, leo) = (coached(), joined("leo"))
+    _ = add_task(leo, "Till")
+    for offset in [3, 0] { dana.send(Server.visits.add(id, plan_at(offset, 10))) }
+    dana.send(Server.visits.add(add_to_team(leo, :coach, "dana", dana), plan_at(2, 10)))
+    mark_and_share(maya, 1, [0], :needed_help)
+    wait(3h)
+    tab = dana.open_tab("/agenda")
+    expect tab.texts(css("main > .tiles h3")) == ["Wednesday, Mar 3", "Thursday, Mar 4"]
+    expect tab.is_visible("Earlier visits (1)")
+    tab.click("Cancel: Thursday, Mar 4 at 10:00 AM")
+    tab.click("Cancel the visit")
+    expect maya.open_tab("/visits").texts(css(".visit .badge")) == ["Canceled"]
+
+    // A visit that's over, one that's canceled and Leo's all leave her task without one.
+    tab.click("Employees")
+    expect tab.texts(css(".needs small")) == ["No visit planned yet"]
+    tab.click("maya")
+    expect tab.texts(css(".visit h3")) == ["Thursday, Mar 4"]
   })
 }

@@ -13,6 +13,8 @@ import ./supervisor_screen
 import ./task_screen
 import ./tasks_screen
 import ./team_screen
+import ./visit_form
+import ./visits_screens
 import ./welcome { Welcome }
 
 // The page's settings, which an ordinary app leaves as they are.

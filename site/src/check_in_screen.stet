@@ -5,16 +5,19 @@ import time { Date }
 import ../../src/check_in { CheckIn, WeekDay }
 import ../../src/offers
 import ../../src/sharing { CurrentCoach }
+import ../../src/visits
 import ./check_in_line { CheckInLine }
 import ./dates { long_day }
 import ./layout { Shell }
 import ./offer_card { OfferCard }
 import ./sharing_parts { ShareButton }
+import ./visit_card { EmployeeVisit }
 
 view CheckInScreen(day: Date? = none) at "/check-in" in Shell {
   live shown = await Server.check_in.on_day(day)
   live open_offers = await Server.offers.open()
   live coach = await Server.sharing.my_coach()
+  live coming = await Server.visits.mine()
 
   <title>"Check in"</title>
   <hgroup>
@@ -37,6 +40,10 @@ view CheckInScreen(day: Date? = none) at "/check-in" in Shell {
       // press.
       <aside class="stack">
         for offer in @open_offers { <OfferCard offer={offer}/> }
+        if not @coming.is_empty() { <h2>"Coming up"</h2> }
+        for visit in @coming[..min(2, @coming.size)] key visit.booking.number {
+          <EmployeeVisit visit={visit}/>
+        }
       </aside>
     </div>
   }

@@ -1,18 +1,23 @@
 // One employee, as her coach sees her.
+import icons { Icon }
 import locale
 import time { Date }
 import extra/data_table { DataTable }
 import ../../share/marks { recent_days }
 import ../../src/coaching { CoachedTask, SharedEntry }
+import ../../src/visits
 import ./layout { BackLink, Shell }
 import ./mark_parts { entry_columns, MarkBadge }
 import ./membership { LeaveButton }
 import ./need_parts { DayStrip, NeedBadge, StripLegend }
 import ./support_parts { SupportLevel, WhatHelps }
+import ./visits_screens { CoachVisits }
 
 view ClientScreen(id: Text) at "/employees/{id}" in Shell {
   live client = await Server.coaching.one_client(id)
   live entries = await Server.coaching.shared_entries(id)
+  live agenda = await Server.visits.agenda()
+  live coming = @agenda.filter(it => it.booking.employee_id == id and not it.is_over)
 
   <title>{@client.name}</title>
   <BackLink href="/employees" label="Everyone you support"/>
@@ -21,13 +26,24 @@ view ClientScreen(id: Text) at "/employees/{id}" in Shell {
       <h1>{@client.name}</h1>
       <p>"Tasks in order of need, from what was shared for the last {recent_days} days."</p>
     </hgroup>
+    <a class="button primary" href="/employees/{id}/new-visit">
+      <Icon name={icons.calendar_plus}/>
+      "Plan a visit"
+    </a>
   </header>
-  <div class="stack">
-    if @client.tasks.is_empty() { <p class="empty">"No tasks are listed yet."</p> }
-    <ul class="cards" id="coached-tasks">
-      for coached in @client.tasks { <TaskCard coached={coached} today={@client.today}/> }
-    </ul>
-    <StripLegend/>
+  <div class="with-aside">
+    <div class="stack">
+      if @client.tasks.is_empty() { <p class="empty">"No tasks are listed yet."</p> }
+      <ul class="cards" id="coached-tasks">
+        for coached in @client.tasks { <TaskCard coached={coached} today={@client.today}/> }
+      </ul>
+      <StripLegend/>
+    </div>
+    <aside class="stack">
+      <h2>"Coming up"</h2>
+      if @coming.is_empty() { <p class="empty">"No visits are planned."</p> }
+      <CoachVisits visits={@coming}/>
+    </aside>
   </div>
   <section>
     <h2>"Shared entries"</h2>

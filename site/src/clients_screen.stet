@@ -3,6 +3,8 @@ import avatar { Avatar }
 import ../../share/marks { recent_days }
 import ../../src/coaching { Client }
 import ../../src/team
+import ../../src/visits { Booking }
+import ./dates { long_day }
 import ./layout { Shell }
 import ./membership { Invitations, NoTeamsYet }
 import ./need_parts { NeedBadge }
@@ -10,6 +12,10 @@ import ./need_parts { NeedBadge }
 view ClientsScreen() at "/employees" in Shell {
   live clients = await Server.coaching.clients()
   live invitations = await Server.team.invitations()
+  live agenda = await Server.visits.agenda()
+  live coming = @agenda
+    .filter(it => not it.is_over and it.booking.status is not :canceled)
+    .map(it => it.booking)
 
   <title>"Employees"</title>
   <hgroup>
@@ -19,17 +25,29 @@ view ClientsScreen() at "/employees" in Shell {
   <Invitations invitations={@invitations}/>
   if @clients.is_empty() and @invitations.is_empty() { <NoTeamsYet/> }
   <ul class="cards">
-    for client in @clients.sorted_by(it => it.name.lower_ascii()) { <ClientCard client={client}/> }
+    for client in @clients.sorted_by(it => it.name.lower_ascii()) {
+      <ClientCard
+        client={client}
+        coming={@coming.filter(it => it.employee_id == client.employee_id)}
+      />
+    }
   </ul>
 }
 
-view ClientCard(client: Client) {
+view ClientCard(client: Client, coming: List<Booking>) {
   live needing = client.tasks.filter(it => it.recent.need is :help | :reminders)
 
   <li class="card stack">
     <div class="row">
       <Avatar name={client.name}/>
       <h2><a href="/employees/{client.employee_id}">{client.name}</a></h2>
+      <a
+        class="button end"
+        href="/employees/{client.employee_id}/new-visit"
+        aria-label="Plan a visit with {client.name}"
+      >
+        "Plan a visit"
+      </a>
     </div>
     if client.tasks.all(it => it.recent.need is :unknown) {
       <p class="muted">"Nothing has been shared lately."</p>
@@ -38,8 +56,18 @@ view ClientCard(client: Client) {
     }
     <ul class="list needs">
       for coached in @needing {
-        <li><div>{coached.name}</div><NeedBadge recent={coached.recent}/></li>
+        <li>
+          <div>{coached.name}<small>{next_visit_for(coached.number, coming)}</small></div>
+          <NeedBadge recent={coached.recent}/>
+        </li>
       }
     </ul>
   </li>
+}
+
+fn next_visit_for(task_number: Int, coming: [Booking]) -> Text {
+  booking = coming.first_where(it => it.plan.task_numbers.has(task_number))
+    else return "No visit planned yet"
+  if booking.status is :other_time_wanted { return "Asked for another time" }
+  "Visit on {long_day(booking.plan.day)}"
 }

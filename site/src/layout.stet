@@ -35,11 +35,13 @@ pub view Shell(children: view()) in Layout {
         <nav>
           <NavLink section="check-in"><Icon name={icons.circle_check}/>"Check in"</NavLink>
           <NavLink section="tasks"><Icon name={icons.list_checks}/>"My tasks"</NavLink>
+          <NavLink section="visits"><Icon name={icons.calendar}/>"Visits"</NavLink>
           <NavLink section="team"><Icon name={icons.users}/>"My team"</NavLink>
         </nav>
       } else if @profile.role is :coach {
         <nav>
           <NavLink section="employees"><Icon name={icons.users}/>"Employees"</NavLink>
+          <NavLink section="agenda"><Icon name={icons.calendar}/>"Visits"</NavLink>
         </nav>
       }
       <div class="row">

@@ -1,0 +1,111 @@
+// A visit, with the buttons for whoever is looking at it.
+import calls
+import icons { Icon }
+import locale
+import widgets/dialog
+import ../../src/visit_plan { Status }
+import ../../src/visits { ShownVisit }
+import ./dates { long_day }
+
+table said_to_her(status: Status) -> Str {
+  :proposed          => "Does this time work?"
+  :changed           => "Changed. Does this work?"
+  :confirmed         => "You said this works"
+  :other_time_wanted => "You asked for another time"
+  :canceled          => "Canceled"
+}
+
+table said_to_coach(status: Status) -> Str {
+  :proposed or :changed => "Waiting for a reply"
+  :confirmed            => "Confirmed"
+  :other_time_wanted    => "Asked for another time"
+  :canceled             => "Canceled"
+}
+
+table tone(status: Status) -> Literal {
+  :changed or :other_time_wanted => "warning"
+  :confirmed                     => "success"
+  :proposed or :canceled         => ""
+}
+
+fn when(visit: ShownVisit) -> Text {
+  "{long_day(visit.booking.plan.day)} at {locale.time(visit.booking.plan.starts)}"
+}
+
+pub view EmployeeVisit(visit: ShownVisit) {
+  live status = visit.booking.status
+  live decision = calls.deciding_on(visit.booking)
+
+  <article class="card stack visit" class.canceled={@status is :canceled}>
+    <div><span class="badge {tone(@status)}">{said_to_her(@status)}</span></div>
+    <VisitFacts visit={visit}/>
+    if @status is not :canceled {
+      <div class="row">
+        if @status is not :confirmed {
+          <button
+            aria-label="That works: {when(visit)}"
+            on.click={await Server.visits.reply(@decision.seen, true)}
+          >
+            "That works"
+          </button>
+        }
+        if @status is not :other_time_wanted {
+          <button
+            aria-label="Ask for another time: {when(visit)}"
+            on.click={await Server.visits.reply(@decision.seen, false)}
+          >
+            "Ask for another time"
+          </button>
+        }
+      </div>
+    }
+  </article>
+}
+
+pub view CoachVisit(visit: ShownVisit) {
+  live booking = visit.booking
+  live decision = calls.deciding_on(@booking)
+
+  fn cancel() {
+    question: Text = "Cancel the visit on {when(visit)}?"
+    if await dialog.confirm(question, accept: "Cancel the visit", decline: "Keep it") {
+      await Server.visits.cancel(@decision.seen)
+    }
+  }
+
+  <article class="card stack visit" class.canceled={@booking.status is :canceled}>
+    <div class="row">
+      <a href="/employees/{@booking.employee_id}">{visit.employee_name}</a>
+      <span class="badge end {tone(@booking.status)}">{said_to_coach(@booking.status)}</span>
+    </div>
+    <VisitFacts visit={visit}/>
+    if @booking.status is not :canceled and not visit.is_over {
+      <div class="row">
+        <a
+          class="button small"
+          href="/employees/{@booking.employee_id}/visits/{@booking.number}"
+          aria-label="Change: {when(visit)}"
+        >
+          "Change"
+        </a>
+        <button class="small ghost" aria-label="Cancel: {when(visit)}" on.click={await cancel()}>
+          "Cancel"
+        </button>
+      </div>
+    }
+  </article>
+}
+
+view VisitFacts(visit: ShownVisit) {
+  live plan = visit.booking.plan
+
+  <div class="facts">
+    <h3>{long_day(@plan.day)}</h3>
+    <p class="hours">
+      <Icon name={icons.clock}/>
+      "{locale.time(@plan.starts)} to {locale.time(@plan.starts.plus(1m * @plan.minutes))}"
+    </p>
+    <p class="about"><Icon name={icons.list_checks}/>{locale.list(visit.task_names)}</p>
+  </div>
+  if not @plan.message.is_blank() { <p class="note">{@plan.message}</p> }
+}

@@ -1,0 +1,93 @@
+// The screens where a coach plans a visit, and changes one.
+import editing { Draft }
+import router
+import time { TimeOfDay }
+import ../../src/coaching { Client }
+import ../../src/visit_plan { Plan }
+import ../../src/visits
+import ./layout { Field, Shell }
+import ./need_parts { NeedBadge }
+
+// An hour tomorrow morning, for the tasks where she has needed help or a reminder.
+fn suggested_plan(client: Client) -> Plan {
+  Plan {
+    day: client.today.plus_days(1) else client.today,
+    starts: TimeOfDay { hour: 10, minute: 0, second: 0, ms: 0 },
+    minutes: 60,
+    task_numbers: client.tasks
+      .filter(it => it.recent.need is :help | :reminders)
+      .map(it => it.number),
+    message: "",
+  }
+}
+
+view NewVisitScreen(id: Text) at "/employees/{id}/new-visit" in Shell {
+  live client = await Server.coaching.one_client(id)
+  var draft = Draft<Plan>.blank().preset((edit new) => new.set(suggested_plan(@client)))
+
+  <title>"Plan a visit"</title>
+  <hgroup>
+    <h1>"Plan a visit with {@client.name}"</h1>
+    <p>"They will see all of this, and can ask for another time. Their supervisor won't see it."</p>
+  </hgroup>
+  <form
+    class="card reading-width"
+    edits={edit @draft}
+    key={id}
+    on.submit={
+      await Server.visits.add(id, form)
+      router.push("/employees/{id}")
+    }
+  >
+    <PlanFields plan={edit @draft} client={@client}/>
+    <footer>
+      <button class="primary">"Plan this visit"</button>
+      <button type="button" on.click={router.push("/employees/{id}")}>"Go back"</button>
+    </footer>
+  </form>
+}
+
+view ChangeVisitScreen(id: Text, number: Int) at "/employees/{id}/visits/{number}" in Shell {
+  live client = await Server.coaching.one_client(id)
+  live plan = await Server.visits.plan_of(id, number)
+  var draft = Draft.of(@plan)
+
+  <title>"Change a visit"</title>
+  <hgroup>
+    <h1>"Change the visit with {@client.name}"</h1>
+    <p>"They will see that it has changed, and be asked whether it still works."</p>
+  </hgroup>
+  <form
+    class="card reading-width"
+    edits={edit @draft}
+    key={number}
+    on.submit={
+      await Server.visits.change(id, number, form)
+      router.push("/employees/{id}")
+    }
+  >
+    <PlanFields plan={edit @draft} client={@client}/>
+    <footer>
+      <button class="primary">"Save changes"</button>
+      <button type="button" on.click={router.push("/employees/{id}")}>"Go back"</button>
+    </footer>
+  </form>
+}
+
+view PlanFields(edit plan: Draft<Plan>, client: Client) {
+  <div class="when">
+    <Field label="Day" type="date" value={edit @plan.day} required/>
+    <Field label="Starts at" type="time" value={edit @plan.starts} required/>
+    <Field label="Minutes" type="number" value={edit @plan.minutes} required/>
+  </div>
+  <fieldset class="options">
+    <legend>"Tasks to work on"</legend>
+    for coached in client.tasks {
+      <label>
+        <input type="checkbox" value={coached.number} checked={edit @plan.task_numbers}/>
+        <span class="choice">{coached.name}<NeedBadge recent={coached.recent}/></span>
+      </label>
+    }
+  </fieldset>
+  <label>"What to expect (optional)" <textarea value={edit @plan.message}></textarea></label>
+}

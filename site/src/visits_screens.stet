@@ -1,0 +1,44 @@
+// The lists of visits: an employee's own, and a coach's agenda.
+import ../../src/visits { ShownVisit }
+import ./layout { Shell }
+import ./visit_card { CoachVisit, EmployeeVisit }
+
+view MyVisitsScreen() at "/visits" in Shell {
+  live coming = await Server.visits.mine()
+
+  <title>"Visits"</title>
+  <hgroup>
+    <h1>"Visits from your job coach"</h1>
+    <p>"When each one is, and which tasks it is about."</p>
+  </hgroup>
+  if @coming.is_empty() { <p class="empty">"No visits are planned."</p> }
+  <div class="tiles">
+    for visit in @coming key visit.booking.number { <EmployeeVisit visit={visit}/> }
+  </div>
+}
+
+view AgendaScreen() at "/agenda" in Shell {
+  live agenda = await Server.visits.agenda()
+  live coming = @agenda.filter(it => not it.is_over)
+  live earlier = @agenda.filter(it => it.is_over and it.booking.status is not :canceled)
+
+  <title>"Visits"</title>
+  <hgroup>
+    <h1>"Your visits"</h1>
+    <p>"To plan one, choose a person under Employees."</p>
+  </hgroup>
+  if @coming.is_empty() { <p class="empty">"No visits are planned."</p> }
+  <div class="tiles"><CoachVisits visits={@coming}/></div>
+  if not @earlier.is_empty() {
+    <details>
+      <summary>"Earlier visits ({@earlier.size})"</summary>
+      <div class="tiles"><CoachVisits visits={@earlier.reversed()}/></div>
+    </details>
+  }
+}
+
+pub view CoachVisits(visits: List<ShownVisit>) {
+  for visit in visits key "{visit.booking.employee_id} {visit.booking.number}" {
+    <CoachVisit visit={visit}/>
+  }
+}
