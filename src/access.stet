@@ -71,6 +71,10 @@ pub fn Employee.entry(self, db: State, number: Int, day: Date) -> Entry? {
   stored.read(@reader)
 }
 
+pub fn Employee.days_marked(self, db: State, number: Int) -> List<Date> {
+  db.entries.all().under((@id, number)).keys().map(key => key.2)
+}
+
 pub fn Employee.latest_marks(self, db: State, number: Int) -> List<DayMark> {
   runs.latest_marks(db, @reader, number)
 }

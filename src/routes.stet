@@ -6,6 +6,7 @@ import ./account_mail
 import ./agreed
 import ./check_in
 import ./coaching
+import ./journal
 import ./offers
 import ./reset
 import ./sharing
@@ -27,6 +28,7 @@ pub fn add(edit router: backend.Router) {
   agreed.add_routes(edit router)
   check_in.add_routes(edit router)
   coaching.add_routes(edit router)
+  journal.add_routes(edit router)
   offers.add_routes(edit router)
   reset.add_routes(edit router)
   sharing.add_routes(edit router)

@@ -8,6 +8,7 @@ import ./check_in_screen
 import ./client_screen
 import ./clients_screen
 import ./home_screen
+import ./journal_screen
 import ./reset_screens
 import ./supervisor_screen
 import ./task_screen

@@ -35,6 +35,7 @@ pub view Shell(children: view()) in Layout {
         <nav>
           <NavLink section="check-in"><Icon name={icons.circle_check}/>"Check in"</NavLink>
           <NavLink section="tasks"><Icon name={icons.list_checks}/>"My tasks"</NavLink>
+          <NavLink section="history"><Icon name={icons.book_open}/>"History"</NavLink>
           <NavLink section="visits"><Icon name={icons.calendar}/>"Visits"</NavLink>
           <NavLink section="team"><Icon name={icons.users}/>"My team"</NavLink>
         </nav>

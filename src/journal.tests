@@ -1,0 +1,42 @@
+import test_tabs { css }
+import server/scenarios
+import ./account { joined }
+import ./check_in { add_note, mark_days }
+import ./coaching { coached, mark_and_share, Scene }
+import ./main { play }
+import ./team { dismiss }
+import ./task_list
+
+with scenarios
+
+test "her history lists every entry, newest first, and changes who sees it" with test_tabs {
+  play(() => {
+    Scene { maya, dana, id } = coached()
+    mark_days(maya, 1, [-30, 0])
+    mark_and_share(maya, 2, [-3], :needed_help)
+    add_note(maya, 2, -3, "Too loud")
+    maya.send(Server.task_list.set_active(2, false))
+    tab = maya.open_tab("/history")
+    expect tab.has_text(css("hgroup"), "You have 3 entries, and have shared 1.")
+    expect tab.texts(css("tbody tr")) == [
+      "Mar 1, 2027 Till Fine alone Only you Share with dana",
+      "Feb 26, 2027 Bins Needed help Too loud Shared with dana Make private",
+      "Jan 30, 2027 Till Fine alone Only you Share with dana",
+    ]
+
+    tab.click("Make private: Bins on Feb 26, 2027")
+    tab.click("Share: Till on Jan 30, 2027")
+    expect dana.send(Server.coaching.shared_entries(id)).map(it => "{it.day}") == ["2027-01-30"]
+    dismiss(maya, :coach)
+    tab.reload()
+    expect tab.has_text(css("hgroup"), "have shared 0.")
+    tab.click("Feb 26, 2027")
+    expect tab.is_visible("Too loud")
+  })
+}
+
+test "an empty history says what it's for" with test_tabs {
+  play(() => {
+    expect joined("maya").open_tab("/history").is_visible("Your entries will be listed here.")
+  })
+}
