@@ -16,9 +16,12 @@ fn profile_of(db: State, id: Str) -> Person {
   db.people.get(id) else panic("joining saves a profile")
 }
 
-// Each task with its number, including those that she has put away.
+// Each task with its number, in her own order, including those that she has put away.
 fn tasks_of(db: State, employee_id: Str) -> List<(Int, Task)> {
-  db.tasks.all().under(employee_id).map(row => (row.key().1, row.value()))
+  db.tasks.all()
+    .under(employee_id)
+    .map(row => (row.key().1, row.value()))
+    .sorted_by(it => it.1.position)
 }
 
 fn visits_of(db: State, reader: Reader) -> List<(Int, Visit)> {

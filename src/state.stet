@@ -35,7 +35,13 @@ pub fn Person.wall_clock(self, now: Moment) -> Moment {
 pub fn Person.today(self, now: Moment) -> Date { time.date(@wall_clock(now)) }
 
 // All of this is the agreed support, which her whole team may see.
-pub data Task { name: TaskName, helps: HelpNote, support: Support, is_active: Bool = true }
+pub data Task {
+  name: TaskName,
+  helps: HelpNote,
+  support: Support,
+  position: Int = 0,
+  is_active: Bool = true,
+}
 
 // How one task went on one day. A day without the task has no entry. It's shared with the coach of
 // one term, so a later coach starts with nothing.

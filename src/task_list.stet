@@ -46,7 +46,13 @@ export mutation add(user: User, edit db: State, details: Details, support: Suppo
   me = access.as_employee(db, user)
   number = db.tasks.count_under(me.id) + 1
   check_name_is_free(db, me, number, details.name)
-  db.tasks.insert((me.id, number), Task { name: details.name, helps: details.helps, support })
+  db.tasks.insert((me.id, number), Task {
+    name: details.name,
+    helps: details.helps,
+    support,
+    position: number,
+  })
+
   number
 }
 
@@ -69,6 +75,18 @@ export mutation describe(
 export mutation set_active(user: User, edit db: State, number: Int, is_active: Bool) {
   me = access.as_employee(db, user)
   db.tasks.put((me.id, number), Task { ..me.task(db, number), is_active })
+}
+
+// Puts a task just before another, or else last, so that her list can follow the order of a shift.
+export mutation move(user: User, edit db: State, number: Int, before: Int?) {
+  me = access.as_employee(db, user)
+  moved = me.task(db, number)
+  if before == number { return }
+  var order = me.tasks(db).filter(it => it.0 != number)
+  order.insert(order.find_where(it => it.0 == before) else order.size, (number, moved))
+  for position, (other_number, other) in order {
+    db.tasks.put((me.id, other_number), Task { ..other, position })
+  }
 }
 
 fn check_name_is_free(db: State, me: Employee, number: Int, name: Str) {

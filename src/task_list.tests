@@ -18,7 +18,7 @@ test "an employee adds a task, edits it, puts it away and brings it back" with t
     tab.click(css("input[value=nearby]"))
     tab.type("What helps (optional)", "A quiet lane")
     tab.click("Add task")
-    expect tab.texts(css("#current-tasks .support-level")) == ["Coach nearby"]
+    expect tab.texts(css(".current-tasks .support-level")) == ["Coach nearby"]
     expect tab.texts(css(".helps")) == ["What helps: A quiet lane"]
 
     tab.click("Till")
@@ -30,9 +30,9 @@ test "an employee adds a task, edits it, puts it away and brings it back" with t
     tab.click("Save")
     tab.click("Put away")
     tab.click("All my tasks")
-    expect tab.count(css("#current-tasks li")) == 0
+    expect tab.count(css(".current-tasks li")) == 0
     tab.click("Bring back Checkout")
-    expect tab.texts(css("#current-tasks h2")) == ["Checkout"]
+    expect tab.texts(css(".current-tasks h2")) == ["Checkout"]
   })
 }
 
@@ -66,5 +66,20 @@ test "only an employee has tasks, and only her own" {
     expect add_task(joined("dana", :coach), "Till") fails e and e.kind is :forbidden
     expect joined("leo").send(Server.task_list.one(till)) fails e and e.kind is :not_found
     expect anonymous().send(Server.task_list.all()) fails e and e.kind is :signed_out
+  })
+}
+
+test "she puts her tasks in the order of her shift, and the check-in follows it" with test_tabs {
+  play(() => {
+    maya = joined("maya")
+    for name in ["Till", "Bins", "Mail"] { _ = add_task(maya, name) }
+    tab = maya.open_tab("/tasks")
+    tab.focus("Move Mail")
+    for key in ["space", "up", "up", "space"] { tab.press(key) }
+    expect tab.texts(css(".current-tasks h2")) == ["Mail", "Till", "Bins"]
+    maya.send(Server.task_list.move(1, none))
+    _ = add_task(maya, "Carts")
+    tab.visit("/check-in")
+    expect tab.texts(css(".cards h2")) == ["Mail", "Bins", "Till", "Carts"]
   })
 }

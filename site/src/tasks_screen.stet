@@ -1,6 +1,7 @@
 // An employee's list of tasks, and the form that adds one.
 import icons { Icon }
 import router
+import extra/sortable { Sortable }
 import ../../share/support { Support }
 import ../../src/task_list { OwnTask }
 import ./layout { Field, Shell }
@@ -9,7 +10,15 @@ import ./support_parts { SupportLevel, SupportOptions, WhatHelps }
 
 view TasksScreen() at "/tasks" in Shell {
   live all_tasks = await Server.task_list.all()
-  live current = @all_tasks.filter(it => it.is_active)
+  live current = {
+    var order = @all_tasks.filter(it => it.is_active)
+    for call in Server.task_list.move.pending {
+      move_to(edit order, call.args.number, call.args.before)
+    }
+
+    order
+  }
+
   live put_away = @all_tasks.filter(it => not it.is_active)
 
   <title>"My tasks"</title>
@@ -23,9 +32,20 @@ view TasksScreen() at "/tasks" in Shell {
   if @current.is_empty() {
     <p class="empty">"You have no tasks yet. Add something that you do on most shifts."</p>
   }
-  <ul class="cards" id="current-tasks">
-    for own in @current { <li class="card stack"><TaskSummary own={own}/></li> }
-  </ul>
+  <Sortable
+    class="current-tasks"
+    items={@current}
+    id={own => own.number}
+    name={own => own.details.name}
+    label="My tasks"
+    by_handle_only
+    on.move={Server.task_list.move(value.id, value.before)}
+  >
+    view row(own) { <div class="stack summary"><TaskSummary own={own}/></div> }
+  </Sortable>
+  if @current.size > 1 {
+    <p class="small-print">"Drag a task by its handle to match the order of your shift."</p>
+  }
   if not @put_away.is_empty() {
     <section>
       <h2>"Put away"</h2>
@@ -34,6 +54,12 @@ view TasksScreen() at "/tasks" in Shell {
       </ul>
     </section>
   }
+}
+
+// Shows a move while it's still being saved.
+fn move_to(edit order: List<OwnTask>, number: Int, before: Int?) {
+  moved = order.remove(order.find_where(it => it.number == number) else return)
+  order.insert(order.find_where(it => it.number == before) else order.size, moved)
 }
 
 view TaskSummary(own: OwnTask) {
