@@ -1,4 +1,5 @@
 // Joining, signing in, and a user's own account.
+import calls { Edit }
 import tzdata
 import server/backend { Password, Session, User }
 import ../share/roles { Role }
@@ -10,9 +11,27 @@ pub type UserName = state.UserName
 
 pub data Profile { name: UserName, role: Role, time_zone: Text }
 
-export query profile(user: User, db: State) -> Profile {
-  person = access.own_profile(db, user)
+fn Profile.new(person: Person) -> Profile {
   Profile { name: person.name, role: person.role, time_zone: person.time_zone }
+}
+
+export query profile(user: User, db: State) -> Profile { Profile(access.own_profile(db, user)) }
+
+export query my_email(user: User, db: State) -> Text { access.own_profile(db, user).email }
+
+// This is for someone who picked the wrong role as they joined.
+export query may_change_role(user: User, db: State) -> Bool { not db.is_role_in_use(user.id) }
+
+export mutation update(user: User, edit db: State, change: Edit<Profile>) -> Profile {
+  saved = access.own_profile(db, user)
+  Profile { name, role, time_zone } = change.over(Profile(saved))
+  if role != saved.role and db.is_role_in_use(user.id) {
+    fail calls.invalid("You can't change your role once you have tasks or a team.")
+  }
+
+  if tzdata.load(time_zone) is none { fail calls.invalid("That time zone isn't known here.") }
+  db.people.put(user.id, Person { ..saved, name, role, time_zone })
+  Profile { name, role, time_zone }
 }
 
 // The page calls this twice: the first call mails a code, and the second brings it. Without that, a

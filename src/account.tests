@@ -4,6 +4,7 @@ import server/scenarios {
   Checkpoint, Reply, TestClient, anonymous, as_user, becomes_true, checkpoint, last_as_reply,
 }
 import ./main { play }
+import ./team { add_to_team }
 
 // `Server.FILE.NAME(…)` makes the call that the page would. A client's `send` sends it and returns
 // the result, or fails as it would on the page. `post_call` returns the whole reply.
@@ -79,5 +80,32 @@ test "someone joins in the role that they choose, and in their device's time zon
     dana = as_user("dana").with_login(anonymous().post_call(signing_in))
     expect dana.send(Server.account.profile())
       == Profile { name: "Dana", role: :coach, time_zone: "Pacific/Auckland" }
+  })
+}
+
+test "someone corrects their name, their role and their time zone" with scenarios, test_tabs {
+  play(() => {
+    dana = joined("dana", time_zone: "Asia/Tokyo")
+    tab = dana.open_tab("/account")
+    tab.type("Name", "Dana Ruiz")
+    tab.click(css("input[value=coach]"))
+    tab.click("Use UTC")
+    tab.click("Save profile")
+    expect tab.is_visible("Job coach, signed in as dana@example.com")
+      and tab.is_visible("Employees")
+    expect dana.send(Server.account.profile())
+      == Profile { name: "Dana Ruiz", role: :coach, time_zone: "UTC" }
+  })
+}
+
+test "a supervisor on a team can't become a coach, or choose an unknown zone" with scenarios {
+  play(() => {
+    sam = joined("sam", :supervisor, time_zone: "Mars/Olympus")
+    _ = add_to_team(joined("maya"), :supervisor, "sam", sam)
+    was = sam.send(Server.account.profile())
+    expect was.time_zone == "UTC" and not sam.send(Server.account.may_change_role())
+    for changed in [Profile { ..was, role: :coach }, Profile { ..was, time_zone: "Mars/Olympus" }] {
+      expect sam.send(Server.account.update(Edit.of(was, changed))) fails e and e.kind is :invalid
+    }
   })
 }

@@ -9,6 +9,14 @@ pub fn profiles_are_own(before: State, after: State, author: Str) -> Bool {
   after.people.all_changes(before.people, (id, _, _) => id == author)
 }
 
+pub fn identities_stay(before: State, after: State) -> Bool {
+  after.people.all_changes(before.people, (id, old_person, new_person) => {
+    was = old_person else return true
+    now = new_person else return false
+    now.email == was.email and (now.role == was.role or not before.is_role_in_use(id))
+  })
+}
+
 pub fn team_changes_are_agreed(before: State, after: State, author: Str) -> Bool {
   after.teams.all_changes(before.teams, (employee_id, old_team, new_team) => {
     (was, now) = (old_team else Team {}, new_team else Team {})

@@ -50,8 +50,16 @@ fn is_allowed(author: Str, make_edit: fn(edit State)) -> Bool {
 }
 
 test "only they can change their own profile" {
-  expect is_allowed("maya", db => db.people.put("maya", person("may", :employee)))
-  expect not is_allowed("sam", db => db.people.put("maya", person("may", :employee)))
+  renamed = Person { ..person("maya", :employee), name: "May" }
+  expect is_allowed("maya", db => db.people.put("maya", renamed))
+  expect not is_allowed("sam", db => db.people.put("maya", renamed))
+}
+
+test "an address never changes, and nor does a role that's in use" {
+  expect is_allowed("mal", db => db.people.put("mal", person("mal", :coach)))
+  expect not is_allowed("mal", db => db.people.put("mal", person("sam", :supervisor)))
+  id = each("maya", "dana")
+  expect not is_allowed(id, db => db.people.put(id, person(id, :supervisor)))
 }
 
 fn may_seat(author: Str, seat: Seat, holder: Holder) -> Bool {

@@ -112,6 +112,15 @@ pub State is store.Tables
 
 pub fn State.team_of(self, employee_id: Str) -> Team { @teams.get(employee_id) else Team {} }
 
+// Whether they have begun to use their role, by listing a task, or by having or joining a team.
+pub fn State.is_role_in_use(self, id: Str) -> Bool {
+  team = @team_of(id)
+  @tasks.count_under(id) > 0
+    or team.coach != :nobody
+    or team.supervisor != :nobody
+    or @teams.count_by(it => it.joined, id) > 0
+}
+
 pub const database = saved_state.Database<State>.new()
 
 // Users sign in with an email address that they've shown is theirs. Their session is in a cookie.
@@ -133,6 +142,10 @@ pub State is saved_state.Stored {
     tx.guard_rule(
       "only they can change their own profile",
       rules.profiles_are_own(before, after, tx.user_id),
+    )
+    tx.guard_rule(
+      "an address never changes, and nor does a role that's in use",
+      rules.identities_stay(before, after),
     )
     tx.guard_rule(
       "someone joins her team only by accepting her invitation",
