@@ -3,7 +3,7 @@ pub table Support | title: Str        | meaning: Str {
   alongside       | "Coach alongside" | "The job coach is there for the whole task."
   nearby          | "Coach nearby"    | "The job coach stays close by, and steps in when asked."
   reminders       | "Reminders only"  | "A prompt or a checklist, with no job coach present."
-  independent     | "Independent"     | "No support is needed for this task."
+  independent     | "Independent"     | "No job coach and no reminders."
 }
 
 pub fn Support.is_less_than(self, other: Support) -> Bool { Int(self) > Int(other) }

@@ -5,7 +5,20 @@
 
 :root { --font-size: 16px; --spacing: 4.5px; --radius: 0.625rem }
 
+.flow > section { border-top: 1px solid var(--border); padding-top: 1.5rem }
+
+/* A stack's gap is all the room that its items need, even in an article. */
+.card.stack > :not(hr) { margin-block: 0 }
+
 .account { display: flex; align-items: center; gap: 0.5rem; color: inherit; text-decoration: none }
+.account-name { max-width: 12rem; overflow: hidden; text-overflow: ellipsis; white-space: nowrap }
+.brand { white-space: nowrap }
+
+/* On a tablet the bar is still on top, and an employee's five links have to fit in it. */
+@media (width < 72rem) { .account-name { display: none } }
+@media (48rem <= width < 60rem) { .shell > header nav svg { display: none } }
+
+.list small { white-space: normal }
 .back-link { display: flex; align-items: center; gap: 0.375rem; width: fit-content; text-decoration: none }
 .reading-width { max-width: 40rem }
 .small-print { color: var(--muted-foreground); font-size: 0.875rem }
@@ -46,13 +59,13 @@ h1, h2, h3 { overflow-wrap: anywhere }
   white-space: nowrap;
 }
 
-td.note-cell { max-width: 26rem; white-space: pre-line; overflow-wrap: anywhere }
+td.note-cell { padding-block: 0.5rem; max-width: 26rem; white-space: pre-line; overflow-wrap: anywhere }
 .note { padding: 0.5rem 0.75rem; border-radius: var(--radius); background: var(--muted); white-space: pre-line; overflow-wrap: anywhere }
 
 /* Radio buttons that each have a name and a line of explanation. */
 .options { display: grid; gap: 0.5rem; padding: 0; border: 0 }
 .options label { padding: 0.625rem 0.875rem; border: 1px solid var(--border); border-radius: var(--radius); cursor: pointer }
-.options label:has(:checked) { border-color: var(--primary); background: var(--accent) }
+.options label:has(:checked) { border-color: var(--primary); background: color-mix(in srgb, var(--primary) 7%, var(--card)) }
 .options small { display: block }
 
 /* Signing in */

@@ -63,7 +63,7 @@ test "she fills in a day that has passed, and the week shows which days she mark
     tab = maya.open_tab("/check-in")
     expect tab.count(css("a.day")) == 1 and not tab.is_visible("The week after")
     tab.click("The week before")
-    expect tab.is_visible("Monday, February 22, 2027")
+    expect tab.is_visible("Sunday, February 28, 2027")
       and tab.is_visible("Friday, Feb 26, 2 marked")
     tab.click("Saturday, Feb 27, 0 marked")
     tab.click("Till: Needed help")

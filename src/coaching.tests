@@ -83,6 +83,23 @@ test "tasks are in order of need, by the last 14 days' shared entries" {
 
 // ## Through the page
 
+test "a coach's list begins with whoever has needed help, and says who has shared nothing"
+    with test_tabs {
+  play(() => {
+    (Scene { maya, dana, .. }, ada, leo) = (coached(), joined("ada"), joined("leo"))
+    for employee in [copy ada, leo] {
+      _ = (add_task(employee, "Till"), add_to_team(employee, :coach, "dana", dana))
+    }
+
+    mark_and_share(maya, 2, [0], :needed_help)
+    mark_and_share(ada, 1, [0], :fine_alone)
+    tab = dana.open_tab("/")
+    expect tab.texts(css(".cards h2")) == ["maya", "leo", "ada"]
+    expect tab.texts(css(".cards p"))
+      == ["Nothing has been shared lately.", "Everything that was shared lately was fine alone."]
+  })
+}
+
 test "a coach reads each task's need, its days and the shared notes" with test_tabs {
   play(() => {
     Scene { maya, dana, .. } = coached()

@@ -124,7 +124,7 @@ test "a coach plans a visit around the tasks that need one, and moves it when sh
 
     hers = maya.open_tab("/visits")
     expect hers.texts(css(".facts > *"))
-      == ["Thursday, Mar 4", "10:00 AM to 11:30 AM", "Mail and Bins"]
+      == ["Thursday, Mar 4", "10:00 AM to 11:30 AM", "Mail", "Bins"]
     hers.click("Ask for another time: Thursday, Mar 4 at 10:00 AM")
     wait(4s)
     expect theirs.texts(css(".visit .badge")) == ["Asked for another time"]

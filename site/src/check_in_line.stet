@@ -29,7 +29,7 @@ pub view CheckInLine(day: Date, line: Line, coach: CurrentCoach?) {
     if line.entry is some(entry) {
       <EntryDetails task_name={line.task_name} entry={entry} coach={coach}/>
     } else {
-      <p class="details muted">"Not marked"</p>
+      <p class="details muted">"Not marked. Leave it if you didn't do it that day."</p>
     }
   </li>
 }

@@ -44,6 +44,7 @@ view CheckInScreen(day: Date? = none) at "/check-in" in Shell {
         for visit in @coming[..min(2, @coming.size)] key visit.booking.number {
           <EmployeeVisit visit={visit}/>
         }
+        <PrivacyNote coach={@coach}/>
       </aside>
     </div>
   }
@@ -54,7 +55,7 @@ view DayToMark(shown: CheckIn, coach: CurrentCoach?) {
 
   <div class="stack">
     <Week shown={shown}/>
-    <p class="muted">"Each choice is saved when you press it. Skip any task that you didn't do."</p>
+    <p class="muted">"Each choice is saved when you press it. There are no wrong answers."</p>
     <ul class="cards">
       for line in shown.lines {
         <CheckInLine key={shown.day} day={shown.day} line={line} coach={coach}/>
@@ -73,11 +74,27 @@ view DayToMark(shown: CheckIn, coach: CurrentCoach?) {
   </div>
 }
 
+view PrivacyNote(coach: CurrentCoach?) {
+  <div class="card stack">
+    <h2>"Who sees your check-in"</h2>
+    if coach is some(reader) {
+      <p class="small-print">"{reader.name} sees an entry only if you share it."</p>
+    } else {
+      <p class="small-print">
+        "Only you. To share entries, "
+        <a href="/team">"invite your job coach"</a>
+        "."
+      </p>
+    }
+    <p class="small-print">"Your supervisor never sees any of it."</p>
+  </div>
+}
+
 view Week(shown: CheckIn) {
   live has_next_week = shown.week.all(it => it.day < shown.today)
 
   <nav class="week" aria-label="Choose a day">
-    if shown.day.plus_days(-7) is some(earlier) {
+    if shown.day.plus_days(-shown.day.weekday()) is some(earlier) {
       <a href="/check-in?day={earlier}" aria-label="The week before">
         <Icon name={icons.chevron_left}/>
       </a>

@@ -58,8 +58,10 @@ view TaskCard(coached: CoachedTask, today: Date) {
       <div><h2>{coached.name}</h2><WhatHelps helps={coached.helps}/></div>
       <SupportLevel support={coached.support}/>
     </div>
-    <DayStrip recent={coached.recent} today={today}/>
-    <div class="row"><NeedBadge recent={coached.recent}/></div>
+    <div class="recent">
+      <DayStrip recent={coached.recent} today={today}/>
+      <NeedBadge recent={coached.recent}/>
+    </div>
   </li>
 }
 

@@ -25,7 +25,7 @@ view ClientsScreen() at "/employees" in Shell {
   <Invitations invitations={@invitations}/>
   if @clients.is_empty() and @invitations.is_empty() { <NoTeamsYet/> }
   <ul class="cards">
-    for client in @clients.sorted_by(it => it.name.lower_ascii()) {
+    for client in @clients.sorted_by(it => (most_pressing(it), it.name.lower_ascii())) {
       <ClientCard
         client={client}
         coming={@coming.filter(it => it.employee_id == client.employee_id)}
@@ -33,6 +33,9 @@ view ClientsScreen() at "/employees" in Shell {
     }
   </ul>
 }
+
+// Her tasks are in order of need, so the first says how soon she should be listed.
+fn most_pressing(client: Client) -> Int { Int(client.tasks.first()?.recent.need else :unknown) }
 
 view ClientCard(client: Client, coming: List<Booking>) {
   live needing = client.tasks.filter(it => it.recent.need is :help | :reminders)

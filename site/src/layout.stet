@@ -48,7 +48,7 @@ pub view Shell(children: view()) in Layout {
       <div class="row">
         <a class="account" href="/account" aria-label="Your account">
           <Avatar name={@profile.name}/>
-          <span class="wide-only">{@profile.name}</span>
+          <span class="account-name">{@profile.name}</span>
         </a>
         <button class="ghost" on.click={Server.sign_out("/")}>"Sign out"</button>
       </div>

@@ -44,7 +44,7 @@ pub view LeaveButton(employee_id: Text, name: Str) {
     }
   }
 
-  <button class="ghost small screen-only" aria-label="Leave {name}'s team" on.click={await leave()}>
+  <button class="small screen-only" aria-label="Leave {name}'s team" on.click={await leave()}>
     "Leave this team"
   </button>
 }

@@ -1,4 +1,4 @@
-.strip { display: grid; grid-template-columns: repeat(14, minmax(0, 2.25rem)); gap: 3px; padding: 0; list-style: none }
+.strip { display: grid; grid-template-columns: repeat(14, minmax(0, 2.25rem)); gap: 3px; margin: 0; padding: 0; list-style: none }
 .strip li { margin: 0; text-align: center }
 .strip small { display: block; font-size: 0.6875rem }
 

@@ -38,8 +38,9 @@ pub view OfferCard(offer: Offer) {
       </button>
     </div>
     <p class="small-print">
-      "If you say yes, your job coach and supervisor see the new level, and you can go back at any time. If you say no, nobody is told. There is no deadline."
+      "If you say yes, your job coach and supervisor see the new level, so they can tell that the task has gone well. You can go back at any time."
     </p>
+    <p class="small-print">"If you say no, nobody is told. You don't have to answer today."</p>
   </article>
 }
 

@@ -25,7 +25,9 @@ view TasksScreen() at "/tasks" in Shell {
   <header>
     <hgroup>
       <h1>"My tasks"</h1>
-      <p>"The regular tasks of your job, and the support that is agreed for each one."</p>
+      <p>
+        "The regular tasks of your job, and the support that is agreed for each one. Drag them into the order of your shift."
+      </p>
     </hgroup>
     <a class="button primary" href="/new-task"><Icon name={icons.plus}/>"Add a task"</a>
   </header>
@@ -43,9 +45,6 @@ view TasksScreen() at "/tasks" in Shell {
   >
     view row(own) { <div class="stack summary"><TaskSummary own={own}/></div> }
   </Sortable>
-  if @current.size > 1 {
-    <p class="small-print">"Drag a task by its handle to match the order of your shift."</p>
-  }
   if not @put_away.is_empty() {
     <section>
       <h2>"Put away"</h2>

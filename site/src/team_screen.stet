@@ -36,13 +36,18 @@ view TeamScreen() at "/team" in Shell {
 }
 
 table can_see(seat: Seat) -> Str {
-  :coach      => "Sees your tasks, your agreed support, and the entries that you share."
+  :coach      => "Sees your tasks, their support, and entries that you share."
   :supervisor => "Sees your tasks and your agreed support."
 }
 
 table cannot_see(seat: Seat) -> Str {
-  :coach      => "Never sees your other entries, your runs, or an offer that you decline."
+  :coach      => "Never sees your other entries, your runs or your offers."
   :supervisor => "Never sees your entries, your runs, your offers or your visits."
+}
+
+table after_removal(seat: Seat) -> Str {
+  :coach      => "They will no longer see anything of yours. Their visits are canceled, and every entry becomes private again."
+  :supervisor => "They will no longer see anything of yours. You can invite them again later."
 }
 
 view PlaceCard(place: Place) {
@@ -50,8 +55,7 @@ view PlaceCard(place: Place) {
   live decision = calls.deciding_on(place)
 
   fn remove(name: Text) {
-    detail = "They will no longer see anything of yours. You can invite them again later."
-    if await dialog.confirm("Remove {name}?", detail: detail, accept: "Remove") {
+    if await dialog.confirm("Remove {name}?", detail: after_removal(@seat), accept: "Remove") {
       await Server.team.remove(@decision.seen)
     }
   }

@@ -101,11 +101,11 @@ view VisitFacts(visit: ShownVisit) {
 
   <div class="facts">
     <h3>{long_day(@plan.day)}</h3>
-    <p class="hours">
+    <p>
       <Icon name={icons.clock}/>
       "{locale.time(@plan.starts)} to {locale.time(@plan.starts.plus(1m * @plan.minutes))}"
     </p>
-    <p class="about"><Icon name={icons.list_checks}/>{locale.list(visit.task_names)}</p>
+    for name in visit.task_names { <p><Icon name={icons.list_checks}/>{name}</p> }
   </div>
   if not @plan.message.is_blank() { <p class="note">{@plan.message}</p> }
 }
