@@ -1,5 +1,6 @@
 import calls { Edit, Seen }
 import server/access_test { Customer }
+import server/request_search
 import server/scenarios { TestClient }
 import ../share/support { Support }
 import ./account { joined }
@@ -21,6 +22,22 @@ test "each route keeps users apart" with scenarios {
   ])
 }
 
+test "no request breaks a rule or panics" (seed: request_search.Seed) with scenarios {
+  set_time_limit(10m)
+  request_search.run(play, seed, set_up_users)
+}
+
+// These list what each may use after `except`, so that a route that's added later is refused too.
+const not_for_supervisors = """
+  /_calls/* except /_calls/account/* /_calls/reset/* /_calls/session /_calls/sign_out
+  /_calls/team/invitations /_calls/team/respond /_calls/team/leave /_calls/agreed/for_my_teams
+  """
+
+const not_for_coaches: Text = not_for_supervisors + " " + """
+  /_calls/coaching/* /_calls/visits/agenda /_calls/visits/plan_of /_calls/visits/add
+  /_calls/visits/change /_calls/visits/cancel
+  """
+
 // This is called for each of two employees, on one server.
 fn set_up_users(name: Str) -> Customer {
   (employee, signed_out) = (joined(name), joined("old-{name}"))
@@ -35,8 +52,12 @@ fn set_up_users(name: Str) -> Customer {
   newcomer = joined("new-{name}")
   send_invitation(newcomer, :coach, "coach-{name}")
   Customer {
-    people: [employee, coach, supervisor],
-    refused: [(signed_out, "/_calls/account/profile")],
+    people: [employee, copy coach, copy supervisor],
+    refused: [
+      (signed_out, "/_calls/account/profile"),
+      (copy supervisor, not_for_supervisors),
+      (copy coach, not_for_coaches),
+    ],
   }
 }
 

@@ -3,8 +3,10 @@ import test_tabs { css }
 import server/scenarios { TestClient, wait }
 import ./account { joined }
 import ./check_in { entry_on, mark_days }
+import ./coaching { coached, Scene }
 import ./main { play }
 import ./task_list { add_task }
+import ./team { add_to_team }
 
 with scenarios
 
@@ -119,6 +121,22 @@ test "an answer that's sent again after a crash is one step, and not two" {
     same_call.send(accepting)
     expect support_of(maya, till) == :nearby
     expect maya.send(Server.offers.past_decisions(till)).size == 1
+  })
+}
+
+test "her coach and her supervisor can't answer her offer, even knowing all of it" {
+  play(() => {
+    Scene { maya, dana, .. } = coached()
+    sam = joined("sam", :supervisor)
+    _ = add_to_team(maya, :supervisor, "sam", sam)
+    mark_days(maya, 1, five_days)
+    answering = Server.offers.answer(Seen.of(maya.send(Server.offers.open())[0]), each(true, false))
+    for caller in [dana, sam] {
+      expect caller.send(answering) fails e and e.kind is :forbidden
+    }
+
+    expect joined("leo").send(answering) fails e and e.kind is :not_found
+    expect offered(maya) == [Support.nearby]
   })
 }
 

@@ -1,6 +1,7 @@
 import tasks
 import test_tabs { becomes_true, css, wait }
 import server/scenarios { TestClient }
+import ../share/roles { Role }
 import ./account { joined }
 import ./main { play }
 import ./task_list { add_task }
@@ -38,6 +39,15 @@ test "an invitation waits for whoever joins with that address, however it's capi
     dana.send(Server.team.respond(invitation.employee_id, :coach, true))
     expect place_of(maya, :coach).occupant == :joined("Dana", "dana@example.com")
     expect dana.send(Server.team.invitations()).is_empty()
+  })
+}
+
+test "inviting an address doesn't tell her whether it has an account" {
+  play(() => {
+    maya = joined("maya")
+    if each(true, false) { _ = joined("dana", each(Role.coach, Role.supervisor)) }
+    send_invitation(maya, :coach, "dana")
+    expect place_of(maya, :coach).occupant == :invited("dana@example.com")
   })
 }
 

@@ -1,0 +1,67 @@
+// Each of these plays a scene twice, with a secret and without it. The outsiders then try every
+// route, and the test fails if any reply differs.
+import calls { Edit, Seen }
+import server/scenarios { TestClient, anonymous }
+import server/two_worlds
+import ./account { joined }
+import ./check_in { add_note, mark_days, nth_day }
+import ./coaching { coached, mark_and_share, Scene }
+import ./main { play }
+import ./offers { five_days }
+import ./team { add_to_team }
+import ./visits { plan_at }
+
+with scenarios
+
+fn supervisor_of(employee: TestClient) -> TestClient {
+  sam = joined("sam", :supervisor)
+  _ = add_to_team(employee, :supervisor, "sam", sam)
+  sam
+}
+
+// The test can't make up these calls by itself.
+fn plan_and_cancel(coach: TestClient, id: Str) {
+  coach.send(Server.visits.add(id, plan_at(1, 10)))
+  _ = coach.send(Server.visits.change(id, 1, Edit.of(plan_at(1, 10), plan_at(2, 10))))
+  coach.send(Server.visits.cancel(Seen.of(coach.send(Server.visits.agenda())[0].booking)))
+}
+
+test "her supervisor can't tell that she has any entries, shared or not, or any visits" {
+  set_time_limit(5m)
+  two_worlds.run(play, worlds => {
+    Scene { maya, dana, id } = coached()
+    outsiders = [supervisor_of(maya), joined("leo"), joined("noor", :coach), anonymous()]
+    _ = worlds.secretly(owner: maya, outsiders: outsiders, () => {
+      mark_and_share(maya, 1, five_days, :fine_alone)
+      add_note(maya, 1, 0, "A secret")
+      dana.send(Server.visits.add(id, plan_at(1, 10)))
+      maya.post_call(Server.check_in.mark(2, nth_day(0), :needed_help))
+    })
+  })
+}
+
+test "her coach can't tell that she has entries that she hasn't shared" {
+  set_time_limit(5m)
+  two_worlds.run(play, worlds => {
+    Scene { maya, dana, id } = coached()
+    mark_and_share(maya, 1, [-9, -2], :fine_alone)
+    _ = worlds.secretly(owner: maya, outsiders: [copy dana], () => {
+      mark_days(maya, 2, five_days)
+      maya.post_call(Server.check_in.mark(1, nth_day(0), :needed_help))
+    })
+
+    plan_and_cancel(dana, id)
+  })
+}
+
+test "nobody can tell that she declined an offer" {
+  set_time_limit(5m)
+  two_worlds.run(play, worlds => {
+    Scene { maya, dana, id } = coached()
+    outsiders = [supervisor_of(maya), copy dana]
+    mark_and_share(maya, 1, five_days, :fine_alone)
+    declining = Server.offers.answer(Seen.of(maya.send(Server.offers.open())[0]), false)
+    _ = worlds.secretly(owner: maya, outsiders: outsiders, () => maya.post_call(declining))
+    plan_and_cancel(dana, id)
+  })
+}
