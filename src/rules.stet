@@ -34,11 +34,11 @@ fn may_change_seat(
   now: Holder,
 ) -> Bool {
   if was == now { return true }
-  person = db.people.get(author) else return false
-  is_invitee = was == :invited(person.email)
+  person = db.people.get(author)
+  is_invitee = was is :invited(email) and person?.email == email
   match now {
     :invited(_) => author == employee_id
-    :joined(id) => id == author and is_invitee and person.role == seat.role
+    :joined(id) => id == author and is_invitee and person?.role == seat.role
     :nobody => author == employee_id or is_invitee or was == :joined(author)
   }
 }

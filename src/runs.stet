@@ -1,16 +1,30 @@
 // Finds a task's run in the saved rows. Her screens and `State.rules` both ask here, and the Reader
 // says whose rows they are.
+import time { Date }
 import server/private_rows { Reader }
+import ../share/marks { Mark }
 import ../share/support { steady_run, Support }
 import ./pace { DayMark }
 import ./state { Decision, State }
 
 // Newest first, and no more of them than a run needs.
 pub fn latest_marks(db: State, reader: Reader, number: Int) -> List<DayMark> {
-  db.entries.all().under((reader.owner, number)).reversed().limit(steady_run).map(row => {
-    stored = row.value()
+  claim result.size <= 5
+  claim every it in result { mark_on(db, reader, number, it.day) == it.mark }
+  claim every i in 1..result.size { result[i].day < result[i - 1].day }
+  claim every day: Date {
+    if db.entries.row((reader.owner, number, day)) is not none {
+      (any i in 0..result.size { result[i].day == day })
+        or (result.size == 5 and day < result[4].day)
+    }
+  }
+
+  keys = db.entries.keys_in(:under((reader.owner, number)))
+  List.filled_by(min(steady_run, keys.size), back => {
+    day = keys[keys.size - 1 - back].2
+    stored = db.entries.get((reader.owner, number, day)) else panic("that key was just listed")
     entry = stored.read(reader) else panic("an entry's owner is in its key")
-    DayMark { day: row.key().2, mark: entry.mark }
+    DayMark { day, mark: entry.mark }
   })
 }
 
@@ -28,4 +42,24 @@ pub fn length(db: State, reader: Reader, number: Int) -> Int {
 pub fn offer(db: State, reader: Reader, number: Int) -> Support? {
   saved = try db.tasks.get((reader.owner, number))
   if saved.is_active { pace.offer(saved.support, length(db, reader, number)) } else { none }
+}
+
+spec fn mark_on(db: State, reader: Reader, number: Int, day: Date) -> Mark? {
+  db.entries.row((reader.owner, number, day))?.read(reader)?.mark
+}
+
+// If she has an offer, then her saved entries have five different days of fine alone for that task,
+// and nothing but fine alone from the first of those on.
+pub proof fn offer_follows_five_straight(db: State, reader: Reader, number: Int) {
+  spec run = latest_marks(db, reader, number)
+  claim if offer(db, reader, number) is not none {
+    run.size == 5
+      and (every i in 0..5 { mark_on(db, reader, number, run[i].day) == :fine_alone })
+      and (every i in 1..5 { run[i].day < run[i - 1].day })
+      and every day: Date {
+        if run[4].day <= day and mark_on(db, reader, number, day) is some(mark) {
+          mark == :fine_alone
+        }
+      }
+  }
 }

@@ -28,6 +28,14 @@ export mutation share(user: User, edit db: State, seen: Seen<Sharing>) {
   entries = seen.value.entries.filter_map(it => check_in.own_entry(db, me, it.task_number, it.day))
   seen.check_unchanged(Sharing { coach, entries })
   for entry in entries {
+    // For the proof of `State.rules`: so far, this has only shared entries of her own.
+    invariant db.entries.has_same_origin(old db.entries)
+    invariant every key: (Text, Int, Date) {
+      (was, now) = ((old db.entries).row(key), db.entries.row(key))
+      identical(now, was)
+        or (key.0 == me.id and was is not none and is_shared(now, me.id, coach.term))
+    }
+
     set_sharing(edit db, me, entry.task_number, entry.day, coach.term)
   }
 }
@@ -41,4 +49,8 @@ export mutation make_private(user: User, edit db: State, number: Int, day: Date)
 fn set_sharing(edit db: State, me: Employee, number: Int, day: Date, term: Int?) {
   entry = me.entry(db, number, day) else return
   db.entries.put((me.id, number, day), Private(me.id, Entry { ..entry, shared_in_term: term }))
+}
+
+spec fn is_shared(stored: Private<Entry>?, owner: Str, term: Int) -> Bool {
+  stored?.read(private_rows.read_as(owner))?.shared_in_term == term
 }

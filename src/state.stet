@@ -134,53 +134,81 @@ pub State is saved_state.Stored {
 
   // This runs after every change, whichever mutation made it. If a rule is broken, nothing is
   // saved.
+  // Each `proved require` says that no mutation ever breaks that rule, which `stet prove` shows.
   fn rules(before: State, after: State, edit tx: saved_state.Tx) {
     // A new table won't compile until it's listed here.
     State { people: _, teams: _, tasks: _, entries: _, decisions: _, visits: _ } = after
     reader = private_rows.read_as(tx.user_id)
 
-    tx.guard_rule(
+    kept_own_profile = tx.keeps_rule(
       "only they can change their own profile",
       rules.profiles_are_own(before, after, tx.user_id),
     )
-    tx.guard_rule(
+    proved require kept_own_profile
+
+    kept_identities = tx.keeps_rule(
       "an address never changes, and nor does a role that's in use",
       rules.identities_stay(before, after),
     )
-    tx.guard_rule(
+    proved require kept_identities
+
+    kept_invitations = tx.keeps_rule(
       "someone joins her team only by accepting her invitation",
       rules.team_changes_are_agreed(before, after, tx.user_id),
     )
-    tx.guard_rule("each coach has a term of their own", rules.terms_are_new(before, after))
-    tx.guard_rule("only she can change her tasks", rules.tasks_are_own(before, after, tx.user_id))
-    tx.guard_rule("a task is never deleted", rules.tasks_stay(before, after))
-    tx.guard_rule(
+    proved require kept_invitations
+
+    kept_terms =
+      tx.keeps_rule("each coach has a term of their own", rules.terms_are_new(before, after))
+    proved require kept_terms
+
+    kept_own_tasks =
+      tx.keeps_rule("only she can change her tasks", rules.tasks_are_own(before, after, tx.user_id))
+    proved require kept_own_tasks
+
+    kept_tasks = tx.keeps_rule("a task is never deleted", rules.tasks_stay(before, after))
+    proved require kept_tasks
+
+    kept_own_entries = tx.keeps_rule(
       "only she can change her entries",
       rules.entries_are_own(before, after, tx.user_id),
     )
-    tx.guard_rule(
+    proved require kept_own_entries
+
+    kept_real_entries = tx.keeps_rule(
       "an entry is for one of her tasks, on a day that has come",
       rules.new_entries_are_real(before, after, tx.now),
     )
-    tx.guard_rule(
+    proved require kept_real_entries
+
+    kept_sharing = tx.keeps_rule(
       "an entry is shared only with the coach that she has now",
       rules.sharing_is_current(before, after, reader),
     )
-    tx.guard_rule(
+    proved require kept_sharing
+
+    kept_own_answers = tx.keeps_rule(
       "only she can answer an offer",
       rules.decisions_are_own(before, after, tx.user_id),
     )
-    tx.guard_rule(
+    proved require kept_own_answers
+
+    kept_offers = tx.keeps_rule(
       "support goes down only to the level that she was offered",
       rules.less_support_was_offered(before, after, reader),
     )
-    tx.guard_rule(
+    proved require kept_offers
+
+    kept_new_run = tx.keeps_rule(
       "a change of support starts a new run",
       rules.new_support_has_no_run(before, after, reader),
     )
-    tx.guard_rule(
+    proved require kept_new_run
+
+    kept_visits = tx.keeps_rule(
       "only her coach plans a visit, and only she replies to it",
       rules.visit_changes_are_allowed(before, after, tx.user_id),
     )
+    proved require kept_visits
   }
 }

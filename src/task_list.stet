@@ -80,12 +80,20 @@ export mutation set_active(user: User, edit db: State, number: Int, is_active: B
 // Puts a task just before another, or else last, so that her list can follow the order of a shift.
 export mutation move(user: User, edit db: State, number: Int, before: Int?) {
   me = access.as_employee(db, user)
-  moved = me.task(db, number)
+  _ = me.task(db, number)
   if before == number { return }
-  var order = me.tasks(db).filter(it => it.0 != number)
-  order.insert(order.find_where(it => it.0 == before) else order.size, (number, moved))
-  for position, (other_number, other) in order {
-    db.tasks.put((me.id, other_number), Task { ..other, position })
+  var order = me.tasks(db).map(it => it.0).filter(it => it != number)
+  order.insert(order.find_where(it => it == before) else order.size, number)
+  for position, placed in order {
+    // For the proof of `State.rules`: so far, this has only edited her tasks, and not their
+    // support.
+    invariant db.tasks.has_same_origin(old db.tasks)
+    invariant every key: (Text, Int) {
+      (was, now) = ((old db.tasks).row(key), db.tasks.row(key))
+      if key.0 == me.id { now?.support == was?.support } else { identical(now, was) }
+    }
+
+    db.tasks.put((me.id, placed), Task { ..me.task(db, placed), position })
   }
 }
 

@@ -27,8 +27,8 @@ pub view SharingControl(entry: OwnEntry, coach: CurrentCoach?, subject: Str) {
   </span>
 }
 
-// Only she changes these entries, so the server's check that they're as shown is enough.
 pub view ShareButton(coach: CurrentCoach, entries: List<OwnEntry>, children: view(), ...button) {
+  // allow(unchecked-edit): These keep changing as she marks them. The server checks what was shown.
   <button on.click={await Server.sharing.share(Seen.of(Sharing { coach, entries }))} ...>
     children()
   </button>

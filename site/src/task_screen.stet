@@ -65,6 +65,7 @@ view AgreedSupport(own: OwnTask) {
 }
 
 view MoreSupportForm(number: Int, levels: List<Support>, on.close) {
+  // allow(unchecked-edit): No level is chosen to begin with, and the server refuses a lower one.
   <form
     on.submit={
       await Server.offers.choose_more(number, form)

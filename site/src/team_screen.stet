@@ -93,8 +93,10 @@ view InviteForm(seat: Seat) {
 // The app sends no mail here, since a mistyped address would tell a stranger that she has a coach.
 // It gives her the words to send.
 view Waiting(seat: Seat, email: Str, on.withdraw) {
-  var site = browser.window.origin
+  var site = ""
   live message = "I have invited you to Support at My Pace. Please go to {@site} and sign in as {email}. If you are new, create an account as a {seat.noun}."
+
+  task find_site { @site = browser.window.origin }
 
   fn copy_message() {
     is_copied = await Clipboard.write(@message)
