@@ -135,3 +135,13 @@ test "a coach reads each task's need, its days and the shared notes" with test_t
     expect becomes_true(5s, () => not tab.has_text(css("main"), "franker"))
   })
 }
+
+test "a coach who leaves her team is taken back to their own list" with test_tabs {
+  play(() => {
+    Scene { dana, id, .. } = coached()
+    tab = dana.open_tab("/employees/{id}")
+    tab.click("Leave maya's team")
+    tab.click("Leave")
+    expect tab.address() == "/employees" and tab.has_text(css(".empty"), "anyone's team")
+  })
+}

@@ -40,3 +40,17 @@ test "an empty history says what it's for" with test_tabs {
     expect joined("maya").open_tab("/history").is_visible("Your entries will be listed here.")
   })
 }
+
+test "she can narrow her history to what's shared, or to one mark" with test_tabs {
+  play(() => {
+    Scene { maya, .. } = coached()
+    mark_days(maya, 1, [0], :needed_help)
+    mark_and_share(maya, 2, [0], :fine_alone)
+    tab = maya.open_tab("/history")
+    (column, choice, task_name) =
+      each(("Who can see it", "Shared", "Bins"), ("How it went", "Needed help", "Till"))
+    tab.click(css("button:not(th *)", text: column))
+    tab.click(css("label", showing: choice))
+    expect tab.count(css("tbody tr")) == 1 and tab.has_text(css("tbody"), task_name)
+  })
+}

@@ -80,7 +80,7 @@ export mutation set_active(user: User, edit db: State, number: Int, is_active: B
 // Puts a task just before another, or else last, so that her list can follow the order of a shift.
 export mutation move(user: User, edit db: State, number: Int, before: Int?) {
   me = access.as_employee(db, user)
-  _ = me.task(db, number)
+  _ = me.task(db, number)  // This refuses a number that isn't one of hers.
   if before == number { return }
   var order = me.tasks(db).map(it => it.0).filter(it => it != number)
   order.insert(order.find_where(it => it == before) else order.size, number)

@@ -2,7 +2,7 @@
 import calls { Edit, Seen }
 import server/backend { Now, User }
 import server/private_rows { Private }
-import ./access { Coach, Employee, Teammate }
+import ./access { Coach, Employee }
 import ./state { State, Visit }
 import ./visit_plan { Plan, Status }
 

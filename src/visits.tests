@@ -124,7 +124,7 @@ test "a coach plans a visit around the tasks that need one, and moves it when sh
 
     hers = maya.open_tab("/visits")
     expect hers.texts(css(".facts > *"))
-      == ["Thursday, Mar 4", "10:00 AM to 11:30 AM", "Mail", "Bins"]
+      == ["Thursday, March 4, 2027", "10:00 AM to 11:30 AM", "Mail", "Bins"]
     hers.click("Ask for another time: Thursday, Mar 4 at 10:00 AM")
     wait(4s)
     expect theirs.texts(css(".visit .badge")) == ["Asked for another time"]
@@ -150,7 +150,8 @@ test "a coach's agenda is in order of time, and she sees a visit that's canceled
     mark_and_share(maya, 1, [0], :needed_help)
     wait(3h)
     tab = dana.open_tab("/agenda")
-    expect tab.texts(css("main > .tiles h3")) == ["Wednesday, Mar 3", "Thursday, Mar 4"]
+    expect tab.texts(css("main > .tiles h3"))
+      == ["Wednesday, March 3, 2027", "Thursday, March 4, 2027"]
     expect tab.is_visible("Earlier visits (1)")
     tab.click("Cancel: Thursday, Mar 4 at 10:00 AM")
     tab.click("Cancel the visit")
@@ -160,6 +161,19 @@ test "a coach's agenda is in order of time, and she sees a visit that's canceled
     tab.click("Employees")
     expect tab.texts(css(".needs small")) == ["No visit planned yet"]
     tab.click("maya")
-    expect tab.texts(css(".visit h3")) == ["Thursday, Mar 4"]
+    expect tab.texts(css(".visit h3")) == ["Thursday, March 4, 2027"]
+  })
+}
+
+test "a task that she puts away while her coach is planning drops out of the plan" with test_tabs {
+  play(() => {
+    Scene { maya, dana, id } = coached()
+    for number in [1, 2] { mark_and_share(maya, number, [0], :needed_help) }
+    tab = dana.open_tab("/employees/{id}/new-visit")
+    tab.type("Minutes", "30")
+    maya.send(Server.task_list.set_active(1, false))
+    wait(4s)
+    tab.click("Plan this visit")
+    expect next_visit(maya).plan.task_numbers == [2]
   })
 }

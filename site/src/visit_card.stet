@@ -100,7 +100,7 @@ view VisitFacts(visit: ShownVisit) {
   live plan = visit.booking.plan
 
   <div class="facts">
-    <h3>{long_day(@plan.day)}</h3>
+    <h3>{locale.date(@plan.day, :full)}</h3>
     <p>
       <Icon name={icons.clock}/>
       "{locale.time(@plan.starts)} to {locale.time(@plan.starts.plus(1m * @plan.minutes))}"

@@ -25,6 +25,15 @@ view NewVisitScreen(id: Text) at "/employees/{id}/new-visit" in Shell {
   live client = await Server.coaching.one_client(id)
   var draft = Draft<Plan>.blank().preset((edit new) => new.set(suggested_plan(@client)))
 
+  // If she puts a task away meanwhile, its box goes, and the coach would have no way to untick it.
+  task drop_tasks_put_away {
+    restart on @client.tasks
+
+    chosen = @draft.task_numbers.value() else return
+    still_listed = chosen.filter(number => @client.tasks.any(it => it.number == number))
+    if still_listed != chosen { @draft.task_numbers.set(still_listed) }
+  }
+
   <title>"Plan a visit"</title>
   <hgroup>
     <h1>"Plan a visit with {@client.name}"</h1>
