@@ -145,3 +145,18 @@ test "a coach who leaves her team is taken back to their own list" with test_tab
     expect tab.address() == "/employees" and tab.has_text(css(".empty"), "anyone's team")
   })
 }
+
+test "more reminders come first, and each task shows its own level" with test_tabs {
+  play(() => {
+    Scene { maya, dana, id } = coached()
+    post = add_task(maya, "Post", :reminders)
+    mark_and_share(maya, 1, [0], :with_reminder)
+    mark_and_share(maya, post, [-1, 0], :with_reminder)
+    tab = dana.open_tab("/employees/{id}")
+    expect tab.texts(css("#coached-tasks .mark-badge"))[..2]
+      == ["A reminder on 2 days", "A reminder on 1 day"]
+    expect tab.texts(css(".support-level"))[..2] == ["Reminders only", "Coach alongside"]
+    expect tab.count(css(".bars .agreed")) == 5
+      and tab.count(css(".bars .agreed:nth-child(3)")) == 1
+  })
+}

@@ -177,3 +177,15 @@ test "a task that she puts away while her coach is planning drops out of the pla
     expect next_visit(maya).plan.task_numbers == [2]
   })
 }
+
+test "her check-in shows her next two visits, and her coach's list shows her reply" with test_tabs {
+  play(() => {
+    Scene { maya, dana, id } = coached()
+    mark_and_share(maya, 1, [0], :needed_help)
+    for offset in [4, 1, 2] { dana.send(Server.visits.add(id, plan_at(offset, 10))) }
+    tab = maya.open_tab("/check-in")
+    expect tab.texts(css(".visit h3")) == ["Tuesday, March 2, 2027", "Wednesday, March 3, 2027"]
+    tab.click("Ask for another time: Tuesday, Mar 2 at 10:00 AM")
+    expect dana.open_tab("/").texts(css(".needs small")) == ["Asked for another time"]
+  })
+}
