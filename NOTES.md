@@ -31,3 +31,31 @@ Nobody is in charge of the app, and no account can see everyone.
 7. Nobody else sees her run, an open offer, or that she declined one.
 8. Nobody joins her team unless she invites them, and nobody is both her coach and her supervisor. Someone who has left it sees nothing more.
 9. Only her coach plans her visits.
+
+## Other rules
+
+Tasks and support:
+- The levels are coach alongside, coach nearby, reminders only and independent.
+- A task's name and what helps count as agreed support, so her whole team sees them.
+- No two of her tasks have the same name, ignoring case.
+- A task is put away and never deleted. It keeps its entries and its run, has no offer while it's away, and drops off her team's lists.
+
+Entries and runs:
+- A task has one entry a day. She can fill in, correct or clear today or any earlier day, but not a later one. Today goes by the time zone in her profile.
+- A run goes by the entries' days, and not by when she made them. Private entries count too.
+- An offer has no deadline, but closes if her last five entries stop being fine alone.
+- After she accepts, declines or chooses more support, the next run starts that day, or the next day if she had already marked the task.
+- The check-in doesn't show runs, so that a streak can't sway a mark. They're under My tasks.
+
+Sharing and teams:
+- An entry is private until she shares it. Its note is shared with it, and so are later corrections, until she makes it private again.
+- When a coach leaves or is removed, every entry becomes private and their visits show as canceled. That holds even if the same coach comes back.
+- An invitation sends no mail, since a mistyped address would tell a stranger about her. It waits for whoever signs in with that address, and only an account with the matching role can accept it.
+- An account has one role, which can be changed only while it has no tasks and no team.
+- An account can't be deleted yet.
+
+Visits:
+- A coach's list goes by the last 14 days of shared entries: tasks that needed help, then those with reminders, then those with nothing shared, then the rest.
+- A visit lasts 5 to 720 minutes, is about at least one task, and can't be planned in the past.
+- Its time is the clock's at her workplace. A coach's visits can't overlap by those clocks.
+- Any change to a visit asks her again. A canceled one stays on her list until its time has passed.

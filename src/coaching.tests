@@ -1,4 +1,4 @@
-import test_tabs { becomes_true, css }
+import test_tabs { becomes_true, css, role }
 import server/scenarios { TestClient }
 import ./account { joined }
 import ./check_in { add_note, mark_days, nth_day }
@@ -129,6 +129,11 @@ test "a coach reads each task's need, its days and the shared notes" with test_t
       "Feb 25, 2027 Mail Needed help",
       "Feb 16, 2027 Bins Needed help",
     ]
+    tab.hover("Monday, Mar 1: Fine with a reminder")
+    expect becomes_true(
+      1s,
+      () => tab.texts(role(:tooltip)) == ["Monday, Mar 1: Fine with a reminder"],
+    )
     expect not tab.received_text().contains("A secret")
 
     maya.send(Server.sharing.make_private(3, nth_day(0)))

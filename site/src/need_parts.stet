@@ -31,7 +31,7 @@ pub view DayStrip(recent: Recent, today: Date) {
       day = today.plus_days(at + 1 - recent.days.size) else continue
       label: Text = "{long_day(day)}: {mark?.title else "Nothing shared"}"
       <li>
-        <span role="img" aria-label={label} title={label} data-mark={mark?.name}>
+        <span role="img" aria-label={label} data-tip={label} data-mark={mark?.name}>
           if mark is some(shared) { <MarkIcon mark={shared}/> }
         </span>
         <small aria-hidden="true">"{day.day}"</small>
