@@ -129,7 +129,7 @@ test "a coach reads each task's need, its days and the shared notes" with test_t
       "Feb 25, 2027 Mail Needed help",
       "Feb 16, 2027 Bins Needed help",
     ]
-    tab.hover("Monday, Mar 1: Fine with a reminder")
+    tab.hover(role(:img, "Monday, Mar 1: Fine with a reminder"))
     expect becomes_true(
       1s,
       () => tab.texts(role(:tooltip)) == ["Monday, Mar 1: Fine with a reminder"],
