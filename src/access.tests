@@ -4,7 +4,7 @@ import server/request_search
 import server/scenarios { TestClient }
 import ../share/support { Support }
 import ./account { joined }
-import ./check_in { add_note, mark_days }
+import ./check_in { add_note, mark_days, nth_day }
 import ./main { play }
 import ./offers { answer_offer, five_days }
 import ./sharing { share_days }
@@ -22,9 +22,10 @@ test "each route keeps users apart" with scenarios {
   ])
 }
 
-test "no request breaks a rule or panics" (seed: request_search.Seed) with scenarios {
-  set_time_limit(10m)
-  request_search.run(play, seed, set_up_users)
+// A generated seed would mean 128 searches in a thorough run, which takes over ten minutes.
+test "no request breaks a rule or panics" with scenarios {
+  set_time_limit(20m)
+  request_search.run(play, each(1, 2, 3, 4, 5, 6, 7, 8), set_up_users)
 }
 
 // These list what each may use after `except`, so that a route that's added later is refused too.
@@ -47,8 +48,9 @@ fn set_up_users(name: Str) -> Customer {
   coach.send(Server.team.leave(id))
   _ = add_to_team(employee, :coach, "coach-{name}", coach)
   _ = add_to_team(employee, :supervisor, "boss-{name}", supervisor)
-  add_records(employee, name)
+  _ = add_task(employee, "{name}'s visited task")
   add_visits(employee, coach, id, name)
+  add_records(employee, name)
   newcomer = joined("new-{name}")
   send_invitation(newcomer, :coach, "coach-{name}")
   Customer {
@@ -68,7 +70,8 @@ fn add_records(employee: TestClient, name: Str) {
   answer_offer(employee, true)
   mark_days(employee, open, five_days)
   add_note(employee, open, 0, "{name}'s note")
-  share_days(employee, open, [0])
+  share_days(employee, open, [-1, 0])
+  employee.send(Server.sharing.make_private(open, nth_day(-1)))
   for level in [Support.reminders, Support.nearby] {
     number = add_task(employee, "{name} {level.name}", :independent)
     employee.send(Server.offers.choose_more(number, level))
@@ -77,8 +80,9 @@ fn add_records(employee: TestClient, name: Str) {
 
 fn add_visits(employee: TestClient, coach: TestClient, id: Str, name: Str) {
   for day in [6, 7] { coach.send(Server.visits.add(id, plan_at(day, 10))) }
-  employee.send(Server.visits.reply(Seen.of(next_visit(employee)), false))
   coach.send(Server.visits.cancel(Seen.of(next_visit(employee))))
   with_message = Plan { ..plan_at(7, 10), message: "{name}'s visit" }
   _ = coach.send(Server.visits.change(id, 2, Edit.of(plan_at(7, 10), with_message)))
+  changed = copy employee.send(Server.visits.mine())[1].booking
+  employee.send(Server.visits.reply(Seen.of(changed), false))
 }

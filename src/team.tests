@@ -89,6 +89,13 @@ test "she can't invite herself, a second supervisor, or her supervisor as her co
   })
 }
 
+test "her coach and her supervisor can't invite anyone" {
+  play(() => {
+    sam = joined("sam", each(Role.coach, Role.supervisor))
+    expect send_invitation(sam, :coach, "mal") fails e and e.kind is :forbidden
+  })
+}
+
 test "either side can end it, and coming back takes a new invitation" {
   play(() => {
     (maya, dana) = (joined("maya"), joined("dana", :coach))
