@@ -6,7 +6,7 @@
 
 1. **Who has to agree to "the support currently agreed"?** Here she alone decides. She picks a task's first level, accepts each step down, and can go back up at any time. Her coach isn't asked to sign it off.
 2. **What happens after she declines?** Here her answer starts a new run, whichever way it goes, so she's asked again only after five more entries of fine alone.
-3. **Is it all right that a change says something?** When she accepts, her coach and supervisor see the new level, and can work out that she had a steady run. The offer tells her that they'll see it. A decline shows them nothing.
+3. **Is it all right that a change says something?** When she accepts, her coach and supervisor see the new level, and can work out that she had a steady run. The offer tells her that they'll see it. A decline shows them nothing, though a coach who has been shown five entries of fine alone and no change could guess at one.
 4. **Can she have several coaches or supervisors?** Here she has at most one of each at a time.
 
 ## Rules that must always hold
