@@ -1,5 +1,6 @@
 // These tests break each rule on purpose. The mutations never do, so nothing else would notice if
-// one were weakened or removed.
+// one were weakened or removed. Each names the rule that it expects to object, since another might
+// happen to refuse the same change.
 import server/private_rows { Private }
 import server/saved_state
 import ../share/marks { Mark }
@@ -41,79 +42,127 @@ fn set_entry(edit db: State, offset: Int, mark: Mark = :fine_alone, number: Int 
   db.entries.put(("maya", number, nth_day(offset)), Private("maya", Entry { mark }))
 }
 
-fn is_allowed(author: Str, make_edit: fn(edit State)) -> Bool {
-  before = sample_state()
+fn leave_alone(edit _db: State) {}
+
+// Returns the name of the first rule that the change breaks. `given` sets the scene for it.
+fn objection(author: Str, make_edit: fn(edit State), given: fn(edit State) = leave_alone) -> Text? {
+  var before = sample_state()
+  given(edit before)
   var after = copy before, tx = saved_state.fake_tx(author, nth_day(0).start_of_day())
   make_edit(edit after)
   saved_state.run_rules(before, after, edit tx)
-  tx.broken_rule is none
+  broken = try tx.broken_rule
+  "{broken.text()}"
 }
 
 test "only they can change their own profile" {
   renamed = Person { ..person("maya", :employee), name: "May" }
-  expect is_allowed("maya", db => db.people.put("maya", renamed))
-  expect not is_allowed("sam", db => db.people.put("maya", renamed))
+  expect objection("maya", db => db.people.put("maya", renamed)) is none
+  expect objection("sam", db => db.people.put("maya", renamed))
+    == "only they can change their own profile"
 }
 
 test "an address never changes, and nor does a role that's in use" {
-  expect is_allowed("mal", db => db.people.put("mal", person("mal", :coach)))
-  expect not is_allowed("mal", db => db.people.put("mal", person("sam", :supervisor)))
+  rule = "an address never changes, and nor does a role that's in use"
+  expect objection("mal", db => db.people.put("mal", person("mal", :coach))) is none
+  expect objection("mal", db => db.people.put("mal", person("sam", :supervisor))) == rule
+  expect objection("mal", db => db.people.remove("mal")) == rule
   id = each("maya", "dana")
-  expect not is_allowed(id, db => db.people.put(id, person(id, :supervisor)))
+  expect objection(id, db => db.people.put(id, person(id, :supervisor))) == rule
 }
 
-fn may_seat(author: Str, seat: Seat, holder: Holder) -> Bool {
-  is_allowed(author, db => db.teams.put("maya", db.team_of("maya").with_holder(seat, holder)))
+fn set_seat(edit db: State, seat: Seat, holder: Holder) {
+  db.teams.put("maya", db.team_of("maya").with_holder(seat, holder))
 }
+
+fn seating(author: Str, seat: Seat, holder: Holder) -> Text? {
+  objection(author, db => set_seat(edit db, seat, holder))
+}
+
+const by_invitation = "someone joins her team only by accepting her invitation"
 
 test "someone joins her team only by accepting her invitation" {
-  expect may_seat("sam", :supervisor, :joined("sam"))
-  expect not may_seat(each("maya", "dana"), :supervisor, :joined("sam"))
-  expect not may_seat(each("mal", "sam"), :supervisor, :joined("mal"))
-  expect not may_seat("sam", :coach, :joined("sam"))
-  expect not may_seat(each("mal", "sam"), :supervisor, :invited("mal@example.com"))
+  expect seating("sam", :supervisor, :joined("sam")) is none
+  expect seating(each("maya", "dana"), :supervisor, :joined("sam")) == by_invitation
+  expect seating(each("mal", "sam"), :supervisor, :joined("mal")) == by_invitation
+  expect seating("sam", :coach, :joined("sam")) == by_invitation
+  expect seating(each("mal", "sam"), :supervisor, :invited("mal@example.com")) == by_invitation
+}
+
+test "a supervisor who is invited as her coach can't take that seat" {
+  expect objection(
+    "mal",
+    db => set_seat(edit db, :coach, :joined("mal")),
+    given: db => set_seat(edit db, :coach, :invited("mal@example.com")),
+  ) == by_invitation
 }
 
 test "only she or its holder can empty a seat" {
-  expect may_seat(each("maya", "dana"), :coach, :nobody)
-  expect not may_seat("sam", :coach, :nobody)
-  expect not is_allowed("dana", db => db.teams.remove("maya"))
+  expect seating(each("maya", "dana"), :coach, :nobody) is none
+  expect seating("sam", :coach, :nobody) == by_invitation
+  expect objection("dana", db => db.teams.remove("maya")) == by_invitation
 }
 
 test "each coach has a term of their own" {
-  expect not is_allowed("maya", db => _ = db.teams.update("maya", team => { team.coach_term = 7 }))
+  rule = "each coach has a term of their own"
+  expect objection("maya", db => _ = db.teams.update("maya", team => { team.coach_term = 7 }))
+    == rule
+
+  term = each(0, 1)
+  coming_back = objection(
+    "dana",
+    db => db.teams.put("maya", Team {
+      ..db.team_of("maya"),
+      coach: :joined("dana"),
+      coach_term: term,
+    }),
+    given: db => set_seat(edit db, :coach, :invited("dana@example.com")),
+  )
+
+  expect if term == 0 { coming_back == rule } else { coming_back is none }
 }
 
 test "only she can change her tasks" {
   key: (Text, Int) = ("maya", each(1, 3))
   bins = Task { ..till, name: "Bins" }
-  expect is_allowed("maya", db => db.tasks.put(key, bins))
-  expect not is_allowed("sam", db => db.tasks.put(key, bins))
+  expect objection("maya", db => db.tasks.put(key, bins)) is none
+  expect objection("sam", db => db.tasks.put(key, bins)) == "only she can change her tasks"
 }
 
 test "a task is never deleted" {
-  expect not is_allowed("maya", db => db.tasks.remove(("maya", 1)))
+  expect objection("maya", db => db.tasks.remove(("maya", 1))) == "a task is never deleted"
 }
 
 test "only she can change her entries" {
-  offset = each(-1, 0)
-  expect is_allowed("maya", db => set_entry(edit db, offset, :needed_help))
-  expect not is_allowed("sam", db => set_entry(edit db, offset, :needed_help))
-  expect not is_allowed("sam", db => db.entries.remove(("maya", 1, nth_day(-1))))
+  (rule, offset) = ("only she can change her entries", each(-1, 0))
+  expect objection("maya", db => set_entry(edit db, offset, :needed_help)) is none
+  expect objection("sam", db => set_entry(edit db, offset, :needed_help)) == rule
+  expect objection("sam", db => db.entries.remove(("maya", 1, nth_day(-1)))) == rule
 
   given_away = Private("sam", Entry { mark: :fine_alone })
-  expect not is_allowed("maya", db => db.entries.put(("maya", 1, nth_day(offset)), given_away))
+  expect objection("maya", db => db.entries.put(("maya", 1, nth_day(offset)), given_away)) == rule
 }
 
 test "an entry is for one of her tasks, on a day that has come" {
-  expect not is_allowed("maya", db => set_entry(edit db, 1))
-  expect not is_allowed("maya", db => set_entry(edit db, 0, number: 3))
+  rule = "an entry is for one of her tasks, on a day that has come"
+  expect objection("maya", db => set_entry(edit db, 1)) == rule
+  expect objection("maya", db => set_entry(edit db, 0, number: 3)) == rule
+}
+
+fn share_today(edit db: State, term: Int) {
+  shared = Entry { mark: :fine_alone, shared_in_term: term }
+  db.entries.put(("maya", 1, nth_day(0)), Private("maya", shared))
 }
 
 test "an entry is shared only with the coach that she has now" {
-  term = each(0, 1)
-  shared = Private("maya", Entry { mark: :fine_alone, shared_in_term: term })
-  expect is_allowed("maya", db => db.entries.put(("maya", 1, nth_day(0)), shared)) == (term == 0)
+  rule = "an entry is shared only with the coach that she has now"
+  expect objection("maya", db => share_today(edit db, 0)) is none
+  expect objection("maya", db => share_today(edit db, 1)) == rule
+  expect objection(
+    "maya",
+    db => share_today(edit db, 0),
+    given: db => set_seat(edit db, :coach, :nobody),
+  ) == rule
 }
 
 fn set_support(edit db: State, number: Int, support: Support) {
@@ -127,29 +176,45 @@ fn decide(edit db: State, number: Int, to: Support) {
 }
 
 test "only she can answer an offer" {
-  level = each(Support.alongside, Support.nearby)
-  expect is_allowed("maya", db => decide(edit db, 1, level))
-  expect not is_allowed("dana", db => decide(edit db, 1, level))
+  expect objection("maya", db => decide(edit db, 1, each(Support.alongside, Support.nearby)))
+    is none
+  expect objection("dana", db => decide(edit db, 1, :alongside)) == "only she can answer an offer"
+  expect objection("dana", db => decide(edit db, 1, :nearby)) == "only she can change her tasks"
 }
 
 test "support goes down only to the level that she was offered" {
-  expect not is_allowed("maya", db => decide(edit db, 1, :reminders))
-  expect not is_allowed("maya", db => decide(edit db, 2, :nearby))
+  rule = "support goes down only to the level that she was offered"
+  expect objection("maya", db => decide(edit db, 1, :reminders)) == rule
+  expect objection("maya", db => decide(edit db, 2, :nearby)) == rule
 }
 
 test "a change of support starts a new run" {
-  expect not is_allowed("maya", db => set_support(edit db, 1, :nearby))
+  expect objection("maya", db => set_support(edit db, 1, :nearby))
+    == "a change of support starts a new run"
 }
 
-fn set_visit(edit db: State, status: Status, hour: Int = 10) {
-  db.visits.put(("maya", 1), Private("maya", Visit { term: 0, plan: plan_at(1, hour), status }))
+fn set_visit(edit db: State, status: Status, hour: Int = 10, term: Int = 0) {
+  db.visits.put(("maya", 1), Private("maya", Visit { term, plan: plan_at(1, hour), status }))
 }
 
 test "only her coach plans a visit, and only she replies to it" {
-  expect is_allowed("dana", db => set_visit(edit db, :changed, hour: 11))
-  expect not is_allowed(each("maya", "sam"), db => set_visit(edit db, :changed, hour: 11))
-  expect is_allowed("maya", db => set_visit(edit db, :confirmed))
-  expect not is_allowed("maya", db => set_visit(edit db, :confirmed, hour: 11))
-  expect not is_allowed("dana", db => set_visit(edit db, :confirmed))
-  expect not is_allowed("dana", db => db.visits.remove(("maya", 1)))
+  rule = "only her coach plans a visit, and only she replies to it"
+  expect objection("dana", db => set_visit(edit db, :changed, hour: 11)) is none
+  expect objection(each("maya", "sam"), db => set_visit(edit db, :changed, hour: 11)) == rule
+  expect objection("maya", db => set_visit(edit db, :confirmed)) is none
+  expect objection("maya", db => set_visit(edit db, :confirmed, hour: 11)) == rule
+  expect objection("dana", db => set_visit(edit db, :confirmed)) == rule
+  expect objection("dana", db => db.visits.remove(("maya", 1))) == rule
+  expect objection(
+    "maya",
+    db => set_visit(edit db, :confirmed),
+    given: db => set_visit(edit db, :canceled),
+  ) == rule
+
+  // In her second term, Dana can't touch a visit from her first, or take it into this one.
+  expect objection(
+    "dana",
+    db => set_visit(edit db, :changed, term: each(0, 1)),
+    given: db => set_seat(edit db, :coach, :joined("dana")),
+  ) == rule
 }
