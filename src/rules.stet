@@ -88,6 +88,14 @@ pub fn decisions_are_own(before: State, after: State, author: Str) -> Bool {
   })
 }
 
+// Her last decision is what keeps a run from being used twice, so a change may only add one.
+pub fn decisions_stay(before: State, after: State, author: Reader) -> Bool {
+  after.decisions.all_changes(before.decisions, (key, _, _) => {
+    (was, now) = (runs.decisions(before, author, key.1), runs.decisions(after, author, key.1))
+    now.size == was.size + 1 and now[..was.size] == was
+  })
+}
+
 pub fn less_support_was_offered(before: State, after: State, author: Reader) -> Bool {
   after.tasks.all_changes(before.tasks, (key, old_task, new_task) => {
     (some(was), some(now)) = (old_task?.support, new_task?.support) else return true
@@ -102,6 +110,17 @@ pub fn new_support_has_no_run(before: State, after: State, author: Reader) -> Bo
     old_task is none
       or old_task?.support == new_task?.support
       or runs.length(after, author, key.1) == 0
+  })
+}
+
+pub fn new_support_is_decided(before: State, after: State, author: Reader) -> Bool {
+  after.tasks.all_changes(before.tasks, (key, old_task, new_task) => {
+    (some(was), some(now)) = (old_task?.support, new_task?.support) else return true
+    if was == now { return true }
+    decisions = runs.decisions(after, author, key.1)
+    decisions.size > runs.decisions(before, author, key.1).size
+      and decisions.last() is some(latest)
+      and (latest.from, latest.to) == (was, now)
   })
 }
 

@@ -169,9 +169,16 @@ fn set_support(edit db: State, number: Int, support: Support) {
   _ = db.tasks.update(("maya", number), saved => { saved.support = support })
 }
 
-fn decide(edit db: State, number: Int, to: Support) {
-  decision = Decision { day: nth_day(0), from: :alongside, to, next_run_starts: nth_day(0) }
-  db.decisions.put(("maya", number), Private("maya", [decision]))
+fn set_decisions(edit db: State, number: Int, history: List<Decision>) {
+  db.decisions.put(("maya", number), Private("maya", history))
+}
+
+fn decision(from: Support, to: Support, starts: Int = 0) -> Decision {
+  Decision { day: nth_day(0), from, to, next_run_starts: nth_day(starts) }
+}
+
+fn decide(edit db: State, number: Int, to: Support, starts: Int = 0) {
+  set_decisions(edit db, number, [decision(:alongside, to, starts: starts)])
   set_support(edit db, number, to)
 }
 
@@ -191,6 +198,43 @@ test "support goes down only to the level that she was offered" {
 test "a change of support starts a new run" {
   expect objection("maya", db => set_support(edit db, 1, :nearby))
     == "a change of support starts a new run"
+}
+
+// With her decisions gone, the five entries that earned one step down would earn another.
+test "her decisions are never changed or removed" {
+  accepted = decision(:alongside, :nearby)
+  backdated = decision(:alongside, :nearby, starts: -5)
+  declined = decision(:nearby, :nearby)
+  histories: List<List<Decision>> = [[], [backdated], [declined], [backdated, declined]]
+  for history in histories {
+    expect objection(
+      "maya",
+      db => set_decisions(edit db, 1, history),
+      given: db => decide(edit db, 1, :nearby),
+    ) == "her decisions are never changed or removed"
+  }
+
+  expect objection(
+    "maya",
+    db => set_decisions(edit db, 1, [accepted, declined]),
+    given: db => decide(edit db, 1, :nearby),
+  ) is none
+}
+
+test "a change of support is saved with its decision" {
+  rule = "a change of support is saved with its decision"
+
+  // This leaves no run for now, but she could correct that mark and have the same run back.
+  expect objection("maya", db => {
+    set_support(edit db, 1, :nearby)
+    set_entry(edit db, -1, :needed_help)
+  }) == rule
+
+  mistaken = each(decision(:alongside, :alongside), decision(:reminders, :nearby))
+  expect objection("maya", db => {
+    set_support(edit db, 1, :nearby)
+    set_decisions(edit db, 1, [mistaken])
+  }) == rule
 }
 
 fn set_visit(edit db: State, status: Status, hour: Int = 10, term: Int = 0) {

@@ -193,6 +193,12 @@ pub State is saved_state.Stored {
     )
     proved require kept_own_answers
 
+    kept_decisions = tx.keeps_rule(
+      "her decisions are never changed or removed",
+      rules.decisions_stay(before, after, reader),
+    )
+    proved require kept_decisions
+
     kept_offers = tx.keeps_rule(
       "support goes down only to the level that she was offered",
       rules.less_support_was_offered(before, after, reader),
@@ -204,6 +210,12 @@ pub State is saved_state.Stored {
       rules.new_support_has_no_run(before, after, reader),
     )
     proved require kept_new_run
+
+    kept_decided = tx.keeps_rule(
+      "a change of support is saved with its decision",
+      rules.new_support_is_decided(before, after, reader),
+    )
+    proved require kept_decided
 
     kept_visits = tx.keeps_rule(
       "only her coach plans a visit, and only she replies to it",
