@@ -44,7 +44,7 @@ Entries and runs:
 - A task has one entry a day. She can fill in, correct or clear today or any earlier day, but not a later one. Today goes by the time zone in her profile.
 - A run goes by the entries' days, and not by when she made them. Private entries count too.
 - An offer has no deadline, but closes if her last five entries stop being fine alone.
-- After she accepts, declines or chooses more support, the next run starts that day, or the next day if she had already marked the task.
+- After she accepts, declines or chooses more support, the next run starts that day, or the next day if she had already marked the task. It never starts before the last one did, even if she has since cleared that mark or changed her time zone.
 - The check-in doesn't show runs, so that a streak can't sway a mark. They're under My tasks.
 
 Sharing and teams:

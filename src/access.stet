@@ -39,6 +39,7 @@ fn no_such_visit() -> calls.CallError { calls.not_found("There is no such visit.
 
 // An employee who is asking about her own rows. Only this module can make one.
 pub check Employee { pub readonly id: Text, person: Person, reader: Reader }
+  where reader.owner == id
 
 pub fn as_employee(db: State, user: User) -> Employee {
   claim if succeeds { result.id == user.id and result.reader.owner == user.id }

@@ -6,6 +6,7 @@ import server/private_rows { Private }
 import ../share/support { Support }
 import ./access { Employee }
 import ./pace
+import ./runs
 import ./state { Decision, State, Task }
 
 // `round` counts her earlier decisions, so that an answer can't be taken for a later offer's.
@@ -58,13 +59,18 @@ export mutation choose_more(user: User, edit db: State, now: Now, number: Int, s
 fn decide(edit db: State, me: Employee, today: Date, number: Int, support: Support) {
   saved = me.task(db, number)
   var decisions = me.decisions(db, number)
-  decisions.push(Decision {
-    day: today,
-    from: saved.support,
-    to: support,
-    next_run_starts: pace.next_start(today, me.latest_marks(db, number).first()?.day),
-  })
-
+  latest_entry = me.latest_marks(db, number).first()?.day
+  last_start = decisions.last()?.next_run_starts
+  next_run_starts = pace.next_start(today, latest_entry, last_start)
+  decisions.push(Decision { day: today, from: saved.support, to: support, next_run_starts })
   db.decisions.put((me.id, number), Private(me.id, decisions))
   db.tasks.put((me.id, number), Task { ..saved, support })
+
+  // For the proof of `State.rules`: the new run has no entries yet.
+  spec reader = private_rows.read_as(me.id)
+  prove runs.start(db, reader, number) == next_run_starts
+  prove runs.start(old db, reader, number) == last_start
+  prove runs.latest_marks(old db, reader, number).first()?.day == latest_entry
+  prove every it in runs.latest_marks(db, reader, number) { it.day < next_run_starts }
+  prove runs.length(db, reader, number) == 0
 }

@@ -73,6 +73,22 @@ test "after either answer, only five new entries bring another offer" {
   })
 }
 
+test "a day that earned one offer doesn't count again after a second decision" {
+  play(() => {
+    maya = joined("maya")
+    till = add_task(maya, "Till")
+    mark_days(maya, till, five_days)
+    answer_offer(maya, true)
+    maya.send(Server.check_in.clear(Seen.of(entry_on(maya, till, 0))))
+    maya.send(Server.offers.choose_more(till, :alongside))
+    wait(120h)
+    mark_days(maya, till, [0, 1, 2, 3, 4])
+    expect offered(maya).is_empty()
+    mark_days(maya, till, [5])
+    expect offered(maya) == [Support.nearby]
+  })
+}
+
 test "there's no offer for a task that's independent or put away" {
   play(() => {
     maya = joined("maya")

@@ -39,9 +39,16 @@ table one_step_back(support: Support) -> Support? {
 
 // The first day that counts after she has decided something. It's today, unless she has marked
 // today already. So neither an old entry nor a day that she fills in later can earn a second offer.
-pub fn next_start(today: Date, latest_entry: Date?) -> Date {
-  latest = latest_entry else return today
-  if latest < today { today } else { latest.plus_days(1) else panic("the calendar has ended") }
+// It's never before `last_start`, or she could free a day by clearing it and deciding again.
+pub fn next_start(today: Date, latest_entry: Date?, last_start: Date?) -> Date {
+  claim result >= today and result >= (last_start else today)
+  claim if latest_entry is some(latest) { result > latest }
+  claim result == today or result == last_start or latest_entry?.plus_days(1) == result
+
+  earliest = max(today, last_start else today)
+  latest = latest_entry else return earliest
+  if latest < earliest { return earliest }
+  latest.plus_days(1) else panic("the calendar has ended")
 }
 
 // The harm to rule out is that she's offered less support just after she has struggled, or on the

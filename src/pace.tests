@@ -36,8 +36,16 @@ test "entries from before the start don't count, and one on that day does" {
 }
 
 test "a new run starts today, or else the day after her latest entry" {
-  expect next_start(nth_day(0), none) == nth_day(0)
-  expect next_start(nth_day(0), nth_day(-4)) == nth_day(0)
-  expect next_start(nth_day(0), nth_day(0)) == nth_day(1)
-  expect next_start(nth_day(0), nth_day(1)) == nth_day(2)  // She has moved to an earlier zone.
+  last_start: Date? = each(none, some(nth_day(-9)), some(nth_day(0)))
+  expect next_start(nth_day(0), none, last_start) == nth_day(0)
+  expect next_start(nth_day(0), nth_day(-4), last_start) == nth_day(0)
+  expect next_start(nth_day(0), nth_day(0), last_start) == nth_day(1)
+
+  // She has moved to an earlier zone.
+  expect next_start(nth_day(0), nth_day(1), last_start) == nth_day(2)
+}
+
+test "a new run never starts before the last one did" {
+  expect next_start(nth_day(0), none, nth_day(1)) == nth_day(1)
+  expect next_start(nth_day(0), nth_day(0), nth_day(2)) == nth_day(2)
 }

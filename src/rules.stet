@@ -96,6 +96,19 @@ pub fn decisions_stay(before: State, after: State, author: Reader) -> Bool {
   })
 }
 
+// This covers a decline too. No day that has passed, that she has marked or that an earlier
+// decision left behind can count toward the next offer.
+pub fn decisions_start_new_runs(before: State, after: State, author: Reader, now: Moment) -> Bool {
+  after.decisions.all_changes(before.decisions, (key, _, _) => {
+    start = runs.start(after, author, key.1) else return false
+    person = before.people.get(author.owner) else return false
+    latest_entry = runs.latest_marks(before, author, key.1).first()
+    start >= person.today(now)
+      and start >= (runs.start(before, author, key.1) else start)
+      and (if latest_entry is some(entry) { start > entry.day } else { true })
+  })
+}
+
 pub fn less_support_was_offered(before: State, after: State, author: Reader) -> Bool {
   after.tasks.all_changes(before.tasks, (key, old_task, new_task) => {
     (some(was), some(now)) = (old_task?.support, new_task?.support) else return true

@@ -221,6 +221,35 @@ test "her decisions are never changed or removed" {
   ) is none
 }
 
+test "every decision starts a new run" {
+  (rule, level) = ("every decision starts a new run", each(Support.alongside, Support.nearby))
+
+  // Her latest entry is yesterday's, and then today's.
+  expect objection("maya", db => decide(edit db, 1, level, starts: -1)) == rule
+  expect objection("maya", db => decide(edit db, 1, level), given: db => set_entry(edit db, 0))
+    == rule
+  expect objection(
+    "maya",
+    db => decide(edit db, 1, level, starts: 1),
+    given: db => set_entry(edit db, 0),
+  ) is none
+
+  // She could still fill in yesterday.
+  expect objection(
+    "maya",
+    db => decide(edit db, 2, :alongside, starts: -1),
+    given: db => db.entries.remove(("maya", 2, nth_day(-1))),
+  ) == rule
+
+  // An earlier decision has already left today behind.
+  earlier = decision(:alongside, :alongside, starts: 1)
+  expect objection(
+    "maya",
+    db => set_decisions(edit db, 1, [earlier, decision(:alongside, :alongside)]),
+    given: db => set_decisions(edit db, 1, [earlier]),
+  ) == rule
+}
+
 test "a change of support is saved with its decision" {
   rule = "a change of support is saved with its decision"
 

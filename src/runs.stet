@@ -13,6 +13,9 @@ pub fn latest_marks(db: State, reader: Reader, number: Int) -> List<DayMark> {
   claim every it in result { mark_on(db, reader, number, it.day) == it.mark }
   claim every i in 1..result.size { result[i].day < result[i - 1].day }
   claim every day: Date {
+    if mark_on(db, reader, number, day) is not none { result.size > 0 and day <= result[0].day }
+  }
+  claim every day: Date {
     if db.entries.row((reader.owner, number, day)) is not none {
       (any i in 0..result.size { result[i].day == day })
         or (result.size == 5 and day < result[4].day)
@@ -34,9 +37,13 @@ pub fn decisions(db: State, reader: Reader, number: Int) -> List<Decision> {
   stored.read(reader) else panic("a decision's owner is in its key")
 }
 
+// The first day that counts, or none if she has decided nothing yet.
+pub fn start(db: State, reader: Reader, number: Int) -> Date? {
+  decisions(db, reader, number).last()?.next_run_starts
+}
+
 pub fn length(db: State, reader: Reader, number: Int) -> Int {
-  start = decisions(db, reader, number).last()?.next_run_starts
-  pace.run_length(latest_marks(db, reader, number), start)
+  pace.run_length(latest_marks(db, reader, number), start(db, reader, number))
 }
 
 pub fn offer(db: State, reader: Reader, number: Int) -> Support? {

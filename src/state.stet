@@ -199,6 +199,12 @@ pub State is saved_state.Stored {
     )
     proved require kept_decisions
 
+    kept_starts = tx.keeps_rule(
+      "every decision starts a new run",
+      rules.decisions_start_new_runs(before, after, reader, tx.now),
+    )
+    proved require kept_starts
+
     kept_offers = tx.keeps_rule(
       "support goes down only to the level that she was offered",
       rules.less_support_was_offered(before, after, reader),
