@@ -18,9 +18,17 @@ fn profile_of(db: State, id: Str) -> Person {
 
 // Each task with its number, in her own order, including those that she has put away.
 fn tasks_of(db: State, employee_id: Str) -> List<(Int, Task)> {
+  claim every it in result { db.tasks.row((employee_id, it.0)) == it.1 }
+  claim every number: Int {
+    if db.tasks.row((employee_id, number)) is not none {
+      any it in result { it.0 == number }
+    }
+  }
+
   db.tasks.all()
     .under(employee_id)
-    .map(row => (row.key().1, row.value()))
+    .to_list()
+    .map(((key, saved)) => (key.1, saved))
     .sorted_by(it => it.1.position)
 }
 

@@ -26,6 +26,20 @@ pub fn offer_for(db: State, me: Employee, number: Int, saved: Task) -> Offer? {
 }
 
 export query open(user: User, db: State) -> List<Offer> {
+  // She's sent each offer that runs.stet finds for her, and no other.
+  claim succeeds == is_employee(db, user)
+  claim if succeeds {
+    every it in result { level_offered(db, user, it.task_number) == it.to }
+  }
+
+  claim if succeeds {
+    every number: Int {
+      if level_offered(db, user, number) is not none {
+        any it in result { it.task_number == number }
+      }
+    }
+  }
+
   me = access.as_employee(db, user)
   me.tasks(db).filter_map(((number, saved)) => offer_for(db, me, number, saved))
 }
@@ -37,6 +51,20 @@ export query past_decisions(user: User, db: State, number: Int) -> List<PastDeci
 }
 
 export mutation answer(user: User, edit db: State, now: Now, seen: Seen<Offer>, accepts: Bool) {
+  // Her answer is saved if the offer is still as she saw it, and only a yes changes her support.
+  spec offer_seen = seen.value
+  claim succeeds == (is_employee(old db, user) and is_open(old db, user, offer_seen))
+  claim if succeeds {
+    support_of(db, user, offer_seen.task_number)
+      == if accepts { offer_seen.to } else { offer_seen.from }
+  }
+
+  claim if succeeds {
+    decision_count(db, user, offer_seen.task_number) == offer_seen.round + 1
+  }
+
+  claim db.tasks.differs_only_at(old db.tasks, (user.id, offer_seen.task_number))
+
   me = access.as_employee(db, user)
   number = seen.value.task_number
   offer = offer_for(db, me, number, me.task(db, number))
@@ -47,6 +75,12 @@ export mutation answer(user: User, edit db: State, now: Now, seen: Seen<Offer>, 
 
 // She needs no run and nobody's approval for this.
 export mutation choose_more(user: User, edit db: State, now: Now, number: Int, support: Support) {
+  claim succeeds
+    == (is_employee(old db, user)
+      and support_of(old db, user, number) is some(was)
+      and Int(support) < Int(was))
+  claim if succeeds { support_of(db, user, number) == support }
+
   me = access.as_employee(db, user)
   if not me.task(db, number).support.is_less_than(support) {
     fail calls.invalid("That isn't more support than you have now.")
@@ -73,4 +107,27 @@ fn decide(edit db: State, me: Employee, today: Date, number: Int, support: Suppo
   prove runs.latest_marks(old db, reader, number).first()?.day == latest_entry
   prove every it in runs.latest_marks(db, reader, number) { it.day < next_run_starts }
   prove runs.length(db, reader, number) == 0
+}
+
+// ## For the claims above
+
+spec fn is_employee(db: State, user: User) -> Bool { db.people.row(user.id)?.role == :employee }
+
+spec fn support_of(db: State, user: User, number: Int) -> Support? {
+  db.tasks.row((user.id, number))?.support
+}
+
+spec fn level_offered(db: State, user: User, number: Int) -> Support? {
+  runs.offer(db, private_rows.read_as(user.id), number)
+}
+
+spec fn decision_count(db: State, user: User, number: Int) -> Int {
+  db.decisions.row((user.id, number))?.read(private_rows.read_as(user.id))?.size else 0
+}
+
+spec fn is_open(db: State, user: User, offer: Offer) -> Bool {
+  db.tasks.row((user.id, offer.task_number)) is some(saved)
+    and (offer.task_name, offer.from) == (saved.name, saved.support)
+    and offer.to == level_offered(db, user, offer.task_number)
+    and offer.round == decision_count(db, user, offer.task_number)
 }

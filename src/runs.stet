@@ -76,7 +76,7 @@ pub spec fn are_five_straight(db: State, reader: Reader, number: Int, days: [Dat
 }
 
 pub proof fn offer_follows_five_straight(db: State, reader: Reader, number: Int) {
-  claim if offer(db, reader, number) is not none {
+  claim if offer(db, reader, number) returns some(_) {
     are_five_straight(db, reader, number, latest_marks(db, reader, number).map(it => it.day))
   }
 }
