@@ -8,6 +8,7 @@ import server/store
 import ../share/marks { Mark }
 import ../share/roles { Role, Seat }
 import ../share/support { Support }
+import ./over_time
 import ./rules
 import ./visit_plan { Plan, Status }
 
@@ -228,5 +229,10 @@ pub State is saved_state.Stored {
       rules.visit_changes_are_allowed(before, after, tx.user_id),
     )
     proved require kept_visits
+
+    // over_time.stet builds on this. The `if` leaves out the tests that break a rule on purpose.
+    if not tx.skips_proof {
+      proved require over_time.uses_up_runs(before, after)
+    }
   }
 }

@@ -1,0 +1,52 @@
+// Each rule looks at one change, so a harm that takes several could slip between them.
+// `State.rules` proves that every mutation is a fair step, and this proves what follows for any
+// series of those. None of it is built.
+import time { Date }
+import server/private_rows { Reader }
+import ./runs
+import ./state { State }
+
+// ## One run can't take her down twice
+
+spec fn start_of(db: State, her: Reader, number: Int) -> Date? {
+  runs.last_decision(db, her, number)?.next_run_starts
+}
+
+spec fn goes_down(before: State, after: State, her: Reader, number: Int) -> Bool {
+  before.tasks.row((her.owner, number)) is some(was)
+    and after.tasks.row((her.owner, number)) is some(now)
+    and Int(now.support) > Int(was.support)
+}
+
+spec fn is_left_behind(db: State, her: Reader, number: Int, day: Date) -> Bool {
+  start_of(db, her, number) is some(start) and day < start
+}
+
+// A step down leaves behind every day that she had marked, and no such day ever comes back.
+pub spec fn uses_up_runs(before: State, after: State) -> Bool {
+  every her: Reader, number: Int, day: Date {
+    was_used =
+      goes_down(before, after, her, number) and runs.mark_on(before, her, number, day) is not none
+    if was_used or is_left_behind(before, her, number, day) {
+      is_left_behind(after, her, number, day)
+    }
+  }
+}
+
+// If the first change in `states` took her down a level, then whatever happens next, an offer needs
+// five entries that are all later than any that she had made by then.
+pub proof fn a_run_is_used_once(states: [State], her: Reader, number: Int, used: Date) {
+  require states.size >= 2
+  require every i in 1..states.size { uses_up_runs(states[i - 1], states[i]) }
+  require goes_down(states[0], states[1], her, number)
+  require runs.mark_on(states[0], her, number, used) is not none
+
+  spec latest = states[states.size - 1]
+  claim if runs.offer(latest, her, number) returns some(_) {
+    days = runs.latest_marks(latest, her, number).map(it => it.day)
+    runs.are_five_straight(latest, her, number, days) and days[4] > used
+  }
+
+  prove every i in 1..states.size { is_left_behind(states[i], her, number, used) }
+  runs.offer_follows_five_straight(latest, her, number)
+}
