@@ -33,12 +33,18 @@ fn tasks_of(db: State, employee_id: Str) -> List<(Int, Task)> {
 }
 
 fn visits_of(db: State, reader: Reader) -> List<(Int, Visit)> {
-  db.visits.all().under(reader.owner).keys().map(key => (key.1, visit_of(db, reader, key.1)))
+  db.visits.all()
+    .under(reader.owner)
+    .to_list()
+    .map(((key, stored)) => (key.1, opened(stored, reader)))
 }
 
 fn visit_of(db: State, reader: Reader, number: Int) -> Visit {
-  stored = db.visits.get((reader.owner, number)) else fail no_such_visit()
-  stored.read(reader) else panic("a visit's owner is in its key")
+  opened(db.visits.get((reader.owner, number)) else fail no_such_visit(), reader)
+}
+
+fn opened<T: Copy>(stored: Private<T>, reader: Reader) -> T {
+  stored.read(reader) else panic("a row's owner is in its key")
 }
 
 fn no_such_visit() -> calls.CallError { calls.not_found("There is no such visit.") }
@@ -154,23 +160,35 @@ pub fn Teammate.current_tasks(self, db: State) -> List<(Int, Task)> {
 
 // ## Her coach
 
-pub check Coach { pub readonly employee_id: Text, pub readonly term: Int, reader: Reader }
+// It has no Reader. Her rows are opened for it only by `entries`, `visits` and `visit`, and each of
+// those claims exactly what comes out.
+pub check Coach { user: User, pub readonly employee_id: Text, pub readonly term: Int }
+
+pub spec fn Coach.holds_seat(self, db: State) -> Bool {
+  db.teams.row(@employee_id) is some(team)
+    and team.coach == :joined(@user.id)
+    and team.coach_term == @term
+}
 
 pub fn as_coach(db: State, user: User, employee_id: Str) -> Coach {
   spec team = db.team_of(employee_id)
   claim succeeds == (team.coach == :joined(user.id))
   claim if succeeds {
-    result.reader.owner == employee_id and result.term == team.coach_term
+    result.user.id == user.id and result.employee_id == employee_id and result.holds_seat(db)
   }
 
   claim if team.supervisor == :joined(user.id) { fails }
 
   saved = db.team_of(employee_id)
   if saved.coach != :joined(user.id) { fail calls.not_found("You aren't that person's job coach.") }
-  Coach { employee_id, term: saved.coach_term, reader: private_rows.read_as(employee_id) }
+  Coach { user, employee_id, term: saved.coach_term }
 }
 
 pub fn teams_coached(db: State, user: User) -> List<Coach> {
+  claim if succeeds {
+    every it in result { it.user.id == user.id and it.holds_seat(db) }
+  }
+
   if own_profile(db, user).role != :coach { fail calls.forbidden("This is only for a job coach.") }
   teams_joined(db, user).map(teammate => as_coach(db, user, teammate.employee_id))
 }
@@ -187,27 +205,75 @@ pub fn Coach.task(self, db: State, number: Int) -> Task {
 
 pub data DatedEntry { task_number: Int, day: Date, entry: Entry }
 
-pub fn Coach.entries(self, db: State) -> List<DatedEntry> {
-  claim every it in result { it.entry.shared_in_term == @term }
+// Her entry for that task and day, if it's shared in that term.
+pub spec fn shared_entry(db: State, employee_id: Str, term: Int, number: Int, day: Date) -> Entry? {
+  entry = try db.entries.row((employee_id, number, day))?.read(private_rows.read_as(employee_id))
+  if entry.shared_in_term == term { entry } else { none }
+}
 
-  var found = List<DatedEntry>()
-  for row in db.entries.all_with_key(it => it.shared, (@employee_id, @term)) {
-    stored = row.value()
-    if stored.read(@reader) is some(entry) and entry.shared_in_term == @term {
-      found.push(DatedEntry { task_number: row.key().1, day: row.key().2, entry })
+pub spec fn comes_before(a: DatedEntry, b: DatedEntry) -> Bool {
+  (a.task_number, a.day) < (b.task_number, b.day)
+}
+
+pub fn Coach.entries(self, db: State) -> List<DatedEntry> {
+  proved require @holds_seat(db)
+  claim every it in result {
+    shared_entry(db, @employee_id, @term, it.task_number, it.day) == it.entry
+  }
+
+  claim every number: Int, day: Date {
+    if shared_entry(db, @employee_id, @term, number, day) is not none {
+      any it in result { it.task_number == number and it.day == day }
     }
   }
 
-  found
+  claim result.strictly_sorted(comes_before)
+
+  reader = private_rows.read_as(@employee_id)
+  rows = db.entries.all_with_key(it => it.shared, (@employee_id, @term)).to_list()
+  prove every number: Int, day: Date {
+    if shared_entry(db, @employee_id, @term, number, day) is not none {
+      any row in rows { row.0 == (@employee_id, number, day) }
+    }
+  }
+
+  shared = rows.filter(
+    ((key, stored)) => key.0 == @employee_id and stored.read(reader)?.shared_in_term == @term
+  )
+  prove every j in 0..shared.size {
+    every i in 0..j { shared[i].0 < shared[j].0 }
+  }
+
+  shared.map(((key, stored)) => {
+    DatedEntry { task_number: key.1, day: key.2, entry: opened(stored, reader) }
+  })
 }
 
-// An earlier coach's visits are left out, since they were planned around what that coach was shown.
+// Her visit with that number, if it was planned in that term. An earlier coach's visits are left
+// out, since they were planned around what that coach was shown.
+pub spec fn planned_visit(db: State, employee_id: Str, term: Int, number: Int) -> Visit? {
+  visit = try db.visits.row((employee_id, number))?.read(private_rows.read_as(employee_id))
+  if visit.term == term { visit } else { none }
+}
+
 pub fn Coach.visits(self, db: State) -> List<(Int, Visit)> {
-  visits_of(db, @reader).filter(((_, saved)) => saved.term == @term)
+  proved require @holds_seat(db)
+  claim every it in result { planned_visit(db, @employee_id, @term, it.0) == it.1 }
+  claim every number: Int {
+    if planned_visit(db, @employee_id, @term, number) is not none {
+      any it in result { it.0 == number }
+    }
+  }
+
+  visits_of(db, private_rows.read_as(@employee_id)).filter(((_, saved)) => saved.term == @term)
 }
 
 pub fn Coach.visit(self, db: State, number: Int) -> Visit {
-  saved = visit_of(db, @reader, number)
+  proved require @holds_seat(db)
+  claim succeeds == (planned_visit(db, @employee_id, @term, number) is not none)
+  claim if succeeds { planned_visit(db, @employee_id, @term, number) == result }
+
+  saved = visit_of(db, private_rows.read_as(@employee_id), number)
   if saved.term != @term { fail no_such_visit() }
   saved
 }

@@ -20,6 +20,8 @@ pub data SharedEntry { day: Date, task_number: Int, task_name: Text, mark: Mark,
 pub SharedEntry is fields.Fields
 
 fn client(db: State, coach: Coach, now: Moment) -> Client {
+  proved require coach.holds_seat(db)
+
   (teammate, today, shared) =
     (coach.as_teammate(), time.date(coach.employee_clock(db, now)), coach.entries(db))
   var tasks = teammate.current_tasks(db).map(((number, saved)) => {

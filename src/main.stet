@@ -17,10 +17,12 @@ import ./routes
 import ./state { database }
 
 // Only these functions can look inside a private row. Those in access.stet have claims about whom
-// they let in, and the rules return nothing.
+// they let in or what comes out, and the rules return nothing.
 claim never uses private_rows.read_as except [
   access.as_employee,
-  access.as_coach,
+  access.Coach.entries,
+  access.Coach.visit,
+  access.Coach.visits,
   state.State.rules,
 ]
 
