@@ -164,6 +164,8 @@ pub fn Teammate.current_tasks(self, db: State) -> List<(Int, Task)> {
 // those claims exactly what comes out.
 pub check Coach { user: User, pub readonly employee_id: Text, pub readonly term: Int }
 
+pub spec fn Coach.is_for(self, user: User) -> Bool { @user.id == user.id }
+
 pub spec fn Coach.holds_seat(self, db: State) -> Bool {
   db.teams.row(@employee_id) is some(team)
     and team.coach == :joined(@user.id)
@@ -174,7 +176,7 @@ pub fn as_coach(db: State, user: User, employee_id: Str) -> Coach {
   spec team = db.team_of(employee_id)
   claim succeeds == (team.coach == :joined(user.id))
   claim if succeeds {
-    result.user.id == user.id and result.employee_id == employee_id and result.holds_seat(db)
+    result.is_for(user) and result.employee_id == employee_id and result.holds_seat(db)
   }
 
   claim if team.supervisor == :joined(user.id) { fails }
@@ -186,7 +188,7 @@ pub fn as_coach(db: State, user: User, employee_id: Str) -> Coach {
 
 pub fn teams_coached(db: State, user: User) -> List<Coach> {
   claim if succeeds {
-    every it in result { it.user.id == user.id and it.holds_seat(db) }
+    every it in result { it.is_for(user) and it.holds_seat(db) }
   }
 
   if own_profile(db, user).role != :coach { fail calls.forbidden("This is only for a job coach.") }

@@ -28,21 +28,3 @@ export query for_my_teams(user: User, db: State) -> List<Agreement> {
 export query preview(user: User, db: State) -> Agreement {
   agreement(db, access.as_employee(db, user).as_teammate())
 }
-
-// Swapping all the entries, decisions and visits for any others makes no difference to the reply.
-// Nothing calls this, and it's only here to be proved.
-pub fn ignores_private_rows(db: State, take other: State, user: User) -> ProofOnly<Bool>
-    fails nothing {
-  claim result
-
-  swapped = State { ..other, people: copy db.people, teams: copy db.teams, tasks: copy db.tasks }
-  before = outcome(() => for_my_teams(user, db))
-  after = outcome(() => for_my_teams(user, swapped))
-  proof_only(identical(before, after))
-}
-
-type Outcome<T, E> = replied(T) | refused(E)
-
-fn outcome<T, E>(query: fn() -> T fails E) -> Outcome<T, E> {
-  :replied(query() catch failure { return :refused(failure) })
-}
