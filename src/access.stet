@@ -52,8 +52,8 @@ fn no_such_visit() -> calls.CallError { calls.not_found("There is no such visit.
 // ## An employee
 
 // An employee who is asking about her own rows. Only this module can make one.
-pub check Employee { pub readonly id: Text, person: Person, reader: Reader }
-  where reader.owner == id
+pub check Employee { user: User, pub readonly id: Text, person: Person, reader: Reader }
+  where user.id == id and reader.owner == id
 
 pub fn as_employee(db: State, user: User) -> Employee {
   claim if succeeds { result.id == user.id and result.reader.owner == user.id }
@@ -63,7 +63,7 @@ pub fn as_employee(db: State, user: User) -> Employee {
     fail calls.forbidden("This is only for an employee's account.")
   }
 
-  Employee { id: user.id, person, reader: private_rows.read_as(user.id) }
+  Employee { user, id: user.id, person, reader: private_rows.read_as(user.id) }
 }
 
 pub fn Employee.today(self, now: Moment) -> Date { @person.today(now) }
@@ -140,21 +140,64 @@ pub fn seat_held(db: State, user: User, employee_id: Str) -> Seat {
 
 // Someone who may see her name and her agreed support. It has no Reader, so it opens nothing
 // private.
-pub check Teammate { pub readonly employee_id: Text }
+pub check Teammate { user: User, pub readonly employee_id: Text }
+
+pub spec fn is_on_team(db: State, user: User, employee_id: Str) -> Bool {
+  db.teams.row(employee_id) is some(team)
+    and (team.coach == :joined(user.id) or team.supervisor == :joined(user.id))
+}
+
+// She counts too, since she can preview what her supervisor sees.
+pub spec fn Teammate.is_let_in(self, db: State) -> Bool {
+  @user.id == @employee_id or is_on_team(db, @user, @employee_id)
+}
 
 pub fn teams_joined(db: State, user: User) -> List<Teammate> {
+  claim succeeds == (db.people.row(user.id)?.role != :employee)
+  claim if succeeds {
+    every it in result {
+      it.user.id == user.id and is_on_team(db, user, it.employee_id)
+    }
+  }
+
+  claim if succeeds {
+    every id: Text {
+      if is_on_team(db, user, id) {
+        any it in result { it.employee_id == id }
+      }
+    }
+  }
+
   if own_profile(db, user).role == :employee {
     fail calls.forbidden("This is only for a job coach or a supervisor.")
   }
 
-  db.teams.all_with_key(it => it.joined, user.id).keys().map(id => Teammate { employee_id: id })
+  db.teams
+    .all_with_key(it => it.joined, user.id)
+    .keys()
+    .map(id => Teammate { user, employee_id: id })
 }
 
-pub fn Employee.as_teammate(self) -> Teammate { Teammate { employee_id: @id } }
+pub fn Employee.as_teammate(self) -> Teammate { Teammate { user: @user, employee_id: @id } }
 
-pub fn Teammate.employee_name(self, db: State) -> Text { profile_of(db, @employee_id).name }
+pub fn Teammate.employee_name(self, db: State) -> Text {
+  proved require @is_let_in(db)
+
+  profile_of(db, @employee_id).name
+}
 
 pub fn Teammate.current_tasks(self, db: State) -> List<(Int, Task)> {
+  proved require @is_let_in(db)
+  claim every it in result {
+    db.tasks.row((@employee_id, it.0)) == it.1 and it.1.is_active
+  }
+
+  claim every number: Int {
+    if db.tasks.row((@employee_id, number))?.is_active == true {
+      any it in result { it.0 == number }
+    }
+  }
+
   tasks_of(db, @employee_id).filter(((_, saved)) => saved.is_active)
 }
 
@@ -195,13 +238,15 @@ pub fn teams_coached(db: State, user: User) -> List<Coach> {
   teams_joined(db, user).map(teammate => as_coach(db, user, teammate.employee_id))
 }
 
-pub fn Coach.as_teammate(self) -> Teammate { Teammate { employee_id: @employee_id } }
+pub fn Coach.as_teammate(self) -> Teammate { Teammate { user: @user, employee_id: @employee_id } }
 
 pub fn Coach.employee_clock(self, db: State, now: Moment) -> Moment {
   profile_of(db, @employee_id).wall_clock(now)
 }
 
 pub fn Coach.task(self, db: State, number: Int) -> Task {
+  proved require @holds_seat(db)
+
   db.tasks.get((@employee_id, number)) else fail calls.not_found("That task isn't on their list.")
 }
 

@@ -8,6 +8,8 @@ pub data AgreedTask { key name: Text, helps: Text, support: Support }
 pub data Agreement { key employee_id: Text, name: Text, tasks: List<AgreedTask> }
 
 fn agreement(db: State, teammate: Teammate) -> Agreement {
+  proved require teammate.is_let_in(db)
+
   Agreement {
     employee_id: teammate.employee_id,
     name: teammate.employee_name(db),

@@ -96,6 +96,8 @@ export mutation cancel(user: User, edit db: State, now: Now, seen: Seen<Booking>
 
 // `planned_before` has the tasks that may stay in the plan, even if she has since put them away.
 fn check_plan(db: State, coach: Coach, plan: Plan, now: Moment, planned_before: [Int]) {
+  proved require coach.holds_seat(db)
+
   if plan.start() < coach.employee_clock(db, now) {
     fail calls.invalid("That time has already passed.")
   }
