@@ -25,11 +25,19 @@ fn tasks_of(db: State, employee_id: Str) -> List<(Int, Task)> {
     }
   }
 
-  db.tasks.all()
-    .under(employee_id)
-    .to_list()
-    .map(((key, saved)) => (key.1, saved))
-    .sorted_by(it => it.1.position)
+  claim result.strictly_sorted(is_listed_before)
+
+  rows = db.tasks.all().under(employee_id).to_list()
+  numbered = rows.map(((key, saved)) => (key.1, saved))
+  prove every j in 0..numbered.size {
+    every i in 0..j { numbered[i].0 < numbered[j].0 }
+  }
+
+  numbered.sorted_by(it => it.1.position)
+}
+
+pub spec fn is_listed_before(a: (Int, Task), b: (Int, Task)) -> Bool {
+  (a.1.position, a.0) < (b.1.position, b.0)
 }
 
 fn visits_of(db: State, reader: Reader) -> List<(Int, Visit)> {
@@ -152,12 +160,12 @@ pub spec fn Teammate.is_let_in(self, db: State) -> Bool {
   @user.id == @employee_id or is_on_team(db, @user, @employee_id)
 }
 
+pub spec fn Teammate.is_for(self, user: User) -> Bool { @user.id == user.id }
+
 pub fn teams_joined(db: State, user: User) -> List<Teammate> {
   claim succeeds == (db.people.row(user.id)?.role != :employee)
   claim if succeeds {
-    every it in result {
-      it.user.id == user.id and is_on_team(db, user, it.employee_id)
-    }
+    every it in result { it.is_for(user) and is_on_team(db, user, it.employee_id) }
   }
 
   claim if succeeds {
@@ -197,6 +205,8 @@ pub fn Teammate.current_tasks(self, db: State) -> List<(Int, Task)> {
       any it in result { it.0 == number }
     }
   }
+
+  claim result.strictly_sorted(is_listed_before)
 
   tasks_of(db, @employee_id).filter(((_, saved)) => saved.is_active)
 }

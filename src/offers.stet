@@ -51,20 +51,6 @@ export query past_decisions(user: User, db: State, number: Int) -> List<PastDeci
 }
 
 export mutation answer(user: User, edit db: State, now: Now, seen: Seen<Offer>, accepts: Bool) {
-  // Her answer is saved if the offer is still as she saw it, and only a yes changes her support.
-  spec offer_seen = seen.value
-  claim succeeds == (is_employee(old db, user) and is_open(old db, user, offer_seen))
-  claim if succeeds {
-    support_of(db, user, offer_seen.task_number)
-      == if accepts { offer_seen.to } else { offer_seen.from }
-  }
-
-  claim if succeeds {
-    decision_count(db, user, offer_seen.task_number) == offer_seen.round + 1
-  }
-
-  claim db.tasks.differs_only_at(old db.tasks, (user.id, offer_seen.task_number))
-
   me = access.as_employee(db, user)
   number = seen.value.task_number
   offer = offer_for(db, me, number, me.task(db, number))
@@ -75,12 +61,6 @@ export mutation answer(user: User, edit db: State, now: Now, seen: Seen<Offer>, 
 
 // She needs no run and nobody's approval for this.
 export mutation choose_more(user: User, edit db: State, now: Now, number: Int, support: Support) {
-  claim succeeds
-    == (is_employee(old db, user)
-      and support_of(old db, user, number) is some(was)
-      and Int(support) < Int(was))
-  claim if succeeds { support_of(db, user, number) == support }
-
   me = access.as_employee(db, user)
   if not me.task(db, number).support.is_less_than(support) {
     fail calls.invalid("That isn't more support than you have now.")
@@ -109,7 +89,48 @@ fn decide(edit db: State, me: Employee, today: Date, number: Int, support: Suppo
   prove runs.length(db, reader, number) == 0
 }
 
-// ## For the claims above
+// ## What's proved
+// Nothing calls these two. With claims on the mutations themselves, the proof of `State.rules`
+// would know only what those claims say.
+
+// Her answer is saved just when the offer is still as she saw it, and only a yes changes her
+// support.
+pub fn answer_does_as_she_says(
+  edit db: State,
+  user: User,
+  now: Now,
+  seen: Seen<Offer>,
+  accepts: Bool,
+) -> ProofOnly<Bool> fails nothing {
+  claim result
+
+  me = access.as_employee(db, user) catch _ { return proof_only(not is_employee(db, user)) }
+  offer = seen.value
+  level = me.offer(db, offer.task_number)
+  spec is_valid = offer.to == level and is_current(db, user, offer)
+  answer(user, edit db, now, seen, accepts) catch _ { return proof_only(not is_valid) }
+  proof_only(
+    is_valid
+      and support_of(db, user, offer.task_number) == (if accepts { offer.to } else { offer.from })
+      and decision_count(db, user, offer.task_number) == offer.round + 1
+      and db.tasks.differs_only_at(old db.tasks, (user.id, offer.task_number))
+  )
+}
+
+pub fn more_support_is_never_refused(
+  edit db: State,
+  user: User,
+  now: Now,
+  number: Int,
+  support: Support,
+) -> ProofOnly<Bool> fails nothing {
+  claim result
+
+  spec is_more =
+    is_employee(db, user) and support_of(db, user, number) is some(was) and Int(support) < Int(was)
+  choose_more(user, edit db, now, number, support) catch _ { return proof_only(not is_more) }
+  proof_only(is_more and support_of(db, user, number) == support)
+}
 
 spec fn is_employee(db: State, user: User) -> Bool { db.people.row(user.id)?.role == :employee }
 
@@ -125,9 +146,8 @@ spec fn decision_count(db: State, user: User, number: Int) -> Int {
   db.decisions.row((user.id, number))?.read(private_rows.read_as(user.id))?.size else 0
 }
 
-spec fn is_open(db: State, user: User, offer: Offer) -> Bool {
+spec fn is_current(db: State, user: User, offer: Offer) -> Bool {
   db.tasks.row((user.id, offer.task_number)) is some(saved)
     and (offer.task_name, offer.from) == (saved.name, saved.support)
-    and offer.to == level_offered(db, user, offer.task_number)
     and offer.round == decision_count(db, user, offer.task_number)
 }

@@ -1,11 +1,11 @@
-// Proves that replies don't depend on what their caller may not see. Each function makes the real
+// Proves that replies don't depend on what their caller may not see. Each proof makes the real
 // calls on two States that differ only in such rows, and compares the replies, refusals included.
-// Nothing calls these. They cover only the exports that they name, so add any new one that a coach
-// or a supervisor can use.
+// Nothing calls these. They cover only the exports that they name, so add any new one that shows
+// one person another's rows.
 import calls { Edit, Seen }
 import time { Date }
 import server/backend { Now, User }
-import ./access { Coach }
+import ./access { Coach, Teammate }
 import ./agreed
 import ./coaching
 import ./state { State }
@@ -24,7 +24,7 @@ fn replies_match<T, E>(db: State, other: State, query: fn(State) -> T fails E) -
   proof_only(identical(before, after))
 }
 
-// ## Her supervisor
+// ## The agreed support
 
 // Swapping all the entries, decisions and visits for any others makes no difference to the reply.
 pub fn agreed_support_ignores_private_rows(
@@ -38,21 +38,26 @@ pub fn agreed_support_ignores_private_rows(
   replies_match(db, swapped, saved => agreed.for_my_teams(user, saved))
 }
 
-// ## Her coach
+// ## Every query about someone else
 
-// Takes the entries and the decisions from `other`.
-fn with_other_entries(db: State, take other: State) -> State {
-  State {
-    ..other,
-    people: copy db.people,
-    teams: copy db.teams,
-    tasks: copy db.tasks,
-    visits: copy db.visits,
+// The tasks of anyone whose team this user isn't on may differ. So may every decision, and every
+// entry that isn't shared with this user now. That includes one that was made private again, and
+// all that were shared with a coach who has left.
+spec fn differ_only_in_secrets(db: State, other: State, user: User) -> Bool {
+  identical((db.people, db.teams, db.visits), (other.people, other.teams, other.visits))
+    and show_the_same_tasks(db, other, user)
+    and share_the_same_entries(db, other, user)
+}
+
+spec fn show_the_same_tasks(db: State, other: State, user: User) -> Bool {
+  every her: Text, number: Int {
+    if access.is_on_team(db, user, her) {
+      identical(db.tasks.row((her, number)), other.tasks.row((her, number)))
+    }
   }
 }
 
-// The same entries are shared with this user, by those whom they coach now.
-spec fn share_the_same(db: State, other: State, user: User) -> Bool {
+spec fn share_the_same_entries(db: State, other: State, user: User) -> Bool {
   every her: Text, number: Int, day: Date {
     if db.teams.row(her) is some(team) and team.coach == :joined(user.id) {
       identical(
@@ -63,64 +68,114 @@ spec fn share_the_same(db: State, other: State, user: User) -> Bool {
   }
 }
 
-proof fn same_entries(db: State, other: State, user: User, coach: Coach) {
-  require identical(db.teams, other.teams), share_the_same(db, other, user)
-  require coach.holds_seat(db), coach.is_for(user)
+pub fn agreed_keeps_secrets(db: State, other: State, user: User) -> ProofOnly<Bool> fails nothing {
+  proved require differ_only_in_secrets(db, other, user)
+  claim result
 
-  claim if coach.entries(db) returns a and coach.entries(other) returns b { identical(a, b) }
-
-  if coach.entries(db) returns a and coach.entries(other) returns b {
-    same_members_sorted(a, b, access.comes_before)
-  }
+  proof same_tasks(db, other, user)
+  replies_match(db, other, saved => agreed.for_my_teams(user, saved))
 }
 
-pub type Reading = clients | one_client | entries | agenda | plan(number: Int)
+pub fn clients_keeps_secrets(db: State, other: State, user: User, now: Now) -> ProofOnly<Bool>
+    fails nothing {
+  proved require differ_only_in_secrets(db, other, user)
+  claim result
 
-// Every decision may differ, and so may every entry that isn't shared with this user now. That
-// includes one that was made private again, and all that were shared with a coach who has left.
-pub fn coach_reads_only_shared_entries(
+  proof same_tasks(db, other, user)
+  proof same_entries(db, other, user)
+  replies_match(db, other, saved => coaching.clients(user, saved, now))
+}
+
+pub fn one_client_keeps_secrets(
   db: State,
-  take other: State,
+  other: State,
   user: User,
   now: Now,
   her: Text,
-  reading: Reading,
 ) -> ProofOnly<Bool> fails nothing {
-  proved require share_the_same(db, other, user)
+  proved require differ_only_in_secrets(db, other, user)
   claim result
 
-  swapped = with_other_entries(db, other)
-  prove every coach: Coach {
-    if coach.holds_seat(db)
-        and coach.is_for(user)
-        and coach.entries(db) returns a
-        and coach.entries(swapped) returns b {
+  proof same_tasks(db, other, user)
+  proof same_entries(db, other, user)
+  replies_match(db, other, saved => coaching.one_client(user, saved, now, her))
+}
+
+pub fn shared_entries_keeps_secrets(
+  db: State,
+  other: State,
+  user: User,
+  her: Text,
+) -> ProofOnly<Bool> fails nothing {
+  proved require differ_only_in_secrets(db, other, user)
+  claim result
+
+  proof same_entries(db, other, user)
+  replies_match(db, other, saved => coaching.shared_entries(user, saved, her))
+}
+
+// A proof can't follow this query's loops through two tables of tasks. It only gets their names
+// from `Coach.task`, whose callers have to prove that the user holds that seat.
+pub fn agenda_keeps_secrets(db: State, other: State, user: User, now: Now) -> ProofOnly<Bool>
+    fails nothing {
+  proved require differ_only_in_secrets(db, other, user) and identical(db.tasks, other.tasks)
+  claim result
+
+  replies_match(db, other, saved => visits.agenda(user, saved, now))
+}
+
+pub fn plan_keeps_secrets(
+  db: State,
+  other: State,
+  user: User,
+  her: Text,
+  number: Int,
+) -> ProofOnly<Bool> fails nothing {
+  proved require differ_only_in_secrets(db, other, user)
+  claim result
+
+  replies_match(db, other, saved => visits.plan_of(user, saved, her, number))
+}
+
+// A proof can't tell that a walk finds the same rows in two tables. But each of these lists is in
+// order, so it's enough that they have the same members.
+proof fn same_tasks(db: State, other: State, user: User) {
+  require identical(db.teams, other.teams), show_the_same_tasks(db, other, user)
+
+  claim every teammate: Teammate {
+    if teammate.is_for(user)
+        and access.is_on_team(db, user, teammate.employee_id)
+        and teammate.current_tasks(db) returns a
+        and teammate.current_tasks(other) returns b {
       identical(a, b)
     }
   } by {
-    same_entries(db, swapped, user, coach)
-  }
-
-  match reading {
-    :clients => replies_match(db, swapped, saved => coaching.clients(user, saved, now))
-    :one_client => replies_match(db, swapped, saved => coaching.one_client(user, saved, now, her))
-    :entries => replies_match(db, swapped, saved => coaching.shared_entries(user, saved, her))
-    :agenda => replies_match(db, swapped, saved => visits.agenda(user, saved, now))
-    :plan(number) => replies_match(db, swapped, saved => visits.plan_of(user, saved, her, number))
+    same_members_sorted(
+      teammate.current_tasks(db),
+      teammate.current_tasks(other),
+      access.is_listed_before,
+    )
   }
 }
+
+proof fn same_entries(db: State, other: State, user: User) {
+  require identical(db.teams, other.teams), share_the_same_entries(db, other, user)
+
+  claim every coach: Coach {
+    if coach.is_for(user)
+        and coach.holds_seat(db)
+        and coach.entries(db) returns a
+        and coach.entries(other) returns b {
+      identical(a, b)
+    }
+  } by {
+    same_members_sorted(coach.entries(db), coach.entries(other), access.comes_before)
+  }
+}
+
+// ## Planning visits
 
 pub type Planning = add(Plan) | change(number: Int, edited: Edit<Plan>) | cancel(Seen<Booking>)
-
-fn plan_visit(edit db: State, user: User, now: Now, her: Text, planning: Planning) -> Plan? {
-  match planning {
-    :add(plan) => visits.add(user, edit db, now, her, plan)
-    :change(number, edited) => return visits.change(user, edit db, now, her, number, edited)
-    :cancel(seen) => visits.cancel(user, edit db, now, seen)
-  }
-
-  none
-}
 
 // Whether a visit is refused, and what's saved, doesn't depend on any entry or decision.
 pub fn planning_ignores_entries(
@@ -133,8 +188,18 @@ pub fn planning_ignores_entries(
 ) -> ProofOnly<Bool> fails nothing {
   claim result
 
-  other = with_other_entries(db, copy other)
+  other = State { ..copy db, entries: copy other.entries, decisions: copy other.decisions }
   before = outcome(() => plan_visit(edit db, user, now, her, planning))
   after = outcome(() => plan_visit(edit other, user, now, her, planning))
   proof_only(identical(before, after) and identical(db.visits.contents(), other.visits.contents()))
+}
+
+fn plan_visit(edit db: State, user: User, now: Now, her: Text, planning: Planning) -> Plan? {
+  match planning {
+    :add(plan) => visits.add(user, edit db, now, her, plan)
+    :change(number, edited) => return visits.change(user, edit db, now, her, number, edited)
+    :cancel(seen) => visits.cancel(user, edit db, now, seen)
+  }
+
+  none
 }

@@ -1,9 +1,9 @@
 // How the saved data may change. Each function compares the State before a change with the State
 // after it, and `State.rules` calls them all. `author` is the id of whoever made the change.
-import server/private_rows { Reader }
+import server/private_rows { Private, Reader }
 import ../share/roles { Seat }
 import ./runs
-import ./state { Holder, State, Team, Visit }
+import ./state { Decision, Holder, State, Team, Visit }
 
 pub fn profiles_are_own(before: State, after: State, author: Str) -> Bool {
   after.people.all_changes(before.people, (id, _, _) => id == author)
@@ -90,10 +90,14 @@ pub fn decisions_are_own(before: State, after: State, author: Str) -> Bool {
 
 // Her last decision is what keeps a run from being used twice, so a change may only add one.
 pub fn decisions_stay(before: State, after: State, author: Reader) -> Bool {
-  after.decisions.all_changes(before.decisions, (key, _, _) => {
-    (was, now) = (runs.decisions(before, author, key.1), runs.decisions(after, author, key.1))
+  after.decisions.all_changes(before.decisions, (_, old_row, new_row) => {
+    (was, now) = (history(old_row, author), history(new_row, author))
     now.size == was.size + 1 and now[..was.size] == was
   })
+}
+
+fn history(row: Private<List<Decision>>?, author: Reader) -> List<Decision> {
+  row?.read(author) else []
 }
 
 // This covers a decline too. No day that has passed, that she has marked or that an earlier
@@ -130,8 +134,8 @@ pub fn new_support_is_decided(before: State, after: State, author: Reader) -> Bo
   after.tasks.all_changes(before.tasks, (key, old_task, new_task) => {
     (some(was), some(now)) = (old_task?.support, new_task?.support) else return true
     if was == now { return true }
-    decisions = runs.decisions(after, author, key.1)
-    decisions.size > runs.decisions(before, author, key.1).size
+    decisions = history(after.decisions.get(key), author)
+    decisions.size > history(before.decisions.get(key), author).size
       and decisions.last() is some(latest)
       and (latest.from, latest.to) == (was, now)
   })
