@@ -25,7 +25,47 @@ test "each route keeps users apart" with scenarios {
 // A generated seed would mean 128 searches in a thorough run, which takes over ten minutes.
 test "no request breaks a rule or panics" with scenarios {
   set_time_limit(20m)
-  request_search.run(play, each(1, 2, 3, 4, 5, 6, 7, 8), set_up_users)
+  request_search.run(play, each(1, 2, 3, 4, 5, 6, 7, 8), set_up_users, except: entry_calls)
+}
+
+// A search starts from the rows that its set-up leaves, where the set-up's own answer and share are
+// out of date. So these calls get a search whose set-up leaves them ready to save.
+const entry_calls: List<Str> = [
+  "POST /_calls/offers/answer",
+  "POST /_calls/sharing/share",
+  "POST /_calls/check_in/clear",
+]
+
+test "no request breaks a rule or panics while she has offers and entries to share" with scenarios {
+  set_time_limit(20m)
+  request_search.run(play, each(1, 2, 3, 4), set_up_offers, except: left_to_the_first_search)
+}
+
+const left_to_the_first_search: List<Str> = [
+  "POST /_calls/reset/set_password",
+  "POST /_calls/team/respond",
+  "POST /_calls/visits/add",
+  "POST /_calls/visits/cancel",
+  "POST /_calls/visits/change",
+  "POST /_calls/visits/reply",
+]
+
+// An answer can't be undone, so her twin gives the examples, for offers that are just like hers.
+fn set_up_offers(name: Str) -> Customer {
+  (employee, twin, coach) = (joined(name), joined("twin-{name}"), joined("coach-{name}", :coach))
+  _ = add_to_team(employee, :coach, "coach-{name}", coach)
+  for (task_name, accepts) in [("Till", true), ("Bins", false)] {
+    number = add_task(employee, task_name, :nearby)
+    mark_days(employee, number, five_days)
+    mark_days(twin, add_task(twin, task_name, :nearby), five_days)
+    answer_offer(twin, accepts)
+    share_days(employee, number, [-1, 0])
+    for offset in [-1, 0] {
+      employee.send(Server.sharing.make_private(number, nth_day(offset)))
+    }
+  }
+
+  Customer { people: [employee, twin] }
 }
 
 // These list what each may use after `except`, so that a route that's added later is refused too.
