@@ -43,6 +43,7 @@ test "no request breaks a rule or panics while she has offers and entries to sha
 
 const left_to_the_first_search: List<Str> = [
   "POST /_calls/reset/set_password",
+  "POST /_calls/team/leave",
   "POST /_calls/team/respond",
   "POST /_calls/visits/add",
   "POST /_calls/visits/cancel",
