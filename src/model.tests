@@ -1,0 +1,232 @@
+// Runs generated actions on the real server and on a plain model that's written from NOTES.md, and
+// compares what everyone sees after each. Unlike the request search, this notices a wrong reply.
+import calls { Seen }
+import server/scenarios { TestClient, anonymous, as_user, kill, start, wait }
+import ../share/marks { Mark }
+import ../share/support { Support }
+import ./account { joined }
+import ./agreed
+import ./check_in { entry_on, mark_days, nth_day }
+import ./coaching
+import ./main { play }
+import ./offers { five_days, Offer }
+import ./sharing { share_days }
+import ./task_list { add_task }
+import ./team { add_to_team, dismiss }
+
+with scenarios
+
+type Job = till | bins
+type CoachName = dana | noor
+type DaysAgo = Int where 0 <= it <= 5
+
+type Action =
+  | mark(Job, DaysAgo, Mark)
+  | good_days(Job, DaysAgo)  // That many days go by, and she marks each as fine alone.
+  | good_week(Job)
+  | clear(Job, DaysAgo)
+  | answer(Job, accepts: Bool)
+  | choose_most(Job)
+  | put_away_or_back(Job)
+  | share(Job, DaysAgo)
+  | make_private(Job, DaysAgo)
+  | change_coach(CoachName?)
+  | restart
+
+type Actions = List<Action> where 8 <= it.size <= 16
+
+// ## The model
+
+data ModelEntry { mark: Mark, is_shared: Bool = false }
+
+data ModelTask {
+  support: Support = :alongside,
+  is_active: Bool = true,
+  entries: Map<Int, ModelEntry> = Map(),  // by day
+  first_day: Int = -5,
+  decision_count: Int = 0,
+}
+
+data Model { today: Int = 0, coach: CoachName? = none, tasks: List<ModelTask> }
+
+fn ModelTask.run(self) -> Int {
+  var count = 0
+  for day in @entries.keys().sorted() {
+    if day < @first_day { continue }
+    count = if @entries.get(day)?.mark == :fine_alone { count + 1 } else { 0 }
+  }
+
+  min(count, 5)
+}
+
+fn ModelTask.offer(self) -> Support? {
+  if @is_active and @run() == 5 { Support.all.get(Int(@support) + 1) } else { none }
+}
+
+fn ModelTask.decide(edit self, today: Int, support: Support) {
+  @support = support
+  @decision_count += 1
+  @first_day = max(@first_day, if @entries.has(today) { today + 1 } else { today })
+}
+
+fn ModelTask.shared(self) -> List<(Int, Mark)> {
+  @entries.keys().sorted().filter_map(day => {
+    entry = try @entries.get(day)
+    if entry.is_shared { (day, entry.mark) } else { none }
+  })
+}
+
+// ## Both together
+
+data World { maya: TestClient, id: Text, sam: TestClient, coaches: List<TestClient>, model: Model }
+
+fn Job.number(self) -> Int { Int(self) + 1 }
+
+fn signed_in(name: Str) -> TestClient {
+  signing_in = Server.account.sign_in("{name}@example.com", "a-password")
+  as_user(name).with_login(anonymous().post_call(signing_in))
+}
+
+fn World.mark(edit self, job: Job, day: Int, mark: Mark) {
+  edit saved = @model.tasks[Int(job)]
+  is_allowed = saved.is_active or saved.entries.has(day)
+  reply = @maya.post_call(Server.check_in.mark(job.number(), nth_day(day), mark))
+  expect reply.status() == if is_allowed { 200 } else { 400 }
+  if is_allowed {
+    saved.entries.get_or_insert(day, ModelEntry { mark }).mark = mark
+  }
+}
+
+fn World.good_days(edit self, job: Job, count: Int) {
+  wait(24h * count)
+
+  // A session ends after 30 days.
+  (@maya, @sam) = (signed_in("maya"), signed_in("sam"))
+  @coaches = CoachName.all.map(it => signed_in(it.name))
+  for _ in 0..count {
+    @model.today += 1
+    @mark(job, @model.today, :fine_alone)
+  }
+}
+
+// She sends the offer that she would have next, whether or not she has earned it.
+fn World.answer(edit self, job: Job, accepts: Bool) {
+  edit saved = @model.tasks[Int(job)]
+  offer = Offer {
+    task_number: job.number(),
+    task_name: job.name,
+    from: saved.support,
+    to: Support.all.get(Int(saved.support) + 1) else saved.support,
+    round: saved.decision_count,
+  }
+
+  status = @maya.post_call(Server.offers.answer(Seen.of(offer), accepts)).status()
+  if saved.offer() is some(level) {
+    expect status == 200
+    saved.decide(@model.today, if accepts { level } else { saved.support })
+  } else {
+    expect status == 400
+  }
+}
+
+fn World.change_coach(edit self, coach: CoachName?) {
+  if @model.coach is not none { dismiss(@maya, :coach) }
+  if coach is some(next) {
+    _ = add_to_team(@maya, :coach, next.name, @coaches[Int(next)])
+  }
+
+  @model.coach = coach
+  for edit saved in @model.tasks {
+    for _, edit entry in saved.entries { entry.is_shared = false }
+  }
+}
+
+fn World.act(edit self, action: Action) {
+  today = @model.today
+  match action {
+    :mark(job, ago, mark) => @mark(job, today - ago, mark)
+    :good_days(job, count) => @good_days(job, count)
+    :good_week(job) => @good_days(job, 5)
+    :clear(job, ago) => if @model.tasks[Int(job)].entries.swap_remove(today - ago) is not none {
+      @maya.send(Server.check_in.clear(Seen.of(entry_on(@maya, job.number(), today - ago))))
+    }
+    :answer(job, accepts) => @answer(job, accepts)
+    :choose_most(job) => {
+      edit saved = @model.tasks[Int(job)]
+      status = @maya.post_call(Server.offers.choose_more(job.number(), :alongside)).status()
+      expect status == if saved.support == :alongside { 400 } else { 200 }
+      if saved.support != :alongside { saved.decide(today, :alongside) }
+    }
+    :put_away_or_back(job) => {
+      edit saved = @model.tasks[Int(job)]
+      saved.is_active = not saved.is_active
+      @maya.send(Server.task_list.set_active(job.number(), saved.is_active))
+    }
+    :share(job, ago) => if @model.coach is not none
+        and edit @model.tasks[Int(job)].entries.get(today - ago) is some(entry) {
+      share_days(@maya, job.number(), [today - ago])
+      entry.is_shared = true
+    }
+    :make_private(job, ago) => {
+      @maya.send(Server.sharing.make_private(job.number(), nth_day(today - ago)))
+      if edit @model.tasks[Int(job)].entries.get(today - ago) is some(entry) {
+        entry.is_shared = false
+      }
+    }
+    :change_coach(coach) => @change_coach(coach)
+    :restart => {
+      kill()
+      start([])
+    }
+  }
+}
+
+fn World.compare(self) {
+  tasks = @model.tasks
+  expect @maya.send(Server.task_list.all()).map(it => (it.support, it.run, it.offer?.to))
+    == tasks.map(it => (it.support, it.run(), it.offer()))
+
+  expect @sam.send(Server.agreed.for_my_teams())[0].tasks.map(it => it.support)
+    == tasks.filter(it => it.is_active).map(it => it.support)
+
+  for name in CoachName.all {
+    reading = Server.coaching.shared_entries(@id)
+    coach = @coaches[Int(name)]
+    if @model.coach == name {
+      expect coach.send(reading).map(it => (it.task_number, it.day, it.mark))
+        == Job.all.flat_map(job => {
+          tasks[Int(job)].shared().map(((day, mark)) => (job.number(), nth_day(day), mark))
+        })
+    } else {
+      expect coach.send(reading) fails e and e.kind is :not_found
+      expect coach.send(Server.agreed.for_my_teams()).is_empty()
+    }
+  }
+}
+
+// Both tasks begin with an offer and with shared entries, so that short runs reach those.
+fn World.new() -> World {
+  (maya, sam) = (joined("maya"), joined("sam", :supervisor))
+  id = add_to_team(maya, :supervisor, "sam", sam)
+  coaches = CoachName.all.map(it => joined(it.name, :coach))
+  var world = World { maya, id, sam, coaches, model: Model { tasks: [ModelTask {}, ModelTask {}] } }
+  world.change_coach(:dana)
+  for job in Job.all {
+    _ = add_task(world.maya, job.name)
+    for day in five_days { world.mark(job, day, :fine_alone) }
+    for ago in [DaysAgo(0), DaysAgo(1)] { world.act(:share(job, ago)) }
+  }
+
+  world
+}
+
+test "what she, her coaches and her supervisor see agrees with a plain model" (actions: Actions) {
+  set_time_limit(10m)
+  play(() => {
+    var world = World()
+    for action in actions {
+      world.act(action)
+      world.compare()
+    }
+  })
+}
