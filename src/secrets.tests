@@ -7,8 +7,10 @@ import ./account { joined }
 import ./check_in { add_note, mark_days, nth_day }
 import ./coaching { coached, mark_and_share, Scene }
 import ./main { play }
-import ./offers { five_days }
-import ./team { add_to_team }
+import ./offers { answer_offer, five_days }
+import ./sharing
+import ./task_list { add_task }
+import ./team { add_to_team, dismiss, send_invitation }
 import ./visits { plan_at }
 
 with scenarios
@@ -63,5 +65,71 @@ test "nobody can tell that she declined an offer" {
     declining = Server.offers.answer(Seen.of(maya.send(Server.offers.open())[0]), false)
     _ = worlds.secretly(owner: maya, outsiders: outsiders, () => maya.post_call(declining))
     plan_and_cancel(dana, id)
+  })
+}
+
+test "her coach can't tell an entry that was made private again from one that was never made" {
+  set_time_limit(5m)
+  two_worlds.run(play, worlds => {
+    Scene { maya, dana, id } = coached()
+    mark_and_share(maya, 1, [-2], :fine_alone)
+    _ = worlds.secretly(owner: maya, outsiders: [copy dana], () => {
+      mark_and_share(maya, 1, [0], :needed_help)
+      add_note(maya, 1, 0, "A secret")
+      maya.post_call(Server.sharing.make_private(1, nth_day(0)))
+    })
+
+    plan_and_cancel(dana, id)
+  })
+}
+
+test "no coach can tell what she shared in an earlier term, not even the same one" {
+  set_time_limit(5m)
+  next_name = each("dana", "noor")
+  two_worlds.run(play, worlds => {
+    (Scene { maya, dana, id }, noor) = (coached(), joined("noor", :coach))
+    _ = worlds.secretly(owner: maya, outsiders: [copy dana, copy noor], () => {
+      mark_and_share(maya, 1, five_days, :needed_help)
+      maya.post_call(Server.check_in.write_note(1, nth_day(0), Edit.of("", "A secret")))
+    })
+
+    dismiss(maya, :coach)
+    next = if next_name == "dana" { dana } else { noor }
+    _ = add_to_team(maya, :coach, next_name, next)
+    plan_and_cancel(next, id)
+  })
+}
+
+test "a coach who has gone learns nothing more of her tasks, entries, visits or next coach" {
+  set_time_limit(5m)
+  is_removed = each(true, false)
+  two_worlds.run(play, worlds => {
+    (Scene { maya, dana, id }, noor) = (coached(), joined("noor", :coach))
+    mark_and_share(maya, 1, five_days, :fine_alone)
+    plan_and_cancel(dana, id)
+    if is_removed { dismiss(maya, :coach) } else { dana.send(Server.team.leave(id)) }
+    _ = worlds.secretly(owner: maya, outsiders: [copy dana], () => {
+      answer_offer(maya, true)
+      add_note(maya, 1, 0, "A secret")
+      _ = add_to_team(maya, :coach, "noor", noor)
+      mark_and_share(maya, add_task(maya, "A secret task"), [0], :needed_help)
+      noor.post_call(Server.visits.add(id, plan_at(1, 10)))
+    })
+  })
+}
+
+test "her tasks are hidden from strangers, a former supervisor and someone who is only invited" {
+  set_time_limit(5m)
+
+  // Accepting her invitation is meant to show them.
+  two_worlds.run(play, except: ["POST /_calls/team/respond"], worlds => {
+    (maya, leo, noor) = (joined("maya"), joined("leo"), joined("noor", :coach))
+    (till, _, sam) = (add_task(maya, "Till", :nearby), add_task(leo, "Till"), supervisor_of(maya))
+    dismiss(maya, :supervisor)
+    send_invitation(maya, :coach, "noor")
+    _ = worlds.secretly(owner: maya, outsiders: [leo, noor, sam, anonymous()], () => {
+      _ = add_task(maya, "A secret task")
+      maya.post_call(Server.offers.choose_more(till, :alongside))
+    })
   })
 }
