@@ -50,3 +50,39 @@ pub proof fn a_run_is_used_once(states: [State], her: Reader, number: Int, used:
   prove every i in 1..states.size { is_left_behind(states[i], her, number, used) }
   runs.offer_follows_five_straight(latest, her, number)
 }
+
+// ## A new coach starts with nothing
+
+spec fn term_of(db: State, her: Reader) -> Int { db.teams.row(her.owner)?.coach_term else 0 }
+
+// No entry is shared, and no visit is planned, in that term or a later one.
+spec fn has_nothing_from(db: State, her: Reader, term: Int) -> Bool {
+  (every number: Int, day: Date {
+    if db.entries.row((her.owner, number, day))?.read(her)?.shared_in_term is some(it) { it < term }
+  })
+    and every number: Int {
+      if db.visits.row((her.owner, number))?.read(her) is some(visit) { visit.term < term }
+    }
+}
+
+spec fn has_nothing_for_later_terms(db: State) -> Bool {
+  every her: Reader { has_nothing_from(db, her, term_of(db, her) + 1) }
+}
+
+pub proof fn new_server_has_nothing_for_later_terms() {
+  claim has_nothing_for_later_terms(State {})
+}
+
+spec fn coach_joins(before: State, after: State, her: Reader) -> Bool {
+  coach = after.teams.row(her.owner)?.coach
+  coach is some(:joined(_)) and coach != before.teams.row(her.owner)?.coach
+}
+
+// A coach sees only their own term's rows, so there must be none when they join.
+pub spec fn starts_coaches_afresh(before: State, after: State) -> Bool {
+  if has_nothing_for_later_terms(before) {
+    has_nothing_for_later_terms(after) and every her: Reader {
+      if coach_joins(before, after, her) { has_nothing_from(after, her, term_of(after, her)) }
+    }
+  }
+}

@@ -230,9 +230,10 @@ pub State is saved_state.Stored {
     )
     proved require kept_visits
 
-    // over_time.stet builds on this. The `if` leaves out the tests that break a rule on purpose.
+    // over_time.stet builds on these. The `if` leaves out the tests that break a rule on purpose.
     if not tx.skips_proof {
       proved require over_time.uses_up_runs(before, after)
+      proved require over_time.starts_coaches_afresh(before, after)
     }
   }
 }
