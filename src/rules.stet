@@ -82,6 +82,16 @@ pub fn sharing_is_current(before: State, after: State, author: Reader) -> Bool {
   })
 }
 
+// Sharing is a step of its own, so a mark or a note can't be shared just by being saved.
+pub fn only_saved_entries_are_shared(before: State, after: State, author: Reader) -> Bool {
+  after.entries.all_changes(before.entries, (_, old_entry, new_entry) => {
+    now = new_entry?.read(author) else return true
+    if now.shared_in_term is none { return true }
+    was = old_entry?.read(author) else return false
+    was.shared_in_term == now.shared_in_term or (was.mark == now.mark and was.note == now.note)
+  })
+}
+
 pub fn decisions_are_own(before: State, after: State, author: Str) -> Bool {
   after.decisions.all_changes(before.decisions, (key, _, new_row) => {
     key.0 == author and new_row?.owner == author

@@ -149,20 +149,31 @@ test "an entry is for one of her tasks, on a day that has come" {
   expect objection("maya", db => set_entry(edit db, 0, number: 3)) == rule
 }
 
-fn share_today(edit db: State, term: Int) {
-  shared = Entry { mark: :fine_alone, shared_in_term: term }
-  db.entries.put(("maya", 1, nth_day(0)), Private("maya", shared))
+fn share(edit db: State, term: Int, offset: Int = -1, mark: Mark = :fine_alone, note: Str = "") {
+  shared = Entry { mark, note, shared_in_term: term }
+  db.entries.put(("maya", 1, nth_day(offset)), Private("maya", shared))
 }
 
 test "an entry is shared only with the coach that she has now" {
   rule = "an entry is shared only with the coach that she has now"
-  expect objection("maya", db => share_today(edit db, 0)) is none
-  expect objection("maya", db => share_today(edit db, 1)) == rule
+  expect objection("maya", db => share(edit db, 0)) is none
+  expect objection("maya", db => share(edit db, 1)) == rule
+  expect objection("maya", db => share(edit db, 0), given: db => set_seat(edit db, :coach, :nobody))
+    == rule
+}
+
+test "an entry is private until she shares it" {
+  rule = "an entry is private until she shares it"
+  expect objection("maya", db => share(edit db, 0, offset: 0)) == rule
+  expect objection("maya", db => share(edit db, 0, mark: :needed_help)) == rule
+  expect objection("maya", db => share(edit db, 0, note: "Unseen")) == rule
+
+  // Once it's shared, so are her corrections.
   expect objection(
     "maya",
-    db => share_today(edit db, 0),
-    given: db => set_seat(edit db, :coach, :nobody),
-  ) == rule
+    db => share(edit db, 0, mark: :needed_help),
+    given: db => share(edit db, 0),
+  ) is none
 }
 
 fn set_support(edit db: State, number: Int, support: Support) {

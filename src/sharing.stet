@@ -27,13 +27,16 @@ export mutation share(user: User, edit db: State, seen: Seen<Sharing>) {
     else fail calls.invalid("You have no job coach now, so nothing was shared.")
   entries = seen.value.entries.filter_map(it => check_in.own_entry(db, me, it.task_number, it.day))
   seen.check_unchanged(Sharing { coach, entries })
-  for entry in entries {
-    // For the proof of `State.rules`: so far, this has only shared entries of her own.
+  for done, entry in entries {
+    // So far, this has shared the entries that it has come to, and changed nothing else.
     invariant db.entries.has_same_origin(old db.entries)
     invariant every key: (Text, Int, Date) {
       (was, now) = ((old db.entries).row(key), db.entries.row(key))
-      identical(now, was)
-        or (key.0 == me.id and was is not none and is_shared(now, me.id, coach.term))
+      if is_among(entries[..done], me.id, key) {
+        is_shared_copy(now, was, me.id, coach.term)
+      } else {
+        identical(now, was)
+      }
     }
 
     set_sharing(edit db, me, entry.task_number, entry.day, coach.term)
@@ -51,6 +54,51 @@ fn set_sharing(edit db: State, me: Employee, number: Int, day: Date, term: Int?)
   db.entries.put((me.id, number, day), Private(me.id, Entry { ..entry, shared_in_term: term }))
 }
 
-spec fn is_shared(stored: Private<Entry>?, owner: Str, term: Int) -> Bool {
-  stored?.read(private_rows.read_as(owner))?.shared_in_term == term
+spec fn is_among(entries: [OwnEntry], owner: Str, key: (Text, Int, Date)) -> Bool {
+  key.0 == owner and any it in entries { it.task_number == key.1 and it.day == key.2 }
+}
+
+spec fn is_shared_copy(now: Private<Entry>?, was: Private<Entry>?, owner: Str, term: Int) -> Bool {
+  reader = private_rows.read_as(owner)
+  was?.read(reader) is some(entry) and now?.read(reader) == Entry { ..entry, shared_in_term: term }
+}
+
+// ## What's proved
+// Nothing calls these.
+
+// Sharing shares each entry that she chose, and changes no other.
+pub fn shares_just_what_she_chose(
+  edit db: State,
+  user: User,
+  seen: Seen<Sharing>,
+) -> ProofOnly<Bool> fails nothing {
+  claim result
+
+  share(user, edit db, seen) catch _ { return proof_only(true) }
+  Sharing { coach, entries } = seen.value
+  proof_only(
+    every key: (Text, Int, Date) {
+      (was, now) = ((old db.entries).row(key), db.entries.row(key))
+      if is_among(entries, user.id, key) {
+        is_shared_copy(now, was, user.id, coach.term)
+      } else {
+        identical(now, was)
+      }
+    }
+  )
+}
+
+// She's never refused, and the entry is then shared with nobody.
+pub fn making_private_always_works(
+  edit db: State,
+  user: User,
+  number: Int,
+  day: Date,
+) -> ProofOnly<Bool> fails nothing {
+  claim result
+
+  spec is_employee = db.people.row(user.id)?.role == :employee
+  make_private(user, edit db, number, day) catch _ { return proof_only(not is_employee) }
+  stored = db.entries.get((user.id, number, day))
+  proof_only(stored?.read(private_rows.read_as(user.id))?.shared_in_term is none)
 }

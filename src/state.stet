@@ -188,6 +188,12 @@ pub State is saved_state.Stored {
     )
     proved require kept_sharing
 
+    kept_private = tx.keeps_rule(
+      "an entry is private until she shares it",
+      rules.only_saved_entries_are_shared(before, after, reader),
+    )
+    proved require kept_private
+
     kept_own_answers = tx.keeps_rule(
       "only she can answer an offer",
       rules.decisions_are_own(before, after, tx.user_id),
