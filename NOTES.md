@@ -8,6 +8,7 @@
 2. **What happens after she declines?** Here her answer starts a new run, whichever way it goes, so she's asked again only after five more entries of fine alone.
 3. **Is it all right that a change says something?** When she accepts, her coach and supervisor see the new level, and can work out that she had a steady run. The offer tells her that they'll see it. A decline shows them nothing, though a coach who has been shown five entries of fine alone and no change could guess at one.
 4. **Can she have several coaches or supervisors?** Here she has at most one of each at a time.
+5. **May a new coach know how many visits came before?** They see nothing of an earlier coach's visits, but her visits are numbered from 1, so the number of their own first one gives away the count. Hiding it would mean renumbering saved visits.
 
 ## Rules that must always hold
 
@@ -24,8 +25,8 @@ Nobody is in charge of the app, and no account can see everyone.
 
 1. Less support is offered only after five straight entries of fine alone.
 2. A day without the task neither counts toward the run nor breaks it.
-3. Only she can accept or decline an offer. Her support never goes down in any other way, and goes down one level at a time.
-4. Only she can change her tasks, her support and her entries.
+3. Only she can accept or decline an offer. Her support never goes down in any other way, and goes down one level at a time. An entry that has earned one offer never counts toward another once she has answered.
+4. Only she can change her tasks, her support and her entries. Nobody can change or remove her past decisions.
 5. Her supervisor never sees her daily entries, and can't tell whether she has made any.
 6. Her coach sees only the entries that she has shared with that coach, and can't tell whether there are others.
 7. Nobody else sees her run, an open offer, or that she declined one.

@@ -18,25 +18,46 @@ It needs Node 22.15 or later, and some tests need Chromium. Create an account as
 
 ## What's proved
 
-- **An offer follows five straight entries.** Whenever the server finds an offer, her saved entries for that task have five different days of fine alone, and no other mark from the first of those on.
-- **Support goes down only by her own call,** to the level that's on offer, which is one step. Any change of support starts her run again from nothing.
-- **Only she changes her tasks, entries and decisions.** Someone joins her team only by accepting her invitation. Only her coach plans a visit, and only she replies to it.
-- **Her supervisor can't open her entries, decisions or visits.** Only she and her current coach get past the two checks that open those rows. The supervisor's list of agreed support is the same whatever those rows hold.
-- **The entries that are fetched for a coach** were all shared since that coach joined.
+Offers:
+- **She has an offer just when she has five straight.** That's five entries of fine alone since her last decision, with no other mark among or after them, however many days lie between. The task has to be current, and not yet independent. Her list of open offers has each such task, and no other.
+- **Her answer does what she said.** It's saved whenever the offer is still as she saw it. A yes takes that task down one level, and a no leaves it alone. A choice of more support is never refused.
+- **Support goes down only in a change of her own,** to the level that's on offer. Every change of support is saved with a decision, and her decisions are never changed or removed. Every decision, including a decline, starts her run again from nothing. †
+- **One run can't take her down twice.** After a step down, whatever changes follow, the next offer needs five entries that are all later than any that she had made by then. †
 
-The second and third hold for every mutation, and `State.rules` checks them again on every change. The proofs take Stet's store and sign-in on trust.
+Who changes what:
+- **Only she changes her tasks, entries and decisions.** Someone joins her team only by accepting her invitation. Only her coach plans a visit, and only she replies to it. †
+- **An entry begins private,** and can only be shared with the coach that she has now. A coach who joins, or comes back, finds no entry or visit from before. †
+- **A share that's saved shares the entries that she chose, and no others.** Making an entry private is never refused.
+
+Who sees what:
+- **Her entries, decisions and visits are opened only for her and her current coach,** and so never for her supervisor. The coach gets exactly the entries that are shared with them now, and the visits that were planned since they joined. †
+- **The list of agreed support,** which is all that her supervisor is sent of her work, is the same whatever those rows hold.
+- **A coach's replies and refusals don't depend on her decisions, or on any entry that isn't shared with them now.** That covers the coach's five queries, and planning, moving and canceling a visit, whoever calls them. So it covers a former coach, and an entry that was made private again.
+- **Strangers and former teammates get none of her tasks from those queries,** or from the list of agreed support. Apart from the agenda, their replies are proved to be the same whatever her tasks are. The agenda can only ask for a task's name on behalf of her current coach.
+
+Where the proofs stop:
+- Those marked † also cover any export that's added later. The others are about the exports that exist today, so add a new one to src/privacy.stet.
+- The rules know who made a change, and not which button she pressed. That no other call of hers accepts an offer, or shares an entry that's already saved, is only tested.
+- An export can still read the table of tasks directly, or count the keys of private rows. Only tests would notice a new one that did.
+- They say nothing of a call that panics, or of how long a reply takes. "Finds no entry or visit from before" holds for a server that began empty, and has only made changes that pass these rules.
+- They take Stet's store and sign-in on trust.
+
+## What's checked at run time
+
+- `State.rules` tests its rules again on every change, and saves nothing if one is broken.
+- That nobody is both her coach and her supervisor, and the limits on names, notes and a visit's length, are checked whenever such a value is made.
 
 ## What's only tested
 
-- That an offer does appear after five, however many days lie between, and that a decline starts the count again. Runs are compared with a plain count on generated histories.
-- That no other reply, count or refusal gives away an entry, a visit or a declined offer. These tests play a scene with the secret and without it, and compare what outsiders are sent. They don't compare how long a reply takes.
-- That strangers and former teammates can't see her tasks, and that a new coach can't see an earlier one's visits.
+- That a new run starts on the right day, and no later, and that a valid mark, share, invitation or visit is accepted. Generated series of marks, answers, shares, changes of coach and restarts are run on the real server and on a plain model, and what each person sees is compared after every step.
+- That no other reply, count or refusal gives away a task, an entry, a visit or a declined offer, including the replies to another employee. These tests play a scene with the secret and without it, and compare what outsiders are sent. NOTES.md has two things that can be worked out, in its questions 3 and 5.
+- That no request panics. Two random searches try that, and the second saves answers and shares. Neither gets a password reset to save, and they seldom move or cancel a visit, so scenes cover those.
 - Time zones, the times of visits, and the order of a coach's list.
 - Everything on the page, and what happens with stale screens, races, lost replies and restarts.
 
 ## Reading the code
 
-Start with src/pace.stet, which is the main rule. src/state.stet has the saved data, src/rules.stet says how it may change, and src/access.stet says who may see it. Most other files in src/ export the calls for one feature, whose screens are in site/src/. Each has its tests beside it.
+Start with src/pace.stet, which is the main rule. src/state.stet has the saved data, src/rules.stet says how it may change, and src/access.stet says who may see it. Most other files in src/ export the calls for one feature, whose screens are in site/src/. Each has its tests beside it. src/privacy.stet and src/over_time.stet hold only proofs.
 
 The page uses Stet's look, data_table, sortable, dialog, toasts, tooltips, avatar and icons. It leaves out tabs and menus, so that each screen has an address and every action is in plain view. It leaves out combobox too, since a visit's few tasks are clearer as boxes to tick, each beside its need.
 
