@@ -51,7 +51,7 @@ Where the proofs stop:
 
 - That a new run starts on the right day, and no later, and that a valid mark, share, invitation or visit is accepted. Generated series of marks, answers, shares, changes of coach and restarts are run on the real server and on a plain model, and what each person sees is compared after every step.
 - That no other reply, count or refusal gives away a task, an entry, a visit or a declined offer, including the replies to another employee. These tests play a scene with the secret and without it, and compare what outsiders are sent. NOTES.md has two things that can be worked out, in its questions 3 and 5.
-- That no request panics. Two random searches try that, and the second saves answers and shares. Neither gets a password reset to save, and they seldom move or cancel a visit, so scenes cover those.
+- That no request panics. Three random searches try that, and between them they save answers, shares and moved visits. They can't be counted on to save a password reset or a canceled visit, so scenes cover those.
 - Time zones, the times of visits, and the order of a coach's list.
 - Everything on the page, and what happens with stale screens, races, lost replies and restarts.
 

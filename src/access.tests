@@ -5,6 +5,7 @@ import server/scenarios { TestClient }
 import ../share/support { Support }
 import ./account { joined }
 import ./check_in { add_note, mark_days, nth_day }
+import ./coaching
 import ./main { play }
 import ./offers { answer_offer, five_days }
 import ./sharing { share_days }
@@ -25,23 +26,24 @@ test "each route keeps users apart" with scenarios {
 // A generated seed would mean 128 searches in a thorough run, which takes over ten minutes.
 test "no request breaks a rule or panics" with scenarios {
   set_time_limit(20m)
-  request_search.run(play, each(1, 2, 3, 4, 5, 6, 7, 8), set_up_users, except: entry_calls)
+  request_search.run(play, each(1, 2, 3, 4, 5, 6, 7, 8), set_up_users, except: searched_below)
 }
 
 // A search starts from the rows that its set-up leaves, where the set-up's own answer and share are
-// out of date. So these calls get a search whose set-up leaves them ready to save.
-const entry_calls: List<Str> = [
+// out of date. So these calls get searches whose set-ups leave them ready to save.
+const searched_below: List<Str> = [
   "POST /_calls/offers/answer",
   "POST /_calls/sharing/share",
   "POST /_calls/check_in/clear",
+  "POST /_calls/visits/change",
 ]
 
 test "no request breaks a rule or panics while she has offers and entries to share" with scenarios {
   set_time_limit(20m)
-  request_search.run(play, each(1, 2, 3, 4), set_up_offers, except: left_to_the_first_search)
+  request_search.run(play, each(1, 2, 3, 4), set_up_offers, except: not_about_offers)
 }
 
-const left_to_the_first_search: List<Str> = [
+const not_about_offers: List<Str> = [
   "POST /_calls/reset/set_password",
   "POST /_calls/team/leave",
   "POST /_calls/team/respond",
@@ -67,6 +69,35 @@ fn set_up_offers(name: Str) -> Customer {
   }
 
   Customer { people: [employee, twin] }
+}
+
+test "no request breaks a rule or panics while she has visits to move" with scenarios {
+  set_time_limit(20m)
+  request_search.run(play, each(1, 2), set_up_visits, except: not_about_visits)
+}
+
+const not_about_visits: List<Str> = [
+  "POST /_calls/check_in/clear",
+  "POST /_calls/check_in/write_note",
+  "POST /_calls/offers/answer",
+  "POST /_calls/offers/choose_more",
+  "POST /_calls/reset/set_password",
+  "POST /_calls/sharing/make_private",
+  "POST /_calls/sharing/share",
+]
+
+fn set_up_visits(name: Str) -> Customer {
+  (employee, coach) = (joined(name), joined("coach-{name}", :coach))
+  _ = (add_to_team(employee, :coach, "coach-{name}", coach), add_task(employee, "Till"))
+
+  // A replay can still find her id here, when her invitation is gone.
+  id = copy coach.send(Server.coaching.clients())[0].employee_id
+  for day in [6, 7] { coach.send(Server.visits.add(id, plan_at(day, 10))) }
+  for (from, to) in [(10, 11), (11, 10)] {
+    _ = coach.send(Server.visits.change(id, 2, Edit.of(plan_at(7, from), plan_at(7, to))))
+  }
+
+  Customer { people: [employee, coach] }
 }
 
 // These list what each may use after `except`, so that a route that's added later is refused too.
