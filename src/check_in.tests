@@ -130,3 +130,22 @@ test "a mark lasts through a lost reply and a restart" with test_tabs {
     expect entry_on(maya, till, 0).mark == :needed_help
   })
 }
+
+test "a check-in that was left open overnight doesn't replace yesterday's mark" with test_tabs {
+  play(() => {
+    maya = joined("maya")
+    till = add_task(maya, "Till")
+    tab = maya.open_tab("/check-in")
+    tab.click("Till: Needed help")
+    tab.hide()
+    wait(24h)
+    tab.set_network(:offline)
+    tab.show()
+    expect tab.is_visible("How did today go?")
+    tab.click("Till: Fine alone")
+    tab.set_network(:ok)
+    wait(10s)
+    expect entry_on(maya, till, 0).mark == :needed_help
+    expect tab.has_text(css("body"), "The day has changed")
+  })
+}
