@@ -4,6 +4,7 @@ import server/scenarios { TestClient, kill, start, wait }
 import ./account { joined }
 import ./main { play }
 import ./task_list { add_task }
+import ./journal
 
 with scenarios
 
@@ -147,5 +148,35 @@ test "a check-in that was left open overnight doesn't replace yesterday's mark" 
     wait(10s)
     expect entry_on(maya, till, 0).mark == :needed_help
     expect tab.has_text(css("body"), "The day has changed")
+  })
+}
+
+fn marks_by_day(employee: TestClient) -> List<(Date, Mark)> {
+  employee.send(Server.journal.rows()).map(it => (it.day, it.mark))
+}
+
+test "a press is saved for the day that the heading speaks of, or she's told that it wasn't"
+    with test_tabs {
+  set_time_limit(5m)
+  play(() => {
+    maya = joined("maya")
+    mark_days(maya, add_task(maya, "Till"), each([-1][..], [-1, 0][..]), :needed_help)
+    (shown, days_away) = (each(-1, 0), each(0, 1))
+    tab = maya.open_tab("/check-in?day={nth_day(shown)}")
+    tab.hide()
+    wait(15h * days_away)  // That's just past midnight.
+    tab.set_network(each(:ok, :offline))
+    tab.show()
+
+    meant = nth_day(if tab.is_visible("How did today go?") { days_away } else { shown })
+    before = marks_by_day(maya)
+    tab.click("Till: Fine alone")
+    tab.set_network(:ok)
+    wait(10s)
+    after = marks_by_day(maya)
+    expect after.filter(it => it.0 != meant) == before.filter(it => it.0 != meant)
+    is_refused = tab.has_text(css("body"), "The day has changed")
+    expect after.has((meant, :fine_alone)) != is_refused
+    expect not is_refused or meant != nth_day(shown)
   })
 }
