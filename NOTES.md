@@ -43,6 +43,7 @@ Tasks and support:
 
 Entries and runs:
 - A task has one entry a day. She can fill in, correct or clear today or any earlier day, but not a later one. Today goes by the time zone in her profile.
+- A mark that she presses on today's screen is refused if it arrives on another day, so that a screen that was left open can't change yesterday's.
 - A run goes by the entries' days, and not by when she made them. Private entries count too.
 - An offer has no deadline, but closes if her last five entries stop being fine alone.
 - After she accepts, declines or chooses more support, the next run starts that day, or the next day if she had already marked the task. It never starts before the last one did, even if she has since cleared that mark or changed her time zone.

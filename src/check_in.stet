@@ -52,9 +52,24 @@ fn week_of(day: Date) -> List<Date> {
 }
 
 // A task has one entry a day, so marking it again corrects that entry, and keeps the rest.
-export mutation mark(user: User, edit db: State, now: Now, number: Int, day: Date, mark: Mark) {
+// `is_for_today` says that her screen called that day today, as one that's left open overnight may.
+export mutation mark(
+  user: User,
+  edit db: State,
+  now: Now,
+  number: Int,
+  day: Date,
+  mark: Mark,
+  is_for_today: Bool = false,
+) {
   me = access.as_employee(db, user)
   check_has_come(day, me.today(now))
+  if is_for_today and day != me.today(now) {
+    fail calls.invalid(
+      "The day has changed, so that wasn't saved. Check the day, and mark it again."
+    )
+  }
+
   earlier = me.entry(db, number, day)
   if not me.task(db, number).is_active and earlier is none {
     fail calls.invalid("You have put that task away. Bring it back to mark it.")

@@ -10,7 +10,7 @@ import ../../src/sharing { CurrentCoach }
 import ./mark_parts { MarkIcon }
 import ./sharing_parts { SharingControl }
 
-pub view CheckInLine(day: Date, line: Line, coach: CurrentCoach?) {
+pub view CheckInLine(day: Date, is_today: Bool, line: Line, coach: CurrentCoach?) {
   <li class="card stack">
     <h2>{line.task_name}</h2>
     <div class="marks" role="group" aria-label="How {line.task_name} went">
@@ -19,7 +19,7 @@ pub view CheckInLine(day: Date, line: Line, coach: CurrentCoach?) {
           data-mark={mark.name}
           aria-label="{line.task_name}: {mark.title}"
           aria-pressed={line.entry?.mark == mark}
-          on.click={await Server.check_in.mark(line.task_number, day, mark)}
+          on.click={await Server.check_in.mark(line.task_number, day, mark, is_for_today: is_today)}
         >
           <MarkIcon mark={mark}/>
           {mark.title}
