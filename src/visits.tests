@@ -189,3 +189,32 @@ test "her check-in shows her next two visits, and her coach's list shows her rep
     expect dana.open_tab("/").texts(css(".needs small")) == ["Asked for another time"]
   })
 }
+
+test "a task that she puts away while her coach is changing a visit doesn't stop the change"
+    with test_tabs {
+  play(() => {
+    Scene { maya, dana, id } = coached()
+    dana.send(Server.visits.add(id, plan_at(2, 10)))
+    tab = dana.open_tab("/employees/{id}/visits/1")
+    tab.click(css("input[value='2']"))
+    tab.type("Minutes", "30")
+    maya.send(Server.task_list.set_active(2, false))
+    wait(4s)
+    tab.click("Save changes")
+    expect next_visit(maya).plan == Plan { ..plan_at(2, 10), minutes: 30 }
+  })
+}
+
+test "her coach can take a task out of a visit after she has put it away" with test_tabs {
+  play(() => {
+    Scene { maya, dana, id } = coached()
+    dana.send(Server.visits.add(id, plan_at(2, 10)))
+    maya.send(Server.task_list.set_active(1, false))
+    tab = dana.open_tab("/employees/{id}/visits/1")
+    tab.click(css("input[value='2']"))
+    expect tab.count(css(".options input")) == 4
+    tab.click("Till Put away")
+    tab.click("Save changes")
+    expect next_visit(maya).plan.task_numbers == [2]
+  })
+}
