@@ -218,3 +218,38 @@ test "her coach can take a task out of a visit after she has put it away" with t
     expect next_visit(maya).plan.task_numbers == [2]
   })
 }
+
+type TaskNumber = Int where 1 <= it <= 3
+type FormStep = tick(TaskNumber) | put_away(TaskNumber) | bring_back(TaskNumber)
+type FormSteps = List<FormStep> where 2 <= it.size <= 5
+
+test "either form saves just the tasks whose boxes are ticked" (is_new: Bool, steps: FormSteps)
+    with test_tabs {
+  set_time_limit(5m)
+  play(() => {
+    Scene { maya, dana, id } = coached()
+    mark_and_share(maya, 1, [0], :needed_help)
+    if not is_new { dana.send(Server.visits.add(id, plan_at(2, 10))) }
+    tab = dana.open_tab("/employees/{id}/{if is_new { "new-visit" } else { "visits/1" }}")
+    for step in steps {
+      match step {
+        :tick(number) => if tab.count(box_for(number)) == 1 { tab.click(box_for(number)) }
+        :put_away(number) => maya.send(Server.task_list.set_active(number, false))
+        :bring_back(number) => maya.send(Server.task_list.set_active(number, true))
+      }
+
+      wait(4s)
+    }
+
+    ticked = [1, 2, 3].filter(it => tab.count(box_for(it)) == 1 and tab.is_checked(box_for(it)))
+    tab.click(if is_new { "Plan this visit" } else { "Save changes" })
+    if ticked.is_empty() {
+      expect tab.is_visible("Choose at least one task for the visit.")
+    } else {
+      expect tab.address() == "/employees/{id}"
+      expect next_visit(maya).plan.task_numbers.sorted() == ticked
+    }
+  })
+}
+
+fn box_for(number: Int) -> Text { css("input[type=checkbox][value='{number}']") }
