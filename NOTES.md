@@ -59,5 +59,6 @@ Sharing and teams:
 Visits:
 - A coach's list goes by the last 14 days of shared entries: tasks that needed help, then those with reminders, then those with nothing shared, then the rest.
 - A visit lasts 5 to 720 minutes, is about at least one task, and can't be planned in the past.
+- A task that she puts away stays in the visits that are already about it, until her coach unticks it.
 - Its time is the clock's at her workplace. A coach's visits can't overlap by those clocks.
 - Any change to a visit asks her again. A canceled one stays on her list until its time has passed.

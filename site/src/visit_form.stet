@@ -4,7 +4,7 @@ import router
 import time { TimeOfDay }
 import ../../src/coaching { Client }
 import ../../src/visit_plan { Plan }
-import ../../src/visits
+import ../../src/visits { ShownVisit }
 import ./layout { Field, Shell }
 import ./need_parts { NeedBadge }
 
@@ -24,15 +24,6 @@ fn suggested_plan(client: Client) -> Plan {
 view NewVisitScreen(id: Text) at "/employees/{id}/new-visit" in Shell {
   live client = await Server.coaching.one_client(id)
   var draft = Draft<Plan>.blank().preset((edit new) => new.set(suggested_plan(@client)))
-
-  // If she puts a task away meanwhile, its box goes, and the coach would have no way to untick it.
-  task drop_tasks_put_away {
-    restart on @client.tasks
-
-    chosen = @draft.task_numbers.value() else return
-    still_listed = chosen.filter(number => @client.tasks.any(it => it.number == number))
-    if still_listed != chosen { @draft.task_numbers.set(still_listed) }
-  }
 
   <title>"Plan a visit"</title>
   <hgroup>
@@ -59,6 +50,8 @@ view NewVisitScreen(id: Text) at "/employees/{id}/new-visit" in Shell {
 view ChangeVisitScreen(id: Text, number: Int) at "/employees/{id}/visits/{number}" in Shell {
   live client = await Server.coaching.one_client(id)
   live plan = await Server.visits.plan_of(id, number)
+  live agenda = await Server.visits.agenda()
+  live put_away = put_away_since(@agenda, @client, number)
   var draft = Draft.of(@plan)
 
   <title>"Change a visit"</title>
@@ -75,7 +68,7 @@ view ChangeVisitScreen(id: Text, number: Int) at "/employees/{id}/visits/{number
       router.push("/employees/{id}")
     }
   >
-    <PlanFields plan={edit @draft} client={@client}/>
+    <PlanFields plan={edit @draft} client={@client} put_away={@put_away}/>
     <footer>
       <button class="primary">"Save changes"</button>
       <button type="button" on.click={router.push("/employees/{id}")}>"Go back"</button>
@@ -83,7 +76,31 @@ view ChangeVisitScreen(id: Text, number: Int) at "/employees/{id}/visits/{number
   </form>
 }
 
-view PlanFields(edit plan: Draft<Plan>, client: Client) {
+// A task that's in a saved visit, and that she has since put away. It may stay in that visit.
+data PutAwayTask { key number: Int, name: Text }
+
+fn put_away_since(agenda: [ShownVisit], client: Client, number: Int) -> List<PutAwayTask> {
+  visit = agenda.first_where(it => {
+    it.booking.employee_id == client.employee_id and it.booking.number == number
+  }) else return []
+
+  numbers = visit.booking.plan.task_numbers
+  List.filled_by(numbers.size, at => PutAwayTask { number: numbers[at], name: visit.task_names[at] })
+    .filter(planned => not client.tasks.any(it => it.number == planned.number))
+}
+
+view PlanFields(edit plan: Draft<Plan>, client: Client, put_away: List<PutAwayTask> = []) {
+  live with_boxes = client.tasks.map(it => it.number) + put_away.map(it => it.number)
+
+  // If she puts a task away meanwhile, its box goes, and the coach would have no way to untick it.
+  task drop_tasks_without_boxes {
+    restart on @with_boxes
+
+    chosen = @plan.task_numbers.value() else return
+    still_listed = chosen.filter(number => @with_boxes.has(number))
+    if still_listed != chosen { @plan.task_numbers.set(still_listed) }
+  }
+
   <div class="when">
     <Field label="Day" type="date" value={edit @plan.day} required/>
     <Field label="Starts at" type="time" value={edit @plan.starts} required/>
@@ -95,6 +112,12 @@ view PlanFields(edit plan: Draft<Plan>, client: Client) {
       <label>
         <input type="checkbox" value={coached.number} checked={edit @plan.task_numbers}/>
         <span class="choice">{coached.name}<NeedBadge recent={coached.recent}/></span>
+      </label>
+    }
+    for planned in put_away {
+      <label>
+        <input type="checkbox" value={planned.number} checked={edit @plan.task_numbers}/>
+        <span class="choice">{planned.name}<span class="mark-badge">"Put away"</span></span>
       </label>
     }
   </fieldset>
