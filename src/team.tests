@@ -9,7 +9,7 @@ import ./task_list { add_task }
 with scenarios
 
 pub fn send_invitation(employee: TestClient, seat: Seat, name: Str) {
-  address = Email.read("{name}@example.com") else panic("that's an address")
+  address = Email.read("{name}@example.com") else panic("an invitation won't take that address")
   employee.send(Server.team.invite(seat, address))
 }
 
@@ -39,6 +39,15 @@ test "an invitation waits for whoever joins with that address, however it's capi
     dana.send(Server.team.respond(invitation.employee_id, :coach, true))
     expect place_of(maya, :coach).occupant == :joined("Dana", "dana@example.com")
     expect dana.send(Server.team.invitations()).is_empty()
+  })
+}
+
+test "she can invite any address that someone can join with" {
+  play(() => {
+    (maya, name) = (joined("maya"), each("zoë", "care/dana", "o'neil+work"))
+    coach = joined(name, :coach)
+    _ = add_to_team(maya, :coach, name, coach)
+    expect place_of(maya, :coach).occupant == :joined(name, "{name}@example.com")
   })
 }
 
