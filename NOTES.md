@@ -53,6 +53,7 @@ Sharing and teams:
 - An entry is private until she shares it. Its note is shared with it, and so are later corrections, until she makes it private again.
 - When a coach leaves or is removed, every entry becomes private and their visits show as canceled. That holds even if the same coach comes back.
 - An invitation sends no mail, since a mistyped address would tell a stranger about her. It waits for whoever signs in with that address, and only an account with the matching role can accept it.
+- An invitation's address has to be spelled as the account's is, apart from the case of A to Z.
 - An account has one role, which can be changed only while it has no tasks and no team.
 - An account can't be deleted yet.
 

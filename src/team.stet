@@ -1,7 +1,7 @@
 // An employee's team. She invites a coach and a supervisor by their email addresses, they accept or
 // decline, and either side can end it.
 import calls { Seen }
-import email { Email }
+import server/account as logins
 import server/backend { User }
 import ../share/roles { Seat }
 import ./access { Employee }
@@ -31,9 +31,15 @@ export query places(user: User, db: State) -> List<Place> {
 }
 
 // This works whether or not the address has an account, so it can't be used to look for users.
-export mutation invite(user: User, edit db: State, seat: Seat, email: Email) {
+export mutation invite(user: User, edit db: State, seat: Seat, email: Text) {
   me = access.as_employee(db, user)
-  address = "{email}".lower_ascii()
+  address = email.trim().lower_ascii()
+
+  // Joining uses the same test, so anyone who can have an account can be invited.
+  if not logins.is_email(address) {
+    fail calls.invalid("Enter an email address, such as ann@example.com.", field: "email")
+  }
+
   if me.team(db).holder(seat) != :nobody {
     fail calls.invalid("You have already chosen a {seat.noun}. Remove them first.")
   }

@@ -9,8 +9,7 @@ import ./task_list { add_task }
 with scenarios
 
 pub fn send_invitation(employee: TestClient, seat: Seat, name: Str) {
-  address = Email.read("{name}@example.com") else panic("an invitation won't take that address")
-  employee.send(Server.team.invite(seat, address))
+  employee.send(Server.team.invite(seat, "{name}@example.com"))
 }
 
 // Has someone accept her invitation, and returns her id.
@@ -48,6 +47,21 @@ test "she can invite any address that someone can join with" {
     coach = joined(name, :coach)
     _ = add_to_team(maya, :coach, name, coach)
     expect place_of(maya, :coach).occupant == :joined(name, "{name}@example.com")
+  })
+}
+
+test "she can't invite something that isn't an address" {
+  play(() => {
+    maya = joined("maya")
+    for typed in [
+      "",
+      "dana",
+      "dana@example",
+      "da na@example.com",
+      "d".repeat(9_000) + "@example.com",
+    ] {
+      expect maya.send(Server.team.invite(:coach, typed)) fails e and e.field == "email"
+    }
   })
 }
 
