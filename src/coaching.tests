@@ -100,6 +100,16 @@ test "a coach's list begins with whoever has needed help, and says who has share
   })
 }
 
+test "a coach's list doesn't speak for a task that she has put away" with test_tabs {
+  play(() => {
+    Scene { maya, dana, .. } = coached()
+    mark_and_share(maya, 1, [0], each(Mark.needed_help, Mark.with_reminder))
+    if each(true, false) { mark_and_share(maya, 2, [0], :fine_alone) }
+    maya.send(Server.task_list.set_active(1, false))
+    expect dana.open_tab("/").has_text(css(".cards p"), "about their current tasks")
+  })
+}
+
 test "a coach reads each task's need, its days and the shared notes" with test_tabs {
   play(() => {
     Scene { maya, dana, .. } = coached()
