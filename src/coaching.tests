@@ -95,8 +95,10 @@ test "a coach's list begins with whoever has needed help, and says who has share
     mark_and_share(ada, 1, [0], :fine_alone)
     tab = dana.open_tab("/")
     expect tab.texts(css(".cards h2")) == ["maya", "leo", "ada"]
-    expect tab.texts(css(".cards p"))
-      == ["Nothing has been shared lately.", "Everything that was shared lately was fine alone."]
+    expect tab.texts(css(".cards p")) == [
+      "Nothing has been shared lately about their current tasks.",
+      "Everything that was shared lately about their current tasks was fine alone.",
+    ]
   })
 }
 
