@@ -1,4 +1,5 @@
 import test_tabs { becomes_true, css, role }
+import server/private_rows
 import server/scenarios { TestClient }
 import ./account { joined }
 import ./check_in { add_note, mark_days, nth_day }
@@ -176,4 +177,34 @@ test "more reminders come first, and each task shows its own level" with test_ta
     expect tab.count(css(".bars .agreed")) == 5
       and tab.count(css(".bars .agreed:nth-child(3)")) == 1
   })
+}
+
+// ## At size
+
+// Anyone can build this up, with an employee's account and a coach's.
+test "a coach's list of many tasks doesn't go through every entry for each" {
+  var db = State {}
+  db.people.insert("mal", state.Person {
+    name: "mal",
+    email: "",
+    role: :employee,
+    time_zone: "UTC",
+  })
+
+  db.teams.insert("mal", state.Team { coach: :joined("dana") })
+  for number in 1..=40_000 {
+    db.tasks.insert(("mal", number), state.Task {
+      name: "{number}",
+      helps: "",
+      support: :alongside,
+    })
+
+    for offset in -4..=0 {
+      entry = state.Entry { mark: :needed_help, shared_in_term: 0 }
+      db.entries.insert(("mal", number, nth_day(offset)), private_rows.Private("mal", entry))
+    }
+  }
+
+  shown = one_client(backend.fake_user("dana"), db, nth_day(0).start_of_day(), "mal")
+  expect shown.tasks.size == 40_000 and shown.tasks.all(it => it.recent.help_count == 5)
 }
