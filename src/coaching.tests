@@ -8,6 +8,9 @@ import ./needs { Need }
 import ./sharing { share_days }
 import ./task_list { add_task }
 import ./team { add_to_team, dismiss }
+import ./agreed
+import ./journal
+import ./offers
 
 with scenarios
 
@@ -182,7 +185,7 @@ test "more reminders come first, and each task shows its own level" with test_ta
 // ## At size
 
 // Anyone can build this up, with an employee's account and a coach's.
-test "a coach's list of many tasks doesn't go through every entry for each" {
+test "no list goes through all of her entries for each of her tasks" {
   var db = State {}
   db.people.insert("mal", state.Person {
     name: "mal",
@@ -191,6 +194,7 @@ test "a coach's list of many tasks doesn't go through every entry for each" {
     time_zone: "UTC",
   })
 
+  db.people.insert("dana", state.Person { name: "dana", email: "", role: :coach, time_zone: "UTC" })
   db.teams.insert("mal", state.Team { coach: :joined("dana") })
   for number in 1..=40_000 {
     db.tasks.insert(("mal", number), state.Task {
@@ -205,6 +209,13 @@ test "a coach's list of many tasks doesn't go through every entry for each" {
     }
   }
 
-  shown = one_client(backend.fake_user("dana"), db, nth_day(0).start_of_day(), "mal")
-  expect shown.tasks.size == 40_000 and shown.tasks.all(it => it.recent.help_count == 5)
+  (mal, dana, now) =
+    (backend.fake_user("mal"), backend.fake_user("dana"), nth_day(0).start_of_day())
+  expect clients(dana, db, now)[0].tasks.count(it => it.recent.help_count == 5) == 40_000
+  expect one_client(dana, db, now, "mal").tasks.size == 40_000
+  expect shared_entries(dana, db, "mal").size == 200_000
+  expect agreed.for_my_teams(dana, db)[0].tasks.size == 40_000
+  expect journal.rows(mal, db).size == 200_000
+  expect check_in.on_day(mal, db, now, none).lines.size == 40_000
+  expect task_list.all(mal, db).size == 40_000 and offers.open(mal, db).is_empty()
 }
