@@ -5,7 +5,7 @@ import time { Date }
 import server/backend { Now, User }
 import ../share/marks { Mark }
 import ../share/support { Support }
-import ./access { Coach }
+import ./access { Coach, DatedEntry }
 import ./needs { Recent }
 import ./pace { DayMark }
 import ./state { State }
@@ -25,15 +25,21 @@ fn client(db: State, coach: Coach, now: Moment) -> Client {
   (teammate, today, shared) =
     (coach.as_teammate(), time.date(coach.employee_clock(db, now)), coach.entries(db))
   var tasks = teammate.current_tasks(db).map(((number, saved)) => {
-    marks = shared
-      .filter(it => it.task_number == number)
-      .map(it => DayMark { day: it.day, mark: it.entry.mark })
-    recent = needs.recent(marks, today)
+    recent = needs.recent(marks_for(shared, number), today)
     CoachedTask { number, name: saved.name, helps: saved.helps, support: saved.support, recent }
   })
 
   tasks.sort_by(it => it.recent.urgency())
   Client { employee_id: coach.employee_id, name: teammate.employee_name(db), today, tasks }
+}
+
+// `shared` is in order of task, as `Coach.entries` claims.
+fn marks_for(shared: [DatedEntry], number: Int) -> List<DayMark> {
+  rest = shared[shared.partition_point(it => it.task_number < number)..]
+  rest[..rest.partition_point(it => it.task_number == number)].map(it => DayMark {
+    day: it.day,
+    mark: it.entry.mark,
+  })
 }
 
 export query clients(user: User, db: State, now: Now) -> List<Client> {
