@@ -277,6 +277,58 @@ test "a change of support is saved with its decision" {
   }) == rule
 }
 
+// Each of these is a change that she could make by itself.
+type Trace = helps | order | put_away | new_task | name | invitation | reply
+
+fn leave_trace(edit db: State, shown: Trace) {
+  match shown {
+    :helps => _ = db.tasks.update(("maya", 1), saved => { saved.helps = "A reminder" })
+    :order => _ = db.tasks.update(("maya", 2), saved => { saved.position = 9 })
+    :put_away => _ = db.tasks.update(("maya", 1), saved => { saved.is_active = false })
+    :new_task => db.tasks.put(("maya", 3), Task { ..till, name: "Mail" })
+    :name => _ = db.people.update("maya", saved => { saved.name = "May" })
+    :invitation => set_seat(edit db, :supervisor, :nobody)
+    :reply => set_visit(edit db, :confirmed)
+  }
+}
+
+fn change_entry(edit db: State, how: Str) {
+  match how {
+    "mark" => set_entry(edit db, 0, :with_reminder, number: 2)
+    "share" => share(edit db, 0)
+    else => db.entries.remove(("maya", 2, nth_day(-1)))
+  }
+}
+
+test "a change to her entries changes nothing else" {
+  (rule, how) = ("a change to her entries changes nothing else", each("mark", "share", "clear"))
+  expect objection("maya", db => change_entry(edit db, how)) is none
+  for shown in Trace.all {
+    expect objection("maya", db => leave_trace(edit db, shown)) is none
+    expect objection("maya", db => {
+      change_entry(edit db, how)
+      leave_trace(edit db, shown)
+    }) == rule
+  }
+
+  // So a mark can't answer her offer for her, either way.
+  level = each(Support.alongside, Support.nearby)
+  expect objection("maya", db => {
+    change_entry(edit db, how)
+    decide(edit db, 1, level)
+  }) == rule
+}
+
+test "a decision changes nothing but her support" {
+  level = each(Support.alongside, Support.nearby)
+  for shown in Trace.all {
+    expect objection("maya", db => {
+      decide(edit db, 1, level)
+      leave_trace(edit db, shown)
+    }) == "a decision changes nothing but her support"
+  }
+}
+
 fn set_visit(edit db: State, status: Status, hour: Int = 10, term: Int = 0) {
   db.visits.put(("maya", 1), Private("maya", Visit { term, plan: plan_at(1, hour), status }))
 }
