@@ -3,7 +3,7 @@
 import server/private_rows { Private, Reader }
 import ../share/roles { Seat }
 import ./runs
-import ./state { Decision, Holder, State, Team, Visit }
+import ./state { Decision, Holder, State, Task, Team, Visit }
 
 pub fn profiles_are_own(before: State, after: State, author: Str) -> Bool {
   after.people.all_changes(before.people, (id, _, _) => id == author)
@@ -149,6 +149,30 @@ pub fn new_support_is_decided(before: State, after: State, author: Reader) -> Bo
       and decisions.last() is some(latest)
       and (latest.from, latest.to) == (was, now)
   })
+}
+
+// Her team sees her tasks, so a mark that moved or reworded one would give itself away.
+pub fn entries_change_alone(before: State, after: State) -> Bool {
+  after.entries.all_changes(before.entries, (_, _, _) => false)
+    or (people_and_visits_stay(before, after)
+      and after.tasks.all_changes(before.tasks, (_, _, _) => false)
+      and after.decisions.all_changes(before.decisions, (_, _, _) => false))
+}
+
+// A decline leaves her support as it was, so it then changes nothing that anyone else sees.
+pub fn decisions_change_only_support(before: State, after: State) -> Bool {
+  after.decisions.all_changes(before.decisions, (_, _, _) => false)
+    or (people_and_visits_stay(before, after)
+      and after.tasks.all_changes(before.tasks, (_, old_task, new_task) => {
+        (some(was), some(now)) = (old_task, new_task) else return false
+        now == Task { ..was, support: now.support }
+      }))
+}
+
+fn people_and_visits_stay(before: State, after: State) -> Bool {
+  after.people.all_changes(before.people, (_, _, _) => false)
+    and after.teams.all_changes(before.teams, (_, _, _) => false)
+    and after.visits.all_changes(before.visits, (_, _, _) => false)
 }
 
 pub fn visit_changes_are_allowed(before: State, after: State, author: Str) -> Bool {

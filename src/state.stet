@@ -236,6 +236,18 @@ pub State is saved_state.Stored {
     )
     proved require kept_visits
 
+    kept_entries_hidden = tx.keeps_rule(
+      "a change to her entries changes nothing else",
+      rules.entries_change_alone(before, after),
+    )
+    proved require kept_entries_hidden
+
+    kept_decisions_hidden = tx.keeps_rule(
+      "a decision changes nothing but her support",
+      rules.decisions_change_only_support(before, after),
+    )
+    proved require kept_decisions_hidden
+
     // over_time.stet builds on these. The `if` leaves out the tests that break a rule on purpose.
     if not tx.skips_proof {
       proved require over_time.uses_up_runs(before, after)
