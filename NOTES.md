@@ -8,7 +8,12 @@
 2. **What happens after she declines?** Here her answer starts a new run, whichever way it goes, so she's asked again only after five more entries of fine alone.
 3. **Is it all right that a change says something?** When she accepts, her coach and supervisor see the new level, and can work out that she had a steady run. The offer tells her that they'll see it. A decline shows them nothing, though a coach who has been shown five entries of fine alone and no change could guess at one.
 4. **Can she have several coaches or supervisors?** Here she has at most one of each at a time.
-5. **May a new coach know how many visits came before?** They see nothing of an earlier coach's visits, but her visits are numbered from 1, so the number of their own first one gives away the count. Hiding it would mean renumbering saved visits.
+5. **May a new coach know how many visits came before?** They see nothing of an earlier coach's visits, but her visits are numbered from 1, and the number is in the address. If their first is number 4, they know that she had a coach who planned three. Each coach could have their own numbering.
+6. **Who may join, and how much may one account save?** Here anyone may join, and there's no quota. On a server with 256 MB, one stranger's notes filled it in about 20 seconds, after which nobody could check in, and no admin can remove them. A quota alone wouldn't stop someone with many accounts, so joining may have to be by invitation. Settle this before the site is public.
+7. **May she get less support by listing a task again?** She picks a new task's level freely. So she can rename Till, put it away and add a new Till as independent, and her supervisor sees that with no run behind it. It's also her only way to correct a first level that was too high. Her coach could be asked to agree a first level.
+8. **Which day does a night shift belong to?** Here a day ends at midnight, when an open check-in moves on to the new day. A note that she's typing is then only quoted in a notice, and marking a task on both sides of midnight makes two entries. Her day could end at an hour that she chooses.
+9. **May she clear away a canceled visit?** Here it stays until its time has passed, with its message, even if she has removed that coach. Two of them fill "Coming up" on her check-in, so a later visit shows only under Visits.
+10. **May whoever runs the server see what she does?** The saved data isn't encrypted, and the log has each change's kind, time and account id, such as that she answered an offer. If her workplace would run it, the rules below don't keep her entries from them.
 
 ## Rules that must always hold
 
@@ -27,7 +32,7 @@ Nobody is in charge of the app, and no account can see everyone.
 2. A day without the task neither counts toward the run nor breaks it.
 3. Only she can accept or decline an offer. Her support never goes down in any other way, and goes down one level at a time. An entry that has earned one offer never counts toward another once she has answered.
 4. Only she can change her tasks, her support and her entries. Nobody can change or remove her past decisions.
-5. Her supervisor never sees her daily entries, and can't tell whether she has made any.
+5. Her supervisor never sees her daily entries, and can't tell whether she has made any. A change to an entry changes nothing else.
 6. Her coach sees only the entries that she has shared with that coach, and can't tell whether there are others.
 7. Nobody else sees her run, an open offer, or that she declined one.
 8. Nobody joins her team unless she invites them, and nobody is both her coach and her supervisor. Someone who has left it sees nothing more.

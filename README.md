@@ -32,14 +32,15 @@ Who changes what:
 Who sees what:
 - **Her entries, decisions and visits are opened only for her and her current coach,** and so never for her supervisor. The coach gets exactly the entries that are shared with them now, and the visits that were planned since they joined. †
 - **The list of agreed support,** which is all that her supervisor is sent of her work, is the same whatever those rows hold.
+- **A change to her entries changes nothing else, and a decision changes only her support.** So marking, sharing or declining can't alter that list, and a mark can't answer an offer. †
 - **A coach's replies and refusals don't depend on her decisions, or on any entry that isn't shared with them now.** That covers the coach's five queries, and planning, moving and canceling a visit, whoever calls them. So it covers a former coach, and an entry that was made private again.
 - **Strangers and former teammates get none of her tasks from those queries,** or from the list of agreed support. Apart from the agenda, their replies are proved to be the same whatever her tasks are. The agenda can only ask for a task's name on behalf of her current coach.
 
 Where the proofs stop:
 - Those marked † also cover any export that's added later. The others are about the exports that exist today, so add a new one to src/privacy.stet.
 - The rules know who made a change, and not which button she pressed. That no other call of hers accepts an offer, or shares an entry that's already saved, is only tested.
-- An export can still read the table of tasks directly, or count the keys of private rows. Only tests would notice a new one that did.
-- They say nothing of a call that panics, or of how long a reply takes. "Finds no entry or visit from before" holds for a server that began empty, and has only made changes that pass these rules.
+- An export can still read the table of tasks directly, count the keys of private rows, or compare one with a guess, which is enough to find the mark of an entry with no note. Another change of her own, such as editing a task, could copy an entry into it. Only tests would notice code that did any of these.
+- They say nothing of a call that panics, of a server that's full, or of how long a reply takes. "Finds no entry or visit from before" holds for a server that began empty, and has only made changes that pass these rules.
 - They take Stet's store and sign-in on trust.
 
 ## What's checked at run time
@@ -52,7 +53,7 @@ Where the proofs stop:
 - That a new run starts on the right day, and no later, and that a valid mark, share, invitation or visit is accepted. Generated series of marks, answers, shares, changes of coach and restarts are run on the real server and on a plain model, and what each person sees is compared after every step.
 - That no other reply, count or refusal gives away a task, an entry, a visit or a declined offer, including the replies to another employee. These tests play a scene with the secret and without it, and compare what outsiders are sent. NOTES.md has two things that can be worked out, in its questions 3 and 5.
 - That no request panics. Three random searches try that, and between them they save answers, shares and moved visits. They can't be counted on to save a password reset or a canceled visit, so scenes cover those.
-- Time zones, the times of visits, and the order of a coach's list.
+- Time zones, the times of visits, and which shared entries a coach's list counts for each task, and its order.
 - Everything on the page, and what happens with stale screens, races, lost replies and restarts.
 
 ## Reading the code
@@ -62,7 +63,7 @@ Start with src/pace.stet, which is the main rule. src/state.stet has the saved d
 The page uses Stet's look, data_table, sortable, dialog, toasts, tooltips, avatar and icons. It leaves out tabs and menus, so that each screen has an address and every action is in plain view. It leaves out combobox too, since a visit's few tasks are clearer as boxes to tick, each beside its need.
 
 ## Putting it online
-Stet's pages are experimental. The saved data isn't encrypted, so whoever can read the data folder or a backup can read every entry.
+Stet's pages are experimental. The saved data isn't encrypted, so whoever can read the data folder or a backup can read every entry. Anyone who can reach the site can join and fill it, so settle question 6 in NOTES.md first.
 
 For a hosting service, run `stet release --verify --target x86_64-linux-gnu` and then `stet deploy docker`, which adds a Dockerfile and out/backup. Ship everything in out/, and give it these settings. `stet doc DEPLOY BACKUPS` has the rest.
 - HOST=0.0.0.0 serves other machines, and PORT is 8080 by default. HOSTS lists the names that people call it by, separated by commas, such as notes.example.com or a router's nas.lan or nas.fritz.box. The server refuses any other, apart from an address or a local name such as localhost.
