@@ -58,7 +58,13 @@ view DayToMark(shown: CheckIn, coach: CurrentCoach?) {
     <p class="muted">"Each choice is saved when you press it. There are no wrong answers."</p>
     <ul class="cards">
       for line in shown.lines {
-        <CheckInLine key={shown.day} day={shown.day} is_today={shown.day == shown.today} line={line} coach={coach}/>
+        <CheckInLine
+          key={shown.day}
+          day={shown.day}
+          is_today={shown.day == shown.today}
+          line={line}
+          coach={coach}
+        />
       }
     </ul>
     <div class="row">

@@ -55,7 +55,9 @@ view ClientCard(client: Client, coming: List<Booking>) {
     if client.tasks.all(it => it.recent.need is :unknown) {
       <p class="muted">"Nothing has been shared lately about their current tasks."</p>
     } else if @needing.is_empty() {
-      <p class="muted">"Everything that was shared lately about their current tasks was fine alone."</p>
+      <p class="muted">
+        "Everything that was shared lately about their current tasks was fine alone."
+      </p>
     }
     <ul class="list needs">
       for coached in @needing {

@@ -85,7 +85,8 @@ fn put_away_since(agenda: [ShownVisit], client: Client, number: Int) -> List<Put
   }) else return []
 
   numbers = visit.booking.plan.task_numbers
-  List.filled_by(numbers.size, at => PutAwayTask { number: numbers[at], name: visit.task_names[at] })
+  List
+    .filled_by(numbers.size, at => PutAwayTask { number: numbers[at], name: visit.task_names[at] })
     .filter(planned => not client.tasks.any(it => it.number == planned.number))
 }
 
