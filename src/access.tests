@@ -2,6 +2,7 @@ import calls { Edit, Seen }
 import server/access_test { Customer }
 import server/request_search
 import server/scenarios { TestClient }
+import ../share/marks { Mark }
 import ../share/support { Support }
 import ./account { joined }
 import ./check_in { add_note, mark_days, nth_day }
@@ -97,6 +98,11 @@ fn set_up_visits(name: Str) -> Customer {
     _ = coach.send(Server.visits.change(id, 2, Edit.of(plan_at(7, from), plan_at(7, to))))
   }
 
+  // She ends where her second reply began, so that it can be saved again.
+  for suits_her in [true, false, true] {
+    employee.send(Server.visits.reply(Seen.of(next_visit(employee)), suits_her))
+  }
+
   Customer { people: [employee, coach] }
 }
 
@@ -140,6 +146,7 @@ fn add_records(employee: TestClient, name: Str) {
     (add_task(employee, "{name}'s first task"), add_task(employee, "{name}'s task"))
   mark_days(employee, answered, five_days)
   answer_offer(employee, true)
+  for how in [Mark.with_reminder, Mark.needed_help] { mark_days(employee, open, [-6], how) }
   mark_days(employee, open, five_days)
   add_note(employee, open, 0, "{name}'s note")
   share_days(employee, open, [-1, 0])
