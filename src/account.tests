@@ -1,7 +1,7 @@
 // Scenes get their users from `joined`.
 import test_tabs { BrowserTab, css, open_blank_tab, open_tab }
 import server/scenarios {
-  Checkpoint, Reply, TestClient, anonymous, as_user, becomes_true, checkpoint, last_as_reply,
+  Checkpoint, Reply, TestClient, anonymous, as_user, becomes_true, checkpoint, last_as_reply, start,
 }
 import ./main { play }
 import ./team { add_to_team }
@@ -15,15 +15,15 @@ pub fn joined(name: Str, role: Role = :employee, time_zone: Str = "UTC") -> Test
   as_user(name).with_login(post_join(profile, mailed_code(name, since)))
 }
 
-fn post_join(profile: Profile, code: Text?) -> Reply {
-  address: Text = "{profile.name}@example.com"
+fn post_join(profile: Profile, code: Text?, domain: Str = "example.com") -> Reply {
+  address: Text = "{profile.name}@{domain}"
   anonymous().post_call(Server.account.join(profile, address, "a-password", code))
 }
 
 // Returns the code in the newest mail to them, which starts with that or with a link that ends in
 // it.
-pub fn mailed_code(name: Str, since: Checkpoint) -> Text {
-  to_them: Text = "MAIL {name.lower_ascii()}@example.com"
+pub fn mailed_code(name: Str, since: Checkpoint, domain: Str = "example.com") -> Text {
+  to_them: Text = "MAIL {name.lower_ascii()}@{domain.lower_ascii()}"
   expect becomes_true(20s, () => not since.outgoing_calls(to_them).is_empty())
   line = copy last_as_reply(since.outgoing_calls(to_them)).body.lines()[0]
   Text(line.cut('#').1 else line)
@@ -107,5 +107,31 @@ test "a supervisor on a team can't become a coach, or choose an unknown zone" wi
     for changed in [Profile { ..was, role: :coach }, Profile { ..was, time_zone: "Mars/Olympus" }] {
       expect sam.send(Server.account.update(Edit.of(was, changed))) fails e and e.kind is :invalid
     }
+  })
+}
+
+// ## Who may join
+
+const not_listed = "Ask whoever runs this site"
+
+fn coach_named(name: Str) -> Profile { Profile { name, role: :coach, time_zone: "UTC" } }
+
+// Returns the reply to the code that was mailed.
+fn join_as_owner(name: Str, domain: Str) -> Reply {
+  since = checkpoint()
+  _ = post_join(coach_named(name), none, domain: domain)
+  post_join(coach_named(name), mailed_code(name, since, domain: domain), domain: domain)
+}
+
+test "only those who are listed may join, and an earlier account still works" with scenarios {
+  play(() => {
+    _ = joined("leo")
+    start(["MAY_JOIN=agency.example, maya@example.com"])
+    expect join_as_owner("Dana", "Agency.example").status() == 200
+    (maya, domain) = (joined("maya"), each("example.com", "notagency.example"))
+    maya.send(Server.team.invite(:coach, "eve@{domain}"))
+    expect join_as_owner("eve", domain).contains(not_listed)
+    expect anonymous().send(Server.account.sign_in("eve@{domain}", "a-password")) fails _
+    anonymous().send(Server.account.sign_in("leo@example.com", "a-password"))
   })
 }
