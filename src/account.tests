@@ -4,6 +4,7 @@ import server/scenarios {
   Checkpoint, Reply, TestClient, anonymous, as_user, becomes_true, checkpoint, last_as_reply, start,
 }
 import ./main { play }
+import ./reset
 import ./team { add_to_team }
 
 // `Server.FILE.NAME(…)` makes the call that the page would. A client's `send` sends it and returns
@@ -133,5 +134,79 @@ test "only those who are listed may join, and an earlier account still works" wi
     expect join_as_owner("eve", domain).contains(not_listed)
     expect anonymous().send(Server.account.sign_in("eve@{domain}", "a-password")) fails _
     anonymous().send(Server.account.sign_in("leo@example.com", "a-password"))
+  })
+}
+
+type Mailbox = ann | joann | agency
+
+table Domain | spelling: Str {
+  listed     | "agency.example"
+  longer     | "notagency.example"
+  inside     | "mail.agency.example"
+  around     | "agency.example.net"
+}
+
+// With no mailbox, it's the whole domain.
+data Listing { mailbox: Mailbox?, domain: Domain, is_capitalized: Bool }
+type Listings = List<Listing> where 1 <= it.size <= 3
+
+fn Mailbox.spelling(self) -> Text {
+  if self == :agency { "agency.example" } else { @name }
+}
+
+fn cased(text: Str, is_capitalized: Bool) -> Text {
+  if is_capitalized { text.upper_ascii() } else { text }
+}
+
+fn Listing.spelling(self) -> Text {
+  prefix: Text = if @mailbox is some(mailbox) { "{mailbox.spelling()}@" } else { "" }
+  cased("{prefix}{@domain.spelling}", @is_capitalized)
+}
+
+test "an address joins just when it or its own domain is listed" (
+  listings: Listings,
+  is_capitalized: Bool,
+) with scenarios {
+  set_time_limit(5m)
+  play(() => {
+    start(["MAY_JOIN={listings.map(it => it.spelling()).join(",")}"])
+    for mailbox in Mailbox.all {
+      for domain in Domain.all {
+        is_listed = listings.any(it => it.domain == domain and (it.mailbox else mailbox) == mailbox)
+        reply = join_as_owner(
+          cased(mailbox.spelling(), is_capitalized),
+          cased(domain.spelling, is_capitalized),
+        )
+        expect if is_listed { reply.status() == 200 } else { reply.contains(not_listed) }
+      }
+    }
+  })
+}
+
+// All that someone who can't read that address's mail is told about it.
+fn replies_to_a_stranger(name: Str, own_code: Str) -> List<(Int, Text)> {
+  (profile, address) = (coach_named(name), "{name}@example.com")
+  replies = [
+    post_join(profile, none),
+    post_join(profile, ""),
+    post_join(profile, "k7qm-2x9d-ht4b"),
+    post_join(profile, Text(own_code)),
+    anonymous().post_call(Server.account.join(profile, address, "short", none)),
+    anonymous().post_call(Server.account.join(profile, address, "short", "k7qm-2x9d-ht4b")),
+    anonymous().post_call(Server.account.sign_in(address, "a-guess-at-it")),
+    anonymous().post_call(Server.reset.send_link(address)),
+  ]
+
+  replies.map(it => (it.status(), it.body))
+}
+
+test "only an address's owner can learn whether it's listed" with scenarios {
+  play(() => {
+    start(["MAY_JOIN=maya@example.com"])
+    if each(false, true) { _ = joined("maya") }
+    since = checkpoint()
+    _ = post_join(coach_named("mal"), none)
+    code = mailed_code("mal", since)
+    expect replies_to_a_stranger("maya", code) == replies_to_a_stranger("eve", code)
   })
 }
