@@ -37,8 +37,14 @@ Nobody is in charge of the app, and no account can see everyone.
 7. Nobody else sees her run, an open offer, or that she declined one.
 8. Nobody joins her team unless she invites them, and nobody is both her coach and her supervisor. Someone who has left it sees nothing more.
 9. Only her coach plans her visits.
+10. If the server has a list of who may join, nobody else can, even by invitation. Only an address's owner can learn whether it's listed.
 
 ## Other rules
+
+Joining:
+- The list has addresses and whole domains, and ignores the case of A to Z. A domain doesn't cover those under it, so agency.example leaves out mail.agency.example.
+- Every address is mailed a code. One that isn't listed is told to ask whoever runs the site, once that code has been entered.
+- With no list, anyone may join. An account that already exists works whether or not it's listed.
 
 Tasks and support:
 - The levels are coach alongside, coach nearby, reminders only and independent.

@@ -63,10 +63,11 @@ Start with src/pace.stet, which is the main rule. src/state.stet has the saved d
 The page uses Stet's look, data_table, sortable, dialog, toasts, tooltips, avatar and icons. It leaves out tabs and menus, so that each screen has an address and every action is in plain view. It leaves out combobox too, since a visit's few tasks are clearer as boxes to tick, each beside its need.
 
 ## Putting it online
-Stet's pages are experimental. The saved data isn't encrypted, so whoever can read the data folder or a backup can read every entry. Anyone who can reach the site can join and fill it, so settle question 6 in NOTES.md first.
+Stet's pages are experimental. The saved data isn't encrypted, so whoever can read the data folder or a backup can read every entry.
 
 For a hosting service, run `stet release --verify --target x86_64-linux-gnu` and then `stet deploy docker`, which adds a Dockerfile and out/backup. Ship everything in out/, and give it these settings. `stet doc DEPLOY BACKUPS` has the rest.
 - HOST=0.0.0.0 serves other machines, and PORT is 8080 by default. HOSTS lists the names that people call it by, separated by commas, such as notes.example.com or a router's nas.lan or nas.fritz.box. The server refuses any other, apart from an address or a local name such as localhost.
 - STET_BEHIND_PROXY=https says that a proxy in front of it handles TLS. With no proxy, as on a local network, set it to `none`. Passwords and cookies then travel unencrypted.
+- MAY_JOIN lists the addresses and whole domains that may join, separated by commas, as in `agency.example,maya@example.com`. Set it on any site that strangers can reach. If it's empty or isn't set, anyone may join, and can fill the server by making many accounts. The server doesn't start if the list has anything else in it.
 - DATA is the folder that it saves in, which has to be on a disk that lasts. After the first start, set DATA_THERE=1, so that it won't start empty if that disk is missing. Back it up with `out/backup --from FOLDER --to NEW_FOLDER`, and never with cp.
 - SMTP is the mail relay's HOST:PORT, and SMTP_LOGIN is user:password@HOST if it needs a login. MAIL_FROM is the sender's address, and SITE_URL is where a mail's links lead. Until mail is set up, the server runs but nobody can join. To try a built server on your own machine, set SMTP=log, which prints each mail.

@@ -1,10 +1,13 @@
 // Joining, signing in, and a user's own account.
 import calls { Edit }
+import error
+import settings { Given }
 import tzdata
 import server/backend { Password, Session, User }
 import ../share/roles { Role }
 import ./access
 import ./account_mail
+import ./join_list { JoinList }
 import ./state { database, Person, State }
 
 pub type UserName = state.UserName
@@ -50,6 +53,11 @@ export mutation join(
   // A browser that names an unknown zone shouldn't stop someone from joining.
   time_zone: Text = if tzdata.load(profile.time_zone) is none { "UTC" } else { profile.time_zone }
   backend.sign_up_with_code(edit session, email, password, code, database, (draft, user) => {
+    // This runs once the code has been checked, so only the address's owner is told.
+    if not Given<JoinList>.get().allows(user.name) {
+      fail error.bad_request("That address isn't on this site's list. Ask whoever runs this site.")
+    }
+
     person = Person {
       name: profile.name,
       email: user.name.lower_ascii(),

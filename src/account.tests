@@ -210,3 +210,28 @@ test "only an address's owner can learn whether it's listed" with scenarios {
     expect replies_to_a_stranger("maya", code) == replies_to_a_stranger("eve", code)
   })
 }
+
+test "someone who isn't listed is told whom to ask, once they have entered their code"
+    with scenarios, test_tabs {
+  play(() => {
+    start(["MAY_JOIN=agency.example"])
+    (tab, since) = (open_tab("/"), checkpoint())
+    tab.click("Create an account")
+    tab.click(css("input[value=employee]"))
+    tab.type("Email", "eve@example.com")
+    tab.type("Name", "Eve")
+    tab.type("Password", "a-password")
+    tab.click("Join")
+    tab.type("Code", mailed_code("eve", since))
+    tab.click("Join")
+    expect tab.is_visible("That address isn't on this site's list. Ask whoever runs this site.")
+  })
+}
+
+test "a list that's mistyped stops the server" with scenarios {
+  listed = each(" , ", "@agency.example", "agency", "agency.example maya@example.com")
+  scenarios.run(main.main, autostart: false, settings: ["MAY_JOIN={listed}"], () => {
+    ended = scenarios.run_command("")
+    expect ended.exit_code == 2 and ended.stderr.contains("MAY_JOIN")
+  })
+}
