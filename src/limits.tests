@@ -1,0 +1,140 @@
+// These call the mutations on a State that's filled by hand, since a scene would take too long to
+// reach a limit. test/full_account.py reaches each one on the built server.
+import calls { Edit, Seen }
+import server/backend { User }
+import server/private_rows { Private }
+import ../share/roles { Role }
+import ./check_in { nth_day }
+import ./offers
+import ./sharing { Sharing }
+import ./state { Entry, Person, State, Task, Team, Visit }
+import ./task_list { Details }
+import ./visits { plan_at }
+import ./visit_plan
+
+fn user(id: Str) -> User { backend.fake_user(id) }
+
+fn now() -> backend.Now { backend.Now(nth_day(0).start_of_day()) }
+
+// Dana coaches Maya and Leo, who each have one task.
+fn small_state() -> State {
+  var db = State {}
+  for (name, role) in [("maya", Role.employee), ("leo", Role.employee), ("dana", Role.coach)] {
+    db.people.insert(name, Person { name, email: "{name}@example.com", role, time_zone: "UTC" })
+  }
+
+  for name in ["maya", "leo"] {
+    db.teams.insert(name, Team { coach: :joined("dana"), coach_term: 2 })
+    db.tasks.insert((name, 1), Task { name: "Till", helps: "", support: :nearby })
+  }
+
+  db
+}
+
+// Her new tasks are put away.
+fn fill_tasks(edit db: State, count: Int) {
+  for number in 2..=count {
+    put_away = Task { name: "{number}", helps: "", support: :nearby, is_active: false }
+    db.tasks.insert(("maya", number), put_away)
+  }
+}
+
+// They're all fine alone, and end yesterday. The latest have the notes.
+fn fill_entries(edit db: State, count: Int, note_count: Int) {
+  for back in 1..=count {
+    entry = Entry { mark: :fine_alone, note: if back <= note_count { "Quiet" } else { "" } }
+    db.entries.insert(("maya", 1, nth_day(-back)), Private("maya", entry))
+  }
+}
+
+// They're all over, and every other one was canceled.
+fn fill_visits(edit db: State, count: Int, term: Int = 2) {
+  for _ in 0..count {
+    number = db.visits.count_under("maya") + 1
+    status: visit_plan.Status = if number % 2 == 0 { :canceled } else { :confirmed }
+    db.visits.insert(("maya", number), Private("maya", Visit {
+      term,
+      plan: plan_at(-number, 10),
+      status,
+    }))
+  }
+}
+
+fn add_task(edit db: State, id: Str, name: Str) {
+  _ = task_list.add(user(id), edit db, Details { name, helps: "" }, :nearby)
+}
+
+fn mark(edit db: State, id: Str, offset: Int) {
+  check_in.mark(user(id), edit db, now(), 1, nth_day(offset), :fine_alone)
+}
+
+fn write(edit db: State, id: Str, offset: Int, was: Str, note: Str) {
+  _ = check_in.write_note(
+    user(id),
+    edit db,
+    1,
+    nth_day(offset),
+    Edit.of(state.Note(was), state.Note(note)),
+  )
+}
+
+fn plan(edit db: State, id: Str, hour: Int) {
+  visits.add(user("dana"), edit db, now(), id, plan_at(1, hour))
+}
+
+test "she may keep 200 tasks, counting those that are put away" {
+  var db = small_state()
+  fill_tasks(edit db, 199)
+  add_task(edit db, "maya", "Bins")
+  expect add_task(edit db, "maya", "Mail") fails calls.CallError(e)
+    and e.message.contains("200 tasks")
+  add_task(edit db, "leo", "Mail")
+}
+
+test "she may keep 50,000 entries, and clearing one makes room" {
+  var db = small_state()
+  fill_entries(edit db, 49_999, 0)
+  mark(edit db, "maya", 0)
+  expect mark(edit db, "maya", -50_000) fails calls.CallError(e)
+    and e.message.contains("50,000 entries")
+  mark(edit db, "leo", 0)
+  check_in.clear(user("maya"), edit db, Seen.of(latest_entry(db)))
+  mark(edit db, "maya", -50_000)
+}
+
+fn latest_entry(db: State) -> check_in.OwnEntry {
+  check_in.on_day(user("maya"), db, now(), nth_day(-1)).lines[0].entry else panic("she marked it")
+}
+
+fn share_latest(edit db: State) {
+  coach = sharing.my_coach(user("maya"), db) else panic("she has one")
+  sharing.share(user("maya"), edit db, Seen.of(Sharing { coach, entries: [latest_entry(db)] }))
+}
+
+fn accept_offer(edit db: State) {
+  offer = copy offers.open(user("maya"), db)[0]
+  offers.answer(user("maya"), edit db, now(), Seen.of(offer), true)
+}
+
+test "with 5,000 notes she can do all but add another, until she empties one" {
+  var db = small_state()
+  fill_entries(edit db, 5_000, 5_000)
+  mark(edit db, "maya", 0)
+  expect write(edit db, "maya", 0, "", "Loud") fails calls.CallError(e)
+    and e.message.contains("5,000 entries")
+  write(edit db, "maya", -1, "Quiet", "Very quiet")
+  share_latest(edit db)
+  accept_offer(edit db)
+  offers.choose_more(user("maya"), edit db, now(), 1, :alongside)
+  write(edit db, "maya", -2, "Quiet", each("", " \n"))
+  write(edit db, "maya", 0, "", "Loud")
+}
+
+test "a coach may plan 2,000 visits for her, counting from when they joined" {
+  var db = small_state()
+  fill_visits(edit db, 2_000, term: 1)
+  fill_visits(edit db, 1_999)
+  plan(edit db, "maya", 10)
+  expect plan(edit db, "maya", 12) fails calls.CallError(e) and e.message.contains("2,000 visits")
+  plan(edit db, "leo", 12)
+}
