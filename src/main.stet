@@ -14,7 +14,6 @@ import server/private_rows
 import server/saved_state
 import ./access
 import ./join_list
-import ./limits
 import ./privacy
 import ./routes
 import ./state { database }

@@ -2,8 +2,9 @@
 // after it, and `State.rules` calls them all. `author` is the id of whoever made the change.
 import server/private_rows { Private, Reader }
 import ../share/roles { Seat }
+import ./limits
 import ./runs
-import ./state { Decision, Holder, State, Task, Team, Visit }
+import ./state { Decision, Entry, Holder, State, Task, Team, Visit }
 
 pub fn profiles_are_own(before: State, after: State, author: Str) -> Bool {
   after.people.all_changes(before.people, (id, _, _) => id == author)
@@ -193,4 +194,28 @@ pub fn visit_changes_are_allowed(before: State, after: State, author: Str) -> Bo
 
 fn is_reply(was: Visit, now: Visit) -> Bool {
   was.status != :canceled and was.term == now.term and was.plan == now.plan
+}
+
+// This only looks at what's added, since an account may be over a limit from before there was one.
+pub fn additions_are_within_limits(before: State, after: State) -> Bool {
+  after.tasks.all_changes(before.tasks, (key, old_task, _) => {
+    old_task is not none or after.tasks.count_under(key.0) <= limits.max_tasks
+  })
+    and after.entries.all_changes(before.entries, (key, old_entry, _) => {
+      old_entry is not none or after.entries.count_under(key.0) <= limits.max_entries
+    })
+    and after.entries.all_changes(before.entries, (key, old_entry, new_entry) => {
+      has_note(old_entry, key.0)
+        or not has_note(new_entry, key.0)
+        or after.entries.count_by(it => it.with_note, key.0) <= limits.max_notes
+    })
+    and after.visits.all_changes(before.visits, (key, old_row, _) => {
+      term = before.team_of(key.0).coach_term
+      old_row is not none
+        or after.visits.count_by(it => it.in_term, (key.0, term)) <= limits.max_visits
+    })
+}
+
+fn has_note(row: Private<Entry>?, owner: Str) -> Bool {
+  row?.read(private_rows.read_as(owner)) is some(entry) and not entry.note.is_empty()
 }

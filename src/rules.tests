@@ -354,3 +354,36 @@ test "only her coach plans a visit, and only she replies to it" {
     given: db => set_seat(edit db, :coach, :joined("dana")),
   ) == rule
 }
+
+type Kept = tasks | entries | notes | visits
+
+// Adds one more of them. Dana plans the visits.
+fn add_one(edit db: State, kept: Kept) {
+  match kept {
+    :tasks => db.tasks.insert(("maya", db.tasks.size() + 1), till)
+    :entries => set_entry(edit db, -db.entries.size())
+    :notes => db.entries.insert(("maya", 1, nth_day(-db.entries.size())), Private("maya", Entry {
+      mark: :fine_alone,
+      note: "Quiet",
+    }))
+    :visits => db.visits.insert(("maya", db.visits.size() + 1), Private("maya", Visit {
+      term: 0,
+      plan: plan_at(1, 10),
+      status: :proposed,
+    }))
+  }
+}
+
+test "nothing is added beyond a limit" {
+  // The sample has two tasks, nine entries, no notes and one visit.
+  (kept, room) =
+    each((Kept.tasks, 198), (Kept.entries, 49_991), (Kept.notes, 5_000), (Kept.visits, 1_999))
+  (author, spare) = (if kept == :visits { "dana" } else { "maya" }, each(1, 0, -1))
+  fill = room - spare
+  adding = objection(
+    author,
+    db => add_one(edit db, kept),
+    given: db => for _ in 0..fill { add_one(edit db, kept) },
+  )
+  expect if spare > 0 { adding is none } else { adding == "nothing is added beyond a limit" }
+}

@@ -48,13 +48,18 @@ pub data Task {
 // one term, so a later coach starts with nothing.
 pub data Entry { mark: Mark, note: Note = "", shared_in_term: Int? = none }
 
-// An employee and a coach's term. With this, nothing that's done for a coach walks a private entry.
-pub data EntryIndexes { shared: store.Index<(Text, Int)> }
+pub data EntryIndexes {
+  // An employee and a coach's term. With this, nothing that's done for a coach walks a private
+  // entry.
+  shared: store.Index<(Text, Int)>,
+  with_note: store.Index<Text>,  // by employee
+}
 
 pub EntryIndexes is store.Indexes<(Text, Int, Date), Private<Entry>> {
-  fn add_keys(edit self, _key: (Text, Int, Date), stored: Private<Entry>) {
+  fn add_keys(edit self, key: (Text, Int, Date), stored: Private<Entry>) {
     term = stored.read_for_index(@shared).shared_in_term
     if term is some(number) { @shared.add((stored.owner, number)) }
+    if not stored.read_for_index(@with_note).note.is_empty() { @with_note.add(key.0) }
   }
 }
 
@@ -96,6 +101,14 @@ pub TeamIndexes is store.Indexes<Text, Team> {
 // `term` is that of the coach who planned it.
 pub data Visit { term: Int, plan: Plan, status: Status }
 
+pub data VisitIndexes { in_term: store.Index<(Text, Int)> }  // by employee and term
+
+pub VisitIndexes is store.Indexes<(Text, Int), Private<Visit>> {
+  fn add_keys(edit self, key: (Text, Int), stored: Private<Visit>) {
+    @in_term.add((key.0, stored.read_for_index(@in_term).term))
+  }
+}
+
 // An employee's rows have her id first in their keys. She has her own numbering, from 1, since ids
 // that the whole server shared would show how many hidden rows came between two visible ones.
 pub type State {
@@ -106,7 +119,7 @@ pub type State {
   pub entries: store.Table<(Text, Int, Date), Private<Entry>, store.InMemory, EntryIndexes> =
     store.Table(),
   pub decisions: store.Table<(Text, Int), Private<List<Decision>>> = store.Table(),  // by task
-  pub visits: store.Table<(Text, Int), Private<Visit>> = store.Table(),
+  pub visits: store.Table<(Text, Int), Private<Visit>, store.InMemory, VisitIndexes> = store.Table(),
 }
 
 pub State is store.Tables
@@ -247,6 +260,12 @@ pub State is saved_state.Stored {
       rules.decisions_change_only_support(before, after),
     )
     proved require kept_decisions_hidden
+
+    kept_limits = tx.keeps_rule(
+      "nothing is added beyond a limit",
+      rules.additions_are_within_limits(before, after),
+    )
+    proved require kept_limits
 
     // over_time.stet builds on these. The `if` leaves out the tests that break a rule on purpose.
     if not tx.skips_proof {
