@@ -9,7 +9,6 @@
 3. **Is it all right that a change says something?** When she accepts, her coach and supervisor see the new level, and can work out that she had a steady run. The offer tells her that they'll see it. A decline shows them nothing, though a coach who has been shown five entries of fine alone and no change could guess at one.
 4. **Can she have several coaches or supervisors?** Here she has at most one of each at a time.
 5. **May a new coach know how many visits came before?** They see nothing of an earlier coach's visits, but her visits are numbered from 1, and the number is in the address. If their first is number 4, they know that she had a coach who planned three. Each coach could have their own numbering.
-6. **Who may join, and how much may one account save?** Here anyone may join, and there's no quota. On a server with 256 MB, one stranger's notes filled it in about 20 seconds, after which nobody could check in, and no admin can remove them. A quota alone wouldn't stop someone with many accounts, so joining may have to be by invitation. Settle this before the site is public.
 7. **May she get less support by listing a task again?** She picks a new task's level freely. So she can rename Till, put it away and add a new Till as independent, and her supervisor sees that with no run behind it. It's also her only way to correct a first level that was too high. Her coach could be asked to agree a first level.
 8. **Which day does a night shift belong to?** Here a day ends at midnight, when an open check-in moves on to the new day. A note that she's typing is then only quoted in a notice, and marking a task on both sides of midnight makes two entries. Her day could end at an hour that she chooses.
 9. **May she clear away a canceled visit?** Here it stays until its time has passed, with its message, even if she has removed that coach. Two of them fill "Coming up" on her check-in, so a later visit shows only under Visits.
@@ -38,6 +37,7 @@ Nobody is in charge of the app, and no account can see everyone.
 8. Nobody joins her team unless she invites them, and nobody is both her coach and her supervisor. Someone who has left it sees nothing more.
 9. Only her coach plans her visits.
 10. If the server has a list of who may join, nobody else can, even by invitation. Only an address's owner can learn whether it's listed.
+11. Nothing is added beyond a limit. At or over one, everything that adds none of those still works, and a limit tells nobody else anything of her entries.
 
 ## Other rules
 
@@ -45,6 +45,11 @@ Joining:
 - The list has addresses and whole domains, and ignores the case of A to Z. A domain doesn't cover those under it, so agency.example leaves out mail.agency.example.
 - Every address is mailed a code. One that isn't listed is told to ask whoever runs the site, once that code has been entered.
 - With no list, anyone may join. An account that already exists works whether or not it's listed.
+
+Limits:
+- She may keep 200 tasks, counting those put away, and 50,000 entries, of which 5,000 may have a note. A note that's only spaces is saved as none.
+- A coach may plan 2,000 visits for her, counting from when they last joined her team. Those that are over or canceled count.
+- One more is refused, in words that give the limit.
 
 Tasks and support:
 - The levels are coach alongside, coach nearby, reminders only and independent.

@@ -97,6 +97,10 @@ pub fn Employee.entry(self, db: State, number: Int, day: Date) -> Entry? {
   stored.read(@reader)
 }
 
+pub fn Employee.entry_count(self, db: State) -> Int { db.entries.count_under(@id) }
+
+pub fn Employee.note_count(self, db: State) -> Int { db.entries.count_by(it => it.with_note, @id) }
+
 pub fn Employee.days_marked(self, db: State, number: Int) -> List<Date> {
   db.entries.all().under((@id, number)).keys().map(key => key.2)
 }
@@ -323,6 +327,10 @@ pub fn Coach.visits(self, db: State) -> List<(Int, Visit)> {
   }
 
   visits_of(db, private_rows.read_as(@employee_id)).filter(((_, saved)) => saved.term == @term)
+}
+
+pub fn Coach.visit_count(self, db: State) -> Int {
+  db.visits.count_by(it => it.in_term, (@employee_id, @term))
 }
 
 pub fn Coach.visit(self, db: State, number: Int) -> Visit {

@@ -5,6 +5,7 @@ import server/backend { Now, User }
 import server/private_rows { Private }
 import ../share/marks { Mark }
 import ./access { Employee }
+import ./limits
 import ./state { Entry, State }
 
 pub type Note = state.Note
@@ -75,6 +76,7 @@ export mutation mark(
     fail calls.invalid("You have put that task away. Bring it back to mark it.")
   }
 
+  if earlier is none { limits.check_room_for_entry(me.entry_count(db)) }
   var entry = earlier else Entry { mark }
   entry.mark = mark
   db.entries.put((me.id, number, day), Private(me.id, entry))
@@ -89,7 +91,12 @@ export mutation write_note(
 ) -> Note {
   me = access.as_employee(db, user)
   var entry = me.entry(db, number, day) else fail entry_is_gone()
-  entry.note = change.over(entry.note)
+  typed = change.over(entry.note)
+
+  // The page shows a blank note as none, so it mustn't take up room.
+  note: Note = if typed.is_blank() { "" } else { typed }
+  if entry.note.is_empty() and not note.is_empty() { limits.check_room_for_note(me.note_count(db)) }
+  entry.note = note
   db.entries.put((me.id, number, day), Private(me.id, entry))
   entry.note
 }

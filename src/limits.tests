@@ -1,9 +1,13 @@
 // These call the mutations on a State that's filled by hand, since a scene would take too long to
 // reach a limit. test/full_account.py reaches each one on the built server.
 import calls { Edit, Seen }
+import test_tabs { css }
 import server/backend { User }
 import server/private_rows { Private }
+import server/scenarios
 import ../share/roles { Role }
+import ./account { joined }
+import ./main { play }
 import ./check_in { nth_day }
 import ./offers
 import ./sharing { Sharing }
@@ -103,7 +107,8 @@ test "she may keep 50,000 entries, and clearing one makes room" {
 }
 
 fn latest_entry(db: State) -> check_in.OwnEntry {
-  check_in.on_day(user("maya"), db, now(), nth_day(-1)).lines[0].entry else panic("she marked it")
+  lines = check_in.on_day(user("maya"), db, now(), nth_day(-1)).lines
+  lines.first_where(it => it.task_number == 1)?.entry else panic("she marked it")
 }
 
 fn share_latest(edit db: State) {
@@ -137,4 +142,50 @@ test "a coach may plan 2,000 visits for her, counting from when they joined" {
   plan(edit db, "maya", 10)
   expect plan(edit db, "maya", 12) fails calls.CallError(e) and e.message.contains("2,000 visits")
   plan(edit db, "leo", 12)
+}
+
+test "at or over every limit, whatever adds nothing still works" {
+  var db = small_state()
+  excess = each(0, 3)
+  fill_tasks(edit db, 200 + excess)
+  fill_entries(edit db, 50_000 + excess, 5_000 + excess)
+  fill_visits(edit db, 1_999 + excess)
+  number = 2_000 + excess
+  db.visits.insert(("maya", number), Private("maya", Visit {
+    term: 2,
+    plan: plan_at(1, 10),
+    status: :proposed,
+  }))
+
+  (maya, dana) = (user("maya"), user("dana"))
+  renaming = Edit.of(Details { name: "2", helps: "" }, Details { name: "Bins", helps: "Gloves" })
+  _ = task_list.describe(maya, edit db, 2, renaming)
+  task_list.set_active(maya, edit db, 2, true)
+  task_list.move(maya, edit db, 2, 1)
+
+  check_in.mark(maya, edit db, now(), 1, nth_day(-6_000), :needed_help)
+  write(edit db, "maya", -6_000, "", " ")
+  write(edit db, "maya", -1, "Quiet", "Very quiet")
+  share_latest(edit db)
+  sharing.make_private(maya, edit db, 1, nth_day(-1))
+  accept_offer(edit db)
+  offers.choose_more(maya, edit db, now(), 1, :alongside)
+
+  _ = visits.change(dana, edit db, now(), "maya", number, Edit.of(plan_at(1, 10), plan_at(1, 11)))
+  visits.reply(maya, edit db, now(), Seen.of(visits.mine(maya, db, now())[0].booking), true)
+  visits.cancel(dana, edit db, now(), Seen.of(visits.mine(maya, db, now())[0].booking))
+  write(edit db, "maya", -1, "Very quiet", "")
+  check_in.clear(maya, edit db, Seen.of(latest_entry(db)))
+}
+
+test "she's told the limit on the page" with scenarios, test_tabs {
+  play(() => {
+    maya = joined("maya")
+    for number in 1..=200 { _ = task_list.add_task(maya, "Task {number}") }
+    tab = maya.open_tab("/new-task")
+    tab.type("Task", "Till")
+    tab.click(css("input[value=nearby]"))
+    tab.click("Add task")
+    expect tab.has_text(css("form"), "You can keep up to 200 tasks")
+  })
 }

@@ -4,6 +4,7 @@ import unicode
 import server/backend { User }
 import ../share/support { Support }
 import ./access { Employee }
+import ./limits
 import ./offers { Offer }
 import ./state { HelpNote, State, Task, TaskName }
 
@@ -44,7 +45,9 @@ export query one(user: User, db: State, number: Int) -> OwnTask {
 // Returns the new task's number.
 export mutation add(user: User, edit db: State, details: Details, support: Support) -> Int {
   me = access.as_employee(db, user)
-  number = db.tasks.count_under(me.id) + 1
+  count = db.tasks.count_under(me.id)
+  limits.check_room_for_task(count)
+  number = count + 1
   check_name_is_free(db, me, number, details.name)
   db.tasks.insert((me.id, number), Task {
     name: details.name,

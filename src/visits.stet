@@ -3,6 +3,7 @@ import calls { Edit, Seen }
 import server/backend { Now, User }
 import server/private_rows { Private }
 import ./access { Coach, Employee }
+import ./limits
 import ./state { State, Visit }
 import ./visit_plan { Plan, Status }
 
@@ -51,6 +52,7 @@ export query plan_of(user: User, db: State, employee_id: Text, number: Int) -> P
 
 export mutation add(user: User, edit db: State, now: Now, employee_id: Text, plan: Plan) {
   coach = access.as_coach(db, user, employee_id)
+  limits.check_room_for_visit(coach.visit_count(db))
   number = db.visits.count_under(employee_id) + 1
   check_plan(db, coach, plan, now, [])
   check_is_free(db, user, employee_id, number, plan)
