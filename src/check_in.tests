@@ -2,8 +2,10 @@
 import test_tabs { css }
 import server/scenarios { TestClient, kill, start, wait }
 import ./account { joined }
+import ./coaching { coached, Scene }
 import ./main { play }
 import ./task_list { add_task }
+import ./visits { plan_at }
 import ./journal
 
 with scenarios
@@ -178,5 +180,27 @@ test "a press is saved for the day that the heading speaks of, or she's told tha
     is_refused = tab.has_text(css("body"), "The day has changed")
     expect after.has((meant, :fine_alone)) != is_refused
     expect not is_refused or meant != nth_day(shown)
+  })
+}
+
+// ## When her day ends
+
+test "a shift that ends after midnight has one entry" with test_tabs {
+  play(() => {
+    Scene { maya, dana, id } = coached()
+    tab = maya.open_tab("/account")
+    tab.type("My day ends at", "4")
+    tab.click("Save profile")
+    dana.send(Server.visits.add(id, plan_at(0, 22)))
+    tab.hide()
+    wait(14h + 50m)
+    tab.show()
+    tab.visit("/check-in")
+    tab.click("Till: Fine alone")
+    wait(40m)
+    expect tab.texts(css("hgroup > *")) == ["How did today go?", "Monday, March 1, 2027"]
+    tab.click("Till: Needed help")
+    expect marks_by_day(maya) == [(nth_day(0), Mark.needed_help)]
+    expect tab.count(css(".visit")) == 0 and dana.send(Server.visits.agenda())[0].is_over
   })
 }
