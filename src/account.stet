@@ -8,14 +8,15 @@ import ../share/roles { Role }
 import ./access
 import ./account_mail
 import ./join_list { JoinList }
-import ./state { database, Person, State }
+import ./state { database, DayEnd, Person, State }
 
 pub type UserName = state.UserName
 
-pub data Profile { name: UserName, role: Role, time_zone: Text }
+pub data Profile { name: UserName, role: Role, time_zone: Text, day_ends_at: DayEnd = 0 }
 
 fn Profile.new(person: Person) -> Profile {
-  Profile { name: person.name, role: person.role, time_zone: person.time_zone }
+  Person { name, role, time_zone, day_ends_at, .. } = person
+  Profile { name, role, time_zone, day_ends_at }
 }
 
 export query profile(user: User, db: State) -> Profile { Profile(access.own_profile(db, user)) }
@@ -27,14 +28,14 @@ export query may_change_role(user: User, db: State) -> Bool { not db.is_role_in_
 
 export mutation update(user: User, edit db: State, change: Edit<Profile>) -> Profile {
   saved = access.own_profile(db, user)
-  Profile { name, role, time_zone } = change.over(Profile(saved))
+  Profile { name, role, time_zone, day_ends_at } = change.over(Profile(saved))
   if role != saved.role and db.is_role_in_use(user.id) {
     fail calls.invalid("You can't change your role once you have tasks or a team.")
   }
 
   if tzdata.load(time_zone) is none { fail calls.invalid("That time zone isn't known here.") }
-  db.people.put(user.id, Person { ..saved, name, role, time_zone })
-  Profile { name, role, time_zone }
+  db.people.put(user.id, Person { ..saved, name, role, time_zone, day_ends_at })
+  Profile { name, role, time_zone, day_ends_at }
 }
 
 // The page calls this twice: the first call mails a code, and the second brings it. Without that, a
@@ -63,6 +64,7 @@ export mutation join(
       email: user.name.lower_ascii(),
       role: profile.role,
       time_zone,
+      day_ends_at: profile.day_ends_at,
     }
 
     draft.state.people.insert(draft.tx.user_id, person)

@@ -30,6 +30,11 @@ pub fn mailed_code(name: Str, since: Checkpoint, domain: Str = "example.com") ->
   Text(line.cut('#').1 else line)
 }
 
+pub fn set_day_end(employee: TestClient, hour: DayEnd) {
+  was = employee.send(Server.account.profile())
+  _ = employee.send(Server.account.update(Edit.of(was, Profile { ..was, day_ends_at: hour })))
+}
+
 pub fn sign_in_by_form(tab: BrowserTab, name: Str, password: Str) {
   tab.type("Email", "{name}@example.com")
   tab.type("Password", password)

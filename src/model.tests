@@ -4,13 +4,14 @@ import calls { Seen }
 import server/scenarios { TestClient, anonymous, as_user, kill, start, wait }
 import ../share/marks { Mark }
 import ../share/support { Support }
-import ./account { joined }
+import ./account { joined, set_day_end }
 import ./agreed
 import ./check_in { entry_on, mark_days, nth_day }
 import ./coaching
 import ./main { play }
 import ./offers { five_days, Offer }
 import ./sharing { share_days }
+import ./state { DayEnd }
 import ./task_list { add_task }
 import ./team { add_to_team, dismiss }
 
@@ -19,6 +20,7 @@ with scenarios
 type Job = till | bins
 type CoachName = dana | noor
 type DaysAgo = Int where 0 <= it <= 5
+type Hours = Int where 1 <= it <= 23
 
 type Action =
   | mark(Job, DaysAgo, Mark)
@@ -31,6 +33,8 @@ type Action =
   | share(Job, DaysAgo)
   | make_private(Job, DaysAgo)
   | change_coach(CoachName?)
+  | end_day_at(DayEnd)
+  | pass_hours(Hours)
   | restart
 
 type Actions = List<Action> where 8 <= it.size <= 16
@@ -43,11 +47,21 @@ data ModelTask {
   support: Support = :alongside,
   is_active: Bool = true,
   entries: Map<Int, ModelEntry> = Map(),  // by day
-  first_day: Int = -5,
+  first_day: Int = -99,
   decision_count: Int = 0,
 }
 
-data Model { today: Int = 0, coach: CoachName? = none, tasks: List<ModelTask> }
+data Model {
+  hour: Int = 9,  // on her clock, counting from the midnight that began day 0
+  day_ends_at: Int = 0,
+  coach: CoachName? = none,
+  tasks: List<ModelTask>,
+}
+
+fn Model.today(self) -> Int {
+  day = @hour.floor_div(24)
+  if @hour.floor_mod(24) < @day_ends_at { day - 1 } else { day }
+}
 
 fn ModelTask.run(self) -> Int {
   var count = 0
@@ -66,7 +80,8 @@ fn ModelTask.offer(self) -> Support? {
 fn ModelTask.decide(edit self, today: Int, support: Support) {
   @support = support
   @decision_count += 1
-  @first_day = max(@first_day, if @entries.has(today) { today + 1 } else { today })
+  @first_day = max(@first_day, today)
+  for day in @entries.keys() { @first_day = max(@first_day, day + 1) }
 }
 
 fn ModelTask.shared(self) -> List<(Int, Mark)> {
@@ -97,20 +112,23 @@ fn World.mark(edit self, job: Job, day: Int, mark: Mark) {
   }
 }
 
-fn World.good_days(edit self, job: Job, count: Int) {
-  wait(24h * count)
+fn World.pass_hours(edit self, count: Int) {
+  wait(1h * count)
+  @model.hour += count
 
   // A session ends after 30 days.
   (@maya, @sam) = (signed_in("maya"), signed_in("sam"))
   @coaches = CoachName.all.map(it => signed_in(it.name))
-  for _ in 0..count {
-    @model.today += 1
-    @mark(job, @model.today, :fine_alone)
-  }
+}
+
+fn World.good_days(edit self, job: Job, count: Int) {
+  @pass_hours(24 * count)
+  for ago in reverse 0..count { @mark(job, @model.today() - ago, :fine_alone) }
 }
 
 // She sends the offer that she would have next, whether or not she has earned it.
 fn World.answer(edit self, job: Job, accepts: Bool) {
+  today = @model.today()
   edit saved = @model.tasks[Int(job)]
   offer = Offer {
     task_number: job.number(),
@@ -123,7 +141,7 @@ fn World.answer(edit self, job: Job, accepts: Bool) {
   status = @maya.post_call(Server.offers.answer(Seen.of(offer), accepts)).status()
   if saved.offer() is some(level) {
     expect status == 200
-    saved.decide(@model.today, if accepts { level } else { saved.support })
+    saved.decide(today, if accepts { level } else { saved.support })
   } else {
     expect status == 400
   }
@@ -142,7 +160,7 @@ fn World.change_coach(edit self, coach: CoachName?) {
 }
 
 fn World.act(edit self, action: Action) {
-  today = @model.today
+  today = @model.today()
   match action {
     :mark(job, ago, mark) => @mark(job, today - ago, mark)
     :good_days(job, count) => @good_days(job, count)
@@ -174,6 +192,11 @@ fn World.act(edit self, action: Action) {
       }
     }
     :change_coach(coach) => @change_coach(coach)
+    :end_day_at(hour) => {
+      set_day_end(@maya, hour)
+      @model.day_ends_at = hour
+    }
+    :pass_hours(count) => @pass_hours(count)
     :restart => {
       kill()
       start([])
@@ -182,7 +205,8 @@ fn World.act(edit self, action: Action) {
 }
 
 fn World.compare(self) {
-  tasks = @model.tasks
+  (tasks, today) = (@model.tasks, nth_day(@model.today()))
+  expect @maya.send(Server.check_in.on_day(none)).today == today
   expect @maya.send(Server.task_list.all()).map(it => (it.support, it.run, it.offer?.to))
     == tasks.map(it => (it.support, it.run(), it.offer()))
 
@@ -193,6 +217,7 @@ fn World.compare(self) {
     reading = Server.coaching.shared_entries(@id)
     coach = @coaches[Int(name)]
     if @model.coach == name {
+      expect coach.send(Server.coaching.one_client(@id)).today == today
       expect coach.send(reading).map(it => (it.task_number, it.day, it.mark))
         == Job.all.flat_map(job => {
           tasks[Int(job)].shared().map(((day, mark)) => (job.number(), nth_day(day), mark))

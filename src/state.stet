@@ -22,9 +22,11 @@ pub type TaskName = Text
 pub type HelpNote = Text where it.char_count() <= 300, "Keep this to 300 characters."
 pub type Note = Text where it.char_count() <= 1_000, "Keep the note to 1,000 characters."
 
-// The address is in lower case, as an invitation's is. The time zone decides which day is today for
-// them.
-pub data Person { name: UserName, email: Text, role: Role, time_zone: Text }
+pub type DayEnd = Int where 0 <= it <= 12, "Choose a whole hour from midnight to noon."
+
+// The address is in lower case, as an invitation's is. The time zone and the hour at which their
+// day ends decide which day is today for them.
+pub data Person { name: UserName, email: Text, role: Role, time_zone: Text, day_ends_at: DayEnd = 0 }
 
 // What their clock shows, as the Moment at which a clock in UTC would show the same.
 pub fn Person.wall_clock(self, now: Moment) -> Moment {
@@ -33,7 +35,18 @@ pub fn Person.wall_clock(self, now: Moment) -> Moment {
   local.date.at(local.time)
 }
 
-pub fn Person.today(self, now: Moment) -> Date { time.date(@wall_clock(now)) }
+pub fn Person.today(self, now: Moment) -> Date { day_at(@wall_clock(now), @day_ends_at) }
+
+fn day_at(clock: Moment, _ends_at: DayEnd) -> Date { time.date(clock) }
+
+// A day runs for 24 hours of her clock from the hour that she chose, so midnight can't split a
+// shift. This leaves out the calendar's first and last years.
+pub proof fn a_day_runs_from_her_hour(day: Date, ends_at: DayEnd, clock: Moment) {
+  require 0 < day.year < 9999
+
+  spec start = day.start_of_day() + 1h * ends_at
+  claim (day_at(clock, ends_at) == day) == (start <= clock < start + 24h)
+}
 
 // All of this is the agreed support, which her whole team may see.
 pub data Task {
