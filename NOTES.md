@@ -58,11 +58,12 @@ Tasks and support:
 - A task is put away and never deleted. It keeps its entries and its run, has no offer while it's away, and drops off her team's lists.
 
 Entries and runs:
-- A task has one entry a day. She can fill in, correct or clear today or any earlier day, but not a later one. Today goes by the time zone in her profile.
+- A task has one entry a day. She can fill in, correct or clear today or any earlier day, but not a later one.
+- Today goes by the time zone in her profile, and by the whole hour at which she has chosen that her day ends, from midnight (the default) to noon. Until that hour it's still the day before, for her check-in, her decisions and her coach's 14 days. Changing the hour moves no entry.
 - A mark that she presses on today's screen is refused if it arrives on another day, so that a screen that was left open can't change yesterday's.
 - A run goes by the entries' days, and not by when she made them. Private entries count too.
 - An offer has no deadline, but closes if her last five entries stop being fine alone.
-- After she accepts, declines or chooses more support, the next run starts that day, or the next day if she had already marked the task. It never starts before the last one did, even if she has since cleared that mark or changed her time zone.
+- After she accepts, declines or chooses more support, the next run starts that day, or the day after the task's latest entry if that's later. It never starts before the last one did, even if she has since cleared that mark or changed her hour or time zone.
 - The check-in doesn't show runs, so that a streak can't sway a mark. They're under My tasks.
 
 Sharing and teams:
@@ -77,5 +78,5 @@ Visits:
 - A coach's list goes by the last 14 days of shared entries: tasks that needed help, then those with reminders, then those with nothing shared, then the rest.
 - A visit lasts 5 to 720 minutes, is about at least one task, and can't be planned in the past.
 - A task that she puts away stays in the visits that are already about it, until her coach unticks it.
-- Its time is the clock's at her workplace. A coach's visits can't overlap by those clocks.
+- Its day and time are the clock's at her workplace, whenever her day ends. A coach's visits can't overlap by those clocks.
 - Any change to a visit asks her again. A canceled one stays on her list until its time has passed.

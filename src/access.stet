@@ -258,6 +258,10 @@ pub fn Coach.employee_clock(self, db: State, now: Moment) -> Moment {
   profile_of(db, @employee_id).wall_clock(now)
 }
 
+pub fn Coach.employee_today(self, db: State, now: Moment) -> Date {
+  profile_of(db, @employee_id).today(now)
+}
+
 pub fn Coach.task(self, db: State, number: Int) -> Task {
   proved require @holds_seat(db)
 

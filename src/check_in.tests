@@ -1,12 +1,13 @@
 // A scene starts on Monday, March 1, 2027, just after 09:00 UTC.
 import test_tabs { css }
 import server/scenarios { TestClient, kill, start, wait }
-import ./account { joined }
-import ./coaching { coached, Scene }
+import ./account { joined, set_day_end }
+import ./coaching { coached, mark_and_share, Scene }
 import ./main { play }
 import ./task_list { add_task }
 import ./visits { plan_at }
 import ./journal
+import ./offers
 
 with scenarios
 
@@ -202,5 +203,55 @@ test "a shift that ends after midnight has one entry" with test_tabs {
     tab.click("Till: Needed help")
     expect marks_by_day(maya) == [(nth_day(0), Mark.needed_help)]
     expect tab.count(css(".visit")) == 0 and dana.send(Server.visits.agenda())[0].is_over
+  })
+}
+
+test "she chooses any whole hour from midnight to noon, and it moves no entry" with test_tabs {
+  play(() => {
+    Scene { maya, dana, .. } = coached()
+    mark_days(maya, 1, [-1, 0])
+    tab = maya.open_tab("/account")
+    hours = tab.texts(css("option"))
+    expect hours.size == 13 and [hours[0], hours[4], hours[12]] == ["Midnight", "4:00 AM", "Noon"]
+    expect tab.value("My day ends at") == "0"
+    tab.type("My day ends at", "12")
+    tab.click("Save profile")
+    expect maya.send(Server.check_in.on_day(none)).today == nth_day(-1)
+    expect marks_by_day(maya).map(it => it.0) == [nth_day(-1), nth_day(0)]
+    expect not dana.open_tab("/account").is_visible("My day ends at")
+  })
+}
+
+test "her day ends by her own clock, on the nights when that changes too" {
+  maya = state.Person {
+    name: "maya",
+    email: "",
+    role: :employee,
+    time_zone: "America/New_York",
+    day_ends_at: 4,
+  }
+
+  for (ends, day) in [("2027-03-14T08:00:00Z", 14), ("2027-11-07T09:00:00Z", 7)] {
+    moment = time.parse(ends) else panic("that's a time")
+    expect maya.today(moment - 1s).day == day - 1 and maya.today(moment).day == day
+  }
+}
+
+test "until her day ends, her decisions and her coach's 14 days go by the day before, and visits don't"
+    with test_tabs {
+  play(() => {
+    Scene { maya, dana, id } = coached()
+    set_day_end(maya, 12)
+    mark_and_share(maya, 1, [-14], :needed_help)
+    expect dana.send(Server.coaching.one_client(id)).tasks[0].recent.days[0] == :needed_help
+
+    post = add_task(maya, "Post", :nearby)
+    maya.send(Server.offers.choose_more(post, :alongside))
+    mark_days(maya, post, [-1])
+    expect maya.send(Server.offers.past_decisions(post))[0].day == nth_day(-1)
+    expect maya.send(Server.task_list.one(post)).run == 1
+
+    expect dana.open_tab("/employees/{id}/new-visit").value("Day") == "2027-03-02"
+    expect dana.send(Server.visits.add(id, plan_at(0, 8))) fails e and e.message.contains("passed")
   })
 }

@@ -12,8 +12,9 @@ import ./state { State }
 
 pub data CoachedTask { key number: Int, name: Text, helps: Text, support: Support, recent: Recent }
 
-// Her tasks are in order of need.
-pub data Client { key employee_id: Text, name: Text, today: Date, tasks: List<CoachedTask> }
+// Her tasks are in order of need. `today` is the day of her check-in, and `calendar_day` is the one
+// that visits go by, which differs from midnight until her day ends.
+pub data Client { key employee_id: Text, name: Text, today: Date, calendar_day: Date, tasks: List<CoachedTask> }
 
 pub data SharedEntry { day: Date, task_number: Int, task_name: Text, mark: Mark, note: Text }
 
@@ -23,14 +24,14 @@ fn client(db: State, coach: Coach, now: Moment) -> Client {
   proved require coach.holds_seat(db)
 
   (teammate, today, shared) =
-    (coach.as_teammate(), time.date(coach.employee_clock(db, now)), coach.entries(db))
+    (coach.as_teammate(), coach.employee_today(db, now), coach.entries(db))
   var tasks = teammate.current_tasks(db).map(((number, saved)) => {
     recent = needs.recent(marks_for(shared, number), today)
     CoachedTask { number, name: saved.name, helps: saved.helps, support: saved.support, recent }
   })
 
   tasks.sort_by(it => it.recent.urgency())
-  Client { employee_id: coach.employee_id, name: teammate.employee_name(db), today, tasks }
+  Client { employee_id: coach.employee_id, name: teammate.employee_name(db), today, calendar_day: time.date(coach.employee_clock(db, now)), tasks }
 }
 
 // `shared` is in order of task, as `Coach.entries` claims.

@@ -37,7 +37,7 @@ pub fn Person.wall_clock(self, now: Moment) -> Moment {
 
 pub fn Person.today(self, now: Moment) -> Date { day_at(@wall_clock(now), @day_ends_at) }
 
-fn day_at(clock: Moment, _ends_at: DayEnd) -> Date { time.date(clock) }
+fn day_at(clock: Moment, ends_at: DayEnd) -> Date { time.date(clock - 1h * ends_at) }
 
 // A day runs for 24 hours of her clock from the hour that she chose, so midnight can't split a
 // shift. This leaves out the calendar's first and last years.

@@ -1,6 +1,7 @@
 // A user's own account.
 import editing { Draft }
 import locale
+import time { TimeOfDay }
 import widgets/toasts
 import ../../share/roles { Role }
 import ../../src/account { Profile }
@@ -56,8 +57,27 @@ view ProfileForm(profile: Profile, may_change_role: Bool) {
         </button>
       }
     </div>
+    if @draft.role.value() is some(:employee) {
+      <label>
+        "My day ends at"
+        <select value={edit @draft.day_ends_at}>
+          for hour in 0..=12 { <option value={hour}>{hour_in_words(hour)}</option> }
+        </select>
+      </label>
+      <p class="small-print">
+        "If you work past midnight, choose an hour after your shift ends. Until then, today is still the day before. Changing this doesn't move any entry."
+      </p>
+    }
     <footer><button class="primary">"Save profile"</button></footer>
   </form>
+}
+
+fn hour_in_words(hour: Int) -> Text {
+  match hour {
+    0 => "Midnight"
+    12 => "Noon"
+    else => locale.time(TimeOfDay { hour, minute: 0, second: 0, ms: 0 })
+  }
 }
 
 view PasswordForm() {

@@ -11,7 +11,7 @@ import ./need_parts { NeedBadge }
 // An hour tomorrow morning, for the tasks where she has needed help or a reminder.
 fn suggested_plan(client: Client) -> Plan {
   Plan {
-    day: client.today.plus_days(1) else client.today,
+    day: client.calendar_day.plus_days(1) else client.calendar_day,
     starts: TimeOfDay { hour: 10, minute: 0, second: 0, ms: 0 },
     minutes: 60,
     task_numbers: client.tasks
