@@ -29,7 +29,7 @@ Nobody is in charge of the app, and no account can see everyone.
 
 1. Less support is offered only after five straight entries of fine alone.
 2. A day without the task neither counts toward the run nor breaks it.
-3. Only she can accept or decline an offer. Her support never goes down in any other way, and goes down one level at a time. An entry that has earned one offer never counts toward another once she has answered.
+3. Only she can accept or decline an offer. Her support never goes down in any other way, and goes down one level at a time. An entry that has earned one offer never counts toward another once she has answered, however she changes her hour or her time zone.
 4. Only she can change her tasks, her support and her entries. Nobody can change or remove her past decisions.
 5. Her supervisor never sees her daily entries, and can't tell whether she has made any. A change to an entry changes nothing else.
 6. Her coach sees only the entries that she has shared with that coach, and can't tell whether there are others.

@@ -22,7 +22,7 @@ Offers:
 - **She has an offer just when she has five straight.** That's five entries of fine alone since her last decision, with no other mark among or after them, however many days lie between. The task has to be current, and not yet independent. Her list of open offers has each such task, and no other.
 - **Her answer does what she said.** It's saved whenever the offer is still as she saw it. A yes takes that task down one level, and a no leaves it alone. A choice of more support is never refused.
 - **Support goes down only in a change of her own,** to the level that's on offer. Every change of support is saved with a decision, and her decisions are never changed or removed. After any decision, including a decline, no entry that she had made by then counts toward her run. †
-- **One run can't take her down twice.** After a step down, whatever changes follow, the next offer needs five entries that are all later than any that she had made by then. †
+- **One run can't earn two offers.** After a yes or a no, whatever changes follow, including to her hour or her time zone, the next offer needs five entries that are all later than any that she had made by then. †
 
 Who changes what:
 - **Only she changes her tasks, entries and decisions.** Someone joins her team only by accepting her invitation. Only her coach plans a visit, and only she replies to it. †

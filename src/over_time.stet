@@ -6,7 +6,7 @@ import server/private_rows { Reader }
 import ./runs
 import ./state { State }
 
-// ## One run can't take her down twice
+// ## One run can't earn two offers
 
 spec fn start_of(db: State, her: Reader, number: Int) -> Date? {
   runs.last_decision(db, her, number)?.next_run_starts
@@ -18,27 +18,38 @@ spec fn goes_down(before: State, after: State, her: Reader, number: Int) -> Bool
     and Int(now.support) > Int(was.support)
 }
 
+spec fn decision_count(db: State, her: Reader, number: Int) -> Int {
+  db.decisions.row((her.owner, number))?.read(her)?.size else 0
+}
+
+// She accepts, declines or chooses more support, or her support goes down in any other way.
+spec fn ends_run(before: State, after: State, her: Reader, number: Int) -> Bool {
+  decision_count(after, her, number) != decision_count(before, her, number)
+    or goes_down(before, after, her, number)
+}
+
 spec fn is_left_behind(db: State, her: Reader, number: Int, day: Date) -> Bool {
   start_of(db, her, number) is some(start) and day < start
 }
 
-// A step down leaves behind every day that she had marked, and no such day ever comes back.
+// The end of a run leaves behind every day that she had marked, and no such day ever comes back.
 pub spec fn uses_up_runs(before: State, after: State) -> Bool {
   every her: Reader, number: Int, day: Date {
     was_used =
-      goes_down(before, after, her, number) and runs.mark_on(before, her, number, day) is not none
+      ends_run(before, after, her, number) and runs.mark_on(before, her, number, day) is not none
     if was_used or is_left_behind(before, her, number, day) {
       is_left_behind(after, her, number, day)
     }
   }
 }
 
-// If the first change in `states` took her down a level, then whatever happens next, an offer needs
-// five entries that are all later than any that she had made by then.
+// If the first change in `states` ended a run, then whatever happens next, an offer needs five
+// entries that are all later than any that she had made by then. No clock comes into this, so it
+// holds however she changes her hour or her time zone.
 pub proof fn a_run_is_used_once(states: [State], her: Reader, number: Int, used: Date) {
   require states.size >= 2
   require every i in 1..states.size { uses_up_runs(states[i - 1], states[i]) }
-  require goes_down(states[0], states[1], her, number)
+  require ends_run(states[0], states[1], her, number)
   require runs.mark_on(states[0], her, number, used) is not none
 
   spec latest = states[states.size - 1]
