@@ -255,3 +255,24 @@ test "until her day ends, her decisions and her coach's 14 days go by the day be
     expect dana.send(Server.visits.add(id, plan_at(0, 8))) fails e and e.message.contains("passed")
   })
 }
+
+test "a note that she began before her day ended stays open, and saves to that day" with test_tabs {
+  play(() => {
+    maya = joined("maya")
+    till = add_task(maya, "Till")
+    set_day_end(maya, 4)
+    wait(18h + 59m)
+    tab = maya.open_tab("/check-in")
+    tab.click("Till: Needed help")
+    tab.click("Add a note: Till")
+    tab.type(css("textarea"), "The scanner")
+    wait(1m + 5s)
+    expect tab.texts(css("hgroup > *")) == ["How did today go?", "Tuesday, March 2, 2027"]
+    expect tab.value(css("textarea")) == "The scanner" and tab.is_focused(css("textarea"))
+    tab.type("Note for Monday, Mar 1", "The scanner broke")
+    tab.click("Save note")
+    expect tab.is_visible("Your note for Monday, Mar 1 has been saved.")
+    expect entry_on(maya, till, 0).note == "The scanner broke" and marks_by_day(maya).size == 1
+    expect tab.count(css("textarea")) == 0
+  })
+}
