@@ -1,7 +1,7 @@
 // A scene starts on Monday, March 1, 2027, just after 09:00 UTC.
-import test_tabs { css }
+import test_tabs { BrowserTab, css }
 import server/scenarios { TestClient, kill, start, wait }
-import ./account { joined, set_day_end }
+import ./account { joined, set_day_end, set_time_zone }
 import ./coaching { coached, mark_and_share, Scene }
 import ./main { play }
 import ./task_list { add_task }
@@ -274,5 +274,57 @@ test "a note that she began before her day ended stays open, and saves to that d
     expect tab.is_visible("Your note for Monday, Mar 1 has been saved.")
     expect entry_on(maya, till, 0).note == "The scanner broke" and marks_by_day(maya).size == 1
     expect tab.count(css("textarea")) == 0
+  })
+}
+
+type DayChange = clock | while_hidden | while_offline | her_hour | her_zone
+
+fn change_the_day(maya: TestClient, tab: BrowserTab, how: DayChange) {
+  match how {
+    :clock => wait(2m)
+    :while_hidden => {
+      tab.hide()
+      wait(48h)
+      tab.show()
+    }
+    :while_offline => {
+      tab.set_network(:offline)
+      wait(2m)
+      tab.set_network(:ok)
+    }
+    :her_hour => set_day_end(maya, 12)
+    :her_zone => set_time_zone(maya, "Pacific/Honolulu")
+  }
+
+  wait(10s)
+}
+
+test "however the day changes, each open note stays and saves to its own entry" with test_tabs {
+  set_time_limit(5m)
+  (how, is_put_away) = (each(DayChange.all), each(false, true))
+  play(() => {
+    maya = joined("maya")
+    (till, bins) = (add_task(maya, "Till"), add_task(maya, "Bins"))
+    wait(if how is :her_hour | :her_zone { 0s } else { 14h + 59m })
+    for number in [till, bins] {
+      mark_days(maya, number, [-1, 0])
+      if is_put_away { maya.send(Server.task_list.set_active(number, false)) }
+    }
+
+    tab = maya.open_tab("/check-in")
+    for index, name in ["Till", "Bins"] {
+      tab.click("Add a note: {name}")
+      tab.type(css(".cards > :nth-child({index + 1}) textarea"), "About {name}")
+    }
+
+    change_the_day(maya, tab, how)
+    expect not tab.is_visible("Monday, March 1, 2027") and tab.count(css("textarea")) == 2
+    for _ in 0..2 {
+      tab.click(css(".cards > :nth-child(1 of :has(form)) button", text: "Save note"))
+      wait(1s)
+    }
+
+    expect maya.send(Server.journal.rows()).map(it => it.note)
+      == ["", "About Till", "", "About Bins"]
   })
 }
