@@ -10,7 +10,6 @@
 4. **Can she have several coaches or supervisors?** Here she has at most one of each at a time.
 5. **May a new coach know how many visits came before?** They see nothing of an earlier coach's visits, but her visits are numbered from 1, and the number is in the address. If their first is number 4, they know that she had a coach who planned three. Each coach could have their own numbering.
 7. **May she get less support by listing a task again?** She picks a new task's level freely. So she can rename Till, put it away and add a new Till as independent, and her supervisor sees that with no run behind it. It's also her only way to correct a first level that was too high. Her coach could be asked to agree a first level.
-8. **Which day does a night shift belong to?** Here a day ends at midnight, when an open check-in moves on to the new day. A note that she's typing is then only quoted in a notice, and marking a task on both sides of midnight makes two entries. Her day could end at an hour that she chooses.
 9. **May she clear away a canceled visit?** Here it stays until its time has passed, with its message, even if she has removed that coach. Two of them fill "Coming up" on her check-in, so a later visit shows only under Visits.
 10. **May whoever runs the server see what she does?** The saved data isn't encrypted, and the log has each change's kind, time and account id, such as that she answered an offer. If her workplace would run it, the rules below don't keep her entries from them.
 
@@ -61,6 +60,7 @@ Entries and runs:
 - A task has one entry a day. She can fill in, correct or clear today or any earlier day, but not a later one.
 - Today goes by the time zone in her profile, and by the whole hour at which she has chosen that her day ends, from midnight (the default) to noon. Until that hour it's still the day before, for her check-in, her decisions and her coach's 14 days. Changing the hour moves no entry.
 - A mark that she presses on today's screen is refused if it arrives on another day, so that a screen that was left open can't change yesterday's.
+- When the day on her check-in changes, a note that she's typing stays open, says which day it's for, and saves to that entry.
 - A run goes by the entries' days, and not by when she made them. Private entries count too.
 - An offer has no deadline, but closes if her last five entries stop being fine alone.
 - After she accepts, declines or chooses more support, the next run starts that day, or the day after the task's latest entry if that's later. It never starts before the last one did, even if she has since cleared that mark or changed her hour or time zone.

@@ -35,6 +35,10 @@ export query on_day(user: User, db: State, now: Now, day: Date?) -> CheckIn {
   CheckIn { day: shown, today, week, lines: lines_on(db, me, shown) }
 }
 
+export query entry(user: User, db: State, number: Int, day: Date) -> OwnEntry? {
+  own_entry(db, access.as_employee(db, user), number, day)
+}
+
 // A task that's put away still has a line on the days when she marked it.
 fn lines_on(db: State, me: Employee, day: Date) -> List<Line> {
   var lines = List<Line>()

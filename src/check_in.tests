@@ -4,6 +4,7 @@ import server/scenarios { TestClient, kill, start, wait }
 import ./account { joined, set_day_end, set_time_zone }
 import ./coaching { coached, mark_and_share, Scene }
 import ./main { play }
+import ./sharing { share_days }
 import ./task_list { add_task }
 import ./visits { plan_at }
 import ./journal
@@ -326,5 +327,28 @@ test "however the day changes, each open note stays and saves to its own entry" 
 
     expect maya.send(Server.journal.rows()).map(it => it.note)
       == ["", "About Till", "", "About Bins"]
+  })
+}
+
+test "an open note follows its entry, keeps its day when she opens another, and closes if she clears it"
+    with test_tabs {
+  play(() => {
+    Scene { maya, .. } = coached()
+    mark_days(maya, 1, [-1, 0])
+    tab = maya.open_tab("/check-in")
+    tab.click("Add a note: Till")
+    tab.type("Note", "Loud")
+    tab.click("The week before")
+    share_days(maya, 1, [0])
+    wait(4s)
+    expect tab.value("Note for Monday, Mar 1") == "Loud"
+    expect tab.has_text(css("form"), "This entry is shared")
+
+    tab.click("Add a note: Till")
+    expect tab.count(css("textarea")) == 2
+    tab.click("Clear: Till")
+    expect tab.count(css("textarea")) == 1
+    tab.click("Save note")
+    expect maya.send(Server.journal.rows()).map(it => (it.day, it.note)) == [(nth_day(0), "Loud")]
   })
 }

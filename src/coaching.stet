@@ -14,7 +14,13 @@ pub data CoachedTask { key number: Int, name: Text, helps: Text, support: Suppor
 
 // Her tasks are in order of need. `today` is the day of her check-in, and `calendar_day` is the one
 // that visits go by, which differs from midnight until her day ends.
-pub data Client { key employee_id: Text, name: Text, today: Date, calendar_day: Date, tasks: List<CoachedTask> }
+pub data Client {
+  key employee_id: Text,
+  name: Text,
+  today: Date,
+  calendar_day: Date,
+  tasks: List<CoachedTask>,
+}
 
 pub data SharedEntry { day: Date, task_number: Int, task_name: Text, mark: Mark, note: Text }
 
@@ -31,7 +37,13 @@ fn client(db: State, coach: Coach, now: Moment) -> Client {
   })
 
   tasks.sort_by(it => it.recent.urgency())
-  Client { employee_id: coach.employee_id, name: teammate.employee_name(db), today, calendar_day: time.date(coach.employee_clock(db, now)), tasks }
+  Client {
+    employee_id: coach.employee_id,
+    name: teammate.employee_name(db),
+    today,
+    calendar_day: time.date(coach.employee_clock(db, now)),
+    tasks,
+  }
 }
 
 // `shared` is in order of task, as `Coach.entries` claims.

@@ -26,7 +26,13 @@ pub type DayEnd = Int where 0 <= it <= 12, "Choose a whole hour from midnight to
 
 // The address is in lower case, as an invitation's is. The time zone and the hour at which their
 // day ends decide which day is today for them.
-pub data Person { name: UserName, email: Text, role: Role, time_zone: Text, day_ends_at: DayEnd = 0 }
+pub data Person {
+  name: UserName,
+  email: Text,
+  role: Role,
+  time_zone: Text,
+  day_ends_at: DayEnd = 0,
+}
 
 // What their clock shows, as the Moment at which a clock in UTC would show the same.
 pub fn Person.wall_clock(self, now: Moment) -> Moment {
@@ -132,7 +138,8 @@ pub type State {
   pub entries: store.Table<(Text, Int, Date), Private<Entry>, store.InMemory, EntryIndexes> =
     store.Table(),
   pub decisions: store.Table<(Text, Int), Private<List<Decision>>> = store.Table(),  // by task
-  pub visits: store.Table<(Text, Int), Private<Visit>, store.InMemory, VisitIndexes> = store.Table(),
+  pub visits: store.Table<(Text, Int), Private<Visit>, store.InMemory, VisitIndexes> =
+    store.Table(),
 }
 
 pub State is store.Tables

@@ -4,16 +4,36 @@ import editing { Draft }
 import icons { Icon }
 import time { Date }
 import widgets/dialog
+import widgets/toasts
 import ../../share/marks { Mark }
 import ../../src/check_in { Line, OwnEntry }
 import ../../src/sharing { CurrentCoach }
+import ./dates { long_day }
 import ./mark_parts { MarkIcon }
 import ./sharing_parts { SharingControl }
 
-pub view CheckInLine(day: Date, is_today: Bool, line: Line, coach: CurrentCoach?) {
+// A note that she's typing, with its entry as it was when she began. It stays open if the screen
+// moves to another day.
+pub data OpenNote { task_name: Text, entry: OwnEntry }
+
+fn OpenNote.is_for(self, task_number: Int, day: Date) -> Bool {
+  @entry.task_number == task_number and @entry.day == day
+}
+
+pub view CheckInLine(
+  day: Date,
+  is_today: Bool,
+  line: Line,
+  coach: CurrentCoach?,
+  edit open_notes: List<OpenNote>,
+) {
+  fn close_note(its_day: Date) {
+    @open_notes.retain(it => not it.is_for(line.task_number, its_day))
+  }
+
   <li class="card stack">
     <h2>{line.task_name}</h2>
-    <div class="marks" role="group" aria-label="How {line.task_name} went">
+    <div key={day} class="marks" role="group" aria-label="How {line.task_name} went">
       for mark in Mark.all key mark {
         <button
           data-mark={mark.name}
@@ -26,17 +46,35 @@ pub view CheckInLine(day: Date, is_today: Bool, line: Line, coach: CurrentCoach?
         </button>
       }
     </div>
+    for note in @open_notes.filter(it => it.entry.task_number == line.task_number)
+        key note.entry.day {
+      <NoteEditor began={note.entry} shown_day={day} on.close={close_note(note.entry.day)}/>
+    }
     if line.entry is some(entry) {
-      <EntryDetails task_name={line.task_name} entry={entry} coach={coach}/>
+      <EntryDetails
+        key={day}
+        task_name={line.task_name}
+        entry={entry}
+        coach={coach}
+        is_writing={@open_notes.any(it => it.is_for(line.task_number, day))}
+        on.write={@open_notes.push(OpenNote { task_name: line.task_name, entry })}
+        on.cleared={close_note(entry.day)}
+      />
     } else {
       <p class="details muted">"Not marked. Leave it if you didn't do it that day."</p>
     }
   </li>
 }
 
-view EntryDetails(task_name: Str, entry: OwnEntry, coach: CurrentCoach?) {
+view EntryDetails(
+  task_name: Str,
+  entry: OwnEntry,
+  coach: CurrentCoach?,
+  is_writing: Bool,
+  on.write,
+  on.cleared,
+) {
   live decision = calls.deciding_on(entry)
-  var is_writing = false
 
   action clear() {
     skip if running
@@ -44,18 +82,17 @@ view EntryDetails(task_name: Str, entry: OwnEntry, coach: CurrentCoach?) {
     question = "Clear this entry and its note?"
     if entry.note.is_blank() or await dialog.confirm(question, accept: "Clear", decline: "Keep") {
       await Server.check_in.clear(@decision.seen)
+      await on.cleared()
     }
   }
 
-  if @is_writing {
-    <NoteEditor entry={entry} on.close={@is_writing = false}/>
-  } else if not entry.note.is_blank() {
+  if not is_writing and not entry.note.is_blank() {
     <p class="note">{entry.note}</p>
   }
   <div class="details row">
-    if not @is_writing {
+    if not is_writing {
       label = if entry.note.is_blank() { "Add a note" } else { "Edit note" }
-      <button class="ghost small" aria-label="{label}: {task_name}" on.click={@is_writing = true}>
+      <button class="ghost small" aria-label="{label}: {task_name}" on.click={on.write()}>
         <Icon name={icons.pencil}/>
         {label}
       </button>
@@ -68,20 +105,29 @@ view EntryDetails(task_name: Str, entry: OwnEntry, coach: CurrentCoach?) {
   </div>
 }
 
-view NoteEditor(entry: OwnEntry, on.close) {
-  var draft = Draft.of(entry.note)
+view NoteEditor(began: OwnEntry, shown_day: Date, on.close) {
+  live saved = Server.check_in.entry(began.task_number, began.day)
+  live entry = if @saved is some(some(current)) { current } else { began }
+  live is_for_another_day = began.day != shown_day
+  var draft = Draft.of(@entry.note)
 
   <form
     edits={edit @draft}
-    key="{entry.task_number} {entry.day}"
+    key="{began.task_number} {began.day}"
     data-never-store=""
     on.submit={
-      await Server.check_in.write_note(entry.task_number, entry.day, form)
+      await Server.check_in.write_note(began.task_number, began.day, form)
+      if @is_for_another_day {
+        toasts.show("Your note for {long_day(began.day)} has been saved.")
+      }
       on.close()
     }
   >
-    <label>"Note" <textarea value={edit @draft} autofocus></textarea></label>
-    if entry.is_shared {
+    <label>
+      if @is_for_another_day { "Note for {long_day(began.day)}" } else { "Note" }
+      <textarea value={edit @draft} autofocus></textarea>
+    </label>
+    if @entry.is_shared {
       <p class="small-print">"This entry is shared, so your job coach will see the note too."</p>
     }
     <footer>

@@ -2,11 +2,11 @@
 import icons { Icon }
 import locale
 import time { Date }
-import ../../src/check_in { CheckIn, WeekDay }
+import ../../src/check_in { CheckIn, Line, WeekDay }
 import ../../src/offers
 import ../../src/sharing { CurrentCoach }
 import ../../src/visits
-import ./check_in_line { CheckInLine }
+import ./check_in_line { CheckInLine, OpenNote }
 import ./dates { long_day }
 import ./layout { Shell }
 import ./offer_card { OfferCard }
@@ -18,6 +18,7 @@ view CheckInScreen(day: Date? = none) at "/check-in" in Shell {
   live open_offers = await Server.offers.open()
   live coach = await Server.sharing.my_coach()
   live coming = await Server.visits.mine()
+  var open_notes: List<OpenNote> = []
 
   <title>"Check in"</title>
   <hgroup>
@@ -26,7 +27,7 @@ view CheckInScreen(day: Date? = none) at "/check-in" in Shell {
     </h1>
     <p>{locale.date(@shown.day, :full)}</p>
   </hgroup>
-  if @shown.lines.is_empty() {
+  if @shown.lines.is_empty() and @open_notes.is_empty() {
     <div class="empty">
       <p>
         "Start by listing the regular tasks of your job. They will appear here after each shift."
@@ -35,7 +36,7 @@ view CheckInScreen(day: Date? = none) at "/check-in" in Shell {
     </div>
   } else {
     <div class="with-aside">
-      <DayToMark shown={@shown} coach={@coach}/>
+      <DayToMark shown={@shown} coach={@coach} open_notes={edit @open_notes}/>
       // Offers go beside the list or below it, so that one can't move a button that she's about to
       // press.
       <aside class="stack">
@@ -50,20 +51,30 @@ view CheckInScreen(day: Date? = none) at "/check-in" in Shell {
   }
 }
 
-view DayToMark(shown: CheckIn, coach: CurrentCoach?) {
+// A task that's put away has no line on a new day, but needs one for as long as its note is open.
+fn with_open_notes(take lines: List<Line>, open_notes: [OpenNote]) -> List<Line> {
+  for OpenNote { task_name, entry } in open_notes {
+    if lines.any(it => it.task_number == entry.task_number) { continue }
+    lines.push(Line { task_number: entry.task_number, task_name, entry: none })
+  }
+
+  lines
+}
+
+view DayToMark(shown: CheckIn, coach: CurrentCoach?, edit open_notes: List<OpenNote>) {
   live entries = shown.lines.filter_map(line => line.entry)
 
   <div class="stack">
     <Week shown={shown}/>
     <p class="muted">"Each choice is saved when you press it. There are no wrong answers."</p>
     <ul class="cards">
-      for line in shown.lines {
+      for line in with_open_notes(shown.lines, @open_notes) {
         <CheckInLine
-          key={shown.day}
           day={shown.day}
           is_today={shown.day == shown.today}
           line={line}
           coach={coach}
+          open_notes={edit @open_notes}
         />
       }
     </ul>
