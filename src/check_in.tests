@@ -8,7 +8,7 @@ import ./sharing { share_days }
 import ./task_list { add_task }
 import ./visits { plan_at }
 import ./journal
-import ./offers
+import ./offers { answer_offer }
 
 with scenarios
 
@@ -350,5 +350,48 @@ test "an open note follows its entry, keeps its day when she opens another, and 
     expect tab.count(css("textarea")) == 1
     tab.click("Save note")
     expect maya.send(Server.journal.rows()).map(it => (it.day, it.note)) == [(nth_day(0), "Loud")]
+  })
+}
+
+// ## An entry that's later than today
+
+test "after she moves her time zone west, she can open, correct and clear the entry that's now tomorrow's"
+    with test_tabs {
+  play(() => {
+    Scene { maya, .. } = coached()
+    mark_days(maya, 1, [0])
+    set_time_zone(maya, "Pacific/Honolulu")
+    tab = maya.open_tab("/history")
+    tab.click("Mar 1, 2027")
+    expect tab.texts(css(".cards h2")) == ["Till"]
+    tab.click("Till: Needed help")
+    expect marks_by_day(maya) == [(nth_day(0), Mark.needed_help)]
+    tab.click("Clear: Till")
+    expect marks_by_day(maya).is_empty() and tab.is_visible("How did today go?")
+    expect mark_days(maya, 1, [0]) fails e and e.message.contains("come yet")
+  })
+}
+
+test "moving her hour back a day leaves that day's entry in reach, and out of her next run"
+    with test_tabs {
+  play(() => {
+    Scene { maya, .. } = coached()
+    wait(16h)
+    mark_days(maya, 1, [-3, -2, -1, 0, 1])
+    answer_offer(maya, true)
+    set_day_end(maya, 4)
+    tab = maya.open_tab("/check-in")
+    expect tab.texts(css("hgroup > *")) == ["How did today go?", "Monday, March 1, 2027"]
+    tab.click("Tuesday, Mar 2, 1 marked")
+    for title in ["Needed help", "Fine alone"] {
+      tab.click("Till: {title}")
+      expect entry_on(maya, 1, 1).mark.title == title
+    }
+
+    expect mark_days(maya, 2, [1]) fails e and e.message.contains("come yet")
+    expect maya.send(Server.task_list.one(1)).run == 0
+    wait(27h)
+    mark_days(maya, 1, [2])
+    expect maya.send(Server.task_list.one(1)).run == 1
   })
 }
