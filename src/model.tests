@@ -4,7 +4,7 @@ import calls { Seen }
 import server/scenarios { TestClient, anonymous, as_user, kill, start, wait }
 import ../share/marks { Mark }
 import ../share/support { Support }
-import ./account { joined, set_day_end }
+import ./account { joined, set_day_end, set_time_zone }
 import ./agreed
 import ./check_in { entry_on, mark_days, nth_day }
 import ./coaching
@@ -19,12 +19,19 @@ with scenarios
 
 type Job = till | bins
 type CoachName = dana | noor
-type DaysAgo = Int where 0 <= it <= 5
+type DaysAgo = Int where -2 <= it <= 5  // Today can move back past an entry.
+type DayCount = Int where 0 <= it <= 5
 type Hours = Int where 1 <= it <= 23
+
+table Zone | zone_name: Str       | hours_ahead: Int {
+  utc      | "UTC"                | 0
+  west     | "Pacific/Pago_Pago"  | -11
+  east     | "Pacific/Kiritimati" | 14
+}
 
 type Action =
   | mark(Job, DaysAgo, Mark)
-  | good_days(Job, DaysAgo)  // That many days go by, and she marks each as fine alone.
+  | good_days(Job, DayCount)  // That many days go by, and she marks each as fine alone.
   | good_week(Job)
   | clear(Job, DaysAgo)
   | answer(Job, accepts: Bool)
@@ -34,6 +41,7 @@ type Action =
   | make_private(Job, DaysAgo)
   | change_coach(CoachName?)
   | end_day_at(DayEnd)
+  | move_to(Zone)
   | pass_hours(Hours)
   | restart
 
@@ -52,15 +60,17 @@ data ModelTask {
 }
 
 data Model {
-  hour: Int = 9,  // on her clock, counting from the midnight that began day 0
+  hour: Int = 9,  // in UTC, counting from the midnight that began day 0
+  zone: Zone = :utc,
   day_ends_at: Int = 0,
   coach: CoachName? = none,
   tasks: List<ModelTask>,
 }
 
 fn Model.today(self) -> Int {
-  day = @hour.floor_div(24)
-  if @hour.floor_mod(24) < @day_ends_at { day - 1 } else { day }
+  on_her_clock = @hour + @zone.hours_ahead
+  day = on_her_clock.floor_div(24)
+  if on_her_clock.floor_mod(24) < @day_ends_at { day - 1 } else { day }
 }
 
 fn ModelTask.run(self) -> Int {
@@ -103,8 +113,9 @@ fn signed_in(name: Str) -> TestClient {
 }
 
 fn World.mark(edit self, job: Job, day: Int, mark: Mark) {
+  has_come = day <= @model.today()
   edit saved = @model.tasks[Int(job)]
-  is_allowed = saved.is_active or saved.entries.has(day)
+  is_allowed = (saved.is_active and has_come) or saved.entries.has(day)
   reply = @maya.post_call(Server.check_in.mark(job.number(), nth_day(day), mark))
   expect reply.status() == if is_allowed { 200 } else { 400 }
   if is_allowed {
@@ -196,6 +207,10 @@ fn World.act(edit self, action: Action) {
       set_day_end(@maya, hour)
       @model.day_ends_at = hour
     }
+    :move_to(zone) => {
+      set_time_zone(@maya, zone.zone_name)
+      @model.zone = zone
+    }
     :pass_hours(count) => @pass_hours(count)
     :restart => {
       kill()
@@ -209,6 +224,17 @@ fn World.compare(self) {
   expect @maya.send(Server.check_in.on_day(none)).today == today
   expect @maya.send(Server.task_list.all()).map(it => (it.support, it.run, it.offer?.to))
     == tasks.map(it => (it.support, it.run(), it.offer()))
+
+  // A later day opens just when it has an entry, and then shows only those.
+  for day in [@model.today() + 1, @model.today() + 2] {
+    (marks, opening) =
+      (tasks.filter_map(it => it.entries.get(day)?.mark), Server.check_in.on_day(nth_day(day)))
+    if marks.is_empty() {
+      expect @maya.send(opening) fails e and e.kind is :invalid
+    } else {
+      expect @maya.send(opening).lines.map(it => it.entry?.mark) == marks.map(it => some(it))
+    }
+  }
 
   expect @sam.send(Server.agreed.for_my_teams())[0].tasks.map(it => it.support)
     == tasks.filter(it => it.is_active).map(it => it.support)
