@@ -57,7 +57,7 @@ Tasks and support:
 - A task is put away and never deleted. It keeps its entries and its run, has no offer while it's away, and drops off her team's lists.
 
 Entries and runs:
-- A task has one entry a day. She can fill in, correct or clear today or any earlier day, but not a later one.
+- A task has one entry a day. She can make one for today or any earlier day, but not for a later one. One that exists can always be opened, corrected and cleared, even if a new hour or time zone has made its day later than today.
 - Today goes by the time zone in her profile, and by the whole hour at which she has chosen that her day ends, from midnight (the default) to noon. Until that hour it's still the day before, for her check-in, her decisions and her coach's 14 days. Changing the hour moves no entry.
 - A mark that she presses on today's screen is refused if it arrives on another day, so that a screen that was left open can't change yesterday's.
 - When the day on her check-in changes, a note that she's typing stays open, says which day it's for, and saves to that entry.

@@ -21,30 +21,32 @@ pub fn own_entry(db: State, me: Employee, task_number: Int, day: Date) -> OwnEnt
   OwnEntry { task_number, day, mark: saved.mark, note: saved.note, is_shared }
 }
 
-// With no day, this gives today's.
+// With no day, this gives today's. A later day can have entries, if she has since changed her hour
+// or her time zone.
 export query on_day(user: User, db: State, now: Now, day: Date?) -> CheckIn {
   me = access.as_employee(db, user)
   today = me.today(now)
   shown = day else today
-  check_has_come(shown, today)
+  lines = lines_on(db, me, shown, today)
+  if lines.is_empty() { check_has_come(shown, today) }
   week = week_of(shown).map(date => WeekDay {
     day: date,
-    entry_count: lines_on(db, me, date).count(line => line.entry is not none),
+    entry_count: lines_on(db, me, date, today).count(line => line.entry is not none),
   })
 
-  CheckIn { day: shown, today, week, lines: lines_on(db, me, shown) }
+  CheckIn { day: shown, today, week, lines }
 }
 
 export query entry(user: User, db: State, number: Int, day: Date) -> OwnEntry? {
   own_entry(db, access.as_employee(db, user), number, day)
 }
 
-// A task that's put away still has a line on the days when she marked it.
-fn lines_on(db: State, me: Employee, day: Date) -> List<Line> {
+// A task has a line if she has marked it on that day, or still can.
+fn lines_on(db: State, me: Employee, day: Date, today: Date) -> List<Line> {
   var lines = List<Line>()
   for (number, saved) in me.tasks(db) {
     entry = own_entry(db, me, number, day)
-    if saved.is_active or entry is not none {
+    if (saved.is_active and day <= today) or entry is not none {
       lines.push(Line { task_number: number, task_name: saved.name, entry })
     }
   }
@@ -68,14 +70,14 @@ export mutation mark(
   is_for_today: Bool = false,
 ) {
   me = access.as_employee(db, user)
-  check_has_come(day, me.today(now))
+  earlier = me.entry(db, number, day)
+  if earlier is none { check_has_come(day, me.today(now)) }
   if is_for_today and day != me.today(now) {
     fail calls.invalid(
       "The day has changed, so that wasn't saved. Check the day, and mark it again."
     )
   }
 
-  earlier = me.entry(db, number, day)
   if not me.task(db, number).is_active and earlier is none {
     fail calls.invalid("You have put that task away. Bring it back to mark it.")
   }

@@ -359,11 +359,13 @@ test "after she moves her time zone west, she can open, correct and clear the en
     with test_tabs {
   play(() => {
     Scene { maya, .. } = coached()
-    mark_days(maya, 1, [0])
+    for number in [1, 3] { mark_days(maya, number, [0]) }
     set_time_zone(maya, "Pacific/Honolulu")
     tab = maya.open_tab("/history")
-    tab.click("Mar 1, 2027")
-    expect tab.texts(css(".cards h2")) == ["Till"]
+    tab.click(css("tbody tr:first-child a"))
+    expect tab.texts(css(".cards h2")) == ["Till", "Mail"]
+    tab.click("Clear: Mail")
+    expect tab.has_text(css("main"), "This day hasn't come yet by your settings.")
     tab.click("Till: Needed help")
     expect marks_by_day(maya) == [(nth_day(0), Mark.needed_help)]
     tab.click("Clear: Till")

@@ -26,6 +26,7 @@ pub view CheckInLine(
   line: Line,
   coach: CurrentCoach?,
   edit open_notes: List<OpenNote>,
+  on.cleared,
 ) {
   fn close_note(its_day: Date) {
     @open_notes.retain(it => not it.is_for(line.task_number, its_day))
@@ -58,7 +59,10 @@ pub view CheckInLine(
         coach={coach}
         is_writing={@open_notes.any(it => it.is_for(line.task_number, day))}
         on.write={@open_notes.push(OpenNote { task_name: line.task_name, entry })}
-        on.cleared={close_note(entry.day)}
+        on.cleared={
+          close_note(entry.day)
+          await on.cleared()
+        }
       />
     } else {
       <p class="details muted">"Not marked. Leave it if you didn't do it that day."</p>

@@ -1,6 +1,7 @@
 // An employee's check-in for one day.
 import icons { Icon }
 import locale
+import router
 import time { Date }
 import ../../src/check_in { CheckIn, Line, WeekDay }
 import ../../src/offers
@@ -67,6 +68,11 @@ view DayToMark(shown: CheckIn, coach: CurrentCoach?, edit open_notes: List<OpenN
   <div class="stack">
     <Week shown={shown}/>
     <p class="muted">"Each choice is saved when you press it. There are no wrong answers."</p>
+    if shown.day > shown.today {
+      <p>
+        "This day hasn't come yet by your settings. You can change what you have already marked, and mark the rest on the day."
+      </p>
+    }
     <ul class="cards">
       for line in with_open_notes(shown.lines, @open_notes) {
         <CheckInLine
@@ -75,6 +81,11 @@ view DayToMark(shown: CheckIn, coach: CurrentCoach?, edit open_notes: List<OpenN
           line={line}
           coach={coach}
           open_notes={edit @open_notes}
+          // A later day can't be shown once it has no entries.
+          on.cleared={
+            was_last = shown.lines.all(it => it.task_number == line.task_number)
+            if was_last and shown.day > shown.today { router.replace("/check-in") }
+          }
         />
       }
     </ul>
@@ -112,7 +123,7 @@ view Week(shown: CheckIn) {
 
   <nav class="week" aria-label="Choose a day">
     if shown.day.plus_days(-shown.day.weekday()) is some(earlier) {
-      <a href="/check-in?day={earlier}" aria-label="The week before">
+      <a href="/check-in?day={min(earlier, shown.today)}" aria-label="The week before">
         <Icon name={icons.chevron_left}/>
       </a>
     }
@@ -129,7 +140,7 @@ view Week(shown: CheckIn) {
 view DayLink(week_day: WeekDay, shown: CheckIn) {
   live day = week_day.day
 
-  if @day > shown.today {
+  if @day > shown.today and week_day.entry_count == 0 {
     <span class="day to-come"><DayLabel week_day={week_day} today={shown.today}/></span>
   } else {
     <a
