@@ -1,5 +1,5 @@
 import tasks
-import test_tabs { css }
+import test_tabs { BrowserTab, css }
 import time { TimeOfDay }
 import server/scenarios { TestClient, wait }
 import ./account { joined }
@@ -253,3 +253,39 @@ test "either form saves just the tasks whose boxes are ticked" (is_new: Bool, st
 }
 
 fn box_for(number: Int) -> Text { css("input[type=checkbox][value='{number}']") }
+
+// ## Canceled visits
+
+fn cards_on(tab: BrowserTab) -> List<(Text, Bool)> {
+  (days, badges) = (tab.texts(css(".visit h3")), tab.texts(css(".visit .badge")))
+  List.filled_by(days.size, at => (copy days[at], badges[at] == "Canceled"))
+}
+
+// Dana planned March 2 and 3 and was removed, and Noor has planned March 4.
+fn with_new_coach() -> (TestClient, TestClient) {
+  (Scene { maya, dana, id }, noor) = (coached(), joined("noor", :coach))
+  for offset in [1, 2] { dana.send(Server.visits.add(id, plan_at(offset, 10))) }
+  dismiss(maya, :coach)
+  noor.send(Server.visits.add(add_to_team(maya, :coach, "noor", noor), plan_at(3, 10)))
+  (maya, noor)
+}
+
+test "a removed coach's visits are listed below her new coach's" with test_tabs {
+  play(() => {
+    (maya, _) = with_new_coach()
+    expect cards_on(maya.open_tab("/check-in")) == [
+      ("Thursday, March 4, 2027", false),
+      ("Tuesday, March 2, 2027", true),
+      ("Wednesday, March 3, 2027", true),
+    ]
+  })
+}
+
+test "her check-in shows her next visit even if she has put every task away" with test_tabs {
+  play(() => {
+    Scene { maya, dana, id } = coached()
+    dana.send(Server.visits.add(id, plan_at(1, 10)))
+    for number in 1..=4 { maya.send(Server.task_list.set_active(number, false)) }
+    expect cards_on(maya.open_tab("/check-in")) == [("Tuesday, March 2, 2027", false)]
+  })
+}
