@@ -289,3 +289,54 @@ test "her check-in shows her next visit even if she has put every task away" wit
     expect cards_on(maya.open_tab("/check-in")) == [("Tuesday, March 2, 2027", false)]
   })
 }
+
+type Fate = stands | canceled | coach_goes
+type DaysAhead = Int where 0 <= it <= 6
+type Plans = List<(DaysAhead, Fate)> where 3 <= it.size <= 8
+
+test "her check-in has her next two visits that stand, and then those that are canceled" (
+  plans: Plans,
+  has_tasks: Bool,
+) with test_tabs {
+  set_time_limit(5m)
+  play(() => {
+    Scene { maya, dana, id } = coached()
+
+    // Each has an hour of its own, so that none overlap.
+    var standing = List<Plan>(), canceled = List<Plan>()
+    for at, (offset, fate) in plans {
+      plan = plan_at(offset, 10 + at)
+      dana.send(Server.visits.add(id, plan))
+      if fate == :canceled { cancel_visit(dana, at + 1) }
+      if fate == :stands { standing.push(plan) } else { canceled.push(plan) }
+      if fate == :coach_goes {
+        dismiss(maya, :coach)
+        _ = add_to_team(maya, :coach, "dana", dana)
+        canceled.append(replace(edit standing, []))
+      }
+    }
+
+    for number in 1..=4 { maya.send(Server.task_list.set_active(number, has_tasks)) }
+    wait(3h + 30m)  // Today's first two are then over, and its third has begun.
+    next = as_cards(standing, false)
+    expect cards_on(maya.open_tab("/check-in"))
+      == next[..min(2, next.size)] + as_cards(canceled, true)
+  })
+}
+
+fn cancel_visit(coach: TestClient, number: Int) {
+  visit = coach.send(Server.visits.agenda()).first_where(it => it.booking.number == number)
+    else panic("they planned it")
+  coach.send(Server.visits.cancel(Seen.of(visit.booking)))
+}
+
+const weekdays: [Str] = [
+  "Monday", "Tuesday", "Wednesday", "Thursday", "Friday", "Saturday", "Sunday",
+]
+
+fn as_cards(plans: [Plan], is_canceled: Bool) -> List<(Text, Bool)> {
+  plans
+    .filter(it => it.day.day > 1 or it.starts.hour >= 12)
+    .sorted_by(it => (it.day.day, it.starts.hour))
+    .map(it => ("{weekdays[it.day.day - 1]}, March {it.day.day}, 2027", is_canceled))
+}
