@@ -37,6 +37,7 @@ Nobody is in charge of the app, and no account can see everyone.
 9. Only her coach plans her visits.
 10. If the server has a list of who may join, nobody else can, even by invitation. Only an address's owner can learn whether it's listed.
 11. Nothing is added beyond a limit. At or over one, everything that adds none of those still works, and a limit tells nobody else anything of her entries.
+12. Her check-in always shows her next visit that isn't canceled.
 
 ## Other rules
 
@@ -80,3 +81,4 @@ Visits:
 - A task that she puts away stays in the visits that are already about it, until her coach unticks it.
 - Its day and time are the clock's at her workplace, whenever her day ends. A coach's visits can't overlap by those clocks.
 - Any change to a visit asks her again. A canceled one stays on her list until its time has passed.
+- Her check-in shows her next two visits that aren't canceled, and below them the day and time of each canceled one. A visit counts until it's over.

@@ -117,7 +117,20 @@ pub fn Employee.run(self, db: State, number: Int) -> Int { runs.length(db, @read
 
 pub fn Employee.offer(self, db: State, number: Int) -> Support? { runs.offer(db, @reader, number) }
 
-pub fn Employee.visits(self, db: State) -> List<(Int, Visit)> { visits_of(db, @reader) }
+pub spec fn saved_visit(db: State, employee_id: Str, number: Int) -> Visit? {
+  db.visits.row((employee_id, number))?.read(private_rows.read_as(employee_id))
+}
+
+pub fn Employee.visits(self, db: State) -> List<(Int, Visit)> {
+  claim every it in result { saved_visit(db, @id, it.0) == it.1 }
+  claim every number: Int {
+    if saved_visit(db, @id, number) is not none {
+      any it in result { it.0 == number }
+    }
+  }
+
+  visits_of(db, @reader)
+}
 
 pub fn Employee.visit(self, db: State, number: Int) -> Visit { visit_of(db, @reader, number) }
 

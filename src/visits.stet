@@ -1,5 +1,6 @@
 // Visits. Her coach plans them around tasks, and she says whether the time suits her.
 import calls { Edit, Seen }
+import time { Date, TimeOfDay }
 import server/backend { Now, User }
 import server/private_rows { Private }
 import ./access { Coach, Employee }
@@ -132,15 +133,77 @@ fn check_is_free(db: State, user: User, employee_id: Str, number: Int, plan: Pla
 // ## Her side
 
 // Her visits that are still to come, soonest first.
+fn to_come(db: State, me: Employee, clock: Moment) -> List<Booking> {
+  me.visits(db)
+    .map(((number, saved)) => Booking(me.id, number, as_it_stands(db, me, saved)))
+    .filter(it => it.plan.end() > clock)
+    .sorted_by(it => it.plan.start())
+}
+
+fn shown_to_her(db: State, me: Employee, booking: Booking, clock: Moment) -> ShownVisit {
+  task_names = booking.plan.task_numbers.map(it => me.task(db, it).name)
+  shown(booking, me.as_teammate().employee_name(db), task_names, clock)
+}
+
 export query mine(user: User, db: State, now: Now) -> List<ShownVisit> {
   me = access.as_employee(db, user)
-  (name, clock) = (me.as_teammate().employee_name(db), me.clock(now))
-  visits = me.visits(db).map(((number, saved)) => {
-    task_names = saved.plan.task_numbers.map(it => me.task(db, it).name)
-    shown(Booking(me.id, number, as_it_stands(db, me, saved)), name, task_names, clock)
-  })
+  clock = me.clock(now)
+  to_come(db, me, clock).map(it => shown_to_her(db, me, it, clock))
+}
 
-  visits.filter(it => not it.is_over).sorted_by(it => it.booking.plan.start())
+// This has only its time, so that thousands of them can't keep her check-in from loading.
+pub data CanceledVisit { key number: Int, day: Date, starts: TimeOfDay, minutes: Int }
+
+pub data ComingUp { next: List<ShownVisit>, canceled: List<CanceledVisit> }
+
+// The visits on her check-in.
+export query coming_up(user: User, db: State, now: Now) -> ComingUp {
+  me = access.as_employee(db, user)
+  clock = me.clock(now)
+  ComingUp {
+    next: next_two(db, me, clock).map(it => shown_to_her(db, me, it, clock)),
+    canceled: to_come(db, me, clock).filter(it => it.status == :canceled).map(it => CanceledVisit {
+      number: it.number,
+      day: it.plan.day,
+      starts: it.plan.starts,
+      minutes: it.plan.minutes,
+    }),
+  }
+}
+
+// However many are canceled, a visit that stands is left out only for two that start no later.
+fn next_two(db: State, me: Employee, clock: Moment) -> List<Booking> {
+  claim result.size <= 2
+  claim if result.size == 2 { result[0].plan.start() <= result[1].plan.start() }
+  claim every it in result { standing(db, me.id, clock, it.number) == it.plan }
+  claim every number: Int {
+    if standing(db, me.id, clock, number) is some(plan) {
+      (any it in result { it.number == number })
+        or (result.size == 2 and result[1].plan.start() <= plan.start())
+    }
+  }
+
+  all = to_come(db, me, clock).filter(it => it.status != :canceled)
+  prove every it in all { standing(db, me.id, clock, it.number) == it.plan }
+  prove every number: Int {
+    if standing(db, me.id, clock, number) is not none {
+      any it in all { it.number == number }
+    }
+  }
+
+  prove every j in 0..all.size {
+    every i in 0..j { all[i].plan.start() <= all[j].plan.start() }
+  }
+
+  all[..min(2, all.size)]
+}
+
+// The plan of her visit with that number, unless it's canceled or over, or its coach has gone.
+spec fn standing(db: State, employee_id: Str, clock: Moment, number: Int) -> Plan? {
+  team = try db.teams.row(employee_id)
+  visit = try access.planned_visit(db, employee_id, team.coach_term, number)
+  is_on = team.coach is :joined(_) and visit.status != :canceled
+  if is_on and visit.plan.end() > clock { visit.plan } else { none }
 }
 
 export mutation reply(user: User, edit db: State, now: Now, seen: Seen<Booking>, suits_her: Bool) {

@@ -6,19 +6,19 @@ import time { Date }
 import ../../src/check_in { CheckIn, Line, WeekDay }
 import ../../src/offers
 import ../../src/sharing { CurrentCoach }
-import ../../src/visits
+import ../../src/visits { ComingUp }
 import ./check_in_line { CheckInLine, OpenNote }
 import ./dates { long_day }
 import ./layout { Shell }
 import ./offer_card { OfferCard }
 import ./sharing_parts { ShareButton }
-import ./visit_card { EmployeeVisit }
+import ./visit_card { BriefCanceledVisit, EmployeeVisit }
 
 view CheckInScreen(day: Date? = none) at "/check-in" in Shell {
   live shown = await Server.check_in.on_day(day)
   live open_offers = await Server.offers.open()
   live coach = await Server.sharing.my_coach()
-  live coming = await Server.visits.mine()
+  live coming = await Server.visits.coming_up()
   var open_notes: List<OpenNote> = []
 
   <title>"Check in"</title>
@@ -35,6 +35,7 @@ view CheckInScreen(day: Date? = none) at "/check-in" in Shell {
       </p>
       <a class="button primary" href="/new-task">"Add my first task"</a>
     </div>
+    <div class="stack reading-width"><Visits coming={@coming}/></div>
   } else {
     <div class="with-aside">
       <DayToMark shown={@shown} coach={@coach} open_notes={edit @open_notes}/>
@@ -42,10 +43,7 @@ view CheckInScreen(day: Date? = none) at "/check-in" in Shell {
       // press.
       <aside class="stack">
         for offer in @open_offers { <OfferCard offer={offer}/> }
-        if not @coming.is_empty() { <h2>"Coming up"</h2> }
-        for visit in @coming[..min(2, @coming.size)] key visit.booking.number {
-          <EmployeeVisit visit={visit}/>
-        }
+        <Visits coming={@coming}/>
         <PrivacyNote coach={@coach}/>
       </aside>
     </div>
@@ -100,6 +98,12 @@ view DayToMark(shown: CheckIn, coach: CurrentCoach?, edit open_notes: List<OpenN
       }
     </div>
   </div>
+}
+
+view Visits(coming: ComingUp) {
+  if not (coming.next.is_empty() and coming.canceled.is_empty()) { <h2>"Coming up"</h2> }
+  for visit in coming.next key visit.booking.number { <EmployeeVisit visit={visit}/> }
+  for visit in coming.canceled { <BriefCanceledVisit visit={visit}/> }
 }
 
 view PrivacyNote(coach: CurrentCoach?) {

@@ -2,9 +2,10 @@
 import calls
 import icons { Icon }
 import locale
+import time { Date, TimeOfDay }
 import widgets/dialog
 import ../../src/visit_plan { Status }
-import ../../src/visits { ShownVisit }
+import ../../src/visits { CanceledVisit, ShownVisit }
 import ./dates { long_day }
 
 table said_to_her(status: Status) -> Str {
@@ -62,6 +63,15 @@ pub view EmployeeVisit(visit: ShownVisit) {
   </article>
 }
 
+pub view BriefCanceledVisit(visit: CanceledVisit) {
+  <article class="card stack visit canceled">
+    <div><span class="badge">{said_to_her(:canceled)}</span></div>
+    <div class="facts">
+      <VisitTime day={visit.day} starts={visit.starts} minutes={visit.minutes}/>
+    </div>
+  </article>
+}
+
 pub view CoachVisit(visit: ShownVisit) {
   live booking = visit.booking
   live decision = calls.deciding_on(@booking)
@@ -100,12 +110,15 @@ view VisitFacts(visit: ShownVisit) {
   live plan = visit.booking.plan
 
   <div class="facts">
-    <h3>{locale.date(@plan.day, :full)}</h3>
-    <p>
-      <Icon name={icons.clock}/>
-      "{locale.time(@plan.starts)} to {locale.time(@plan.starts.plus(1m * @plan.minutes))}"
-    </p>
+    <VisitTime day={@plan.day} starts={@plan.starts} minutes={@plan.minutes}/>
     for name in visit.task_names { <p><Icon name={icons.list_checks}/>{name}</p> }
   </div>
   if not @plan.message.is_blank() { <p class="note">{@plan.message}</p> }
+}
+
+view VisitTime(day: Date, starts: TimeOfDay, minutes: Int) {
+  <h3>{locale.date(day, :full)}</h3>
+  <p>
+    <Icon name={icons.clock}/>"{locale.time(starts)} to {locale.time(starts.plus(1m * minutes))}"
+  </p>
 }
