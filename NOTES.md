@@ -10,7 +10,6 @@
 4. **Can she have several coaches or supervisors?** Here she has at most one of each at a time.
 5. **May a new coach know how many visits came before?** They see nothing of an earlier coach's visits, but her visits are numbered from 1, and the number is in the address. If their first is number 4, they know that she had a coach who planned three. Each coach could have their own numbering.
 7. **May she get less support by listing a task again?** She picks a new task's level freely. So she can rename Till, put it away and add a new Till as independent, and her supervisor sees that with no run behind it. It's also her only way to correct a first level that was too high. Her coach could be asked to agree a first level.
-9. **May she clear away a canceled visit?** Here it stays until its time has passed, with its message, even if she has removed that coach. Two of them fill "Coming up" on her check-in, so a later visit shows only under Visits.
 10. **May whoever runs the server see what she does?** The saved data isn't encrypted, and the log has each change's kind, time and account id, such as that she answered an offer. If her workplace would run it, the rules below don't keep her entries from them.
 
 ## Rules that must always hold
@@ -19,7 +18,7 @@ Who may see and do what:
 
 | | Sees | Does |
 |-|-|-|
-| An employee | Everything of her own, and nothing of another employee's | Lists her tasks, checks in, shares entries, answers offers and visits, and chooses her team |
+| An employee | Everything of her own, and nothing of another employee's | Lists her tasks, checks in, shares entries, answers offers and visits, clears canceled visits away, and chooses her team |
 | Her job coach | Her tasks and their agreed support, the entries that she has shared with that coach, and the visits | Plans, moves and cancels visits, and may leave her team |
 | Her supervisor | Her current tasks and their agreed support | May leave her team |
 | Anyone else | Nothing, except her name and address if she has invited them | Accepts or declines that invitation |
@@ -80,5 +79,6 @@ Visits:
 - A visit lasts 5 to 720 minutes, is about at least one task, and can't be planned in the past.
 - A task that she puts away stays in the visits that are already about it, until her coach unticks it.
 - Its day and time are the clock's at her workplace, whenever her day ends. A coach's visits can't overlap by those clocks.
-- Any change to a visit asks her again. A canceled one stays on her list until its time has passed.
+- Any change to a visit asks her again. A canceled one stays on her list until its time has passed, or she clears it away.
+- She can clear away one canceled visit, or all that her screen shows. They go from all her screens for good, and a coach sees no difference.
 - Her check-in shows her next two visits that aren't canceled, and below them the day and time of each canceled one. A visit counts until it's over.

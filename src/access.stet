@@ -134,6 +134,10 @@ pub fn Employee.visits(self, db: State) -> List<(Int, Visit)> {
 
 pub fn Employee.visit(self, db: State, number: Int) -> Visit { visit_of(db, @reader, number) }
 
+pub fn Employee.has_cleared(self, db: State, number: Int) -> Bool {
+  db.cleared_visits.has((@id, number))
+}
+
 // ## Someone who is invited
 
 // All that an invitation tells them about her.

@@ -51,6 +51,7 @@ const not_about_offers: List<Str> = [
   "POST /_calls/visits/add",
   "POST /_calls/visits/cancel",
   "POST /_calls/visits/change",
+  "POST /_calls/visits/clear_away",
   "POST /_calls/visits/reply",
 ]
 
@@ -97,6 +98,10 @@ fn set_up_visits(name: Str) -> Customer {
   for (from, to) in [(10, 11), (11, 10)] {
     _ = coach.send(Server.visits.change(id, 2, Edit.of(plan_at(7, from), plan_at(7, to))))
   }
+
+  coach.send(Server.visits.add(id, plan_at(5, 10)))
+  coach.send(Server.visits.cancel(Seen.of(next_visit(employee))))
+  employee.send(Server.visits.clear_away([3]))
 
   // She ends where her second reply began, so that it can be saved again.
   for suits_her in [true, false, true] {
@@ -164,4 +169,5 @@ fn add_visits(employee: TestClient, coach: TestClient, id: Str, name: Str) {
   _ = coach.send(Server.visits.change(id, 2, Edit.of(plan_at(7, 10), with_message)))
   changed = copy employee.send(Server.visits.mine())[1].booking
   employee.send(Server.visits.reply(Seen.of(changed), false))
+  employee.send(Server.visits.clear_away([1]))
 }

@@ -42,7 +42,7 @@ pub fn agreed_support_ignores_private_rows(
 
 // The tasks of anyone whose team this user isn't on may differ. So may every decision, and every
 // entry that isn't shared with this user now. That includes one that was made private again, and
-// all that were shared with a coach who has left.
+// all that were shared with a coach who has left. So may the visits that she has cleared away.
 spec fn differ_only_in_secrets(db: State, other: State, user: User) -> Bool {
   identical((db.people, db.teams, db.visits), (other.people, other.teams, other.visits))
     and show_the_same_tasks(db, other, user)
@@ -177,7 +177,8 @@ proof fn same_entries(db: State, other: State, user: User) {
 
 pub type Planning = add(Plan) | change(number: Int, edited: Edit<Plan>) | cancel(Seen<Booking>)
 
-// Whether a visit is refused, and what's saved, doesn't depend on any entry or decision.
+// Whether a visit is refused, and what's saved, doesn't depend on any entry or decision, or on
+// which visits she has cleared away.
 pub fn planning_ignores_entries(
   edit db: State,
   edit other: State,
@@ -188,7 +189,13 @@ pub fn planning_ignores_entries(
 ) -> ProofOnly<Bool> fails nothing {
   claim result
 
-  other = State { ..copy db, entries: copy other.entries, decisions: copy other.decisions }
+  other = State {
+    ..copy db,
+    entries: copy other.entries,
+    decisions: copy other.decisions,
+    cleared_visits: copy other.cleared_visits,
+  }
+
   before = outcome(() => plan_visit(edit db, user, now, her, planning))
   after = outcome(() => plan_visit(edit other, user, now, her, planning))
   proof_only(identical(before, after) and identical(db.visits.contents(), other.visits.contents()))

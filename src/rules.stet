@@ -196,6 +196,14 @@ fn is_reply(was: Visit, now: Visit) -> Bool {
   was.status != :canceled and was.term == now.term and was.plan == now.plan
 }
 
+pub fn cleared_visits_are_canceled(before: State, after: State, author: Reader) -> Bool {
+  after.cleared_visits.all_changes(before.cleared_visits, (key, _, new_row) => {
+    visit = before.visits.get(key)?.read(author) else return false
+    is_canceled = visit.status == :canceled or before.team_of(key.0).current_term() != visit.term
+    key.0 == author.owner and is_canceled and new_row is not none
+  })
+}
+
 // This only looks at what's added, since an account may be over a limit from before there was one.
 pub fn additions_are_within_limits(before: State, after: State) -> Bool {
   after.tasks.all_changes(before.tasks, (key, old_task, _) => {

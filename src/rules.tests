@@ -355,6 +355,28 @@ test "only her coach plans a visit, and only she replies to it" {
   ) == rule
 }
 
+test "only she clears a visit away, once it's canceled, and for good" {
+  rule = "only she clears a visit away, once it's canceled, and for good"
+  expect objection("maya", db => clear_visit(edit db)) == rule
+  expect objection(
+    "maya",
+    db => clear_visit(edit db),
+    given: db => set_seat(edit db, :coach, :nobody),
+  ) is none
+  for author in ["maya", "dana"] {
+    clearing =
+      objection(author, db => clear_visit(edit db), given: db => set_visit(edit db, :canceled))
+    expect if author == "maya" { clearing is none } else { clearing == rule }
+  }
+
+  expect objection("maya", db => db.cleared_visits.remove(("maya", 1)), given: db => {
+    set_visit(edit db, :canceled)
+    clear_visit(edit db)
+  }) == rule
+}
+
+fn clear_visit(edit db: State) { db.cleared_visits.put(("maya", 1), ()) }
+
 type Kept = tasks | entries | notes | visits
 
 // Adds one more of them. Dana plans the visits.

@@ -56,6 +56,19 @@ test "her coach can't tell that she has entries that she hasn't shared" {
   })
 }
 
+test "her coach can't tell that she has cleared a visit away" {
+  set_time_limit(5m)
+  two_worlds.run(play, worlds => {
+    Scene { maya, dana, id } = coached()
+    plan_and_cancel(dana, id)
+    _ = worlds.secretly(
+      owner: maya,
+      outsiders: [copy dana],
+      () => maya.post_call(Server.visits.clear_away([1])),
+    )
+  })
+}
+
 test "nobody can tell that she declined an offer" {
   set_time_limit(5m)
   two_worlds.run(play, worlds => {

@@ -140,6 +140,8 @@ pub type State {
   pub decisions: store.Table<(Text, Int), Private<List<Decision>>> = store.Table(),  // by task
   pub visits: store.Table<(Text, Int), Private<Visit>, store.InMemory, VisitIndexes> =
     store.Table(),
+  // These are kept apart from the visits, so that a coach can't tell which she has cleared away.
+  pub cleared_visits: store.Table<(Text, Int), ()> = store.Table(),
 }
 
 pub State is store.Tables
@@ -171,7 +173,16 @@ pub State is saved_state.Stored {
   // Each `proved require` says that no mutation ever breaks that rule, which `stet prove` shows.
   fn rules(before: State, after: State, edit tx: saved_state.Tx) {
     // A new table won't compile until it's listed here.
-    State { people: _, teams: _, tasks: _, entries: _, decisions: _, visits: _ } = after
+    State {
+      people: _,
+      teams: _,
+      tasks: _,
+      entries: _,
+      decisions: _,
+      visits: _,
+      cleared_visits: _,
+    } = after
+
     reader = private_rows.read_as(tx.user_id)
 
     kept_own_profile = tx.keeps_rule(
@@ -268,6 +279,12 @@ pub State is saved_state.Stored {
       rules.visit_changes_are_allowed(before, after, tx.user_id),
     )
     proved require kept_visits
+
+    kept_clearing = tx.keeps_rule(
+      "only she clears a visit away, once it's canceled, and for good",
+      rules.cleared_visits_are_canceled(before, after, reader),
+    )
+    proved require kept_clearing
 
     kept_entries_hidden = tx.keeps_rule(
       "a change to her entries changes nothing else",

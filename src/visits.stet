@@ -132,11 +132,13 @@ fn check_is_free(db: State, user: User, employee_id: Str, number: Int, plan: Pla
 
 // ## Her side
 
-// Her visits that are still to come, soonest first.
+// Her visits that are still to come, soonest first, apart from those that she has cleared away.
 fn to_come(db: State, me: Employee, clock: Moment) -> List<Booking> {
   me.visits(db)
     .map(((number, saved)) => Booking(me.id, number, as_it_stands(db, me, saved)))
-    .filter(it => it.plan.end() > clock)
+    .filter(
+      it => it.plan.end() > clock and not (it.status == :canceled and me.has_cleared(db, it.number))
+    )
     .sorted_by(it => it.plan.start())
 }
 
@@ -214,6 +216,18 @@ export mutation reply(user: User, edit db: State, now: Now, seen: Seen<Booking>,
   seen.check_unchanged(Booking(me.id, number, saved))
   status: Status = if suits_her { :confirmed } else { :other_time_wanted }
   db.visits.put((me.id, number), Private(me.id, Visit { ..saved, status }))
+}
+
+// Her screen names each one, so that "all" can't take a cancellation that she hasn't seen.
+export mutation clear_away(user: User, edit db: State, numbers: List<Int>) {
+  me = access.as_employee(db, user)
+  for number in numbers {
+    if as_it_stands(db, me, me.visit(db, number)).status != :canceled {
+      fail calls.invalid("That visit hasn't been canceled, so it can't be cleared away.")
+    }
+
+    db.cleared_visits.put((me.id, number), ())
+  }
 }
 
 // A coach who is no longer on her team won't be coming.

@@ -1,7 +1,7 @@
 import tasks
 import test_tabs { BrowserTab, css }
 import time { TimeOfDay }
-import server/scenarios { TestClient, wait }
+import server/scenarios { TestClient, kill, start, wait }
 import ./account { joined }
 import ./check_in { nth_day }
 import ./coaching { coached, mark_and_share, Scene }
@@ -287,6 +287,60 @@ test "her check-in shows her next visit even if she has put every task away" wit
     dana.send(Server.visits.add(id, plan_at(1, 10)))
     for number in 1..=4 { maya.send(Server.task_list.set_active(number, false)) }
     expect cards_on(maya.open_tab("/check-in")) == [("Tuesday, March 2, 2027", false)]
+  })
+}
+
+test "she clears canceled visits away for good, and her coach sees no difference" with test_tabs {
+  play(() => {
+    (maya, noor) = with_new_coach()
+    tab = maya.open_tab(each("/check-in", "/visits"))
+    if each(true, false) {
+      tab.click("Clear away all canceled visits")
+    } else {
+      tab.click("Clear away: Wednesday, Mar 3 at 10:00 AM")
+      expect cards_on(tab).sorted()
+        == [("Thursday, March 4, 2027", false), ("Tuesday, March 2, 2027", true)]
+      tab.click("Clear away: Tuesday, Mar 2 at 10:00 AM")
+    }
+
+    kill()
+    start([])
+    for screen in ["/check-in", "/visits"] {
+      tab.visit(screen)
+      expect cards_on(tab) == [("Thursday, March 4, 2027", false)]
+      expect not tab.has_text(css("main"), "Clear away")
+    }
+
+    expect maya.send(Server.visits.clear_away([3])) fails e
+      and e.message.contains("hasn't been canceled")
+    cancel_visit(noor, 3)
+    agenda = noor.send(Server.visits.agenda())
+    maya.send(Server.visits.clear_away([3]))
+    expect maya.send(Server.visits.mine()).is_empty()
+    expect noor.send(Server.visits.agenda()) == agenda
+    expect cards_on(noor.open_tab("/agenda")) == [("Thursday, March 4, 2027", true)]
+  })
+}
+
+test "clearing all leaves a visit that was canceled after she pressed" with test_tabs {
+  play(() => {
+    (maya, noor) = with_new_coach()
+    tab = maya.open_tab("/check-in")
+    tab.set_network(:late_request(1s))
+    tab.click("Clear away all canceled visits")
+    cancel_visit(noor, 3)
+    wait(5s)
+    expect cards_on(tab) == [("Thursday, March 4, 2027", true)]
+  })
+}
+
+test "only she clears her visits away, and nothing is cleared if one of them can't be" {
+  play(() => {
+    (maya, noor) = with_new_coach()
+    expect noor.send(Server.visits.clear_away([1])) fails e and e.kind is :forbidden
+    expect joined("leo").send(Server.visits.clear_away([1])) fails e and e.kind is :not_found
+    expect maya.send(Server.visits.clear_away([1, each(3, 4)])) fails _
+    expect maya.send(Server.visits.mine()).size == 3
   })
 }
 

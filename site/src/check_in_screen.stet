@@ -12,7 +12,7 @@ import ./dates { long_day }
 import ./layout { Shell }
 import ./offer_card { OfferCard }
 import ./sharing_parts { ShareButton }
-import ./visit_card { BriefCanceledVisit, EmployeeVisit }
+import ./visit_card { BriefCanceledVisit, ClearAllButton, EmployeeVisit }
 
 view CheckInScreen(day: Date? = none) at "/check-in" in Shell {
   live shown = await Server.check_in.on_day(day)
@@ -103,6 +103,7 @@ view DayToMark(shown: CheckIn, coach: CurrentCoach?, edit open_notes: List<OpenN
 view Visits(coming: ComingUp) {
   if not (coming.next.is_empty() and coming.canceled.is_empty()) { <h2>"Coming up"</h2> }
   for visit in coming.next key visit.booking.number { <EmployeeVisit visit={visit}/> }
+  <ClearAllButton numbers={coming.canceled.map(it => it.number)}/>
   for visit in coming.canceled { <BriefCanceledVisit visit={visit}/> }
 }
 

@@ -30,8 +30,10 @@ table tone(status: Status) -> Literal {
 }
 
 fn when(visit: ShownVisit) -> Text {
-  "{long_day(visit.booking.plan.day)} at {locale.time(visit.booking.plan.starts)}"
+  day_and_time(visit.booking.plan.day, visit.booking.plan.starts)
 }
+
+fn day_and_time(day: Date, starts: TimeOfDay) -> Text { "{long_day(day)} at {locale.time(starts)}" }
 
 pub view EmployeeVisit(visit: ShownVisit) {
   live status = visit.booking.status
@@ -40,7 +42,9 @@ pub view EmployeeVisit(visit: ShownVisit) {
   <article class="card stack visit" class.canceled={@status is :canceled}>
     <div><span class="badge {tone(@status)}">{said_to_her(@status)}</span></div>
     <VisitFacts visit={visit}/>
-    if @status is not :canceled {
+    if @status is :canceled {
+      <ClearAwayButton number={visit.booking.number} subject={when(visit)}/>
+    } else {
       <div class="row">
         if @status is not :confirmed {
           <button
@@ -69,7 +73,26 @@ pub view BriefCanceledVisit(visit: CanceledVisit) {
     <div class="facts">
       <VisitTime day={visit.day} starts={visit.starts} minutes={visit.minutes}/>
     </div>
+    <ClearAwayButton number={visit.number} subject={day_and_time(visit.day, visit.starts)}/>
   </article>
+}
+
+view ClearAwayButton(number: Int, subject: Str) {
+  <div class="row">
+    <button aria-label="Clear away: {subject}" on.click={await Server.visits.clear_away([number])}>
+      "Clear away"
+    </button>
+  </div>
+}
+
+pub view ClearAllButton(numbers: List<Int>) {
+  if numbers.size > 1 {
+    <div class="row">
+      <button on.click={await Server.visits.clear_away(numbers)}>
+        "Clear away all canceled visits"
+      </button>
+    </div>
+  }
 }
 
 pub view CoachVisit(visit: ShownVisit) {

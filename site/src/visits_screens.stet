@@ -1,10 +1,11 @@
 // The lists of visits: an employee's own, and a coach's agenda.
 import ../../src/visits { ShownVisit }
 import ./layout { Shell }
-import ./visit_card { CoachVisit, EmployeeVisit }
+import ./visit_card { ClearAllButton, CoachVisit, EmployeeVisit }
 
 view MyVisitsScreen() at "/visits" in Shell {
   live coming = await Server.visits.mine()
+  live canceled = @coming.filter(it => it.booking.status is :canceled).map(it => it.booking.number)
 
   <title>"Visits"</title>
   <hgroup>
@@ -12,6 +13,7 @@ view MyVisitsScreen() at "/visits" in Shell {
     <p>"When each one is, and which tasks it is about."</p>
   </hgroup>
   if @coming.is_empty() { <p class="empty">"No visits are planned."</p> }
+  <ClearAllButton numbers={@canceled}/>
   <div class="tiles">
     for visit in @coming key visit.booking.number { <EmployeeVisit visit={visit}/> }
   </div>
