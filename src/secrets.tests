@@ -42,6 +42,22 @@ test "her supervisor can't tell that she has any entries, shared or not, or any 
   })
 }
 
+test "putting a task away and bringing it back shows nothing of its entries" {
+  set_time_limit(5m)
+  two_worlds.run(play, worlds => {
+    Scene { maya, dana, id } = coached()
+    _ = worlds.secretly(owner: maya, outsiders: [supervisor_of(maya), copy dana], () => {
+      mark_days(maya, 1, [0], :needed_help)
+      maya.post_call(
+        Server.check_in.write_note(1, nth_day(0), Edit.of("", "I cried in the stockroom"))
+      )
+    })
+
+    for is_active in [false, true] { maya.send(Server.task_list.set_active(1, is_active)) }
+    plan_and_cancel(dana, id)
+  })
+}
+
 test "her coach can't tell that she has entries that she hasn't shared" {
   set_time_limit(5m)
   two_worlds.run(play, worlds => {
