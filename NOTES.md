@@ -29,7 +29,7 @@ Nobody is in charge of the app, and no account can see everyone.
 2. A day without the task neither counts toward the run nor breaks it.
 3. Only she can accept or decline an offer. Her support never goes down in any other way, and goes down one level at a time. An entry that has earned one offer never counts toward another once she has answered, however she changes her hour or her time zone.
 4. Only she can change her tasks, her support and her entries. Nobody can change or remove her past decisions.
-5. Her supervisor never sees her daily entries, and can't tell whether she has made any. A change to an entry changes nothing else.
+5. Her supervisor never sees her daily entries, and can't tell whether she has made any. A change to an entry changes nothing else, and nobody else can learn anything of her entries from her other changes, apart from an offer that she accepts.
 6. Her coach sees only the entries that she has shared with that coach, and can't tell whether there are others.
 7. Nobody else sees her run, an open offer, or that she declined one.
 8. Nobody joins her team unless she invites them, and nobody is both her coach and her supervisor. Someone who has left it sees nothing more.

@@ -13,6 +13,7 @@ import server/http
 import server/private_rows
 import server/saved_state
 import ./access
+import ./her_changes
 import ./join_list
 import ./privacy
 import ./routes

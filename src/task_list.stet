@@ -2,6 +2,7 @@
 import calls { Edit }
 import unicode
 import server/backend { User }
+import server/store
 import ../share/support { Support }
 import ./access { Employee }
 import ./limits
@@ -48,7 +49,7 @@ export mutation add(user: User, edit db: State, details: Details, support: Suppo
   count = db.tasks.count_under(me.id)
   limits.check_room_for_task(count)
   number = count + 1
-  check_name_is_free(db, me, number, details.name)
+  check_name_is_free(me.tasks(db), number, details.name)
   db.tasks.insert((me.id, number), Task {
     name: details.name,
     helps: details.helps,
@@ -68,7 +69,7 @@ export mutation describe(
   me = access.as_employee(db, user)
   saved = me.task(db, number)
   details = change.over(Details(saved))
-  check_name_is_free(db, me, number, details.name)
+  check_name_is_free(me.tasks(db), number, details.name)
   db.tasks.put((me.id, number), Task { ..saved, name: details.name, helps: details.helps })
   details
 }
@@ -87,26 +88,30 @@ export mutation move(user: User, edit db: State, number: Int, before: Int?) {
   if before == number { return }
   var order = me.tasks(db).map(it => it.0).filter(it => it != number)
   order.insert(order.find_where(it => it == before) else order.size, number)
+  put_in_order(edit db.tasks, me.id, order)
+}
+
+fn put_in_order(edit tasks: store.Table<(Text, Int), Task>, employee_id: Str, order: [Int]) {
   for position, placed in order {
     // For the proof of `State.rules`: so far, this has only edited her tasks, and not their
     // support.
-    invariant db.tasks.has_same_origin(old db.tasks)
+    invariant tasks.has_same_origin(old tasks)
     invariant every key: (Text, Int) {
-      (was, now) = ((old db.tasks).row(key), db.tasks.row(key))
-      if key.0 == me.id { now?.support == was?.support } else { identical(now, was) }
+      (was, now) = ((old tasks).row(key), tasks.row(key))
+      if key.0 == employee_id { now?.support == was?.support } else { identical(now, was) }
     }
 
-    db.tasks.put((me.id, placed), Task { ..me.task(db, placed), position })
+    _ = tasks.update((employee_id, placed), saved => { saved.position = position })
   }
 }
 
-fn check_name_is_free(db: State, me: Employee, number: Int, name: Str) {
-  for (other_number, other) in me.tasks(db) {
-    if other_number == number or unicode.name_key(other.name) != unicode.name_key(name) { continue }
-    if other.is_active {
-      fail calls.invalid("You already have a task with that name.")
-    }
-
-    fail calls.invalid("You put away a task with that name. You can bring it back from My tasks.")
+fn check_name_is_free(tasks: [(Int, Task)], number: Int, name: Str) {
+  (_, other) = tasks.first_where(
+    it => it.0 != number and unicode.name_key(it.1.name) == unicode.name_key(name)
+  ) else return
+  if other.is_active {
+    fail calls.invalid("You already have a task with that name.")
   }
+
+  fail calls.invalid("You put away a task with that name. You can bring it back from My tasks.")
 }
