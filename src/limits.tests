@@ -1,6 +1,7 @@
 // These call the mutations on a State that's filled by hand, since a scene would take too long to
-// reach a limit. test/full_account.py reaches each one on the built server.
+// reach a limit. test/full_account.py reaches an employee's on the built server.
 import calls { Edit, Seen }
+import tasks
 import test_tabs { css }
 import server/backend { User }
 import server/private_rows { Private }
@@ -191,5 +192,18 @@ test "she's told the limit on the page" with scenarios, test_tabs {
     tab.click(css("input[value=nearby]"))
     tab.click("Add task")
     expect tab.has_text(css("form"), "You can keep up to 200 tasks")
+  })
+}
+
+test "of several tasks that are added at once, only one takes the last place" with scenarios {
+  play(() => {
+    maya = joined("maya")
+    for number in 1..200 { _ = task_list.add_task(maya, "Task {number}") }
+    statuses = tasks.map_index(3, i => {
+      maya.post_call(Server.task_list.add(Details { name: "Last {i}", helps: "" }, :nearby))
+        .status()
+    })
+
+    expect statuses.sorted() == [200, 400, 400] and maya.send(Server.task_list.all()).size == 200
   })
 }
