@@ -1,16 +1,6 @@
 # Notes
 
-"She" is the employee, as in SPEC.md.
-
-## Open questions
-
-1. **Who has to agree to "the support currently agreed"?** Here she alone decides. She picks a task's first level, accepts each step down, and can go back up at any time. Her coach isn't asked to sign it off.
-2. **What happens after she declines?** Here her answer starts a new run, whichever way it goes, so she's asked again only after five more entries of fine alone.
-3. **Is it all right that a change says something?** When she accepts, her coach and supervisor see the new level, and can work out that she had a steady run. The offer tells her that they'll see it. A decline shows them nothing, though a coach who has been shown five entries of fine alone and no change could guess at one.
-4. **Can she have several coaches or supervisors?** Here she has at most one of each at a time.
-5. **May a new coach know how many visits came before?** They see nothing of an earlier coach's visits, but her visits are numbered from 1, and the number is in the address. If their first is number 4, they know that she had a coach who planned three. Each coach could have their own numbering.
-7. **May she get less support by listing a task again?** She picks a new task's level freely. So she can rename Till, put it away and add a new Till as independent, and her supervisor sees that with no run behind it. It's also her only way to correct a first level that was too high. Her coach could be asked to agree a first level.
-10. **May whoever runs the server see what she does?** The saved data isn't encrypted, and the log has each change's kind, time and account id, such as that she answered an offer. If her workplace would run it, the rules below don't keep her entries from them.
+"She" is the employee, as in SPEC.md. There are no open questions.
 
 ## Rules that must always hold
 
@@ -31,11 +21,11 @@ Nobody is in charge of the app, and no account can see everyone.
 4. Only she can change her tasks, her support and her entries. Nobody can change or remove her past decisions.
 5. Her supervisor never sees her daily entries, and can't tell whether she has made any. A change to an entry changes nothing else, and nobody else can learn anything of her entries from her other changes, apart from an offer that she accepts.
 6. Her coach sees only the entries that she has shared with that coach, and can't tell whether there are others.
-7. Nobody else sees her run, an open offer, or that she declined one.
-8. Nobody joins her team unless she invites them, and nobody is both her coach and her supervisor. Someone who has left it sees nothing more.
+7. Nobody else sees her run, an open offer, or that she declined one. A yes shows as her new level, from which her team can work out that she had a steady run, and the offer tells her so. A coach who has been shown five entries of fine alone and no change could guess at a no.
+8. She has at most one coach and one supervisor at a time. Nobody joins her team unless she invites them, and nobody is both her coach and her supervisor. Someone who has left it sees nothing more.
 9. Only her coach plans her visits.
 10. If the server has a list of who may join, nobody else can, even by invitation. Only an address's owner can learn whether it's listed.
-11. Nothing is added beyond a limit. At or over one, everything that adds none of those still works, and a limit tells nobody else anything of her entries.
+11. Nothing is added beyond a limit. At or over one, everything that adds none of those still works, and nobody else is ever refused, or told anything, because of how many entries or notes she has.
 12. Her check-in always shows her next visit that isn't canceled.
 
 ## Other rules
@@ -48,10 +38,12 @@ Joining:
 Limits:
 - She may keep 200 tasks, counting those put away, and 50,000 entries, of which 5,000 may have a note. A note that's only spaces is saved as none.
 - A coach may plan 2,000 visits for her, counting from when they last joined her team. Those that are over or canceled count.
-- One more is refused, in words that give the limit.
+- One more is refused, in words that give the limit. Only whoever tried is told, so a coach can't tell a note that was refused from one that was never written.
 
 Tasks and support:
 - The levels are coach alongside, coach nearby, reminders only and independent.
+- She alone decides what support is agreed. She picks a task's first level, accepts each step down, and can go back up at any time. Her coach isn't asked to sign it off.
+- That goes for any new task, so she can correct a first level by renaming the task, putting it away and adding it again. Her supervisor then sees the new level with no run behind it.
 - A task's name and what helps count as agreed support, so her whole team sees them.
 - No two of her tasks have the same name, ignoring case.
 - A task is put away and never deleted. It keeps its entries and its run, has no offer while it's away, and drops off her team's lists.
@@ -63,6 +55,7 @@ Entries and runs:
 - When the day on her check-in changes, a note that she's typing stays open, says which day it's for, and saves to that entry.
 - A run goes by the entries' days, and not by when she made them. Private entries count too.
 - An offer has no deadline, but closes if her last five entries stop being fine alone.
+- A no starts a new run, as a yes does, so she's asked again only after five more entries of fine alone.
 - After she accepts, declines or chooses more support, the next run starts that day, or the day after the task's latest entry if that's later. It never starts before the last one did, even if she has since cleared that mark or changed her hour or time zone.
 - The check-in doesn't show runs, so that a streak can't sway a mark. They're under My tasks.
 
@@ -77,6 +70,7 @@ Sharing and teams:
 Visits:
 - A coach's list goes by the last 14 days of shared entries: tasks that needed help, then those with reminders, then those with nothing shared, then the rest.
 - A visit lasts 5 to 720 minutes, is about at least one task, and can't be planned in the past.
+- Her visits are numbered from 1, across all her coaches, and the number is in the address. So a new coach can tell how many came before, though nothing else about them.
 - A task that she puts away stays in the visits that are already about it, until her coach unticks it.
 - Its day and time are the clock's at her workplace, whenever her day ends. A coach's visits can't overlap by those clocks.
 - Any change to a visit asks her again. A canceled one stays on her list until its time has passed, or she clears it away.

@@ -6,7 +6,7 @@ A workday check-in where autistic employees say how each task went, and decide f
 - **Her job coach** sees the entries that she shares, with her tasks in order of need, and plans visits that she can accept or ask to move.
 - **Her supervisor** sees the support that's agreed now, and nothing else.
 
-NOTES.md has the rules in full, and the open questions.
+NOTES.md has the rules in full.
 
 ## Starting it
 
@@ -24,8 +24,14 @@ Offers:
 - **Support goes down only in a change of her own,** to the level that's on offer. Every change of support is saved with a decision, and her decisions are never changed or removed. After any decision, including a decline, no entry that she had made by then counts toward her run. †
 - **One run can't earn two offers.** After a yes or a no, whatever changes follow, including to her hour or her time zone, the next offer needs five entries that are all later than any that she had made by then. †
 
+Days, visits and limits:
+- **A day runs for 24 hours of her clock, from the hour that she chose.** Reading that clock from her time zone is only tested.
+- **An entry that exists can be corrected and cleared, whatever day it is for her.** Opening it is only tested.
+- **The visits that are chosen for her check-in are her next two that aren't canceled,** however many others are. Sending and showing them is only tested.
+- **No change adds a task, an entry, a note or a visit beyond its limit.** † That there's room up to the limit is only tested.
+
 Who changes what:
-- **Only she changes her tasks, entries and decisions.** Someone joins her team only by accepting her invitation. Only her coach plans a visit, and only she replies to it. †
+- **Only she changes her tasks, entries and decisions.** Someone joins her team only by accepting her invitation. Only her coach plans a visit, and only she replies to it. Only she clears one away, once it's canceled, and that's never undone. †
 - **An entry begins private,** and can only be shared with the coach that she has now. A coach who joins, or comes back, finds no entry or visit from before. †
 - **A share that's saved shares the entries that she chose, and no others.** Making an entry private is never refused.
 
@@ -33,13 +39,15 @@ Who sees what:
 - **Her entries, decisions and visits are opened only for her and her current coach,** and so never for her supervisor. The coach gets exactly the entries that are shared with them now, and the visits that were planned since they joined. †
 - **The list of agreed support,** which is all that her supervisor is sent of her work, is the same whatever those rows hold.
 - **A change to her entries changes nothing else, and a decision changes only her support.** So marking, sharing or declining can't alter that list, and a mark can't answer an offer. †
-- **A coach's replies and refusals don't depend on her decisions, or on any entry that isn't shared with them now.** That covers the coach's five queries, and planning, moving and canceling a visit, whoever calls them. So it covers a former coach, and an entry that was made private again.
+- **Her other changes copy nothing out of her entries.** What a change to her tasks, her profile, her team or a visit saves for others to see is the same whatever her entries and decisions are, and so is a choice of more support. A yes shows only as the level that she was offered.
+- **Marking, writing a note, clearing and making private put nothing from a private entry into a shared one.** The one exception is that a new note on a shared entry shows that she had room for it.
+- **A coach's replies and refusals don't depend on her decisions, on the visits that she has cleared away, or on any entry that isn't shared with them now.** That covers the coach's five queries, and planning, moving and canceling a visit, whoever calls them. So it covers a former coach, and an entry that was made private again.
 - **Strangers and former teammates get none of her tasks from those queries,** or from the list of agreed support. Apart from the agenda, their replies are proved to be the same whatever her tasks are. The agenda can only ask for a task's name on behalf of her current coach.
 
 Where the proofs stop:
-- Those marked † also cover any export that's added later. The others are about the exports that exist today, so add a new one to src/privacy.stet.
+- Those marked † also cover any export that's added later. The others are about the exports that exist today, so add a new one to src/privacy.stet or src/her_changes.stet. A test fails until it has been listed.
 - The rules know who made a change, and not which button she pressed. That no other call of hers accepts an offer, or shares an entry that's already saved, is only tested.
-- An export can still read the table of tasks directly, count the keys of private rows, or compare one with a guess, which is enough to find the mark of an entry with no note. Another change of her own, such as editing a task, could copy an entry into it. Only tests would notice code that did any of these.
+- An export can still read the table of tasks directly, count the keys of private rows, or compare one with a guess, which is enough to find the mark of an entry with no note. Only tests would notice code that did any of these.
 - They say nothing of a call that panics, of a server that's full, or of how long a reply takes. "Finds no entry or visit from before" holds for a server that began empty, and has only made changes that pass these rules.
 - They take Stet's store and sign-in on trust.
 
@@ -50,20 +58,25 @@ Where the proofs stop:
 
 ## What's only tested
 
-- That a new run starts on the right day, and no later, and that a valid mark, share, invitation or visit is accepted. Generated series of marks, answers, shares, changes of coach and restarts are run on the real server and on a plain model, and what each person sees is compared after every step.
-- That no other reply, count or refusal gives away a task, an entry, a visit or a declined offer, including the replies to another employee. These tests play a scene with the secret and without it, and compare what outsiders are sent. NOTES.md has two things that can be worked out, in its questions 3 and 5.
+- That a new run starts on the right day, and no later, and that a valid mark, share, invitation or visit is accepted. Generated series of marks, answers, shares, changes of coach, hour and time zone, and restarts are run on the real server and on a plain model, and what each person sees is compared after every step.
+- That no other reply, count or refusal gives away a task, an entry, a visit or a declined offer, including the replies to another employee. These tests play a scene with the secret and without it, and compare what outsiders are sent. NOTES.md says what can be worked out: that she had a steady run, and how many visits came before a new coach's.
 - That no request panics. Three random searches try that, and between them they save answers, shares and moved visits. They can't be counted on to save a password reset or a canceled visit, so scenes cover those.
+- Who may join, and that only an address's owner can tell whether it's listed.
+- That signing in and out, and changing or resetting a password, copy nothing out of her entries.
+- That at or over a limit, whatever adds nothing still works. A script fills one employee's account on a 256 MB server, and has another check in before and after a restart.
 - Time zones, the times of visits, and which shared entries a coach's list counts for each task, and its order.
 - Everything on the page, and what happens with stale screens, races, lost replies and restarts.
 
 ## Reading the code
 
-Start with src/pace.stet, which is the main rule. src/state.stet has the saved data, src/rules.stet says how it may change, and src/access.stet says who may see it. Most other files in src/ export the calls for one feature, whose screens are in site/src/. Each has its tests beside it. src/privacy.stet and src/over_time.stet hold only proofs.
+Start with src/pace.stet, which is the main rule. src/state.stet has the saved data, src/rules.stet says how it may change, and src/access.stet says who may see it. Most other files in src/ export the calls for one feature, whose screens are in site/src/. Each has its tests beside it. src/privacy.stet, src/her_changes.stet and src/over_time.stet hold only proofs.
 
 The page uses Stet's look, data_table, sortable, dialog, toasts, tooltips, avatar and icons. It leaves out tabs and menus, so that each screen has an address and every action is in plain view. It leaves out combobox too, since a visit's few tasks are clearer as boxes to tick, each beside its need.
 
 ## Putting it online
-Stet's pages are experimental. The saved data isn't encrypted, so whoever can read the data folder or a backup can read every entry.
+**Her coaching service should run the server, and never her workplace.** The saved data isn't encrypted, so whoever can read the data folder or a backup can read every entry, shared or not. The log also has each change's kind, time and account, such as that she answered an offer. The app keeps her entries from her supervisor, but can't keep them from whoever runs it.
+
+The limits are for one employee, and for one coach's time on her team. So people who may join can still fill a server between them, as can a coach who keeps leaving and being invited back. Stet's pages are experimental.
 
 For a hosting service, run `stet release --verify --target x86_64-linux-gnu` and then `stet deploy docker`, which adds a Dockerfile and out/backup. Ship everything in out/, and give it these settings. `stet doc DEPLOY BACKUPS` has the rest.
 - HOST=0.0.0.0 serves other machines, and PORT is 8080 by default. HOSTS lists the names that people call it by, separated by commas, such as notes.example.com or a router's nas.lan or nas.fritz.box. The server refuses any other, apart from an address or a local name such as localhost.
