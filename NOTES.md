@@ -25,7 +25,7 @@ Nobody is in charge of the app, and no account can see everyone.
 8. She has at most one coach and one supervisor at a time. Nobody joins her team unless she invites them, and nobody is both her coach and her supervisor. Someone who has left it sees nothing more.
 9. Only her coach plans her visits.
 10. If the server has a list of who may join, nobody else can, even by invitation. Only an address's owner can learn whether it's listed.
-11. Nothing is added beyond a limit. At or over one, everything that adds none of those still works, and nobody else is ever refused, or told anything, because of how many entries or notes she has.
+11. Nothing is added beyond a limit. At or over one, everything that adds none of those still works. Nobody else can learn anything of her entries from a limit, except that there was room for whatever she shares.
 12. Her check-in always shows her next visit that isn't canceled.
 
 ## Other rules

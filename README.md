@@ -25,10 +25,10 @@ Offers:
 - **One run can't earn two offers.** After a yes or a no, whatever changes follow, including to her hour or her time zone, the next offer needs five entries that are all later than any that she had made by then. †
 
 Days, visits and limits:
-- **A day runs for 24 hours of her clock, from the hour that she chose.** Reading that clock from her time zone is only tested.
+- **A day runs for 24 hours of her clock, from the hour that she chose.** Reading that clock from her time zone, and using that day as today, are only tested.
 - **An entry that exists can be corrected and cleared, whatever day it is for her.** Opening it is only tested.
 - **The visits that are chosen for her check-in are her next two that aren't canceled,** however many others are. Sending and showing them is only tested.
-- **No change adds a task, an entry, a note or a visit beyond its limit.** † That there's room up to the limit is only tested.
+- **No change adds a task, an entry, a note or a visit beyond its limit.** † The indexes that count notes and visits are only tested, and so is that there's room up to each limit.
 
 Who changes what:
 - **Only she changes her tasks, entries and decisions.** Someone joins her team only by accepting her invitation. Only her coach plans a visit, and only she replies to it. Only she clears one away, once it's canceled, and that's never undone. †
@@ -45,7 +45,7 @@ Who sees what:
 - **Strangers and former teammates get none of her tasks from those queries,** or from the list of agreed support. Apart from the agenda, their replies are proved to be the same whatever her tasks are. The agenda can only ask for a task's name on behalf of her current coach.
 
 Where the proofs stop:
-- Those marked † also cover any export that's added later. The others are about the exports that exist today, so add a new one to src/privacy.stet or src/her_changes.stet. A test fails until it has been listed.
+- Those marked † also cover any export that's added later. The others are about the exports that exist today, so add a new one to src/privacy.stet or src/her_changes.stet. src/her_changes.tests fails until it's listed there.
 - The rules know who made a change, and not which button she pressed. That no other call of hers accepts an offer, or shares an entry that's already saved, is only tested.
 - An export can still read the table of tasks directly, count the keys of private rows, or compare one with a guess, which is enough to find the mark of an entry with no note. Only tests would notice code that did any of these.
 - They say nothing of a call that panics, of a server that's full, or of how long a reply takes. "Finds no entry or visit from before" holds for a server that began empty, and has only made changes that pass these rules.
