@@ -8,8 +8,8 @@ Who may see and do what:
 
 | | Sees | Does |
 |-|-|-|
-| An employee | Everything of her own, and nothing of another employee's | Lists her tasks, checks in, shares entries, answers offers and visits, clears canceled visits away, and chooses her team |
-| Her job coach | Her tasks and their agreed support, the entries that she has shared with that coach, and the visits | Plans, moves and cancels visits, and may leave her team |
+| An employee | Everything of her own, and nothing of another employee's | Lists her tasks and her shifts, checks in, shares entries, answers offers and visits, suggests other times, asks for a visit, clears canceled visits away, and chooses her team |
+| Her job coach | Her tasks and their agreed support, the entries that she has shared with that coach, her shifts, her open request, and the visits with her suggestions | Plans, moves and cancels visits, takes her suggestions, closes her request, and may leave her team |
 | Her supervisor | Her current tasks and their agreed support | May leave her team |
 | Anyone else | Nothing, except her name and address if she has invited them | Accepts or declines that invitation |
 
@@ -18,15 +18,19 @@ Nobody is in charge of the app, and no account can see everyone.
 1. Less support is offered only after five straight entries of fine alone.
 2. A day without the task neither counts toward the run nor breaks it.
 3. Only she can accept or decline an offer. Her support never goes down in any other way, and goes down one level at a time. An entry that has earned one offer never counts toward another once she has answered, however she changes her hour or her time zone.
-4. Only she can change her tasks, her support and her entries. Nobody can change or remove her past decisions.
+4. Only she can change her tasks, her support, her entries and her shifts. Nobody can change or remove her past decisions.
 5. Her supervisor never sees her daily entries, and can't tell whether she has made any. A change to an entry changes nothing else, and nobody else can learn anything of her entries from her other changes, apart from an offer that she accepts.
 6. Her coach sees only the entries that she has shared with that coach, and can't tell whether there are others.
 7. Nobody else sees her run, an open offer, or that she declined one. A yes shows as her new level, from which her team can work out that she had a steady run, and the offer tells her so. A coach who has been shown five entries of fine alone and no change could guess at a no.
 8. She has at most one coach and one supervisor at a time. Nobody joins her team unless she invites them, and nobody is both her coach and her supervisor. Someone who has left it sees nothing more.
-9. Only her coach plans her visits.
+9. Only her coach plans her visits. Only she suggests a time or asks for a visit.
 10. If the server has a list of who may join, nobody else can, even by invitation. Only an address's owner can learn whether it's listed.
 11. Nothing is added beyond a limit. At or over one, everything that adds none of those still works. Nobody else can learn anything of her entries from a limit, except that there was room for whatever she shares.
 12. Her check-in always shows her next visit that isn't canceled.
+13. A visit is confirmed only with exactly the plan that both she and her coach agreed to.
+14. No visit is planned, moved or confirmed outside her shifts as they then stand. Changing her shifts never moves or cancels a visit, and never affects an entry or a run.
+15. Her shifts, requests and suggestions reach only her current coach, and give away nothing of her entries. Requests, answers and suggestions end when that coach leaves, even if they come back.
+16. She learns nothing of her coach's visits to anyone else.
 
 ## Other rules
 
@@ -38,7 +42,7 @@ Joining:
 Limits:
 - She may keep 200 tasks, counting those put away, and 50,000 entries, of which 5,000 may have a note. A note that's only spaces is saved as none.
 - A coach may plan 2,000 visits for her, counting from when they last joined her team. Those that are over or canceled count.
-- One more is refused, in words that give the limit. Only whoever tried is told, so a coach can't tell a note that was refused from one that was never written.
+- One more is refused, in words that give the limit, and so is the whole of a series that would pass it. Only whoever tried is told, so a coach can't tell a note that was refused from one that was never written.
 
 Tasks and support:
 - The levels are coach alongside, coach nearby, reminders only and independent.
@@ -67,12 +71,40 @@ Sharing and teams:
 - An account has one role, which can be changed only while it has no tasks and no team.
 - An account can't be deleted yet.
 
+Shifts:
+- Her usual week has up to two shifts starting on each weekday, by her workplace's clock. An end before its start is on the next day, and an equal one is refused. A week with no shifts is no usual week.
+- For a date from her today to 366 days ahead, she can replace the shifts that start on it, with others or a day off. She can undo that until the date is before her today.
+- A visit has to lie wholly within one shift, which may have started the day before. Shifts may touch or overlap, but two never count as one.
+- With no usual week, a date that she hasn't set allows any visit that starts on it, even one that runs into a day off.
+- A visit that doesn't fit, and isn't over or canceled, says "Outside shift hours" to both. She can't say yes to it, but can ask for another time. Her coach can cancel it, and can change it only so that it fits. A yes that she gave earlier stands.
+- Her shifts stay when her coach changes.
+
 Visits:
-- A coach's list goes by the last 14 days of shared entries: tasks that needed help, then those with reminders, then those with nothing shared, then the rest.
+- A coach's list goes by the last 14 days of shared entries: tasks that needed help, then those with reminders, then those with nothing shared, then the rest. A task whose latest five of those entries are fine alone ranks and shows as fine alone, and starts unticked. Its 14 squares still show every mark.
 - A visit lasts 5 to 720 minutes, is about at least one task, and can't be planned in the past.
 - Her visits are numbered from 1, across all her coaches, and the number is in the address. So a new coach can tell how many came before, though nothing else about them.
 - A task that she puts away stays in the visits that are already about it, until her coach unticks it.
 - Its day and time are the clock's at her workplace, whenever her day ends. A coach's visits can't overlap by those clocks.
-- Any change to a visit asks her again. A canceled one stays on her list until its time has passed, or she clears it away.
+- Any change to a visit asks her again, unless it's her own suggestion. A canceled one stays on her list until its time has passed, or she clears it away.
 - She can clear away one canceled visit, or all that her screen shows. They go from all her screens for good, and a coach sees no difference.
 - Her check-in shows her next two visits that aren't canceled, and below them the day and time of each canceled one. A visit counts until it's over.
+
+Weekly visits:
+- A new visit can be repeated for 2 to 26 weeks, counting the first. Weeks that don't fit her shifts are skipped, even the first, and the coach is told their dates.
+- If none fits, or one that fits is past or clashes, nothing is saved, and the refusal gives the date.
+- Each is an ordinary visit, and stays in its series when it's moved. A coach can cancel one with the series' later ones, which are those that now start after it.
+- Her yes to a whole series is under Visits, where she can read each one. It confirms those that await her reply, fit, and are still as her screen showed them. She's told if it left any out.
+
+Another time:
+- One press asks for another time. She can then suggest a day and start, add up to 300 characters, or both. At the visit's length, a suggestion has to fit her shifts and not be past.
+- Her coach takes it with one press, if it's still as they saw it and passes every check for a change, so not once the visit's own time is over. The visit moves, keeps all else, and is confirmed.
+- Any later reply, change or cancellation drops the suggestion and its words, and so does taking it.
+
+Asking for a visit:
+- If she has a coach, she can ask about one or more current tasks, with up to 300 characters. Nothing is ticked for her. She has one open request at a time, and can withdraw it.
+- A coach's list has those who have asked first, oldest request first.
+- While her request is open, the form for a new visit starts with its tasks that are still current. Saving closes it, unless the coach unticks that. A request that came after the form was opened stays open.
+- A coach can instead close it with up to 300 characters, or none. She sees that until she dismisses it or asks again, and the coach can't tell whether she has dismissed it.
+
+What awaits her:
+- A line at the top of her check-in links to her offers, to the visits that await her reply, however far ahead, and to an answer to her request. It's always there, and a card is as tall before a mark as after it, so that neither moves a button.
