@@ -85,7 +85,52 @@ test "tasks are in order of need, by the last 14 days' shared entries" {
   })
 }
 
+test "a task is fine alone once its latest five shared entries are, and no sooner" {
+  play(() => {
+    Scene { maya, dana, id } = coached()
+    mark_and_share(maya, 1, [0], :fine_alone)
+    mark_and_share(maya, 2, [-13], each(Mark.needed_help, Mark.with_reminder))
+    mark_and_share(maya, 2, [-12, -9, -7, -4, -3], :fine_alone)
+    mark_and_share(maya, 3, [-4], :with_reminder)
+    mark_and_share(maya, 3, [-6, -5, -3, -2, -1, 0], :fine_alone)
+    mark_and_share(maya, 4, [-13], :needed_help)
+    mark_and_share(maya, 4, [-4, -3, -2, -1], :fine_alone)
+    mark_days(maya, 4, [0])
+
+    // Bins doesn't come before Till for what it once needed.
+    tasks = dana.send(Server.coaching.one_client(id)).tasks
+    expect tasks.map(it => "{it.name} {it.recent.need.name}")
+      == ["Carts help", "Mail reminders", "Till steady", "Bins steady"]
+  })
+}
+
 // ## Through the page
+
+test "a task that has gone well since it needed help drops down the list, and starts unticked"
+    with test_tabs {
+  play(() => {
+    Scene { maya, dana, id } = coached()
+    mark_and_share(maya, 2, [-13], :needed_help)
+    mark_and_share(maya, 2, [-12, -11, -10, -7, -6, -5, -4, -3], :fine_alone)
+    tab = dana.open_tab("/")
+    expect tab.is_visible("The latest entries shared about their current tasks were fine alone.")
+
+    mark_and_share(maya, 3, [-3, 0], :with_reminder)
+    before = dana.send(Server.coaching.one_client(id))
+    mark_days(maya, 2, [0], :needed_help)
+    expect dana.send(Server.coaching.one_client(id)) == before
+    tab.visit("/employees/{id}")
+    expect tab.texts(css("#coached-tasks h2")) == ["Mail", "Till", "Carts", "Bins"]
+    expect tab.texts(css("#coached-tasks .mark-badge"))[3] == "Fine alone"
+    tab.click("Plan a visit")
+    expect [1, 2, 3, 4].filter(it => tab.is_checked(css(".options input[value='{it}']"))) == [3]
+
+    share_days(maya, 2, [0])
+    tab.visit("/employees/{id}")
+    expect tab.texts(css("#coached-tasks h2"))[0] == "Bins"
+    expect tab.texts(css("#coached-tasks .mark-badge"))[0] == "Needed help on 2 days"
+  })
+}
 
 test "a coach's list begins with whoever has needed help, and says who has shared nothing"
     with test_tabs {

@@ -3,6 +3,9 @@ import time { Date }
 import ../share/marks { Mark, recent_days }
 import ./pace { DayMark }
 
+// This many shared entries of fine alone outweigh whatever came before them.
+const settling_run = 5
+
 // From the most pressing to the least.
 pub type Need = help | reminders | unknown | steady
 
@@ -16,21 +19,27 @@ pub fn recent(shared: [DayMark], today: Date) -> Recent {
 
   help_count = days.count(mark => mark == :needed_help)
   reminder_count = days.count(mark => mark == :with_reminder)
-  is_empty = days.all(mark => mark is none)
+  marks = days.filter_map(mark => mark)
+  has_settled = marks.size >= settling_run
+    and marks[marks.size - settling_run..].all(mark => mark == :fine_alone)
   Recent {
-    need: need(help_count > 0, reminder_count > 0, is_empty),
+    need: need(has_settled, help_count > 0, reminder_count > 0, marks.is_empty()),
     help_count,
     reminder_count,
     days,
   }
 }
 
-table need(has_help: Bool, has_reminders: Bool, is_empty: Bool) -> Need {
-  true | _    | _    => :help
-  _    | true | _    => :reminders
-  _    | _    | true => :unknown
-  _    | _    | _    => :steady
+table need(has_settled: Bool, has_help: Bool, has_reminders: Bool, is_empty: Bool) -> Need {
+  true | _    | _    | _    => :steady
+  _    | true | _    | _    => :help
+  _    | _    | true | _    => :reminders
+  _    | _    | _    | true => :unknown
+  _    | _    | _    | _    => :steady
 }
 
-// The more pressing of two tasks has the lower key.
-pub fn Recent.urgency(self) -> (Int, Int, Int) { (Int(@need), -@help_count, -@reminder_count) }
+// The more pressing of two tasks has the lower key. All that are fine alone rank alike.
+pub fn Recent.urgency(self) -> (Int, Int, Int) {
+  if @need == :steady { return (Int(@need), 0, 0) }
+  (Int(@need), -@help_count, -@reminder_count)
+}

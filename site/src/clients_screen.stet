@@ -39,6 +39,7 @@ fn most_pressing(client: Client) -> Int { Int(client.tasks.first()?.recent.need 
 
 view ClientCard(client: Client, coming: List<Booking>) {
   live needing = client.tasks.filter(it => it.recent.need is :help | :reminders)
+  live has_other_marks = client.tasks.any(it => it.recent.help_count + it.recent.reminder_count > 0)
 
   <li class="card stack">
     <div class="row">
@@ -54,6 +55,8 @@ view ClientCard(client: Client, coming: List<Booking>) {
     </div>
     if client.tasks.all(it => it.recent.need is :unknown) {
       <p class="muted">"Nothing has been shared lately about their current tasks."</p>
+    } else if @needing.is_empty() and @has_other_marks {
+      <p class="muted">"The latest entries shared about their current tasks were fine alone."</p>
     } else if @needing.is_empty() {
       <p class="muted">
         "Everything that was shared lately about their current tasks was fine alone."
