@@ -5,6 +5,7 @@ import time { Date }
 import server/backend { User }
 import server/private_rows { Private, Reader }
 import ../share/roles { Seat }
+import ../share/schedules { Schedule }
 import ../share/support { Support }
 import ./pace { DayMark }
 import ./runs
@@ -49,6 +50,10 @@ fn visits_of(db: State, reader: Reader) -> List<(Int, Visit)> {
 
 fn visit_of(db: State, reader: Reader, number: Int) -> Visit {
   opened(db.visits.get((reader.owner, number)) else fail no_such_visit(), reader)
+}
+
+fn schedule_of(db: State, reader: Reader) -> Schedule {
+  opened(db.schedules.get(reader.owner) else return Schedule {}, reader)
 }
 
 fn opened<T: Copy>(stored: Private<T>, reader: Reader) -> T {
@@ -137,6 +142,8 @@ pub fn Employee.visit(self, db: State, number: Int) -> Visit { visit_of(db, @rea
 pub fn Employee.has_cleared(self, db: State, number: Int) -> Bool {
   db.cleared_visits.has((@id, number))
 }
+
+pub fn Employee.schedule(self, db: State) -> Schedule { schedule_of(db, @reader) }
 
 // ## Someone who is invited
 
@@ -234,8 +241,8 @@ pub fn Teammate.current_tasks(self, db: State) -> List<(Int, Task)> {
 
 // ## Her coach
 
-// It has no Reader. Her rows are opened for it only by `entries`, `visits` and `visit`, and each of
-// those claims exactly what comes out.
+// It has no Reader. Her rows are opened for it only by the methods that main.stet lists, and each
+// of those claims exactly what comes out.
 pub check Coach { user: User, pub readonly employee_id: Text, pub readonly term: Int }
 
 pub spec fn Coach.is_for(self, user: User) -> Bool { @user.id == user.id }
@@ -362,4 +369,15 @@ pub fn Coach.visit(self, db: State, number: Int) -> Visit {
   saved = visit_of(db, private_rows.read_as(@employee_id), number)
   if saved.term != @term { fail no_such_visit() }
   saved
+}
+
+pub spec fn saved_schedule(db: State, employee_id: Str) -> Schedule {
+  db.schedules.row(employee_id)?.read(private_rows.read_as(employee_id)) else Schedule {}
+}
+
+pub fn Coach.schedule(self, db: State) -> Schedule {
+  proved require @holds_seat(db)
+  claim identical(result, saved_schedule(db, @employee_id))
+
+  schedule_of(db, private_rows.read_as(@employee_id))
 }

@@ -10,6 +10,7 @@ import ./coaching
 import ./main { play }
 import ./offers { answer_offer, five_days }
 import ./sharing { share_days }
+import ./shifts { set_usual_week, shift, take_day_off }
 import ./task_list { add_task }
 import ./team { add_to_team, send_invitation }
 import ./visit_plan { Plan }
@@ -119,7 +120,7 @@ const not_for_supervisors = """
 
 const not_for_coaches: Text = not_for_supervisors + " " + """
   /_calls/coaching/* /_calls/visits/agenda /_calls/visits/plan_of /_calls/visits/add
-  /_calls/visits/change /_calls/visits/cancel
+  /_calls/visits/change /_calls/visits/cancel /_calls/shifts/of_client
   """
 
 // This is called for each of two employees, on one server.
@@ -132,6 +133,7 @@ fn set_up_users(name: Str) -> Customer {
   _ = add_to_team(employee, :coach, "coach-{name}", coach)
   _ = add_to_team(employee, :supervisor, "boss-{name}", supervisor)
   _ = add_task(employee, "{name}'s visited task")
+  add_shifts(employee)
   add_visits(employee, coach, id, name)
   add_records(employee, name)
   newcomer = joined("new-{name}")
@@ -160,6 +162,12 @@ fn add_records(employee: TestClient, name: Str) {
     number = add_task(employee, "{name} {level.name}", :independent)
     employee.send(Server.offers.choose_more(number, level))
   }
+}
+
+fn add_shifts(employee: TestClient) {
+  set_usual_week(employee, List.filled(7, [shift(8, 18)]))
+  for offset in [2, 3] { take_day_off(employee, offset) }
+  employee.send(Server.shifts.undo_date(nth_day(3)))
 }
 
 fn add_visits(employee: TestClient, coach: TestClient, id: Str, name: Str) {

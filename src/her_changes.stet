@@ -8,6 +8,7 @@ import time { Date }
 import server/backend { Now, User }
 import ../share/marks { Mark }
 import ../share/roles { Seat }
+import ../share/schedules { DayShifts, UsualWeek }
 import ../share/support { Support }
 import ./access
 import ./account { Profile }
@@ -15,6 +16,7 @@ import ./check_in { OwnEntry }
 import ./limits
 import ./offers { Offer }
 import ./sharing { Sharing }
+import ./shifts
 import ./state { Entry, Note, State, Task }
 import ./task_list { Details }
 import ./team { Place }
@@ -29,15 +31,11 @@ fn saved_by<E>(db: State, change: fn(edit State) fails E) -> State {
 
 // These tables and her shared entries are all that anyone else is shown (privacy.stet).
 spec fn look_alike(db: State, other: State) -> Bool {
-  identical(
-    (db.people.contents(), db.teams.contents(), db.tasks.contents(), db.visits.contents()),
-    (
-      other.people.contents(),
-      other.teams.contents(),
-      other.tasks.contents(),
-      other.visits.contents(),
-    ),
-  )
+  identical(db.people.contents(), other.people.contents())
+    and identical(db.teams.contents(), other.teams.contents())
+    and identical(db.tasks.contents(), other.tasks.contents())
+    and identical(db.visits.contents(), other.visits.contents())
+    and identical(db.schedules.contents(), other.schedules.contents())
 }
 
 // Any caller at any time, and any other entries that she might have had.
@@ -131,6 +129,24 @@ pub fn clear_away(it: Trial, numbers: List<Int>) -> ProofOnly<Bool> fails nothin
   claim result
 
   it.ignores_entries((edit db) => visits.clear_away(it.user, edit db, numbers))
+}
+
+pub fn set_week(it: Trial, edited: Edit<UsualWeek>) -> ProofOnly<Bool> fails nothing {
+  claim result
+
+  it.ignores_entries((edit db) => _ = shifts.set_week(it.user, edit db, edited))
+}
+
+pub fn set_date(it: Trial, day: Date, instead: DayShifts) -> ProofOnly<Bool> fails nothing {
+  claim result
+
+  it.ignores_entries((edit db) => shifts.set_date(it.user, edit db, it.now, day, instead))
+}
+
+pub fn undo_date(it: Trial, day: Date) -> ProofOnly<Bool> fails nothing {
+  claim result
+
+  it.ignores_entries((edit db) => shifts.undo_date(it.user, edit db, it.now, day))
 }
 
 // ## Changes to one entry
@@ -237,8 +253,8 @@ pub fn an_answer_shows_only_her_new_level(
   offer = seen.value
   proof_only(
     identical(
-      (after.people, after.teams, after.visits, after.entries),
-      (db.people, db.teams, db.visits, db.entries),
+      (after.people, after.teams, after.visits, after.schedules, after.entries),
+      (db.people, db.teams, db.visits, db.schedules, db.entries),
     )
       and every key: (Text, Int) {
         (was, is_now) = (db.tasks.row(key), after.tasks.row(key))

@@ -14,6 +14,7 @@ const proved = """
   account/update check_in/mark check_in/write_note check_in/clear offers/answer offers/choose_more
   sharing/share sharing/make_private task_list/add task_list/describe task_list/set_active
   task_list/move team/invite team/remove team/respond team/leave visits/reply visits/clear_away
+  shifts/set_week shifts/set_date shifts/undo_date
   """
 
 // These are her coach's, and have a proof in privacy.stet.
@@ -29,6 +30,7 @@ const queries = """
   check_in/on_day check_in/entry coaching/clients coaching/one_client coaching/shared_entries
   journal/rows offers/open offers/past_decisions sharing/my_coach task_list/all task_list/one
   team/places team/invitations visits/agenda visits/plan_of visits/mine visits/coming_up live session
+  shifts/mine shifts/of_client
   """
 
 test "no mutation is added without a proof that it copies nothing out of her entries"

@@ -8,6 +8,7 @@ import server/backend { Now, User }
 import ./access { Coach, Teammate }
 import ./agreed
 import ./coaching
+import ./shifts
 import ./state { State }
 import ./visit_plan { Plan }
 import ./visits { Booking }
@@ -26,7 +27,7 @@ fn replies_match<T, E>(db: State, other: State, query: fn(State) -> T fails E) -
 
 // ## The agreed support
 
-// Swapping all the entries, decisions and visits for any others makes no difference to the reply.
+// Swapping all the private rows for any others makes no difference to the reply.
 pub fn agreed_support_ignores_private_rows(
   db: State,
   take other: State,
@@ -42,10 +43,12 @@ pub fn agreed_support_ignores_private_rows(
 
 // The tasks of anyone whose team this user isn't on may differ. So may every decision, and every
 // entry that isn't shared with this user now. That includes one that was made private again, and
-// all that were shared with a coach who has left. So may the visits that she has cleared away.
+// all that were shared with a coach who has left. So may the visits that she has cleared away, and
+// the shifts of anyone whom this user doesn't coach.
 spec fn differ_only_in_secrets(db: State, other: State, user: User) -> Bool {
   identical((db.people, db.teams, db.visits), (other.people, other.teams, other.visits))
     and show_the_same_tasks(db, other, user)
+    and show_the_same_shifts(db, other, user)
     and share_the_same_entries(db, other, user)
 }
 
@@ -53,6 +56,14 @@ spec fn show_the_same_tasks(db: State, other: State, user: User) -> Bool {
   every her: Text, number: Int {
     if access.is_on_team(db, user, her) {
       identical(db.tasks.row((her, number)), other.tasks.row((her, number)))
+    }
+  }
+}
+
+spec fn show_the_same_shifts(db: State, other: State, user: User) -> Bool {
+  every her: Text {
+    if db.teams.row(her)?.coach == :joined(user.id) {
+      identical(db.schedules.row(her), other.schedules.row(her))
     }
   }
 }
@@ -135,6 +146,13 @@ pub fn plan_keeps_secrets(
   claim result
 
   replies_match(db, other, saved => visits.plan_of(user, saved, her, number))
+}
+
+pub fn shifts_keep_secrets(db: State, other: State, user: User, now: Now, her: Text) -> ProofOnly<Bool> fails nothing {
+  proved require differ_only_in_secrets(db, other, user)
+  claim result
+
+  replies_match(db, other, saved => shifts.of_client(user, saved, now, her))
 }
 
 // A proof can't tell that a walk finds the same rows in two tables. But each of these lists is in

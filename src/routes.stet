@@ -10,6 +10,7 @@ import ./journal
 import ./offers
 import ./reset
 import ./sharing
+import ./shifts
 import ./state { database }
 import ./task_list
 import ./team
@@ -32,6 +33,7 @@ pub fn add(edit router: backend.Router) {
   offers.add_routes(edit router)
   reset.add_routes(edit router)
   sharing.add_routes(edit router)
+  shifts.add_routes(edit router)
   task_list.add_routes(edit router)
   team.add_routes(edit router)
   visits.add_routes(edit router)

@@ -174,6 +174,13 @@ fn people_and_visits_stay(before: State, after: State) -> Bool {
   after.people.all_changes(before.people, (_, _, _) => false)
     and after.teams.all_changes(before.teams, (_, _, _) => false)
     and after.visits.all_changes(before.visits, (_, _, _) => false)
+    and after.schedules.all_changes(before.schedules, (_, _, _) => false)
+}
+
+pub fn schedules_are_own(before: State, after: State, author: Str) -> Bool {
+  after.schedules.all_changes(before.schedules, (id, _, new_row) => {
+    id == author and (new_row is none or new_row?.owner == author)
+  })
 }
 
 pub fn visit_changes_are_allowed(before: State, after: State, author: Str) -> Bool {

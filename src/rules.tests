@@ -5,6 +5,7 @@ import server/private_rows { Private }
 import server/saved_state
 import ../share/marks { Mark }
 import ../share/roles { Role }
+import ../share/schedules { Schedule }
 import ../share/support { Support }
 import ./check_in { nth_day }
 import ./visit_plan { Status }
@@ -278,7 +279,7 @@ test "a change of support is saved with its decision" {
 }
 
 // Each of these is a change that she could make by itself.
-type Trace = helps | order | put_away | new_task | name | invitation | reply
+type Trace = helps | order | put_away | new_task | name | invitation | reply | day_off
 
 fn leave_trace(edit db: State, shown: Trace) {
   match shown {
@@ -289,6 +290,7 @@ fn leave_trace(edit db: State, shown: Trace) {
     :name => _ = db.people.update("maya", saved => { saved.name = "May" })
     :invitation => set_seat(edit db, :supervisor, :nobody)
     :reply => set_visit(edit db, :confirmed)
+    :day_off => set_day_off(edit db)
   }
 }
 
@@ -327,6 +329,19 @@ test "a decision changes nothing but her support" {
       leave_trace(edit db, shown)
     }) == "a decision changes nothing but her support"
   }
+}
+
+// This is the day of her visit.
+fn set_day_off(edit db: State, owner: Str = "maya") {
+  var schedule = Schedule {}
+  schedule.dates[nth_day(1)] = []
+  db.schedules.put("maya", Private(owner, schedule))
+}
+
+test "only she can change her shifts" {
+  expect objection("maya", db => set_day_off(edit db)) is none
+  (author, owner) = each(("dana", "maya"), ("dana", "dana"), ("maya", "sam"))
+  expect objection(author, db => set_day_off(edit db, owner)) == "only she can change her shifts"
 }
 
 fn set_visit(edit db: State, status: Status, hour: Int = 10, term: Int = 0) {

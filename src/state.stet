@@ -7,6 +7,7 @@ import server/saved_state
 import server/store
 import ../share/marks { Mark }
 import ../share/roles { Role, Seat }
+import ../share/schedules { Schedule }
 import ../share/support { Support }
 import ./over_time
 import ./rules
@@ -142,6 +143,7 @@ pub type State {
     store.Table(),
   // These are kept apart from the visits, so that a coach can't tell which she has cleared away.
   pub cleared_visits: store.Table<(Text, Int), ()> = store.Table(),
+  pub schedules: store.Table<Text, Private<Schedule>> = store.Table(),
 }
 
 pub State is store.Tables
@@ -181,6 +183,7 @@ pub State is saved_state.Stored {
       decisions: _,
       visits: _,
       cleared_visits: _,
+      schedules: _,
     } = after
 
     reader = private_rows.read_as(tx.user_id)
@@ -273,6 +276,12 @@ pub State is saved_state.Stored {
       rules.new_support_is_decided(before, after, reader),
     )
     proved require kept_decided
+
+    kept_own_shifts = tx.keeps_rule(
+      "only she can change her shifts",
+      rules.schedules_are_own(before, after, tx.user_id),
+    )
+    proved require kept_own_shifts
 
     kept_visits = tx.keeps_rule(
       "only her coach plans a visit, and only she replies to it",
