@@ -7,9 +7,12 @@ import ../share/schedules { DayShifts, max_days_ahead, Schedule, UsualWeek }
 import ./access { Employee }
 import ./state { State }
 
-export query mine(user: User, db: State, now: Now) -> Schedule {
+pub data OwnShifts { schedule: Schedule, today: Date }
+
+export query mine(user: User, db: State, now: Now) -> OwnShifts {
   me = access.as_employee(db, user)
-  without_old_dates(me.schedule(db), me.today(now))
+  today = me.today(now)
+  OwnShifts { schedule: without_old_dates(me.schedule(db), today), today }
 }
 
 export query of_client(user: User, db: State, now: Now, employee_id: Text) -> Schedule {

@@ -1,3 +1,4 @@
+import test_tabs { BrowserTab, css }
 import time { TimeOfDay }
 import server/scenarios { TestClient, kill, start, wait }
 import ../share/schedules { Shift }
@@ -22,7 +23,7 @@ pub fn mayas_week() -> UsualWeek {
 }
 
 pub fn set_usual_week(employee: TestClient, week: UsualWeek) {
-  was = employee.send(Server.shifts.mine()).usual
+  was = employee.send(Server.shifts.mine()).schedule.usual
   _ = employee.send(Server.shifts.set_week(Edit.of(was, week)))
 }
 
@@ -51,7 +52,7 @@ test "her shifts are kept, and are shown to her coach of the time and nobody els
 
     var expected = Schedule { usual: mayas_week() }
     expected.dates[nth_day(2)] = [shift(14, 18)]
-    expect maya.send(Server.shifts.mine()) == expected
+    expect maya.send(Server.shifts.mine()).schedule == expected
     expect dana.send(Server.shifts.of_client(id)) == expected
     dismiss(maya, :coach)
     _ = add_to_team(maya, :coach, "noor", noor)
@@ -98,7 +99,7 @@ test "she can set a date from her today to 366 days ahead" {
     set_day_end(maya, 0)
     expect maya.send(Server.shifts.undo_date(nth_day(-1))) fails e and e.message.contains("passed")
     wait(24h)
-    expect maya.send(Server.shifts.mine()).dates.keys() == [nth_day(0)]
+    expect maya.send(Server.shifts.mine()).schedule.dates.keys() == [nth_day(0)]
   })
 }
 
@@ -108,5 +109,56 @@ test "an entry on a day off counts toward her run" {
     take_day_off(maya, 0)
     mark_days(maya, 1, five_days)
     expect maya.send(Server.offers.open()).size == 1
+  })
+}
+
+// ## Through the page
+
+fn add_shift(tab: BrowserTab, day_name: Str, number: Int, starts: Str, ends: Str) {
+  tab.click("Add a shift: {day_name}")
+  tab.type("Starts: {day_name}, shift {number}", starts)
+  tab.type("Ends: {day_name}, shift {number}", ends)
+}
+
+test "she lists her usual week, and her coach reads it" with test_tabs {
+  play(() => {
+    Scene { maya, dana, id } = coached()
+    (hers, theirs) = (maya.open_tab("/visits"), dana.open_tab("/employees/{id}"))
+    expect theirs.is_visible("They haven't listed a usual week.")
+    hers.click("My shifts")
+    add_shift(hers, "Tuesday", 1, "15:00", "17:30")
+    add_shift(hers, "Tuesday", 2, "09:00", "09:00")
+    expect not hers.is_visible("Add a shift: Tuesday")
+    add_shift(hers, "Sunday", 1, "22:00", "02:00")
+    hers.click("Save my usual week")
+    expect hers.has_text(css("main"), "A shift can't end at the time that it starts.")
+    hers.type("Ends: Tuesday, shift 2", "13:00")
+    hers.click("Save my usual week")
+    wait(4s)
+    expect theirs.texts(css("#shifts li")) == [
+      "Tuesdays 9:00 AM to 1:00 PM, and 3:00 PM to 5:30 PM",
+      "Sundays 10:00 PM to 2:00 AM the next day",
+    ]
+
+    hers.reload()
+    hers.click("Remove: Tuesday, shift 1")
+    hers.click("Save my usual week")
+    expect maya.send(Server.shifts.mine()).schedule.usual[1] == [shift(9, 13)]
+  })
+}
+
+test "she makes one date a day off, gives another a shift, and undoes the first" with test_tabs {
+  play(() => {
+    Scene { maya, dana, id } = coached()
+    tab = maya.open_tab("/visits/shifts")
+    tab.type("Date", "2027-03-04")
+    add_shift(tab, "That date", 1, "14:00", "18:00")
+    tab.click("Save these shifts")
+    tab.type("Date", "2027-03-03")
+    tab.click("Make it a day off")
+    expect dana.open_tab("/employees/{id}").texts(css("#shifts li"))
+      == ["Wednesday, March 3, 2027 Day off", "Thursday, March 4, 2027 2:00 PM to 6:00 PM"]
+    tab.click("Undo: Wednesday, March 3, 2027")
+    expect tab.texts(css("#set-dates li > div")) == ["Thursday, March 4, 2027 2:00 PM to 6:00 PM"]
   })
 }

@@ -10,6 +10,7 @@ import ./clients_screen
 import ./home_screen
 import ./journal_screen
 import ./reset_screens
+import ./shifts_screen
 import ./supervisor_screen
 import ./task_screen
 import ./tasks_screen

@@ -5,17 +5,20 @@ import time { Date }
 import extra/data_table { DataTable }
 import ../../share/marks { recent_days }
 import ../../src/coaching { CoachedTask, SharedEntry }
+import ../../src/shifts
 import ../../src/visits
 import ./layout { BackLink, Shell }
 import ./mark_parts { entry_columns, MarkBadge }
 import ./membership { LeaveButton }
 import ./need_parts { DayStrip, NeedBadge, StripLegend }
+import ./shift_parts { ShiftsCard }
 import ./support_parts { SupportLevel, WhatHelps }
 import ./visits_screens { CoachVisits }
 
 view ClientScreen(id: Text) at "/employees/{id}" in Shell {
   live client = await Server.coaching.one_client(id)
   live entries = await Server.coaching.shared_entries(id)
+  live schedule = await Server.shifts.of_client(id)
   live agenda = await Server.visits.agenda()
   live coming = @agenda.filter(it => it.booking.employee_id == id and not it.is_over)
 
@@ -43,6 +46,7 @@ view ClientScreen(id: Text) at "/employees/{id}" in Shell {
       <h2>"Coming up"</h2>
       if @coming.is_empty() { <p class="empty">"No visits are planned."</p> }
       <CoachVisits visits={@coming}/>
+      <ShiftsCard schedule={@schedule} today={@client.today}/>
     </aside>
   </div>
   <section>

@@ -36,13 +36,13 @@ view TeamScreen() at "/team" in Shell {
 }
 
 table can_see(seat: Seat) -> Str {
-  :coach      => "Sees your tasks, their support, and entries that you share."
+  :coach      => "Sees your tasks, their support, your shifts, and entries that you share."
   :supervisor => "Sees your tasks and your agreed support."
 }
 
 table cannot_see(seat: Seat) -> Str {
   :coach      => "Never sees your other entries, your runs or your offers."
-  :supervisor => "Never sees your entries, your runs, your offers or your visits."
+  :supervisor => "Never sees your entries, your runs, your offers, your shifts or your visits."
 }
 
 table after_removal(seat: Seat) -> Str {

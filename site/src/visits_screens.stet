@@ -1,4 +1,5 @@
 // The lists of visits: an employee's own, and a coach's agenda.
+import icons { Icon }
 import ../../src/visits { ShownVisit }
 import ./layout { Shell }
 import ./visit_card { ClearAllButton, CoachVisit, EmployeeVisit }
@@ -8,10 +9,13 @@ view MyVisitsScreen() at "/visits" in Shell {
   live canceled = @coming.filter(it => it.booking.status is :canceled).map(it => it.booking.number)
 
   <title>"Visits"</title>
-  <hgroup>
-    <h1>"Visits from your job coach"</h1>
-    <p>"When each one is, and which tasks it is about."</p>
-  </hgroup>
+  <header>
+    <hgroup>
+      <h1>"Visits from your job coach"</h1>
+      <p>"When each one is, and which tasks it is about."</p>
+    </hgroup>
+    <a class="button" href="/visits/shifts"><Icon name={icons.clock}/>"My shifts"</a>
+  </header>
   if @coming.is_empty() { <p class="empty">"No visits are planned."</p> }
   <ClearAllButton numbers={@canceled}/>
   <div class="tiles">
