@@ -2,6 +2,7 @@
 // after it, and `State.rules` calls them all. `author` is the id of whoever made the change.
 import server/private_rows { Private, Reader }
 import ../share/roles { Seat }
+import ../share/schedules { Schedule }
 import ./limits
 import ./runs
 import ./state { Decision, Entry, Holder, State, Task, Team, Visit }
@@ -201,6 +202,16 @@ pub fn visit_changes_are_allowed(before: State, after: State, author: Str) -> Bo
 
 fn is_reply(was: Visit, now: Visit) -> Bool {
   was.status != :canceled and was.term == now.term and was.plan == now.plan
+}
+
+// A visit that no longer fits can still be canceled, and she can ask for another time.
+pub fn visits_are_within_shifts(before: State, after: State) -> Bool {
+  after.visits.all_changes(before.visits, (key, old_row, new_row) => {
+    reader = private_rows.read_as(key.0)
+    now = new_row?.read(reader) else return true
+    if old_row?.read(reader)?.plan == now.plan and now.status != :confirmed { return true }
+    now.plan.fits(after.schedules.get(key.0)?.read(reader) else Schedule {})
+  })
 }
 
 pub fn cleared_visits_are_canceled(before: State, after: State, author: Reader) -> Bool {

@@ -370,6 +370,19 @@ test "only her coach plans a visit, and only she replies to it" {
   ) == rule
 }
 
+test "no visit is planned, moved or confirmed outside her shifts" {
+  rule = "no visit is planned, moved or confirmed outside her shifts"
+  expect on_her_day_off("dana", db => add_one(edit db, :visits)) == rule
+  expect on_her_day_off("dana", db => set_visit(edit db, :changed, hour: 11)) == rule
+  expect on_her_day_off("maya", db => set_visit(edit db, :confirmed)) == rule
+  expect on_her_day_off("maya", db => set_visit(edit db, :other_time_wanted)) is none
+  expect on_her_day_off("dana", db => set_visit(edit db, :canceled)) is none
+}
+
+fn on_her_day_off(author: Str, make_edit: fn(edit State)) -> Text? {
+  objection(author, make_edit, given: db => set_day_off(edit db))
+}
+
 test "only she clears a visit away, once it's canceled, and for good" {
   rule = "only she clears a visit away, once it's canceled, and for good"
   expect objection("maya", db => clear_visit(edit db)) == rule

@@ -1,3 +1,4 @@
+import calls { Seen }
 import test_tabs { BrowserTab, css }
 import time { TimeOfDay }
 import server/scenarios { TestClient, kill, start, wait }
@@ -7,7 +8,10 @@ import ./check_in { mark_days, nth_day }
 import ./coaching { coached, Scene }
 import ./main { play }
 import ./offers { five_days }
+import ./task_list { add_task }
 import ./team { add_to_team, dismiss }
+import ./visit_plan { Plan }
+import ./visits { next_visit, plan_at }
 
 with scenarios
 
@@ -112,7 +116,94 @@ test "an entry on a day off counts toward her run" {
   })
 }
 
+// ## Visits
+
+fn can_plan(coach: TestClient, id: Str, plan: Plan) -> Bool {
+  coach.send(Server.visits.add(id, plan)) catch e {
+    expect e.message.contains("outside their shift hours")
+    return false
+  }
+
+  true
+}
+
+test "a visit that's planned or changed has to lie within one shift" {
+  play(() => {
+    Scene { maya, dana, id } = on_shifts()
+    for plan in [
+      plan_at(1, 12, 1), plan_at(1, 8, 59), plan_at(2, 10), plan_at(7, 1, 1), plan_at(6, 0, 30),
+    ] {
+      expect not can_plan(dana, id, plan)
+    }
+
+    for plan in [plan_at(1, 12), plan_at(1, 9), plan_at(7, 0, 30), plan_at(6, 23, 30)] {
+      expect can_plan(dana, id, plan)
+    }
+
+    moving = Server.visits.change(id, 1, Edit.of(plan_at(1, 12), plan_at(1, 12, 1)))
+    expect dana.send(moving) fails e and e.message.contains("outside their shift hours")
+    maya.send(Server.shifts.set_date(nth_day(3), [shift(14, 16), shift(16, 18)]))
+    expect [plan_at(3, 10), plan_at(3, 15, 30), plan_at(3, 16)].map(it => can_plan(dana, id, it))
+      == [false, false, true]
+  })
+}
+
+test "with no usual week, only the dates that he has set rule a visit out" {
+  play(() => {
+    (leo, dana) = (joined("leo"), joined("dana", :coach))
+    (_, id) = (add_task(leo, "Till"), add_to_team(leo, :coach, "dana", dana))
+    take_day_off(leo, 2)
+    leo.send(Server.shifts.set_date(nth_day(3), [shift(14, 18)]))
+    for plan in [plan_at(2, 0), plan_at(2, 14), plan_at(3, 10)] {
+      expect not can_plan(dana, id, plan)
+    }
+
+    for plan in [plan_at(1, 19), plan_at(1, 23, 30), plan_at(3, 14)] {
+      expect can_plan(dana, id, plan)
+    }
+  })
+}
+
 // ## Through the page
+
+test "a day off marks a visit as outside shift hours for both, until she undoes it" with test_tabs {
+  play(() => {
+    Scene { maya, dana, id } = on_shifts()
+    theirs = dana.open_tab("/employees/{id}/new-visit")
+    expect theirs.count(css("#shifts li")) == 3
+    expect theirs.is_visible("Shifts on Tuesday, Mar 2: 9:00 AM to 1:00 PM.")
+    theirs.type("Day", "2027-03-08")
+    expect theirs.is_visible(
+      "Shifts on Monday, Mar 8: Day off. From the day before: 10:00 PM to 2:00 AM the next day."
+    )
+    theirs.type("Starts at", "00:30")
+    theirs.click(css(".options input[value='1']"))
+    theirs.click("Plan this visit")
+
+    planned = next_visit(maya)
+    take_day_off(maya, 7)
+    hers = maya.open_tab("/check-in")
+    expect not hers.is_visible("Outside shift hours")
+    take_day_off(maya, 6)
+    wait(4s)
+    expect hers.is_visible("Outside shift hours") and theirs.is_visible("Outside shift hours")
+    yes = "That works: Monday, Mar 8 at 12:30 AM"
+    expect next_visit(maya) == planned and not hers.is_visible(yes)
+    expect maya.send(Server.visits.reply(Seen.of(planned), true)) fails e
+      and e.message.contains("outside your shift hours")
+
+    maya.send(Server.shifts.undo_date(nth_day(6)))
+    wait(4s)
+    hers.click(yes)
+    expect next_visit(maya).status == :confirmed and not theirs.is_visible("Outside shift hours")
+
+    // Her yes stands, and the words go once the visit is off.
+    take_day_off(maya, 6)
+    expect next_visit(maya).status == :confirmed
+    dana.send(Server.visits.cancel(Seen.of(next_visit(maya))))
+    expect not maya.send(Server.visits.mine())[0].is_outside_shifts
+  })
+}
 
 fn add_shift(tab: BrowserTab, day_name: Str, number: Int, starts: Str, ends: Str) {
   tab.click("Add a shift: {day_name}")

@@ -289,6 +289,12 @@ pub State is saved_state.Stored {
     )
     proved require kept_visits
 
+    kept_within_shifts = tx.keeps_rule(
+      "no visit is planned, moved or confirmed outside her shifts",
+      rules.visits_are_within_shifts(before, after),
+    )
+    proved require kept_within_shifts
+
     kept_clearing = tx.keeps_rule(
       "only she clears a visit away, once it's canceled, and for good",
       rules.cleared_visits_are_canceled(before, after, reader),

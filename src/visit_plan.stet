@@ -1,5 +1,6 @@
 // What a coach plans for a visit, and how it stands.
 import time { Date, TimeOfDay }
+import ../share/schedules { Schedule, Shift }
 
 pub type Minutes = Int where 5 <= it <= 720, "Enter from 5 to 720 minutes."
 pub type Message = Text where it.char_count() <= 1_000, "Keep this to 1,000 characters."
@@ -21,4 +22,17 @@ pub fn Plan.end(self) -> Moment { @start() + 1m * @minutes }
 
 pub fn Plan.overlaps(self, other: Plan) -> Bool {
   @start() < other.end() and other.start() < @end()
+}
+
+pub fn Plan.fits(self, schedule: Schedule) -> Bool {
+  that_day = schedule.starting_on(@day) else return true
+  if that_day.any(shift => @is_within(shift, @day)) { return true }
+  eve = @day.plus_days(-1) else return false
+  night_before = schedule.starting_on(eve) else return false
+  night_before.any(shift => @is_within(shift, eve))
+}
+
+fn Plan.is_within(self, shift: Shift, starts_on: Date) -> Bool {
+  ends = starts_on.at(shift.ends) + if shift.is_overnight() { 24h } else { 0h }
+  starts_on.at(shift.starts) <= @start() and @end() <= ends
 }

@@ -3,6 +3,7 @@ import calls { Edit, Seen }
 import time { Date, TimeOfDay }
 import server/backend { Now, User }
 import server/private_rows { Private }
+import ../share/schedules { Schedule }
 import ./access { Coach, Employee }
 import ./limits
 import ./state { State, Visit }
@@ -11,7 +12,13 @@ import ./visit_plan { Plan, Status }
 // What a reply or a cancellation depends on.
 pub data Booking { employee_id: Text, number: Int, plan: Plan, status: Status }
 
-pub data ShownVisit { booking: Booking, employee_name: Text, task_names: List<Text>, is_over: Bool }
+pub data ShownVisit {
+  booking: Booking,
+  employee_name: Text,
+  task_names: List<Text>,
+  is_over: Bool,
+  is_outside_shifts: Bool,
+}
 
 fn Booking.new(employee_id: Str, number: Int, saved: Visit) -> Booking {
   Booking { employee_id, number, plan: saved.plan, status: saved.status }
@@ -22,8 +29,11 @@ fn shown(
   employee_name: Str,
   task_names: List<Text>,
   clock: Moment,
+  schedule: Schedule,
 ) -> ShownVisit {
-  ShownVisit { booking, employee_name, task_names, is_over: booking.plan.end() <= clock }
+  is_over = booking.plan.end() <= clock
+  is_outside_shifts = not (is_over or booking.status == :canceled or booking.plan.fits(schedule))
+  ShownVisit { booking, employee_name, task_names, is_over, is_outside_shifts }
 }
 
 fn check_is_open(saved: Visit, clock: Moment) {
@@ -38,9 +48,11 @@ export query agenda(user: User, db: State, now: Now) -> List<ShownVisit> {
   var visits = List<ShownVisit>()
   for coach in access.teams_coached(db, user) {
     (name, clock) = (coach.as_teammate().employee_name(db), coach.employee_clock(db, now))
+    schedule = coach.schedule(db)
     for (number, saved) in coach.visits(db) {
       task_names = saved.plan.task_numbers.map(it => coach.task(db, it).name)
-      visits.push(shown(Booking(coach.employee_id, number, saved), name, task_names, clock))
+      booking = Booking(coach.employee_id, number, saved)
+      visits.push(shown(booking, name, task_names, clock, schedule))
     }
   }
 
@@ -105,6 +117,10 @@ fn check_plan(db: State, coach: Coach, plan: Plan, now: Moment, planned_before: 
     fail calls.invalid("That time has already passed.")
   }
 
+  if not plan.fits(coach.schedule(db)) {
+    fail calls.invalid("That is outside their shift hours. A visit has to fit within one shift.")
+  }
+
   if plan.task_numbers.is_empty() {
     fail calls.invalid("Choose at least one task for the visit.")
   }
@@ -142,15 +158,18 @@ fn to_come(db: State, me: Employee, clock: Moment) -> List<Booking> {
     .sorted_by(it => it.plan.start())
 }
 
-fn shown_to_her(db: State, me: Employee, booking: Booking, clock: Moment) -> ShownVisit {
-  task_names = booking.plan.task_numbers.map(it => me.task(db, it).name)
-  shown(booking, me.as_teammate().employee_name(db), task_names, clock)
+fn shown_to_her(db: State, me: Employee, bookings: [Booking], clock: Moment) -> List<ShownVisit> {
+  (name, schedule) = (me.as_teammate().employee_name(db), me.schedule(db))
+  bookings.map(booking => {
+    task_names = booking.plan.task_numbers.map(it => me.task(db, it).name)
+    shown(booking, name, task_names, clock, schedule)
+  })
 }
 
 export query mine(user: User, db: State, now: Now) -> List<ShownVisit> {
   me = access.as_employee(db, user)
   clock = me.clock(now)
-  to_come(db, me, clock).map(it => shown_to_her(db, me, it, clock))
+  shown_to_her(db, me, to_come(db, me, clock), clock)
 }
 
 // This has only its time, so that thousands of them can't keep her check-in from loading.
@@ -163,7 +182,7 @@ export query coming_up(user: User, db: State, now: Now) -> ComingUp {
   me = access.as_employee(db, user)
   clock = me.clock(now)
   ComingUp {
-    next: next_two(db, me, clock).map(it => shown_to_her(db, me, it, clock)),
+    next: shown_to_her(db, me, next_two(db, me, clock), clock),
     canceled: to_come(db, me, clock).filter(it => it.status == :canceled).map(it => CanceledVisit {
       number: it.number,
       day: it.plan.day,
@@ -214,6 +233,10 @@ export mutation reply(user: User, edit db: State, now: Now, seen: Seen<Booking>,
   saved = me.visit(db, number)
   check_is_open(as_it_stands(db, me, saved), me.clock(now))
   seen.check_unchanged(Booking(me.id, number, saved))
+  if suits_her and not saved.plan.fits(me.schedule(db)) {
+    fail calls.invalid("That visit is outside your shift hours, so you can't say yes to it.")
+  }
+
   status: Status = if suits_her { :confirmed } else { :other_time_wanted }
   db.visits.put((me.id, number), Private(me.id, Visit { ..saved, status }))
 }

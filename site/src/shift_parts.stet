@@ -2,6 +2,7 @@
 import locale
 import time { Date }
 import ../../share/schedules { Schedule, Shift }
+import ./dates { long_day }
 
 pub const weekdays: [Str] = [
   "Monday", "Tuesday", "Wednesday", "Thursday", "Friday", "Saturday", "Sunday",
@@ -53,4 +54,20 @@ pub view ShiftsCard(schedule: Schedule, today: Date) {
       </details>
     }
   </div>
+}
+
+// The shifts that a visit on that day could be in.
+pub view ShiftsOnDay(schedule: Schedule, day: Date?) {
+  <p class="small-print shifts-on-day" role="status">
+    if day is some(chosen) { {shifts_on(schedule, chosen)} }
+  </p>
+}
+
+fn shifts_on(schedule: Schedule, day: Date) -> Text {
+  shifts = schedule.starting_on(day)
+    else return "No shifts are listed for {long_day(day)}, so any time can be chosen."
+  that_day: Text = "Shifts on {long_day(day)}: {hours(shifts)}."
+  eve = day.plus_days(-1) else return that_day
+  overnight = (schedule.starting_on(eve) else []).filter(it => it.is_overnight())
+  if overnight.is_empty() { that_day } else { "{that_day} From the day before: {hours(overnight)}." }
 }

@@ -46,7 +46,7 @@ pub view EmployeeVisit(visit: ShownVisit) {
       <ClearAwayButton number={visit.booking.number} subject={when(visit)}/>
     } else {
       <div class="row">
-        if @status is not :confirmed {
+        if @status is not :confirmed and not visit.is_outside_shifts {
           <button
             aria-label="That works: {when(visit)}"
             on.click={await Server.visits.reply(@decision.seen, true)}
@@ -132,6 +132,9 @@ pub view CoachVisit(visit: ShownVisit) {
 view VisitFacts(visit: ShownVisit) {
   live plan = visit.booking.plan
 
+  if visit.is_outside_shifts {
+    <div><span class="badge warning outside">"Outside shift hours"</span></div>
+  }
   <div class="facts">
     <VisitTime day={@plan.day} starts={@plan.starts} minutes={@plan.minutes}/>
     for name in visit.task_names { <p><Icon name={icons.list_checks}/>{name}</p> }

@@ -2,11 +2,14 @@
 import editing { Draft }
 import router
 import time { TimeOfDay }
+import ../../share/schedules { Schedule }
 import ../../src/coaching { Client }
+import ../../src/shifts
 import ../../src/visit_plan { Plan }
 import ../../src/visits { ShownVisit }
 import ./layout { Field, Shell }
 import ./need_parts { NeedBadge }
+import ./shift_parts { ShiftsCard, ShiftsOnDay }
 
 // An hour tomorrow morning, for the tasks where she has needed help or a reminder.
 fn suggested_plan(client: Client) -> Plan {
@@ -23,6 +26,7 @@ fn suggested_plan(client: Client) -> Plan {
 
 view NewVisitScreen(id: Text) at "/employees/{id}/new-visit" in Shell {
   live client = await Server.coaching.one_client(id)
+  live schedule = await Server.shifts.of_client(id)
   var draft = Draft<Plan>.blank().preset((edit new) => new.set(suggested_plan(@client)))
 
   <title>"Plan a visit"</title>
@@ -30,25 +34,29 @@ view NewVisitScreen(id: Text) at "/employees/{id}/new-visit" in Shell {
     <h1>"Plan a visit with {@client.name}"</h1>
     <p>"They will see all of this, and can ask for another time. Their supervisor won't see it."</p>
   </hgroup>
-  <form
-    class="card reading-width"
-    edits={edit @draft}
-    key={id}
-    on.submit={
-      await Server.visits.add(id, form)
-      router.push("/employees/{id}")
-    }
-  >
-    <PlanFields plan={edit @draft} client={@client}/>
-    <footer>
-      <button class="primary">"Plan this visit"</button>
-      <button type="button" on.click={router.push("/employees/{id}")}>"Go back"</button>
-    </footer>
-  </form>
+  <div class="with-aside">
+    <form
+      class="card"
+      edits={edit @draft}
+      key={id}
+      on.submit={
+        await Server.visits.add(id, form)
+        router.push("/employees/{id}")
+      }
+    >
+      <PlanFields plan={edit @draft} client={@client} schedule={@schedule}/>
+      <footer>
+        <button class="primary">"Plan this visit"</button>
+        <button type="button" on.click={router.push("/employees/{id}")}>"Go back"</button>
+      </footer>
+    </form>
+    <aside><ShiftsCard schedule={@schedule} today={@client.today}/></aside>
+  </div>
 }
 
 view ChangeVisitScreen(id: Text, number: Int) at "/employees/{id}/visits/{number}" in Shell {
   live client = await Server.coaching.one_client(id)
+  live schedule = await Server.shifts.of_client(id)
   live plan = await Server.visits.plan_of(id, number)
   live agenda = await Server.visits.agenda()
   live put_away = put_away_since(@agenda, @client, number)
@@ -59,21 +67,24 @@ view ChangeVisitScreen(id: Text, number: Int) at "/employees/{id}/visits/{number
     <h1>"Change the visit with {@client.name}"</h1>
     <p>"They will see that it has changed, and be asked whether it still works."</p>
   </hgroup>
-  <form
-    class="card reading-width"
-    edits={edit @draft}
-    key={number}
-    on.submit={
-      await Server.visits.change(id, number, form)
-      router.push("/employees/{id}")
-    }
-  >
-    <PlanFields plan={edit @draft} client={@client} put_away={@put_away}/>
-    <footer>
-      <button class="primary">"Save changes"</button>
-      <button type="button" on.click={router.push("/employees/{id}")}>"Go back"</button>
-    </footer>
-  </form>
+  <div class="with-aside">
+    <form
+      class="card"
+      edits={edit @draft}
+      key={number}
+      on.submit={
+        await Server.visits.change(id, number, form)
+        router.push("/employees/{id}")
+      }
+    >
+      <PlanFields plan={edit @draft} client={@client} schedule={@schedule} put_away={@put_away}/>
+      <footer>
+        <button class="primary">"Save changes"</button>
+        <button type="button" on.click={router.push("/employees/{id}")}>"Go back"</button>
+      </footer>
+    </form>
+    <aside><ShiftsCard schedule={@schedule} today={@client.today}/></aside>
+  </div>
 }
 
 // A task that's in a saved visit, and that she has since put away. It may stay in that visit.
@@ -90,7 +101,7 @@ fn put_away_since(agenda: [ShownVisit], client: Client, number: Int) -> List<Put
     .filter(planned => not client.tasks.any(it => it.number == planned.number))
 }
 
-view PlanFields(edit plan: Draft<Plan>, client: Client, put_away: List<PutAwayTask> = []) {
+view PlanFields(edit plan: Draft<Plan>, client: Client, schedule: Schedule, put_away: List<PutAwayTask> = []) {
   live with_boxes = client.tasks.map(it => it.number) + put_away.map(it => it.number)
 
   // If she puts a task away meanwhile, its box goes, and the coach would have no way to untick it.
@@ -107,6 +118,7 @@ view PlanFields(edit plan: Draft<Plan>, client: Client, put_away: List<PutAwayTa
     <Field label="Starts at" type="time" value={edit @plan.starts} required/>
     <Field label="Minutes" type="number" value={edit @plan.minutes} required/>
   </div>
+  <ShiftsOnDay schedule={schedule} day={@plan.day.value()}/>
   <fieldset class="options">
     <legend>"Tasks to work on"</legend>
     for coached in client.tasks {

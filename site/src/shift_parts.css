@@ -1,0 +1,1 @@
+.shifts-on-day { margin: 0 }
