@@ -9,6 +9,7 @@ import ./check_in { add_note, mark_days, nth_day }
 import ./coaching
 import ./main { play }
 import ./offers { answer_offer, five_days }
+import ./series
 import ./sharing { share_days }
 import ./shifts { set_usual_week, shift, take_day_off }
 import ./task_list { add_task }
@@ -47,6 +48,7 @@ test "no request breaks a rule or panics while she has offers and entries to sha
 
 const not_about_offers: List<Str> = [
   "POST /_calls/reset/set_password",
+  "POST /_calls/series/add",
   "POST /_calls/team/leave",
   "POST /_calls/team/respond",
   "POST /_calls/visits/add",
@@ -120,7 +122,7 @@ const not_for_supervisors = """
 
 const not_for_coaches: Text = not_for_supervisors + " " + """
   /_calls/coaching/* /_calls/visits/agenda /_calls/visits/plan_of /_calls/visits/add
-  /_calls/visits/change /_calls/visits/cancel /_calls/shifts/of_client
+  /_calls/visits/change /_calls/visits/cancel /_calls/shifts/of_client /_calls/series/add
   """
 
 // This is called for each of two employees, on one server.
@@ -178,4 +180,5 @@ fn add_visits(employee: TestClient, coach: TestClient, id: Str, name: Str) {
   changed = copy employee.send(Server.visits.mine())[1].booking
   employee.send(Server.visits.reply(Seen.of(changed), false))
   employee.send(Server.visits.clear_away([1]))
+  _ = coach.send(Server.series.add(id, plan_at(8, 10), 2))
 }

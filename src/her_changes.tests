@@ -18,7 +18,7 @@ const proved = """
   """
 
 // These are her coach's, and have a proof in privacy.stet.
-const by_her_coach = "visits/add visits/change visits/cancel"
+const by_her_coach = "visits/add visits/change visits/cancel series/add"
 
 // A proof can't follow these through Stet's sign-in, so they're tested below.
 const about_signing_in = """

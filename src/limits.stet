@@ -31,8 +31,8 @@ pub fn check_room_for_note(count: Int) {
   }
 }
 
-pub fn check_room_for_visit(count: Int) {
-  if count >= max_visits {
+pub fn check_room_for_visits(count: Int, more: Int) {
+  if count > max_visits - more {
     fail calls.invalid(
       "You can plan up to {max_visits.with_commas()} visits for one person, counting those that are over or canceled."
     )

@@ -11,7 +11,9 @@ import ./account { joined }
 import ./main { play }
 import ./check_in { nth_day }
 import ./offers
+import ./series
 import ./sharing { Sharing }
+import ./shifts
 import ./state { Entry, Person, State, Task, Team, Visit }
 import ./task_list { Details }
 import ./visits { plan_at }
@@ -146,6 +148,30 @@ test "a coach may plan 2,000 visits for her, counting from when they joined" {
   visits.clear_away(user("maya"), edit db, [2_002])
   expect plan(edit db, "maya", 12) fails calls.CallError(e) and e.message.contains("2,000 visits")
   plan(edit db, "leo", 12)
+}
+
+test "a series is refused whole if the weeks that fit would pass the limit" {
+  var db = small_state()
+  fill_visits(edit db, 1_998)
+  expect series.add(user("dana"), edit db, now(), "maya", plan_at(1, 10), 3) fails calls.CallError(
+    e
+  ) and e.message.contains("2,000 visits")
+  expect db.visits.size() == 1_998
+
+  has_day_off = each(false, true)
+  if has_day_off {
+    shifts.set_date(user("maya"), edit db, now(), nth_day(8), [])
+  }
+
+  _ = series.add(
+    user("dana"),
+    edit db,
+    now(),
+    "maya",
+    plan_at(1, 10),
+    if has_day_off { 3 } else { 2 },
+  )
+  expect db.visits.size() == 2_000
 }
 
 test "at or over every limit, whatever adds nothing still works" {

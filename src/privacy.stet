@@ -8,6 +8,7 @@ import server/backend { Now, User }
 import ./access { Coach, Teammate }
 import ./agreed
 import ./coaching
+import ./series { Weeks }
 import ./shifts
 import ./state { State }
 import ./visit_plan { Plan }
@@ -193,7 +194,9 @@ proof fn same_entries(db: State, other: State, user: User) {
 
 // ## Planning visits
 
-pub type Planning = add(Plan) | change(number: Int, edited: Edit<Plan>) | cancel(Seen<Booking>)
+pub type Planning = add(Plan) | change(number: Int, edited: Edit<Plan>) | cancel(Seen<Booking>) | add_series(plan: Plan, weeks: Weeks)
+
+type Told = done | saved(Plan) | skipped(List<Date>)
 
 // Whether a visit is refused, and what's saved, doesn't depend on any entry or decision, or on
 // which visits she has cleared away.
@@ -219,12 +222,13 @@ pub fn planning_ignores_entries(
   proof_only(identical(before, after) and identical(db.visits.contents(), other.visits.contents()))
 }
 
-fn plan_visit(edit db: State, user: User, now: Now, her: Text, planning: Planning) -> Plan? {
+fn plan_visit(edit db: State, user: User, now: Now, her: Text, planning: Planning) -> Told {
   match planning {
     :add(plan) => visits.add(user, edit db, now, her, plan)
-    :change(number, edited) => return visits.change(user, edit db, now, her, number, edited)
+    :change(number, edited) => return :saved(visits.change(user, edit db, now, her, number, edited))
     :cancel(seen) => visits.cancel(user, edit db, now, seen)
+    :add_series(plan, weeks) => return :skipped(series.add(user, edit db, now, her, plan, weeks))
   }
 
-  none
+  :done
 }

@@ -9,6 +9,7 @@ import ./coaching
 import ./journal
 import ./offers
 import ./reset
+import ./series
 import ./sharing
 import ./shifts
 import ./state { database }
@@ -32,6 +33,7 @@ pub fn add(edit router: backend.Router) {
   journal.add_routes(edit router)
   offers.add_routes(edit router)
   reset.add_routes(edit router)
+  series.add_routes(edit router)
   sharing.add_routes(edit router)
   shifts.add_routes(edit router)
   task_list.add_routes(edit router)

@@ -64,12 +64,18 @@ export query plan_of(user: User, db: State, employee_id: Text, number: Int) -> P
 }
 
 export mutation add(user: User, edit db: State, now: Now, employee_id: Text, plan: Plan) {
+  propose(user, edit db, now, employee_id, plan, none)
+}
+
+pub fn next_number(db: State, employee_id: Str) -> Int { db.visits.count_under(employee_id) + 1 }
+
+pub fn propose(user: User, edit db: State, now: Moment, employee_id: Text, plan: Plan, series: Int?) {
   coach = access.as_coach(db, user, employee_id)
-  limits.check_room_for_visit(coach.visit_count(db))
-  number = db.visits.count_under(employee_id) + 1
+  limits.check_room_for_visits(coach.visit_count(db), 1)
+  number = next_number(db, employee_id)
   check_plan(db, coach, plan, now, [])
   check_is_free(db, user, employee_id, number, plan)
-  visit = Visit { term: coach.term, plan, status: :proposed }
+  visit = Visit { term: coach.term, plan, status: :proposed, series }
   db.visits.insert((employee_id, number), Private(employee_id, visit))
 }
 
@@ -120,6 +126,12 @@ fn check_plan(db: State, coach: Coach, plan: Plan, now: Moment, planned_before: 
   if not plan.fits(coach.schedule(db)) {
     fail calls.invalid("That is outside their shift hours. A visit has to fit within one shift.")
   }
+
+  check_tasks(db, coach, plan, planned_before)
+}
+
+pub fn check_tasks(db: State, coach: Coach, plan: Plan, planned_before: [Int]) {
+  proved require coach.holds_seat(db)
 
   if plan.task_numbers.is_empty() {
     fail calls.invalid("Choose at least one task for the visit.")

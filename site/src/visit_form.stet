@@ -1,12 +1,15 @@
 // The screens where a coach plans a visit, and changes one.
 import editing { Draft }
 import router
-import time { TimeOfDay }
+import time { Date, TimeOfDay }
+import widgets/toasts
 import ../../share/schedules { Schedule }
 import ../../src/coaching { Client }
+import ../../src/series
 import ../../src/shifts
 import ../../src/visit_plan { Plan }
 import ../../src/visits { ShownVisit }
+import ./dates { long_day }
 import ./layout { Field, Shell }
 import ./need_parts { NeedBadge }
 import ./shift_parts { ShiftsCard, ShiftsOnDay }
@@ -28,6 +31,7 @@ view NewVisitScreen(id: Text) at "/employees/{id}/new-visit" in Shell {
   live client = await Server.coaching.one_client(id)
   live schedule = await Server.shifts.of_client(id)
   var draft = Draft<Plan>.blank().preset((edit new) => new.set(suggested_plan(@client)))
+  var repeats = false
 
   <title>"Plan a visit"</title>
   <hgroup>
@@ -40,18 +44,33 @@ view NewVisitScreen(id: Text) at "/employees/{id}/new-visit" in Shell {
       edits={edit @draft}
       key={id}
       on.submit={
-        await Server.visits.add(id, form)
+        if @repeats {
+          tell_of_skipped(await Server.series.add(id, form))
+        } else {
+          await Server.visits.add(id, form)
+        }
         router.push("/employees/{id}")
       }
     >
       <PlanFields plan={edit @draft} client={@client} schedule={@schedule}/>
+      <label><input type="checkbox" checked={edit @repeats}/>"Repeat every week"</label>
+      if @repeats {
+        <Field label="Number of weeks, counting the first" name="weeks" type="number" value="4" required/>
+      }
       <footer>
-        <button class="primary">"Plan this visit"</button>
+        <button class="primary">if @repeats { "Plan these visits" } else { "Plan this visit" }</button>
         <button type="button" on.click={router.push("/employees/{id}")}>"Go back"</button>
       </footer>
     </form>
     <aside><ShiftsCard schedule={@schedule} today={@client.today}/></aside>
   </div>
+}
+
+// This stays until it's closed, since nothing else lists those dates.
+fn tell_of_skipped(days: [Date]) {
+  if days.is_empty() { return }
+  listed = days.map(day => long_day(day)).join("; ")
+  toasts.show("Skipped, as outside shift hours: {listed}. The other weeks are planned.", duration: 0s)
 }
 
 view ChangeVisitScreen(id: Text, number: Int) at "/employees/{id}/visits/{number}" in Shell {
