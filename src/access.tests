@@ -49,6 +49,8 @@ test "no request breaks a rule or panics while she has offers and entries to sha
 const not_about_offers: List<Str> = [
   "POST /_calls/reset/set_password",
   "POST /_calls/series/add",
+  "POST /_calls/series/cancel_from",
+  "POST /_calls/series/confirm_all",
   "POST /_calls/team/leave",
   "POST /_calls/team/respond",
   "POST /_calls/visits/add",
@@ -123,6 +125,7 @@ const not_for_supervisors = """
 const not_for_coaches: Text = not_for_supervisors + " " + """
   /_calls/coaching/* /_calls/visits/agenda /_calls/visits/plan_of /_calls/visits/add
   /_calls/visits/change /_calls/visits/cancel /_calls/shifts/of_client /_calls/series/add
+  /_calls/series/cancel_from
   """
 
 // This is called for each of two employees, on one server.
@@ -181,4 +184,7 @@ fn add_visits(employee: TestClient, coach: TestClient, id: Str, name: Str) {
   employee.send(Server.visits.reply(Seen.of(changed), false))
   employee.send(Server.visits.clear_away([1]))
   _ = coach.send(Server.series.add(id, plan_at(8, 10), 2))
+  weeks = employee.send(Server.visits.mine())[1..].map(it => it.booking)
+  _ = employee.send(Server.series.confirm_all(Seen.of([weeks[0]])))
+  coach.send(Server.series.cancel_from(Seen.of(weeks[1])))
 }

@@ -15,6 +15,7 @@ import ./account { Profile }
 import ./check_in { OwnEntry }
 import ./limits
 import ./offers { Offer }
+import ./series
 import ./sharing { Sharing }
 import ./shifts
 import ./state { Entry, Note, State, Task }
@@ -123,6 +124,12 @@ pub fn reply(it: Trial, seen: Seen<Booking>, suits_her: Bool) -> ProofOnly<Bool>
   claim result
 
   it.ignores_entries((edit db) => visits.reply(it.user, edit db, it.now, seen, suits_her))
+}
+
+pub fn confirm_all(it: Trial, seen: Seen<List<Booking>>) -> ProofOnly<Bool> fails nothing {
+  claim result
+
+  it.ignores_entries((edit db) => _ = series.confirm_all(it.user, edit db, it.now, seen))
 }
 
 pub fn clear_away(it: Trial, numbers: List<Int>) -> ProofOnly<Bool> fails nothing {

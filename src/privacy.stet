@@ -195,6 +195,7 @@ proof fn same_entries(db: State, other: State, user: User) {
 // ## Planning visits
 
 pub type Planning = add(Plan) | change(number: Int, edited: Edit<Plan>) | cancel(Seen<Booking>) | add_series(plan: Plan, weeks: Weeks)
+  | cancel_from(Seen<Booking>)
 
 type Told = done | saved(Plan) | skipped(List<Date>)
 
@@ -228,6 +229,7 @@ fn plan_visit(edit db: State, user: User, now: Now, her: Text, planning: Plannin
     :change(number, edited) => return :saved(visits.change(user, edit db, now, her, number, edited))
     :cancel(seen) => visits.cancel(user, edit db, now, seen)
     :add_series(plan, weeks) => return :skipped(series.add(user, edit db, now, her, plan, weeks))
+    :cancel_from(seen) => series.cancel_from(user, edit db, now, seen)
   }
 
   :done

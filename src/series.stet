@@ -1,12 +1,12 @@
 // Weekly visits. Once they're saved, each is an ordinary visit.
-import calls
+import calls { Seen }
 import time { Date }
 import server/backend { Now, User }
 import ./access
 import ./limits
 import ./state { State }
 import ./visit_plan { Plan }
-import ./visits
+import ./visits { Booking }
 
 pub type Weeks = Int where 2 <= it <= 26, "Enter from 2 to 26 weeks."
 
@@ -48,3 +48,35 @@ export mutation add(
 }
 
 fn in_words(day: Date) -> Text { "{time.month_names[day.month - 1]} {day.day}, {day.year}" }
+
+// Cancels a visit, and those of its series that now start after it.
+export mutation cancel_from(user: User, edit db: State, now: Now, seen: Seen<Booking>) {
+  visits.cancel(user, edit db, now, seen)
+  first = seen.value
+  if first.series is none { return }
+  for (number, saved) in access.as_coach(db, user, first.employee_id).visits(db) {
+    is_later = saved.series == first.series and saved.plan.start() > first.plan.start()
+    if is_later and saved.status != :canceled {
+      visits.cancel(user, edit db, now, Seen.of(Booking(first.employee_id, number, saved)))
+    }
+  }
+}
+
+// Says yes to each visit that her screen showed as awaiting her reply. Returns how many it left
+// out, such as one that has since been moved.
+export mutation confirm_all(
+  user: User,
+  edit db: State,
+  now: Now,
+  seen: Seen<List<Booking>>,
+) -> Int {
+  _ = access.as_employee(db, user)
+  var left_out = seen.value.size
+  for booking in seen.value {
+    if booking.status is not :proposed | :changed { continue }
+    visits.reply(user, edit db, now, Seen.of(booking), true) catch _ { continue }
+    left_out -= 1
+  }
+
+  left_out
+}

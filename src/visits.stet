@@ -10,7 +10,7 @@ import ./state { State, Visit }
 import ./visit_plan { Plan, Status }
 
 // What a reply or a cancellation depends on.
-pub data Booking { employee_id: Text, number: Int, plan: Plan, status: Status }
+pub data Booking { employee_id: Text, number: Int, plan: Plan, status: Status, series: Int? }
 
 pub data ShownVisit {
   booking: Booking,
@@ -20,8 +20,8 @@ pub data ShownVisit {
   is_outside_shifts: Bool,
 }
 
-fn Booking.new(employee_id: Str, number: Int, saved: Visit) -> Booking {
-  Booking { employee_id, number, plan: saved.plan, status: saved.status }
+pub fn Booking.new(employee_id: Str, number: Int, saved: Visit) -> Booking {
+  Booking { employee_id, number, plan: saved.plan, status: saved.status, series: saved.series }
 }
 
 fn shown(

@@ -103,6 +103,9 @@ view DayToMark(shown: CheckIn, coach: CurrentCoach?, edit open_notes: List<OpenN
 view Visits(coming: ComingUp) {
   if not (coming.next.is_empty() and coming.canceled.is_empty()) { <h2>"Coming up"</h2> }
   for visit in coming.next key visit.booking.number { <EmployeeVisit visit={visit}/> }
+  if coming.next.any(it => it.booking.series is not none) {
+    <a href="/visits">"See all your weekly visits"</a>
+  }
   <ClearAllButton numbers={coming.canceled.map(it => it.number)}/>
   for visit in coming.canceled { <BriefCanceledVisit visit={visit}/> }
 }

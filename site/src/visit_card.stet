@@ -4,6 +4,7 @@ import icons { Icon }
 import locale
 import time { Date, TimeOfDay }
 import widgets/dialog
+import ../../src/series
 import ../../src/visit_plan { Status }
 import ../../src/visits { CanceledVisit, ShownVisit }
 import ./dates { long_day }
@@ -29,7 +30,7 @@ table tone(status: Status) -> Literal {
   :proposed or :canceled         => ""
 }
 
-fn when(visit: ShownVisit) -> Text {
+pub fn when(visit: ShownVisit) -> Text {
   day_and_time(visit.booking.plan.day, visit.booking.plan.starts)
 }
 
@@ -95,7 +96,7 @@ pub view ClearAllButton(numbers: List<Int>) {
   }
 }
 
-pub view CoachVisit(visit: ShownVisit) {
+pub view CoachVisit(visit: ShownVisit, has_later_weeks: Bool) {
   live booking = visit.booking
   live decision = calls.deciding_on(@booking)
 
@@ -103,6 +104,13 @@ pub view CoachVisit(visit: ShownVisit) {
     question: Text = "Cancel the visit on {when(visit)}?"
     if await dialog.confirm(question, accept: "Cancel the visit", decline: "Keep it") {
       await Server.visits.cancel(@decision.seen)
+    }
+  }
+
+  fn cancel_with_later() {
+    question: Text = "Cancel the visit on {when(visit)}, and the later weeks of its series?"
+    if await dialog.confirm(question, accept: "Cancel these visits", decline: "Keep them") {
+      await Server.series.cancel_from(@decision.seen)
     }
   }
 
@@ -124,6 +132,15 @@ pub view CoachVisit(visit: ShownVisit) {
         <button class="small ghost" aria-label="Cancel: {when(visit)}" on.click={await cancel()}>
           "Cancel"
         </button>
+        if has_later_weeks {
+          <button
+            class="small ghost"
+            aria-label="Cancel with later weeks: {when(visit)}"
+            on.click={await cancel_with_later()}
+          >
+            "Cancel with later weeks"
+          </button>
+        }
       </div>
     }
   </article>

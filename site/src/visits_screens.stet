@@ -2,6 +2,7 @@
 import icons { Icon }
 import ../../src/visits { ShownVisit }
 import ./layout { Shell }
+import ./series_cards { SeriesCards }
 import ./visit_card { ClearAllButton, CoachVisit, EmployeeVisit }
 
 view MyVisitsScreen() at "/visits" in Shell {
@@ -17,6 +18,7 @@ view MyVisitsScreen() at "/visits" in Shell {
     <a class="button" href="/visits/shifts"><Icon name={icons.clock}/>"My shifts"</a>
   </header>
   if @coming.is_empty() { <p class="empty">"No visits are planned."</p> }
+  <SeriesCards visits={@coming}/>
   <ClearAllButton numbers={@canceled}/>
   <div class="tiles">
     for visit in @coming key visit.booking.number { <EmployeeVisit visit={visit}/> }
@@ -44,7 +46,22 @@ view AgendaScreen() at "/agenda" in Shell {
 }
 
 pub view CoachVisits(visits: List<ShownVisit>) {
+  live last_starts = last_start_of_each_series(visits)
+
   for visit in visits key "{visit.booking.employee_id} {visit.booking.number}" {
-    <CoachVisit visit={visit}/>
+    start = visit.booking.plan.day.at(visit.booking.plan.starts)
+    last_start = @last_starts.get((visit.booking.employee_id, visit.booking.series))
+    <CoachVisit visit={visit} has_later_weeks={last_start is some(last) and last > start}/>
   }
+}
+
+// By employee and series. `visits` are soonest first, unless they're all over.
+fn last_start_of_each_series(visits: [ShownVisit]) -> Map<(Text, Int?), Moment> {
+  var starts = Map<(Text, Int?), Moment>()
+  for ShownVisit { booking, is_over, .. } in visits {
+    if is_over or booking.series is none or booking.status is :canceled { continue }
+    starts[(booking.employee_id, booking.series)] = booking.plan.day.at(booking.plan.starts)
+  }
+
+  starts
 }
