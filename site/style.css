@@ -22,6 +22,7 @@
 .back-link { display: flex; align-items: center; gap: 0.375rem; width: fit-content; text-decoration: none }
 .reading-width { max-width: 40rem }
 .small-print { color: var(--muted-foreground); font-size: 0.875rem }
+form > .small-print { margin: 0 }
 .list:empty, .row:empty { display: none }
 @media print { .screen-only { display: none } }
 h1, h2, h3 { overflow-wrap: anywhere }

@@ -12,6 +12,7 @@ import ./offers { answer_offer, five_days }
 import ./series
 import ./sharing { share_days }
 import ./shifts { set_usual_week, shift, take_day_off }
+import ./suggestions { suggest }
 import ./task_list { add_task }
 import ./team { add_to_team, send_invitation }
 import ./visit_plan { Plan }
@@ -51,6 +52,8 @@ const not_about_offers: List<Str> = [
   "POST /_calls/series/add",
   "POST /_calls/series/cancel_from",
   "POST /_calls/series/confirm_all",
+  "POST /_calls/suggestions/accept",
+  "POST /_calls/suggestions/make",
   "POST /_calls/team/leave",
   "POST /_calls/team/respond",
   "POST /_calls/visits/add",
@@ -125,7 +128,7 @@ const not_for_supervisors = """
 const not_for_coaches: Text = not_for_supervisors + " " + """
   /_calls/coaching/* /_calls/visits/agenda /_calls/visits/plan_of /_calls/visits/add
   /_calls/visits/change /_calls/visits/cancel /_calls/shifts/of_client /_calls/series/add
-  /_calls/series/cancel_from
+  /_calls/series/cancel_from /_calls/suggestions/accept
   """
 
 // This is called for each of two employees, on one server.
@@ -187,4 +190,7 @@ fn add_visits(employee: TestClient, coach: TestClient, id: Str, name: Str) {
   weeks = employee.send(Server.visits.mine())[1..].map(it => it.booking)
   _ = employee.send(Server.series.confirm_all(Seen.of([weeks[0]])))
   coach.send(Server.series.cancel_from(Seen.of(weeks[1])))
+  suggest(employee, 7, 11, "{name}'s first suggestion")
+  coach.send(Server.suggestions.accept(Seen.of(next_visit(employee))))
+  suggest(employee, 7, 12, "{name}'s suggestion")
 }

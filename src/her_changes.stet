@@ -4,7 +4,7 @@
 // can see. Nothing calls them. her_changes.tests fails if there's a route that they don't account
 // for.
 import calls { Edit, Seen }
-import time { Date }
+import time { Date, TimeOfDay }
 import server/backend { Now, User }
 import ../share/marks { Mark }
 import ../share/roles { Seat }
@@ -19,8 +19,10 @@ import ./series
 import ./sharing { Sharing }
 import ./shifts
 import ./state { Entry, Note, State, Task }
+import ./suggestions
 import ./task_list { Details }
 import ./team { Place }
+import ./visit_plan { Words }
 import ./visits { Booking }
 
 // A refusal saves nothing, so others could notice one that depended on an entry.
@@ -130,6 +132,20 @@ pub fn confirm_all(it: Trial, seen: Seen<List<Booking>>) -> ProofOnly<Bool> fail
   claim result
 
   it.ignores_entries((edit db) => _ = series.confirm_all(it.user, edit db, it.now, seen))
+}
+
+pub fn suggest(
+  it: Trial,
+  seen: Seen<Booking>,
+  day: Date?,
+  starts: TimeOfDay?,
+  words: Words,
+) -> ProofOnly<Bool> fails nothing {
+  claim result
+
+  it.ignores_entries(
+    (edit db) => suggestions.make(it.user, edit db, it.now, seen, day, starts, words)
+  )
 }
 
 pub fn clear_away(it: Trial, numbers: List<Int>) -> ProofOnly<Bool> fails nothing {

@@ -14,11 +14,13 @@ const proved = """
   account/update check_in/mark check_in/write_note check_in/clear offers/answer offers/choose_more
   sharing/share sharing/make_private task_list/add task_list/describe task_list/set_active
   task_list/move team/invite team/remove team/respond team/leave visits/reply visits/clear_away
-  shifts/set_week shifts/set_date shifts/undo_date series/confirm_all
+  shifts/set_week shifts/set_date shifts/undo_date series/confirm_all suggestions/make
   """
 
 // These are her coach's, and have a proof in privacy.stet.
-const by_her_coach = "visits/add visits/change visits/cancel series/add series/cancel_from"
+const by_her_coach = """
+  visits/add visits/change visits/cancel series/add series/cancel_from suggestions/accept
+  """
 
 // A proof can't follow these through Stet's sign-in, so they're tested below.
 const about_signing_in = """

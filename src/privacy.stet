@@ -11,6 +11,7 @@ import ./coaching
 import ./series { Weeks }
 import ./shifts
 import ./state { State }
+import ./suggestions
 import ./visit_plan { Plan }
 import ./visits { Booking }
 
@@ -196,6 +197,7 @@ proof fn same_entries(db: State, other: State, user: User) {
 
 pub type Planning = add(Plan) | change(number: Int, edited: Edit<Plan>) | cancel(Seen<Booking>) | add_series(plan: Plan, weeks: Weeks)
   | cancel_from(Seen<Booking>)
+  | take_suggestion(Seen<Booking>)
 
 type Told = done | saved(Plan) | skipped(List<Date>)
 
@@ -230,6 +232,7 @@ fn plan_visit(edit db: State, user: User, now: Now, her: Text, planning: Plannin
     :cancel(seen) => visits.cancel(user, edit db, now, seen)
     :add_series(plan, weeks) => return :skipped(series.add(user, edit db, now, her, plan, weeks))
     :cancel_from(seen) => series.cancel_from(user, edit db, now, seen)
+    :take_suggestion(seen) => suggestions.accept(user, edit db, now, seen)
   }
 
   :done

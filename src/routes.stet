@@ -13,6 +13,7 @@ import ./series
 import ./sharing
 import ./shifts
 import ./state { database }
+import ./suggestions
 import ./task_list
 import ./team
 import ./visits
@@ -36,6 +37,7 @@ pub fn add(edit router: backend.Router) {
   series.add_routes(edit router)
   sharing.add_routes(edit router)
   shifts.add_routes(edit router)
+  suggestions.add_routes(edit router)
   task_list.add_routes(edit router)
   team.add_routes(edit router)
   visits.add_routes(edit router)

@@ -6,6 +6,7 @@ import ../share/schedules { Schedule }
 import ./limits
 import ./runs
 import ./state { Decision, Entry, Holder, State, Task, Team, Visit }
+import ./visit_plan { Plan }
 
 pub fn profiles_are_own(before: State, after: State, author: Str) -> Bool {
   after.people.all_changes(before.people, (id, _, _) => id == author)
@@ -190,7 +191,9 @@ pub fn visit_changes_are_allowed(before: State, after: State, author: Str) -> Bo
     was = old_row?.read(reader)
     now = new_row?.read(reader) else return false
     if now.status is :confirmed | :other_time_wanted {
-      return author == key.0 and was is some(earlier) and is_reply(earlier, now)
+      earlier = was else return false
+      if author == key.0 and is_reply(earlier, now) { return true }
+      if not takes_her_suggestion(earlier, now) { return false }
     }
 
     team = before.team_of(key.0)
@@ -202,6 +205,21 @@ pub fn visit_changes_are_allowed(before: State, after: State, author: Str) -> Bo
 
 fn is_reply(was: Visit, now: Visit) -> Bool {
   was.status != :canceled and was.term == now.term and was.plan == now.plan
+}
+
+fn takes_her_suggestion(was: Visit, now: Visit) -> Bool {
+  slot = was.suggestion?.slot else return false
+  was.status != :canceled
+    and now.status == :confirmed
+    and now.plan == Plan { ..was.plan, day: slot.day, starts: slot.starts }
+}
+
+// Only she can ask for another time, so a suggestion is always hers, and for the plan that she saw.
+pub fn suggestions_are_fresh(before: State, after: State) -> Bool {
+  after.visits.all_changes(before.visits, (key, _, new_row) => {
+    now = new_row?.read(private_rows.read_as(key.0)) else return true
+    now.suggestion is none or now.status == :other_time_wanted
+  })
 }
 
 // A visit that no longer fits can still be canceled, and she can ask for another time.

@@ -8,7 +8,7 @@ import ../share/roles { Role }
 import ../share/schedules { Schedule }
 import ../share/support { Support }
 import ./check_in { nth_day }
-import ./visit_plan { Status }
+import ./visit_plan { Plan, Slot, Status, Suggestion }
 import ./visits { plan_at }
 import ./state { Decision, Entry, Person, Task }
 
@@ -368,6 +368,49 @@ test "only her coach plans a visit, and only she replies to it" {
     db => set_visit(edit db, :changed, term: each(0, 1)),
     given: db => set_seat(edit db, :coach, :joined("dana")),
   ) == rule
+}
+
+// She suggests 11:00 in place of 10:00.
+fn set_suggestion(edit db: State, status: Status = :other_time_wanted) {
+  suggestion = Suggestion {
+    slot: Slot { day: nth_day(1), starts: plan_at(1, 11).starts },
+    words: "",
+  }
+
+  visit = Visit { term: 0, plan: plan_at(1, 10), status, suggestion }
+  db.visits.put(("maya", 1), Private("maya", visit))
+}
+
+fn confirming_suggested(author: Str, plan: Plan) -> Text? {
+  confirmed = Private("maya", Visit { term: 0, plan, status: :confirmed })
+  objection(
+    author,
+    db => db.visits.put(("maya", 1), confirmed),
+    given: db => set_suggestion(edit db),
+  )
+}
+
+test "her coach can confirm a visit only with just what she suggested" {
+  rule = "only her coach plans a visit, and only she replies to it"
+  suggested = plan_at(1, 11)
+  expect confirming_suggested("dana", suggested) is none
+  expect confirming_suggested(each("maya", "sam"), suggested) == rule
+  others = [
+    plan_at(1, 10),
+    plan_at(2, 11),
+    Plan { ..suggested, minutes: 90 },
+    Plan { ..suggested, task_numbers: [2] },
+  ]
+  for plan in others { expect confirming_suggested("dana", plan) == rule }
+  expect objection("dana", db => set_suggestion(edit db)) == rule
+}
+
+test "a suggestion goes only with her asking for another time" {
+  expect objection("maya", db => set_suggestion(edit db)) is none
+  (author, status) =
+    each(("maya", Status.confirmed), ("dana", Status.changed), ("dana", Status.canceled))
+  expect objection(author, db => set_suggestion(edit db, status))
+    == "a suggestion goes only with her asking for another time"
 }
 
 test "no visit is planned, moved or confirmed outside her shifts" {

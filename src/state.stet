@@ -11,7 +11,7 @@ import ../share/schedules { Schedule }
 import ../share/support { Support }
 import ./over_time
 import ./rules
-import ./visit_plan { Plan, Status }
+import ./visit_plan { Plan, Status, Suggestion }
 
 // A form shows the message that follows each `where`.
 pub type UserName = Text
@@ -120,7 +120,7 @@ pub TeamIndexes is store.Indexes<Text, Team> {
 
 // `term` is that of the coach who planned it. `series` is the number of the first of its weekly
 // visits.
-pub data Visit { term: Int, plan: Plan, status: Status, series: Int? = none }
+pub data Visit { term: Int, plan: Plan, status: Status, series: Int? = none, suggestion: Suggestion? = none }
 
 pub data VisitIndexes { in_term: store.Index<(Text, Int)> }  // by employee and term
 
@@ -289,6 +289,12 @@ pub State is saved_state.Stored {
       rules.visit_changes_are_allowed(before, after, tx.user_id),
     )
     proved require kept_visits
+
+    kept_suggestions = tx.keeps_rule(
+      "a suggestion goes only with her asking for another time",
+      rules.suggestions_are_fresh(before, after),
+    )
+    proved require kept_suggestions
 
     kept_within_shifts = tx.keeps_rule(
       "no visit is planned, moved or confirmed outside her shifts",

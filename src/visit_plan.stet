@@ -4,6 +4,7 @@ import ../share/schedules { Schedule, Shift }
 
 pub type Minutes = Int where 5 <= it <= 720, "Enter from 5 to 720 minutes."
 pub type Message = Text where it.char_count() <= 1_000, "Keep this to 1,000 characters."
+pub type Words = Text where it.char_count() <= 300, "Keep this to 300 characters."
 
 // The day and the time are as the clock shows them at her workplace.
 pub data Plan {
@@ -15,6 +16,13 @@ pub data Plan {
 }
 
 pub type Status = proposed | changed | confirmed | other_time_wanted | canceled
+
+pub data Slot { day: Date, starts: TimeOfDay }
+
+// What she adds when she asks for another time.
+pub data Suggestion { slot: Slot?, words: Words }
+
+pub fn Plan.moved_to(self, slot: Slot) -> Plan { Plan { ..self, day: slot.day, starts: slot.starts } }
 
 // These two are readings of that clock, to compare with `Person.wall_clock`.
 pub fn Plan.start(self) -> Moment { @day.at(@starts) }

@@ -7,10 +7,17 @@ import ../share/schedules { Schedule }
 import ./access { Coach, Employee }
 import ./limits
 import ./state { State, Visit }
-import ./visit_plan { Plan, Status }
+import ./visit_plan { Plan, Status, Suggestion }
 
 // What a reply or a cancellation depends on.
-pub data Booking { employee_id: Text, number: Int, plan: Plan, status: Status, series: Int? }
+pub data Booking {
+  employee_id: Text,
+  number: Int,
+  plan: Plan,
+  status: Status,
+  series: Int?,
+  suggestion: Suggestion?,
+}
 
 pub data ShownVisit {
   booking: Booking,
@@ -21,7 +28,8 @@ pub data ShownVisit {
 }
 
 pub fn Booking.new(employee_id: Str, number: Int, saved: Visit) -> Booking {
-  Booking { employee_id, number, plan: saved.plan, status: saved.status, series: saved.series }
+  Visit { plan, status, series, suggestion, .. } = saved
+  Booking { employee_id, number, plan, status, series, suggestion }
 }
 
 fn shown(
@@ -69,7 +77,14 @@ export mutation add(user: User, edit db: State, now: Now, employee_id: Text, pla
 
 pub fn next_number(db: State, employee_id: Str) -> Int { db.visits.count_under(employee_id) + 1 }
 
-pub fn propose(user: User, edit db: State, now: Moment, employee_id: Text, plan: Plan, series: Int?) {
+pub fn propose(
+  user: User,
+  edit db: State,
+  now: Moment,
+  employee_id: Text,
+  plan: Plan,
+  series: Int?,
+) {
   coach = access.as_coach(db, user, employee_id)
   limits.check_room_for_visits(coach.visit_count(db), 1)
   number = next_number(db, employee_id)
@@ -100,6 +115,7 @@ export mutation change(
     ..saved,
     plan,
     status: :changed,
+    suggestion: none,
   }))
 
   plan
@@ -108,15 +124,24 @@ export mutation change(
 // The visit stays on her list, marked as canceled, so that it doesn't vanish without a word.
 export mutation cancel(user: User, edit db: State, now: Now, seen: Seen<Booking>) {
   Booking { employee_id, number, .. } = seen.value
-  coach = access.as_coach(db, user, employee_id)
-  saved = coach.visit(db, number)
+  saved = open_to_coach(db, access.as_coach(db, user, employee_id), now, seen)
+  db.visits.put((employee_id, number), Private(employee_id, called_off(saved)))
+}
+
+fn called_off(saved: Visit) -> Visit { Visit { ..saved, status: :canceled, suggestion: none } }
+
+// The visit that they saw, so long as it's unchanged, and isn't canceled or over.
+pub fn open_to_coach(db: State, coach: Coach, now: Moment, seen: Seen<Booking>) -> Visit {
+  proved require coach.holds_seat(db)
+
+  saved = coach.visit(db, seen.value.number)
   check_is_open(saved, coach.employee_clock(db, now))
-  seen.check_unchanged(Booking(employee_id, number, saved))
-  db.visits.put((employee_id, number), Private(employee_id, Visit { ..saved, status: :canceled }))
+  seen.check_unchanged(Booking(coach.employee_id, seen.value.number, saved))
+  saved
 }
 
 // `planned_before` has the tasks that may stay in the plan, even if she has since put them away.
-fn check_plan(db: State, coach: Coach, plan: Plan, now: Moment, planned_before: [Int]) {
+pub fn check_plan(db: State, coach: Coach, plan: Plan, now: Moment, planned_before: [Int]) {
   proved require coach.holds_seat(db)
 
   if plan.start() < coach.employee_clock(db, now) {
@@ -147,7 +172,7 @@ pub fn check_tasks(db: State, coach: Coach, plan: Plan, planned_before: [Int]) {
   }
 }
 
-fn check_is_free(db: State, user: User, employee_id: Str, number: Int, plan: Plan) {
+pub fn check_is_free(db: State, user: User, employee_id: Str, number: Int, plan: Plan) {
   for coach in access.teams_coached(db, user) {
     for (other_number, other) in coach.visits(db) {
       is_same_visit = coach.employee_id == employee_id and other_number == number
@@ -241,16 +266,22 @@ spec fn standing(db: State, employee_id: Str, clock: Moment, number: Int) -> Pla
 
 export mutation reply(user: User, edit db: State, now: Now, seen: Seen<Booking>, suits_her: Bool) {
   me = access.as_employee(db, user)
-  number = seen.value.number
-  saved = me.visit(db, number)
-  check_is_open(as_it_stands(db, me, saved), me.clock(now))
-  seen.check_unchanged(Booking(me.id, number, saved))
+  saved = open_to_reply(db, me, now, seen)
   if suits_her and not saved.plan.fits(me.schedule(db)) {
     fail calls.invalid("That visit is outside your shift hours, so you can't say yes to it.")
   }
 
   status: Status = if suits_her { :confirmed } else { :other_time_wanted }
-  db.visits.put((me.id, number), Private(me.id, Visit { ..saved, status }))
+  replied = Visit { ..saved, status, suggestion: none }
+  db.visits.put((me.id, seen.value.number), Private(me.id, replied))
+}
+
+// The visit that she saw, so long as it's unchanged, and isn't canceled or over.
+pub fn open_to_reply(db: State, me: Employee, now: Moment, seen: Seen<Booking>) -> Visit {
+  saved = me.visit(db, seen.value.number)
+  check_is_open(as_it_stands(db, me, saved), me.clock(now))
+  seen.check_unchanged(Booking(me.id, seen.value.number, saved))
+  saved
 }
 
 // Her screen names each one, so that "all" can't take a cancellation that she hasn't seen.
@@ -267,9 +298,5 @@ export mutation clear_away(user: User, edit db: State, numbers: List<Int>) {
 
 // A coach who is no longer on her team won't be coming.
 fn as_it_stands(db: State, me: Employee, saved: Visit) -> Visit {
-  if me.team(db).current_term() == saved.term {
-    saved
-  } else {
-    Visit { ..saved, status: :canceled }
-  }
+  if me.team(db).current_term() == saved.term { saved } else { called_off(saved) }
 }

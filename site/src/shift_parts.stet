@@ -58,7 +58,7 @@ pub view ShiftsCard(schedule: Schedule, today: Date) {
 
 // The shifts that a visit on that day could be in.
 pub view ShiftsOnDay(schedule: Schedule, day: Date?) {
-  <p class="small-print shifts-on-day" role="status">
+  <p class="small-print" role="status">
     if day is some(chosen) { {shifts_on(schedule, chosen)} }
   </p>
 }

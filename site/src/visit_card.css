@@ -6,3 +6,5 @@
 .facts :global(svg) { margin-top: 0.2em; color: var(--muted-foreground) }
 .canceled .facts { color: var(--muted-foreground) }
 .canceled h3 { text-decoration: line-through }
+.suggestion { border-inline-start: 3px solid var(--primary); padding-inline-start: 0.75rem }
+.suggestion p { margin: 0; white-space: pre-line; overflow-wrap: anywhere }

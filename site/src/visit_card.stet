@@ -5,9 +5,11 @@ import locale
 import time { Date, TimeOfDay }
 import widgets/dialog
 import ../../src/series
-import ../../src/visit_plan { Status }
+import ../../src/suggestions
+import ../../src/visit_plan { Status, Suggestion }
 import ../../src/visits { CanceledVisit, ShownVisit }
 import ./dates { long_day }
+import ./suggestion_form { SuggestionForm }
 
 table said_to_her(status: Status) -> Str {
   :proposed          => "Does this time work?"
@@ -39,12 +41,16 @@ fn day_and_time(day: Date, starts: TimeOfDay) -> Text { "{long_day(day)} at {loc
 pub view EmployeeVisit(visit: ShownVisit) {
   live status = visit.booking.status
   live decision = calls.deciding_on(visit.booking)
+  var is_suggesting = false
 
   <article class="card stack visit" class.canceled={@status is :canceled}>
     <div><span class="badge {tone(@status)}">{said_to_her(@status)}</span></div>
     <VisitFacts visit={visit}/>
+    if visit.booking.suggestion is some(suggestion) { <Suggested suggestion={suggestion}/> }
     if @status is :canceled {
       <ClearAwayButton number={visit.booking.number} subject={when(visit)}/>
+    } else if @status is :other_time_wanted and @is_suggesting {
+      <SuggestionForm booking={visit.booking} on.close={@is_suggesting = false}/>
     } else {
       <div class="row">
         if @status is not :confirmed and not visit.is_outside_shifts {
@@ -55,10 +61,16 @@ pub view EmployeeVisit(visit: ShownVisit) {
             "That works"
           </button>
         }
-        if @status is not :other_time_wanted {
+        if @status is :other_time_wanted {
+          label = if visit.booking.suggestion is none { "Suggest a time" } else { "Change my suggestion" }
+          <button aria-label="{label}: {when(visit)}" on.click={@is_suggesting = true}>{label}</button>
+        } else {
           <button
             aria-label="Ask for another time: {when(visit)}"
-            on.click={await Server.visits.reply(@decision.seen, false)}
+            on.click={
+              await Server.visits.reply(@decision.seen, false)
+              @is_suggesting = true
+            }
           >
             "Ask for another time"
           </button>
@@ -120,8 +132,18 @@ pub view CoachVisit(visit: ShownVisit, has_later_weeks: Bool) {
       <span class="badge end {tone(@booking.status)}">{said_to_coach(@booking.status)}</span>
     </div>
     <VisitFacts visit={visit}/>
+    if @booking.suggestion is some(suggestion) { <Suggested suggestion={suggestion}/> }
     if @booking.status is not :canceled and not visit.is_over {
       <div class="row">
+        if @booking.suggestion?.slot is some(slot) {
+          <button
+            class="small"
+            aria-label="Take this time: {day_and_time(slot.day, slot.starts)}"
+            on.click={await Server.suggestions.accept(@decision.seen)}
+          >
+            "Take this time"
+          </button>
+        }
         <a
           class="button small"
           href="/employees/{@booking.employee_id}/visits/{@booking.number}"
@@ -144,6 +166,15 @@ pub view CoachVisit(visit: ShownVisit, has_later_weeks: Bool) {
       </div>
     }
   </article>
+}
+
+view Suggested(suggestion: Suggestion) {
+  <div class="suggestion">
+    if suggestion.slot is some(slot) {
+      <p><strong>"Suggested: {locale.date(slot.day, :full)} at {locale.time(slot.starts)}"</strong></p>
+    }
+    if not suggestion.words.is_blank() { <p>{suggestion.words}</p> }
+  </div>
 }
 
 view VisitFacts(visit: ShownVisit) {

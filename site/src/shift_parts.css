@@ -1,1 +1,0 @@
-.shifts-on-day { margin: 0 }

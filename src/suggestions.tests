@@ -1,0 +1,166 @@
+import calls { Edit }
+import tasks
+import test_tabs { css }
+import server/scenarios { TestClient, wait }
+import ./check_in { nth_day }
+import ./coaching { Scene }
+import ./main { play }
+import ./series { also_coach_leo }
+import ./shifts { clock_at, on_shifts, take_day_off }
+import ./task_list
+import ./team { add_to_team, dismiss }
+import ./visit_plan { Plan }
+import ./visits { next_visit, plan_at }
+
+with scenarios
+
+// This is about her next visit.
+pub fn suggest(
+  employee: TestClient,
+  offset: Int,
+  hour: Int,
+  words: Words = "Tuesday is delivery day",
+) {
+  seen = Seen.of(next_visit(employee))
+  employee.send(Server.suggestions.make(seen, nth_day(offset), clock_at(hour), words))
+}
+
+// Dana has planned March 2 at 10:00, and Maya has suggested March 4 at 11:00.
+fn with_suggestion() -> Scene {
+  scene = on_shifts()
+  scene.dana.send(Server.visits.add(scene.id, plan_at(1, 10)))
+  suggest(scene.maya, 3, 11)
+  scene
+}
+
+test "a suggestion has to fit at the visit's length, which it keeps along with its tasks" {
+  play(() => {
+    Scene { maya, dana, id } = on_shifts()
+    plan = Plan { ..plan_at(1, 10), minutes: 120, task_numbers: [3, 2], message: "Gloves" }
+    dana.send(Server.visits.add(id, plan))
+    expect suggest(maya, 3, 12) fails e and e.message.contains("outside your shift hours")
+    expect suggest(maya, -4, 10) fails e and e.message.contains("passed")
+    half = Server.suggestions.make(Seen.of(next_visit(maya)), nth_day(3), none, "")
+    expect maya.send(half) fails e and e.message.contains("both a day and a start")
+    suggest(maya, 3, 11)
+    maya.send(Server.task_list.set_active(3, false))
+
+    taking = Server.suggestions.accept(Seen.of(next_visit(maya)))
+    expect maya.send(taking) fails e and e.kind is :not_found
+    dana.send(taking)
+    moved = next_visit(maya)
+    expect moved.plan == Plan { ..plan, day: nth_day(3), starts: clock_at(11) }
+    expect moved.status == :confirmed and moved.suggestion is none
+  })
+}
+
+test "a suggestion can't be taken once she has changed it, or if it would fail as a change" {
+  play(() => {
+    Scene { maya, dana, id } = on_shifts()
+    dana.send(Server.visits.add(id, plan_at(8, 10)))
+    suggest(maya, 3, 11)
+    taking = Server.suggestions.accept(Seen.of(next_visit(maya)))
+    reason = each("changed", "outside their shift hours", "passed")
+    match reason {
+      "changed" => suggest(maya, 3, 9)
+      "passed" => wait(76h)
+      else => take_day_off(maya, 3)
+    }
+
+    expect dana.send(taking) fails e and e.message.contains(reason)
+    expect next_visit(maya).plan == plan_at(8, 10)
+  })
+}
+
+test "words alone reach her coach, and leave nothing to take" {
+  play(() => {
+    Scene { maya, dana, .. } = with_suggestion()
+    maya.send(Server.suggestions.make(Seen.of(next_visit(maya)), none, none, "Too early"))
+    shown = copy dana.send(Server.visits.agenda())[0].booking
+    expect shown.suggestion == Suggestion { slot: none, words: "Too early" }
+    expect dana.send(Server.suggestions.accept(Seen.of(shown))) fails e and e.kind is :invalid
+  })
+}
+
+type Afterwards = yes | another_time | change | cancellation | coach_comes_back
+
+test "a later reply, change or cancellation drops a suggestion, and so does her coach's leaving" {
+  play(() => {
+    Scene { maya, dana, id } = with_suggestion()
+    (seen, reworded) = (Seen.of(next_visit(maya)), Plan { ..plan_at(1, 10), message: "Gloves" })
+    match Afterwards.all[each(0..5)] {
+      :yes => maya.send(Server.visits.reply(seen, true))
+      :another_time => maya.send(Server.visits.reply(seen, false))
+      :change => _ = dana.send(Server.visits.change(id, 1, Edit.of(plan_at(1, 10), reworded)))
+      :cancellation => dana.send(Server.visits.cancel(seen))
+      :coach_comes_back => {
+        dismiss(maya, :coach)
+        _ = add_to_team(maya, :coach, "dana", dana)
+      }
+    }
+
+    expect next_visit(maya).suggestion is none
+    expect not dana.post_call(Server.visits.agenda()).body.contains("delivery")
+    expect dana.send(Server.suggestions.accept(seen)) fails _
+  })
+}
+
+test "if she changes her suggestion as her coach takes it, just one of them is saved" {
+  play(() => {
+    simulate(only: [], () => {
+      Scene { maya, dana, .. } = with_suggestion()
+      seen = Seen.of(next_visit(maya))
+      replies = tasks.map_index(2, i => match i {
+        0 => dana.post_call(Server.suggestions.accept(seen))
+        else => maya.post_call(Server.suggestions.make(seen, nth_day(3), clock_at(9), ""))
+      })
+
+      expect replies.count(it => it.status() == 200) == 1
+      visit = next_visit(maya)
+      if replies[0].status() == 200 {
+        expect visit.plan == plan_at(3, 11) and visit.status == :confirmed
+      } else {
+        expect visit.plan == plan_at(1, 10) and visit.suggestion?.slot?.starts == clock_at(9)
+      }
+    })
+  })
+}
+
+// ## Through the page
+
+test "she suggests a time, and her coach takes it once they're free" with test_tabs {
+  play(() => {
+    Scene { maya, dana, id } = on_shifts()
+    dana.send(Server.visits.add(id, plan_at(1, 10)))
+    dana.send(Server.visits.add(also_coach_leo(dana).1, plan_at(3, 11)))
+    hers = maya.open_tab(each("/check-in", "/visits"))
+    hers.click("Ask for another time: Tuesday, Mar 2 at 10:00 AM")
+    hers.type("Day", "2027-03-03")
+    hers.type("Starts at", "09:00")
+    hers.type("A few words", "Tuesday is delivery day")
+    hers.click("Send to my job coach")
+    expect hers.has_text(css(".visit"), "That is outside your shift hours.")
+    hers.type("Day", "2027-03-04")
+    expect hers.is_visible("Shifts on Thursday, Mar 4: 9:00 AM to 1:00 PM.")
+    hers.click("Send to my job coach")
+    hers.click("Change my suggestion: Tuesday, Mar 2 at 10:00 AM")
+    hers.type("Starts at", "11:00")
+    hers.click("Send to my job coach")
+
+    theirs = dana.open_tab("/agenda")
+    for tab in [hers, theirs] {
+      expect tab.texts(css(".suggestion p"))
+        == ["Suggested: Thursday, March 4, 2027 at 11:00 AM", "Tuesday is delivery day"]
+    }
+
+    taking = "Take this time: Thursday, Mar 4 at 11:00 AM"
+    theirs.click(taking)
+    expect theirs.screen().contains("You already have a visit with leo at that time.")
+    theirs.click("Cancel: Thursday, Mar 4 at 11:00 AM")
+    theirs.click("Cancel the visit")
+    theirs.click(taking)
+    wait(4s)
+    expect hers.texts(css(".visit .badge, .facts > *, .suggestion"))
+      == ["You said this works", "Thursday, March 4, 2027", "11:00 AM to 12:00 PM", "Till"]
+  })
+}
