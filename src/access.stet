@@ -10,6 +10,7 @@ import ../share/support { Support }
 import ./pace { DayMark }
 import ./runs
 import ./state { Decision, Entry, Person, State, Task, Team, Visit }
+import ./visit_plan { Request }
 
 pub fn own_profile(db: State, user: User) -> Person { profile_of(db, user.id) }
 
@@ -54,6 +55,12 @@ fn visit_of(db: State, reader: Reader, number: Int) -> Visit {
 
 fn schedule_of(db: State, reader: Reader) -> Schedule {
   opened(db.schedules.get(reader.owner) else return Schedule {}, reader)
+}
+
+// A request and its answer end with their coach's term.
+fn request_of(db: State, reader: Reader) -> Request? {
+  saved = opened(try db.requests.get(reader.owner), reader)
+  if db.team_of(reader.owner).current_term() == saved.term { saved.request } else { none }
 }
 
 fn opened<T: Copy>(stored: Private<T>, reader: Reader) -> T {
@@ -144,6 +151,8 @@ pub fn Employee.has_cleared(self, db: State, number: Int) -> Bool {
 }
 
 pub fn Employee.schedule(self, db: State) -> Schedule { schedule_of(db, @reader) }
+
+pub fn Employee.request(self, db: State) -> Request? { request_of(db, @reader) }
 
 // ## Someone who is invited
 
@@ -380,4 +389,19 @@ pub fn Coach.schedule(self, db: State) -> Schedule {
   claim identical(result, saved_schedule(db, @employee_id))
 
   schedule_of(db, private_rows.read_as(@employee_id))
+}
+
+// Her request, if it was made in that term and is open. One that's answered is left out, so that
+// her coach can't tell when she dismisses it.
+pub spec fn open_request(db: State, employee_id: Str, term: Int) -> Request? {
+  saved = try db.requests.row(employee_id)?.read(private_rows.read_as(employee_id))
+  if saved.term == term and saved.request.answer is none { saved.request } else { none }
+}
+
+pub fn Coach.request(self, db: State) -> Request? {
+  proved require @holds_seat(db)
+  claim result == open_request(db, @employee_id, @term)
+
+  request = try request_of(db, private_rows.read_as(@employee_id))
+  if request.answer is none { request } else { none }
 }

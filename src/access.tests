@@ -9,11 +9,12 @@ import ./check_in { add_note, mark_days, nth_day }
 import ./coaching
 import ./main { play }
 import ./offers { answer_offer, five_days }
+import ./requests { ask_for_visit, her_request }
 import ./series
 import ./sharing { share_days }
 import ./shifts { set_usual_week, shift, take_day_off }
 import ./suggestions { suggest }
-import ./task_list { add_task }
+import ./task_list { add_task, Details }
 import ./team { add_to_team, send_invitation }
 import ./visit_plan { Plan }
 import ./visits { next_visit, plan_at }
@@ -48,6 +49,8 @@ test "no request breaks a rule or panics while she has offers and entries to sha
 }
 
 const not_about_offers: List<Str> = [
+  "POST /_calls/requests/answer",
+  "POST /_calls/requests/remove",
   "POST /_calls/reset/set_password",
   "POST /_calls/series/add",
   "POST /_calls/series/cancel_from",
@@ -128,7 +131,7 @@ const not_for_supervisors = """
 const not_for_coaches: Text = not_for_supervisors + " " + """
   /_calls/coaching/* /_calls/visits/agenda /_calls/visits/plan_of /_calls/visits/add
   /_calls/visits/change /_calls/visits/cancel /_calls/shifts/of_client /_calls/series/add
-  /_calls/series/cancel_from /_calls/suggestions/accept
+  /_calls/series/cancel_from /_calls/suggestions/accept /_calls/requests/answer
   """
 
 // This is called for each of two employees, on one server.
@@ -143,6 +146,7 @@ fn set_up_users(name: Str) -> Customer {
   _ = add_task(employee, "{name}'s visited task")
   add_shifts(employee)
   add_visits(employee, coach, id, name)
+  add_requests(employee, coach, id, name)
   add_records(employee, name)
   newcomer = joined("new-{name}")
   send_invitation(newcomer, :coach, "coach-{name}")
@@ -159,6 +163,12 @@ fn set_up_users(name: Str) -> Customer {
 fn add_records(employee: TestClient, name: Str) {
   (answered, open) =
     (add_task(employee, "{name}'s first task"), add_task(employee, "{name}'s task"))
+  details = Details { name: "{name}'s task", helps: "" }
+  _ = employee.send(Server.task_list.describe(open, Edit.of(details, Details {
+    ..details,
+    helps: "{name}'s help",
+  })))
+
   mark_days(employee, answered, five_days)
   answer_offer(employee, true)
   for how in [Mark.with_reminder, Mark.needed_help] { mark_days(employee, open, [-6], how) }
@@ -174,7 +184,8 @@ fn add_records(employee: TestClient, name: Str) {
 
 fn add_shifts(employee: TestClient) {
   set_usual_week(employee, List.filled(7, [shift(8, 18)]))
-  for offset in [2, 3] { take_day_off(employee, offset) }
+  employee.send(Server.shifts.set_date(nth_day(2), [shift(8, 12), shift(22, 2)]))
+  take_day_off(employee, 3)
   employee.send(Server.shifts.undo_date(nth_day(3)))
 }
 
@@ -193,4 +204,11 @@ fn add_visits(employee: TestClient, coach: TestClient, id: Str, name: Str) {
   suggest(employee, 7, 11, "{name}'s first suggestion")
   coach.send(Server.suggestions.accept(Seen.of(next_visit(employee))))
   suggest(employee, 7, 12, "{name}'s suggestion")
+}
+
+fn add_requests(employee: TestClient, coach: TestClient, id: Str, name: Str) {
+  first = ask_for_visit(employee, [1], "{name}'s first request")
+  coach.send(Server.requests.answer(id, first, "{name}'s answer"))
+  employee.send(Server.requests.remove(her_request(employee)))
+  _ = ask_for_visit(employee, [1], "{name}'s request")
 }

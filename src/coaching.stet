@@ -1,4 +1,4 @@
-// What a coach sees of the employees that they support. It's all made from shared entries, so no
+// What a coach sees of the employees that they support. It uses only shared entries, so no
 // count or order can give away a private one.
 import fields
 import time { Date }
@@ -9,6 +9,7 @@ import ./access { Coach, DatedEntry }
 import ./needs { Recent }
 import ./pace { DayMark }
 import ./state { State }
+import ./visit_plan { Request }
 
 pub data CoachedTask { key number: Int, name: Text, helps: Text, support: Support, recent: Recent }
 
@@ -20,6 +21,7 @@ pub data Client {
   today: Date,
   calendar_day: Date,
   tasks: List<CoachedTask>,
+  request: Request?,
 }
 
 pub data SharedEntry { day: Date, task_number: Int, task_name: Text, mark: Mark, note: Text }
@@ -43,6 +45,7 @@ fn client(db: State, coach: Coach, now: Moment) -> Client {
     today,
     calendar_day: time.date(coach.employee_clock(db, now)),
     tasks,
+    request: coach.request(db),
   }
 }
 

@@ -15,14 +15,15 @@ import ./account { Profile }
 import ./check_in { OwnEntry }
 import ./limits
 import ./offers { Offer }
+import ./requests
 import ./series
-import ./sharing { Sharing }
+import ./sharing { CurrentCoach, Sharing }
 import ./shifts
 import ./state { Entry, Note, State, Task }
 import ./suggestions
 import ./task_list { Details }
 import ./team { Place }
-import ./visit_plan { Words }
+import ./visit_plan { Request, Words }
 import ./visits { Booking }
 
 // A refusal saves nothing, so others could notice one that depended on an entry.
@@ -39,6 +40,7 @@ spec fn look_alike(db: State, other: State) -> Bool {
     and identical(db.tasks.contents(), other.tasks.contents())
     and identical(db.visits.contents(), other.visits.contents())
     and identical(db.schedules.contents(), other.schedules.contents())
+    and identical(db.requests.contents(), other.requests.contents())
 }
 
 // Any caller at any time, and any other entries that she might have had.
@@ -152,6 +154,19 @@ pub fn clear_away(it: Trial, numbers: List<Int>) -> ProofOnly<Bool> fails nothin
   claim result
 
   it.ignores_entries((edit db) => visits.clear_away(it.user, edit db, numbers))
+}
+
+pub fn ask(it: Trial, coach: Seen<CurrentCoach>, chosen: List<Int>, words: Words) -> ProofOnly<Bool>
+    fails nothing {
+  claim result
+
+  it.ignores_entries((edit db) => requests.ask(it.user, edit db, it.now, coach, chosen, words))
+}
+
+pub fn remove_request(it: Trial, seen: Seen<Request>) -> ProofOnly<Bool> fails nothing {
+  claim result
+
+  it.ignores_entries((edit db) => requests.remove(it.user, edit db, seen))
 }
 
 pub fn set_week(it: Trial, edited: Edit<UsualWeek>) -> ProofOnly<Bool> fails nothing {
@@ -276,8 +291,8 @@ pub fn an_answer_shows_only_her_new_level(
   offer = seen.value
   proof_only(
     identical(
-      (after.people, after.teams, after.visits, after.schedules, after.entries),
-      (db.people, db.teams, db.visits, db.schedules, db.entries),
+      (after.people, after.teams, after.visits, after.schedules, after.requests, after.entries),
+      (db.people, db.teams, db.visits, db.schedules, db.requests, db.entries),
     )
       and every key: (Text, Int) {
         (was, is_now) = (db.tasks.row(key), after.tasks.row(key))

@@ -15,11 +15,13 @@ const proved = """
   sharing/share sharing/make_private task_list/add task_list/describe task_list/set_active
   task_list/move team/invite team/remove team/respond team/leave visits/reply visits/clear_away
   shifts/set_week shifts/set_date shifts/undo_date series/confirm_all suggestions/make
+  requests/ask requests/remove
   """
 
 // These are her coach's, and have a proof in privacy.stet.
 const by_her_coach = """
   visits/add visits/change visits/cancel series/add series/cancel_from suggestions/accept
+  requests/answer
   """
 
 // A proof can't follow these through Stet's sign-in, so they're tested below.
@@ -32,7 +34,7 @@ const queries = """
   check_in/on_day check_in/entry coaching/clients coaching/one_client coaching/shared_entries
   journal/rows offers/open offers/past_decisions sharing/my_coach task_list/all task_list/one
   team/places team/invitations visits/agenda visits/plan_of visits/mine visits/coming_up live session
-  shifts/mine shifts/of_client
+  shifts/mine shifts/of_client requests/mine
   """
 
 test "no mutation is added without a proof that it copies nothing out of her entries"

@@ -24,6 +24,7 @@ import ./state { database }
 claim never uses private_rows.read_as except [
   access.as_employee,
   access.Coach.entries,
+  access.Coach.request,
   access.Coach.schedule,
   access.Coach.visit,
   access.Coach.visits,

@@ -66,7 +66,7 @@ pub proof fn a_run_is_used_once(states: [State], her: Reader, number: Int, used:
 
 spec fn term_of(db: State, her: Reader) -> Int { db.teams.row(her.owner)?.coach_term else 0 }
 
-// No entry is shared, and no visit is planned, in that term or a later one.
+// No entry is shared, no visit is planned and no request is made in that term or a later one.
 spec fn has_nothing_from(db: State, her: Reader, term: Int) -> Bool {
   (every number: Int, day: Date {
     if db.entries.row((her.owner, number, day))?.read(her)?.shared_in_term is some(it) { it < term }
@@ -74,6 +74,7 @@ spec fn has_nothing_from(db: State, her: Reader, term: Int) -> Bool {
     and every number: Int {
       if db.visits.row((her.owner, number))?.read(her) is some(visit) { visit.term < term }
     }
+    and if db.requests.row(her.owner)?.read(her) is some(saved) { saved.term < term }
 }
 
 spec fn has_nothing_for_later_terms(db: State) -> Bool {

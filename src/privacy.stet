@@ -8,11 +8,12 @@ import server/backend { Now, User }
 import ./access { Coach, Teammate }
 import ./agreed
 import ./coaching
+import ./requests
 import ./series { Weeks }
 import ./shifts
 import ./state { State }
 import ./suggestions
-import ./visit_plan { Plan }
+import ./visit_plan { Plan, Request, Words }
 import ./visits { Booking }
 
 type Outcome<T, E> = replied(T) | refused(E)
@@ -45,12 +46,13 @@ pub fn agreed_support_ignores_private_rows(
 
 // The tasks of anyone whose team this user isn't on may differ. So may every decision, and every
 // entry that isn't shared with this user now. That includes one that was made private again, and
-// all that were shared with a coach who has left. So may the visits that she has cleared away, and
-// the shifts of anyone whom this user doesn't coach.
+// all that were shared with a coach who has left. So may the visits that she has cleared away, the
+// shifts of anyone whom this user doesn't coach, and every request that isn't open to them now.
 spec fn differ_only_in_secrets(db: State, other: State, user: User) -> Bool {
   identical((db.people, db.teams, db.visits), (other.people, other.teams, other.visits))
     and show_the_same_tasks(db, other, user)
     and show_the_same_shifts(db, other, user)
+    and show_the_same_requests(db, other, user)
     and share_the_same_entries(db, other, user)
 }
 
@@ -66,6 +68,14 @@ spec fn show_the_same_shifts(db: State, other: State, user: User) -> Bool {
   every her: Text {
     if db.teams.row(her)?.coach == :joined(user.id) {
       identical(db.schedules.row(her), other.schedules.row(her))
+    }
+  }
+}
+
+spec fn show_the_same_requests(db: State, other: State, user: User) -> Bool {
+  every her: Text {
+    if db.teams.row(her) is some(team) and team.coach == :joined(user.id) {
+      identical(access.open_request(db, her, team.coach_term), access.open_request(other, her, team.coach_term))
     }
   }
 }
@@ -195,9 +205,10 @@ proof fn same_entries(db: State, other: State, user: User) {
 
 // ## Planning visits
 
-pub type Planning = add(Plan) | change(number: Int, edited: Edit<Plan>) | cancel(Seen<Booking>) | add_series(plan: Plan, weeks: Weeks)
+pub type Planning = add(plan: Plan, request: Seen<Request?>) | change(number: Int, edited: Edit<Plan>) | cancel(Seen<Booking>) | add_series(plan: Plan, weeks: Weeks, request: Seen<Request?>)
   | cancel_from(Seen<Booking>)
   | take_suggestion(Seen<Booking>)
+  | answer(request: Seen<Request>, words: Words)
 
 type Told = done | saved(Plan) | skipped(List<Date>)
 
@@ -222,17 +233,20 @@ pub fn planning_ignores_entries(
 
   before = outcome(() => plan_visit(edit db, user, now, her, planning))
   after = outcome(() => plan_visit(edit other, user, now, her, planning))
-  proof_only(identical(before, after) and identical(db.visits.contents(), other.visits.contents()))
+  proof_only(identical(before, after) and identical(db.visits.contents(), other.visits.contents()) and identical(db.requests.contents(), other.requests.contents()))
 }
 
 fn plan_visit(edit db: State, user: User, now: Now, her: Text, planning: Planning) -> Told {
   match planning {
-    :add(plan) => visits.add(user, edit db, now, her, plan)
+    :add(plan, request) => visits.add(user, edit db, now, her, plan, request)
     :change(number, edited) => return :saved(visits.change(user, edit db, now, her, number, edited))
     :cancel(seen) => visits.cancel(user, edit db, now, seen)
-    :add_series(plan, weeks) => return :skipped(series.add(user, edit db, now, her, plan, weeks))
+    :add_series(plan, weeks, request) => {
+      return :skipped(series.add(user, edit db, now, her, plan, weeks, request))
+    }
     :cancel_from(seen) => series.cancel_from(user, edit db, now, seen)
     :take_suggestion(seen) => suggestions.accept(user, edit db, now, seen)
+    :answer(request, words) => requests.answer(user, edit db, her, request, words)
   }
 
   :done

@@ -8,6 +8,7 @@ import ./check_in
 import ./coaching
 import ./journal
 import ./offers
+import ./requests
 import ./reset
 import ./series
 import ./sharing
@@ -33,6 +34,7 @@ pub fn add(edit router: backend.Router) {
   coaching.add_routes(edit router)
   journal.add_routes(edit router)
   offers.add_routes(edit router)
+  requests.add_routes(edit router)
   reset.add_routes(edit router)
   series.add_routes(edit router)
   sharing.add_routes(edit router)

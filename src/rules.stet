@@ -6,7 +6,7 @@ import ../share/schedules { Schedule }
 import ./limits
 import ./runs
 import ./state { Decision, Entry, Holder, State, Task, Team, Visit }
-import ./visit_plan { Plan }
+import ./visit_plan { Plan, Request }
 
 pub fn profiles_are_own(before: State, after: State, author: Str) -> Bool {
   after.people.all_changes(before.people, (id, _, _) => id == author)
@@ -177,6 +177,7 @@ fn people_and_visits_stay(before: State, after: State) -> Bool {
     and after.teams.all_changes(before.teams, (_, _, _) => false)
     and after.visits.all_changes(before.visits, (_, _, _) => false)
     and after.schedules.all_changes(before.schedules, (_, _, _) => false)
+    and after.requests.all_changes(before.requests, (_, _, _) => false)
 }
 
 pub fn schedules_are_own(before: State, after: State, author: Str) -> Bool {
@@ -237,6 +238,21 @@ pub fn cleared_visits_are_canceled(before: State, after: State, author: Reader) 
     visit = before.visits.get(key)?.read(author) else return false
     is_canceled = visit.status == :canceled or before.team_of(key.0).current_term() != visit.term
     key.0 == author.owner and is_canceled and new_row is not none
+  })
+}
+
+pub fn request_changes_are_allowed(before: State, after: State, author: Str) -> Bool {
+  after.requests.all_changes(before.requests, (id, old_row, new_row) => {
+    (reader, team) = (private_rows.read_as(id), before.team_of(id))
+    was = old_row?.read(reader)
+    was_open = was is some(it) and team.current_term() == it.term and it.request.answer is none
+    may_close = was_open and team.coach == :joined(author)
+    if new_row is none { return author == id or may_close }
+
+    now = new_row?.read(reader) else return false
+    if team.current_term() != now.term { return false }
+    if now.request.answer is none { return author == id and not was_open }
+    may_close and was?.request == Request { ..now.request, answer: none }
   })
 }
 

@@ -8,9 +8,9 @@ import ../share/roles { Role }
 import ../share/schedules { Schedule }
 import ../share/support { Support }
 import ./check_in { nth_day }
-import ./visit_plan { Plan, Slot, Status, Suggestion }
+import ./visit_plan { Plan, Slot, Status, Suggestion, Words }
 import ./visits { plan_at }
-import ./state { Decision, Entry, Person, Task }
+import ./state { Decision, Entry, Person, SavedRequest, Task }
 
 fn person(name: Str, role: Role) -> Person {
   Person { name, email: "{name}@example.com", role, time_zone: "UTC" }
@@ -279,7 +279,7 @@ test "a change of support is saved with its decision" {
 }
 
 // Each of these is a change that she could make by itself.
-type Trace = helps | order | put_away | new_task | name | invitation | reply | day_off
+type Trace = helps | order | put_away | new_task | name | invitation | reply | day_off | request
 
 fn leave_trace(edit db: State, shown: Trace) {
   match shown {
@@ -291,6 +291,7 @@ fn leave_trace(edit db: State, shown: Trace) {
     :invitation => set_seat(edit db, :supervisor, :nobody)
     :reply => set_visit(edit db, :confirmed)
     :day_off => set_day_off(edit db)
+    :request => set_request(edit db)
   }
 }
 
@@ -447,6 +448,37 @@ test "only she clears a visit away, once it's canceled, and for good" {
 }
 
 fn clear_visit(edit db: State) { db.cleared_visits.put(("maya", 1), ()) }
+
+fn set_request(edit db: State, answer: Words? = none, task_number: Int = 1, term: Int = 0) {
+  request = Request {
+    asked_at: nth_day(0).start_of_day(),
+    task_numbers: [task_number],
+    words: "",
+    answer,
+  }
+
+  db.requests.put("maya", Private("maya", SavedRequest { term, request }))
+}
+
+fn once_she_has_asked(author: Str, make_edit: fn(edit State), term: Int = 0) -> Text? {
+  objection(author, make_edit, given: db => set_request(edit db, term: term))
+}
+
+test "only she asks for a visit, and only the coach that she asked answers" {
+  rule = "only she asks for a visit, and only the coach that she asked answers"
+  expect objection("dana", db => set_request(edit db)) == rule
+  expect objection("maya", db => set_request(edit db, term: 1)) == rule
+  expect once_she_has_asked("maya", db => set_request(edit db, task_number: 2)) == rule
+
+  expect once_she_has_asked("dana", db => set_request(edit db, answer: "Soon")) is none
+  expect once_she_has_asked(each("maya", "sam"), db => set_request(edit db, answer: "Soon")) == rule
+  expect once_she_has_asked("dana", db => set_request(edit db, answer: "Soon", task_number: 2))
+    == rule
+  expect once_she_has_asked("dana", db => set_request(edit db, answer: "Soon"), term: -1) == rule
+
+  expect once_she_has_asked(each("maya", "dana"), db => db.requests.remove("maya")) is none
+  expect once_she_has_asked("sam", db => db.requests.remove("maya")) == rule
+}
 
 type Kept = tasks | entries | notes | visits
 

@@ -4,8 +4,9 @@ import time { Date }
 import server/backend { Now, User }
 import ./access
 import ./limits
+import ./requests
 import ./state { State }
-import ./visit_plan { Plan }
+import ./visit_plan { Plan, Request }
 import ./visits { Booking }
 
 pub type Weeks = Int where 2 <= it <= 26, "Enter from 2 to 26 weeks."
@@ -18,6 +19,7 @@ export mutation add(
   employee_id: Text,
   plan: Plan,
   weeks: Weeks,
+  planned_from: Seen<Request?> = Seen.of(none),
 ) -> List<Date> {
   coach = access.as_coach(db, user, employee_id)
   last_day = plan.day.plus_days(7 * (weeks - 1)) else fail calls.invalid("That is too far ahead.")
@@ -44,6 +46,7 @@ export mutation add(
     }
   }
 
+  requests.close(user, edit db, employee_id, planned_from)
   every_week.filter(it => not it.fits(schedule)).map(it => it.day)
 }
 

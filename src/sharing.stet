@@ -12,7 +12,7 @@ pub data CurrentCoach { name: Text, term: Int }
 // What she saw when she chose to share: who would read it, and what it said.
 pub data Sharing { coach: CurrentCoach, entries: List<OwnEntry> }
 
-fn current_coach(db: State, me: Employee) -> CurrentCoach? {
+pub fn current_coach(db: State, me: Employee) -> CurrentCoach? {
   person = try me.teammate(db, :coach)
   CurrentCoach { name: person.name, term: me.team(db).coach_term }
 }

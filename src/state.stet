@@ -11,7 +11,7 @@ import ../share/schedules { Schedule }
 import ../share/support { Support }
 import ./over_time
 import ./rules
-import ./visit_plan { Plan, Status, Suggestion }
+import ./visit_plan { Plan, Request, Status, Suggestion }
 
 // A form shows the message that follows each `where`.
 pub type UserName = Text
@@ -130,6 +130,9 @@ pub VisitIndexes is store.Indexes<(Text, Int), Private<Visit>> {
   }
 }
 
+// `term` is that of the coach whom she asked.
+pub data SavedRequest { term: Int, request: Request }
+
 // An employee's rows have her id first in their keys. She has her own numbering, from 1, since ids
 // that the whole server shared would show how many hidden rows came between two visible ones.
 pub type State {
@@ -145,6 +148,7 @@ pub type State {
   // These are kept apart from the visits, so that a coach can't tell which she has cleared away.
   pub cleared_visits: store.Table<(Text, Int), ()> = store.Table(),
   pub schedules: store.Table<Text, Private<Schedule>> = store.Table(),
+  pub requests: store.Table<Text, Private<SavedRequest>> = store.Table(),
 }
 
 pub State is store.Tables
@@ -185,6 +189,7 @@ pub State is saved_state.Stored {
       visits: _,
       cleared_visits: _,
       schedules: _,
+      requests: _,
     } = after
 
     reader = private_rows.read_as(tx.user_id)
@@ -307,6 +312,12 @@ pub State is saved_state.Stored {
       rules.cleared_visits_are_canceled(before, after, reader),
     )
     proved require kept_clearing
+
+    kept_requests = tx.keeps_rule(
+      "only she asks for a visit, and only the coach that she asked answers",
+      rules.request_changes_are_allowed(before, after, tx.user_id),
+    )
+    proved require kept_requests
 
     kept_entries_hidden = tx.keeps_rule(
       "a change to her entries changes nothing else",

@@ -1,4 +1,4 @@
-// What a coach plans for a visit, and how it stands.
+// What a coach plans for a visit, how it stands, and what she asks of them.
 import time { Date, TimeOfDay }
 import ../share/schedules { Schedule, Shift }
 
@@ -21,6 +21,9 @@ pub data Slot { day: Date, starts: TimeOfDay }
 
 // What she adds when she asks for another time.
 pub data Suggestion { slot: Slot?, words: Words }
+
+// Her request for a visit, which is open until it has an answer.
+pub data Request { asked_at: Moment, task_numbers: List<Int>, words: Words, answer: Words? }
 
 pub fn Plan.moved_to(self, slot: Slot) -> Plan { Plan { ..self, day: slot.day, starts: slot.starts } }
 

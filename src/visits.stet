@@ -6,8 +6,9 @@ import server/private_rows { Private }
 import ../share/schedules { Schedule }
 import ./access { Coach, Employee }
 import ./limits
+import ./requests
 import ./state { State, Visit }
-import ./visit_plan { Plan, Status, Suggestion }
+import ./visit_plan { Plan, Request, Status, Suggestion }
 
 // What a reply or a cancellation depends on.
 pub data Booking {
@@ -71,8 +72,9 @@ export query plan_of(user: User, db: State, employee_id: Text, number: Int) -> P
   access.as_coach(db, user, employee_id).visit(db, number).plan
 }
 
-export mutation add(user: User, edit db: State, now: Now, employee_id: Text, plan: Plan) {
+export mutation add(user: User, edit db: State, now: Now, employee_id: Text, plan: Plan, planned_from: Seen<Request?> = Seen.of(none)) {
   propose(user, edit db, now, employee_id, plan, none)
+  requests.close(user, edit db, employee_id, planned_from)
 }
 
 pub fn next_number(db: State, employee_id: Str) -> Int { db.visits.count_under(employee_id) + 1 }

@@ -1,4 +1,5 @@
 // The screens where a coach plans a visit, and changes one.
+import calls { Seen }
 import editing { Draft }
 import router
 import time { Date, TimeOfDay }
@@ -45,9 +46,9 @@ view NewVisitScreen(id: Text) at "/employees/{id}/new-visit" in Shell {
       key={id}
       on.submit={
         if @repeats {
-          tell_of_skipped(await Server.series.add(id, form))
+          tell_of_skipped(await Server.series.add(id, form, planned_from: Seen.of(none)))
         } else {
-          await Server.visits.add(id, form)
+          await Server.visits.add(id, form, planned_from: Seen.of(none))
         }
         router.push("/employees/{id}")
       }
