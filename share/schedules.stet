@@ -12,7 +12,8 @@ pub data Shift { starts: TimeOfDay, ends: TimeOfDay }
 pub fn Shift.is_overnight(self) -> Bool { @ends.ms_since_midnight() < @starts.ms_since_midnight() }
 
 // The shifts that start on one day. A day off has none.
-pub type DayShifts = List<Shift> where it.size <= max_shifts_a_day, "A day can have up to two shifts."
+pub type DayShifts = List<Shift>
+  where it.size <= max_shifts_a_day, "A day can have up to two shifts."
 
 // Monday is first.
 pub type UsualWeek = List<DayShifts> where it.size == 7

@@ -75,7 +75,10 @@ spec fn show_the_same_shifts(db: State, other: State, user: User) -> Bool {
 spec fn show_the_same_requests(db: State, other: State, user: User) -> Bool {
   every her: Text {
     if db.teams.row(her) is some(team) and team.coach == :joined(user.id) {
-      identical(access.open_request(db, her, team.coach_term), access.open_request(other, her, team.coach_term))
+      identical(
+        access.open_request(db, her, team.coach_term),
+        access.open_request(other, her, team.coach_term),
+      )
     }
   }
 }
@@ -160,7 +163,13 @@ pub fn plan_keeps_secrets(
   replies_match(db, other, saved => visits.plan_of(user, saved, her, number))
 }
 
-pub fn shifts_keep_secrets(db: State, other: State, user: User, now: Now, her: Text) -> ProofOnly<Bool> fails nothing {
+pub fn shifts_keep_secrets(
+  db: State,
+  other: State,
+  user: User,
+  now: Now,
+  her: Text,
+) -> ProofOnly<Bool> fails nothing {
   proved require differ_only_in_secrets(db, other, user)
   claim result
 
@@ -205,7 +214,11 @@ proof fn same_entries(db: State, other: State, user: User) {
 
 // ## Planning visits
 
-pub type Planning = add(plan: Plan, request: Seen<Request?>) | change(number: Int, edited: Edit<Plan>) | cancel(Seen<Booking>) | add_series(plan: Plan, weeks: Weeks, request: Seen<Request?>)
+pub type Planning =
+  | add(plan: Plan, request: Seen<Request?>)
+  | change(number: Int, edited: Edit<Plan>)
+  | cancel(Seen<Booking>)
+  | add_series(plan: Plan, weeks: Weeks, request: Seen<Request?>)
   | cancel_from(Seen<Booking>)
   | take_suggestion(Seen<Booking>)
   | answer(request: Seen<Request>, words: Words)
@@ -233,7 +246,11 @@ pub fn planning_ignores_entries(
 
   before = outcome(() => plan_visit(edit db, user, now, her, planning))
   after = outcome(() => plan_visit(edit other, user, now, her, planning))
-  proof_only(identical(before, after) and identical(db.visits.contents(), other.visits.contents()) and identical(db.requests.contents(), other.requests.contents()))
+  proof_only(
+    identical(before, after)
+      and identical(db.visits.contents(), other.visits.contents())
+      and identical(db.requests.contents(), other.requests.contents())
+  )
 }
 
 fn plan_visit(edit db: State, user: User, now: Now, her: Text, planning: Planning) -> Told {

@@ -1,9 +1,11 @@
 import tasks
-import server/scenarios { TestClient, kill, start }
+import test_tabs { BrowserTab, css }
+import server/scenarios { TestClient, kill, start, wait }
 import ./account { joined }
-import ./coaching { coached, Scene }
+import ./check_in { mark_days }
+import ./coaching { coached, mark_and_share, Scene }
 import ./main { play }
-import ./series
+import ./series { also_coach_leo }
 import ./task_list
 import ./team { add_to_team, dismiss }
 import ./visits { plan_at }
@@ -126,5 +128,101 @@ test "a request and its answer end when that coach goes, even if they come back"
     expect next.send(Server.requests.answer(id, seen, "")) fails e
       and e.message.contains("no longer open")
     _ = ask_for_visit(maya, [1])
+  })
+}
+
+// ## Through the page
+
+fn box_for(number: Int) -> Text { css(".options input[value='{number}']") }
+
+fn ticked(tab: BrowserTab) -> List<Int> {
+  [1, 2, 3, 4].filter(it => tab.count(box_for(it)) == 1 and tab.is_checked(box_for(it)))
+}
+
+test "she asks with nothing ticked, and her coach's plan starts with her current choices"
+    with test_tabs {
+  play(() => {
+    Scene { maya, dana, .. } = coached()
+    mark_and_share(also_coach_leo(dana).0, 1, [0], :needed_help)
+    mark_days(maya, 1, [0], :needed_help)
+    mark_and_share(maya, 3, [0], :with_reminder)
+    hers = maya.open_tab("/visits")
+    hers.click("Ask for a visit")
+    expect ticked(hers).is_empty()
+    hers.click("Send my request")
+    expect hers.is_visible("Choose at least one task.")
+    for number in [2, 4] { hers.click(box_for(number)) }
+    hers.type("A few words (optional)", "x".repeat(301))
+    hers.click("Send my request")
+    expect hers.is_visible("Keep this to 300 characters.")
+    hers.type("A few words (optional)", "The new compactor scares me")
+    hers.click("Send my request")
+    expect hers.texts(css(".request p")) == ["Bins", "Carts", "The new compactor scares me"]
+    expect not hers.is_visible("Ask for a visit")
+    maya.send(Server.task_list.set_active(4, false))
+
+    theirs = dana.open_tab("/employees")
+    expect theirs.texts(css(".cards h2")) == ["maya", "leo"]
+    theirs.click(each("Plan from this request: maya", "Plan a visit with maya"))
+    expect theirs.texts(css(".request p")) == ["Bins", "The new compactor scares me"]
+    expect ticked(theirs) == [2]
+    theirs.click("Plan this visit")
+    wait(4s)
+    expect hers.count(css(".request")) == 0 and hers.count(css(".visit")) == 1
+  })
+}
+
+test "a coach's list has the oldest request first, until it's withdrawn or closed" with test_tabs {
+  play(() => {
+    Scene { maya, dana, .. } = coached()
+    (leo, _) = also_coach_leo(dana)
+    mark_and_share(leo, 1, [0], :needed_help)
+    _ = ask_for_visit(maya, [2])
+    wait(1s)
+    _ = ask_for_visit(leo, [1])
+    (hers, theirs) = (maya.open_tab("/visits"), dana.open_tab("/employees"))
+    expect theirs.texts(css(".cards h2")) == ["maya", "leo"]
+
+    if each(true, false) {
+      hers.click("Withdraw my request")
+    } else {
+      theirs.click("Close without a visit: maya")
+      theirs.type("A few words for maya (optional)", "I'm away this week")
+      theirs.click("Close the request")
+      wait(4s)
+      expect hers.texts(css(".request p")) == ["I'm away this week"]
+      hers.click("Dismiss")
+    }
+
+    wait(4s)
+    expect theirs.texts(css(".cards h2")) == ["leo", "maya"] and hers.count(css(".request")) == 0
+  })
+}
+
+type Meanwhile = she_asks | she_asks_anew | coach_unticks
+
+test "a plan leaves open a request that came later, or that her coach unticks" with test_tabs {
+  play(() => {
+    Scene { maya, dana, id } = coached()
+    meanwhile = Meanwhile.all[each(0..3)]
+    if meanwhile != :she_asks { _ = ask_for_visit(maya, [1]) }
+    tab = dana.open_tab("/employees/{id}/new-visit")
+    tab.click(box_for(3))
+    if meanwhile == :she_asks_anew { maya.send(Server.requests.remove(her_request(maya))) }
+    if meanwhile == :coach_unticks {
+      tab.click("Close this request when I save")
+    } else {
+      _ = ask_for_visit(maya, [2])
+    }
+
+    wait(4s)
+    tab.click("Plan this visit")
+    if meanwhile == :she_asks_anew {
+      // The first press is stopped, since she may no longer want that visit.
+      expect tab.is_visible("The request that this plan began with is no longer open.")
+      tab.click("Plan this visit")
+    }
+
+    expect maya.send(Server.visits.mine()).size == 1 and shown_to(dana, id) is not none
   })
 }

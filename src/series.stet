@@ -19,6 +19,7 @@ export mutation add(
   employee_id: Text,
   plan: Plan,
   weeks: Weeks,
+  // allow(unchecked-edit): With no request, there's nothing to check.
   planned_from: Seen<Request?> = Seen.of(none),
 ) -> List<Date> {
   coach = access.as_coach(db, user, employee_id)

@@ -120,7 +120,13 @@ pub TeamIndexes is store.Indexes<Text, Team> {
 
 // `term` is that of the coach who planned it. `series` is the number of the first of its weekly
 // visits.
-pub data Visit { term: Int, plan: Plan, status: Status, series: Int? = none, suggestion: Suggestion? = none }
+pub data Visit {
+  term: Int,
+  plan: Plan,
+  status: Status,
+  series: Int? = none,
+  suggestion: Suggestion? = none,
+}
 
 pub data VisitIndexes { in_term: store.Index<(Text, Int)> }  // by employee and term
 

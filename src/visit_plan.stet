@@ -25,7 +25,9 @@ pub data Suggestion { slot: Slot?, words: Words }
 // Her request for a visit, which is open until it has an answer.
 pub data Request { asked_at: Moment, task_numbers: List<Int>, words: Words, answer: Words? }
 
-pub fn Plan.moved_to(self, slot: Slot) -> Plan { Plan { ..self, day: slot.day, starts: slot.starts } }
+pub fn Plan.moved_to(self, slot: Slot) -> Plan {
+  Plan { ..self, day: slot.day, starts: slot.starts }
+}
 
 // These two are readings of that clock, to compare with `Person.wall_clock`.
 pub fn Plan.start(self) -> Moment { @day.at(@starts) }

@@ -72,7 +72,15 @@ export query plan_of(user: User, db: State, employee_id: Text, number: Int) -> P
   access.as_coach(db, user, employee_id).visit(db, number).plan
 }
 
-export mutation add(user: User, edit db: State, now: Now, employee_id: Text, plan: Plan, planned_from: Seen<Request?> = Seen.of(none)) {
+export mutation add(
+  user: User,
+  edit db: State,
+  now: Now,
+  employee_id: Text,
+  plan: Plan,
+  // allow(unchecked-edit): With no request, there's nothing to check.
+  planned_from: Seen<Request?> = Seen.of(none),
+) {
   propose(user, edit db, now, employee_id, plan, none)
   requests.close(user, edit db, employee_id, planned_from)
 }

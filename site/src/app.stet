@@ -9,6 +9,7 @@ import ./client_screen
 import ./clients_screen
 import ./home_screen
 import ./journal_screen
+import ./request_screen
 import ./reset_screens
 import ./shifts_screen
 import ./supervisor_screen

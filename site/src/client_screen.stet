@@ -11,6 +11,7 @@ import ./layout { BackLink, Shell }
 import ./mark_parts { entry_columns, MarkBadge }
 import ./membership { LeaveButton }
 import ./need_parts { DayStrip, NeedBadge, StripLegend }
+import ./request_cards { ClientRequest }
 import ./shift_parts { ShiftsCard }
 import ./support_parts { SupportLevel, WhatHelps }
 import ./visits_screens { CoachVisits }
@@ -34,6 +35,9 @@ view ClientScreen(id: Text) at "/employees/{id}" in Shell {
       "Plan a visit"
     </a>
   </header>
+  if @client.request is some(request) {
+    <div class="card"><ClientRequest client={@client} request={request}/></div>
+  }
   <div class="with-aside">
     <div class="stack">
       if @client.tasks.is_empty() { <p class="empty">"No tasks are listed yet."</p> }
@@ -43,10 +47,10 @@ view ClientScreen(id: Text) at "/employees/{id}" in Shell {
       <StripLegend/>
     </div>
     <aside class="stack">
+      <ShiftsCard schedule={@schedule} today={@client.today}/>
       <h2>"Coming up"</h2>
       if @coming.is_empty() { <p class="empty">"No visits are planned."</p> }
       <CoachVisits visits={@coming}/>
-      <ShiftsCard schedule={@schedule} today={@client.today}/>
     </aside>
   </div>
   <section>

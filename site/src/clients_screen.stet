@@ -8,6 +8,7 @@ import ./dates { long_day }
 import ./layout { Shell }
 import ./membership { Invitations, NoTeamsYet }
 import ./need_parts { NeedBadge }
+import ./request_cards { ClientRequest }
 
 view ClientsScreen() at "/employees" in Shell {
   live clients = await Server.coaching.clients()
@@ -25,7 +26,7 @@ view ClientsScreen() at "/employees" in Shell {
   <Invitations invitations={@invitations}/>
   if @clients.is_empty() and @invitations.is_empty() { <NoTeamsYet/> }
   <ul class="cards">
-    for client in @clients.sorted_by(it => (most_pressing(it), it.name.lower_ascii())) {
+    for client in @clients.sorted_by(it => (turn(it), most_pressing(it), it.name.lower_ascii())) {
       <ClientCard
         client={client}
         coming={@coming.filter(it => it.employee_id == client.employee_id)}
@@ -33,6 +34,9 @@ view ClientsScreen() at "/employees" in Shell {
     }
   </ul>
 }
+
+// Those who have asked for a visit come first, oldest request first.
+fn turn(client: Client) -> Int { client.request?.asked_at.ms() else Int.max_value() }
 
 // Her tasks are in order of need, so the first says how soon she should be listed.
 fn most_pressing(client: Client) -> Int { Int(client.tasks.first()?.recent.need else :unknown) }
@@ -53,6 +57,10 @@ view ClientCard(client: Client, coming: List<Booking>) {
         "Plan a visit"
       </a>
     </div>
+    if client.request is some(request) {
+      <ClientRequest client={client} request={request}/>
+      <hr/>
+    }
     if client.tasks.all(it => it.recent.need is :unknown) {
       <p class="muted">"Nothing has been shared lately about their current tasks."</p>
     } else if @needing.is_empty() and @has_other_marks {

@@ -39,7 +39,11 @@ view SeriesCard(members: List<ShownVisit>) {
     <ul>
       for visit in members key visit.booking.number { <li>{when(visit)}</li> }
     </ul>
-    <p class="small-print">"Each one is shown in full below, where you can also reply one at a time."</p>
-    <div class="row"><button on.click={await say_yes()}>"Yes, all {members.size} work"</button></div>
+    <p class="small-print">
+      "Each one is shown in full below, where you can also reply one at a time."
+    </p>
+    <div class="row">
+      <button on.click={await say_yes()}>"Yes, all {members.size} work"</button>
+    </div>
   </article>
 }

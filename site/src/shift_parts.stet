@@ -69,5 +69,9 @@ fn shifts_on(schedule: Schedule, day: Date) -> Text {
   that_day: Text = "Shifts on {long_day(day)}: {hours(shifts)}."
   eve = day.plus_days(-1) else return that_day
   overnight = (schedule.starting_on(eve) else []).filter(it => it.is_overnight())
-  if overnight.is_empty() { that_day } else { "{that_day} From the day before: {hours(overnight)}." }
+  if overnight.is_empty() {
+    that_day
+  } else {
+    "{that_day} From the day before: {hours(overnight)}."
+  }
 }

@@ -80,11 +80,15 @@ view DateForm(today: Date) {
       form.reset()
     }
   >
-    <p class="small-print">"Choose a date. Then make it a day off, or add the shifts you work instead."</p>
+    <p class="small-print">
+      "Choose a date. Then make it a day off, or add the shifts you work instead."
+    </p>
     <Field label="Date" name="day" type="date" min="{today}" required/>
     <ShiftFields rows={edit @draft} day_name="That date"/>
     <footer>
-      <button>if @draft.size == 0 { "Make it a day off" } else { "Save these shifts" }</button>
+      <button>
+        if @draft.size == 0 { "Make it a day off" } else { "Save these shifts" }
+      </button>
     </footer>
   </form>
 }
@@ -94,15 +98,37 @@ view ShiftFields(edit rows: Draft<DayShifts>, day_name: Str) {
     for at, _ in @rows key at {
       subject: Text = "{day_name}, shift {at + 1}"
       <div class="shift">
-        <Field label="Starts" aria-label="Starts: {subject}" type="time" value={edit @rows[at].starts} required/>
-        <Field label="Ends" aria-label="Ends: {subject}" type="time" value={edit @rows[at].ends} required/>
-        <button type="button" class="ghost small" aria-label="Remove: {subject}" on.click={_ = @rows.remove(at)}>
+        <Field
+          label="Starts"
+          aria-label="Starts: {subject}"
+          type="time"
+          value={edit @rows[at].starts}
+          required
+        />
+        <Field
+          label="Ends"
+          aria-label="Ends: {subject}"
+          type="time"
+          value={edit @rows[at].ends}
+          required
+        />
+        <button
+          type="button"
+          class="ghost small"
+          aria-label="Remove: {subject}"
+          on.click={_ = @rows.remove(at)}
+        >
           "Remove"
         </button>
       </div>
     }
     if @rows.size < max_shifts_a_day {
-      <button type="button" class="small" aria-label="Add a shift: {day_name}" on.click={_ = @rows.add()}>
+      <button
+        type="button"
+        class="small"
+        aria-label="Add a shift: {day_name}"
+        on.click={_ = @rows.add()}
+      >
         <Icon name={icons.plus}/>
         "Add a shift"
       </button>

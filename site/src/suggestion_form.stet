@@ -22,10 +22,25 @@ pub view SuggestionForm(booking: Booking, on.close) {
     }
   >
     <p class="small-print">"If you like, suggest a day and a start, add a few words, or both."</p>
-    <Field label="Day" name="day" type="date" value={@slot.map(it => "{it.day}") else ""} on.input={@day = Date.parse(value)}/>
-    if @own is some(hers) and @day is not none { <ShiftsOnDay schedule={hers.schedule} day={@day}/> }
-    <Field label="Starts at" name="starts" type="time" value={@slot.map(it => "{it.starts}") else ""}/>
-    <label>"A few words" <textarea name="words" value={booking.suggestion?.words else ""}></textarea></label>
+    <Field
+      label="Day"
+      name="day"
+      type="date"
+      value={@slot.map(it => "{it.day}") else ""}
+      on.input={@day = Date.parse(value)}
+    />
+    if @own is some(hers) and @day is not none {
+      <ShiftsOnDay schedule={hers.schedule} day={@day}/>
+    }
+    <Field
+      label="Starts at"
+      name="starts"
+      type="time"
+      value={@slot.map(it => "{it.starts}") else ""}
+    />
+    <label>
+      "A few words" <textarea name="words" value={booking.suggestion?.words else ""}></textarea>
+    </label>
     <footer>
       <button class="primary">"Send to my job coach"</button>
       <button type="button" on.click={on.close()}>"Not now"</button>

@@ -62,8 +62,14 @@ pub view EmployeeVisit(visit: ShownVisit) {
           </button>
         }
         if @status is :other_time_wanted {
-          label = if visit.booking.suggestion is none { "Suggest a time" } else { "Change my suggestion" }
-          <button aria-label="{label}: {when(visit)}" on.click={@is_suggesting = true}>{label}</button>
+          label = if visit.booking.suggestion is none {
+            "Suggest a time"
+          } else {
+            "Change my suggestion"
+          }
+          <button aria-label="{label}: {when(visit)}" on.click={@is_suggesting = true}>
+            {label}
+          </button>
         } else {
           <button
             aria-label="Ask for another time: {when(visit)}"
@@ -171,7 +177,9 @@ pub view CoachVisit(visit: ShownVisit, has_later_weeks: Bool) {
 view Suggested(suggestion: Suggestion) {
   <div class="suggestion">
     if suggestion.slot is some(slot) {
-      <p><strong>"Suggested: {locale.date(slot.day, :full)} at {locale.time(slot.starts)}"</strong></p>
+      <p>
+        <strong>"Suggested: {locale.date(slot.day, :full)} at {locale.time(slot.starts)}"</strong>
+      </p>
     }
     if not suggestion.words.is_blank() { <p>{suggestion.words}</p> }
   </div>

@@ -1,5 +1,5 @@
 // The screens where a coach plans a visit, and changes one.
-import calls { Seen }
+import calls
 import editing { Draft }
 import router
 import time { Date, TimeOfDay }
@@ -8,21 +8,26 @@ import ../../share/schedules { Schedule }
 import ../../src/coaching { Client }
 import ../../src/series
 import ../../src/shifts
-import ../../src/visit_plan { Plan }
+import ../../src/visit_plan { Plan, Request }
 import ../../src/visits { ShownVisit }
 import ./dates { long_day }
 import ./layout { Field, Shell }
 import ./need_parts { NeedBadge }
+import ./request_cards { WhatSheAsked }
 import ./shift_parts { ShiftsCard, ShiftsOnDay }
 
-// An hour tomorrow morning, for the tasks where she has needed help or a reminder.
-fn suggested_plan(client: Client) -> Plan {
+// An hour tomorrow morning, for the tasks that she asked about, or else those where she has needed
+// help or a reminder.
+fn suggested_plan(client: Client, request: Request?) -> Plan {
   Plan {
     day: client.calendar_day.plus_days(1) else client.calendar_day,
     starts: TimeOfDay { hour: 10, minute: 0, second: 0, ms: 0 },
     minutes: 60,
     task_numbers: client.tasks
-      .filter(it => it.recent.need is :help | :reminders)
+      .filter(it => match request {
+        some(asked) => asked.task_numbers.has(it.number)
+        none => it.recent.need is :help | :reminders
+      })
       .map(it => it.number),
     message: "",
   }
@@ -31,7 +36,14 @@ fn suggested_plan(client: Client) -> Plan {
 view NewVisitScreen(id: Text) at "/employees/{id}/new-visit" in Shell {
   live client = await Server.coaching.one_client(id)
   live schedule = await Server.shifts.of_client(id)
-  var draft = Draft<Plan>.blank().preset((edit new) => new.set(suggested_plan(@client)))
+
+  // This is her request as the form opened, so that saving can't close a later one.
+  var began_with = @client.request
+  var closes_request = true
+  live request: Request? = if @client.request == @began_with { @began_with } else { none }
+  live decision = calls.deciding_on(if @closes_request { @request } else { none })
+  var draft =
+    Draft<Plan>.blank().preset((edit new) => new.set(suggested_plan(@client, @began_with)))
   var repeats = false
 
   <title>"Plan a visit"</title>
@@ -46,20 +58,38 @@ view NewVisitScreen(id: Text) at "/employees/{id}/new-visit" in Shell {
       key={id}
       on.submit={
         if @repeats {
-          tell_of_skipped(await Server.series.add(id, form, planned_from: Seen.of(none)))
+          tell_of_skipped(await Server.series.add(id, form, planned_from: @decision.seen))
         } else {
-          await Server.visits.add(id, form, planned_from: Seen.of(none))
+          await Server.visits.add(id, form, planned_from: @decision.seen)
         }
         router.push("/employees/{id}")
       }
     >
+      if @request is some(request) {
+        <div class="stack request">
+          <WhatSheAsked client={@client} request={request}/>
+          <label>
+            <input type="checkbox" checked={edit @closes_request}/>"Close this request when I save"
+          </label>
+        </div>
+      } else if @began_with is not none {
+        <p class="note">"The request that this plan began with is no longer open."</p>
+      }
       <PlanFields plan={edit @draft} client={@client} schedule={@schedule}/>
       <label><input type="checkbox" checked={edit @repeats}/>"Repeat every week"</label>
       if @repeats {
-        <Field label="Number of weeks, counting the first" name="weeks" type="number" value="4" required/>
+        <Field
+          label="Number of weeks, counting the first"
+          name="weeks"
+          type="number"
+          value="4"
+          required
+        />
       }
       <footer>
-        <button class="primary">if @repeats { "Plan these visits" } else { "Plan this visit" }</button>
+        <button class="primary">
+          if @repeats { "Plan these visits" } else { "Plan this visit" }
+        </button>
         <button type="button" on.click={router.push("/employees/{id}")}>"Go back"</button>
       </footer>
     </form>
@@ -71,7 +101,10 @@ view NewVisitScreen(id: Text) at "/employees/{id}/new-visit" in Shell {
 fn tell_of_skipped(days: [Date]) {
   if days.is_empty() { return }
   listed = days.map(day => long_day(day)).join("; ")
-  toasts.show("Skipped, as outside shift hours: {listed}. The other weeks are planned.", duration: 0s)
+  toasts.show(
+    "Skipped, as outside shift hours: {listed}. The other weeks are planned.",
+    duration: 0s,
+  )
 }
 
 view ChangeVisitScreen(id: Text, number: Int) at "/employees/{id}/visits/{number}" in Shell {
@@ -121,7 +154,12 @@ fn put_away_since(agenda: [ShownVisit], client: Client, number: Int) -> List<Put
     .filter(planned => not client.tasks.any(it => it.number == planned.number))
 }
 
-view PlanFields(edit plan: Draft<Plan>, client: Client, schedule: Schedule, put_away: List<PutAwayTask> = []) {
+view PlanFields(
+  edit plan: Draft<Plan>,
+  client: Client,
+  schedule: Schedule,
+  put_away: List<PutAwayTask> = [],
+) {
   live with_boxes = client.tasks.map(it => it.number) + put_away.map(it => it.number)
 
   // If she puts a task away meanwhile, its box goes, and the coach would have no way to untick it.

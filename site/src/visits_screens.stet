@@ -1,12 +1,20 @@
 // The lists of visits: an employee's own, and a coach's agenda.
 import icons { Icon }
+import ../../src/requests
+import ../../src/sharing
+import ../../src/task_list
 import ../../src/visits { ShownVisit }
 import ./layout { Shell }
+import ./request_cards { OwnRequest }
 import ./series_cards { SeriesCards }
 import ./visit_card { ClearAllButton, CoachVisit, EmployeeVisit }
 
 view MyVisitsScreen() at "/visits" in Shell {
   live coming = await Server.visits.mine()
+  live request = await Server.requests.mine()
+  live coach = await Server.sharing.my_coach()
+  live tasks = await Server.task_list.all()
+  live has_open_request = @request is some(asked) and asked.answer is none
   live canceled = @coming.filter(it => it.booking.status is :canceled).map(it => it.booking.number)
 
   <title>"Visits"</title>
@@ -15,8 +23,14 @@ view MyVisitsScreen() at "/visits" in Shell {
       <h1>"Visits from your job coach"</h1>
       <p>"When each one is, and which tasks it is about."</p>
     </hgroup>
-    <a class="button" href="/visits/shifts"><Icon name={icons.clock}/>"My shifts"</a>
+    <div class="row">
+      <a class="button" href="/visits/shifts"><Icon name={icons.clock}/>"My shifts"</a>
+      if @coach is not none and not @has_open_request {
+        <a class="button primary" href="/visits/ask">"Ask for a visit"</a>
+      }
+    </div>
   </header>
+  if @request is some(request) { <OwnRequest request={request} tasks={@tasks}/> }
   if @coming.is_empty() { <p class="empty">"No visits are planned."</p> }
   <SeriesCards visits={@coming}/>
   <ClearAllButton numbers={@canceled}/>
