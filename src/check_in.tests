@@ -4,8 +4,10 @@ import server/scenarios { TestClient, kill, start, wait }
 import ./account { joined, set_day_end, set_time_zone }
 import ./coaching { coached, mark_and_share, Scene }
 import ./main { play }
+import ./requests { ask_for_visit }
 import ./sharing { share_days }
 import ./task_list { add_task }
+import ./team { add_to_team }
 import ./visits { plan_at }
 import ./journal
 import ./offers { answer_offer }
@@ -395,5 +397,71 @@ test "moving her hour back a day leaves that day's entry in reach, and out of he
     wait(27h)
     mark_days(maya, 1, [2])
     expect maya.send(Server.task_list.one(1)).run == 1
+  })
+}
+
+// ## On a phone
+
+test "the top of her check-in points to her offers, each visit that awaits her, and an answer"
+    with test_tabs {
+  play(() => {
+    Scene { maya, dana, id } = coached()
+    asked = ask_for_visit(maya, [1])
+    tab = maya.open_tab("/check-in")
+    tab.resize(390, 700)
+    expect tab.texts(css(".waiting")) == ["Nothing is waiting for you."]
+
+    // Only the last awaits her, and her check-in doesn't show that one.
+    for offset in [1, 2, 3] { dana.send(Server.visits.add(id, plan_at(offset, 10))) }
+    for at, visit in maya.send(Server.visits.mine())[..2] {
+      maya.send(Server.visits.reply(Seen.of(visit.booking), at == 0))
+    }
+
+    dana.send(Server.requests.answer(id, asked, ""))
+    for number in [1, 2] { mark_days(maya, number, offers.five_days) }
+    wait(4s)
+    expect tab.texts(css(".waiting a")) == ["2 offers", "1 visit", "1 answer"]
+    expect tab.bounding_boxes(css(".offer"))[0].y > 700.0
+    tab.click("2 offers")
+    wait(1s)
+    expect 50.0 < tab.bounding_boxes(css(".offer"))[0].y < 200.0
+    tab.click(each("1 visit", "1 answer"))
+    expect tab.is_visible("That works: Thursday, Mar 4 at 10:00 AM")
+    expect tab.is_visible("Your job coach closed your request")
+  })
+}
+
+// How far each mark's button is below the heading, which doesn't depend on scrolling.
+fn button_places(tab: BrowserTab) -> List<F64> {
+  top = tab.bounding_box(css("h1")).y
+  tab.bounding_boxes(css(".marks button")).map(it => it.y - top)
+}
+
+test "on a phone the cards are short, and no mark, share, offer or visit moves a button"
+    with test_tabs {
+  play(() => {
+    (maya, name) = (joined("maya"), "dana-with-a-name-that-is-too-long-for-one-line")
+    dana = joined(name, :coach)
+    id = add_to_team(maya, :coach, name, dana)
+    for task_name in ["Till", "Collect the carts from outside", "Mail"] {
+      _ = add_task(maya, task_name)
+    }
+
+    mark_days(maya, 1, [-4, -3, -2, -1])
+    tab = maya.open_tab("/check-in")
+    tab.resize(each(320, 390), 700)
+    before = button_places(tab)
+    expect tab.bounding_boxes(css(".cards > li"))[0].height < 170.0
+
+    tab.click("Till: Fine alone")
+    tab.click("Share: Till")
+    tab.click("Collect the carts from outside: Needed help")
+    dana.send(Server.requests.answer(id, ask_for_visit(maya, [1]), ""))
+    dana.send(Server.visits.add(id, plan_at(1, 10)))
+    wait(4s)
+    expect tab.count(css(".waiting a")) == 3 and button_places(tab) == before
+    for part in ["html", ".waiting", ".cards > li:nth-child(1)", ".cards > li:nth-child(2)"] {
+      expect not tab.overflows_horizontally(css(part))
+    }
   })
 }

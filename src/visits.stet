@@ -222,20 +222,22 @@ export query mine(user: User, db: State, now: Now) -> List<ShownVisit> {
 // This has only its time, so that thousands of them can't keep her check-in from loading.
 pub data CanceledVisit { key number: Int, day: Date, starts: TimeOfDay, minutes: Int }
 
-pub data ComingUp { next: List<ShownVisit>, canceled: List<CanceledVisit> }
+pub data ComingUp { next: List<ShownVisit>, canceled: List<CanceledVisit>, awaiting_reply: Int }
 
 // The visits on her check-in.
 export query coming_up(user: User, db: State, now: Now) -> ComingUp {
   me = access.as_employee(db, user)
   clock = me.clock(now)
+  all = to_come(db, me, clock)
   ComingUp {
     next: shown_to_her(db, me, next_two(db, me, clock), clock),
-    canceled: to_come(db, me, clock).filter(it => it.status == :canceled).map(it => CanceledVisit {
+    canceled: all.filter(it => it.status == :canceled).map(it => CanceledVisit {
       number: it.number,
       day: it.plan.day,
       starts: it.plan.starts,
       minutes: it.plan.minutes,
     }),
+    awaiting_reply: all.count(it => it.status is :proposed | :changed),
   }
 }
 

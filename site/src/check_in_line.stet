@@ -10,7 +10,7 @@ import ../../src/check_in { Line, OwnEntry }
 import ../../src/sharing { CurrentCoach }
 import ./dates { long_day }
 import ./mark_parts { MarkIcon }
-import ./sharing_parts { SharingControl }
+import ./sharing_parts { BriefSharing, SharingControl }
 
 // A note that she's typing, with its entry as it was when she began. It stays open if the screen
 // moves to another day.
@@ -33,7 +33,12 @@ pub view CheckInLine(
   }
 
   <li class="card stack">
-    <h2>{line.task_name}</h2>
+    <div class="title">
+      <h2>{line.task_name}</h2>
+      <span class="seen-by">
+        if line.entry is some(entry) { <BriefSharing entry={entry}/> }
+      </span>
+    </div>
     <div key={day} class="marks" role="group" aria-label="How {line.task_name} went">
       for mark in Mark.all key mark {
         <button

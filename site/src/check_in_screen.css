@@ -8,3 +8,5 @@
 .week > a[aria-current] { background: var(--primary); color: var(--primary-foreground) }
 .dot { width: 0.375rem; height: 0.375rem; margin-top: 0.125rem; border-radius: 50% }
 .dot.filled { background: currentColor }
+aside { scroll-margin-top: 4.5rem }
+.row > :global(button) { height: auto; min-height: 2.25rem; max-width: 100%; white-space: normal; overflow-wrap: anywhere }

@@ -5,6 +5,7 @@ import router
 import time { Date }
 import ../../src/check_in { CheckIn, Line, WeekDay }
 import ../../src/offers
+import ../../src/requests
 import ../../src/sharing { CurrentCoach }
 import ../../src/visits { ComingUp }
 import ./check_in_line { CheckInLine, OpenNote }
@@ -13,12 +14,14 @@ import ./layout { Shell }
 import ./offer_card { OfferCard }
 import ./sharing_parts { ShareButton }
 import ./visit_card { BriefCanceledVisit, ClearAllButton, EmployeeVisit }
+import ./waiting_line { WaitingLine }
 
 view CheckInScreen(day: Date? = none) at "/check-in" in Shell {
   live shown = await Server.check_in.on_day(day)
   live open_offers = await Server.offers.open()
   live coach = await Server.sharing.my_coach()
   live coming = await Server.visits.coming_up()
+  live request = await Server.requests.mine()
   var open_notes: List<OpenNote> = []
 
   <title>"Check in"</title>
@@ -28,6 +31,13 @@ view CheckInScreen(day: Date? = none) at "/check-in" in Shell {
     </h1>
     <p>{locale.date(@shown.day, :full)}</p>
   </hgroup>
+  <div>
+    <WaitingLine
+      offer_count={@open_offers.size}
+      visit_count={@coming.awaiting_reply}
+      has_answer={@request?.answer is not none}
+    />
+  </div>
   if @shown.lines.is_empty() and @open_notes.is_empty() {
     <div class="empty">
       <p>
@@ -41,7 +51,7 @@ view CheckInScreen(day: Date? = none) at "/check-in" in Shell {
       <DayToMark shown={@shown} coach={@coach} open_notes={edit @open_notes}/>
       // Offers go beside the list or below it, so that one can't move a button that she's about to
       // press.
-      <aside class="stack">
+      <aside class="stack" id="offers">
         for offer in @open_offers { <OfferCard offer={offer}/> }
         <Visits coming={@coming}/>
         <PrivacyNote coach={@coach}/>

@@ -1,6 +1,6 @@
 .sharing { display: inline-flex; flex-wrap: wrap; align-items: center; gap: 0.25rem 0.75rem }
-.who { display: inline-flex; align-items: center; gap: 0.375rem; color: var(--muted-foreground); font-size: 0.875rem }
-.who.shared { color: var(--primary-text); font-weight: 500 }
+.who, .brief { display: inline-flex; align-items: center; gap: 0.375rem; color: var(--muted-foreground); font-size: 0.875rem }
+.shared { color: var(--primary-text); font-weight: 500 }
 
 /* In a table, the buttons line up down the end of the column. */
 @media (width >= 60rem) {

@@ -27,6 +27,15 @@ pub view SharingControl(entry: OwnEntry, coach: CurrentCoach?, subject: Str) {
   </span>
 }
 
+// For where there's no room for her coach's name.
+pub view BriefSharing(entry: OwnEntry) {
+  if entry.is_shared {
+    <span class="brief shared"><Icon name={icons.eye}/>"Shared"</span>
+  } else {
+    <span class="brief"><Icon name={icons.lock}/>"Only you"</span>
+  }
+}
+
 pub view ShareButton(coach: CurrentCoach, entries: List<OwnEntry>, children: view(), ...button) {
   // allow(unchecked-edit): These keep changing as she marks them. The server checks what was shown.
   <button on.click={await Server.sharing.share(Seen.of(Sharing { coach, entries }))} ...>
