@@ -150,7 +150,11 @@ pub fn Employee.has_cleared(self, db: State, number: Int) -> Bool {
   db.cleared_visits.has((@id, number))
 }
 
-pub fn Employee.schedule(self, db: State) -> Schedule { schedule_of(db, @reader) }
+pub fn Employee.schedule(self, db: State) -> Schedule {
+  claim identical(result, saved_schedule(db, @id))
+
+  schedule_of(db, @reader)
+}
 
 pub fn Employee.request(self, db: State) -> Request? { request_of(db, @reader) }
 

@@ -18,6 +18,7 @@ import ./join_list
 import ./privacy
 import ./routes
 import ./state { database }
+import ./visit_promises
 
 // Only these functions can look inside a private row. Those in access.stet have claims about whom
 // they let in or what comes out, and the rules return nothing.

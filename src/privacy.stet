@@ -133,18 +133,21 @@ pub fn shared_entries_keeps_secrets(
   user: User,
   her: Text,
 ) -> ProofOnly<Bool> fails nothing {
-  proved require differ_only_in_secrets(db, other, user)
+  proved require identical(db.teams, other.teams)
+  proved require show_the_same_tasks(db, other, user) and share_the_same_entries(db, other, user)
   claim result
 
   proof same_entries(db, other, user)
   replies_match(db, other, saved => coaching.shared_entries(user, saved, her))
 }
 
-// A proof can't follow this query's loops through two tables of tasks. It only gets their names
-// from `Coach.task`, whose callers have to prove that the user holds that seat.
+// A proof can't follow this query's loops through two tables of tasks or shifts. It only gets those
+// from `Coach.task` and `Coach.schedule`, whose callers have to prove that the user holds that
+// seat.
 pub fn agenda_keeps_secrets(db: State, other: State, user: User, now: Now) -> ProofOnly<Bool>
     fails nothing {
-  proved require differ_only_in_secrets(db, other, user) and identical(db.tasks, other.tasks)
+  proved require differ_only_in_secrets(db, other, user)
+  proved require identical((db.tasks, db.schedules), (other.tasks, other.schedules))
   claim result
 
   replies_match(db, other, saved => visits.agenda(user, saved, now))

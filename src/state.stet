@@ -136,6 +136,8 @@ pub VisitIndexes is store.Indexes<(Text, Int), Private<Visit>> {
   }
 }
 
+pub type VisitTable = store.Table<(Text, Int), Private<Visit>, store.InMemory, VisitIndexes>
+
 // `term` is that of the coach whom she asked.
 pub data SavedRequest { term: Int, request: Request }
 
@@ -149,8 +151,7 @@ pub type State {
   pub entries: store.Table<(Text, Int, Date), Private<Entry>, store.InMemory, EntryIndexes> =
     store.Table(),
   pub decisions: store.Table<(Text, Int), Private<List<Decision>>> = store.Table(),  // by task
-  pub visits: store.Table<(Text, Int), Private<Visit>, store.InMemory, VisitIndexes> =
-    store.Table(),
+  pub visits: VisitTable = store.Table(),
   // These are kept apart from the visits, so that a coach can't tell which she has cleared away.
   pub cleared_visits: store.Table<(Text, Int), ()> = store.Table(),
   pub schedules: store.Table<Text, Private<Schedule>> = store.Table(),

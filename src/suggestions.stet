@@ -5,7 +5,7 @@ import server/backend { Now, User }
 import server/private_rows { Private }
 import ./access
 import ./state { State, Visit }
-import ./visit_plan { Slot, Suggestion, Words }
+import ./visit_plan { is_allowed_by, Slot, Suggestion, Words }
 import ./visits { Booking }
 
 // This doesn't look for a clash, since a refusal would tell her of her coach's other visits.
@@ -57,4 +57,6 @@ export mutation accept(user: User, edit db: State, now: Now, seen: Seen<Booking>
   visits.check_is_free(db, user, employee_id, number, plan)
   agreed = Visit { ..saved, plan, status: :confirmed, suggestion: none }
   db.visits.put((employee_id, number), Private(employee_id, agreed))
+  prove access.saved_visit(db, employee_id, number) is some(it)
+    and is_allowed_by(access.saved_schedule(db, employee_id), it.plan)
 }

@@ -38,6 +38,8 @@ pub fn Plan.overlaps(self, other: Plan) -> Bool {
 }
 
 pub fn Plan.fits(self, schedule: Schedule) -> Bool {
+  claim result == is_allowed_by(schedule, self)
+
   that_day = schedule.starting_on(@day) else return true
   if that_day.any(shift => @is_within(shift, @day)) { return true }
   eve = @day.plus_days(-1) else return false
@@ -48,4 +50,25 @@ pub fn Plan.fits(self, schedule: Schedule) -> Bool {
 fn Plan.is_within(self, shift: Shift, starts_on: Date) -> Bool {
   ends = starts_on.at(shift.ends) + if shift.is_overnight() { 24h } else { 0h }
   starts_on.at(shift.starts) <= @start() and @end() <= ends
+}
+
+pub spec fn is_allowed_by(schedule: Schedule, plan: Plan) -> Bool {
+  opaque
+
+  has_no_usual_week = every shifts in schedule.usual { shifts.is_empty() }
+  (has_no_usual_week and not schedule.dates.has(plan.day))
+    or has_shift_for(schedule, plan.day, plan)
+    or (plan.day.plus_days(-1) is some(eve) and has_shift_for(schedule, eve, plan))
+}
+
+spec fn covers(shift: Shift, day: Date, plan: Plan) -> Bool {
+  (starts, ends) = (day.at(shift.starts), day.at(shift.ends))
+  visit_starts = plan.day.at(plan.starts)
+  starts <= visit_starts
+    and visit_starts + 1m * plan.minutes <= if ends < starts { ends + 24h } else { ends }
+}
+
+spec fn has_shift_for(schedule: Schedule, day: Date, plan: Plan) -> Bool {
+  shifts = schedule.dates.get(day) else schedule.usual[day.weekday() - 1]
+  any shift in shifts { covers(shift, day, plan) }
 }

@@ -8,7 +8,7 @@ import ./access { Coach, Employee }
 import ./limits
 import ./requests
 import ./state { State, Visit }
-import ./visit_plan { Plan, Request, Status, Suggestion }
+import ./visit_plan { is_allowed_by, Plan, Request, Status, Suggestion }
 
 // What a reply or a cancellation depends on.
 pub data Booking {
@@ -81,28 +81,17 @@ export mutation add(
   // allow(unchecked-edit): With no request, there's nothing to check.
   planned_from: Seen<Request?> = Seen.of(none),
 ) {
-  propose(user, edit db, now, employee_id, plan, none)
-  requests.close(user, edit db, employee_id, planned_from)
-}
-
-pub fn next_number(db: State, employee_id: Str) -> Int { db.visits.count_under(employee_id) + 1 }
-
-pub fn propose(
-  user: User,
-  edit db: State,
-  now: Moment,
-  employee_id: Text,
-  plan: Plan,
-  series: Int?,
-) {
   coach = access.as_coach(db, user, employee_id)
   limits.check_room_for_visits(coach.visit_count(db), 1)
   number = next_number(db, employee_id)
   check_plan(db, coach, plan, now, [])
   check_is_free(db, user, employee_id, number, plan)
-  visit = Visit { term: coach.term, plan, status: :proposed, series }
+  visit = Visit { term: coach.term, plan, status: :proposed }
   db.visits.insert((employee_id, number), Private(employee_id, visit))
+  requests.close(user, edit db, employee_id, planned_from)
 }
+
+pub fn next_number(db: State, employee_id: Str) -> Int { db.visits.count_under(employee_id) + 1 }
 
 // She's asked again after any change, since she agreed to the plan as it was.
 export mutation change(
@@ -138,7 +127,7 @@ export mutation cancel(user: User, edit db: State, now: Now, seen: Seen<Booking>
   db.visits.put((employee_id, number), Private(employee_id, called_off(saved)))
 }
 
-fn called_off(saved: Visit) -> Visit { Visit { ..saved, status: :canceled, suggestion: none } }
+pub fn called_off(saved: Visit) -> Visit { Visit { ..saved, status: :canceled, suggestion: none } }
 
 // The visit that they saw, so long as it's unchanged, and isn't canceled or over.
 pub fn open_to_coach(db: State, coach: Coach, now: Moment, seen: Seen<Booking>) -> Visit {
@@ -153,6 +142,9 @@ pub fn open_to_coach(db: State, coach: Coach, now: Moment, seen: Seen<Booking>) 
 // `planned_before` has the tasks that may stay in the plan, even if she has since put them away.
 pub fn check_plan(db: State, coach: Coach, plan: Plan, now: Moment, planned_before: [Int]) {
   proved require coach.holds_seat(db)
+  claim if succeeds {
+    is_allowed_by(access.saved_schedule(db, coach.employee_id), plan)
+  }
 
   if plan.start() < coach.employee_clock(db, now) {
     fail calls.invalid("That time has already passed.")
