@@ -8,7 +8,11 @@ import ./check_in { add_note, mark_days, nth_day }
 import ./coaching { coached, mark_and_share, Scene }
 import ./main { play }
 import ./offers { answer_offer, five_days }
+import ./requests { ask_for_visit }
+import ./series { also_coach_leo }
 import ./sharing
+import ./shifts { mayas_week, on_shifts, set_usual_week }
+import ./suggestions { suggest }
 import ./task_list { add_task }
 import ./team { add_to_team, dismiss, send_invitation }
 import ./visits { plan_at }
@@ -160,5 +164,33 @@ test "her tasks are hidden from strangers, a former supervisor and someone who i
       _ = add_task(maya, "A secret task")
       maya.post_call(Server.offers.choose_more(till, :alongside))
     })
+  })
+}
+
+test "her supervisor and a former coach can't tell that she has shifts, a request or a suggestion" {
+  set_time_limit(5m)
+  two_worlds.run(play, worlds => {
+    (Scene { maya, dana, id }, noor) = (coached(), joined("noor", :coach))
+    dismiss(maya, :coach)
+    _ = add_to_team(maya, :coach, "noor", noor)
+    _ = worlds.secretly(owner: maya, outsiders: [supervisor_of(maya), dana], () => {
+      set_usual_week(maya, mayas_week())
+      _ = ask_for_visit(maya, [2])
+      noor.send(Server.visits.add(id, plan_at(1, 10)))
+      suggest(maya, 3, 11)
+      maya.post_call(Server.shifts.set_date(nth_day(8), []))
+    })
+  })
+}
+
+test "suggesting a time doesn't tell her that her coach has another visit then" {
+  set_time_limit(5m)
+  two_worlds.run(play, worlds => {
+    Scene { maya, dana, id } = on_shifts()
+    (_, leos_id) = also_coach_leo(dana)
+    dana.send(Server.visits.add(id, plan_at(1, 10)))
+    with_leo = Server.visits.add(leos_id, plan_at(3, 11))
+    _ = worlds.secretly(owner: dana, outsiders: [copy maya], () => dana.post_call(with_leo))
+    suggest(maya, 3, 11)
   })
 }
