@@ -2,8 +2,8 @@
 
 A workday check-in where autistic employees say how each task went, and decide for themselves when their job coach steps back.
 
-- **An employee** lists her tasks, and after a shift marks each as fine alone, fine with a reminder or needed help. After five straight entries of fine alone she's offered less support, and says yes or no.
-- **Her job coach** sees the entries that she shares, with her tasks in order of need, and plans visits that she can accept or ask to move.
+- **An employee** lists her tasks, and after a shift marks each as fine alone, fine with a reminder or needed help. After five straight entries of fine alone she's offered less support, and says yes or no. Under Visits she lists her shifts, asks for a visit, and suggests other times.
+- **Her job coach** sees the entries that she shares, with her tasks in order of need, and plans single or weekly visits within her shifts, which she can accept or ask to move.
 - **Her supervisor** sees the support that's agreed now, and nothing else.
 
 NOTES.md has the rules in full.
@@ -29,26 +29,28 @@ Days, visits and limits:
 - **An entry that exists can be corrected and cleared, whatever day it is for her.** Opening it is only tested.
 - **The visits that are chosen for her check-in are her next two that aren't canceled,** however many others are. Sending and showing them is only tested.
 - **No change adds a task, an entry, a note or a visit beyond its limit.** † The indexes that count notes and visits are only tested, and so is that there's room up to each limit.
+- **No visit is planned, moved or confirmed outside her shifts as they then stand.** † It fits just when it lies wholly within one shift that starts that day or the day before, or she has no usual week and hasn't set its date.
+- **A visit is confirmed only with a plan that both agreed to.** Either she confirms her coach's plan as it stands, or her coach takes the day and start that she suggested, with all else unchanged. † Her yes to one visit, and her coach's press, confirm the plan that their screen sent. Her yes to a series picks only visits whose plans her screen sent. That it saves just those is only tested.
 
 Who changes what:
-- **Only she changes her tasks, entries and decisions.** Someone joins her team only by accepting her invitation. Only her coach plans a visit, and only she replies to it. Only she clears one away, once it's canceled, and that's never undone. †
-- **An entry begins private,** and can only be shared with the coach that she has now. A coach who joins, or comes back, finds no entry or visit from before. †
+- **Only she changes her tasks, entries, decisions and shifts.** Someone joins her team only by accepting her invitation. Only her coach plans a visit, and only she replies to it or suggests a time. Only she asks for a visit, with one request open at a time, and only the coach that she asked answers. Only she clears a visit away, once it's canceled, and that's never undone. †
+- **An entry begins private,** and can only be shared with the coach that she has now. A coach who joins, or comes back, finds no entry, visit or request from before. †
 - **A share that's saved shares the entries that she chose, and no others.** Making an entry private is never refused.
 
 Who sees what:
-- **Her entries, decisions and visits are opened only for her and her current coach,** and so never for her supervisor. The coach gets exactly the entries that are shared with them now, and the visits that were planned since they joined. †
+- **Her entries, decisions, visits, suggestions, shifts and requests are opened only for her and her current coach,** and so never for her supervisor. The coach gets exactly the entries that are shared with them now, her shifts, and the visits and open request from since they joined. †
 - **The list of agreed support,** which is all that her supervisor is sent of her work, is the same whatever those rows hold.
 - **A change to her entries changes nothing else, and a decision changes only her support.** So marking, sharing or declining can't alter that list, and a mark can't answer an offer. †
-- **Her other changes copy nothing out of her entries.** What a change to her tasks, her profile, her team or a visit saves for others to see is the same whatever her entries and decisions are, and so is a choice of more support. A yes shows only as the level that she was offered.
+- **Her other changes copy nothing out of her entries.** What a change to her tasks, her profile, her team, her shifts, her request or a visit saves for others to see is the same whatever her entries and decisions are, and so is a choice of more support. A yes shows only as the level that she was offered.
 - **Marking, writing a note, clearing and making private put nothing from a private entry into a shared one.** The one exception is that a new note on a shared entry shows that she had room for it.
-- **A coach's replies and refusals don't depend on her decisions, on the visits that she has cleared away, or on any entry that isn't shared with them now.** That covers the coach's five queries, and planning, moving and canceling a visit, whoever calls them. So it covers a former coach, and an entry that was made private again.
-- **Strangers and former teammates get none of her tasks from those queries,** or from the list of agreed support. Apart from the agenda, their replies are proved to be the same whatever her tasks are. The agenda can only ask for a task's name on behalf of her current coach.
+- **A coach's replies and refusals don't depend on her decisions, on the visits that she has cleared away, or on any entry that isn't shared with them now.** That covers the coach's six queries, planning, moving and canceling visits, taking a suggestion and closing a request, whoever calls them. So it covers a former coach, and an entry that was made private again.
+- **Strangers and former teammates get none of her tasks from those queries,** or from the list of agreed support. Apart from the agenda, their replies are proved to be the same whatever her tasks are. The agenda can only ask for a task's name on behalf of her current coach. The same goes for her shifts, and none of those replies depends on a request that isn't open to its caller.
 
 Where the proofs stop:
 - Those marked † also cover any export that's added later. The others are about the exports that exist today, so add a new one to src/privacy.stet or src/her_changes.stet. src/her_changes.tests fails until it's listed there.
 - The rules know who made a change, and not which button she pressed. That no other call of hers accepts an offer, or shares an entry that's already saved, is only tested.
 - An export can still read the table of tasks directly, count the keys of private rows, or compare one with a guess, which is enough to find the mark of an entry with no note. Only tests would notice code that did any of these.
-- They say nothing of a call that panics, of a server that's full, or of how long a reply takes. "Finds no entry or visit from before" holds for a server that began empty, and has only made changes that pass these rules.
+- They say nothing of a call that panics, of a server that's full, or of how long a reply takes. "Finds no entry, visit or request from before" holds for a server that began empty, and has only made changes that pass these rules.
 - They take Stet's store and sign-in on trust.
 
 ## What's checked at run time
@@ -64,14 +66,16 @@ Where the proofs stop:
 - Who may join, and that only an address's owner can tell whether it's listed.
 - That signing in and out, and changing or resetting a password, copy nothing out of her entries.
 - That at or over a limit, whatever adds nothing still works. A script fills one employee's account on a 256 MB server, and has another check in before and after a restart.
+- Which weeks of a series are saved, skipped or canceled, which dates she may set, when a visit says "Outside shift hours", and when a suggestion or a request ends.
+- That she learns nothing of her coach's other visits by suggesting a time.
 - Time zones, the times of visits, and which shared entries a coach's list counts for each task, and its order.
 - Everything on the page, and what happens with stale screens, races, lost replies and restarts.
 
 ## Reading the code
 
-Start with src/pace.stet, which is the main rule. src/state.stet has the saved data, src/rules.stet says how it may change, and src/access.stet says who may see it. Most other files in src/ export the calls for one feature, whose screens are in site/src/. Each has its tests beside it. src/privacy.stet, src/her_changes.stet and src/over_time.stet hold only proofs.
+Start with src/pace.stet, which is the main rule. src/state.stet has the saved data, src/rules.stet says how it may change, and src/access.stet says who may see it. Most other files in src/ export the calls for one feature, whose screens are in site/src/. Each has its tests beside it. src/privacy.stet, src/her_changes.stet, src/visit_promises.stet and src/over_time.stet hold only proofs.
 
-The page uses Stet's look, data_table, sortable, dialog, toasts, tooltips, avatar and icons. It leaves out tabs and menus, so that each screen has an address and every action is in plain view. It leaves out combobox too, since a visit's few tasks are clearer as boxes to tick, each beside its need.
+The page uses Stet's look, data_table, sortable, dialog, toasts, tooltips, avatar and icons. It leaves out tabs and menus, so that each screen has an address and every action is in plain view. It leaves out combobox too, since a visit's few tasks are clearer as boxes to tick, each beside its need. Her shifts are short lists with nothing to sort, so they don't use data_table.
 
 ## Putting it online
 **Her coaching service should run the server, and never her workplace.** The saved data isn't encrypted, so whoever can read the data folder or a backup can read every entry, shared or not. The log also has each change's kind, time and account, such as that she answered an offer. The app keeps her entries from her supervisor, but can't keep them from whoever runs it.
