@@ -1,6 +1,10 @@
 # Notes
 
-"She" is the employee, as in SPEC.md. There are no open questions.
+"She" is the employee, as in SPEC.md.
+
+## Open question
+
+**Should declining an offer move the review day?** The ticket for review days says that every decision under "Your decisions" moves it, and a no is listed there. But her team sees that day. A new day beside the same level and the same words would tell them that she had five entries of fine alone and said no, which rules 5 and 7 forbid, and the offer promises her that "nobody is told". So a no leaves the review day alone, on her own screens too. To change that, the owner would have to give up those rules and that promise.
 
 ## Rules that must always hold
 
@@ -9,8 +13,8 @@ Who may see and do what:
 | | Sees | Does |
 |-|-|-|
 | An employee | Everything of her own, and nothing of another employee's | Lists her tasks and her shifts, checks in, shares entries, answers offers and visits, suggests other times, asks for a visit, clears canceled visits away, and chooses her team |
-| Her job coach | Her tasks and their agreed support, the entries that she has shared with that coach, her shifts, her open request, and the visits with her suggestions | Plans, moves and cancels visits, takes her suggestions, closes her request, and may leave her team |
-| Her supervisor | Her current tasks and their agreed support | May leave her team |
+| Her job coach | Her tasks with their agreed support and review days, the entries that she has shared with that coach, her shifts, her open request, and the visits with her suggestions | Plans, moves and cancels visits, takes her suggestions, closes her request, and may leave her team |
+| Her supervisor | Her current tasks with their agreed support and review days | May leave her team |
 | Anyone else | Nothing, except her name and address if she has invited them | Accepts or declines that invitation |
 
 Nobody is in charge of the app, and no account can see everyone.
@@ -31,6 +35,9 @@ Nobody is in charge of the app, and no account can see everyone.
 14. No visit is planned, moved or confirmed outside her shifts as they then stand. Changing her shifts never moves or cancels a visit, and never affects an entry or a run.
 15. Her shifts, requests and suggestions reach only her current coach, and give away nothing of her entries. Requests, answers and suggestions end when that coach leaves, even if they come back.
 16. She learns nothing of her coach's visits to anyone else.
+17. Only she can move a review day, and it never moves back.
+18. Her preview shows exactly the review days that her supervisor sees.
+19. A review day never affects a level, a run or an offer.
 
 ## Other rules
 
@@ -51,6 +58,13 @@ Tasks and support:
 - A task's name and what helps count as agreed support, so her whole team sees them.
 - No two of her tasks have the same name, ignoring case.
 - A task is put away and never deleted. It keeps its entries and its run, has no offer while it's away, and drops off her team's lists.
+
+Review days:
+- A task's review day is beside its level, as "Reviewed March 1, 2027", on her supervisor's list and its printout, her preview, her coach's screen for her and the task's own screen. Only the latest day is shown, with no time or reason.
+- It starts as her today when she adds the task. It moves to her today when she accepts an offer, chooses more support, or saves a different name or different words for what helps. Nothing else moves it, not even a no to an offer.
+- Any change to that text counts as different, even in case or spacing, and even while the task is put away.
+- If a new hour or time zone has made her today earlier than the review day, the review day stays.
+- A task from before there were review days shows none, until something first moves it.
 
 Entries and runs:
 - A task has one entry a day. She can make one for today or any earlier day, but not for a later one. One that exists can always be opened, corrected and cleared, even if a new hour or time zone has made its day later than today.
@@ -77,6 +91,7 @@ Shifts:
 - A visit has to lie wholly within one shift, which may have started the day before. Shifts may touch or overlap, but two never count as one.
 - With no usual week, a date that she hasn't set allows any visit that starts on it, even one that runs into a day off.
 - A visit that doesn't fit, and isn't over or canceled, says "Outside shift hours" to both. She can't say yes to it, but can ask for another time. Her coach can cancel it, and can change it only so that it fits. A yes that she gave earlier stands.
+- If such a visit awaits her reply, her card says "Needs another time" in place of asking whether it works.
 - Her shifts stay when her coach changes.
 
 Visits:
@@ -97,7 +112,8 @@ Weekly visits:
 
 Another time:
 - One press asks for another time. She can then suggest a day and start, add up to 300 characters, or both. At the visit's length, a suggestion has to fit her shifts and not be past.
-- Her coach takes it with one press, if it's still as they saw it and passes every check for a change, so not once the visit's own time is over. The visit moves, keeps all else, and is confirmed.
+- Once she has asked, her button for a yes says "Keep the planned time" in place of "That works".
+- Her coach takes her suggestion with one press, if it's still as they saw it and passes every check for a change, so not once the visit's own time is over. The visit moves, keeps all else, and is confirmed.
 - Any later reply, change or cancellation drops the suggestion and its words, and so does taking it.
 
 Asking for a visit:
