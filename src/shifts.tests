@@ -1,4 +1,4 @@
-import calls { Seen }
+import calls { Edit, Seen }
 import test_tabs { BrowserTab, css }
 import time { TimeOfDay }
 import server/scenarios { TestClient, kill, start, wait }
@@ -202,6 +202,35 @@ test "a day off marks a visit as outside shift hours for both, until she undoes 
     expect next_visit(maya).status == :confirmed
     dana.send(Server.visits.cancel(Seen.of(next_visit(maya))))
     expect not maya.send(Server.visits.mine())[0].is_outside_shifts
+  })
+}
+
+test "a visit that she can't say yes to needs another time, until it fits again" with test_tabs {
+  play(() => {
+    Scene { maya, dana, id } = on_shifts()
+    dana.send(Server.visits.add(id, plan_at(8, 10)))
+    is_changed = each(false, true)
+    if is_changed {
+      _ = dana.send(Server.visits.change(id, 1, Edit.of(plan_at(8, 10), plan_at(8, 11))))
+    }
+
+    take_day_off(maya, 8)
+    (hers, theirs) = (maya.open_tab(each("/check-in", "/visits")), dana.open_tab("/agenda"))
+    expect hers.texts(css(".visit .badge")) == ["Needs another time", "Outside shift hours"]
+    expect theirs.texts(css(".visit .badge")) == ["Waiting for a reply", "Outside shift hours"]
+
+    maya.send(Server.shifts.undo_date(nth_day(8)))
+    wait(4s)
+    question = if is_changed { "Changed. Does this work?" } else { "Does this time work?" }
+    expect hers.texts(css(".visit .badge")) == [question]
+
+    // One that she has answered still shows her answer.
+    suits_her = each(true, false)
+    maya.send(Server.visits.reply(Seen.of(next_visit(maya)), suits_her))
+    take_day_off(maya, 8)
+    wait(4s)
+    answer = if suits_her { "You said this works" } else { "You asked for another time" }
+    expect hers.texts(css(".visit .badge")) == [answer, "Outside shift hours"]
   })
 }
 

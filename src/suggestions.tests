@@ -164,3 +164,26 @@ test "she suggests a time, and her coach takes it once they're free" with test_t
       == ["You said this works", "Thursday, March 4, 2027", "11:00 AM to 12:00 PM", "Till"]
   })
 }
+
+test "once she has asked for another time, her yes says that it keeps the planned one"
+    with test_tabs {
+  play(() => {
+    Scene { maya, dana, id } = on_shifts()
+    dana.send(Server.visits.add(id, plan_at(1, 10)))
+    hers = maya.open_tab(each("/check-in", "/visits"))
+    expect hers.texts(css(".visit button")) == ["That works", "Ask for another time"]
+    hers.click("Ask for another time: Tuesday, Mar 2 at 10:00 AM")
+    hers.reload()
+    expect hers.texts(css(".visit button")) == ["Keep the planned time", "Suggest a time"]
+    hers.click("Suggest a time: Tuesday, Mar 2 at 10:00 AM")
+    hers.type("Day", "2027-03-04")
+    hers.type("Starts at", "11:00")
+    hers.click("Send to my job coach")
+    expect hers.is_visible("Suggested: Thursday, March 4, 2027 at 11:00 AM")
+    expect hers.texts(css(".visit button")) == ["Keep the planned time", "Change my suggestion"]
+
+    hers.click("Keep the planned time: Tuesday, Mar 2 at 10:00 AM")
+    kept = next_visit(maya)
+    expect kept.plan == plan_at(1, 10) and kept.status == :confirmed and kept.suggestion is none
+  })
+}

@@ -11,12 +11,13 @@ import ../../src/visits { CanceledVisit, ShownVisit }
 import ./dates { long_day }
 import ./suggestion_form { SuggestionForm }
 
-table said_to_her(status: Status) -> Str {
-  :proposed          => "Does this time work?"
-  :changed           => "Changed. Does this work?"
-  :confirmed         => "You said this works"
-  :other_time_wanted => "You asked for another time"
-  :canceled          => "Canceled"
+table said_to_her(status: Status, is_outside_shifts: Bool) -> Str {
+  :proposed or :changed | true  => "Needs another time"
+  :proposed             | false => "Does this time work?"
+  :changed              | false => "Changed. Does this work?"
+  :confirmed            | _     => "You said this works"
+  :other_time_wanted    | _     => "You asked for another time"
+  :canceled             | _     => "Canceled"
 }
 
 table said_to_coach(status: Status) -> Str {
@@ -44,7 +45,9 @@ pub view EmployeeVisit(visit: ShownVisit) {
   var is_suggesting = false
 
   <article class="card stack visit" class.canceled={@status is :canceled}>
-    <div><span class="badge {tone(@status)}">{said_to_her(@status)}</span></div>
+    <div>
+      <span class="badge {tone(@status)}">{said_to_her(@status, visit.is_outside_shifts)}</span>
+    </div>
     <VisitFacts visit={visit}/>
     if visit.booking.suggestion is some(suggestion) { <Suggested suggestion={suggestion}/> }
     if @status is :canceled {
@@ -54,11 +57,12 @@ pub view EmployeeVisit(visit: ShownVisit) {
     } else {
       <div class="row">
         if @status is not :confirmed and not visit.is_outside_shifts {
+          yes = if @status is :other_time_wanted { "Keep the planned time" } else { "That works" }
           <button
-            aria-label="That works: {when(visit)}"
+            aria-label="{yes}: {when(visit)}"
             on.click={await Server.visits.reply(@decision.seen, true)}
           >
-            "That works"
+            {yes}
           </button>
         }
         if @status is :other_time_wanted {
@@ -88,7 +92,7 @@ pub view EmployeeVisit(visit: ShownVisit) {
 
 pub view BriefCanceledVisit(visit: CanceledVisit) {
   <article class="card stack visit canceled">
-    <div><span class="badge">{said_to_her(:canceled)}</span></div>
+    <div><span class="badge">{said_to_her(:canceled, false)}</span></div>
     <div class="facts">
       <VisitTime day={visit.day} starts={visit.starts} minutes={visit.minutes}/>
     </div>
