@@ -1,10 +1,11 @@
 // The support that's currently agreed. This is all that a supervisor is ever sent.
+import time { Date }
 import server/backend { User }
 import ../share/support { Support }
 import ./access { Teammate }
 import ./state { State }
 
-pub data AgreedTask { key name: Text, helps: Text, support: Support }
+pub data AgreedTask { key name: Text, helps: Text, support: Support, reviewed_on: Date? }
 pub data Agreement { key employee_id: Text, name: Text, tasks: List<AgreedTask> }
 
 fn agreement(db: State, teammate: Teammate) -> Agreement {
@@ -17,6 +18,7 @@ fn agreement(db: State, teammate: Teammate) -> Agreement {
       name: saved.name,
       helps: saved.helps,
       support: saved.support,
+      reviewed_on: saved.reviewed_on,
     }),
   }
 }

@@ -11,7 +11,14 @@ import ./pace { DayMark }
 import ./state { State }
 import ./visit_plan { Request }
 
-pub data CoachedTask { key number: Int, name: Text, helps: Text, support: Support, recent: Recent }
+pub data CoachedTask {
+  key number: Int,
+  name: Text,
+  helps: Text,
+  support: Support,
+  reviewed_on: Date?,
+  recent: Recent,
+}
 
 // Her tasks are in order of need. `today` is the day of her check-in, and `calendar_day` is the one
 // that visits go by, which differs from midnight until her day ends.
@@ -35,7 +42,14 @@ fn client(db: State, coach: Coach, now: Moment) -> Client {
     (coach.as_teammate(), coach.employee_today(db, now), coach.entries(db))
   var tasks = teammate.current_tasks(db).map(((number, saved)) => {
     recent = needs.recent(marks_for(shared, number), today)
-    CoachedTask { number, name: saved.name, helps: saved.helps, support: saved.support, recent }
+    CoachedTask {
+      number,
+      name: saved.name,
+      helps: saved.helps,
+      support: saved.support,
+      reviewed_on: saved.reviewed_on,
+      recent,
+    }
   })
 
   tasks.sort_by(it => it.recent.urgency())

@@ -67,13 +67,13 @@ fn Trial.ignores_entries<E>(self, change: fn(edit State) fails E) -> ProofOnly<B
 pub fn add_task(it: Trial, details: Details, level: Support) -> ProofOnly<Bool> fails nothing {
   claim result
 
-  it.ignores_entries((edit db) => _ = task_list.add(it.user, edit db, details, level))
+  it.ignores_entries((edit db) => _ = task_list.add(it.user, edit db, it.now, details, level))
 }
 
 pub fn describe(it: Trial, number: Int, edited: Edit<Details>) -> ProofOnly<Bool> fails nothing {
   claim result
 
-  it.ignores_entries((edit db) => _ = task_list.describe(it.user, edit db, number, edited))
+  it.ignores_entries((edit db) => _ = task_list.describe(it.user, edit db, it.now, number, edited))
 }
 
 pub fn set_active(it: Trial, number: Int, is_active: Bool) -> ProofOnly<Bool> fails nothing {
@@ -277,7 +277,7 @@ pub fn sharing_shows_nothing_else(db: State, user: User, seen: Seen<Sharing>) ->
   proof_only(look_alike(after, db))
 }
 
-// A yes shows as the level that she was offered, and a no doesn't show at all.
+// A yes shows as the level that she was offered, reviewed today, and a no doesn't show at all.
 pub fn an_answer_shows_only_her_new_level(
   db: State,
   user: User,
@@ -300,7 +300,12 @@ pub fn an_answer_shows_only_her_new_level(
           or (accepts
             and key == (user.id, offer.task_number)
             and was is some(saved)
-            and is_now == Task { ..saved, support: offer.to })
+            and db.people.row(user.id) is some(her)
+            and is_now == Task {
+              ..saved,
+              support: offer.to,
+              reviewed_on: max(her.today(now), saved.reviewed_on else her.today(now)),
+            })
       }
   )
 }

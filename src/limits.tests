@@ -68,7 +68,7 @@ fn fill_visits(edit db: State, count: Int, term: Int = 2) {
 }
 
 fn add_task(edit db: State, id: Str, name: Str) {
-  _ = task_list.add(user(id), edit db, Details { name, helps: "" }, :nearby)
+  _ = task_list.add(user(id), edit db, now(), Details { name, helps: "" }, :nearby)
 }
 
 fn mark(edit db: State, id: Str, offset: Int) {
@@ -189,7 +189,7 @@ test "at or over every limit, whatever adds nothing still works" {
 
   (maya, dana) = (user("maya"), user("dana"))
   renaming = Edit.of(Details { name: "2", helps: "" }, Details { name: "Bins", helps: "Gloves" })
-  _ = task_list.describe(maya, edit db, 2, renaming)
+  _ = task_list.describe(maya, edit db, now(), 2, renaming)
   task_list.set_active(maya, edit db, 2, true)
   task_list.move(maya, edit db, 2, 1)
 

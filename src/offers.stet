@@ -78,7 +78,11 @@ fn decide(edit db: State, me: Employee, today: Date, number: Int, support: Suppo
   next_run_starts = pace.next_start(today, latest_entry, last_start)
   decisions.push(Decision { day: today, from: saved.support, to: support, next_run_starts })
   db.decisions.put((me.id, number), Private(me.id, decisions))
-  db.tasks.put((me.id, number), Task { ..saved, support })
+
+  // Her team sees the review day, so moving it for a no would tell them of her run and her answer.
+  if support != saved.support {
+    db.tasks.put((me.id, number), Task { ..saved.reviewed(today), support })
+  }
 
   // For the proof of `State.rules`: the new run has no entries yet.
   spec reader = private_rows.read_as(me.id)

@@ -168,7 +168,8 @@ pub fn decisions_change_only_support(before: State, after: State) -> Bool {
     or (people_and_visits_stay(before, after)
       and after.tasks.all_changes(before.tasks, (_, old_task, new_task) => {
         (some(was), some(now)) = (old_task, new_task) else return false
-        now == Task { ..was, support: now.support }
+        if now.support == was.support { return now == was }
+        now == Task { ..was, support: now.support, reviewed_on: now.reviewed_on }
       }))
 }
 

@@ -322,14 +322,37 @@ test "a change to her entries changes nothing else" {
   }) == rule
 }
 
+const only_support = "a decision changes nothing but her support, and its review day with it"
+
 test "a decision changes nothing but her support" {
   level = each(Support.alongside, Support.nearby)
   for shown in Trace.all {
     expect objection("maya", db => {
       decide(edit db, 1, level)
       leave_trace(edit db, shown)
-    }) == "a decision changes nothing but her support"
+    }) == only_support
   }
+}
+
+fn set_review_day(edit db: State, offset: Int?, number: Int = 1) {
+  _ = db.tasks.update(("maya", number), saved => { saved.reviewed_on = offset.map(nth_day) })
+}
+
+fn deciding_with_review(level: Support, reviewed: Int) -> Text? {
+  objection(
+    "maya",
+    db => {
+      decide(edit db, 1, level)
+      set_review_day(edit db, 0, number: reviewed)
+    },
+    given: db => set_review_day(edit db, -7, number: reviewed),
+  )
+}
+
+test "a yes moves that task's review day, and a no moves none" {
+  expect deciding_with_review(:nearby, 1) is none
+  expect deciding_with_review(:nearby, 2) == only_support
+  expect deciding_with_review(:alongside, each(1, 2)) == only_support
 }
 
 // This is the day of her visit.

@@ -1,7 +1,7 @@
 // Each of these plays a scene twice, with a secret and without it. The outsiders then try every
 // route, and the test fails if any reply differs.
 import calls { Edit, Seen }
-import server/scenarios { TestClient, anonymous }
+import server/scenarios { TestClient, anonymous, wait }
 import server/two_worlds
 import ./account { joined }
 import ./check_in { add_note, mark_days, nth_day }
@@ -95,6 +95,7 @@ test "nobody can tell that she declined an offer" {
     Scene { maya, dana, id } = coached()
     outsiders = [supervisor_of(maya), copy dana]
     mark_and_share(maya, 1, five_days, :fine_alone)
+    wait(24h)  // so that it would show if her no moved the review day
     declining = Server.offers.answer(Seen.of(maya.send(Server.offers.open())[0]), false)
     _ = worlds.secretly(owner: maya, outsiders: outsiders, () => maya.post_call(declining))
     plan_and_cancel(dana, id)

@@ -62,6 +62,12 @@ pub data Task {
   support: Support,
   position: Int = 0,
   is_active: Bool = true,
+  reviewed_on: Date? = none,  // none for a task from before there were review days
+}
+
+// A new hour or time zone can make her today earlier than the review day, which then stays.
+pub fn Task.reviewed(self, today: Date) -> Task {
+  Task { ..self, reviewed_on: max(today, @reviewed_on else today) }
 }
 
 // How one task went on one day. A day without the task has no entry. It's shared with the coach of
@@ -333,7 +339,7 @@ pub State is saved_state.Stored {
     proved require kept_entries_hidden
 
     kept_decisions_hidden = tx.keeps_rule(
-      "a decision changes nothing but her support",
+      "a decision changes nothing but her support, and its review day with it",
       rules.decisions_change_only_support(before, after),
     )
     proved require kept_decisions_hidden

@@ -1,7 +1,8 @@
 // An employee's list of the regular tasks of her job.
 import calls { Edit }
+import time { Date }
 import unicode
-import server/backend { User }
+import server/backend { Now, User }
 import server/store
 import ../share/support { Support }
 import ./access { Employee }
@@ -15,6 +16,7 @@ pub data OwnTask {
   key number: Int,
   details: Details,
   support: Support,
+  reviewed_on: Date?,
   is_active: Bool,
   run: Int,
   offer: Offer?,
@@ -27,6 +29,7 @@ fn OwnTask.new(db: State, me: Employee, number: Int, saved: Task) -> OwnTask {
     number,
     details: Details(saved),
     support: saved.support,
+    reviewed_on: saved.reviewed_on,
     is_active: saved.is_active,
     run: me.run(db, number),
     offer: offers.offer_for(db, me, number, saved),
@@ -44,7 +47,13 @@ export query one(user: User, db: State, number: Int) -> OwnTask {
 }
 
 // Returns the new task's number.
-export mutation add(user: User, edit db: State, details: Details, support: Support) -> Int {
+export mutation add(
+  user: User,
+  edit db: State,
+  now: Now,
+  details: Details,
+  support: Support,
+) -> Int {
   me = access.as_employee(db, user)
   count = db.tasks.count_under(me.id)
   limits.check_room_for_task(count)
@@ -55,6 +64,7 @@ export mutation add(user: User, edit db: State, details: Details, support: Suppo
     helps: details.helps,
     support,
     position: number,
+    reviewed_on: me.today(now),
   })
 
   number
@@ -63,6 +73,7 @@ export mutation add(user: User, edit db: State, details: Details, support: Suppo
 export mutation describe(
   user: User,
   edit db: State,
+  now: Now,
   number: Int,
   change: Edit<Details>,
 ) -> Details {
@@ -70,7 +81,11 @@ export mutation describe(
   saved = me.task(db, number)
   details = change.over(Details(saved))
   check_name_is_free(me.tasks(db), number, details.name)
-  db.tasks.put((me.id, number), Task { ..saved, name: details.name, helps: details.helps })
+  if details != Details(saved) {
+    reworded = Task { ..saved, name: details.name, helps: details.helps }
+    db.tasks.put((me.id, number), reworded.reviewed(me.today(now)))
+  }
+
   details
 }
 
