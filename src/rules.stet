@@ -63,6 +63,28 @@ pub fn tasks_stay(before: State, after: State) -> Bool {
   after.tasks.all_changes(before.tasks, (_, _, new_task) => new_task is not none)
 }
 
+pub fn review_days_never_go_back(before: State, after: State) -> Bool {
+  after.tasks.all_changes(before.tasks, (_, old_task, new_task) => {
+    was = old_task?.reviewed_on else return true
+    new_task?.reviewed_on is some(now) and now >= was
+  })
+}
+
+// It moves just when her team can see that the task has changed, so it tells them nothing more than
+// the day.
+pub fn review_days_follow_changes(before: State, after: State, now: Moment) -> Bool {
+  after.tasks.all_changes(before.tasks, (key, old_task, new_task) => {
+    saved = new_task else return true
+    if old_task is some(was)
+        and (was.name, was.helps, was.support) == (saved.name, saved.helps, saved.support) {
+      return saved.reviewed_on == was.reviewed_on
+    }
+
+    today = before.people.get(key.0)?.today(now) else return false
+    saved.reviewed_on == max(today, old_task?.reviewed_on else today)
+  })
+}
+
 pub fn entries_are_own(before: State, after: State, author: Str) -> Bool {
   after.entries.all_changes(before.entries, (key, _, new_entry) => {
     key.0 == author and (new_entry is none or new_entry?.owner == author)

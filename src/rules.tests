@@ -16,7 +16,7 @@ fn person(name: Str, role: Role) -> Person {
   Person { name, email: "{name}@example.com", role, time_zone: "UTC" }
 }
 
-const till = Task { name: "Till", helps: "", support: :alongside }
+const till = Task { name: "Till", helps: "", support: :alongside, reviewed_on: nth_day(0) }
 
 // Dana is Maya's coach, and Sam is invited to be her supervisor.
 // Maya has a steady run at the till, and is one entry short of one at the bins.
@@ -353,6 +353,54 @@ test "a yes moves that task's review day, and a no moves none" {
   expect deciding_with_review(:nearby, 1) is none
   expect deciding_with_review(:nearby, 2) == only_support
   expect deciding_with_review(:alongside, each(1, 2)) == only_support
+}
+
+// The till's review day goes from `was` to `now`, as she makes that change to it.
+fn reviewing(was: Int?, now: Int?, changed: Task = till, author: Str = "maya") -> Text? {
+  objection(
+    author,
+    db => {
+      db.tasks.put(("maya", 1), changed)
+      set_review_day(edit db, now)
+    },
+    given: db => set_review_day(edit db, was),
+  )
+}
+
+test "only she can move a review day, and it never moves back" {
+  renamed = Task { ..till, name: "Checkout" }
+  expect reviewing(-7, 0, changed: renamed, author: each("dana", "sam"))
+    == "only she can change her tasks"
+  expect reviewing(1, 1, changed: renamed) is none
+  expect reviewing(1, 0, changed: renamed) == "a review day never moves back"
+  expect reviewing(0, none) == "a review day never moves back"
+}
+
+const by_review =
+  "a review day moves to her today just when the task, its words or its level is new"
+
+test "a review day moves to her today just when the task, its words or its level is new" {
+  was = each(none, some(-7))
+  for reworded in [Task { ..till, name: "Checkout" }, Task { ..till, helps: "A quiet lane" }] {
+    expect reviewing(was, 0, changed: reworded) is none
+    for day in [was, some(-1), some(1)] {
+      expect reviewing(was, day, changed: reworded) == by_review
+    }
+  }
+
+  for same in [till, Task { ..till, position: 9 }, Task { ..till, is_active: false }] {
+    expect reviewing(was, was, changed: same) is none
+    expect reviewing(was, 0, changed: same) == by_review
+  }
+
+  expect objection(
+    "maya",
+    db => decide(edit db, 1, :nearby),
+    given: db => set_review_day(edit db, was),
+  ) == by_review
+
+  added = Task { ..till, name: "Mail", reviewed_on: was.map(nth_day) }
+  expect objection("maya", db => db.tasks.put(("maya", 3), added)) == by_review
 }
 
 // This is the day of her visit.

@@ -344,6 +344,16 @@ pub State is saved_state.Stored {
     )
     proved require kept_decisions_hidden
 
+    kept_review_days =
+      tx.keeps_rule("a review day never moves back", rules.review_days_never_go_back(before, after))
+    proved require kept_review_days
+
+    kept_reviews = tx.keeps_rule(
+      "a review day moves to her today just when the task, its words or its level is new",
+      rules.review_days_follow_changes(before, after, tx.now),
+    )
+    proved require kept_reviews
+
     kept_limits = tx.keeps_rule(
       "nothing is added beyond a limit",
       rules.additions_are_within_limits(before, after),

@@ -108,12 +108,16 @@ export mutation move(user: User, edit db: State, number: Int, before: Int?) {
 
 fn put_in_order(edit tasks: store.Table<(Text, Int), Task>, employee_id: Str, order: [Int]) {
   for position, placed in order {
-    // For the proof of `State.rules`: so far, this has only edited her tasks, and not their
-    // support.
+    // For the proof of `State.rules`: so far, this has only edited her tasks, and only their
+    // positions.
     invariant tasks.has_same_origin(old tasks)
     invariant every key: (Text, Int) {
       (was, now) = ((old tasks).row(key), tasks.row(key))
-      if key.0 == employee_id { now?.support == was?.support } else { identical(now, was) }
+      if key.0 == employee_id and was is some(saved) {
+        now is some(moved) and identical(moved, Task { ..saved, position: moved.position })
+      } else {
+        identical(now, was)
+      }
     }
 
     _ = tasks.update((employee_id, placed), saved => { saved.position = position })
