@@ -42,6 +42,10 @@ h1, h2, h3 { overflow-wrap: anywhere }
 .task-line { display: flex; flex-wrap: wrap; align-items: baseline; gap: 0.25rem 1.5rem }
 .task-line > :first-child { flex: 1 1 14rem; min-width: 0 }
 
+/* A level of support, with its review day beside it. */
+.level-line { display: flex; flex-wrap: wrap; align-items: baseline; gap: 0 0.75rem }
+.level-line > p { margin: 0 }
+
 /* Each mark's colors. */
 [data-mark=fine_alone] { --mark-fill: light-dark(#dfefe4, #1e3a2b); --mark-ink: light-dark(#235c3a, #a3dcb6) }
 [data-mark=with_reminder] { --mark-fill: light-dark(#f8ecd0, #40341a); --mark-ink: light-dark(#70500c, #efd08c) }

@@ -1,5 +1,6 @@
 // The day on which each task was last reviewed. Day 0 is March 1, 2027.
 import calls { Edit }
+import test_tabs { css }
 import server/backend
 import server/scenarios { TestClient, kill, start, wait }
 import ./account { joined, set_day_end, set_time_zone }
@@ -11,7 +12,7 @@ import ./offers { answer_offer, five_days }
 import ./shifts { take_day_off }
 import ./state { Person, State, Task }
 import ./task_list { add_task, Details }
-import ./team { add_to_team }
+import ./team { add_to_team, dismiss }
 import ./visits { plan_at }
 
 with scenarios
@@ -157,4 +158,52 @@ test "a task from before there were review days has none, until something moves 
 
   offers.choose_more(maya, edit db, now, 1, :nearby)
   expect agreed.preview(maya, db).tasks[0].reviewed_on == nth_day(1)
+}
+
+// ## Through the page
+
+test "each screen shows the days beside the levels, and so does a new coach's" with test_tabs {
+  play(() => {
+    Cast { maya, dana, sam, id } = Cast()
+    first = "Coach alongside Reviewed March 1, 2027"
+    for tab in [sam.open_tab("/"), maya.open_tab("/team"), dana.open_tab("/employees/{id}")] {
+      expect tab.texts(css(".level-line")) == [first, first]
+    }
+
+    for number in [till, bins] {
+      own = maya.open_tab("/tasks/{number}")
+      expect own.texts(css(".ladder [aria-current] .level-line")) == [first]
+      expect own.count(css(".reviewed")) == 1
+    }
+
+    wait(48h)
+    dismiss(maya, :coach)
+    noor = joined("noor", :coach)
+    _ = add_to_team(maya, :coach, "noor", noor)
+    expect noor.open_tab("/employees/{id}").texts(css(".level-line")) == [first, first]
+  })
+}
+
+test "she rewords a task, and its new day is on every screen and the printout" with test_tabs {
+  play(() => {
+    Cast { maya, dana, sam, id } = Cast()
+    wait(48h)
+    (hers, sams) = (maya.open_tab("/tasks/{bins}"), sam.open_tab("/"))
+    hers.click("Edit")
+    hers.click("Save")
+    expect hers.texts(css(".reviewed")) == ["Reviewed March 1, 2027"]
+    hers.click("Edit")
+    hers.type("What helps (optional)", "Gloves")
+    hers.click("Save")
+    expect hers.texts(css(".reviewed")) == ["Reviewed March 3, 2027"]
+
+    wait(4s)
+    days: List<Text> = ["Reviewed March 1, 2027", "Reviewed March 3, 2027"]
+    for tab in [sams, maya.open_tab("/team"), dana.open_tab("/employees/{id}")] {
+      expect tab.texts(css(".reviewed")) == days
+    }
+
+    sams.set_printing(true)
+    expect days.all(it => sams.is_visible(it)) and not sams.is_visible("Print")
+  })
 }

@@ -13,7 +13,7 @@ import ./membership { LeaveButton }
 import ./need_parts { DayStrip, NeedBadge, StripLegend }
 import ./request_cards { ClientRequest }
 import ./shift_parts { ShiftsCard }
-import ./support_parts { SupportLevel, WhatHelps }
+import ./support_parts { Reviewed, SupportLevel, WhatHelps }
 import ./visits_screens { CoachVisits }
 
 view ClientScreen(id: Text) at "/employees/{id}" in Shell {
@@ -64,7 +64,10 @@ view TaskCard(coached: CoachedTask, today: Date) {
   <li class="card stack">
     <div class="task-line">
       <div><h2>{coached.name}</h2><WhatHelps helps={coached.helps}/></div>
-      <SupportLevel support={coached.support}/>
+      <div class="level-line">
+        <SupportLevel support={coached.support}/>
+        <Reviewed day={coached.reviewed_on}/>
+      </div>
     </div>
     <div class="recent">
       <DayStrip recent={coached.recent} today={today}/>

@@ -1,4 +1,6 @@
 // How a level of support is drawn, in the same way for everyone.
+import locale
+import time { Date }
 import ../../share/support { Support }
 
 // Four bars that get shorter, with the agreed level's filled in, and then its name.
@@ -9,6 +11,12 @@ pub view SupportLevel(support: Support) {
     </span>
     {support.title}
   </span>
+}
+
+pub view Reviewed(day: Date?) {
+  if day is some(reviewed) {
+    <p class="small-print reviewed">"Reviewed {locale.date(reviewed, :long)}"</p>
+  }
 }
 
 pub view SupportOptions(legend: Str, levels: List<Support>) {

@@ -8,7 +8,7 @@ import ../../src/task_list { OwnTask }
 import ./layout { BackLink, Field, Shell }
 import ./offer_card { OfferCard }
 import ./run_meter { RunMeter }
-import ./support_parts { SupportLevel, SupportOptions, WhatHelps }
+import ./support_parts { Reviewed, SupportLevel, SupportOptions, WhatHelps }
 
 view TaskScreen(number: Int) at "/tasks/{number}" in Shell {
   live own = await Server.task_list.one(number)
@@ -50,7 +50,10 @@ view AgreedSupport(own: OwnTask) {
     <ol class="ladder">
       for level in Support.all key level {
         <li aria-current={if level == own.support { "step" }}>
-          <SupportLevel support={level}/>
+          <div class="level-line">
+            <SupportLevel support={level}/>
+            if level == own.support { <Reviewed day={own.reviewed_on}/> }
+          </div>
           if level == own.support { <span class="badge primary">"Agreed now"</span> }
           <p class="small-print">{level.meaning}</p>
         </li>
