@@ -1,6 +1,6 @@
 // Runs generated actions on the real server and on a plain model that's written from NOTES.md, and
 // compares what everyone sees after each. Unlike the request search, this notices a wrong reply.
-import calls { Seen }
+import calls { Edit, Seen }
 import server/scenarios { TestClient, anonymous, as_user, kill, start, wait }
 import ../share/marks { Mark }
 import ../share/support { Support }
@@ -12,7 +12,7 @@ import ./main { play }
 import ./offers { five_days, Offer }
 import ./sharing { share_days }
 import ./state { DayEnd }
-import ./task_list { add_task }
+import ./task_list { add_task, Details }
 import ./team { add_to_team, dismiss }
 
 with scenarios
@@ -36,6 +36,7 @@ type Action =
   | clear(Job, DaysAgo)
   | answer(Job, accepts: Bool)
   | choose_most(Job)
+  | describe(Job, has_help: Bool)
   | put_away_or_back(Job)
   | share(Job, DaysAgo)
   | make_private(Job, DaysAgo)
@@ -53,6 +54,8 @@ data ModelEntry { mark: Mark, is_shared: Bool = false }
 
 data ModelTask {
   support: Support = :alongside,
+  helps: Text = "",
+  review_day: Int = 0,
   is_active: Bool = true,
   entries: Map<Int, ModelEntry> = Map(),  // by day
   first_day: Int = -99,
@@ -85,6 +88,10 @@ fn ModelTask.run(self) -> Int {
 
 fn ModelTask.offer(self) -> Support? {
   if @is_active and @run() == 5 { Support.all.get(Int(@support) + 1) } else { none }
+}
+
+fn ModelTask.review(edit self, today: Int) {
+  if today > @review_day { @review_day = today }
 }
 
 fn ModelTask.decide(edit self, today: Int, support: Support) {
@@ -153,6 +160,7 @@ fn World.answer(edit self, job: Job, accepts: Bool) {
   if saved.offer() is some(level) {
     expect status == 200
     saved.decide(today, if accepts { level } else { saved.support })
+    if accepts { saved.review(today) }
   } else {
     expect status == 400
   }
@@ -184,7 +192,18 @@ fn World.act(edit self, action: Action) {
       edit saved = @model.tasks[Int(job)]
       status = @maya.post_call(Server.offers.choose_more(job.number(), :alongside)).status()
       expect status == if saved.support == :alongside { 400 } else { 200 }
-      if saved.support != :alongside { saved.decide(today, :alongside) }
+      if saved.support != :alongside {
+        saved.decide(today, :alongside)
+        saved.review(today)
+      }
+    }
+    :describe(job, has_help) => {
+      edit saved = @model.tasks[Int(job)]
+      was = Details { name: job.name, helps: saved.helps }
+      now = Details { ..was, helps: if has_help { "A list" } else { "" } }
+      _ = @maya.send(Server.task_list.describe(job.number(), Edit.of(was, now)))
+      if now.helps != saved.helps { saved.review(today) }
+      saved.helps = now.helps
     }
     :put_away_or_back(job) => {
       edit saved = @model.tasks[Int(job)]
@@ -222,8 +241,10 @@ fn World.act(edit self, action: Action) {
 fn World.compare(self) {
   (tasks, today) = (@model.tasks, nth_day(@model.today()))
   expect @maya.send(Server.check_in.on_day(none)).today == today
-  expect @maya.send(Server.task_list.all()).map(it => (it.support, it.run, it.offer?.to))
+  own = @maya.send(Server.task_list.all())
+  expect own.map(it => (it.support, it.run, it.offer?.to))
     == tasks.map(it => (it.support, it.run(), it.offer()))
+  expect own.map(it => it.reviewed_on) == tasks.map(it => some(nth_day(it.review_day)))
 
   // A later day opens just when it has an entry, and then shows only those.
   for day in [@model.today() + 1, @model.today() + 2] {
@@ -236,14 +257,19 @@ fn World.compare(self) {
     }
   }
 
-  expect @sam.send(Server.agreed.for_my_teams())[0].tasks.map(it => it.support)
-    == tasks.filter(it => it.is_active).map(it => it.support)
+  listed = tasks.filter(it => it.is_active).map(it => (it.support, some(nth_day(it.review_day))))
+  agreement = copy @sam.send(Server.agreed.for_my_teams())[0]
+  expect agreement.tasks.map(it => (it.support, it.reviewed_on)) == listed
+  expect @maya.send(Server.agreed.preview()) == agreement
 
   for name in CoachName.all {
     reading = Server.coaching.shared_entries(@id)
     coach = @coaches[Int(name)]
     if @model.coach == name {
-      expect coach.send(Server.coaching.one_client(@id)).today == today
+      client = coach.send(Server.coaching.one_client(@id))
+      expect client.today == today
+      expect client.tasks.sorted_by(it => it.number).map(it => (it.support, it.reviewed_on))
+        == listed
       expect coach.send(reading).map(it => (it.task_number, it.day, it.mark))
         == Job.all.flat_map(job => {
           tasks[Int(job)].shared().map(((day, mark)) => (job.number(), nth_day(day), mark))
