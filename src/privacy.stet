@@ -42,6 +42,20 @@ pub fn agreed_support_ignores_private_rows(
   replies_match(db, swapped, saved => agreed.for_my_teams(user, saved))
 }
 
+// Her preview is just what her supervisor is sent about her, review days included.
+pub fn her_preview_is_what_they_see(db: State, her: User, supervisor: User) -> ProofOnly<Bool>
+    fails nothing {
+  claim result
+
+  preview = agreed.preview(her, db) catch _ { return proof_only(true) }
+  sent = agreed.for_my_teams(supervisor, db) catch _ { return proof_only(true) }
+  proof_only(
+    every it in sent {
+      if it.employee_id == her.id { identical(it, preview) }
+    }
+  )
+}
+
 // ## Every query about someone else
 
 // The tasks of anyone whose team this user isn't on may differ. So may every decision, and every

@@ -5,7 +5,7 @@ import server/private_rows { Reader }
 import ../share/marks { Mark }
 import ../share/support { steady_run, Support }
 import ./pace { DayMark }
-import ./state { Decision, State }
+import ./state { Decision, State, Task }
 
 // Newest first, and no more of them than a run needs.
 pub fn latest_marks(db: State, reader: Reader, number: Int) -> List<DayMark> {
@@ -99,4 +99,19 @@ pub proof fn five_straight_bring_an_offer(db: State, reader: Reader, number: Int
     prove run.size > 3 and run[3].day >= days[3]
     prove run.size > 4 and run[4].day >= days[4]
   }
+}
+
+pub proof fn a_review_day_affects_no_run_or_offer(
+  db: State,
+  other: State,
+  her: Reader,
+  number: Int,
+) {
+  require identical((db.entries, db.decisions), (other.entries, other.decisions))
+  require db.tasks.row((her.owner, number)) is some(one)
+    and other.tasks.row((her.owner, number)) is some(another)
+    and another == Task { ..one, reviewed_on: another.reviewed_on }
+
+  claim if length(db, her, number) returns a and length(other, her, number) returns b { a == b }
+  claim if offer(db, her, number) returns a and offer(other, her, number) returns b { a == b }
 }

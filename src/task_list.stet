@@ -81,11 +81,8 @@ export mutation describe(
   saved = me.task(db, number)
   details = change.over(Details(saved))
   check_name_is_free(me.tasks(db), number, details.name)
-  if details != Details(saved) {
-    reworded = Task { ..saved, name: details.name, helps: details.helps }
-    db.tasks.put((me.id, number), reworded.reviewed(me.today(now)))
-  }
-
+  (today, described) = (me.today(now), Task { ..saved, name: details.name, helps: details.helps })
+  db.tasks.put((me.id, number), if described == saved { saved } else { described.reviewed(today) })
   details
 }
 
