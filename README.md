@@ -4,7 +4,7 @@ A workday check-in where autistic employees say how each task went, and decide f
 
 - **An employee** lists her tasks, and after a shift marks each as fine alone, fine with a reminder or needed help. After five straight entries of fine alone she's offered less support, and says yes or no. Under Visits she lists her shifts, asks for a visit, and suggests other times.
 - **Her job coach** sees the entries that she shares, with her tasks in order of need, and plans single or weekly visits within her shifts, which she can accept or ask to move.
-- **Her supervisor** sees the support that's agreed now, and nothing else.
+- **Her supervisor** sees the support that's agreed now, with the day that each task was last reviewed, and nothing else.
 
 NOTES.md has the rules in full.
 
@@ -32,6 +32,11 @@ Days, visits and limits:
 - **No visit is planned, moved or confirmed outside her shifts as they then stand.** † It fits just when it lies wholly within one shift that starts that day or the day before, or she has no usual week and hasn't set its date.
 - **A visit is confirmed only with a plan that both agreed to.** Either she confirms her coach's plan as it stands, or her coach takes the day and start that she suggested, with all else unchanged. † Her yes to one visit, and her coach's press, confirm the plan that their screen sent. Her yes to a series picks only visits whose plans her screen sent. That it saves just those is only tested.
 
+Review days:
+- **Only she moves a review day, and it never moves back.** It becomes her today, unless it's already later, just when she adds the task or changes its name, what helps or its level. So declining an offer doesn't move it. †
+- **Her preview is the same list that her supervisor is sent,** review days included. That the lists and screens show the day that's saved is only tested.
+- **A task's run and its offer are the same whatever its review day is.** Her answer and her choice of more support give the levels described above, whatever that day is.
+
 Who changes what:
 - **Only she changes her tasks, entries, decisions and shifts.** Someone joins her team only by accepting her invitation. Only her coach plans a visit, and only she replies to it or suggests a time. Only she asks for a visit, with one request open at a time, and only the coach that she asked answers. Only she clears a visit away, once it's canceled, and that's never undone. †
 - **An entry begins private,** and can only be shared with the coach that she has now. A coach who joins, or comes back, finds no entry, visit or request from before. †
@@ -40,8 +45,8 @@ Who changes what:
 Who sees what:
 - **Her entries, decisions, visits, suggestions, shifts and requests are opened only for her and her current coach,** and so never for her supervisor. The coach gets exactly the entries that are shared with them now, her shifts, and the visits and open request from since they joined. †
 - **The list of agreed support,** which is all that her supervisor is sent of her work, is the same whatever those rows hold.
-- **A change to her entries changes nothing else, and a decision changes only her support.** So marking, sharing or declining can't alter that list, and a mark can't answer an offer. †
-- **Her other changes copy nothing out of her entries.** What a change to her tasks, her profile, her team, her shifts, her request or a visit saves for others to see is the same whatever her entries and decisions are, and so is a choice of more support. A yes shows only as the level that she was offered.
+- **A change to her entries changes nothing else, and a decision changes only her support,** along with the review day if the level is new. So marking, sharing or declining can't alter that list, and a mark can't answer an offer. †
+- **Her other changes copy nothing out of her entries.** What a change to her tasks, her profile, her team, her shifts, her request or a visit saves for others to see is the same whatever her entries and decisions are, and so is a choice of more support. A yes shows only as the level that she was offered and that task's review day, and a no doesn't show at all.
 - **Marking, writing a note, clearing and making private put nothing from a private entry into a shared one.** The one exception is that a new note on a shared entry shows that she had room for it.
 - **A coach's replies and refusals don't depend on her decisions, on the visits that she has cleared away, or on any entry that isn't shared with them now.** That covers the coach's six queries, planning, moving and canceling visits, taking a suggestion and closing a request, whoever calls them. So it covers a former coach, and an entry that was made private again.
 - **Strangers and former teammates get none of her tasks from those queries,** or from the list of agreed support. Apart from the agenda, their replies are proved to be the same whatever her tasks are. The agenda can only ask for a task's name on behalf of her current coach. The same goes for her shifts, and none of those replies depends on a request that isn't open to its caller.
@@ -60,7 +65,7 @@ Where the proofs stop:
 
 ## What's only tested
 
-- That a new run starts on the right day, and no later, and that a valid mark, share, invitation or visit is accepted. Generated series of marks, answers, shares, changes of coach, hour and time zone, and restarts are run on the real server and on a plain model, and what each person sees is compared after every step.
+- That a new run starts on the right day, and no later, and that a valid mark, share, invitation or visit is accepted. Generated series of marks, answers, rewordings, shares, changes of coach, hour and time zone, and restarts are run on the real server and on a plain model, and what each person sees is compared after every step.
 - That no other reply, count or refusal gives away a task, an entry, a visit or a declined offer, including the replies to another employee. These tests play a scene with the secret and without it, and compare what outsiders are sent. NOTES.md says what can be worked out: that she had a steady run, and how many visits came before a new coach's.
 - That no request panics. Three random searches try that, and between them they save answers, shares and moved visits. They can't be counted on to save a password reset or a canceled visit, so scenes cover those.
 - Who may join, and that only an address's owner can tell whether it's listed.
