@@ -18,10 +18,12 @@ It needs Node 22.15 or later, and some tests need Chromium. Create an account as
 
 ## What's proved
 
+These are about the server. The page is only tested. A † means that the proof also covers any call that's added to the server later.
+
 Offers:
-- **She has an offer just when she has five straight.** That's five entries of fine alone since her last decision, with no other mark among or after them, however many days lie between. The task has to be current, and not yet independent. Her list of open offers has each such task, and no other.
+- **She has an offer just when she has five straight.** That's five entries of fine alone in her current run, with no other mark among or after them, however many days lie between. The task has to be current, and not yet independent. Her list of open offers has each such task, and no other. A new run starts after each decision. That it doesn't start too late is only tested.
 - **Her answer does what she said.** It's saved whenever the offer is still as she saw it. A yes takes that task down one level, and a no leaves it alone. A choice of more support is never refused.
-- **Support goes down only in a change of her own,** to the level that's on offer. Every change of support is saved with a decision, and her decisions are never changed or removed. After any decision, including a decline, no entry that she had made by then counts toward her run. †
+- **Only she lowers a task's support,** and only to the level that's on offer. A new task can start at any level. Every change of support is saved with a decision, and her decisions are never changed or removed. After any decision, including a no, no entry that she had made by then counts toward her run. †
 - **One run can't earn two offers.** After a yes or a no, whatever changes follow, including to her hour or her time zone, the next offer needs five entries that are all later than any that she had made by then. †
 
 Days, visits and limits:
@@ -30,32 +32,33 @@ Days, visits and limits:
 - **The visits that are chosen for her check-in are her next two that aren't canceled,** however many others are. Sending and showing them is only tested.
 - **No change adds a task, an entry, a note or a visit beyond its limit.** † The indexes that count notes and visits are only tested, and so is that there's room up to each limit.
 - **No visit is planned, moved or confirmed outside her shifts as they then stand.** † It fits just when it lies wholly within one shift that starts that day or the day before, or she has no usual week and hasn't set its date.
-- **A visit is confirmed only with a plan that both agreed to.** Either she confirms her coach's plan as it stands, or her coach takes the day and start that she suggested, with all else unchanged. † Her yes to one visit, and her coach's press, confirm the plan that their screen sent. Her yes to a series picks only visits whose plans her screen sent. That it saves just those is only tested.
+- **A visit is confirmed only with a plan that both agreed to.** Either she confirms her coach's plan as it stands, or her coach takes the day and start of her saved suggestion, with all else unchanged. † That her suggestion is saved as she typed it is only tested.
+- **A screen that's out of date can't confirm a different plan.** That holds for her yes to one visit, and for her coach's taking a suggestion. For her yes to a whole series, picking the visits is proved, and saving just those is only tested.
 
 Review days:
 - **Only she moves a review day, and it never moves back.** It becomes her today, unless it's already later, just when she adds the task or changes its name, what helps or its level. So declining an offer doesn't move it. †
-- **Her preview is the same list that her supervisor is sent,** review days included. That the lists and screens show the day that's saved is only tested.
+- **Whatever list her supervisor is sent about her is the same as her preview,** review days included. That it has each current task, with the level and the review day that are saved, is only tested.
 - **A task's run and its offer are the same whatever its review day is.** Her answer and her choice of more support give the levels described above, whatever that day is.
 
 Who changes what:
 - **Only she changes her tasks, entries, decisions and shifts.** Someone joins her team only by accepting her invitation. Only her coach plans a visit, and only she replies to it or suggests a time. Only she asks for a visit, with one request open at a time, and only the coach that she asked answers. Only she clears a visit away, once it's canceled, and that's never undone. †
 - **An entry begins private,** and can only be shared with the coach that she has now. A coach who joins, or comes back, finds no entry, visit or request from before. †
-- **A share that's saved shares the entries that she chose, and no others.** Making an entry private is never refused.
+- **Sharing shares the entries that she chose, and no others.** Making an entry private is never refused. It isn't proved that the mark and note are the ones on her screen. While she's editing a note, sharing sends its saved words (bug 1 in REVIEWS.md).
 
 Who sees what:
-- **Her entries, decisions, visits, suggestions, shifts and requests are opened only for her and her current coach,** and so never for her supervisor. The coach gets exactly the entries that are shared with them now, her shifts, and the visits and open request from since they joined. †
-- **The list of agreed support,** which is all that her supervisor is sent of her work, is the same whatever those rows hold.
+- **Only she and her current coach can read her entries, visits, suggestions, shifts and requests, and only she can read her decisions.** So her supervisor can read none of them. Her coach can read just the entries that are shared with them now, her shifts, and the visits and open request from since they joined. †
+- **Her supervisor's list is the same whatever those private records hold.** That list is all that they're sent of her work.
 - **A change to her entries changes nothing else, and a decision changes only her support,** along with the review day if the level is new. So marking, sharing or declining can't alter that list, and a mark can't answer an offer. †
 - **Her other changes copy nothing out of her entries.** What a change to her tasks, her profile, her team, her shifts, her request or a visit saves for others to see is the same whatever her entries and decisions are, and so is a choice of more support. A yes shows only as the level that she was offered and that task's review day, and a no doesn't show at all.
 - **Marking, writing a note, clearing and making private put nothing from a private entry into a shared one.** The one exception is that a new note on a shared entry shows that she had room for it.
-- **A coach's replies and refusals don't depend on her decisions, on the visits that she has cleared away, or on any entry that isn't shared with them now.** That covers the coach's six queries, planning, moving and canceling visits, taking a suggestion and closing a request, whoever calls them. So it covers a former coach, and an entry that was made private again.
-- **Strangers and former teammates get none of her tasks from those queries,** or from the list of agreed support. Apart from the agenda, their replies are proved to be the same whatever her tasks are. The agenda can only ask for a task's name on behalf of her current coach. The same goes for her shifts, and none of those replies depends on a request that isn't open to its caller.
+- **A coach's lists and refusals give away no entry that isn't shared with them now,** even one that was shared before. Nor do they give away the visits that she has cleared, or her decisions, apart from the level and review day that are agreed. That covers planning, moving and canceling visits, taking a suggestion and closing a request, and it holds for a former coach too. The lists also give away no request that isn't open to that coach.
+- **Strangers and former teammates learn nothing of her tasks or shifts** from a coach's lists or a supervisor's. For task names in a coach's list of visits, that's only tested.
 
 Where the proofs stop:
-- Those marked † also cover any export that's added later. The others are about the exports that exist today, so add a new one to src/privacy.stet or src/her_changes.stet. src/her_changes.tests fails until it's listed there.
-- The rules know who made a change, and not which button she pressed. That no other call of hers accepts an offer, or shares an entry that's already saved, is only tested.
-- An export can still read the table of tasks directly, count the keys of private rows, or compare one with a guess, which is enough to find the mark of an entry with no note. Only tests would notice code that did any of these.
-- They say nothing of a call that panics, of a server that's full, or of how long a reply takes. "Finds no entry, visit or request from before" holds for a server that began empty, and has only made changes that pass these rules.
+- The rules without a † are about the calls that exist today, so add a new one to src/privacy.stet or src/her_changes.stet. src/her_changes.tests fails until it's listed there.
+- The rules know who made a change, and not which button she pressed. So it's only tested that nothing but her yes accepts an offer or confirms a visit on her behalf, and that nothing but Share shares an entry.
+- Code on the server could still read anyone's tasks, count private records, or compare one with a guess, which is enough to find the mark of an entry with no note. Outside the calls that are named above, only tests would notice.
+- The proofs say nothing of a call that panics, of a server that's full, or of how long a reply takes. "Finds no entry, visit or request from before" holds for a server that began empty, and has only made changes that pass these rules.
 - They take Stet's store and sign-in on trust.
 
 ## What's checked at run time
