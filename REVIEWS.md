@@ -41,3 +41,37 @@ README.md or NOTES.md names each of these, or allows it. I saw each one, and it 
 6. **The data folder holds notes as plain text, even after she clears them.** I found a cleared private note there straight afterward. She can't delete her account either.
 7. **A few accounts can fill a small server.** On 256 MB, the fifth account to write the longest notes was told that the site had no room, after 28 s in all. Another employee's next mark was still saved. Set MAY_JOIN.
 8. **With no usual week, a visit can run through her day off.** Twelve hours from 23:00 the night before were saved.
+
+## January 9, 2027, second review, at 0f32552
+
+I looked where the review above didn't, on the built server by its calls and in Chromium. The code hasn't changed since then, so its three bugs are still open.
+
+- A slow or cut connection: correcting a mark, sharing while a save is on its way, an outage of 45 s, a double click on two offers, and an offer that arrives under the pointer.
+- Data from three earlier versions, with a note being typed during each upgrade, and then going back. Nothing was lost, and the older servers refused to start.
+- Each file of saved data cut short, emptied, removed or with a bit flipped. The server either refused to start or gave the same answers.
+- A mail relay on this machine, without TLS: slow and refused addresses among good ones, and a restart while it was down. Also wrong codes, joining twice, and a password reset under an open screen.
+- Her supervisor signing in at her ended session, a removed coach's open screen, and whether a private mark sends her coach anything.
+- High contrast, printing in dark mode, other browser languages, and long names on a phone. A task name of 80 letters with no space makes the forms for a request and a new visit scroll sideways.
+- One coach with 40 people and 12,480 visits to come. No call that I timed took over 0.1 s, and their Visits screen opened in 11 s.
+
+I found no panic, and no way for anyone to see or change what isn't theirs. I couldn't try a backup, since `stet deploy docker` doesn't run on this machine.
+
+### Bug
+
+**4. On a poor connection her last mark is dropped, and she can be offered less support after pressing Needed help.**
+- Input: Till is Fine alone on each of the last four days. Her connection drops for three seconds. On today's check-in she presses Needed help, then Fine alone by mistake, and then Needed help again, a second apart. The same happens with no outage if each reply takes three seconds.
+- Right: the entry is Needed help, and there's no offer, or else she's told that her last press wasn't saved. The screen says "Each choice is saved when you press it", and a correction works on the same connection if she presses only two marks.
+- Seen: both buttons show a spinner. Then the entry is saved as Fine alone, with no warning, and the screen says "1 of 3 tasks marked and saved" and "For you: 1 offer". Her five straight include a day for which her last word was Needed help.
+
+### For the owner to decide
+
+README.md or NOTES.md allows each of these, or says nothing of it. I saw each one, and it could hurt someone. The numbers go on from the list above.
+
+9. **Two employees with the same name can't be told apart.** Sam's list had two cards headed "Maya", one with Till as Coach alongside and one as Independent. Neither shows an address, and nor does Dana's list.
+10. **"Nothing is waiting for you" heads her check-in after a visit that she confirmed is canceled.** On a phone with three tasks, the cancellation is below the first screenful. She could wait for a coach who isn't coming.
+11. **A coach's first screen counts a visit that falls on her day off.** She confirms Tuesday, and then makes it a day off. Employees still says "Visit on Tuesday, Jan 12" under the task, and "Outside shift hours" isn't on that screen.
+12. **A renamed task keeps its run.** Bins had five entries of fine alone, all over a year old. She renamed it Forklift, and was asked "Less support for Forklift?" The refusal at 200 tasks tells her to "rename one instead".
+13. **A reload loses a note that she's typing, with no warning.** Notes are kept off the device on purpose, but the browser doesn't ask first. If she follows a link and comes back, her words are quoted to her.
+14. **A coach can't change a visit once its start has come.** Change is still offered, but saving just the message "Running 10 minutes late" is refused with "That time has already passed."
+15. **A second shift for a date replaces the first.** She saves 09:00 to 11:00 for a date, and later 15:00 to 17:00. The form starts empty and doesn't ask, and only the afternoon is left in her list.
+16. **A visit can be planned at a time that doesn't exist.** 02:15 in New York on March 14, 2027, when the clocks go forward, was saved.
