@@ -2,10 +2,6 @@
 
 "She" is the employee, as in SPEC.md.
 
-## Open question
-
-**Should declining an offer move the review day?** The ticket for review days says that every decision under "Your decisions" moves it, and a no is listed there. But her team sees that day. A new day beside the same level and the same words would tell them that she had five entries of fine alone and said no, which rules 5 and 7 forbid, and the offer promises her that "nobody is told". So a no leaves the review day alone, on her own screens too. To change that, the owner would have to give up those rules and that promise.
-
 ## Rules that must always hold
 
 Who may see and do what:
@@ -61,7 +57,7 @@ Tasks and support:
 
 Review days:
 - A task's review day is beside its level, as "Reviewed March 1, 2027", on her supervisor's list and its printout, her preview, her coach's screen for her and the task's own screen. Only the latest day is shown, with no time or reason.
-- It starts as her today when she adds the task. It moves to her today when she accepts an offer, chooses more support, or saves a different name or different words for what helps. Nothing else moves it, not even a no to an offer.
+- It starts as her today when she adds the task. It moves to her today when she accepts an offer, chooses more support, or saves a different name or different words for what helps. Nothing else moves it, not even a no to an offer, which a new day would give away.
 - Any change to that text counts as different, even in case or spacing, and even while the task is put away.
 - If a new hour or time zone has made her today earlier than the review day, the review day stays.
 - A task from before there were review days shows none, until something first moves it.

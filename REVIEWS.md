@@ -37,7 +37,7 @@ README.md or NOTES.md names each of these, or allows it. I saw each one, and it 
 2. **A coach's change can erase a suggestion that they never saw.** While Dana has the Change form open, Maya asks for another time and writes "I have a hospital appointment then". The form shows none of that. Dana saves a new message, the time stays, and Maya's words are gone from both screens.
 3. **A coach with people in two time zones can be booked twice.** 10:00 in New York and 09:00 in Chicago are the same hour, and both were saved.
 4. **Her supervisor can see less support with no run behind it,** and now with a fresh review day. She renamed Till, put it away, and added Till as Independent.
-5. **A no doesn't move the review day,** although the ticket says that it should. This is NOTES.md's open question. I'd keep it as built, since a new day would give away her run and her answer.
+5. **A no doesn't move the review day,** although the ticket says that it should. I'd keep it as built, since a new day would give away her run and her answer. The owner has since agreed.
 6. **The data folder holds notes as plain text, even after she clears them.** I found a cleared private note there straight afterward. She can't delete her account either.
 7. **A few accounts can fill a small server.** On 256 MB, the fifth account to write the longest notes was told that the site had no room, after 28 s in all. Another employee's next mark was still saved. Set MAY_JOIN.
 8. **With no usual week, a visit can run through her day off.** Twelve hours from 23:00 the night before were saved.
