@@ -2,6 +2,7 @@ import test_tabs { css }
 import server/scenarios { TestClient }
 import ./account { joined }
 import ./check_in { add_note, entry_on, mark_days }
+import ./coaching { coached, Scene }
 import ./main { play }
 import ./task_list { add_task }
 import ./team { add_to_team, dismiss }
@@ -56,5 +57,36 @@ test "a screen that's out of date can't share a note or with a coach that it has
 
     expect maya.send(stale) fails e and e.code == "changed_elsewhere"
     expect not entry_on(maya, till, 0).is_shared
+  })
+}
+
+// ## While a note is open
+
+const whole_note = "The scanner jammed. I cried in the stockroom."
+const save_first = "Save or cancel your note first."
+
+fn notes_read(coach: TestClient, id: Str) -> List<(Text, Text)> {
+  coach.send(Server.coaching.shared_entries(id)).map(it => (it.task_name, it.note))
+}
+
+test "words that she has cut from an open note aren't shared" with test_tabs {
+  play(() => {
+    Scene { maya, dana, id } = coached()
+    for number in [1, 2] { mark_days(maya, number, [0]) }
+    add_note(maya, 1, 0, whole_note)
+    tab = maya.open_tab("/check-in")
+    tab.click("Edit note: Till")
+    tab.type("Note", "The scanner jammed.")
+    for button in ["Share: Till", "Share this day with dana"] {
+      tab.click(button)
+      expect notes_read(dana, id).is_empty()
+      expect tab.is_visible(save_first) and tab.value("Note") == "The scanner jammed."
+    }
+
+    tab.click("Share: Bins")
+    expect notes_read(dana, id) == [("Bins", "")] and not tab.is_visible(save_first)
+    tab.click("Save note")
+    tab.click("Share: Till")
+    expect notes_read(dana, id) == [("Till", "The scanner jammed."), ("Bins", "")]
   })
 }
