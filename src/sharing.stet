@@ -88,6 +88,21 @@ pub fn shares_just_what_she_chose(
   )
 }
 
+// What her coach can then read of each is the mark and the note that her screen sent.
+pub fn shares_the_words_she_saw(edit db: State, user: User, seen: Seen<Sharing>) -> ProofOnly<Bool>
+    fails nothing {
+  claim result
+
+  share(user, edit db, seen) catch _ { return proof_only(true) }
+  Sharing { coach, entries } = seen.value
+  proof_only(
+    every shown in entries {
+      access.shared_entry(db, user.id, coach.term, shown.task_number, shown.day) is some(sent)
+        and (sent.mark, sent.note) == (shown.mark, shown.note)
+    }
+  )
+}
+
 // She's never refused, and the entry is then shared with nobody.
 pub fn making_private_always_works(
   edit db: State,
