@@ -34,6 +34,7 @@ Nobody is in charge of the app, and no account can see everyone.
 17. Only she can move a review day, and it never moves back.
 18. Her preview shows exactly the review days that her supervisor sees.
 19. A review day never affects a level, a run or an offer.
+20. Sharing sends only the words that her screen shows.
 
 ## Other rules
 
@@ -75,6 +76,7 @@ Entries and runs:
 
 Sharing and teams:
 - An entry is private until she shares it. Its note is shared with it, and so are later corrections, until she makes it private again.
+- While a note is open on her screen, Share for its entry or its day shares nothing, and says "Save or cancel your note first." Her typing stays. Other entries can still be shared singly, and Make private always works.
 - When a coach leaves or is removed, every entry becomes private and their visits show as canceled. That holds even if the same coach comes back.
 - An invitation sends no mail, since a mistyped address would tell a stranger about her. It waits for whoever signs in with that address, and only an account with the matching role can accept it.
 - An invitation's address has to be spelled as the account's is, apart from the case of A to Z.

@@ -43,7 +43,7 @@ Review days:
 Who changes what:
 - **Only she changes her tasks, entries, decisions and shifts.** Someone joins her team only by accepting her invitation. Only her coach plans a visit, and only she replies to it or suggests a time. Only she asks for a visit, with one request open at a time, and only the coach that she asked answers. Only she clears a visit away, once it's canceled, and that's never undone. †
 - **An entry begins private,** and can only be shared with the coach that she has now. A coach who joins, or comes back, finds no entry, visit or request from before. †
-- **Sharing shares the entries that she chose, and no others.** Making an entry private is never refused. It isn't proved that the mark and note are the ones on her screen. While she's editing a note, sharing sends its saved words (bug 1 in REVIEWS.md).
+- **Sharing shares the entries that she chose, and no others.** Each has the mark and the note that her screen sent with the press. That the screen sends what it shows, and nothing while that note is open, is only tested. Making an entry private is never refused.
 
 Who sees what:
 - **Only she and her current coach can read her entries, visits, suggestions, shifts and requests, and only she can read her decisions.** So her supervisor can read none of them. Her coach can read just the entries that are shared with them now, her shifts, and the visits and open request from since they joined. †

@@ -110,7 +110,9 @@ view EntryDetails(
       <Icon name={icons.eraser}/>
       "Clear"
     </button>
-    <span class="end"><SharingControl entry={entry} coach={coach} subject={task_name}/></span>
+    <span class="end">
+      <SharingControl entry={entry} coach={coach} subject={task_name} has_open_note={is_writing}/>
+    </span>
   </div>
 }
 

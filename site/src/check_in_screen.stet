@@ -102,7 +102,12 @@ view DayToMark(shown: CheckIn, coach: CurrentCoach?, edit open_notes: List<OpenN
         "{@entries.size} of {shown.lines.size.with_noun("task", "tasks")} marked and saved."
       </p>
       if coach is some(reader) and @entries.any(entry => not entry.is_shared) {
-        <ShareButton coach={reader} entries={@entries} class="end">
+        <ShareButton
+          coach={reader}
+          entries={@entries}
+          has_open_note={@open_notes.any(it => it.entry.day == shown.day)}
+          class="end"
+        >
           "Share this day with {reader.name}"
         </ShareButton>
       }

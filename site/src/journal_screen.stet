@@ -29,7 +29,12 @@ view JournalScreen() at "/history" in Shell {
         "mark" => <MarkBadge mark={row.mark}/>
         "is_shared" => {
           subject: Text = "{row.task_name} on {locale.date(row.day)}"
-          <SharingControl entry={entry_in(row)} coach={@coach} subject={subject}/>
+          <SharingControl
+            entry={entry_in(row)}
+            coach={@coach}
+            subject={subject}
+            has_open_note={false}
+          />
         }
         else => "{@shown.cell_text(row, field)}"
       }

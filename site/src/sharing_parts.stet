@@ -5,7 +5,7 @@ import ../../src/check_in { OwnEntry }
 import ../../src/sharing { CurrentCoach, Sharing }
 
 // `subject` tells this entry's button from the others, for a screen reader.
-pub view SharingControl(entry: OwnEntry, coach: CurrentCoach?, subject: Str) {
+pub view SharingControl(entry: OwnEntry, coach: CurrentCoach?, subject: Str, has_open_note: Bool) {
   <span class="sharing">
     if entry.is_shared and coach is some(reader) {
       <span class="who shared"><Icon name={icons.eye}/>"Shared with {reader.name}"</span>
@@ -19,7 +19,13 @@ pub view SharingControl(entry: OwnEntry, coach: CurrentCoach?, subject: Str) {
     } else {
       <span class="who"><Icon name={icons.lock}/>"Only you"</span>
       if coach is some(reader) {
-        <ShareButton coach={reader} entries={[entry]} class="small" aria-label="Share: {subject}">
+        <ShareButton
+          coach={reader}
+          entries={[entry]}
+          has_open_note={has_open_note}
+          class="small"
+          aria-label="Share: {subject}"
+        >
           "Share with {reader.name}"
         </ShareButton>
       }
@@ -36,9 +42,20 @@ pub view BriefSharing(entry: OwnEntry) {
   }
 }
 
-pub view ShareButton(coach: CurrentCoach, entries: List<OwnEntry>, children: view(), ...button) {
-  // allow(unchecked-edit): These keep changing as she marks them. The server checks what was shown.
-  <button on.click={await Server.sharing.share(Seen.of(Sharing { coach, entries }))} ...>
-    children()
-  </button>
+// An open note hides its saved words, which are the ones that would be shared.
+pub view ShareButton(
+  coach: CurrentCoach,
+  entries: List<OwnEntry>,
+  has_open_note: Bool,
+  children: view(),
+  ...button,
+) {
+  fn share() {
+    if has_open_note { fail calls.invalid("Save or cancel your note first.") }
+
+    // allow(unchecked-edit): These keep changing as she marks them. The server checks what was shown.
+    await Server.sharing.share(Seen.of(Sharing { coach, entries }))
+  }
+
+  <button on.click={await share()} ...>children()</button>
 }
