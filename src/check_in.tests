@@ -187,6 +187,27 @@ test "a press is saved for the day that the heading speaks of, or she's told tha
   })
 }
 
+// ## On a poor connection
+
+test "her last mark is saved, though she pressed the same one two seconds before" with test_tabs {
+  play(() => {
+    Scene { maya, .. } = coached()
+    mark_days(maya, 1, [-4, -3, -2, -1])
+    (last, slip) = each((Mark.needed_help, Mark.fine_alone), (Mark.fine_alone, Mark.needed_help))
+    tab = maya.open_tab("/check-in")
+    tab.set_network(each(:offline, :late_request(3s), :late_reply(3s)))
+    for pressed in [last, slip, last] {
+      tab.click("Till: {pressed.title}")
+      wait(900ms)
+    }
+
+    tab.set_network(:ok)
+    wait(10s)
+    expect entry_on(maya, 1, 0).mark == last and tab.texts(css(chosen)) == [last.title]
+    expect tab.count(css(".offer")) == if last == :fine_alone { 1 } else { 0 }
+  })
+}
+
 // ## When her day ends
 
 test "a shift that ends after midnight has one entry" with test_tabs {
