@@ -1,5 +1,6 @@
 // A scene starts on Monday, March 1, 2027, just after 09:00 UTC.
-import test_tabs { BrowserTab, css }
+import test_server { NetworkMode }
+import test_tabs { BrowserTab, css, role }
 import server/scenarios { TestClient, kill, start, wait }
 import ./account { joined, set_day_end, set_time_zone }
 import ./coaching { coached, mark_and_share, Scene }
@@ -205,6 +206,80 @@ test "her last mark is saved, though she pressed the same one two seconds before
     wait(10s)
     expect entry_on(maya, 1, 0).mark == last and tab.texts(css(chosen)) == [last.title]
     expect tab.count(css(".offer")) == if last == :fine_alone { 1 } else { 0 }
+  })
+}
+
+type Connection = ok | offline | late_request | late_reply | repeat | lost_replies
+
+table mode_of(connection: Connection) -> NetworkMode {
+  :ok           => :ok
+  :offline      => :offline
+  :late_request => :late_request(3s)
+  :late_reply   => :late_reply(3s)
+  :repeat       => :repeat(3s)
+  :lost_replies => :lost_reply(test_server.every_time)
+}
+
+// None stands for Clear.
+const presses: List<Mark?> = [Mark.fine_alone, Mark.needed_help, none]
+
+fn every_three_presses() -> List<List<Mark?>> {
+  presses.flat_map(a => presses.flat_map(b => presses.map(c => [a, b, c])))
+}
+
+fn button_for(press: Mark?) -> Text { press.map(it => "Till: {it.title}") else "Clear: Till" }
+
+fn todays_mark(employee: TestClient) -> Mark? {
+  employee.send(Server.check_in.on_day(none)).lines[0].entry?.mark
+}
+
+// Starts from Fine alone. Clear isn't there to press once her screen has no entry.
+fn press_in_turn(tab: BrowserTab, connection: Connection, series: [Mark?], pause: Duration) {
+  tab.click("Till: Fine alone")
+  wait(1s)
+  for press in series {
+    tab.set_network(mode_of(connection), optional: true)
+    if press is not none or tab.is_visible("Clear: Till") { tab.click(button_for(press)) }
+    wait(pause)
+  }
+}
+
+test "whatever she pressed before it, her last press is what's saved" with test_tabs {
+  set_time_limit(5m)
+  play(() => {
+    Scene { maya, .. } = coached()
+    tab = maya.open_tab("/check-in")
+    (connection, pause) = (each(Connection.all), each(100ms, 900ms))
+    for series in every_three_presses() {
+      press_in_turn(tab, connection, series, pause)
+      tab.set_network(:ok)
+      wait(10s)
+      expect (series, todays_mark(maya)) == (series, series[2])
+      expect tab.texts(css(chosen)).first() == series[2]?.title
+      expect tab.count(role(:alert)) == 0
+    }
+  })
+}
+
+test "if a long outage loses her last press, she's told, and can press it again" with test_tabs {
+  set_time_limit(5m)
+  play(() => {
+    Scene { maya, .. } = coached()
+    tab = maya.open_tab("/check-in")
+    connection: Connection = each(:offline, :lost_replies)
+    for series in every_three_presses() {
+      tab.reload()
+      press_in_turn(tab, connection, series, 1s)
+      wait(2m)
+      tab.set_network(:ok)
+      wait(10s)
+      if todays_mark(maya) != series[2] {
+        expect tab.count(role(:alert)) > 0
+        tab.click(button_for(series[2]))
+      }
+
+      expect (series, todays_mark(maya)) == (series, series[2])
+    }
   })
 }
 
