@@ -244,6 +244,23 @@ fn press_in_turn(tab: BrowserTab, connection: Connection, series: [Mark?], pause
   }
 }
 
+test "until it's saved, the mark that she pressed last shows as busy, and not as chosen"
+    with test_tabs {
+  play(() => {
+    tab = coached().maya.open_tab("/check-in")
+    tab.set_network(:offline)
+    for button in ["Till: Fine alone", "Bins: Fine alone", "Till: Needed help"] {
+      tab.click(button)
+    }
+
+    busy = css("button[aria-busy=true]")
+    expect tab.texts(busy) == ["Needed help", "Fine alone"] and tab.count(css(chosen)) == 0
+    tab.set_network(:ok)
+    wait(10s)
+    expect tab.texts(css(chosen)) == ["Needed help", "Fine alone"] and tab.count(busy) == 0
+  })
+}
+
 test "whatever she pressed before it, her last press is what's saved" with test_tabs {
   set_time_limit(5m)
   play(() => {

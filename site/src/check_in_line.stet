@@ -28,6 +28,11 @@ pub view CheckInLine(
   edit open_notes: List<OpenNote>,
   on.cleared,
 ) {
+  // The last mark that she pressed, while it's on its way.
+  live sending = Server.check_in.mark.pending.last_where(
+    it => it.args.number == line.task_number and it.args.day == day
+  )?.args.mark
+
   fn close_note(its_day: Date) {
     @open_notes.retain(it => not it.is_for(line.task_number, its_day))
   }
@@ -45,7 +50,9 @@ pub view CheckInLine(
           data-mark={mark.name}
           aria-label="{line.task_name}: {mark.title}"
           aria-pressed={line.entry?.mark == mark}
-          on.click={await Server.check_in.mark(line.task_number, day, mark, is_for_today: is_today)}
+          aria-busy={@sending == mark}
+          // A button that awaited its save would drop her presses meanwhile. These go in order.
+          on.click={Server.check_in.mark(line.task_number, day, mark, is_for_today: is_today)}
         >
           <MarkIcon mark={mark}/>
           {mark.title}
@@ -61,6 +68,7 @@ pub view CheckInLine(
         key={day}
         task_name={line.task_name}
         entry={entry}
+        last_mark={@sending else entry.mark}
         coach={coach}
         is_writing={@open_notes.any(it => it.is_for(line.task_number, day))}
         on.write={@open_notes.push(OpenNote { task_name: line.task_name, entry })}
@@ -78,15 +86,17 @@ pub view CheckInLine(
 view EntryDetails(
   task_name: Str,
   entry: OwnEntry,
+  last_mark: Mark,
   coach: CurrentCoach?,
   is_writing: Bool,
   on.write,
   on.cleared,
 ) {
-  live decision = calls.deciding_on(entry)
+  // Any marks that are on their way will be saved before the entry is cleared.
+  live decision = calls.deciding_on(OwnEntry { ..entry, mark: last_mark })
 
   action clear() {
-    skip if running
+    overlap if running
 
     question = "Clear this entry and its note?"
     if entry.note.is_blank() or await dialog.confirm(question, accept: "Clear", decline: "Keep") {
