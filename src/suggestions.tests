@@ -1,7 +1,7 @@
 import calls { Edit }
 import tasks
 import test_tabs { css }
-import server/scenarios { TestClient, wait }
+import server/scenarios { TestClient, kill, start, wait }
 import ./check_in { nth_day }
 import ./coaching { Scene }
 import ./main { play }
@@ -185,5 +185,44 @@ test "once she has asked for another time, her yes says that it keeps the planne
     hers.click("Keep the planned time: Tuesday, Mar 2 at 10:00 AM")
     kept = next_visit(maya)
     expect kept.plan == plan_at(1, 10) and kept.status == :confirmed and kept.suggestion is none
+  })
+}
+
+// ## Once the planned time has passed
+
+const planned_time_passed = "The planned time has passed"
+const asked_badge = css(".cards .badge", text: "Asked for another time")
+
+// A scene `on_shifts` begins at 08:00 on March 1 by her clock.
+const until_noon_on_march_2 = 28h
+
+test "her suggestion outlasts the planned time, and her coach can still take it" with test_tabs {
+  play(() => {
+    Scene { maya, dana, id } = with_suggestion()
+    seen = Seen.of(next_visit(maya))
+    is_told_at_once = dana.open_tab("/employees").is_visible(asked_badge)
+    wait(until_noon_on_march_2)
+    if each(false, true) {
+      kill()
+      start([])
+    }
+
+    (hers, theirs) = (maya.open_tab("/visits"), dana.open_tab(each("/agenda", "/employees/{id}")))
+    for tab in [hers, theirs] {
+      expect tab.is_visible("Suggested: Thursday, March 4, 2027 at 11:00 AM")
+      expect tab.is_visible(planned_time_passed) and not tab.is_visible("No visits are planned.")
+    }
+
+    expect is_told_at_once and dana.open_tab("/employees").is_visible(asked_badge)
+    expect hers.texts(css(".visit button")) == ["Change my suggestion"]
+    expect theirs.texts(css(".visit :is(button, .button)")) == ["Take this time", "Change"]
+    expect maya.send(Server.visits.reply(seen, true)) fails e
+      and e.message.contains(planned_time_passed)
+
+    theirs.click("Take this time: Thursday, Mar 4 at 11:00 AM")
+    hers.visit("/check-in")
+    expect hers.texts(css(".visit .badge, .facts > *, .suggestion"))
+      == ["You said this works", "Thursday, March 4, 2027", "11:00 AM to 12:00 PM", "Till"]
+    expect not dana.open_tab("/employees").is_visible(asked_badge)
   })
 }
