@@ -256,6 +256,16 @@ pub fn visits_are_within_shifts(before: State, after: State) -> Bool {
   })
 }
 
+// Her suggestion can keep a visit open after its planned time, but only so that it can be moved.
+pub fn confirmed_visits_are_not_over(before: State, after: State, now: Moment) -> Bool {
+  after.visits.all_changes(before.visits, (key, _, new_row) => {
+    visit = new_row?.read(private_rows.read_as(key.0)) else return true
+    if visit.status != :confirmed { return true }
+    clock = before.people.get(key.0)?.wall_clock(now) else return false
+    visit.plan.end() > clock
+  })
+}
+
 pub fn cleared_visits_are_canceled(before: State, after: State, author: Reader) -> Bool {
   after.cleared_visits.all_changes(before.cleared_visits, (key, _, new_row) => {
     visit = before.visits.get(key)?.read(author) else return false

@@ -498,6 +498,22 @@ fn on_her_day_off(author: Str, make_edit: fn(edit State)) -> Text? {
   objection(author, make_edit, given: db => set_day_off(edit db))
 }
 
+// These changes are made at the midnight that begins day 0.
+test "a visit is never confirmed for a time that's over" {
+  expect confirming(plan_at(-1, 23, 1)) is none
+  expect confirming(plan_at(-1, each(10, 23)))
+    == "a visit is never confirmed for a time that's over"
+}
+
+fn confirming(plan: Plan) -> Text? {
+  asked = Visit { term: 0, plan, status: :other_time_wanted }
+  objection(
+    "maya",
+    db => db.visits.put(("maya", 1), Private("maya", Visit { ..asked, status: :confirmed })),
+    given: db => db.visits.put(("maya", 1), Private("maya", asked)),
+  )
+}
+
 test "only she clears a visit away, once it's canceled, and for good" {
   rule = "only she clears a visit away, once it's canceled, and for good"
   expect objection("maya", db => clear_visit(edit db)) == rule

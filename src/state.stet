@@ -320,6 +320,12 @@ pub State is saved_state.Stored {
     )
     proved require kept_within_shifts
 
+    kept_in_time = tx.keeps_rule(
+      "a visit is never confirmed for a time that's over",
+      rules.confirmed_visits_are_not_over(before, after, tx.now),
+    )
+    proved require kept_in_time
+
     kept_clearing = tx.keeps_rule(
       "only she clears a visit away, once it's canceled, and for good",
       rules.cleared_visits_are_canceled(before, after, reader),

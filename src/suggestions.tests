@@ -3,14 +3,14 @@ import tasks
 import test_tabs { css }
 import server/scenarios { TestClient, kill, start, wait }
 import ./check_in { nth_day }
-import ./coaching { Scene }
+import ./coaching { coached, Scene }
 import ./main { play }
 import ./series { also_coach_leo }
 import ./shifts { clock_at, on_shifts, take_day_off }
 import ./task_list
 import ./team { add_to_team, dismiss }
 import ./visit_plan { Plan }
-import ./visits { next_visit, plan_at }
+import ./visits { next_visit, plan_at, weekdays }
 
 with scenarios
 
@@ -224,5 +224,85 @@ test "her suggestion outlasts the planned time, and her coach can still take it"
     expect hers.texts(css(".visit .badge, .facts > *, .suggestion"))
       == ["You said this works", "Thursday, March 4, 2027", "11:00 AM to 12:00 PM", "Till"]
     expect not dana.open_tab("/employees").is_visible(asked_badge)
+  })
+}
+
+type DaysAhead = Int where 0 <= it <= 3
+type Answer = awaited | yes | words_alone | suggests(DaysAhead) | canceled
+type Diary = List<(DaysAhead, Answer)> where 3 <= it.size <= 6
+
+// Its times are in hours from the midnight that began March 1.
+data PlainVisit { starts: Int, answer: Answer }
+
+const suggested_hour = 20
+
+fn PlainVisit.is_past(self, hour: Int) -> Bool { @starts < hour }
+
+fn PlainVisit.is_listed(self, hour: Int) -> Bool {
+  not @is_past(hour) or (@answer is :suggests(day) and 24 * day + suggested_hour > hour)
+}
+
+fn headings(planned: [PlainVisit]) -> List<Text> {
+  planned.map(it => "{weekdays[it.starts / 24]}, March {it.starts / 24 + 1}, 2027")
+}
+
+// Each has an hour of its own, so that none overlap.
+fn plan_diary(scene: Scene, diary: Diary) -> List<PlainVisit> {
+  var planned = List<PlainVisit>()
+  for at, (offset, answer) in diary {
+    scene.dana.send(Server.visits.add(scene.id, plan_at(offset, 10 + at)))
+    added = scene.maya.send(Server.visits.mine()).first_where(it => it.booking.number == at + 1)
+    seen = Seen.of(added?.booking else panic("it was just planned"))
+    match answer {
+      :awaited => {}
+      :yes => scene.maya.send(Server.visits.reply(seen, true))
+      :words_alone => scene.maya.send(Server.suggestions.make(seen, none, none, "Too early"))
+      :suggests(day) => {
+        scene.maya.send(Server.suggestions.make(seen, nth_day(day), clock_at(suggested_hour), ""))
+      }
+      :canceled => scene.dana.send(Server.visits.cancel(seen))
+    }
+
+    planned.push(PlainVisit { starts: 24 * offset + 10 + at, answer })
+  }
+
+  planned.sorted_by(it => it.starts)
+}
+
+// It's half past `hour`.
+fn check_screens(scene: Scene, planned: [PlainVisit], hour: Int) {
+  listed = planned.filter(it => it.is_listed(hour))
+  (hers, theirs) = (scene.maya.open_tab("/visits"), scene.dana.open_tab("/agenda"))
+  for tab in [hers, theirs] {
+    expect tab.texts(css("main > .tiles h3")) == headings(listed)
+    expect tab.count(css(".badge", text: planned_time_passed))
+      == listed.count(it => it.is_past(hour))
+  }
+
+  theirs.visit("/employees/{scene.id}")
+  expect theirs.texts(css(".visit h3")) == headings(listed)
+  theirs.visit("/employees")
+  expect theirs.is_visible(asked_badge)
+    == listed.any(it => it.answer is :words_alone | :suggests(_))
+
+  hers.visit("/check-in")
+  standing = planned.filter(it => not it.is_past(hour) and it.answer is not :canceled)
+  expect hers.texts(css(".visit:not(.canceled) h3")) == headings(standing[..min(2, standing.size)])
+  hers.close()
+  theirs.close()
+}
+
+test "as days pass, each screen lists the visits whose planned or suggested time is still to come" (
+  diary: Diary,
+) with test_tabs {
+  set_time_limit(5m)
+  play(() => {
+    scene = coached()
+    planned = plan_diary(scene, diary)
+    wait(3h + 30m)
+    for hour in [12, 28, 44, 60, 76, 92] {
+      check_screens(scene, planned, hour)
+      wait(16h)
+    }
   })
 }

@@ -384,7 +384,7 @@ fn cancel_visit(coach: TestClient, number: Int) {
   coach.send(Server.visits.cancel(Seen.of(visit.booking)))
 }
 
-const weekdays: [Str] = [
+pub const weekdays: [Str] = [
   "Monday", "Tuesday", "Wednesday", "Thursday", "Friday", "Saturday", "Sunday",
 ]
 
