@@ -36,6 +36,7 @@ Nobody is in charge of the app, and no account can see everyone.
 19. A review day never affects a level, a run or an offer.
 20. Sharing sends only the words that her screen shows.
 21. Her last mark is the one that's saved, or she's told that it wasn't.
+22. A visit whose planned time is over is never confirmed for that time, and never hides her next visit.
 
 ## Other rules
 
@@ -90,7 +91,7 @@ Shifts:
 - For a date from her today to 366 days ahead, she can replace the shifts that start on it, with others or a day off. She can undo that until the date is before her today.
 - A visit has to lie wholly within one shift, which may have started the day before. Shifts may touch or overlap, but two never count as one.
 - With no usual week, a date that she hasn't set allows any visit that starts on it, even one that runs into a day off.
-- A visit that doesn't fit, and isn't over or canceled, says "Outside shift hours" to both. She can't say yes to it, but can ask for another time. Her coach can cancel it, and can change it only so that it fits. A yes that she gave earlier stands.
+- A visit that doesn't fit, and isn't canceled or past its planned time, says "Outside shift hours" to both. She can't say yes to it, but can ask for another time. Her coach can cancel it, and can change it only so that it fits. A yes that she gave earlier stands.
 - If such a visit awaits her reply, her card says "Needs another time" in place of asking whether it works.
 - Her shifts stay when her coach changes.
 
@@ -102,7 +103,7 @@ Visits:
 - Its day and time are the clock's at her workplace, whenever her day ends. A coach's visits can't overlap by those clocks.
 - Any change to a visit asks her again, unless it's her own suggestion. A canceled one stays on her list until its time has passed, or she clears it away.
 - She can clear away one canceled visit, or all that her screen shows. They go from all her screens for good, and a coach sees no difference.
-- Her check-in shows her next two visits that aren't canceled, and below them the day and time of each canceled one. A visit counts until it's over.
+- Her check-in shows her next two visits that aren't canceled, and below them the day and time of each canceled one. A visit counts until its planned time is over.
 
 Weekly visits:
 - A new visit can be repeated for 2 to 26 weeks, counting the first. Weeks that don't fit her shifts are skipped, even the first, and the coach is told their dates.
@@ -113,8 +114,12 @@ Weekly visits:
 Another time:
 - One press asks for another time. She can then suggest a day and start, add up to 300 characters, or both. At the visit's length, a suggestion has to fit her shifts and not be past.
 - Once she has asked, her button for a yes says "Keep the planned time" in place of "That works".
-- Her coach takes her suggestion with one press, if it's still as they saw it and passes every check for a change, so not once the visit's own time is over. The visit moves, keeps all else, and is confirmed.
+- Her coach takes her suggestion with one press, if it's still as they saw it and passes every check for a change. The visit moves, keeps all else, and is confirmed.
 - Any later reply, change or cancellation drops the suggestion and its words, and so does taking it.
+- While a suggested start is still to come, the visit stays on both Visits screens and on her coach's screen for her, even once its planned time is over. It then says "The planned time has passed", and isn't on her check-in or counted at its top.
+- Her coach can then take the suggestion, or change the visit to a time still to come, and she can change her suggestion. She can't keep the planned time, and her coach can't cancel it.
+- After its planned time, a visit is over once the suggested start has passed too, or if no time is suggested. So she ends it by taking the time out of her suggestion, and the form says so.
+- A coach's first screen says "Asked for another time" on the card of anyone who has asked that about a visit that isn't over, whatever she has shared. Under a task, a visit that's past its planned time shows only if the task has no other.
 
 Asking for a visit:
 - If she has a coach, she can ask about one or more current tasks, with up to 300 characters. Nothing is ticked for her. She has one open request at a time, and can withdraw it.

@@ -29,10 +29,12 @@ Offers:
 Days, visits and limits:
 - **A day runs for 24 hours of her clock, from the hour that she chose.** Reading that clock from her time zone, and using that day as today, are only tested.
 - **An entry that exists can be corrected and cleared, whatever day it is for her.** Opening it is only tested.
-- **The visits that are chosen for her check-in are her next two that aren't canceled,** however many others are. Sending and showing them is only tested.
+- **The visits that are chosen for her check-in are her next two that aren't canceled or past their planned time,** however many others are. Sending and showing them is only tested.
 - **No change adds a task, an entry, a note or a visit beyond its limit.** † The indexes that count notes and visits are only tested, and so is that there's room up to each limit.
 - **No visit is planned, moved or confirmed outside her shifts as they then stand.** † It fits just when it lies wholly within one shift that starts that day or the day before, or she has no usual week and hasn't set its date.
 - **A visit is confirmed only with a plan that both agreed to.** Either she confirms her coach's plan as it stands, or her coach takes the day and start of her saved suggestion, with all else unchanged. † That her suggestion is saved as she typed it is only tested.
+- **A visit is never confirmed for a time that's over,** by her clock. †
+- **Her list of visits has each one whose suggested start is still to come,** even after its planned time, unless it's canceled or its coach has gone. That her coach's lists have it too, what each can then do, and when it leaves the lists are only tested.
 - **A screen that's out of date can't confirm a different plan.** That holds for her yes to one visit, and for her coach's taking a suggestion. For her yes to a whole series, picking the visits is proved, and saving just those is only tested.
 
 Review days:

@@ -90,7 +90,7 @@ fn in_words(day: Date) -> Text { "{time.month_names[day.month - 1]} {day.day}, {
 export mutation cancel_from(user: User, edit db: State, now: Now, seen: Seen<Booking>) {
   Booking { employee_id, number, .. } = seen.value
   coach = access.as_coach(db, user, employee_id)
-  first = visits.open_to_coach(db, coach, now, seen)
+  first = visits.open_to_cancel(db, coach, now, seen)
   canceled = with_later_canceled(coach.visits(db), number, first)
   prove every it in canceled {
     access.saved_visit(db, employee_id, it.0) is some(was)
@@ -101,6 +101,10 @@ export mutation cancel_from(user: User, edit db: State, now: Now, seen: Seen<Boo
   prove db.team_of(employee_id).coach == :joined(user.id)
   prove db.team_of(employee_id).coach_term == coach.term
   save_all(edit db.visits, employee_id, canceled)
+  prove every key: (Text, Int) {
+    identical(db.visits.row(key), (old db.visits).row(key))
+      or access.saved_visit(db, key.0, key.1)?.status == :canceled
+  }
 }
 
 fn with_later_canceled(planned: [(Int, Visit)], number: Int, first: Visit) -> List<(Int, Visit)> {

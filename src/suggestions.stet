@@ -59,4 +59,6 @@ export mutation accept(user: User, edit db: State, now: Now, seen: Seen<Booking>
   db.visits.put((employee_id, number), Private(employee_id, agreed))
   prove access.saved_visit(db, employee_id, number) is some(it)
     and is_allowed_by(access.saved_schedule(db, employee_id), it.plan)
+    and db.people.row(employee_id) is some(her)
+    and it.plan.end() > her.wall_clock(now)
 }

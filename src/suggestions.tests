@@ -3,7 +3,7 @@ import tasks
 import test_tabs { css }
 import server/scenarios { TestClient, kill, start, wait }
 import ./check_in { nth_day }
-import ./coaching { coached, Scene }
+import ./coaching { coached, mark_and_share, Scene }
 import ./main { play }
 import ./series { also_coach_leo }
 import ./shifts { clock_at, on_shifts, take_day_off }
@@ -224,6 +224,110 @@ test "her suggestion outlasts the planned time, and her coach can still take it"
     expect hers.texts(css(".visit .badge, .facts > *, .suggestion"))
       == ["You said this works", "Thursday, March 4, 2027", "11:00 AM to 12:00 PM", "Till"]
     expect not dana.open_tab("/employees").is_visible(asked_badge)
+  })
+}
+
+test "she can still change her suggestion, and her coach can move the visit to a time that's to come"
+    with test_tabs {
+  play(() => {
+    Scene { maya, dana, .. } = with_suggestion()
+    wait(until_noon_on_march_2)
+    hers = maya.open_tab("/visits")
+    hers.click("Change my suggestion: Tuesday, Mar 2 at 10:00 AM")
+    hers.type("Starts at", "09:00")
+    hers.click("Send to my job coach")
+    theirs = dana.open_tab("/agenda")
+    expect theirs.is_visible("Suggested: Thursday, March 4, 2027 at 9:00 AM")
+
+    theirs.click("Change: Tuesday, Mar 2 at 10:00 AM")
+    theirs.type("What to expect (optional)", each("", "Gloves"))
+    theirs.click("Save changes")
+    expect theirs.is_visible("That time has already passed.")
+    theirs.type("Day", "2027-03-10")
+    theirs.click("Save changes")
+    expect theirs.has_text(css("form"), "outside their shift hours")
+    theirs.type("Day", "2027-03-09")
+    theirs.click("Save changes")
+    wait(4s)
+    expect hers.texts(css(".visit .badge, .visit h3, .suggestion"))
+      == ["Changed. Does this work?", "Tuesday, March 9, 2027"]
+  })
+}
+
+test "it never hides her next visits, and is over once the suggested start has passed"
+    with test_tabs {
+  play(() => {
+    Scene { maya, dana, id } = with_suggestion()
+    for offset in [8, 10] { dana.send(Server.visits.add(id, plan_at(offset, 10))) }
+    mark_and_share(maya, 1, [0], :needed_help)
+    later: List<Text> = ["Tuesday, March 9, 2027", "Thursday, March 11, 2027"]
+    wait(until_noon_on_march_2)
+    hers = maya.open_tab("/check-in")
+    expect hers.texts(css(".visit h3")) == later and hers.texts(css(".waiting a")) == ["2 visits"]
+    hers.click("2 visits")
+    expect hers.texts(css(".visit h3")) == ["Tuesday, March 2, 2027", later[0], later[1]]
+    hers.close()
+
+    wait(46h + 59m)
+    theirs = dana.open_tab("/employees")
+    expect theirs.is_visible(asked_badge)
+    expect theirs.texts(css(".needs small")) == ["Visit on Tuesday, Mar 9"]
+    taking = Server.suggestions.accept(Seen.of(next_visit(maya)))
+    wait(2m)
+    expect maya.open_tab("/visits").texts(css(".visit h3")) == later
+    expect not theirs.is_visible(asked_badge)
+    theirs.click("Visits")
+    theirs.click("Earlier visits (1)")
+    expect theirs.texts(css("details h3")) == ["Tuesday, March 2, 2027"]
+    expect theirs.count(css("details button")) == 0 and not theirs.is_visible(planned_time_passed)
+    expect dana.send(taking) fails e and e.message.contains("already over")
+  })
+}
+
+test "past its planned time, a visit can't be canceled or replied to, even in a series"
+    with test_tabs {
+  play(() => {
+    Scene { maya, dana, id } = on_shifts()
+    _ = dana.send(Server.series.add(id, plan_at(1, 10), 2))
+    suggest(maya, 3, 11)
+    wait(until_noon_on_march_2)
+    take_day_off(maya, 1)
+    before = maya.send(Server.visits.mine())
+    seen = Seen.of(next_visit(maya))
+    for reply in [
+      dana.post_call(Server.visits.cancel(seen)),
+      dana.post_call(Server.series.cancel_from(seen)),
+      maya.post_call(Server.visits.reply(seen, false)),
+    ] {
+      expect reply.status() == 400 and reply.contains(planned_time_passed)
+    }
+
+    expect maya.send(Server.series.confirm_all(Seen.of([next_visit(maya)]))) == 1
+    expect maya.send(Server.visits.mine()) == before
+    theirs = dana.open_tab("/agenda")
+    expect theirs.texts(css(".visit button")) == ["Take this time", "Cancel"]
+    expect not theirs.is_visible("Outside shift hours")
+  })
+}
+
+test "past its planned time, a visit is over if she takes her time out, or her coach leaves"
+    with test_tabs {
+  play(() => {
+    Scene { maya, dana, .. } = with_suggestion()
+    wait(until_noon_on_march_2)
+    hers = maya.open_tab("/visits")
+    if each(true, false) {
+      hers.click("Change my suggestion: Tuesday, Mar 2 at 10:00 AM")
+      expect hers.is_visible("If you take out the day and the start, this visit will be over.")
+      for field in ["Day", "Starts at"] { hers.type(field, "") }
+      hers.click("Send to my job coach")
+    } else {
+      dismiss(maya, :coach)
+      wait(4s)
+    }
+
+    expect hers.is_visible("No visits are planned.")
+    expect dana.send(Server.visits.agenda()).all(it => it.is_over)
   })
 }
 

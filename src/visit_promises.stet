@@ -33,8 +33,10 @@ pub fn her_coach_takes_the_time_they_saw(
   suggestions.accept(user, edit db, now, seen)
 }
 
-// Whatever has become of the planned time, her list has each visit whose suggested start is to come.
-pub fn her_suggestion_stays_listed(db: State, user: User, now: Now, number: Int) -> ProofOnly<Bool> fails nothing {
+// Whatever has become of the planned time, her list has each visit whose suggested start is to
+// come.
+pub fn her_suggestion_stays_listed(db: State, user: User, now: Now, number: Int) -> ProofOnly<Bool>
+    fails nothing {
   claim result
 
   me = access.as_employee(db, user) catch _ { return proof_only(true) }
@@ -43,7 +45,9 @@ pub fn her_suggestion_stays_listed(db: State, user: User, now: Now, number: Int)
   proof_only(
     if suggested_start(db, user.id, number) is some(start) and start > clock {
       any it in listed { it.booking.number == number and not it.is_over }
-    } else { true }
+    } else {
+      true
+    }
   )
 }
 
@@ -52,5 +56,9 @@ spec fn suggested_start(db: State, employee_id: Str, number: Int) -> Moment? {
   team = try db.teams.row(employee_id)
   visit = try planned_visit(db, employee_id, team.coach_term, number)
   slot = try visit.suggestion?.slot
-  if team.coach is :joined(_) and visit.status != :canceled { slot.day.at(slot.starts) } else { none }
+  if team.coach is :joined(_) and visit.status != :canceled {
+    slot.day.at(slot.starts)
+  } else {
+    none
+  }
 }

@@ -24,6 +24,7 @@ pub data ShownVisit {
   booking: Booking,
   employee_name: Text,
   task_names: List<Text>,
+  is_past_planned_time: Bool,
   is_over: Bool,
   is_outside_shifts: Bool,
 }
@@ -40,14 +41,37 @@ fn shown(
   clock: Moment,
   schedule: Schedule,
 ) -> ShownVisit {
-  is_over = booking.plan.end() <= clock
-  is_outside_shifts = not (is_over or booking.status == :canceled or booking.plan.fits(schedule))
-  ShownVisit { booking, employee_name, task_names, is_over, is_outside_shifts }
+  is_past_planned_time = booking.plan.end() <= clock
+  is_outside_shifts =
+    not (is_past_planned_time or booking.status == :canceled or booking.plan.fits(schedule))
+  is_over = has_ended(booking.plan, booking.suggestion, clock)
+  ShownVisit {
+    booking,
+    employee_name,
+    task_names,
+    is_past_planned_time,
+    is_over,
+    is_outside_shifts,
+  }
+}
+
+// A visit outlasts its planned time while the start that she has suggested is still to come.
+fn has_ended(plan: Plan, suggestion: Suggestion?, clock: Moment) -> Bool {
+  if suggestion?.slot is some(slot) and plan.moved_to(slot).start() >= clock { return false }
+  plan.end() <= clock
 }
 
 fn check_is_open(saved: Visit, clock: Moment) {
   if saved.status == :canceled { fail calls.invalid("That visit has been canceled.") }
-  if saved.plan.end() <= clock { fail calls.invalid("That visit is already over.") }
+  if has_ended(saved.plan, saved.suggestion, clock) {
+    fail calls.invalid("That visit is already over.")
+  }
+}
+
+fn check_planned_time(plan: Plan, clock: Moment) {
+  if plan.end() <= clock {
+    fail calls.invalid("The planned time has passed, so that visit can only be moved.")
+  }
 }
 
 // ## Her coach's side
@@ -104,9 +128,10 @@ export mutation change(
 ) -> Plan {
   coach = access.as_coach(db, user, employee_id)
   saved = coach.visit(db, number)
-  check_is_open(saved, coach.employee_clock(db, now))
+  clock = coach.employee_clock(db, now)
+  check_is_open(saved, clock)
   plan = edited.over(saved.plan)
-  if plan == saved.plan { return plan }
+  if plan == saved.plan and plan.end() > clock { return plan }
 
   check_plan(db, coach, plan, now, saved.plan.task_numbers)
   check_is_free(db, user, employee_id, number, plan)
@@ -123,7 +148,7 @@ export mutation change(
 // The visit stays on her list, marked as canceled, so that it doesn't vanish without a word.
 export mutation cancel(user: User, edit db: State, now: Now, seen: Seen<Booking>) {
   Booking { employee_id, number, .. } = seen.value
-  saved = open_to_coach(db, access.as_coach(db, user, employee_id), now, seen)
+  saved = open_to_cancel(db, access.as_coach(db, user, employee_id), now, seen)
   db.visits.put((employee_id, number), Private(employee_id, called_off(saved)))
 }
 
@@ -136,6 +161,14 @@ pub fn open_to_coach(db: State, coach: Coach, now: Moment, seen: Seen<Booking>) 
   saved = coach.visit(db, seen.value.number)
   check_is_open(saved, coach.employee_clock(db, now))
   seen.check_unchanged(Booking(coach.employee_id, seen.value.number, saved))
+  saved
+}
+
+pub fn open_to_cancel(db: State, coach: Coach, now: Moment, seen: Seen<Booking>) -> Visit {
+  proved require coach.holds_seat(db)
+
+  saved = open_to_coach(db, coach, now, seen)
+  check_planned_time(saved.plan, coach.employee_clock(db, now))
   saved
 }
 
@@ -187,12 +220,13 @@ pub fn check_is_free(db: State, user: User, employee_id: Str, number: Int, plan:
 
 // ## Her side
 
-// Her visits that are still to come, soonest first, apart from those that she has cleared away.
+// Her visits that aren't over, soonest first, apart from those that she has cleared away.
 fn to_come(db: State, me: Employee, clock: Moment) -> List<Booking> {
   me.visits(db)
     .map(((number, saved)) => Booking(me.id, number, as_it_stands(db, me, saved)))
     .filter(
-      it => it.plan.end() > clock and not (it.status == :canceled and me.has_cleared(db, it.number))
+      it => not has_ended(it.plan, it.suggestion, clock)
+        and not (it.status == :canceled and me.has_cleared(db, it.number))
     )
     .sorted_by(it => it.plan.start())
 }
@@ -245,7 +279,7 @@ fn next_two(db: State, me: Employee, clock: Moment) -> List<Booking> {
     }
   }
 
-  all = to_come(db, me, clock).filter(it => it.status != :canceled)
+  all = to_come(db, me, clock).filter(it => it.status != :canceled and it.plan.end() > clock)
   prove every it in all { standing(db, me.id, clock, it.number) == it.plan }
   prove every number: Int {
     if standing(db, me.id, clock, number) is not none {
@@ -260,7 +294,8 @@ fn next_two(db: State, me: Employee, clock: Moment) -> List<Booking> {
   all[..min(2, all.size)]
 }
 
-// The plan of her visit with that number, unless it's canceled or over, or its coach has gone.
+// The plan of her visit with that number, unless it's canceled, its planned time is over, or its
+// coach has gone.
 spec fn standing(db: State, employee_id: Str, clock: Moment, number: Int) -> Plan? {
   team = try db.teams.row(employee_id)
   visit = try access.planned_visit(db, employee_id, team.coach_term, number)
@@ -271,6 +306,7 @@ spec fn standing(db: State, employee_id: Str, clock: Moment, number: Int) -> Pla
 export mutation reply(user: User, edit db: State, now: Now, seen: Seen<Booking>, suits_her: Bool) {
   me = access.as_employee(db, user)
   saved = open_to_reply(db, me, now, seen)
+  check_planned_time(saved.plan, me.clock(now))
   if suits_her and not saved.plan.fits(me.schedule(db)) {
     fail calls.invalid("That visit is outside your shift hours, so you can't say yes to it.")
   }

@@ -14,8 +14,11 @@ view ClientsScreen() at "/employees" in Shell {
   live clients = await Server.coaching.clients()
   live invitations = await Server.team.invitations()
   live agenda = await Server.visits.agenda()
+
+  // One whose planned time has passed goes last, so that it can't hide a task's next visit.
   live coming = @agenda
     .filter(it => not it.is_over and it.booking.status is not :canceled)
+    .sorted_by(it => it.is_past_planned_time)
     .map(it => it.booking)
 
   <title>"Employees"</title>
@@ -57,6 +60,9 @@ view ClientCard(client: Client, coming: List<Booking>) {
         "Plan a visit"
       </a>
     </div>
+    if coming.any(it => it.status is :other_time_wanted) {
+      <div><span class="badge warning">"Asked for another time"</span></div>
+    }
     if client.request is some(request) {
       <ClientRequest client={client} request={request}/>
       <hr/>

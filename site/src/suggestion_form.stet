@@ -7,7 +7,7 @@ import ../../src/visits { Booking }
 import ./layout { Field }
 import ./shift_parts { ShiftsOnDay }
 
-pub view SuggestionForm(booking: Booking, on.close) {
+pub view SuggestionForm(booking: Booking, is_past_planned_time: Bool, on.close) {
   live decision = calls.deciding_on(booking)
   live own = Server.shifts.mine()
   live slot = booking.suggestion?.slot
@@ -21,7 +21,13 @@ pub view SuggestionForm(booking: Booking, on.close) {
       await on.close()
     }
   >
-    <p class="small-print">"If you like, suggest a day and a start, add a few words, or both."</p>
+    <p class="small-print">
+      if is_past_planned_time {
+        "If you take out the day and the start, this visit will be over."
+      } else {
+        "If you like, suggest a day and a start, add a few words, or both."
+      }
+    </p>
     <Field
       label="Day"
       name="day"

@@ -53,10 +53,15 @@ pub view EmployeeVisit(visit: ShownVisit) {
     if @status is :canceled {
       <ClearAwayButton number={visit.booking.number} subject={when(visit)}/>
     } else if @status is :other_time_wanted and @is_suggesting {
-      <SuggestionForm booking={visit.booking} on.close={@is_suggesting = false}/>
+      <SuggestionForm
+        booking={visit.booking}
+        is_past_planned_time={visit.is_past_planned_time}
+        on.close={@is_suggesting = false}
+      />
     } else {
       <div class="row">
-        if @status is not :confirmed and not visit.is_outside_shifts {
+        if @status is not :confirmed
+            and not (visit.is_outside_shifts or visit.is_past_planned_time) {
           yes = if @status is :other_time_wanted { "Keep the planned time" } else { "That works" }
           <button
             aria-label="{yes}: {when(visit)}"
@@ -161,10 +166,12 @@ pub view CoachVisit(visit: ShownVisit, has_later_weeks: Bool) {
         >
           "Change"
         </a>
-        <button class="small ghost" aria-label="Cancel: {when(visit)}" on.click={await cancel()}>
-          "Cancel"
-        </button>
-        if has_later_weeks {
+        if not visit.is_past_planned_time {
+          <button class="small ghost" aria-label="Cancel: {when(visit)}" on.click={await cancel()}>
+            "Cancel"
+          </button>
+        }
+        if has_later_weeks and not visit.is_past_planned_time {
           <button
             class="small ghost"
             aria-label="Cancel with later weeks: {when(visit)}"
@@ -194,6 +201,9 @@ view VisitFacts(visit: ShownVisit) {
 
   if visit.is_outside_shifts {
     <div><span class="badge warning outside">"Outside shift hours"</span></div>
+  }
+  if visit.is_past_planned_time and not visit.is_over {
+    <div><span class="badge warning">"The planned time has passed"</span></div>
   }
   <div class="facts">
     <VisitTime day={@plan.day} starts={@plan.starts} minutes={@plan.minutes}/>
