@@ -6,6 +6,7 @@ import ./account { joined }
 import ./check_in { nth_day }
 import ./coaching { coached, mark_and_share, Scene }
 import ./main { play }
+import ./shifts { on_shifts }
 import ./task_list { add_task }
 import ./team { add_to_team, dismiss }
 
@@ -319,6 +320,30 @@ test "she clears canceled visits away for good, and her coach sees no difference
     expect maya.send(Server.visits.mine()).is_empty()
     expect noor.send(Server.visits.agenda()) == agenda
     expect cards_on(noor.open_tab("/agenda")) == [("Thursday, March 4, 2027", true)]
+  })
+}
+
+test "the top of her check-in counts a canceled visit until she clears it away or its time passes"
+    with test_tabs {
+  play(() => {
+    Scene { maya, dana, id } = on_shifts()
+    dana.send(Server.visits.add(id, plan_at(1, 10)))
+    maya.send(Server.visits.reply(Seen.of(next_visit(maya)), true))
+    cancel_visit(dana, 1)
+    clears_it = each(true, false)
+    if not clears_it { wait(26h + 59m) }
+    tab = maya.open_tab("/check-in")
+    expect tab.texts(css(".waiting > *")) == ["For you:", "1 canceled"]
+    if clears_it {
+      tab.click("1 canceled")
+      expect tab.address() == "/visits"
+      tab.click("Clear away: Tuesday, Mar 2 at 10:00 AM")
+      tab.click("Check in")
+    } else {
+      wait(2m)
+    }
+
+    expect tab.texts(css(".waiting")) == ["Nothing is waiting for you."]
   })
 }
 
