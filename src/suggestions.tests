@@ -10,7 +10,7 @@ import ./shifts { clock_at, on_shifts, take_day_off }
 import ./task_list
 import ./team { add_to_team, dismiss }
 import ./visit_plan { Plan }
-import ./visits { next_visit, plan_at, weekdays }
+import ./visits { expect_top_line, next_visit, plan_at, weekdays }
 
 with scenarios
 
@@ -392,6 +392,7 @@ fn check_screens(scene: Scene, planned: [PlainVisit], hour: Int) {
   hers.visit("/check-in")
   standing = planned.filter(it => not it.is_past(hour) and it.answer is not :canceled)
   expect hers.texts(css(".visit:not(.canceled) h3")) == headings(standing[..min(2, standing.size)])
+  expect_top_line(hers, standing.count(it => it.answer is :awaited), listed.count(it => it.answer is :canceled))
   hers.close()
   theirs.close()
 }

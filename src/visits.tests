@@ -398,9 +398,19 @@ test "her check-in has her next two visits that stand, and then those that are c
     for number in 1..=4 { maya.send(Server.task_list.set_active(number, has_tasks)) }
     wait(3h + 30m)  // Today's first two are then over, and its third has begun.
     next = as_cards(standing, false)
-    expect cards_on(maya.open_tab("/check-in"))
-      == next[..min(2, next.size)] + as_cards(canceled, true)
+    tab = maya.open_tab("/check-in")
+    expect cards_on(tab) == next[..min(2, next.size)] + as_cards(canceled, true)
+    expect_top_line(tab, next.size, as_cards(canceled, true).size)
   })
+}
+
+// She has no offer and no answer.
+pub fn expect_top_line(tab: BrowserTab, awaiting_reply: Int, canceled: Int) {
+  var links = List<Text>()
+  if awaiting_reply > 0 { links.push(awaiting_reply.with_noun("visit", "visits")) }
+  if canceled > 0 { links.push("{canceled} canceled") }
+  expect tab.texts(css(".waiting a[href='/visits']")) == links
+  expect tab.is_visible("Nothing is waiting for you.") == links.is_empty()
 }
 
 fn cancel_visit(coach: TestClient, number: Int) {
