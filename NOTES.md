@@ -128,4 +128,5 @@ Asking for a visit:
 - A coach can instead close it with up to 300 characters, or none. She sees that until she dismisses it or asks again, and the coach can't tell whether she has dismissed it.
 
 What awaits her:
-- A line at the top of her check-in links to her offers, to the visits that await her reply, however far ahead, and to an answer to her request. It's always there, and a card is as tall before a mark as after it, so that neither moves a button.
+- A line at the top of her check-in links to her offers, to the visits that await her reply, however far ahead, to an answer to her request, and to the canceled visits on her list, as "1 canceled". Each of those counts until she clears it away or its time has passed.
+- That line is always there, and a card is as tall before a mark as after it, so that neither moves a button.

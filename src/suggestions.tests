@@ -392,7 +392,11 @@ fn check_screens(scene: Scene, planned: [PlainVisit], hour: Int) {
   hers.visit("/check-in")
   standing = planned.filter(it => not it.is_past(hour) and it.answer is not :canceled)
   expect hers.texts(css(".visit:not(.canceled) h3")) == headings(standing[..min(2, standing.size)])
-  expect_top_line(hers, standing.count(it => it.answer is :awaited), listed.count(it => it.answer is :canceled))
+  expect_top_line(
+    hers,
+    standing.count(it => it.answer is :awaited),
+    listed.count(it => it.answer is :canceled),
+  )
   hers.close()
   theirs.close()
 }

@@ -36,6 +36,7 @@ view CheckInScreen(day: Date? = none) at "/check-in" in Shell {
       offer_count={@open_offers.size}
       visit_count={@coming.awaiting_reply}
       has_answer={@request?.answer is not none}
+      canceled_count={@coming.canceled.size}
     />
   </div>
   if @shown.lines.is_empty() and @open_notes.is_empty() {
