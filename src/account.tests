@@ -35,6 +35,11 @@ pub fn set_day_end(employee: TestClient, hour: DayEnd) {
   _ = employee.send(Server.account.update(Edit.of(was, Profile { ..was, day_ends_at: hour })))
 }
 
+pub fn set_name(client: TestClient, name: Str) {
+  was = client.send(Server.account.profile())
+  _ = client.send(Server.account.update(Edit.of(was, Profile { ..was, name })))
+}
+
 pub fn set_time_zone(employee: TestClient, time_zone: Str) {
   was = employee.send(Server.account.profile())
   _ = employee.send(Server.account.update(Edit.of(was, Profile { ..was, time_zone })))

@@ -2,7 +2,7 @@
 import test_server { NetworkMode }
 import test_tabs { BrowserTab, css, role }
 import server/scenarios { TestClient, kill, start, wait }
-import ./account { joined, set_day_end, set_time_zone }
+import ./account { joined, set_day_end, set_name, set_time_zone }
 import ./coaching { coached, mark_and_share, Scene }
 import ./main { play }
 import ./requests { ask_for_visit }
@@ -576,5 +576,19 @@ test "on a phone the cards are short, and no mark, share, offer or visit moves a
     for part in ["html", ".waiting", ".cards > li:nth-child(1)", ".cards > li:nth-child(2)"] {
       expect not tab.overflows_horizontally(css(part))
     }
+  })
+}
+
+// ## At any width
+
+test "on a tablet, a mark doesn't move the next task's buttons" with test_tabs {
+  play(() => {
+    Scene { maya, dana, .. } = coached()
+    set_name(dana, "Dana Whitfield")
+    tab = maya.open_tab("/check-in")
+    tab.resize(each(1024, 960), 768)
+    before = button_places(tab)
+    tab.click("Till: Fine alone")
+    expect button_places(tab) == before
   })
 }
