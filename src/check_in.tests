@@ -1,6 +1,6 @@
 // A scene starts on Monday, March 1, 2027, just after 09:00 UTC.
 import test_server { NetworkMode }
-import test_tabs { BrowserTab, css, role }
+import test_tabs { BoundingBox, BrowserTab, css, role }
 import server/scenarios { TestClient, kill, start, wait }
 import ./account { joined, set_day_end, set_name, set_time_zone }
 import ./coaching { coached, mark_and_share, Scene }
@@ -9,7 +9,7 @@ import ./requests { ask_for_visit }
 import ./sharing { share_days }
 import ./task_list { add_task }
 import ./team { add_to_team }
-import ./visits { plan_at }
+import ./visits { next_visit, plan_at }
 import ./journal
 import ./offers { answer_offer }
 
@@ -590,5 +590,78 @@ test "on a tablet, a mark doesn't move the next task's buttons" with test_tabs {
     before = button_places(tab)
     tab.click("Till: Fine alone")
     expect button_places(tab) == before
+  })
+}
+
+// These include both sides of each width at which the layout changes.
+const widths: [Int] = [320, 360, 390, 480, 639, 640, 767, 768, 959, 960, 1024, 1160, 1280, 1920]
+
+// The marks' buttons, and the column that they're in. If that shrank while she was at the foot of
+// the page, they would all slide down.
+fn layout_of(tab: BrowserTab) -> List<BoundingBox> {
+  top = tab.bounding_box(css("h1")).y
+  boxes = tab.bounding_boxes(css(".marks button, .with-aside > div"))
+  boxes.map(it => BoundingBox { ..it, y: it.y - top })
+}
+
+fn layouts_of(tab: BrowserTab) -> List<List<BoundingBox>> {
+  widths.map(width => {
+    tab.resize(width, 768)
+    layout_of(tab)
+  })
+}
+
+fn expect_no_move(tab: BrowserTab, before: [List<BoundingBox>]) {
+  for at, width in widths {
+    tab.resize(width, 768)
+    expect (width, layout_of(tab)) == (width, before[at])
+    expect not tab.overflows_horizontally(css("html, .waiting, .cards > li"))
+    line = tab.bounding_box(css(".waiting"))
+    for part in tab.bounding_boxes(css(".waiting > *")) {
+      expect line.y <= part.y and part.y + part.height <= line.y + line.height
+    }
+  }
+}
+
+test "at any width and with any coach, no mark, share or change to the top line moves a button"
+    with test_tabs {
+  set_time_limit(5m)
+  play(() => {
+    Scene { maya, dana, id } = coached()
+    name = each("Dana Whitfield", "Alexandra Montgomery-Hughes", "W".repeat(100))
+    set_name(dana, name)
+    mark_days(maya, 1, [-4, -3, -2, -1])
+    tab = maya.open_tab("/check-in")
+    before = layouts_of(tab)
+
+    tab.set_network(:offline)
+    for mark in Mark.all {
+      tab.click("{["Till", "Bins", "Mail"][Int(mark)]}: {mark.title}")
+    }
+
+    wait(1s)
+    expect_no_move(tab, before)
+    tab.set_network(:ok)
+    wait(10s)
+    expect_no_move(tab, before)
+    for button in ["Share: Till", "Share this day with {name}"] {
+      tab.click(button)
+      expect_no_move(tab, before)
+    }
+
+    dana.send(Server.requests.answer(id, ask_for_visit(maya, [1]), "See you soon"))
+    for offset in [1, 3] { dana.send(Server.visits.add(id, plan_at(offset, 10))) }
+    dana.send(Server.visits.cancel(Seen.of(next_visit(maya))))
+    wait(4s)
+    expect tab.texts(css(".waiting a")) == ["1 offer", "1 visit", "1 answer", "1 canceled"]
+    expect_no_move(tab, before)
+
+    // An open note makes its card taller, but who can see it doesn't.
+    tab.click("Add a note: Till")
+    while_writing = layouts_of(tab)
+    for button in ["Make private: Till", "Share: Till"] {
+      tab.click(button)
+      expect_no_move(tab, while_writing)
+    }
   })
 }
