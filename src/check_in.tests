@@ -253,7 +253,7 @@ test "until it's saved, the mark that she pressed last shows as busy, and not as
       tab.click(button)
     }
 
-    busy = css("button[aria-busy=true]")
+    busy = css("button[aria-busy]")
     expect tab.texts(busy) == ["Needed help", "Fine alone"] and tab.count(css(chosen)) == 0
     tab.set_network(:ok)
     wait(10s)

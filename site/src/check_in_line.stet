@@ -50,7 +50,7 @@ pub view CheckInLine(
           data-mark={mark.name}
           aria-label="{line.task_name}: {mark.title}"
           aria-pressed={line.entry?.mark == mark}
-          aria-busy={@sending == mark}
+          aria-busy={if @sending == mark { true }}
           // A button that awaited its save would drop her presses meanwhile. These go in order.
           on.click={Server.check_in.mark(line.task_number, day, mark, is_for_today: is_today)}
         >
