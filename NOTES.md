@@ -129,4 +129,4 @@ Asking for a visit:
 
 What awaits her:
 - A line at the top of her check-in links to her offers, to the visits that await her reply, however far ahead, to an answer to her request, and to the canceled visits on her list, as "1 canceled". Each of those counts until she clears it away or its time has passed.
-- That line is always there, and a card is as tall before a mark as after it, so that neither moves a button.
+- No mark, share or change to that line moves a mark's button, at any width from 320 pixels. So the line is always there, with room for two rows, and a card cuts her coach's name short if it doesn't fit. A narrow card says just "Shared" or "Only you", beside its title.

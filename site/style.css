@@ -5,6 +5,9 @@
 
 :root { --font-size: 16px; --spacing: 4.5px; --radius: 0.625rem }
 
+/* An offer can make the page long enough to scroll, and a new scroll bar would move every button. */
+:root { scrollbar-gutter: stable }
+
 .flow > section { border-top: 1px solid var(--border); padding-top: 1.5rem }
 
 /* A stack's gap is all the room that its items need, even in an article. */
@@ -25,7 +28,7 @@
 form > .small-print { margin: 0 }
 .list:empty, .row:empty { display: none }
 @media print { .screen-only { display: none } }
-h1, h2, h3 { overflow-wrap: anywhere }
+h1, h2, h3, .small-print { overflow-wrap: anywhere }
 
 /* A main column with a narrower one beside it, which goes below on a small screen. */
 .with-aside { display: grid; grid-template-columns: minmax(0, 1fr); align-items: start; gap: 1.25rem 2rem }

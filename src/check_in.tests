@@ -594,7 +594,9 @@ test "on a tablet, a mark doesn't move the next task's buttons" with test_tabs {
 }
 
 // These include both sides of each width at which the layout changes.
-const widths: [Int] = [320, 360, 390, 480, 639, 640, 767, 768, 959, 960, 1024, 1160, 1280, 1920]
+const widths: [Int] = [
+  320, 360, 390, 480, 639, 640, 767, 768, 959, 960, 1024, 1151, 1160, 1280, 1920,
+]
 
 // The marks' buttons, and the column that they're in. If that shrank while she was at the foot of
 // the page, they would all slide down.

@@ -148,9 +148,10 @@ view NoteEditor(began: OwnEntry, shown_day: Date, on.close) {
       if @is_for_another_day { "Note for {long_day(began.day)}" } else { "Note" }
       <textarea value={edit @draft} autofocus></textarea>
     </label>
-    if @entry.is_shared {
-      <p class="small-print">"This entry is shared, so your job coach will see the note too."</p>
-    }
+    // This keeps its room, so that making the entry private doesn't move the next task.
+    <p class="small-print" style.visibility={if @entry.is_shared { "visible" } else { "hidden" }}>
+      "This entry is shared, so your job coach will see the note too."
+    </p>
     <footer>
       <button class="primary">"Save note"</button>
       <button type="button" on.click={on.close()}>"Cancel"</button>

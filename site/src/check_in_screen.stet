@@ -102,12 +102,14 @@ view DayToMark(shown: CheckIn, coach: CurrentCoach?, edit open_notes: List<OpenN
       <p role="status" class="muted">
         "{@entries.size} of {shown.lines.size.with_noun("task", "tasks")} marked and saved."
       </p>
-      if coach is some(reader) and @entries.any(entry => not entry.is_shared) {
+      if coach is some(reader) {
         <ShareButton
           coach={reader}
           entries={@entries}
           has_open_note={@open_notes.any(it => it.entry.day == shown.day)}
           class="end"
+          // It keeps its room, since a page that shrank while she was at its foot would slide down.
+          style.visibility={if @entries.all(it => it.is_shared) { "hidden" } else { "visible" }}
         >
           "Share this day with {reader.name}"
         </ShareButton>

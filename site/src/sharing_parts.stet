@@ -8,7 +8,9 @@ import ../../src/sharing { CurrentCoach, Sharing }
 pub view SharingControl(entry: OwnEntry, coach: CurrentCoach?, subject: Str, has_open_note: Bool) {
   <span class="sharing">
     if entry.is_shared and coach is some(reader) {
-      <span class="who shared"><Icon name={icons.eye}/>"Shared with {reader.name}"</span>
+      <span class="who shared">
+        <Icon name={icons.eye}/><span class="names-coach">"Shared with {reader.name}"</span>
+      </span>
       <button
         class="small"
         aria-label="Make private: {subject}"
@@ -26,7 +28,7 @@ pub view SharingControl(entry: OwnEntry, coach: CurrentCoach?, subject: Str, has
           class="small"
           aria-label="Share: {subject}"
         >
-          "Share with {reader.name}"
+          <span class="names-coach">"Share with {reader.name}"</span>
         </ShareButton>
       }
     }
