@@ -79,7 +79,9 @@ Where the proofs stop:
 - Which weeks of a series are saved, skipped or canceled, which dates she may set, when a visit says "Outside shift hours", and when a suggestion or a request ends.
 - That she learns nothing of her coach's other visits by suggesting a time.
 - Time zones, the times of visits, and which shared entries a coach's list counts for each task, and its order.
-- Everything on the page, and what happens with stale screens, races, lost replies and restarts.
+- That her last press of a mark or Clear is saved on a slow or broken connection, or she's told that it wasn't.
+- That no mark, share or change to the top of her check-in moves a mark's button. That's measured in Chromium, at 15 widths from 320 pixels.
+- Everything else on the page, and what happens with stale screens, races, lost replies and restarts.
 
 ## Reading the code
 

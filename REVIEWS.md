@@ -1,5 +1,7 @@
 # Reviews
 
+Bugs 1, 2 and 4 below have since been fixed, and so have the owner's 1 and 10. Bug 3 is still open.
+
 ## January 9, 2027, at 08a11e8
 
 I tried the built server by its calls and in Chromium, and used scenes where days had to pass.
