@@ -69,7 +69,7 @@ Entries and runs:
 - A task has one entry a day. She can make one for today or any earlier day, but not for a later one. One that exists can always be opened, corrected and cleared, even if a new hour or time zone has made its day later than today.
 - Today goes by the time zone in her profile, and by the whole hour at which she has chosen that her day ends, from midnight (the default) to noon. Until that hour it's still the day before, for her check-in, her decisions and her coach's 14 days. Changing the hour moves no entry.
 - A mark that she presses on today's screen is refused if it arrives on another day, so that a screen that was left open can't change yesterday's.
-- On a slow connection her marks and Clear still take presses, which are saved in the order that she made them. The last mark that she pressed for a task has a spinner until then, and only a saved one shows as chosen.
+- On a slow connection her marks and Clear still take presses, which are saved in the order that she made them. The last mark that she pressed for a task has a spinner until then, and only a saved one shows as chosen. Clear is refused, and she's told, if the entry's note or sharing is by then not what her screen showed.
 - When the day on her check-in changes, a note that she's typing stays open, says which day it's for, and saves to that entry.
 - A run goes by the entries' days, and not by when she made them. Private entries count too.
 - An offer has no deadline, but closes if her last five entries stop being fine alone.
