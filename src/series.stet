@@ -103,7 +103,10 @@ export mutation cancel_from(user: User, edit db: State, now: Now, seen: Seen<Boo
   save_all(edit db.visits, employee_id, canceled)
   prove every key: (Text, Int) {
     identical(db.visits.row(key), (old db.visits).row(key))
-      or access.saved_visit(db, key.0, key.1)?.status == :canceled
+      or (key.0 == employee_id
+        and access.saved_visit(old db, key.0, key.1) is some(was)
+        and was.term == coach.term
+        and identical(access.saved_visit(db, key.0, key.1), some(visits.called_off(was))))
   }
 }
 
