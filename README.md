@@ -6,7 +6,7 @@ A workday check-in where autistic employees say how each task went, and decide f
 - **Her job coach** sees the entries that she shares, with her tasks in order of need, and plans single or weekly visits within her shifts, which she can accept or ask to move.
 - **Her supervisor** sees the support that's agreed now, with the day that each task was last reviewed, and nothing else.
 
-NOTES.md has the rules in full.
+The four levels of support are coach alongside, coach nearby, reminders only and independent. NOTES.md has the rules in full.
 
 ## Starting it
 
@@ -83,6 +83,34 @@ Where the proofs stop:
 - That no mark, share or change to the top of her check-in moves a mark's button. That's measured in Chromium, at 15 widths from 320 pixels.
 - Everything else on the page, and what happens with stale screens, races, lost replies and restarts.
 
+## Known limits
+
+The page is built on Stet's support for pages, which is still experimental.
+
+Size:
+- An employee may keep 200 tasks and 50,000 entries, of which 5,000 may have a note. A coach may plan 2,000 visits for her.
+- A few accounts can still fill a small server between them, and so can a coach who keeps leaving and being invited back. On 256 MB, the fifth account to write the longest notes was refused. So set MAY_JOIN, as below.
+- On 256 MB, about 2,000 visits that each name 200 long tasks stop both Visits screens from loading.
+
+Accounts and saved data:
+- The data folder holds notes as plain text, even after she clears them. An account can't be deleted.
+- Two employees with the same name can't be told apart on a coach's list or a supervisor's.
+
+Tasks and entries:
+- Her supervisor can see less support with no run behind it. She can rename a task, put it away, and add it again at any level, with a fresh review day.
+- A renamed task keeps its run, however old. So she can be offered less support for what is really a new task.
+- A reload loses a note that she's typing, with no warning.
+
+Visits and shifts:
+- If her coach unticks a task, ticks it again and saves, the visit's tasks can change order. That counts as a change, and undoes her yes.
+- A coach's change erases her suggestion, even one that came while the form was open, and that they never saw.
+- Once a visit has started, Change is still offered, but even a new message is refused unless the visit is moved too.
+- A coach with people in two time zones can be booked twice for the same hour.
+- A visit can be planned at a time that doesn't exist, on the night when the clocks go forward.
+- With no usual week, a visit that starts the evening before her day off can run through it.
+- A coach's first screen counts a visit that falls on her day off, and doesn't say "Outside shift hours".
+- Saving shifts for a date replaces any that she saved for it before, without asking.
+
 ## Reading the code
 
 Start with src/pace.stet, which is the main rule. src/state.stet has the saved data, src/rules.stet says how it may change, and src/access.stet says who may see it. Most other files in src/ export the calls for one feature, whose screens are in site/src/. Each has its tests beside it. src/privacy.stet, src/her_changes.stet, src/visit_promises.stet and src/over_time.stet hold only proofs.
@@ -91,8 +119,6 @@ The page uses Stet's look, data_table, sortable, dialog, toasts, tooltips, avata
 
 ## Putting it online
 **Her coaching service should run the server, and never her workplace.** The saved data isn't encrypted, so whoever can read the data folder or a backup can read every entry, shared or not. The log also has each change's kind, time and account, such as that she answered an offer. The app keeps her entries from her supervisor, but can't keep them from whoever runs it.
-
-The limits are for one employee, and for one coach's time on her team. So people who may join can still fill a server between them, as can a coach who keeps leaving and being invited back. Stet's pages are experimental.
 
 For a hosting service, run `stet release --verify --target x86_64-linux-gnu` and then `stet deploy docker`, which adds a Dockerfile and out/backup. Ship everything in out/, and give it these settings. `stet doc DEPLOY BACKUPS` has the rest.
 - HOST=0.0.0.0 serves other machines, and PORT is 8080 by default. HOSTS lists the names that people call it by, separated by commas, such as notes.example.com or a router's nas.lan or nas.fritz.box. The server refuses any other, apart from an address or a local name such as localhost.
