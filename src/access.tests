@@ -4,20 +4,23 @@ import server/request_search
 import server/scenarios { TestClient }
 import ../share/marks { Mark }
 import ../share/support { Support }
-import ./account { joined }
-import ./check_in { add_note, mark_days, nth_day }
 import ./coaching
+import ./helpers {
+  add_note, add_task, add_to_team, answer_offer, ask_for_visit, five_days, her_request, joined,
+  mark_days, next_visit, nth_day, plan_at, send_invitation, set_usual_week, share_days, shift,
+  suggest, take_day_off,
+}
 import ./main { play }
-import ./offers { answer_offer, five_days }
-import ./requests { ask_for_visit, her_request }
+import ./offers
+import ./requests
 import ./series
-import ./sharing { share_days }
-import ./shifts { set_usual_week, shift, take_day_off }
-import ./suggestions { suggest }
-import ./task_list { add_task, Details }
-import ./team { add_to_team, send_invitation }
+import ./sharing
+import ./shifts
+import ./suggestions
+import ./task_list { Details }
+import ./team
 import ./visit_plan { Plan }
-import ./visits { next_visit, plan_at }
+import ./visits
 
 // This fails if a user can see or change what's another's. It finds each export by itself.
 test "each route keeps users apart" with scenarios {

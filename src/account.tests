@@ -1,55 +1,11 @@
-// Scenes get their users from `joined`.
 import test_tabs { BrowserTab, css, open_blank_tab, open_tab }
 import server/scenarios {
   Checkpoint, Reply, TestClient, anonymous, as_user, becomes_true, checkpoint, last_as_reply, start,
 }
+import ./helpers { add_to_team, joined, mailed_code, post_join, sign_in_by_form }
 import ./main { play }
 import ./reset
-import ./team { add_to_team }
-
-// `Server.FILE.NAME(…)` makes the call that the page would. A client's `send` sends it and returns
-// the result, or fails as it would on the page. `post_call` returns the whole reply.
-pub fn joined(name: Str, role: Role = :employee, time_zone: Str = "UTC") -> TestClient {
-  profile = Profile { name, role, time_zone }
-  since = checkpoint()
-  _ = post_join(profile, none)
-  as_user(name).with_login(post_join(profile, mailed_code(name, since)))
-}
-
-fn post_join(profile: Profile, code: Text?, domain: Str = "example.com") -> Reply {
-  address: Text = "{profile.name}@{domain}"
-  anonymous().post_call(Server.account.join(profile, address, "a-password", code))
-}
-
-// Returns the code in the newest mail to them, which starts with that or with a link that ends in
-// it.
-pub fn mailed_code(name: Str, since: Checkpoint, domain: Str = "example.com") -> Text {
-  to_them: Text = "MAIL {name.lower_ascii()}@{domain.lower_ascii()}"
-  expect becomes_true(20s, () => not since.outgoing_calls(to_them).is_empty())
-  line = copy last_as_reply(since.outgoing_calls(to_them)).body.lines()[0]
-  Text(line.cut('#').1 else line)
-}
-
-pub fn set_day_end(employee: TestClient, hour: DayEnd) {
-  was = employee.send(Server.account.profile())
-  _ = employee.send(Server.account.update(Edit.of(was, Profile { ..was, day_ends_at: hour })))
-}
-
-pub fn set_name(client: TestClient, name: Str) {
-  was = client.send(Server.account.profile())
-  _ = client.send(Server.account.update(Edit.of(was, Profile { ..was, name })))
-}
-
-pub fn set_time_zone(employee: TestClient, time_zone: Str) {
-  was = employee.send(Server.account.profile())
-  _ = employee.send(Server.account.update(Edit.of(was, Profile { ..was, time_zone })))
-}
-
-pub fn sign_in_by_form(tab: BrowserTab, name: Str, password: Str) {
-  tab.type("Email", "{name}@example.com")
-  tab.type("Password", password)
-  tab.click("Sign in")
-}
+import ./team
 
 test "signing in takes the right password, which its owner can change" with scenarios, test_tabs {
   play(() => {

@@ -1,11 +1,11 @@
 import test_tabs { becomes_true, css }
 import server/scenarios
-import ./account { joined }
-import ./check_in { add_note, mark_days }
+import ./helpers {
+  add_note, add_task, add_to_team, answer_offer, dismiss, five_days, joined, mark_days,
+  send_invitation,
+}
 import ./main { play }
-import ./offers { answer_offer, five_days }
-import ./task_list { add_task }
-import ./team { add_to_team, dismiss, send_invitation }
+import ./task_list
 
 with scenarios
 

@@ -1,39 +1,20 @@
-// A scene starts on Monday, March 1, 2027, just after 09:00 UTC.
 import test_server { NetworkMode }
 import test_tabs { BoundingBox, BrowserTab, css, role }
 import server/scenarios { TestClient, kill, start, wait }
-import ./account { joined, set_day_end, set_name, set_time_zone }
-import ./coaching { coached, mark_and_share, Scene }
-import ./main { play }
-import ./requests { ask_for_visit }
-import ./sharing { share_days }
-import ./task_list { add_task }
-import ./team { add_to_team }
-import ./visits { next_visit, plan_at }
+import ./coaching
+import ./helpers {
+  add_note, add_task, add_to_team, answer_offer, ask_for_visit, coached, entry_on, five_days,
+  joined, mark_and_share, mark_days, next_visit, nth_day, plan_at, Scene, set_day_end, set_name,
+  set_time_zone, share_days,
+}
 import ./journal
-import ./offers { answer_offer }
+import ./main { play }
+import ./offers
+import ./requests
+import ./task_list
+import ./visits
 
 with scenarios
-
-// Day 0 is the day that a scene starts on, and -1 is the day before.
-pub fn nth_day(offset: Int) -> Date {
-  Date { year: 2027, month: 3, day: 1 }.plus_days(offset) else panic("that's out of range")
-}
-
-pub fn mark_days(employee: TestClient, number: Int, offsets: [Int], how: Mark = :fine_alone) {
-  for offset in offsets {
-    employee.send(Server.check_in.mark(number, nth_day(offset), how))
-  }
-}
-
-pub fn entry_on(employee: TestClient, number: Int, offset: Int) -> OwnEntry {
-  lines = employee.send(Server.check_in.on_day(nth_day(offset))).lines
-  lines.first_where(line => line.task_number == number)?.entry else panic("it has no entry")
-}
-
-pub fn add_note(employee: TestClient, number: Int, offset: Int, note: Note) {
-  _ = employee.send(Server.check_in.write_note(number, nth_day(offset), Edit.of("", note)))
-}
 
 const chosen = "button[aria-pressed=true]"
 
@@ -531,7 +512,7 @@ test "the top of her check-in points to her offers, each visit that awaits her, 
     }
 
     dana.send(Server.requests.answer(id, asked, ""))
-    for number in [1, 2] { mark_days(maya, number, offers.five_days) }
+    for number in [1, 2] { mark_days(maya, number, five_days) }
     wait(4s)
     expect tab.texts(css(".waiting a")) == ["2 offers", "1 visit", "1 answer"]
     expect tab.bounding_boxes(css(".offer"))[0].y > 700.0

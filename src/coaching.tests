@@ -1,33 +1,20 @@
 import test_tabs { becomes_true, css, role }
 import server/private_rows
 import server/scenarios { TestClient }
-import ./account { joined }
-import ./check_in { add_note, mark_days, nth_day }
+import ./agreed
+import ./check_in
+import ./helpers {
+  add_note, add_task, add_to_team, coached, dismiss, joined, mark_and_share, mark_days, nth_day,
+  Scene, share_days,
+}
+import ./journal
 import ./main { play }
 import ./needs { Need }
-import ./sharing { share_days }
-import ./task_list { add_task }
-import ./team { add_to_team, dismiss }
-import ./agreed
-import ./journal
 import ./offers
+import ./sharing
+import ./task_list
 
 with scenarios
-
-pub data Scene { maya: TestClient, dana: TestClient, id: Text }
-
-// Dana coaches Maya, whose tasks are numbered from 1 as they're listed here.
-pub fn coached() -> Scene {
-  (maya, dana) = (joined("maya"), joined("dana", :coach))
-  for name in ["Till", "Bins", "Mail", "Carts"] { _ = add_task(maya, name) }
-  id = add_to_team(maya, :coach, "dana", dana)
-  Scene { maya, dana, id }
-}
-
-pub fn mark_and_share(employee: TestClient, number: Int, offsets: [Int], how: Mark) {
-  mark_days(employee, number, offsets, how)
-  share_days(employee, number, offsets)
-}
 
 fn days_seen(coach: TestClient, id: Str) -> List<Date> {
   coach.send(Server.coaching.shared_entries(id)).map(entry => entry.day)

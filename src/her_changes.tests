@@ -1,13 +1,12 @@
 import server/scenarios { TestClient, anonymous, as_user, checkpoint }
-import ./account { joined, mailed_code }
 import ./agreed
-import ./check_in { add_note, mark_days }
-import ./coaching { coached, mark_and_share, Scene }
+import ./coaching
+import ./helpers {
+  add_note, add_to_team, coached, five_days, joined, mailed_code, mark_and_share, mark_days,
+  plan_at, Scene,
+}
 import ./main { play }
-import ./offers { five_days }
 import ./reset
-import ./team { add_to_team }
-import ./visits { plan_at }
 
 // Each of these has a proof in her_changes.stet.
 const proved = """

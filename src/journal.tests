@@ -1,10 +1,8 @@
 import test_tabs { css }
 import server/scenarios
-import ./account { joined }
-import ./check_in { add_note, mark_days }
-import ./coaching { coached, mark_and_share, Scene }
+import ./coaching
+import ./helpers { add_note, coached, dismiss, joined, mark_and_share, mark_days, Scene }
 import ./main { play }
-import ./team { dismiss }
 import ./task_list
 
 with scenarios

@@ -7,17 +7,17 @@ import server/backend { User }
 import server/private_rows { Private }
 import server/scenarios
 import ../share/roles { Role }
-import ./account { joined }
+import ./check_in
+import ./helpers { joined, nth_day, plan_at }
 import ./main { play }
-import ./check_in { nth_day }
 import ./offers
 import ./series
 import ./sharing { Sharing }
 import ./shifts
 import ./state { Entry, Person, State, Task, Team, Visit }
 import ./task_list { Details }
-import ./visits { plan_at }
 import ./visit_plan
+import ./visits
 
 fn user(id: Str) -> User { backend.fake_user(id) }
 
@@ -212,7 +212,7 @@ test "at or over every limit, whatever adds nothing still works" {
 test "she's told the limit on the page" with scenarios, test_tabs {
   play(() => {
     maya = joined("maya")
-    for number in 1..=200 { _ = task_list.add_task(maya, "Task {number}") }
+    for number in 1..=200 { _ = helpers.add_task(maya, "Task {number}") }
     tab = maya.open_tab("/new-task")
     tab.type("Task", "Till")
     tab.click(css("input[value=nearby]"))
@@ -224,7 +224,7 @@ test "she's told the limit on the page" with scenarios, test_tabs {
 test "of several tasks that are added at once, only one takes the last place" with scenarios {
   play(() => {
     maya = joined("maya")
-    for number in 1..200 { _ = task_list.add_task(maya, "Task {number}") }
+    for number in 1..200 { _ = helpers.add_task(maya, "Task {number}") }
     statuses = tasks.map_index(3, i => {
       maya.post_call(Server.task_list.add(Details { name: "Last {i}", helps: "" }, :nearby))
         .status()

@@ -4,16 +4,19 @@ import calls { Edit, Seen }
 import server/scenarios { TestClient, anonymous, as_user, kill, start, wait }
 import ../share/marks { Mark }
 import ../share/support { Support }
-import ./account { joined, set_day_end, set_time_zone }
+import ./account
 import ./agreed
-import ./check_in { entry_on, mark_days, nth_day }
+import ./check_in
 import ./coaching
+import ./helpers {
+  add_task, add_to_team, dismiss, entry_on, five_days, joined, nth_day, set_day_end, set_time_zone,
+  share_days,
+}
 import ./main { play }
-import ./offers { five_days, Offer }
-import ./sharing { share_days }
+import ./offers { Offer }
+import ./sharing
 import ./state { DayEnd }
-import ./task_list { add_task, Details }
-import ./team { add_to_team, dismiss }
+import ./task_list { Details }
 
 with scenarios
 

@@ -1,23 +1,16 @@
 import tasks
 import test_tabs { css }
 import server/scenarios { TestClient, wait }
-import ./account { joined }
-import ./check_in { entry_on, mark_days }
-import ./coaching { coached, Scene }
+import ./check_in
+import ./helpers {
+  add_task, add_to_team, answer_offer, coached, entry_on, five_days, joined, mark_days, Scene,
+}
 import ./main { play }
-import ./task_list { add_task }
-import ./team { add_to_team }
+import ./task_list
 
 with scenarios
 
-pub const five_days: [Int] = [-4, -3, -2, -1, 0]
-
-pub fn answer_offer(employee: TestClient, accepts: Bool) {
-  offer = copy employee.send(Server.offers.open())[0]
-  employee.send(Server.offers.answer(Seen.of(offer), accepts))
-}
-
-pub fn support_of(employee: TestClient, number: Int) -> Support {
+fn support_of(employee: TestClient, number: Int) -> Support {
   employee.send(Server.task_list.one(number)).support
 }
 

@@ -1,4 +1,4 @@
-import ./check_in { nth_day }
+import ./helpers { nth_day }
 
 // Reads a row of days that ends today, where A is fine alone, R is a reminder, H is help, and a dot
 // is a day without the task.

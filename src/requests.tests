@@ -1,33 +1,17 @@
 import tasks
 import test_tabs { BrowserTab, css }
 import server/scenarios { TestClient, kill, start, wait }
-import ./account { joined }
-import ./check_in { mark_days }
-import ./coaching { coached, mark_and_share, Scene }
+import ./coaching
+import ./helpers {
+  add_to_team, also_coach_leo, ask_for_visit, coached, dismiss, her_coach, her_request, joined,
+  mark_and_share, mark_days, plan_at, Scene,
+}
 import ./main { play }
-import ./series { also_coach_leo }
+import ./series
 import ./task_list
-import ./team { add_to_team, dismiss }
-import ./visits { plan_at }
+import ./visits
 
 with scenarios
-
-fn her_coach(employee: TestClient) -> Seen<CurrentCoach> {
-  Seen.of(employee.send(Server.sharing.my_coach()) else panic("she has one"))
-}
-
-pub fn ask_for_visit(
-  employee: TestClient,
-  task_numbers: List<Int>,
-  words: Words = "The new compactor scares me",
-) -> Seen<Request> {
-  employee.send(Server.requests.ask(her_coach(employee), task_numbers, words))
-  her_request(employee)
-}
-
-pub fn her_request(employee: TestClient) -> Seen<Request> {
-  Seen.of(employee.send(Server.requests.mine()) else panic("she has asked"))
-}
 
 fn shown_to(coach: TestClient, id: Str) -> Request? {
   coach.send(Server.coaching.one_client(id)).request

@@ -3,17 +3,17 @@ import calls { Edit }
 import test_tabs { css }
 import server/backend
 import server/scenarios { TestClient, kill, start, wait }
-import ./account { joined, set_day_end, set_time_zone }
 import ./agreed
-import ./check_in { mark_days, nth_day }
 import ./coaching
+import ./helpers {
+  add_task, add_to_team, answer_offer, coached, dismiss, five_days, joined, mark_days, nth_day,
+  plan_at, set_day_end, set_time_zone, take_day_off,
+}
 import ./main { play }
-import ./offers { answer_offer, five_days }
-import ./shifts { take_day_off }
+import ./offers
 import ./state { Person, State, Task }
-import ./task_list { add_task, Details }
-import ./team { add_to_team, dismiss }
-import ./visits { plan_at }
+import ./task_list { Details }
+import ./visits
 
 with scenarios
 

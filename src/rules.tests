@@ -7,10 +7,9 @@ import ../share/marks { Mark }
 import ../share/roles { Role }
 import ../share/schedules { Schedule }
 import ../share/support { Support }
-import ./check_in { nth_day }
-import ./visit_plan { Plan, Slot, Status, Suggestion, Words }
-import ./visits { plan_at }
+import ./helpers { nth_day, plan_at }
 import ./state { Decision, Entry, Person, SavedRequest, Task }
+import ./visit_plan { Plan, Slot, Status, Suggestion, Words }
 
 fn person(name: Str, role: Role) -> Person {
   Person { name, email: "{name}@example.com", role, time_zone: "UTC" }

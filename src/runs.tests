@@ -2,7 +2,7 @@
 import time { Date }
 import server/private_rows { Private }
 import ../share/marks { Mark }
-import ./check_in { nth_day }
+import ./helpers { nth_day }
 import ./state { Entry, Task }
 
 type DayNumber = Int where 0 <= it <= 11

@@ -3,27 +3,21 @@
 import calls { Edit, Seen }
 import server/scenarios { TestClient, anonymous, wait }
 import server/two_worlds
-import ./account { joined }
-import ./check_in { add_note, mark_days, nth_day }
-import ./coaching { coached, mark_and_share, Scene }
+import ./check_in
+import ./helpers {
+  add_note, add_task, add_to_team, also_coach_leo, answer_offer, ask_for_visit, coached, dismiss,
+  five_days, joined, mark_and_share, mark_days, mayas_week, nth_day, on_shifts, plan_at, Scene,
+  send_invitation, set_usual_week, suggest, supervisor_of,
+}
 import ./main { play }
-import ./offers { answer_offer, five_days }
-import ./requests { ask_for_visit }
-import ./series { also_coach_leo }
+import ./offers
 import ./sharing
-import ./shifts { mayas_week, on_shifts, set_usual_week }
-import ./suggestions { suggest }
-import ./task_list { add_task }
-import ./team { add_to_team, dismiss, send_invitation }
-import ./visits { plan_at }
+import ./shifts
+import ./task_list
+import ./team
+import ./visits
 
 with scenarios
-
-fn supervisor_of(employee: TestClient) -> TestClient {
-  sam = joined("sam", :supervisor)
-  _ = add_to_team(employee, :supervisor, "sam", sam)
-  sam
-}
 
 // The test can't make up these calls by itself.
 fn plan_and_cancel(coach: TestClient, id: Str) {

@@ -2,24 +2,10 @@ import calls { Edit }
 import tasks
 import test_tabs { css }
 import server/scenarios { TestClient, kill, start, wait }
-import ./account { joined }
-import ./check_in { nth_day }
-import ./coaching { Scene }
+import ./helpers { also_coach_leo, nth_day, on_shifts, plan_at, Scene, take_day_off }
 import ./main { play }
-import ./shifts { on_shifts, take_day_off }
-import ./task_list { add_task }
-import ./team { add_to_team }
-import ./visits { plan_at }
 
 with scenarios
-
-// Returns Leo, who has one task and no shifts, and his id.
-pub fn also_coach_leo(dana: TestClient) -> (TestClient, Text) {
-  leo = joined("leo")
-  _ = add_task(leo, "Till")
-  id = add_to_team(leo, :coach, "dana", dana)
-  (leo, id)
-}
 
 // Each visit's day of the month, and its status.
 fn her_list(employee: TestClient) -> List<Text> {

@@ -1,22 +1,13 @@
 import test_tabs { BrowserTab, css }
 import server/scenarios { TestClient }
-import ./account { joined }
-import ./check_in { add_note, entry_on, mark_days, nth_day }
-import ./coaching { coached, Scene }
+import ./coaching
+import ./helpers {
+  add_note, add_task, add_to_team, coached, dismiss, entry_on, joined, mark_days, nth_day, Scene,
+  sharing_of,
+}
 import ./main { play }
-import ./task_list { add_task }
-import ./team { add_to_team, dismiss }
 
 with scenarios
-
-pub fn sharing_of(employee: TestClient, number: Int, offsets: [Int]) -> Seen<Sharing> {
-  coach = employee.send(Server.sharing.my_coach()) else panic("she has no coach")
-  Seen.of(Sharing { coach, entries: offsets.map(offset => entry_on(employee, number, offset)) })
-}
-
-pub fn share_days(employee: TestClient, number: Int, offsets: [Int]) {
-  employee.send(Server.sharing.share(sharing_of(employee, number, offsets)))
-}
 
 test "an entry is private until she shares it, singly or with the rest of the day" with test_tabs {
   play(() => {

@@ -1,47 +1,17 @@
 import calls { Edit, Seen }
 import test_tabs { BrowserTab, css }
-import time { TimeOfDay }
 import server/scenarios { TestClient, kill, start, wait }
 import ../share/schedules { Shift }
-import ./account { joined, set_day_end, set_time_zone }
-import ./check_in { mark_days, nth_day }
-import ./coaching { coached, Scene }
+import ./helpers {
+  add_task, add_to_team, coached, dismiss, five_days, joined, mark_days, mayas_week, next_visit,
+  nth_day, on_shifts, plan_at, Scene, set_day_end, shift, take_day_off,
+}
 import ./main { play }
-import ./offers { five_days }
-import ./task_list { add_task }
-import ./team { add_to_team, dismiss }
+import ./offers
 import ./visit_plan { Plan }
-import ./visits { next_visit, plan_at }
+import ./visits
 
 with scenarios
-
-pub fn clock_at(hour: Int, minute: Int = 0) -> TimeOfDay {
-  TimeOfDay.of(hour, minute, 0) else panic("that's a time")
-}
-
-pub fn shift(from: Int, to: Int) -> Shift { Shift { starts: clock_at(from), ends: clock_at(to) } }
-
-// Tuesday and Thursday mornings, and Sunday night.
-pub fn mayas_week() -> UsualWeek {
-  [[], [shift(9, 13)], [], [shift(9, 13)], [], [], [shift(22, 2)]]
-}
-
-pub fn set_usual_week(employee: TestClient, week: UsualWeek) {
-  was = employee.send(Server.shifts.mine()).schedule.usual
-  _ = employee.send(Server.shifts.set_week(Edit.of(was, week)))
-}
-
-pub fn take_day_off(employee: TestClient, offset: Int) {
-  employee.send(Server.shifts.set_date(nth_day(offset), []))
-}
-
-// As `coached`, but Maya has her usual week, and it's 08:00 where she works.
-pub fn on_shifts() -> Scene {
-  scene = coached()
-  set_time_zone(scene.maya, "Atlantic/Cape_Verde")
-  set_usual_week(scene.maya, mayas_week())
-  scene
-}
 
 test "her shifts are kept, and are shown to her coach of the time and nobody else" {
   play(() => {

@@ -2,28 +2,16 @@ import calls { Edit }
 import tasks
 import test_tabs { css }
 import server/scenarios { TestClient, kill, start, wait }
-import ./check_in { nth_day }
-import ./coaching { coached, mark_and_share, Scene }
+import ./helpers {
+  add_to_team, also_coach_leo, clock_at, coached, dismiss, expect_top_line, mark_and_share,
+  next_visit, nth_day, on_shifts, plan_at, Scene, suggest, take_day_off, weekdays,
+}
 import ./main { play }
-import ./series { also_coach_leo }
-import ./shifts { clock_at, on_shifts, take_day_off }
+import ./series
 import ./task_list
-import ./team { add_to_team, dismiss }
 import ./visit_plan { Plan }
-import ./visits { expect_top_line, next_visit, plan_at, weekdays }
 
 with scenarios
-
-// This is about her next visit.
-pub fn suggest(
-  employee: TestClient,
-  offset: Int,
-  hour: Int,
-  words: Words = "Tuesday is delivery day",
-) {
-  seen = Seen.of(next_visit(employee))
-  employee.send(Server.suggestions.make(seen, nth_day(offset), clock_at(hour), words))
-}
 
 // Dana has planned March 2 at 10:00, and Maya has suggested March 4 at 11:00.
 fn with_suggestion() -> Scene {

@@ -1,13 +1,9 @@
 import test_tabs { css }
 import server/scenarios { TestClient, anonymous }
-import ./account { joined }
+import ./helpers { add_task, joined }
 import ./main { play }
 
 with scenarios
-
-pub fn add_task(employee: TestClient, name: Str, support: Support = :alongside) -> Int {
-  employee.send(Server.task_list.add(Details { name, helps: "" }, support))
-}
 
 test "an employee adds a task, edits it, puts it away and brings it back" with test_tabs {
   play(() => {

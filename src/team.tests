@@ -2,31 +2,10 @@ import tasks
 import test_tabs { becomes_true, css, wait }
 import server/scenarios { TestClient }
 import ../share/roles { Role }
-import ./account { joined }
+import ./helpers { add_task, add_to_team, dismiss, joined, place_of, send_invitation }
 import ./main { play }
-import ./task_list { add_task }
 
 with scenarios
-
-pub fn send_invitation(employee: TestClient, seat: Seat, name: Str) {
-  employee.send(Server.team.invite(seat, "{name}@example.com"))
-}
-
-// Has someone accept her invitation, and returns her id.
-pub fn add_to_team(employee: TestClient, seat: Seat, name: Str, invitee: TestClient) -> Text {
-  send_invitation(employee, seat, name)
-  employee_id = copy invitee.send(Server.team.invitations())[0].employee_id
-  invitee.send(Server.team.respond(employee_id, seat, true))
-  employee_id
-}
-
-pub fn place_of(employee: TestClient, seat: Seat) -> Place {
-  copy employee.send(Server.team.places())[Int(seat)]
-}
-
-pub fn dismiss(employee: TestClient, seat: Seat) {
-  employee.send(Server.team.remove(Seen.of(place_of(employee, seat))))
-}
 
 test "an invitation waits for whoever joins with that address, however it's capitalized" {
   play(() => {

@@ -1,26 +1,14 @@
 import tasks
 import test_tabs { BrowserTab, css }
-import time { TimeOfDay }
 import server/scenarios { TestClient, kill, start, wait }
-import ./account { joined }
-import ./check_in { nth_day }
-import ./coaching { coached, mark_and_share, Scene }
+import ./helpers {
+  add_task, add_to_team, coached, dismiss, expect_top_line, joined, mark_and_share, next_visit,
+  on_shifts, plan_at, Scene, weekdays,
+}
 import ./main { play }
-import ./shifts { on_shifts }
-import ./task_list { add_task }
-import ./team { add_to_team, dismiss }
+import ./task_list
 
 with scenarios
-
-// An hour's visit about her first task.
-pub fn plan_at(offset: Int, hour: Int, minute: Int = 0) -> Plan {
-  starts = TimeOfDay.of(hour, minute, 0) else panic("that's a time")
-  Plan { day: nth_day(offset), starts, minutes: 60, task_numbers: [1], message: "" }
-}
-
-pub fn next_visit(employee: TestClient) -> Booking {
-  copy employee.send(Server.visits.mine())[0].booking
-}
 
 test "she replies to a visit, and is asked again when it's moved" {
   play(() => {
@@ -404,24 +392,11 @@ test "her check-in has her next two visits that stand, and then those that are c
   })
 }
 
-// She has no offer and no answer.
-pub fn expect_top_line(tab: BrowserTab, awaiting_reply: Int, canceled: Int) {
-  var links = List<Text>()
-  if awaiting_reply > 0 { links.push(awaiting_reply.with_noun("visit", "visits")) }
-  if canceled > 0 { links.push("{canceled} canceled") }
-  expect tab.texts(css(".waiting a[href='/visits']")) == links
-  expect tab.is_visible("Nothing is waiting for you.") == links.is_empty()
-}
-
 fn cancel_visit(coach: TestClient, number: Int) {
   visit = coach.send(Server.visits.agenda()).first_where(it => it.booking.number == number)
     else panic("they planned it")
   coach.send(Server.visits.cancel(Seen.of(visit.booking)))
 }
-
-pub const weekdays: [Str] = [
-  "Monday", "Tuesday", "Wednesday", "Thursday", "Friday", "Saturday", "Sunday",
-]
 
 fn as_cards(plans: [Plan], is_canceled: Bool) -> List<(Text, Bool)> {
   plans
