@@ -8,7 +8,7 @@ import ./coaching
 import ./helpers {
   add_note, add_task, add_to_team, answer_offer, ask_for_visit, five_days, her_request, joined,
   mark_days, next_visit, nth_day, plan_at, send_invitation, set_usual_week, share_days, shift,
-  suggest, take_day_off,
+  suggest, supervisor_of, take_day_off,
 }
 import ./main { play }
 import ./offers
@@ -141,11 +141,11 @@ const not_for_coaches: Text = not_for_supervisors + " " + """
 fn set_up_users(name: Str) -> Customer {
   (employee, signed_out) = (joined(name), joined("old-{name}"))
   expect signed_out.post("/_calls/sign_out", "").status() == 204
-  (coach, supervisor) = (joined("coach-{name}", :coach), joined("boss-{name}", :supervisor))
+  coach = joined("coach-{name}", :coach)
   id = add_to_team(employee, :coach, "coach-{name}", coach)
   coach.send(Server.team.leave(id))
   _ = add_to_team(employee, :coach, "coach-{name}", coach)
-  _ = add_to_team(employee, :supervisor, "boss-{name}", supervisor)
+  supervisor = supervisor_of(employee, name: "boss-{name}")
   _ = add_task(employee, "{name}'s visited task")
   add_shifts(employee)
   add_visits(employee, coach, id, name)

@@ -2,7 +2,7 @@ import test_tabs { BrowserTab, css, open_blank_tab, open_tab }
 import server/scenarios {
   Checkpoint, Reply, TestClient, anonymous, as_user, becomes_true, checkpoint, last_as_reply, start,
 }
-import ./helpers { add_to_team, joined, mailed_code, post_join, sign_in_by_form }
+import ./helpers { joined, mailed_code, post_join, sign_in_by_form, signed_in, supervisor_of }
 import ./main { play }
 import ./reset
 import ./team
@@ -48,9 +48,7 @@ test "someone joins in the role that they choose, and in their device's time zon
     tab.click("Join")
     expect tab.is_visible("Sign out")
 
-    signing_in = Server.account.sign_in("dana@example.com", "a-password")
-    dana = as_user("dana").with_login(anonymous().post_call(signing_in))
-    expect dana.send(Server.account.profile())
+    expect signed_in("dana").send(Server.account.profile())
       == Profile { name: "Dana", role: :coach, time_zone: "Pacific/Auckland" }
   })
 }
@@ -72,8 +70,7 @@ test "someone corrects their name, their role and their time zone" with scenario
 
 test "a supervisor on a team can't become a coach, or choose an unknown zone" with scenarios {
   play(() => {
-    sam = joined("sam", :supervisor, time_zone: "Mars/Olympus")
-    _ = add_to_team(joined("maya"), :supervisor, "sam", sam)
+    sam = supervisor_of(joined("maya"), time_zone: "Mars/Olympus")
     was = sam.send(Server.account.profile())
     expect was.time_zone == "UTC" and not sam.send(Server.account.may_change_role())
     for changed in [Profile { ..was, role: :coach }, Profile { ..was, time_zone: "Mars/Olympus" }] {

@@ -1,8 +1,8 @@
 import test_tabs { becomes_true, css }
 import server/scenarios
 import ./helpers {
-  add_note, add_task, add_to_team, answer_offer, dismiss, five_days, joined, mark_days,
-  send_invitation,
+  add_note, add_task, answer_offer, dismiss, five_days, joined, mark_days, send_invitation,
+  supervisor_of,
 }
 import ./main { play }
 import ./task_list
@@ -40,8 +40,8 @@ test "a supervisor sees each current task's support, and nothing of the entries"
 
 test "a supervisor who is removed or leaves sees nothing more" with test_tabs {
   play(() => {
-    (maya, sam) = (joined("maya"), joined("sam", :supervisor))
-    _ = (add_task(maya, "Till"), add_to_team(maya, :supervisor, "sam", sam))
+    maya = joined("maya")
+    (_, sam) = (add_task(maya, "Till"), supervisor_of(maya))
     tab = sam.open_tab("/")
     expect tab.is_visible("Till")
     if each(true, false) {

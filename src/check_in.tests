@@ -4,8 +4,7 @@ import server/scenarios { TestClient, kill, start, wait }
 import ./coaching
 import ./helpers {
   add_note, add_task, add_to_team, answer_offer, ask_for_visit, coached, entry_on, five_days,
-  joined, mark_and_share, mark_days, next_visit, nth_day, plan_at, Scene, set_day_end, set_name,
-  set_time_zone, share_days,
+  joined, mark_and_share, mark_days, next_visit, nth_day, plan_at, Scene, set_profile, share_days,
 }
 import ./journal
 import ./main { play }
@@ -338,7 +337,7 @@ test "until her day ends, her decisions and her coach's 14 days go by the day be
     with test_tabs {
   play(() => {
     Scene { maya, dana, id } = coached()
-    set_day_end(maya, 12)
+    set_profile(maya, day_ends_at: 12)
     mark_and_share(maya, 1, [-14], :needed_help)
     expect dana.send(Server.coaching.one_client(id)).tasks[0].recent.days[0] == :needed_help
 
@@ -357,7 +356,7 @@ test "a note that she began before her day ended stays open, and saves to that d
   play(() => {
     maya = joined("maya")
     till = add_task(maya, "Till")
-    set_day_end(maya, 4)
+    set_profile(maya, day_ends_at: 4)
     wait(18h + 59m)
     tab = maya.open_tab("/check-in")
     tab.click("Till: Needed help")
@@ -389,8 +388,8 @@ fn change_the_day(maya: TestClient, tab: BrowserTab, how: DayChange) {
       wait(2m)
       tab.set_network(:ok)
     }
-    :her_hour => set_day_end(maya, 12)
-    :her_zone => set_time_zone(maya, "Pacific/Honolulu")
+    :her_hour => set_profile(maya, day_ends_at: 12)
+    :her_zone => set_profile(maya, time_zone: "Pacific/Honolulu")
   }
 
   wait(10s)
@@ -456,7 +455,7 @@ test "after she moves her time zone west, she can open, correct and clear the en
   play(() => {
     Scene { maya, .. } = coached()
     for number in [1, 3] { mark_days(maya, number, [0]) }
-    set_time_zone(maya, "Pacific/Honolulu")
+    set_profile(maya, time_zone: "Pacific/Honolulu")
     tab = maya.open_tab("/history")
     tab.click(css("tbody tr:first-child a"))
     expect tab.texts(css(".cards h2")) == ["Till", "Mail"]
@@ -477,7 +476,7 @@ test "moving her hour back a day leaves that day's entry in reach, and out of he
     wait(16h)
     mark_days(maya, 1, [-3, -2, -1, 0, 1])
     answer_offer(maya, true)
-    set_day_end(maya, 4)
+    set_profile(maya, day_ends_at: 4)
     tab = maya.open_tab("/check-in")
     expect tab.texts(css("hgroup > *")) == ["How did today go?", "Monday, March 1, 2027"]
     tab.click("Tuesday, Mar 2, 1 marked")
@@ -565,7 +564,7 @@ test "on a phone the cards are short, and no mark, share, offer or visit moves a
 test "on a tablet, a mark doesn't move the next task's buttons" with test_tabs {
   play(() => {
     Scene { maya, dana, .. } = coached()
-    set_name(dana, "Dana Whitfield")
+    set_profile(dana, name: "Dana Whitfield")
     tab = maya.open_tab("/check-in")
     tab.resize(each(1024, 960), 768)
     before = button_places(tab)
@@ -612,7 +611,7 @@ test "at any width and with any coach, no mark, share or change to the top line 
   play(() => {
     Scene { maya, dana, id } = coached()
     name = each("Dana Whitfield", "Alexandra Montgomery-Hughes", "W".repeat(100))
-    set_name(dana, name)
+    set_profile(dana, name: name)
     mark_days(maya, 1, [-4, -3, -2, -1])
     tab = maya.open_tab("/check-in")
     before = layouts_of(tab)

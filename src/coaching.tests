@@ -5,7 +5,7 @@ import ./agreed
 import ./check_in
 import ./helpers {
   add_note, add_task, add_to_team, coached, dismiss, joined, mark_and_share, mark_days, nth_day,
-  Scene, share_days,
+  Scene, share_days, supervisor_of, ticked_tasks,
 }
 import ./journal
 import ./main { play }
@@ -49,8 +49,7 @@ test "her supervisor and another coach are both refused" {
   play(() => {
     Scene { maya, id, .. } = coached()
     mark_and_share(maya, 1, [0], :needed_help)
-    (sam, noor) = (joined("sam", :supervisor), joined("noor", :coach))
-    _ = add_to_team(maya, :supervisor, "sam", sam)
+    (sam, noor) = (supervisor_of(maya), joined("noor", :coach))
     for outsider in [sam, noor] {
       expect days_seen(outsider, id) fails e and e.kind is :not_found
       expect outsider.send(Server.coaching.one_client(id)) fails e and e.kind is :not_found
@@ -110,7 +109,7 @@ test "a task that has gone well since it needed help drops down the list, and st
     expect tab.texts(css("#coached-tasks h2")) == ["Mail", "Till", "Carts", "Bins"]
     expect tab.texts(css("#coached-tasks .mark-badge"))[3] == "Fine alone"
     tab.click("Plan a visit")
-    expect [1, 2, 3, 4].filter(it => tab.is_checked(css(".options input[value='{it}']"))) == [3]
+    expect tab.count(css(".options input")) == 4 and ticked_tasks(tab) == [3]
 
     share_days(maya, 2, [0])
     tab.visit("/employees/{id}")

@@ -27,10 +27,10 @@ import ./visits { Booking }
 
 pub data Scene { maya: TestClient, dana: TestClient, id: Text }
 
-// Dana coaches Maya, whose tasks are numbered from 1 as they're listed here.
-pub fn coached() -> Scene {
+// Dana coaches Maya, whose tasks are numbered from 1 as they're listed.
+pub fn coached(task_names: [Str] = ["Till", "Bins", "Mail", "Carts"]) -> Scene {
   (maya, dana) = (joined("maya"), joined("dana", :coach))
-  for name in ["Till", "Bins", "Mail", "Carts"] { _ = add_task(maya, name) }
+  for name in task_names { _ = add_task(maya, name) }
   id = add_to_team(maya, :coach, "dana", dana)
   Scene { maya, dana, id }
 }
@@ -38,7 +38,7 @@ pub fn coached() -> Scene {
 // As `coached`, but Maya has her usual week, and it's 08:00 where she works.
 pub fn on_shifts() -> Scene {
   scene = coached()
-  set_time_zone(scene.maya, "Atlantic/Cape_Verde")
+  set_profile(scene.maya, time_zone: "Atlantic/Cape_Verde")
   set_usual_week(scene.maya, mayas_week())
   scene
 }
@@ -51,10 +51,15 @@ pub fn also_coach_leo(dana: TestClient) -> (TestClient, Text) {
   (leo, id)
 }
 
-pub fn supervisor_of(employee: TestClient) -> TestClient {
-  sam = joined("sam", :supervisor)
-  _ = add_to_team(employee, :supervisor, "sam", sam)
-  sam
+// Has Sam join, and become her supervisor.
+pub fn supervisor_of(
+  employee: TestClient,
+  name: Str = "sam",
+  time_zone: Str = "UTC",
+) -> TestClient {
+  supervisor = joined(name, :supervisor, time_zone: time_zone)
+  _ = add_to_team(employee, :supervisor, name, supervisor)
+  supervisor
 }
 
 // ## Days and times
@@ -99,25 +104,32 @@ pub fn mailed_code(name: Str, since: Checkpoint, domain: Str = "example.com") ->
   Text(line.cut('#').1 else line)
 }
 
+// A new session for someone who has joined.
+pub fn signed_in(name: Str, password: Str = "a-password") -> TestClient {
+  signing_in = Server.account.sign_in("{name}@example.com", password)
+  as_user(name).with_login(anonymous().post_call(signing_in))
+}
+
 pub fn sign_in_by_form(tab: BrowserTab, name: Str, password: Str) {
   tab.type("Email", "{name}@example.com")
   tab.type("Password", password)
   tab.click("Sign in")
 }
 
-pub fn set_day_end(employee: TestClient, hour: DayEnd) {
-  was = employee.send(Server.account.profile())
-  _ = employee.send(Server.account.update(Edit.of(was, Profile { ..was, day_ends_at: hour })))
-}
-
-pub fn set_name(client: TestClient, name: Str) {
+// Changes just the parts that are given.
+pub fn set_profile(
+  client: TestClient,
+  name: Text? = none,
+  time_zone: Text? = none,
+  day_ends_at: DayEnd? = none,
+) {
   was = client.send(Server.account.profile())
-  _ = client.send(Server.account.update(Edit.of(was, Profile { ..was, name })))
-}
-
-pub fn set_time_zone(employee: TestClient, time_zone: Str) {
-  was = employee.send(Server.account.profile())
-  _ = employee.send(Server.account.update(Edit.of(was, Profile { ..was, time_zone })))
+  _ = client.send(Server.account.update(Edit.of(was, Profile {
+    ..was,
+    name: name else was.name,
+    time_zone: time_zone else was.time_zone,
+    day_ends_at: day_ends_at else was.day_ends_at,
+  })))
 }
 
 // ## Teams
@@ -204,7 +216,7 @@ pub fn take_day_off(employee: TestClient, offset: Int) {
 
 // An hour's visit about her first task.
 pub fn plan_at(offset: Int, hour: Int, minute: Int = 0) -> Plan {
-  starts = TimeOfDay.of(hour, minute, 0) else panic("that's a time")
+  starts = clock_at(hour, minute)
   Plan { day: nth_day(offset), starts, minutes: 60, task_numbers: [1], message: "" }
 }
 
@@ -241,6 +253,13 @@ pub fn her_request(employee: TestClient) -> Seen<Request> {
 }
 
 // ## On the page
+
+// A task's box, in the form for a visit or a request.
+pub fn box_for(number: Int) -> Text { css(".options input[type=checkbox][value='{number}']") }
+
+pub fn ticked_tasks(tab: BrowserTab) -> List<Int> {
+  [1, 2, 3, 4].filter(it => tab.count(box_for(it)) == 1 and tab.is_checked(box_for(it)))
+}
 
 // She has no offer and no answer.
 pub fn expect_top_line(tab: BrowserTab, awaiting_reply: Int, canceled: Int) {

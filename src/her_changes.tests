@@ -2,8 +2,8 @@ import server/scenarios { TestClient, anonymous, as_user, checkpoint }
 import ./agreed
 import ./coaching
 import ./helpers {
-  add_note, add_to_team, coached, five_days, joined, mailed_code, mark_and_share, mark_days,
-  plan_at, Scene,
+  add_note, coached, five_days, mailed_code, mark_and_share, mark_days, plan_at, Scene, signed_in,
+  supervisor_of,
 }
 import ./main { play }
 import ./reset
@@ -62,8 +62,8 @@ fn sent_to_her_team(coach: TestClient, supervisor: TestClient, id: Str) -> List<
 test "signing in and out, and changing or resetting her password, show her team nothing"
     with scenarios {
   play(() => {
-    (Scene { maya, dana, id }, sam) = (coached(), joined("sam", :supervisor))
-    _ = add_to_team(maya, :supervisor, "sam", sam)
+    Scene { maya, dana, id } = coached()
+    sam = supervisor_of(maya)
     dana.send(Server.visits.add(id, plan_at(1, 10)))
     mark_and_share(maya, 1, [-5], :fine_alone)
     mark_days(maya, 1, five_days, :needed_help)
@@ -73,8 +73,7 @@ test "signing in and out, and changing or resetting her password, show her team 
     since = checkpoint()
     anonymous().send(Server.reset.send_link("maya@example.com"))
     anonymous().send(Server.reset.set_password(mailed_code("maya", since), "a-new-password"))
-    signing_in = Server.account.sign_in("maya@example.com", "a-new-password")
-    again = as_user("maya").with_login(anonymous().post_call(signing_in))
+    again = signed_in("maya", "a-new-password")
     changed = again.post_call(Server.account.change_password("a-new-password", "a-third-password"))
     expect changed.status() == 200
     expect again.with_login(changed).post("/_calls/sign_out", "").status() == 204

@@ -4,13 +4,12 @@ import calls { Edit, Seen }
 import server/scenarios { TestClient, anonymous, as_user, kill, start, wait }
 import ../share/marks { Mark }
 import ../share/support { Support }
-import ./account
 import ./agreed
 import ./check_in
 import ./coaching
 import ./helpers {
-  add_task, add_to_team, dismiss, entry_on, five_days, joined, nth_day, set_day_end, set_time_zone,
-  share_days,
+  add_task, add_to_team, dismiss, entry_on, five_days, joined, nth_day, set_profile, share_days,
+  signed_in, supervisor_of,
 }
 import ./main { play }
 import ./offers { Offer }
@@ -117,11 +116,6 @@ data World { maya: TestClient, id: Text, sam: TestClient, coaches: List<TestClie
 
 fn Job.number(self) -> Int { Int(self) + 1 }
 
-fn signed_in(name: Str) -> TestClient {
-  signing_in = Server.account.sign_in("{name}@example.com", "a-password")
-  as_user(name).with_login(anonymous().post_call(signing_in))
-}
-
 fn World.mark(edit self, job: Job, day: Int, mark: Mark) {
   has_come = day <= @model.today()
   edit saved = @model.tasks[Int(job)]
@@ -226,11 +220,11 @@ fn World.act(edit self, action: Action) {
     }
     :change_coach(coach) => @change_coach(coach)
     :end_day_at(hour) => {
-      set_day_end(@maya, hour)
+      set_profile(@maya, day_ends_at: hour)
       @model.day_ends_at = hour
     }
     :move_to(zone) => {
-      set_time_zone(@maya, zone.zone_name)
+      set_profile(@maya, time_zone: zone.zone_name)
       @model.zone = zone
     }
     :pass_hours(count) => @pass_hours(count)
@@ -286,8 +280,9 @@ fn World.compare(self) {
 
 // Both tasks begin with an offer and with shared entries, so that short runs reach those.
 fn World.new() -> World {
-  (maya, sam) = (joined("maya"), joined("sam", :supervisor))
-  id = add_to_team(maya, :supervisor, "sam", sam)
+  maya = joined("maya")
+  sam = supervisor_of(maya)
+  id = maya.send(Server.agreed.preview()).employee_id
   coaches = CoachName.all.map(it => joined(it.name, :coach))
   var world = World { maya, id, sam, coaches, model: Model { tasks: [ModelTask {}, ModelTask {}] } }
   world.change_coach(:dana)

@@ -3,7 +3,7 @@ import test_tabs { css }
 import server/scenarios { TestClient, wait }
 import ./check_in
 import ./helpers {
-  add_task, add_to_team, answer_offer, coached, entry_on, five_days, joined, mark_days, Scene,
+  add_task, answer_offer, coached, entry_on, five_days, joined, mark_days, Scene, supervisor_of,
 }
 import ./main { play }
 import ./task_list
@@ -136,8 +136,7 @@ test "an answer that's sent again after a crash is one step, and not two" {
 test "her coach and her supervisor can't answer her offer, even knowing all of it" {
   play(() => {
     Scene { maya, dana, .. } = coached()
-    sam = joined("sam", :supervisor)
-    _ = add_to_team(maya, :supervisor, "sam", sam)
+    sam = supervisor_of(maya)
     mark_days(maya, 1, five_days)
     answering = Server.offers.answer(Seen.of(maya.send(Server.offers.open())[0]), each(true, false))
     for caller in [dana, sam] {

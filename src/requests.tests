@@ -3,8 +3,8 @@ import test_tabs { BrowserTab, css }
 import server/scenarios { TestClient, kill, start, wait }
 import ./coaching
 import ./helpers {
-  add_to_team, also_coach_leo, ask_for_visit, coached, dismiss, her_coach, her_request, joined,
-  mark_and_share, mark_days, plan_at, Scene,
+  add_to_team, also_coach_leo, ask_for_visit, box_for, coached, dismiss, her_coach, her_request,
+  joined, mark_and_share, mark_days, plan_at, Scene, ticked_tasks,
 }
 import ./main { play }
 import ./series
@@ -117,12 +117,6 @@ test "a request and its answer end when that coach goes, even if they come back"
 
 // ## Through the page
 
-fn box_for(number: Int) -> Text { css(".options input[value='{number}']") }
-
-fn ticked(tab: BrowserTab) -> List<Int> {
-  [1, 2, 3, 4].filter(it => tab.count(box_for(it)) == 1 and tab.is_checked(box_for(it)))
-}
-
 test "she asks with nothing ticked, and her coach's plan starts with her current choices"
     with test_tabs {
   play(() => {
@@ -132,7 +126,7 @@ test "she asks with nothing ticked, and her coach's plan starts with her current
     mark_and_share(maya, 3, [0], :with_reminder)
     hers = maya.open_tab("/visits")
     hers.click("Ask for a visit")
-    expect ticked(hers).is_empty()
+    expect ticked_tasks(hers).is_empty()
     hers.click("Send my request")
     expect hers.is_visible("Choose at least one task.")
     for number in [2, 4] { hers.click(box_for(number)) }
@@ -149,7 +143,7 @@ test "she asks with nothing ticked, and her coach's plan starts with her current
     expect theirs.texts(css(".cards h2")) == ["maya", "leo"]
     theirs.click(each("Plan from this request: maya", "Plan a visit with maya"))
     expect theirs.texts(css(".request p")) == ["Bins", "The new compactor scares me"]
-    expect ticked(theirs) == [2]
+    expect ticked_tasks(theirs) == [2]
     theirs.click("Plan this visit")
     wait(4s)
     expect hers.count(css(".request")) == 0 and hers.count(css(".visit")) == 1

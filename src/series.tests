@@ -2,7 +2,7 @@ import calls { Edit }
 import tasks
 import test_tabs { css }
 import server/scenarios { TestClient, kill, start, wait }
-import ./helpers { also_coach_leo, nth_day, on_shifts, plan_at, Scene, take_day_off }
+import ./helpers { also_coach_leo, box_for, nth_day, on_shifts, plan_at, Scene, take_day_off }
 import ./main { play }
 
 with scenarios
@@ -104,7 +104,7 @@ test "a coach plans four weeks around her day off, she confirms them, and the la
     Scene { maya, dana, id } = on_shifts()
     take_day_off(maya, 15)
     theirs = dana.open_tab("/employees/{id}/new-visit")
-    theirs.click(css(".options input[value='1']"))
+    theirs.click(box_for(1))
     theirs.click("Repeat every week")
     theirs.type("Number of weeks, counting the first", each("1", "27"))
     theirs.click("Plan these visits")

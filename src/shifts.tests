@@ -3,8 +3,8 @@ import test_tabs { BrowserTab, css }
 import server/scenarios { TestClient, kill, start, wait }
 import ../share/schedules { Shift }
 import ./helpers {
-  add_task, add_to_team, coached, dismiss, five_days, joined, mark_days, mayas_week, next_visit,
-  nth_day, on_shifts, plan_at, Scene, set_day_end, shift, take_day_off,
+  add_task, add_to_team, box_for, coached, dismiss, five_days, joined, mark_days, mayas_week,
+  next_visit, nth_day, on_shifts, plan_at, Scene, set_profile, shift, supervisor_of, take_day_off,
 }
 import ./main { play }
 import ./offers
@@ -16,8 +16,7 @@ with scenarios
 test "her shifts are kept, and are shown to her coach of the time and nobody else" {
   play(() => {
     Scene { maya, dana, id } = on_shifts()
-    (sam, noor) = (joined("sam", :supervisor), joined("noor", :coach))
-    _ = add_to_team(maya, :supervisor, "sam", sam)
+    (sam, noor) = (supervisor_of(maya), joined("noor", :coach))
     take_day_off(maya, 1)
     maya.send(Server.shifts.set_date(nth_day(2), [shift(14, 18)]))
     maya.send(Server.shifts.undo_date(nth_day(1)))
@@ -66,11 +65,11 @@ test "she can set a date from her today to 366 days ahead" {
     }
 
     // It's 09:00, so this makes it yesterday for her.
-    set_day_end(maya, 10)
+    set_profile(maya, day_ends_at: 10)
     take_day_off(maya, -1)
     expect take_day_off(maya, 366) fails _
     maya.send(Server.shifts.undo_date(nth_day(366)))
-    set_day_end(maya, 0)
+    set_profile(maya, day_ends_at: 0)
     expect maya.send(Server.shifts.undo_date(nth_day(-1))) fails e and e.message.contains("passed")
     wait(24h)
     expect maya.send(Server.shifts.mine()).schedule.dates.keys() == [nth_day(0)]
@@ -147,7 +146,7 @@ test "a day off marks a visit as outside shift hours for both, until she undoes 
       "Shifts on Monday, Mar 8: Day off. From the day before: 10:00 PM to 2:00 AM the next day."
     )
     theirs.type("Starts at", "00:30")
-    theirs.click(css(".options input[value='1']"))
+    theirs.click(box_for(1))
     theirs.click("Plan this visit")
 
     planned = next_visit(maya)

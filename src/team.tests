@@ -2,7 +2,9 @@ import tasks
 import test_tabs { becomes_true, css, wait }
 import server/scenarios { TestClient }
 import ../share/roles { Role }
-import ./helpers { add_task, add_to_team, dismiss, joined, place_of, send_invitation }
+import ./helpers {
+  add_task, add_to_team, dismiss, joined, place_of, send_invitation, supervisor_of,
+}
 import ./main { play }
 
 with scenarios
@@ -82,7 +84,7 @@ test "she can't invite herself, a second supervisor, or her supervisor as her co
     if each(true, false) {
       send_invitation(maya, :supervisor, "sam")
     } else {
-      _ = add_to_team(maya, :supervisor, "sam", joined("sam", :supervisor))
+      _ = supervisor_of(maya)
     }
 
     expect send_invitation(maya, :coach, "maya") fails e and e.message.contains("your own")

@@ -2,8 +2,8 @@ import tasks
 import test_tabs { BrowserTab, css }
 import server/scenarios { TestClient, kill, start, wait }
 import ./helpers {
-  add_task, add_to_team, coached, dismiss, expect_top_line, joined, mark_and_share, next_visit,
-  on_shifts, plan_at, Scene, weekdays,
+  add_task, add_to_team, also_coach_leo, box_for, coached, dismiss, expect_top_line, joined,
+  mark_and_share, next_visit, on_shifts, plan_at, Scene, supervisor_of, ticked_tasks, weekdays,
 }
 import ./main { play }
 import ./task_list
@@ -46,9 +46,8 @@ test "a visit needs a time that's still to come where she works, and some of her
 test "a coach can't be in two places at once, even by sending both together" {
   play(() => {
     simulate(only: [], () => {
-      (Scene { maya, dana, id }, leo) = (coached(), joined("leo"))
-      _ = add_task(leo, "Till")
-      ids = [copy id, add_to_team(leo, :coach, "dana", dana)]
+      Scene { maya, dana, id } = coached()
+      ids = [copy id, also_coach_leo(dana).1]
       replies =
         tasks.map_index(2, i => dana.post_call(Server.visits.add(ids[i], plan_at(1, 10, 30 * i))))
       expect replies.count(reply => reply.status() == 200) == 1
@@ -76,8 +75,7 @@ test "a visit that's canceled or over can't be answered or changed" {
 test "only her coach plans her visits, and they're off when that coach goes" {
   play(() => {
     Scene { maya, dana, id } = coached()
-    (sam, noor) = (joined("sam", :supervisor), joined("noor", :coach))
-    _ = add_to_team(maya, :supervisor, "sam", sam)
+    (sam, noor) = (supervisor_of(maya), joined("noor", :coach))
     dana.send(Server.visits.add(id, plan_at(1, 10)))
     seen = Seen.of(next_visit(maya))
     expect dana.send(Server.visits.reply(seen, true)) fails e and e.kind is :forbidden
@@ -119,7 +117,7 @@ test "a coach plans a visit around the tasks that need one, and moves it when sh
     expect theirs.texts(css(".visit .badge")) == ["Asked for another time"]
     theirs.click("Change: Thursday, Mar 4 at 10:00 AM")
     theirs.type("Starts at", "14:00")
-    theirs.click(css("input[value='2']"))
+    theirs.click(box_for(2))
     theirs.click("Save changes")
 
     hers.visit("/check-in")
@@ -132,10 +130,9 @@ test "a coach plans a visit around the tasks that need one, and moves it when sh
 
 test "a coach's agenda is in order of time, and she sees a visit that's canceled" with test_tabs {
   play(() => {
-    (Scene { maya, dana, id }, leo) = (coached(), joined("leo"))
-    _ = add_task(leo, "Till")
+    Scene { maya, dana, id } = coached()
     for offset in [3, 0] { dana.send(Server.visits.add(id, plan_at(offset, 10))) }
-    dana.send(Server.visits.add(add_to_team(leo, :coach, "dana", dana), plan_at(2, 10)))
+    dana.send(Server.visits.add(also_coach_leo(dana).1, plan_at(2, 10)))
     mark_and_share(maya, 1, [0], :needed_help)
     wait(3h)
     tab = dana.open_tab("/agenda")
@@ -185,7 +182,7 @@ test "a task that she puts away while her coach is changing a visit doesn't stop
     Scene { maya, dana, id } = coached()
     dana.send(Server.visits.add(id, plan_at(2, 10)))
     tab = dana.open_tab("/employees/{id}/visits/1")
-    tab.click(css("input[value='2']"))
+    tab.click(box_for(2))
     tab.type("Minutes", "30")
     maya.send(Server.task_list.set_active(2, false))
     wait(4s)
@@ -200,7 +197,7 @@ test "her coach can take a task out of a visit after she has put it away" with t
     dana.send(Server.visits.add(id, plan_at(2, 10)))
     maya.send(Server.task_list.set_active(1, false))
     tab = dana.open_tab("/employees/{id}/visits/1")
-    tab.click(css("input[value='2']"))
+    tab.click(box_for(2))
     expect tab.count(css(".options input")) == 4
     tab.click("Till Put away")
     tab.click("Save changes")
@@ -230,7 +227,7 @@ test "either form saves just the tasks whose boxes are ticked" (is_new: Bool, st
       wait(4s)
     }
 
-    ticked = [1, 2, 3].filter(it => tab.count(box_for(it)) == 1 and tab.is_checked(box_for(it)))
+    ticked = ticked_tasks(tab)
     tab.click(if is_new { "Plan this visit" } else { "Save changes" })
     if ticked.is_empty() {
       expect tab.is_visible("Choose at least one task for the visit.")
@@ -240,8 +237,6 @@ test "either form saves just the tasks whose boxes are ticked" (is_new: Bool, st
     }
   })
 }
-
-fn box_for(number: Int) -> Text { css("input[type=checkbox][value='{number}']") }
 
 // ## Canceled visits
 
