@@ -1,7 +1,5 @@
-import test_tabs { BrowserTab, css, open_blank_tab, open_tab }
-import server/scenarios {
-  Checkpoint, Reply, TestClient, anonymous, as_user, becomes_true, checkpoint, last_as_reply, start,
-}
+import test_tabs { css, open_blank_tab, open_tab }
+import server/scenarios { Reply, anonymous, checkpoint, start }
 import ./helpers { joined, mailed_code, post_join, sign_in_by_form, signed_in, supervisor_of }
 import ./main { play }
 import ./reset

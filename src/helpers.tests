@@ -12,6 +12,7 @@ import ../share/schedules { Shift, UsualWeek }
 import ../share/support { Support }
 import ./account { Profile }
 import ./check_in { OwnEntry }
+import ./journal
 import ./offers
 import ./requests
 import ./sharing { CurrentCoach, Sharing }
@@ -171,6 +172,10 @@ pub fn entry_on(employee: TestClient, number: Int, offset: Int) -> OwnEntry {
   lines.first_where(line => line.task_number == number)?.entry else panic("it has no entry")
 }
 
+pub fn marks_by_day(employee: TestClient) -> List<(Date, Mark)> {
+  employee.send(Server.journal.rows()).map(it => (it.day, it.mark))
+}
+
 pub fn add_note(employee: TestClient, number: Int, offset: Int, note: Note) {
   _ = employee.send(Server.check_in.write_note(number, nth_day(offset), Edit.of("", note)))
 }
@@ -224,6 +229,12 @@ pub fn next_visit(employee: TestClient) -> Booking {
   copy employee.send(Server.visits.mine())[0].booking
 }
 
+pub fn cancel_visit(coach: TestClient, number: Int) {
+  visit = coach.send(Server.visits.agenda()).first_where(it => it.booking.number == number)
+    else panic("they planned it")
+  coach.send(Server.visits.cancel(Seen.of(visit.booking)))
+}
+
 // This is about her next visit.
 pub fn suggest(
   employee: TestClient,
@@ -253,6 +264,8 @@ pub fn her_request(employee: TestClient) -> Seen<Request> {
 }
 
 // ## On the page
+
+pub const chosen_marks = css("button[aria-pressed=true]")
 
 // A task's box, in the form for a visit or a request.
 pub fn box_for(number: Int) -> Text { css(".options input[type=checkbox][value='{number}']") }

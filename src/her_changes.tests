@@ -1,4 +1,4 @@
-import server/scenarios { TestClient, anonymous, as_user, checkpoint }
+import server/scenarios { TestClient, anonymous, checkpoint }
 import ./agreed
 import ./coaching
 import ./helpers {

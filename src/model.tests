@@ -1,7 +1,7 @@
 // Runs generated actions on the real server and on a plain model that's written from NOTES.md, and
 // compares what everyone sees after each. Unlike the request search, this notices a wrong reply.
 import calls { Edit, Seen }
-import server/scenarios { TestClient, anonymous, as_user, kill, start, wait }
+import server/scenarios { TestClient, kill, start, wait }
 import ../share/marks { Mark }
 import ../share/support { Support }
 import ./agreed

@@ -1,7 +1,7 @@
 import calls { Edit, Seen }
 import test_tabs { BrowserTab, css }
 import server/scenarios { TestClient, kill, start, wait }
-import ../share/schedules { Shift }
+import ../share/schedules
 import ./helpers {
   add_task, add_to_team, box_for, coached, dismiss, five_days, joined, mark_days, mayas_week,
   next_visit, nth_day, on_shifts, plan_at, Scene, set_profile, shift, supervisor_of, take_day_off,

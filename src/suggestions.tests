@@ -1,7 +1,7 @@
 import calls { Edit }
 import tasks
 import test_tabs { css }
-import server/scenarios { TestClient, kill, start, wait }
+import server/scenarios { kill, start, wait }
 import ./helpers {
   add_to_team, also_coach_leo, clock_at, coached, dismiss, expect_top_line, mark_and_share,
   next_visit, nth_day, on_shifts, plan_at, Scene, suggest, take_day_off, weekdays,

@@ -1,6 +1,6 @@
 import tasks
 import test_tabs { becomes_true, css, wait }
-import server/scenarios { TestClient }
+import server/scenarios
 import ../share/roles { Role }
 import ./helpers {
   add_task, add_to_team, dismiss, joined, place_of, send_invitation, supervisor_of,

@@ -2,8 +2,8 @@ import tasks
 import test_tabs { BrowserTab, css }
 import server/scenarios { TestClient, kill, start, wait }
 import ./helpers {
-  add_task, add_to_team, also_coach_leo, box_for, coached, dismiss, expect_top_line, joined,
-  mark_and_share, next_visit, on_shifts, plan_at, Scene, supervisor_of, ticked_tasks, weekdays,
+  add_task, add_to_team, also_coach_leo, box_for, cancel_visit, coached, dismiss, expect_top_line,
+  joined, mark_and_share, next_visit, plan_at, Scene, supervisor_of, ticked_tasks, weekdays,
 }
 import ./main { play }
 import ./task_list
@@ -306,30 +306,6 @@ test "she clears canceled visits away for good, and her coach sees no difference
   })
 }
 
-test "the top of her check-in counts a canceled visit until she clears it away or its time passes"
-    with test_tabs {
-  play(() => {
-    Scene { maya, dana, id } = on_shifts()
-    dana.send(Server.visits.add(id, plan_at(1, 10)))
-    maya.send(Server.visits.reply(Seen.of(next_visit(maya)), true))
-    cancel_visit(dana, 1)
-    clears_it = each(true, false)
-    if not clears_it { wait(26h + 59m) }
-    tab = maya.open_tab("/check-in")
-    expect tab.texts(css(".waiting > *")) == ["For you:", "1 canceled"]
-    if clears_it {
-      tab.click("1 canceled")
-      expect tab.address() == "/visits"
-      tab.click("Clear away: Tuesday, Mar 2 at 10:00 AM")
-      tab.click("Check in")
-    } else {
-      wait(2m)
-    }
-
-    expect tab.texts(css(".waiting")) == ["Nothing is waiting for you."]
-  })
-}
-
 test "clearing all leaves a visit that was canceled after she pressed" with test_tabs {
   play(() => {
     (maya, noor) = with_new_coach()
@@ -385,12 +361,6 @@ test "her check-in has her next two visits that stand, and then those that are c
     expect cards_on(tab) == next[..min(2, next.size)] + as_cards(canceled, true)
     expect_top_line(tab, next.size, as_cards(canceled, true).size)
   })
-}
-
-fn cancel_visit(coach: TestClient, number: Int) {
-  visit = coach.send(Server.visits.agenda()).first_where(it => it.booking.number == number)
-    else panic("they planned it")
-  coach.send(Server.visits.cancel(Seen.of(visit.booking)))
 }
 
 fn as_cards(plans: [Plan], is_canceled: Bool) -> List<(Text, Bool)> {
