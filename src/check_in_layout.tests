@@ -1,63 +1,21 @@
 // Measures her check-in in Chromium. A button that moved as she reached for it could save the wrong
 // mark.
-import calls { Seen }
+import calls
 import test_tabs { BoundingBox, BrowserTab, css }
 import server/scenarios { wait }
 import ../share/marks { Mark }
-import ./helpers {
-  add_task, add_to_team, ask_for_visit, coached, joined, mark_days, next_visit, plan_at, Scene,
-  set_profile,
-}
+import ./helpers { ask_for_visit, cancel_visit, coached, mark_days, plan_at, Scene, set_profile }
 import ./main { play }
 import ./requests
 import ./visits
 
 with scenarios
 
-// How far each mark's button is below the heading, which doesn't depend on scrolling.
-fn button_places(tab: BrowserTab) -> List<F64> {
-  top = tab.bounding_box(css("h1")).y
-  tab.bounding_boxes(css(".marks button")).map(it => it.y - top)
-}
-
-test "on a phone the cards are short, and no mark, share, offer or visit moves a button"
-    with test_tabs {
+test "on a phone the cards are short" with test_tabs {
   play(() => {
-    (maya, name) = (joined("maya"), "dana-with-a-name-that-is-too-long-for-one-line")
-    dana = joined(name, :coach)
-    id = add_to_team(maya, :coach, name, dana)
-    for task_name in ["Till", "Collect the carts from outside", "Mail"] {
-      _ = add_task(maya, task_name)
-    }
-
-    mark_days(maya, 1, [-4, -3, -2, -1])
-    tab = maya.open_tab("/check-in")
+    tab = coached().maya.open_tab("/check-in")
     tab.resize(each(320, 390), 700)
-    before = button_places(tab)
     expect tab.bounding_boxes(css(".cards > li"))[0].height < 170.0
-
-    tab.click("Till: Fine alone")
-    tab.click("Share: Till")
-    tab.click("Collect the carts from outside: Needed help")
-    dana.send(Server.requests.answer(id, ask_for_visit(maya, [1]), ""))
-    dana.send(Server.visits.add(id, plan_at(1, 10)))
-    wait(4s)
-    expect tab.count(css(".waiting a")) == 3 and button_places(tab) == before
-    for part in ["html", ".waiting", ".cards > li:nth-child(1)", ".cards > li:nth-child(2)"] {
-      expect not tab.overflows_horizontally(css(part))
-    }
-  })
-}
-
-test "on a tablet, a mark doesn't move the next task's buttons" with test_tabs {
-  play(() => {
-    Scene { maya, dana, .. } = coached()
-    set_profile(dana, name: "Dana Whitfield")
-    tab = maya.open_tab("/check-in")
-    tab.resize(each(1024, 960), 768)
-    before = button_places(tab)
-    tab.click("Till: Fine alone")
-    expect button_places(tab) == before
   })
 }
 
@@ -97,22 +55,31 @@ test "at any width and with any coach, no mark, share or change to the top line 
     with test_tabs {
   set_time_limit(5m)
   play(() => {
-    Scene { maya, dana, id } = coached()
-    name = each("Dana Whitfield", "Alexandra Montgomery-Hughes", "W".repeat(100))
+    task_names: [Str] = ["Till", "Collect the carts from outside", "Mail", "Bins"]
+    Scene { maya, dana, id } = coached(task_names)
+    name = each(
+      "Dana Whitfield",
+      "Alexandra Montgomery-Hughes",
+      "dana-with-a-name-that-is-too-long-for-one-line",
+      "W".repeat(100),
+    )
+
     set_profile(dana, name: name)
-    mark_days(maya, 1, [-4, -3, -2, -1])
     tab = maya.open_tab("/check-in")
     before = layouts_of(tab)
 
     tab.set_network(:offline)
-    for mark in Mark.all {
-      tab.click("{["Till", "Bins", "Mail"][Int(mark)]}: {mark.title}")
-    }
+    for mark in Mark.all { tab.click("{task_names[Int(mark)]}: {mark.title}") }
 
     wait(1s)
     expect_no_move(tab, before)
     tab.set_network(:ok)
     wait(10s)
+    expect_no_move(tab, before)
+
+    mark_days(maya, 1, [-4, -3, -2, -1])
+    wait(4s)
+    expect tab.count(css(".offer")) == 1
     expect_no_move(tab, before)
     for button in ["Share: Till", "Share this day with {name}"] {
       tab.click(button)
@@ -121,7 +88,10 @@ test "at any width and with any coach, no mark, share or change to the top line 
 
     dana.send(Server.requests.answer(id, ask_for_visit(maya, [1]), "See you soon"))
     for offset in [1, 3] { dana.send(Server.visits.add(id, plan_at(offset, 10))) }
-    dana.send(Server.visits.cancel(Seen.of(next_visit(maya))))
+    wait(4s)
+    expect tab.count(css(".waiting a")) == 3
+    expect_no_move(tab, before)
+    cancel_visit(dana, 1)
     wait(4s)
     expect tab.texts(css(".waiting a")) == ["1 offer", "1 visit", "1 answer", "1 canceled"]
     expect_no_move(tab, before)
