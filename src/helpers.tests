@@ -76,6 +76,9 @@ pub fn clock_at(hour: Int, minute: Int = 0) -> TimeOfDay {
   TimeOfDay.of(hour, minute, 0) else panic("that's a time")
 }
 
+// How long a scene `on_shifts` has to wait, from its start, for that day and hour by her clock.
+pub fn until_march(day: Int, hour: Int) -> Duration { 24h * (day - 1) + 1h * (hour - 8) }
+
 pub const weekdays: [Str] = [
   "Monday", "Tuesday", "Wednesday", "Thursday", "Friday", "Saturday", "Sunday",
 ]

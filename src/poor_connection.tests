@@ -4,7 +4,10 @@ import test_tabs { BrowserTab, css, role }
 import server/scenarios { TestClient, kill, start, wait }
 import ../share/marks { Mark }
 import ./check_in
-import ./helpers { add_task, chosen_marks, coached, entry_on, joined, mark_days, Scene }
+import ./coaching
+import ./helpers {
+  add_task, chosen_marks, coached, entry_on, five_days, joined, mark_days, on_shifts, Scene,
+}
 import ./main { play }
 
 with scenarios
@@ -131,5 +134,50 @@ test "if a long outage loses her last press, she's told, and can press it again"
 
       expect (series, todays_mark(maya)) == (series, series[2])
     }
+  })
+}
+
+// Each request takes three seconds. She doesn't wait for one before she presses the next.
+fn press_slowly(tab: BrowserTab, buttons: [Str]) {
+  for button in buttons {
+    tab.set_network(:late_request(3s))
+    tab.click(button)
+  }
+
+  wait(20s)
+}
+
+test "Share is refused if a mark that's on its way changes the entry first" with test_tabs {
+  play(() => {
+    Scene { maya, dana, id } = on_shifts()
+    mark_days(maya, 1, [0])
+    tab = maya.open_tab("/check-in")
+    press_slowly(tab, ["Till: Needed help", "Share: Till"])
+    entry = entry_on(maya, 1, 0)
+    expect entry.mark == :needed_help and not entry.is_shared
+    expect tab.has_text(role(:alert), "this has changed since you saw it")
+    expect dana.send(Server.coaching.shared_entries(id)).is_empty()
+
+    press_slowly(tab, ["Share: Till"])
+    expect dana.send(Server.coaching.shared_entries(id)).map(it => it.mark) == [Mark.needed_help]
+  })
+}
+
+test "a mark that she pressed with no connection is saved after she has left her check-in"
+    with test_tabs {
+  play(() => {
+    Scene { maya, .. } = on_shifts()
+    mark_days(maya, 1, five_days)
+    tab = maya.open_tab("/check-in")
+    tab.set_network(:offline)
+    tab.click("Till: Needed help")
+    tab.click("My tasks")
+    wait(3s)
+    tab.set_network(:ok)
+    wait(10s)
+    expect todays_mark(maya) == :needed_help and tab.address() == "/tasks"
+    expect tab.texts(css(".run"))[0] == "0 of 5 fine alone in a row"
+    expect not tab.is_visible("An offer is waiting")
+    expect tab.count(role(:alert)) == 0 and tab.count(css(".toast")) == 0
   })
 }

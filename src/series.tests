@@ -147,3 +147,21 @@ test "her yes to all doesn't confirm one that was moved while her screen showed 
     expect tab.has_text(css(".toast"), "Your yes left out 1 visit that had changed.")
   })
 }
+
+test "her yes to all isn't asked about a week that has become her day off" with test_tabs {
+  play(() => {
+    Scene { maya, dana, id } = on_shifts()
+    _ = dana.send(Server.series.add(id, plan_at(1, 10), 3))
+    take_day_off(maya, 8)
+    tab = maya.open_tab("/visits")
+    expect tab.is_visible("Do these 2 weekly visits work?")
+    expect tab.texts(css(".series li")) == [2, 16].map(day => "Tuesday, Mar {day} at 10:00 AM")
+    tab.click("Yes, all 2 work")
+    expect her_list(maya) == ["2 confirmed", "9 proposed", "16 confirmed"]
+    expect tab.count(css(".toast")) == 0
+    expect tab.texts(css(".visit:nth-child(2) .badge"))
+      == ["Needs another time", "Outside shift hours"]
+    tab.visit("/check-in")
+    expect tab.texts(css(".waiting > *")) == ["For you:", "1 visit"]
+  })
+}

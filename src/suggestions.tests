@@ -4,7 +4,7 @@ import test_tabs { css }
 import server/scenarios { kill, start, wait }
 import ./helpers {
   add_to_team, also_coach_leo, clock_at, coached, dismiss, expect_top_line, mark_and_share,
-  next_visit, nth_day, on_shifts, plan_at, Scene, suggest, take_day_off, weekdays,
+  next_visit, nth_day, on_shifts, plan_at, Scene, suggest, take_day_off, until_march, weekdays,
 }
 import ./main { play }
 import ./series
@@ -181,15 +181,12 @@ test "once she has asked for another time, her yes says that it keeps the planne
 const planned_time_passed = "The planned time has passed"
 const asked_badge = css(".cards .badge", text: "Asked for another time")
 
-// A scene `on_shifts` begins at 08:00 on March 1 by her clock.
-const until_noon_on_march_2 = 28h
-
 test "her suggestion outlasts the planned time, and her coach can still take it" with test_tabs {
   play(() => {
     Scene { maya, dana, id } = with_suggestion()
     seen = Seen.of(next_visit(maya))
     is_told_at_once = dana.open_tab("/employees").is_visible(asked_badge)
-    wait(until_noon_on_march_2)
+    wait(until_march(2, 12))
     if each(false, true) {
       kill()
       start([])
@@ -219,7 +216,7 @@ test "she can still change her suggestion, and her coach can move the visit to a
     with test_tabs {
   play(() => {
     Scene { maya, dana, .. } = with_suggestion()
-    wait(until_noon_on_march_2)
+    wait(until_march(2, 12))
     hers = maya.open_tab("/visits")
     hers.click("Change my suggestion: Tuesday, Mar 2 at 10:00 AM")
     hers.type("Starts at", "09:00")
@@ -249,7 +246,7 @@ test "it never hides her next visits, and is over once the suggested start has p
     for offset in [8, 10] { dana.send(Server.visits.add(id, plan_at(offset, 10))) }
     mark_and_share(maya, 1, [0], :needed_help)
     later: List<Text> = ["Tuesday, March 9, 2027", "Thursday, March 11, 2027"]
-    wait(until_noon_on_march_2)
+    wait(until_march(2, 12))
     hers = maya.open_tab("/check-in")
     expect hers.texts(css(".visit h3")) == later and hers.texts(css(".waiting a")) == ["2 visits"]
     hers.click("2 visits")
@@ -278,7 +275,7 @@ test "past its planned time, a visit can't be canceled or replied to, even in a 
     Scene { maya, dana, id } = on_shifts()
     _ = dana.send(Server.series.add(id, plan_at(1, 10), 2))
     suggest(maya, 3, 11)
-    wait(until_noon_on_march_2)
+    wait(until_march(2, 12))
     take_day_off(maya, 1)
     before = maya.send(Server.visits.mine())
     seen = Seen.of(next_visit(maya))
@@ -302,7 +299,7 @@ test "past its planned time, a visit is over if she takes her time out, or her c
     with test_tabs {
   play(() => {
     Scene { maya, dana, .. } = with_suggestion()
-    wait(until_noon_on_march_2)
+    wait(until_march(2, 12))
     hers = maya.open_tab("/visits")
     if each(true, false) {
       hers.click("Change my suggestion: Tuesday, Mar 2 at 10:00 AM")

@@ -1,7 +1,12 @@
+import calls { Seen }
 import test_tabs { css }
-import server/scenarios { anonymous }
-import ./helpers { add_task, joined }
+import server/scenarios { anonymous, wait }
+import ./helpers {
+  add_task, ask_for_visit, five_days, joined, mark_days, next_visit, on_shifts, plan_at, Scene,
+}
 import ./main { play }
+import ./visit_plan { Plan }
+import ./visits
 
 with scenarios
 
@@ -77,5 +82,30 @@ test "she puts her tasks in the order of her shift, and the check-in follows it"
     _ = add_task(maya, "Carts")
     tab.visit("/check-in")
     expect tab.texts(css(".cards h2")) == ["Mail", "Bins", "Till", "Carts"]
+  })
+}
+
+test "an offer, a visit and a request follow a task that she renames and then puts away"
+    with test_tabs {
+  play(() => {
+    Scene { maya, dana, id } = on_shifts()
+    mark_days(maya, 2, five_days)
+    dana.send(Server.visits.add(id, Plan { ..plan_at(1, 10), task_numbers: [2] }))
+    maya.send(Server.visits.reply(Seen.of(next_visit(maya)), true))
+    _ = ask_for_visit(maya, [2], "")
+    was = Details { name: "Bins", helps: "" }
+    _ = maya.send(Server.task_list.describe(2, Edit.of(was, Details { ..was, name: "Recycling" })))
+    (hers, theirs) = (maya.open_tab("/check-in"), dana.open_tab("/employees/{id}"))
+    visit: List<Text> = ["Confirmed", "10:00 AM to 11:00 AM", "Recycling"]
+    expect hers.texts(css(".offer h2")) == ["Less support for Recycling?"]
+    expect theirs.texts(css(".request p")) == ["Recycling"]
+    expect theirs.texts(css(".visit :is(.badge, p)")) == visit
+
+    maya.send(Server.task_list.set_active(2, false))
+    wait(4s)
+    expect hers.count(css(".offer")) == 0
+    expect theirs.texts(css(".request p"))
+      == ["They have since put away the tasks that they chose."]
+    expect theirs.texts(css(".visit :is(.badge, p)")) == visit
   })
 }
