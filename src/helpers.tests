@@ -17,7 +17,7 @@ import ./offers
 import ./requests
 import ./sharing { CurrentCoach, Sharing }
 import ./shifts
-import ./state { DayEnd, Note }
+import ./state { DayEnd, Note, Person, State, Task, Team }
 import ./suggestions
 import ./task_list { Details }
 import ./team { Place }
@@ -61,6 +61,22 @@ pub fn supervisor_of(
   supervisor = joined(name, :supervisor, time_zone: time_zone)
   _ = add_to_team(employee, :supervisor, name, supervisor)
   supervisor
+}
+
+// Dana coaches Maya and Leo, who each have one task. This is for a test that calls the
+// mutations itself, with no server.
+pub fn small_state() -> State {
+  var db = State {}
+  for (name, role) in [("maya", Role.employee), ("leo", Role.employee), ("dana", Role.coach)] {
+    db.people.insert(name, Person { name, email: "{name}@example.com", role, time_zone: "UTC" })
+  }
+
+  for name in ["maya", "leo"] {
+    db.teams.insert(name, Team { coach: :joined("dana"), coach_term: 2 })
+    db.tasks.insert((name, 1), Task { name: "Till", helps: "", support: :nearby })
+  }
+
+  db
 }
 
 // ## Days and times

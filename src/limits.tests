@@ -6,15 +6,14 @@ import test_tabs { css }
 import server/backend { User }
 import server/private_rows { Private }
 import server/scenarios
-import ../share/roles { Role }
 import ./check_in
-import ./helpers { joined, nth_day, plan_at }
+import ./helpers { joined, nth_day, plan_at, small_state }
 import ./main { play }
 import ./offers
 import ./series
 import ./sharing { Sharing }
 import ./shifts
-import ./state { Entry, Person, State, Task, Team, Visit }
+import ./state { Entry, State, Task, Visit }
 import ./task_list { Details }
 import ./visit_plan
 import ./visits
@@ -22,21 +21,6 @@ import ./visits
 fn user(id: Str) -> User { backend.fake_user(id) }
 
 fn now() -> backend.Now { backend.Now(nth_day(0).start_of_day()) }
-
-// Dana coaches Maya and Leo, who each have one task.
-fn small_state() -> State {
-  var db = State {}
-  for (name, role) in [("maya", Role.employee), ("leo", Role.employee), ("dana", Role.coach)] {
-    db.people.insert(name, Person { name, email: "{name}@example.com", role, time_zone: "UTC" })
-  }
-
-  for name in ["maya", "leo"] {
-    db.teams.insert(name, Team { coach: :joined("dana"), coach_term: 2 })
-    db.tasks.insert((name, 1), Task { name: "Till", helps: "", support: :nearby })
-  }
-
-  db
-}
 
 // Her new tasks are put away.
 fn fill_tasks(edit db: State, count: Int) {
