@@ -153,7 +153,7 @@ pub fn suggest(
 pub fn clear_away(it: Trial, numbers: List<Int>) -> ProofOnly<Bool> fails nothing {
   claim result
 
-  it.ignores_entries((edit db) => visits.clear_away(it.user, edit db, numbers))
+  it.ignores_entries((edit db) => visits.clear_away(it.user, edit db, it.now, numbers))
 }
 
 pub fn ask(it: Trial, coach: Seen<CurrentCoach>, chosen: List<Int>, words: Words) -> ProofOnly<Bool>

@@ -129,7 +129,7 @@ test "a coach may plan 2,000 visits for her, counting from when they joined" {
   plan(edit db, "maya", 10)
 
   // If this made room, the coach could tell that she had done it.
-  visits.clear_away(user("maya"), edit db, [2_002])
+  visits.clear_away(user("maya"), edit db, now(), [2_002])
   expect plan(edit db, "maya", 12) fails calls.CallError(e) and e.message.contains("2,000 visits")
   plan(edit db, "leo", 12)
 }
@@ -188,7 +188,7 @@ test "at or over every limit, whatever adds nothing still works" {
   _ = visits.change(dana, edit db, now(), "maya", number, Edit.of(plan_at(1, 10), plan_at(1, 11)))
   visits.reply(maya, edit db, now(), Seen.of(visits.mine(maya, db, now())[0].booking), true)
   visits.cancel(dana, edit db, now(), Seen.of(visits.mine(maya, db, now())[0].booking))
-  visits.clear_away(maya, edit db, [number])
+  visits.clear_away(maya, edit db, now(), [number])
   write(edit db, "maya", -1, "Very quiet", "")
   check_in.clear(maya, edit db, Seen.of(latest_entry(db)))
 }

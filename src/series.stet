@@ -90,7 +90,7 @@ fn in_words(day: Date) -> Text { "{time.month_names[day.month - 1]} {day.day}, {
 export mutation cancel_from(user: User, edit db: State, now: Now, seen: Seen<Booking>) {
   Booking { employee_id, number, .. } = seen.value
   coach = access.as_coach(db, user, employee_id)
-  first = visits.open_to_cancel(db, coach, now, seen)
+  first = visits.open_to_coach(db, coach, now, seen, :coach_cancels)
   canceled = with_later_canceled(coach.visits(db), number, first)
   prove every it in canceled {
     access.saved_visit(db, employee_id, it.0) is some(was)
@@ -168,11 +168,9 @@ fn agreed_to(
 
   hers
     .filter(((number, saved)) => {
-      saved.status is :proposed | :changed
-        and term == saved.term
-        and saved.plan.end() > clock
-        and seen.has(Booking(her_id, number, saved))
-        and saved.plan.fits(schedule)
+      if not (saved.status is :proposed | :changed and term == saved.term) { return false }
+      booking = Booking(her_id, number, saved)
+      booking.stage(clock).allows(:she_replies) and seen.has(booking) and saved.plan.fits(schedule)
     })
     .map(it => (it.0, confirmed(it.1)))
 }

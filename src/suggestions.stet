@@ -19,7 +19,7 @@ export mutation make(
   words: Words,
 ) {
   me = access.as_employee(db, user)
-  saved = visits.open_to_reply(db, me, now, seen)
+  saved = visits.open_to_her(db, me, now, seen, :she_suggests)
   slot: Slot? = match (day, starts) {
     (some(its_day), some(its_start)) => Slot { day: its_day, starts: its_start }
     (none, none) => none
@@ -50,7 +50,7 @@ export mutation make(
 export mutation accept(user: User, edit db: State, now: Now, seen: Seen<Booking>) {
   Booking { employee_id, number, .. } = seen.value
   coach = access.as_coach(db, user, employee_id)
-  saved = visits.open_to_coach(db, coach, now, seen)
+  saved = visits.open_to_coach(db, coach, now, seen, :coach_takes_suggestion)
   slot = saved.suggestion?.slot else fail calls.invalid("No time is suggested for that visit.")
   plan = saved.plan.moved_to(slot)
   visits.check_plan(db, coach, plan, now, saved.plan.task_numbers)

@@ -136,7 +136,7 @@ fn outcome(before: State, clock: Moment, call: Call, is_stale: Bool) -> Text {
     match call {
       :reply => visits.reply(maya, edit db, now, seen, true)
       :suggest => suggestions.make(maya, edit db, now, seen, nth_day(8), clock_at(10), "")
-      :clear_away => visits.clear_away(maya, edit db, [1])
+      :clear_away => visits.clear_away(maya, edit db, now, [1])
       :change => _ = visits.change(dana, edit db, now, "maya", 1, moving)
       :take_suggestion => suggestions.accept(dana, edit db, now, seen)
       :cancel => visits.cancel(dana, edit db, now, seen)

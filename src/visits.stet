@@ -1,9 +1,11 @@
 // Visits. Her coach plans them around tasks, and she says whether the time suits her.
+// share/visit_stages.stet says what each of them may do, and until when.
 import calls { Edit, Seen }
 import time { Date, TimeOfDay }
 import server/backend { Now, User }
 import server/private_rows { Private }
 import ../share/schedules { Schedule }
+import ../share/visit_stages { Action, Stage }
 import ./access { Coach, Employee }
 import ./limits
 import ./requests
@@ -20,6 +22,7 @@ pub data Booking {
   suggestion: Suggestion?,
 }
 
+// The page finds its stage from its status, `is_past_planned_time` and `is_over`.
 pub data ShownVisit {
   booking: Booking,
   employee_name: Text,
@@ -34,6 +37,11 @@ pub fn Booking.new(employee_id: Str, number: Int, saved: Visit) -> Booking {
   Booking { employee_id, number, plan, status, series, suggestion }
 }
 
+pub fn Booking.stage(self, clock: Moment) -> Stage {
+  suggested_start = @suggestion?.slot.map(it => it.day.at(it.starts))
+  visit_stages.stage_at(clock, @status == :canceled, @plan.end(), suggested_start)
+}
+
 fn shown(
   booking: Booking,
   employee_name: Str,
@@ -41,37 +49,34 @@ fn shown(
   clock: Moment,
   schedule: Schedule,
 ) -> ShownVisit {
-  is_past_planned_time = booking.plan.end() <= clock
-  is_outside_shifts =
-    not (is_past_planned_time or booking.status == :canceled or booking.plan.fits(schedule))
-  is_over = has_ended(booking.plan, booking.suggestion, clock)
+  stage = booking.stage(clock)
+  is_outside_shifts = stage is :planned and not booking.plan.fits(schedule)
   ShownVisit {
     booking,
     employee_name,
     task_names,
-    is_past_planned_time,
-    is_over,
+    is_past_planned_time: stage.is_past_planned_time,
+    is_over: stage.is_over,
     is_outside_shifts,
   }
 }
 
-// A visit outlasts its planned time while the start that she has suggested is still to come.
-fn has_ended(plan: Plan, suggestion: Suggestion?, clock: Moment) -> Bool {
-  if suggestion?.slot is some(slot) and plan.moved_to(slot).start() >= clock { return false }
-  plan.end() <= clock
+fn check_allows(stage: Stage, action: Action) {
+  if not stage.allows(action) { fail calls.invalid(why_not(stage, action)) }
 }
 
-fn check_is_open(saved: Visit, clock: Moment) {
-  if saved.status == :canceled { fail calls.invalid("That visit has been canceled.") }
-  if has_ended(saved.plan, saved.suggestion, clock) {
-    fail calls.invalid("That visit is already over.")
-  }
+table why_not(stage: Stage, action: Action) -> Str {
+  _                               | :she_clears_away => "That visit hasn't been canceled, so it can't be cleared away."
+  :canceled or :canceled_and_over | _                => "That visit has been canceled."
+  :over                           | _                => "That visit is already over."
+  _                               | _                => "The planned time has passed, so that visit can only be moved."
 }
 
-fn check_planned_time(plan: Plan, clock: Moment) {
-  if plan.end() <= clock {
-    fail calls.invalid("The planned time has passed, so that visit can only be moved.")
-  }
+// If the visit is canceled or over, that's the reason to give, whatever the screen showed.
+fn check_press(seen: Seen<Booking>, current: Booking, clock: Moment, action: Action) {
+  stage = current.stage(clock)
+  if stage.is_open { seen.check_unchanged(current) }
+  check_allows(stage, action)
 }
 
 // ## Her coach's side
@@ -128,10 +133,13 @@ export mutation change(
 ) -> Plan {
   coach = access.as_coach(db, user, employee_id)
   saved = coach.visit(db, number)
-  clock = coach.employee_clock(db, now)
-  check_is_open(saved, clock)
+  stage = Booking(employee_id, number, saved).stage(coach.employee_clock(db, now))
+  check_allows(stage, :coach_changes)
   plan = edited.over(saved.plan)
-  if plan == saved.plan and plan.end() > clock { return plan }
+
+  // Saving it untouched keeps her reply. But one that's to be moved can't stay where it is, so that
+  // goes on to be refused for its time.
+  if plan == saved.plan and stage is :planned { return plan }
 
   check_plan(db, coach, plan, now, saved.plan.task_numbers)
   check_is_free(db, user, employee_id, number, plan)
@@ -145,30 +153,27 @@ export mutation change(
   plan
 }
 
-// The visit stays on her list, marked as canceled, so that it doesn't vanish without a word.
 export mutation cancel(user: User, edit db: State, now: Now, seen: Seen<Booking>) {
   Booking { employee_id, number, .. } = seen.value
-  saved = open_to_cancel(db, access.as_coach(db, user, employee_id), now, seen)
+  saved = open_to_coach(db, access.as_coach(db, user, employee_id), now, seen, :coach_cancels)
   db.visits.put((employee_id, number), Private(employee_id, called_off(saved)))
 }
 
 pub fn called_off(saved: Visit) -> Visit { Visit { ..saved, status: :canceled, suggestion: none } }
 
-// The visit that they saw, so long as it's unchanged, and isn't canceled or over.
-pub fn open_to_coach(db: State, coach: Coach, now: Moment, seen: Seen<Booking>) -> Visit {
+// The visit that they saw, so long as it's unchanged, and its stage allows that action.
+pub fn open_to_coach(
+  db: State,
+  coach: Coach,
+  now: Moment,
+  seen: Seen<Booking>,
+  action: Action,
+) -> Visit {
   proved require coach.holds_seat(db)
 
   saved = coach.visit(db, seen.value.number)
-  check_is_open(saved, coach.employee_clock(db, now))
-  seen.check_unchanged(Booking(coach.employee_id, seen.value.number, saved))
-  saved
-}
-
-pub fn open_to_cancel(db: State, coach: Coach, now: Moment, seen: Seen<Booking>) -> Visit {
-  proved require coach.holds_seat(db)
-
-  saved = open_to_coach(db, coach, now, seen)
-  check_planned_time(saved.plan, coach.employee_clock(db, now))
+  current = Booking(coach.employee_id, seen.value.number, saved)
+  check_press(seen, current, coach.employee_clock(db, now), action)
   saved
 }
 
@@ -223,9 +228,9 @@ pub fn check_is_free(db: State, user: User, employee_id: Str, number: Int, plan:
 // Her visits that aren't over, soonest first, apart from those that she has cleared away.
 fn to_come(db: State, me: Employee, clock: Moment) -> List<Booking> {
   me.visits(db)
-    .map(((number, saved)) => Booking(me.id, number, as_it_stands(db, me, saved)))
+    .map(((number, saved)) => her_booking(db, me, number, saved))
     .filter(
-      it => not has_ended(it.plan, it.suggestion, clock)
+      it => not it.stage(clock).is_over
         and not (it.status == :canceled and me.has_cleared(db, it.number))
     )
     .sorted_by(it => it.plan.start())
@@ -279,7 +284,7 @@ fn next_two(db: State, me: Employee, clock: Moment) -> List<Booking> {
     }
   }
 
-  all = to_come(db, me, clock).filter(it => it.status != :canceled and it.plan.end() > clock)
+  all = to_come(db, me, clock).filter(it => it.stage(clock) is :planned)
   prove every it in all { standing(db, me.id, clock, it.number) == it.plan }
   prove every number: Int {
     if standing(db, me.id, clock, number) is not none {
@@ -305,8 +310,7 @@ spec fn standing(db: State, employee_id: Str, clock: Moment, number: Int) -> Pla
 
 export mutation reply(user: User, edit db: State, now: Now, seen: Seen<Booking>, suits_her: Bool) {
   me = access.as_employee(db, user)
-  saved = open_to_reply(db, me, now, seen)
-  check_planned_time(saved.plan, me.clock(now))
+  saved = open_to_her(db, me, now, seen, :she_replies)
   if suits_her and not saved.plan.fits(me.schedule(db)) {
     fail calls.invalid("That visit is outside your shift hours, so you can't say yes to it.")
   }
@@ -316,27 +320,31 @@ export mutation reply(user: User, edit db: State, now: Now, seen: Seen<Booking>,
   db.visits.put((me.id, seen.value.number), Private(me.id, replied))
 }
 
-// The visit that she saw, so long as it's unchanged, and isn't canceled or over.
-pub fn open_to_reply(db: State, me: Employee, now: Moment, seen: Seen<Booking>) -> Visit {
+// The visit that she saw, so long as it's unchanged, and its stage allows that action.
+pub fn open_to_her(
+  db: State,
+  me: Employee,
+  now: Moment,
+  seen: Seen<Booking>,
+  action: Action,
+) -> Visit {
   saved = me.visit(db, seen.value.number)
-  check_is_open(as_it_stands(db, me, saved), me.clock(now))
-  seen.check_unchanged(Booking(me.id, seen.value.number, saved))
+  check_press(seen, her_booking(db, me, seen.value.number, saved), me.clock(now), action)
   saved
 }
 
 // Her screen names each one, so that "all" can't take a cancellation that she hasn't seen.
-export mutation clear_away(user: User, edit db: State, numbers: List<Int>) {
+export mutation clear_away(user: User, edit db: State, now: Now, numbers: List<Int>) {
   me = access.as_employee(db, user)
+  clock = me.clock(now)
   for number in numbers {
-    if as_it_stands(db, me, me.visit(db, number)).status != :canceled {
-      fail calls.invalid("That visit hasn't been canceled, so it can't be cleared away.")
-    }
-
+    check_allows(her_booking(db, me, number, me.visit(db, number)).stage(clock), :she_clears_away)
     db.cleared_visits.put((me.id, number), ())
   }
 }
 
-// A coach who is no longer on her team won't be coming.
-fn as_it_stands(db: State, me: Employee, saved: Visit) -> Visit {
-  if me.team(db).current_term() == saved.term { saved } else { called_off(saved) }
+// A coach who is no longer on her team won't be coming, so to her their visits are canceled.
+fn her_booking(db: State, me: Employee, number: Int, saved: Visit) -> Booking {
+  if me.team(db).current_term() == saved.term { return Booking(me.id, number, saved) }
+  Booking(me.id, number, called_off(saved))
 }
