@@ -14,6 +14,7 @@ import ./need_parts { DayStrip, NeedBadge, StripLegend }
 import ./request_cards { ClientRequest }
 import ./shift_parts { ShiftsCard }
 import ./support_parts { Reviewed, SupportLevel, WhatHelps }
+import ./visit_card { stage_of }
 import ./visits_screens { CoachVisits }
 
 view ClientScreen(id: Text) at "/employees/{id}" in Shell {
@@ -21,7 +22,7 @@ view ClientScreen(id: Text) at "/employees/{id}" in Shell {
   live entries = await Server.coaching.shared_entries(id)
   live schedule = await Server.shifts.of_client(id)
   live agenda = await Server.visits.agenda()
-  live coming = @agenda.filter(it => it.booking.employee_id == id and not it.is_over)
+  live coming = @agenda.filter(it => it.booking.employee_id == id and not stage_of(it).is_over)
 
   <title>{@client.name}</title>
   <BackLink href="/employees" label="Everyone you support"/>

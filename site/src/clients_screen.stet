@@ -9,6 +9,7 @@ import ./layout { Shell }
 import ./membership { Invitations, NoTeamsYet }
 import ./need_parts { NeedBadge }
 import ./request_cards { ClientRequest }
+import ./visit_card { stage_of }
 
 view ClientsScreen() at "/employees" in Shell {
   live clients = await Server.coaching.clients()
@@ -17,8 +18,8 @@ view ClientsScreen() at "/employees" in Shell {
 
   // One whose planned time has passed goes last, so that it can't hide a task's next visit.
   live coming = @agenda
-    .filter(it => not it.is_over and it.booking.status is not :canceled)
-    .sorted_by(it => it.is_past_planned_time)
+    .filter(it => stage_of(it).is_open)
+    .sorted_by(it => stage_of(it) is :to_be_moved)
     .map(it => it.booking)
 
   <title>"Employees"</title>

@@ -1,13 +1,14 @@
 // What she can add once she has asked for another time.
 import calls
 import time { Date }
+import ../../share/visit_stages { Stage }
 import ../../src/shifts
 import ../../src/suggestions
 import ../../src/visits { Booking }
 import ./layout { Field }
 import ./shift_parts { ShiftsOnDay }
 
-pub view SuggestionForm(booking: Booking, is_past_planned_time: Bool, on.close) {
+pub view SuggestionForm(booking: Booking, stage: Stage, on.close) {
   live decision = calls.deciding_on(booking)
   live own = Server.shifts.mine()
   live slot = booking.suggestion?.slot
@@ -22,7 +23,7 @@ pub view SuggestionForm(booking: Booking, is_past_planned_time: Bool, on.close) 
     }
   >
     <p class="small-print">
-      if is_past_planned_time {
+      if stage is :to_be_moved {
         "If you take out the day and the start, this visit will be over."
       } else {
         "If you like, suggest a day and a start, add a few words, or both."

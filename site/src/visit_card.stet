@@ -4,6 +4,7 @@ import icons { Icon }
 import locale
 import time { Date, TimeOfDay }
 import widgets/dialog
+import ../../share/visit_stages { Stage }
 import ../../src/series
 import ../../src/suggestions
 import ../../src/visit_plan { Status, Suggestion }
@@ -33,6 +34,11 @@ table tone(status: Status) -> Literal {
   :proposed or :canceled         => ""
 }
 
+pub fn stage_of(visit: ShownVisit) -> Stage {
+  is_canceled = visit.booking.status is :canceled
+  visit_stages.stage_from(is_canceled, visit.is_past_planned_time, visit.is_over)
+}
+
 pub fn when(visit: ShownVisit) -> Text {
   day_and_time(visit.booking.plan.day, visit.booking.plan.starts)
 }
@@ -41,6 +47,7 @@ fn day_and_time(day: Date, starts: TimeOfDay) -> Text { "{long_day(day)} at {loc
 
 pub view EmployeeVisit(visit: ShownVisit) {
   live status = visit.booking.status
+  live stage = stage_of(visit)
   live decision = calls.deciding_on(visit.booking)
   var is_suggesting = false
 
@@ -50,18 +57,15 @@ pub view EmployeeVisit(visit: ShownVisit) {
     </div>
     <VisitFacts visit={visit}/>
     if visit.booking.suggestion is some(suggestion) { <Suggested suggestion={suggestion}/> }
-    if @status is :canceled {
+    if @stage.allows(:she_clears_away) {
       <ClearAwayButton number={visit.booking.number} subject={when(visit)}/>
     } else if @status is :other_time_wanted and @is_suggesting {
-      <SuggestionForm
-        booking={visit.booking}
-        is_past_planned_time={visit.is_past_planned_time}
-        on.close={@is_suggesting = false}
-      />
+      <SuggestionForm booking={visit.booking} stage={@stage} on.close={@is_suggesting = false}/>
     } else {
       <div class="row">
-        if @status is not :confirmed
-            and not (visit.is_outside_shifts or visit.is_past_planned_time) {
+        if @stage.allows(:she_replies)
+            and @status is not :confirmed
+            and not visit.is_outside_shifts {
           yes = if @status is :other_time_wanted { "Keep the planned time" } else { "That works" }
           <button
             aria-label="{yes}: {when(visit)}"
@@ -125,6 +129,7 @@ pub view ClearAllButton(numbers: List<Int>) {
 
 pub view CoachVisit(visit: ShownVisit, has_later_weeks: Bool) {
   live booking = visit.booking
+  live stage = stage_of(visit)
   live decision = calls.deciding_on(@booking)
 
   fn cancel() {
@@ -148,9 +153,9 @@ pub view CoachVisit(visit: ShownVisit, has_later_weeks: Bool) {
     </div>
     <VisitFacts visit={visit}/>
     if @booking.suggestion is some(suggestion) { <Suggested suggestion={suggestion}/> }
-    if @booking.status is not :canceled and not visit.is_over {
+    if @stage.allows(:coach_changes) {
       <div class="row">
-        if @booking.suggestion?.slot is some(slot) {
+        if @stage.allows(:coach_takes_suggestion) and @booking.suggestion?.slot is some(slot) {
           <button
             class="small"
             aria-label="Take this time: {day_and_time(slot.day, slot.starts)}"
@@ -166,19 +171,19 @@ pub view CoachVisit(visit: ShownVisit, has_later_weeks: Bool) {
         >
           "Change"
         </a>
-        if not visit.is_past_planned_time {
+        if @stage.allows(:coach_cancels) {
           <button class="small ghost" aria-label="Cancel: {when(visit)}" on.click={await cancel()}>
             "Cancel"
           </button>
-        }
-        if has_later_weeks and not visit.is_past_planned_time {
-          <button
-            class="small ghost"
-            aria-label="Cancel with later weeks: {when(visit)}"
-            on.click={await cancel_with_later()}
-          >
-            "Cancel with later weeks"
-          </button>
+          if has_later_weeks {
+            <button
+              class="small ghost"
+              aria-label="Cancel with later weeks: {when(visit)}"
+              on.click={await cancel_with_later()}
+            >
+              "Cancel with later weeks"
+            </button>
+          }
         }
       </div>
     }
@@ -202,7 +207,7 @@ view VisitFacts(visit: ShownVisit) {
   if visit.is_outside_shifts {
     <div><span class="badge warning outside">"Outside shift hours"</span></div>
   }
-  if visit.is_past_planned_time and not visit.is_over {
+  if stage_of(visit) is :to_be_moved {
     <div><span class="badge warning">"The planned time has passed"</span></div>
   }
   <div class="facts">

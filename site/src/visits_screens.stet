@@ -7,7 +7,7 @@ import ../../src/visits { ShownVisit }
 import ./layout { Shell }
 import ./request_cards { OwnRequest }
 import ./series_cards { SeriesCards }
-import ./visit_card { ClearAllButton, CoachVisit, EmployeeVisit }
+import ./visit_card { ClearAllButton, CoachVisit, EmployeeVisit, stage_of }
 
 view MyVisitsScreen() at "/visits" in Shell {
   live coming = await Server.visits.mine()
@@ -15,7 +15,8 @@ view MyVisitsScreen() at "/visits" in Shell {
   live coach = await Server.sharing.my_coach()
   live tasks = await Server.task_list.all()
   live has_open_request = @request is some(asked) and asked.answer is none
-  live canceled = @coming.filter(it => it.booking.status is :canceled).map(it => it.booking.number)
+  live canceled =
+    @coming.filter(it => stage_of(it).allows(:she_clears_away)).map(it => it.booking.number)
 
   <title>"Visits"</title>
   <header>
@@ -41,8 +42,8 @@ view MyVisitsScreen() at "/visits" in Shell {
 
 view AgendaScreen() at "/agenda" in Shell {
   live agenda = await Server.visits.agenda()
-  live coming = @agenda.filter(it => not it.is_over)
-  live earlier = @agenda.filter(it => it.is_over and it.booking.status is not :canceled)
+  live coming = @agenda.filter(it => not stage_of(it).is_over)
+  live earlier = @agenda.filter(it => stage_of(it) is :over)
 
   <title>"Visits"</title>
   <hgroup>
@@ -72,8 +73,9 @@ pub view CoachVisits(visits: List<ShownVisit>) {
 // By employee and series. `visits` are soonest first, unless they're all over.
 fn last_start_of_each_series(visits: [ShownVisit]) -> Map<(Text, Int?), Moment> {
   var starts = Map<(Text, Int?), Moment>()
-  for ShownVisit { booking, is_over, .. } in visits {
-    if is_over or booking.series is none or booking.status is :canceled { continue }
+  for visit in visits {
+    booking = visit.booking
+    if booking.series is none or not stage_of(visit).is_open { continue }
     starts[(booking.employee_id, booking.series)] = booking.plan.day.at(booking.plan.starts)
   }
 
