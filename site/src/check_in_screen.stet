@@ -3,15 +3,16 @@ import icons { Icon }
 import locale
 import router
 import time { Date }
-import ../../src/check_in { CheckIn, Line, WeekDay }
+import ../../src/check_in { CheckIn, WeekDay }
 import ../../src/offers
 import ../../src/requests
 import ../../src/sharing { CurrentCoach }
 import ../../src/visits { ComingUp }
-import ./check_in_line { CheckInLine, OpenNote }
+import ./check_in_line { CheckInLine }
 import ./dates { long_day }
 import ./layout { Shell }
 import ./offer_card { OfferCard }
+import ./open_notes { OpenNotes }
 import ./sharing_parts { ShareButton }
 import ./visit_card { BriefCanceledVisit, ClearAllButton, EmployeeVisit }
 import ./waiting_line { WaitingLine }
@@ -22,7 +23,7 @@ view CheckInScreen(day: Date? = none) at "/check-in" in Shell {
   live coach = await Server.sharing.my_coach()
   live coming = await Server.visits.coming_up()
   live request = await Server.requests.mine()
-  var open_notes: List<OpenNote> = []
+  var open_notes = OpenNotes()
 
   <title>"Check in"</title>
   <hgroup>
@@ -61,17 +62,7 @@ view CheckInScreen(day: Date? = none) at "/check-in" in Shell {
   }
 }
 
-// A task that's put away has no line on a new day, but needs one for as long as its note is open.
-fn with_open_notes(take lines: List<Line>, open_notes: [OpenNote]) -> List<Line> {
-  for OpenNote { task_name, entry } in open_notes {
-    if lines.any(it => it.task_number == entry.task_number) { continue }
-    lines.push(Line { task_number: entry.task_number, task_name, entry: none })
-  }
-
-  lines
-}
-
-view DayToMark(shown: CheckIn, coach: CurrentCoach?, edit open_notes: List<OpenNote>) {
+view DayToMark(shown: CheckIn, coach: CurrentCoach?, edit open_notes: OpenNotes) {
   live entries = shown.lines.filter_map(line => line.entry)
 
   <div class="stack">
@@ -83,7 +74,7 @@ view DayToMark(shown: CheckIn, coach: CurrentCoach?, edit open_notes: List<OpenN
       </p>
     }
     <ul class="cards">
-      for line in with_open_notes(shown.lines, @open_notes) {
+      for line in @open_notes.added_to(shown.lines) {
         <CheckInLine
           day={shown.day}
           is_today={shown.day == shown.today}
@@ -106,7 +97,7 @@ view DayToMark(shown: CheckIn, coach: CurrentCoach?, edit open_notes: List<OpenN
         <ShareButton
           coach={reader}
           entries={@entries}
-          has_open_note={@open_notes.any(it => it.entry.day == shown.day)}
+          has_open_note={@open_notes.has_any_on(shown.day)}
           class="end"
           // It keeps its room, since a page that shrank while she was at its foot would slide down.
           style.visibility={if @entries.all(it => it.is_shared) { "hidden" } else { "visible" }}
