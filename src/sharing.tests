@@ -1,7 +1,8 @@
 import test_tabs { css }
-import server/scenarios
+import server/scenarios { wait }
 import ./helpers {
-  add_note, add_task, add_to_team, dismiss, entry_on, joined, mark_days, sharing_of,
+  add_note, add_task, add_to_team, coached, dismiss, entry_on, joined, mark_and_share, mark_days,
+  Scene, sharing_of,
 }
 import ./main { play }
 
@@ -26,6 +27,21 @@ test "an entry is private until she shares it, singly or with the rest of the da
     tab.click("Clear: Mail")
     tab.click("Mail: Needed help")
     expect tab.texts(css(".who")) == ["Shared with dana", "Only you", "Only you"]
+  })
+}
+
+test "an open card follows her coach's going and coming back" with test_tabs {
+  play(() => {
+    Scene { maya, dana, .. } = coached(["Till"])
+    mark_and_share(maya, 1, [0], :needed_help)
+    (tab, parts) = (maya.open_tab("/check-in"), css(".cards .who, .sharing button"))
+    expect tab.texts(parts) == ["Shared with dana", "Make private"]
+    dismiss(maya, :coach)
+    wait(4s)
+    expect tab.texts(parts) == ["Only you"]
+    _ = add_to_team(maya, :coach, "dana", dana)
+    wait(4s)
+    expect tab.texts(parts) == ["Only you", "Share with dana"]
   })
 }
 

@@ -10,21 +10,17 @@ li { --gap: 0.75rem }
 /* This row has one height whatever is in it, so that the next task doesn't move. To fit, her
    coach's name is cut short. */
 .details { display: flex; flex-wrap: nowrap; align-items: center; height: 2.25rem; gap: 0.25rem; font-size: 0.875rem; line-height: 1.2 }
-.details > .end, .details :global(.sharing) { display: flex; flex-wrap: nowrap; min-width: 0 }
-.details :global(.who) { flex: none; white-space: nowrap }
-.details :global(.who.shared) { flex: initial; min-width: 0 }
-.details :global(.sharing button:not(.shared + *)) { flex: initial; min-width: 0 }
-.details :global(.names-coach) { overflow: hidden; text-overflow: ellipsis }
+.sharing { display: flex; align-items: center; gap: 0.75rem; min-width: 0; white-space: nowrap }
 
 .title h2 { margin: 0 }
-.seen-by { display: none }
+.beside-title { display: none }
 
 /* A card is narrow on a phone, and on a tablet where her offers are beside it. Who sees an entry
    then goes beside its title, so that its buttons fit in one row. */
 @media (width < 48rem), (60rem <= width < 72rem) {
   .title { display: grid; grid-template-columns: minmax(0, 1fr) 5.25rem; align-items: start; gap: 0.5rem }
-  .seen-by { display: flex; justify-content: end; height: 1.375rem; white-space: nowrap }
-  .details :global(.who) { display: none }
+  .beside-title { display: flex; justify-content: end; height: 1.375rem; white-space: nowrap }
+  .sharing > .beside-button { display: none }
 }
 
 @media (width < 40rem) {

@@ -8,7 +8,7 @@ import ../../src/check_in { Line, OwnEntry }
 import ../../src/sharing { CurrentCoach }
 import ./mark_parts { MarkIcon }
 import ./open_notes { NoteEditors, OpenNotes }
-import ./sharing_parts { BriefSharing, SharingControl }
+import ./sharing_parts { SeenBy, SharingToggle }
 
 pub view CheckInLine(
   day: Date,
@@ -26,8 +26,8 @@ pub view CheckInLine(
   <li class="card stack">
     <div class="title">
       <h2>{line.task_name}</h2>
-      <span class="seen-by">
-        if line.entry is some(entry) { <BriefSharing entry={entry}/> }
+      <span class="beside-title">
+        if line.entry is some(entry) { <SeenBy entry={entry} coach={coach} is_brief/> }
       </span>
     </div>
     <div key={day} class="marks" role="group" aria-label="How {line.task_name} went">
@@ -103,13 +103,9 @@ view EntryDetails(
       <Icon name={icons.eraser}/>
       "Clear"
     </button>
-    <span class="end">
-      <SharingControl
-        entry={entry}
-        coach={coach}
-        subject={task_name}
-        has_open_note={has_open_note}
-      />
+    <span class="end sharing">
+      <SeenBy class="beside-button" entry={entry} coach={coach}/>
+      <SharingToggle entry={entry} coach={coach} subject={task_name} has_open_note={has_open_note}/>
     </span>
   </div>
 }

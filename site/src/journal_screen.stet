@@ -6,7 +6,7 @@ import ../../src/journal { JournalRow }
 import ../../src/sharing
 import ./layout { Shell }
 import ./mark_parts { entry_columns, MarkBadge }
-import ./sharing_parts { SharingControl }
+import ./sharing_parts { SeenBy, SharingToggle }
 
 view JournalScreen() at "/history" in Shell {
   live rows = await Server.journal.rows()
@@ -29,12 +29,11 @@ view JournalScreen() at "/history" in Shell {
         "mark" => <MarkBadge mark={row.mark}/>
         "is_shared" => {
           subject: Text = "{row.task_name} on {locale.date(row.day)}"
-          <SharingControl
-            entry={entry_in(row)}
-            coach={@coach}
-            subject={subject}
-            has_open_note={false}
-          />
+          entry = entry_in(row)
+          <span class="sharing">
+            <SeenBy entry={entry} coach={@coach}/>
+            <SharingToggle entry={entry} coach={@coach} subject={subject}/>
+          </span>
         }
         else => "{@shown.cell_text(row, field)}"
       }

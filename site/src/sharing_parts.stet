@@ -4,43 +4,49 @@ import icons { Icon }
 import ../../src/check_in { OwnEntry }
 import ../../src/sharing { CurrentCoach, Sharing }
 
-// `subject` tells this entry's button from the others, for a screen reader.
-pub view SharingControl(entry: OwnEntry, coach: CurrentCoach?, subject: Str, has_open_note: Bool) {
-  <span class="sharing">
-    if entry.is_shared and coach is some(reader) {
-      <span class="who shared">
-        <Icon name={icons.eye}/><span class="names-coach">"Shared with {reader.name}"</span>
+// `is_brief` is for where there's no room for her coach's name.
+pub view SeenBy(entry: OwnEntry, coach: CurrentCoach?, is_brief: Bool = false, ...span) {
+  live reader = if entry.is_shared { coach } else { none }
+
+  <span class="who" class.shared={@reader is not none} ...>
+    if @reader is some(reader) {
+      <Icon name={icons.eye}/>
+      <span class="names-coach">
+        if is_brief { "Shared" } else { "Shared with {reader.name}" }
       </span>
-      <button
-        class="small"
-        aria-label="Make private: {subject}"
-        on.click={await Server.sharing.make_private(entry.task_number, entry.day)}
-      >
-        "Make private"
-      </button>
     } else {
-      <span class="who"><Icon name={icons.lock}/>"Only you"</span>
-      if coach is some(reader) {
-        <ShareButton
-          coach={reader}
-          entries={[entry]}
-          has_open_note={has_open_note}
-          class="small"
-          aria-label="Share: {subject}"
-        >
-          <span class="names-coach">"Share with {reader.name}"</span>
-        </ShareButton>
-      }
+      <Icon name={icons.lock}/>"Only you"
     }
   </span>
 }
 
-// For where there's no room for her coach's name.
-pub view BriefSharing(entry: OwnEntry) {
+// Shares one entry, or makes it private. `subject` tells it from the others, for a screen reader.
+pub view SharingToggle(
+  entry: OwnEntry,
+  coach: CurrentCoach?,
+  subject: Str,
+  has_open_note: Bool = false,
+) {
+  reader = coach else return
+
   if entry.is_shared {
-    <span class="brief shared"><Icon name={icons.eye}/>"Shared"</span>
+    <button
+      class="small"
+      aria-label="Make private: {subject}"
+      on.click={await Server.sharing.make_private(entry.task_number, entry.day)}
+    >
+      "Make private"
+    </button>
   } else {
-    <span class="brief"><Icon name={icons.lock}/>"Only you"</span>
+    <ShareButton
+      coach={reader}
+      entries={[entry]}
+      has_open_note={has_open_note}
+      class="small share-one"
+      aria-label="Share: {subject}"
+    >
+      <span class="names-coach">"Share with {reader.name}"</span>
+    </ShareButton>
   }
 }
 
