@@ -1,6 +1,10 @@
-// How the saved data may change. Each function compares the State before a change with the State
-// after it, and `State.rules` calls them all. `author` is the id of whoever made the change.
+// How the saved data may change. Each rule compares the State before a change with the State after
+// it, and `author` is whoever made the change. Each subject begins with a function that names its
+// rules, which `State.rules` calls. There `keeps_rule` checks a rule on every change, and
+// `proved require` has `stet prove` show that no mutation ever breaks it. rules.tests breaks each
+// one on purpose, in the same order.
 import server/private_rows { Private, Reader }
+import server/saved_state { Tx }
 import ../share/roles { Seat }
 import ../share/schedules { Schedule }
 import ./limits
@@ -8,11 +12,27 @@ import ./runs
 import ./state { Decision, Entry, Holder, State, Task, Team, Visit }
 import ./visit_plan { Plan, Request }
 
-pub fn profiles_are_own(before: State, after: State, author: Str) -> Bool {
+// ## People
+
+pub fn check_people(before: State, after: State, edit tx: Tx) {
+  kept_own_profile = tx.keeps_rule(
+    "only they can change their own profile",
+    profiles_are_own(before, after, tx.user_id),
+  )
+  proved require kept_own_profile
+
+  kept_identities = tx.keeps_rule(
+    "an address never changes, and nor does a role that's in use",
+    identities_stay(before, after),
+  )
+  proved require kept_identities
+}
+
+fn profiles_are_own(before: State, after: State, author: Str) -> Bool {
   after.people.all_changes(before.people, (id, _, _) => id == author)
 }
 
-pub fn identities_stay(before: State, after: State) -> Bool {
+fn identities_stay(before: State, after: State) -> Bool {
   after.people.all_changes(before.people, (id, old_person, new_person) => {
     was = old_person else return true
     now = new_person else return false
@@ -20,7 +40,20 @@ pub fn identities_stay(before: State, after: State) -> Bool {
   })
 }
 
-pub fn team_changes_are_agreed(before: State, after: State, author: Str) -> Bool {
+// ## Teams
+
+pub fn check_teams(before: State, after: State, edit tx: Tx) {
+  kept_invitations = tx.keeps_rule(
+    "someone joins her team only by accepting her invitation",
+    team_changes_are_agreed(before, after, tx.user_id),
+  )
+  proved require kept_invitations
+
+  kept_terms = tx.keeps_rule("each coach has a term of their own", terms_are_new(before, after))
+  proved require kept_terms
+}
+
+fn team_changes_are_agreed(before: State, after: State, author: Str) -> Bool {
   after.teams.all_changes(before.teams, (employee_id, old_team, new_team) => {
     (was, now) = (old_team else Team {}, new_team else Team {})
     may_change_seat(before, author, employee_id, :coach, was.coach, now.coach)
@@ -46,7 +79,7 @@ fn may_change_seat(
   }
 }
 
-pub fn terms_are_new(before: State, after: State) -> Bool {
+fn terms_are_new(before: State, after: State) -> Bool {
   after.teams.all_changes(before.teams, (_, old_team, new_team) => {
     (was, now) = (old_team else Team {}, new_team else Team {})
     has_new_coach = now.coach is :joined(_) and now.coach != was.coach
@@ -54,44 +87,61 @@ pub fn terms_are_new(before: State, after: State) -> Bool {
   })
 }
 
-pub fn tasks_are_own(before: State, after: State, author: Str) -> Bool {
+// ## Tasks
+
+pub fn check_tasks(before: State, after: State, edit tx: Tx) {
+  kept_own_tasks =
+    tx.keeps_rule("only she can change her tasks", tasks_are_own(before, after, tx.user_id))
+  proved require kept_own_tasks
+
+  kept_tasks = tx.keeps_rule("a task is never deleted", tasks_stay(before, after))
+  proved require kept_tasks
+}
+
+fn tasks_are_own(before: State, after: State, author: Str) -> Bool {
   after.tasks.all_changes(before.tasks, (key, _, _) => key.0 == author)
 }
 
 // Otherwise its number would be given to another task, along with its entries.
-pub fn tasks_stay(before: State, after: State) -> Bool {
+fn tasks_stay(before: State, after: State) -> Bool {
   after.tasks.all_changes(before.tasks, (_, _, new_task) => new_task is not none)
 }
 
-pub fn review_days_never_go_back(before: State, after: State) -> Bool {
-  after.tasks.all_changes(before.tasks, (_, old_task, new_task) => {
-    was = old_task?.reviewed_on else return true
-    new_task?.reviewed_on is some(now) and now >= was
-  })
+// ## Entries
+
+pub fn check_entries(before: State, after: State, edit tx: Tx) {
+  reader = private_rows.read_as(tx.user_id)
+
+  kept_own_entries =
+    tx.keeps_rule("only she can change her entries", entries_are_own(before, after, tx.user_id))
+  proved require kept_own_entries
+
+  kept_real_entries = tx.keeps_rule(
+    "an entry is for one of her tasks, on a day that has come",
+    new_entries_are_real(before, after, tx.now),
+  )
+  proved require kept_real_entries
+
+  kept_sharing = tx.keeps_rule(
+    "an entry is shared only with the coach that she has now",
+    sharing_is_current(before, after, reader),
+  )
+  proved require kept_sharing
+
+  kept_private = tx.keeps_rule(
+    "an entry is private until she shares it",
+    only_saved_entries_are_shared(before, after, reader),
+  )
+  proved require kept_private
 }
 
-// It moves just when her team can see that the task has changed, so it tells them nothing more than
-// the day.
-pub fn review_days_follow_changes(before: State, after: State, now: Moment) -> Bool {
-  after.tasks.all_changes(before.tasks, (key, old_task, new_task) => {
-    saved = new_task else return true
-    if old_task is some(was)
-        and (was.name, was.helps, was.support) == (saved.name, saved.helps, saved.support) {
-      return saved.reviewed_on == was.reviewed_on
-    }
-
-    today = before.people.get(key.0)?.today(now) else return false
-    saved.reviewed_on == max(today, old_task?.reviewed_on else today)
-  })
-}
-
-pub fn entries_are_own(before: State, after: State, author: Str) -> Bool {
+fn entries_are_own(before: State, after: State, author: Str) -> Bool {
   after.entries.all_changes(before.entries, (key, _, new_entry) => {
     key.0 == author and (new_entry is none or new_entry?.owner == author)
   })
 }
 
-pub fn new_entries_are_real(before: State, after: State, now: Moment) -> Bool {
+fn new_entries_are_real(before: State, after: State, now: Moment) -> Bool {
   after.entries.all_changes(before.entries, (key, old_entry, _) => {
     if old_entry is not none { return true }
     (employee, number, day) = key
@@ -100,7 +150,7 @@ pub fn new_entries_are_real(before: State, after: State, now: Moment) -> Bool {
   })
 }
 
-pub fn sharing_is_current(before: State, after: State, author: Reader) -> Bool {
+fn sharing_is_current(before: State, after: State, author: Reader) -> Bool {
   after.entries.all_changes(before.entries, (key, old_entry, new_entry) => {
     term = new_entry?.read(author)?.shared_in_term else return true
     old_entry?.read(author)?.shared_in_term == term or after.team_of(key.0).current_term() == term
@@ -108,7 +158,7 @@ pub fn sharing_is_current(before: State, after: State, author: Reader) -> Bool {
 }
 
 // Sharing is a step of its own, so a mark or a note can't be shared just by being saved.
-pub fn only_saved_entries_are_shared(before: State, after: State, author: Reader) -> Bool {
+fn only_saved_entries_are_shared(before: State, after: State, author: Reader) -> Bool {
   after.entries.all_changes(before.entries, (_, old_entry, new_entry) => {
     now = new_entry?.read(author) else return true
     if now.shared_in_term is none { return true }
@@ -117,14 +167,36 @@ pub fn only_saved_entries_are_shared(before: State, after: State, author: Reader
   })
 }
 
-pub fn decisions_are_own(before: State, after: State, author: Str) -> Bool {
+// ## Decisions
+
+pub fn check_decisions(before: State, after: State, edit tx: Tx) {
+  reader = private_rows.read_as(tx.user_id)
+
+  kept_own_answers =
+    tx.keeps_rule("only she can answer an offer", decisions_are_own(before, after, tx.user_id))
+  proved require kept_own_answers
+
+  kept_decisions = tx.keeps_rule(
+    "her decisions are never changed or removed",
+    decisions_stay(before, after, reader),
+  )
+  proved require kept_decisions
+
+  kept_starts = tx.keeps_rule(
+    "every decision starts a new run",
+    decisions_start_new_runs(before, after, reader, tx.now),
+  )
+  proved require kept_starts
+}
+
+fn decisions_are_own(before: State, after: State, author: Str) -> Bool {
   after.decisions.all_changes(before.decisions, (key, _, new_row) => {
     key.0 == author and new_row?.owner == author
   })
 }
 
 // Her last decision is what keeps a run from being used twice, so a change may only add one.
-pub fn decisions_stay(before: State, after: State, author: Reader) -> Bool {
+fn decisions_stay(before: State, after: State, author: Reader) -> Bool {
   after.decisions.all_changes(before.decisions, (_, old_row, new_row) => {
     (was, now) = (history(old_row, author), history(new_row, author))
     now.size == was.size + 1 and now[..was.size] == was
@@ -137,7 +209,7 @@ fn history(row: Private<List<Decision>>?, author: Reader) -> List<Decision> {
 
 // This covers a decline too. No day that has passed, that she has marked or that an earlier
 // decision left behind can count toward the next offer.
-pub fn decisions_start_new_runs(before: State, after: State, author: Reader, now: Moment) -> Bool {
+fn decisions_start_new_runs(before: State, after: State, author: Reader, now: Moment) -> Bool {
   after.decisions.all_changes(before.decisions, (key, _, _) => {
     start = runs.start(after, author, key.1) else return false
     person = before.people.get(author.owner) else return false
@@ -148,7 +220,31 @@ pub fn decisions_start_new_runs(before: State, after: State, author: Reader, now
   })
 }
 
-pub fn less_support_was_offered(before: State, after: State, author: Reader) -> Bool {
+// ## Support
+
+pub fn check_support(before: State, after: State, edit tx: Tx) {
+  reader = private_rows.read_as(tx.user_id)
+
+  kept_offers = tx.keeps_rule(
+    "support goes down only to the level that she was offered",
+    less_support_was_offered(before, after, reader),
+  )
+  proved require kept_offers
+
+  kept_new_run = tx.keeps_rule(
+    "a change of support starts a new run",
+    new_support_has_no_run(before, after, reader),
+  )
+  proved require kept_new_run
+
+  kept_decided = tx.keeps_rule(
+    "a change of support is saved with its decision",
+    new_support_is_decided(before, after, reader),
+  )
+  proved require kept_decided
+}
+
+fn less_support_was_offered(before: State, after: State, author: Reader) -> Bool {
   after.tasks.all_changes(before.tasks, (key, old_task, new_task) => {
     (some(was), some(now)) = (old_task?.support, new_task?.support) else return true
     if not now.is_less_than(was) { return true }
@@ -157,7 +253,7 @@ pub fn less_support_was_offered(before: State, after: State, author: Reader) -> 
 }
 
 // Otherwise one run could take her down two levels.
-pub fn new_support_has_no_run(before: State, after: State, author: Reader) -> Bool {
+fn new_support_has_no_run(before: State, after: State, author: Reader) -> Bool {
   after.tasks.all_changes(before.tasks, (key, old_task, new_task) => {
     old_task is none
       or old_task?.support == new_task?.support
@@ -165,7 +261,7 @@ pub fn new_support_has_no_run(before: State, after: State, author: Reader) -> Bo
   })
 }
 
-pub fn new_support_is_decided(before: State, after: State, author: Reader) -> Bool {
+fn new_support_is_decided(before: State, after: State, author: Reader) -> Bool {
   after.tasks.all_changes(before.tasks, (key, old_task, new_task) => {
     (some(was), some(now)) = (old_task?.support, new_task?.support) else return true
     if was == now { return true }
@@ -176,18 +272,34 @@ pub fn new_support_is_decided(before: State, after: State, author: Reader) -> Bo
   })
 }
 
+// ## Private changes leave no trace
+
+pub fn check_traces(before: State, after: State, edit tx: Tx) {
+  kept_entries_hidden = tx.keeps_rule(
+    "a change to her entries changes nothing else",
+    entries_change_alone(before, after),
+  )
+  proved require kept_entries_hidden
+
+  kept_decisions_hidden = tx.keeps_rule(
+    "a decision changes nothing but her support, and its review day with it",
+    decisions_change_only_support(before, after),
+  )
+  proved require kept_decisions_hidden
+}
+
 // Her team sees her tasks, so a mark that moved or reworded one would give itself away.
-pub fn entries_change_alone(before: State, after: State) -> Bool {
+fn entries_change_alone(before: State, after: State) -> Bool {
   after.entries.all_changes(before.entries, (_, _, _) => false)
-    or (people_and_visits_stay(before, after)
+    or (other_shown_tables_stay(before, after)
       and after.tasks.all_changes(before.tasks, (_, _, _) => false)
       and after.decisions.all_changes(before.decisions, (_, _, _) => false))
 }
 
 // A decline leaves her support as it was, so it then changes nothing that anyone else sees.
-pub fn decisions_change_only_support(before: State, after: State) -> Bool {
+fn decisions_change_only_support(before: State, after: State) -> Bool {
   after.decisions.all_changes(before.decisions, (_, _, _) => false)
-    or (people_and_visits_stay(before, after)
+    or (other_shown_tables_stay(before, after)
       and after.tasks.all_changes(before.tasks, (_, old_task, new_task) => {
         (some(was), some(now)) = (old_task, new_task) else return false
         if now.support == was.support { return now == was }
@@ -195,7 +307,8 @@ pub fn decisions_change_only_support(before: State, after: State) -> Bool {
       }))
 }
 
-fn people_and_visits_stay(before: State, after: State) -> Bool {
+// Besides her tasks and her entries, these are all the tables that anyone else is shown.
+fn other_shown_tables_stay(before: State, after: State) -> Bool {
   after.people.all_changes(before.people, (_, _, _) => false)
     and after.teams.all_changes(before.teams, (_, _, _) => false)
     and after.visits.all_changes(before.visits, (_, _, _) => false)
@@ -203,13 +316,93 @@ fn people_and_visits_stay(before: State, after: State) -> Bool {
     and after.requests.all_changes(before.requests, (_, _, _) => false)
 }
 
-pub fn schedules_are_own(before: State, after: State, author: Str) -> Bool {
+// ## Review days
+
+pub fn check_review_days(before: State, after: State, edit tx: Tx) {
+  kept_review_days =
+    tx.keeps_rule("a review day never moves back", review_days_never_go_back(before, after))
+  proved require kept_review_days
+
+  kept_reviews = tx.keeps_rule(
+    "a review day moves to her today just when the task, its words or its level is new",
+    review_days_follow_changes(before, after, tx.now),
+  )
+  proved require kept_reviews
+}
+
+fn review_days_never_go_back(before: State, after: State) -> Bool {
+  after.tasks.all_changes(before.tasks, (_, old_task, new_task) => {
+    was = old_task?.reviewed_on else return true
+    new_task?.reviewed_on is some(now) and now >= was
+  })
+}
+
+// It moves just when her team can see that the task has changed, so it tells them nothing more than
+// the day.
+fn review_days_follow_changes(before: State, after: State, now: Moment) -> Bool {
+  after.tasks.all_changes(before.tasks, (key, old_task, new_task) => {
+    saved = new_task else return true
+    if old_task is some(was)
+        and (was.name, was.helps, was.support) == (saved.name, saved.helps, saved.support) {
+      return saved.reviewed_on == was.reviewed_on
+    }
+
+    today = before.people.get(key.0)?.today(now) else return false
+    saved.reviewed_on == max(today, old_task?.reviewed_on else today)
+  })
+}
+
+// ## Shifts
+
+pub fn check_shifts(before: State, after: State, edit tx: Tx) {
+  kept_own_shifts =
+    tx.keeps_rule("only she can change her shifts", schedules_are_own(before, after, tx.user_id))
+  proved require kept_own_shifts
+}
+
+fn schedules_are_own(before: State, after: State, author: Str) -> Bool {
   after.schedules.all_changes(before.schedules, (id, _, new_row) => {
     id == author and (new_row is none or new_row?.owner == author)
   })
 }
 
-pub fn visit_changes_are_allowed(before: State, after: State, author: Str) -> Bool {
+// ## Visits
+
+pub fn check_visits(before: State, after: State, edit tx: Tx) {
+  reader = private_rows.read_as(tx.user_id)
+
+  kept_visits = tx.keeps_rule(
+    "only her coach plans a visit, and only she replies to it",
+    visit_changes_are_allowed(before, after, tx.user_id),
+  )
+  proved require kept_visits
+
+  kept_suggestions = tx.keeps_rule(
+    "a suggestion goes only with her asking for another time",
+    suggestions_are_fresh(before, after),
+  )
+  proved require kept_suggestions
+
+  kept_within_shifts = tx.keeps_rule(
+    "no visit is planned, moved or confirmed outside her shifts",
+    visits_are_within_shifts(before, after),
+  )
+  proved require kept_within_shifts
+
+  kept_in_time = tx.keeps_rule(
+    "a visit is never confirmed for a time that's over",
+    confirmed_visits_are_not_over(before, after, tx.now),
+  )
+  proved require kept_in_time
+
+  kept_clearing = tx.keeps_rule(
+    "only she clears a visit away, once it's canceled, and for good",
+    cleared_visits_are_canceled(before, after, reader),
+  )
+  proved require kept_clearing
+}
+
+fn visit_changes_are_allowed(before: State, after: State, author: Str) -> Bool {
   after.visits.all_changes(before.visits, (key, old_row, new_row) => {
     reader = private_rows.read_as(key.0)
     was = old_row?.read(reader)
@@ -239,7 +432,7 @@ fn takes_her_suggestion(was: Visit, now: Visit) -> Bool {
 }
 
 // Only she can ask for another time, so a suggestion is always hers, and for the plan that she saw.
-pub fn suggestions_are_fresh(before: State, after: State) -> Bool {
+fn suggestions_are_fresh(before: State, after: State) -> Bool {
   after.visits.all_changes(before.visits, (key, _, new_row) => {
     now = new_row?.read(private_rows.read_as(key.0)) else return true
     now.suggestion is none or now.status == :other_time_wanted
@@ -247,7 +440,7 @@ pub fn suggestions_are_fresh(before: State, after: State) -> Bool {
 }
 
 // A visit that no longer fits can still be canceled, and she can ask for another time.
-pub fn visits_are_within_shifts(before: State, after: State) -> Bool {
+fn visits_are_within_shifts(before: State, after: State) -> Bool {
   after.visits.all_changes(before.visits, (key, old_row, new_row) => {
     reader = private_rows.read_as(key.0)
     now = new_row?.read(reader) else return true
@@ -257,7 +450,7 @@ pub fn visits_are_within_shifts(before: State, after: State) -> Bool {
 }
 
 // Her suggestion can keep a visit open after its planned time, but only so that it can be moved.
-pub fn confirmed_visits_are_not_over(before: State, after: State, now: Moment) -> Bool {
+fn confirmed_visits_are_not_over(before: State, after: State, now: Moment) -> Bool {
   after.visits.all_changes(before.visits, (key, _, new_row) => {
     visit = new_row?.read(private_rows.read_as(key.0)) else return true
     if visit.status != :confirmed { return true }
@@ -266,7 +459,7 @@ pub fn confirmed_visits_are_not_over(before: State, after: State, now: Moment) -
   })
 }
 
-pub fn cleared_visits_are_canceled(before: State, after: State, author: Reader) -> Bool {
+fn cleared_visits_are_canceled(before: State, after: State, author: Reader) -> Bool {
   after.cleared_visits.all_changes(before.cleared_visits, (key, _, new_row) => {
     visit = before.visits.get(key)?.read(author) else return false
     is_canceled = visit.status == :canceled or before.team_of(key.0).current_term() != visit.term
@@ -274,7 +467,17 @@ pub fn cleared_visits_are_canceled(before: State, after: State, author: Reader) 
   })
 }
 
-pub fn request_changes_are_allowed(before: State, after: State, author: Str) -> Bool {
+// ## Requests
+
+pub fn check_requests(before: State, after: State, edit tx: Tx) {
+  kept_requests = tx.keeps_rule(
+    "only she asks for a visit, and only the coach that she asked answers",
+    request_changes_are_allowed(before, after, tx.user_id),
+  )
+  proved require kept_requests
+}
+
+fn request_changes_are_allowed(before: State, after: State, author: Str) -> Bool {
   after.requests.all_changes(before.requests, (id, old_row, new_row) => {
     (reader, team) = (private_rows.read_as(id), before.team_of(id))
     was = old_row?.read(reader)
@@ -289,8 +492,16 @@ pub fn request_changes_are_allowed(before: State, after: State, author: Str) -> 
   })
 }
 
+// ## Limits
+
+pub fn check_limits(before: State, after: State, edit tx: Tx) {
+  kept_limits =
+    tx.keeps_rule("nothing is added beyond a limit", additions_are_within_limits(before, after))
+  proved require kept_limits
+}
+
 // This only looks at what's added, since an account may be over a limit from before there was one.
-pub fn additions_are_within_limits(before: State, after: State) -> Bool {
+fn additions_are_within_limits(before: State, after: State) -> Bool {
   after.tasks.all_changes(before.tasks, (key, old_task, _) => {
     old_task is not none or after.tasks.count_under(key.0) <= limits.max_tasks
   })

@@ -1,6 +1,6 @@
 // These tests break each rule on purpose. The mutations never do, so nothing else would notice if
 // one were weakened or removed. Each names the rule that it expects to object, since another might
-// happen to refuse the same change.
+// happen to refuse the same change. They're in the order of rules.stet.
 import server/private_rows { Private }
 import server/saved_state
 import ../share/marks { Mark }
@@ -55,6 +55,8 @@ fn objection(author: Str, make_edit: fn(edit State), given: fn(edit State) = lea
   "{broken.text()}"
 }
 
+// ## People
+
 test "only they can change their own profile" {
   renamed = Person { ..person("maya", :employee), name: "May" }
   expect objection("maya", db => db.people.put("maya", renamed)) is none
@@ -70,6 +72,8 @@ test "an address never changes, and nor does a role that's in use" {
   id = each("maya", "dana")
   expect objection(id, db => db.people.put(id, person(id, :supervisor))) == rule
 }
+
+// ## Teams
 
 fn set_seat(edit db: State, seat: Seat, holder: Holder) {
   db.teams.put("maya", db.team_of("maya").with_holder(seat, holder))
@@ -122,6 +126,8 @@ test "each coach has a term of their own" {
   expect if term == 0 { coming_back == rule } else { coming_back is none }
 }
 
+// ## Tasks
+
 test "only she can change her tasks" {
   key: (Text, Int) = ("maya", each(1, 3))
   bins = Task { ..till, name: "Bins" }
@@ -132,6 +138,8 @@ test "only she can change her tasks" {
 test "a task is never deleted" {
   expect objection("maya", db => db.tasks.remove(("maya", 1))) == "a task is never deleted"
 }
+
+// ## Entries
 
 test "only she can change her entries" {
   (rule, offset) = ("only she can change her entries", each(-1, 0))
@@ -176,9 +184,7 @@ test "an entry is private until she shares it" {
   ) is none
 }
 
-fn set_support(edit db: State, number: Int, support: Support) {
-  _ = db.tasks.update(("maya", number), saved => { saved.support = support })
-}
+// ## Decisions
 
 fn set_decisions(edit db: State, number: Int, history: List<Decision>) {
   db.decisions.put(("maya", number), Private("maya", history))
@@ -198,17 +204,6 @@ test "only she can answer an offer" {
     is none
   expect objection("dana", db => decide(edit db, 1, :alongside)) == "only she can answer an offer"
   expect objection("dana", db => decide(edit db, 1, :nearby)) == "only she can change her tasks"
-}
-
-test "support goes down only to the level that she was offered" {
-  rule = "support goes down only to the level that she was offered"
-  expect objection("maya", db => decide(edit db, 1, :reminders)) == rule
-  expect objection("maya", db => decide(edit db, 2, :nearby)) == rule
-}
-
-test "a change of support starts a new run" {
-  expect objection("maya", db => set_support(edit db, 1, :nearby))
-    == "a change of support starts a new run"
 }
 
 // With her decisions gone, the five entries that earned one step down would earn another.
@@ -261,6 +256,23 @@ test "every decision starts a new run" {
   ) == rule
 }
 
+// ## Support
+
+fn set_support(edit db: State, number: Int, support: Support) {
+  _ = db.tasks.update(("maya", number), saved => { saved.support = support })
+}
+
+test "support goes down only to the level that she was offered" {
+  rule = "support goes down only to the level that she was offered"
+  expect objection("maya", db => decide(edit db, 1, :reminders)) == rule
+  expect objection("maya", db => decide(edit db, 2, :nearby)) == rule
+}
+
+test "a change of support starts a new run" {
+  expect objection("maya", db => set_support(edit db, 1, :nearby))
+    == "a change of support starts a new run"
+}
+
 test "a change of support is saved with its decision" {
   rule = "a change of support is saved with its decision"
 
@@ -276,6 +288,8 @@ test "a change of support is saved with its decision" {
     set_decisions(edit db, 1, [mistaken])
   }) == rule
 }
+
+// ## Private changes leave no trace
 
 // Each of these is a change that she could make by itself.
 type Trace = helps | order | put_away | new_task | name | invitation | reply | day_off | request
@@ -354,6 +368,8 @@ test "a yes moves that task's review day, and a no moves none" {
   expect deciding_with_review(:alongside, each(1, 2)) == only_support
 }
 
+// ## Review days
+
 // The till's review day goes from `was` to `now`, as she makes that change to it.
 fn reviewing(was: Int?, now: Int?, changed: Task = till, author: Str = "maya") -> Text? {
   objection(
@@ -402,6 +418,8 @@ test "a review day moves to her today just when the task, its words or its level
   expect objection("maya", db => db.tasks.put(("maya", 3), added)) == by_review
 }
 
+// ## Shifts
+
 // This is the day of her visit.
 fn set_day_off(edit db: State, owner: Str = "maya") {
   var schedule = Schedule {}
@@ -414,6 +432,8 @@ test "only she can change her shifts" {
   (author, owner) = each(("dana", "maya"), ("dana", "dana"), ("maya", "sam"))
   expect objection(author, db => set_day_off(edit db, owner)) == "only she can change her shifts"
 }
+
+// ## Visits
 
 fn set_visit(edit db: State, status: Status, hour: Int = 10, term: Int = 0) {
   db.visits.put(("maya", 1), Private("maya", Visit { term, plan: plan_at(1, hour), status }))
@@ -535,6 +555,8 @@ test "only she clears a visit away, once it's canceled, and for good" {
 
 fn clear_visit(edit db: State) { db.cleared_visits.put(("maya", 1), ()) }
 
+// ## Requests
+
 fn set_request(edit db: State, answer: Words? = none, task_number: Int = 1, term: Int = 0) {
   request = Request {
     asked_at: nth_day(0).start_of_day(),
@@ -565,6 +587,8 @@ test "only she asks for a visit, and only the coach that she asked answers" {
   expect once_she_has_asked(each("maya", "dana"), db => db.requests.remove("maya")) is none
   expect once_she_has_asked("sam", db => db.requests.remove("maya")) == rule
 }
+
+// ## Limits
 
 type Kept = tasks | entries | notes | visits
 

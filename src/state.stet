@@ -190,7 +190,6 @@ pub State is saved_state.Stored {
 
   // This runs after every change, whichever mutation made it. If a rule is broken, nothing is
   // saved.
-  // Each `proved require` says that no mutation ever breaks that rule, which `stet prove` shows.
   fn rules(before: State, after: State, edit tx: saved_state.Tx) {
     // A new table won't compile until it's listed here.
     State {
@@ -205,166 +204,18 @@ pub State is saved_state.Stored {
       requests: _,
     } = after
 
-    reader = private_rows.read_as(tx.user_id)
-
-    kept_own_profile = tx.keeps_rule(
-      "only they can change their own profile",
-      rules.profiles_are_own(before, after, tx.user_id),
-    )
-    proved require kept_own_profile
-
-    kept_identities = tx.keeps_rule(
-      "an address never changes, and nor does a role that's in use",
-      rules.identities_stay(before, after),
-    )
-    proved require kept_identities
-
-    kept_invitations = tx.keeps_rule(
-      "someone joins her team only by accepting her invitation",
-      rules.team_changes_are_agreed(before, after, tx.user_id),
-    )
-    proved require kept_invitations
-
-    kept_terms =
-      tx.keeps_rule("each coach has a term of their own", rules.terms_are_new(before, after))
-    proved require kept_terms
-
-    kept_own_tasks =
-      tx.keeps_rule("only she can change her tasks", rules.tasks_are_own(before, after, tx.user_id))
-    proved require kept_own_tasks
-
-    kept_tasks = tx.keeps_rule("a task is never deleted", rules.tasks_stay(before, after))
-    proved require kept_tasks
-
-    kept_own_entries = tx.keeps_rule(
-      "only she can change her entries",
-      rules.entries_are_own(before, after, tx.user_id),
-    )
-    proved require kept_own_entries
-
-    kept_real_entries = tx.keeps_rule(
-      "an entry is for one of her tasks, on a day that has come",
-      rules.new_entries_are_real(before, after, tx.now),
-    )
-    proved require kept_real_entries
-
-    kept_sharing = tx.keeps_rule(
-      "an entry is shared only with the coach that she has now",
-      rules.sharing_is_current(before, after, reader),
-    )
-    proved require kept_sharing
-
-    kept_private = tx.keeps_rule(
-      "an entry is private until she shares it",
-      rules.only_saved_entries_are_shared(before, after, reader),
-    )
-    proved require kept_private
-
-    kept_own_answers = tx.keeps_rule(
-      "only she can answer an offer",
-      rules.decisions_are_own(before, after, tx.user_id),
-    )
-    proved require kept_own_answers
-
-    kept_decisions = tx.keeps_rule(
-      "her decisions are never changed or removed",
-      rules.decisions_stay(before, after, reader),
-    )
-    proved require kept_decisions
-
-    kept_starts = tx.keeps_rule(
-      "every decision starts a new run",
-      rules.decisions_start_new_runs(before, after, reader, tx.now),
-    )
-    proved require kept_starts
-
-    kept_offers = tx.keeps_rule(
-      "support goes down only to the level that she was offered",
-      rules.less_support_was_offered(before, after, reader),
-    )
-    proved require kept_offers
-
-    kept_new_run = tx.keeps_rule(
-      "a change of support starts a new run",
-      rules.new_support_has_no_run(before, after, reader),
-    )
-    proved require kept_new_run
-
-    kept_decided = tx.keeps_rule(
-      "a change of support is saved with its decision",
-      rules.new_support_is_decided(before, after, reader),
-    )
-    proved require kept_decided
-
-    kept_own_shifts = tx.keeps_rule(
-      "only she can change her shifts",
-      rules.schedules_are_own(before, after, tx.user_id),
-    )
-    proved require kept_own_shifts
-
-    kept_visits = tx.keeps_rule(
-      "only her coach plans a visit, and only she replies to it",
-      rules.visit_changes_are_allowed(before, after, tx.user_id),
-    )
-    proved require kept_visits
-
-    kept_suggestions = tx.keeps_rule(
-      "a suggestion goes only with her asking for another time",
-      rules.suggestions_are_fresh(before, after),
-    )
-    proved require kept_suggestions
-
-    kept_within_shifts = tx.keeps_rule(
-      "no visit is planned, moved or confirmed outside her shifts",
-      rules.visits_are_within_shifts(before, after),
-    )
-    proved require kept_within_shifts
-
-    kept_in_time = tx.keeps_rule(
-      "a visit is never confirmed for a time that's over",
-      rules.confirmed_visits_are_not_over(before, after, tx.now),
-    )
-    proved require kept_in_time
-
-    kept_clearing = tx.keeps_rule(
-      "only she clears a visit away, once it's canceled, and for good",
-      rules.cleared_visits_are_canceled(before, after, reader),
-    )
-    proved require kept_clearing
-
-    kept_requests = tx.keeps_rule(
-      "only she asks for a visit, and only the coach that she asked answers",
-      rules.request_changes_are_allowed(before, after, tx.user_id),
-    )
-    proved require kept_requests
-
-    kept_entries_hidden = tx.keeps_rule(
-      "a change to her entries changes nothing else",
-      rules.entries_change_alone(before, after),
-    )
-    proved require kept_entries_hidden
-
-    kept_decisions_hidden = tx.keeps_rule(
-      "a decision changes nothing but her support, and its review day with it",
-      rules.decisions_change_only_support(before, after),
-    )
-    proved require kept_decisions_hidden
-
-    kept_review_days =
-      tx.keeps_rule("a review day never moves back", rules.review_days_never_go_back(before, after))
-    proved require kept_review_days
-
-    kept_reviews = tx.keeps_rule(
-      "a review day moves to her today just when the task, its words or its level is new",
-      rules.review_days_follow_changes(before, after, tx.now),
-    )
-    proved require kept_reviews
-
-    kept_limits = tx.keeps_rule(
-      "nothing is added beyond a limit",
-      rules.additions_are_within_limits(before, after),
-    )
-    proved require kept_limits
+    rules.check_people(before, after, edit tx)
+    rules.check_teams(before, after, edit tx)
+    rules.check_tasks(before, after, edit tx)
+    rules.check_entries(before, after, edit tx)
+    rules.check_decisions(before, after, edit tx)
+    rules.check_support(before, after, edit tx)
+    rules.check_traces(before, after, edit tx)
+    rules.check_review_days(before, after, edit tx)
+    rules.check_shifts(before, after, edit tx)
+    rules.check_visits(before, after, edit tx)
+    rules.check_requests(before, after, edit tx)
+    rules.check_limits(before, after, edit tx)
 
     // over_time.stet builds on these. The `if` leaves out the tests that break a rule on purpose.
     if not tx.skips_proof {
