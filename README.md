@@ -57,7 +57,7 @@ Who sees what:
 - **Strangers and former teammates learn nothing of her tasks or shifts** from a coach's lists or a supervisor's. For task names in a coach's list of visits, that's only tested.
 
 Where the proofs stop:
-- The rules without a † are about the calls that exist today, so add a new one to src/privacy.stet or src/her_changes.stet. src/her_changes.tests fails until it's listed there.
+- The rules without a † are about the calls that exist today, so add a new one to src/promises/privacy.stet or src/promises/her_changes.stet. src/promises/her_changes.tests fails until it's listed there.
 - The rules know who made a change, and not which button she pressed. So it's only tested that nothing but her yes accepts an offer or confirms a visit on her behalf, and that nothing but Share shares an entry.
 - Code on the server could still read anyone's tasks, count private records, or compare one with a guess, which is enough to find the mark of an entry with no note. Outside the calls that are named above, only tests would notice.
 - The proofs say nothing of a call that panics, of a server that's full, or of how long a reply takes. "Finds no entry, visit or request from before" holds for a server that began empty, and has only made changes that pass these rules.
@@ -113,7 +113,7 @@ Visits and shifts:
 
 ## Reading the code
 
-Start with src/pace.stet, which is the main rule. src/state.stet has the saved data, src/rules.stet says how it may change, and src/access.stet says who may see it. Most other files in src/ export the calls for one feature, whose screens are in site/src/. Each has its tests beside it. src/privacy.stet, src/her_changes.stet, src/visit_promises.stet and src/over_time.stet hold only proofs.
+Start with src/pace.stet, which is the main rule. src/state.stet has the saved data, src/rules.stet says how it may change, and src/access.stet says who may see it. Most other files in src/ export the calls for one feature, whose screens are in site/src/. Each has its tests beside it. src/promises/ holds only proofs.
 
 The page uses Stet's look, data_table, sortable, dialog, toasts, tooltips, avatar and icons. It leaves out tabs and menus, so that each screen has an address and every action is in plain view. It leaves out combobox too, since a visit's few tasks are clearer as boxes to tick, each beside its need. Her shifts are short lists with nothing to sort, so they don't use data_table.
 

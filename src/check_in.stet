@@ -125,28 +125,3 @@ fn check_has_come(day: Date, today: Date) {
 fn entry_is_gone() -> calls.CallError {
   calls.not_found("That task has no entry on that day. Mark how it went first.")
 }
-
-// ## What's proved
-// Nothing calls this.
-
-// Whatever day it is for her, she can correct and clear an entry that exists.
-pub fn an_entry_is_always_in_reach(
-  edit db: State,
-  user: User,
-  now: Now,
-  number: Int,
-  day: Date,
-  corrected: Mark,
-) -> ProofOnly<Bool> fails nothing {
-  claim result
-
-  me = access.as_employee(db, user) catch _ { return proof_only(true) }
-  if not db.tasks.has((me.id, number)) or me.entry(db, number, day) is none {
-    return proof_only(true)
-  }
-
-  mark(user, edit db, now, number, day, corrected) catch _ { return proof_only(false) }
-  shown = own_entry(db, me, number, day) else return proof_only(false)
-  clear(user, edit db, Seen.of(shown)) catch _ { return proof_only(false) }
-  proof_only(shown.mark == corrected and db.entries.row((me.id, number, day)) is none)
-}

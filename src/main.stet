@@ -13,12 +13,14 @@ import server/http
 import server/private_rows
 import server/saved_state
 import ./access
-import ./her_changes
 import ./join_list
-import ./privacy
+import ./promises/entry_promises  // Importing these is what has `stet prove` prove them.
+import ./promises/her_changes
+import ./promises/offer_promises
+import ./promises/privacy
+import ./promises/visit_promises
 import ./routes
 import ./state { database }
-import ./visit_promises
 
 // Only these functions can look inside a private row. Those in access.stet have claims about whom
 // they let in or what comes out, and the rules return nothing.

@@ -93,65 +93,8 @@ fn decide(edit db: State, me: Employee, today: Date, number: Int, support: Suppo
   prove runs.length(db, reader, number) == 0
 }
 
-// ## What's proved
-// Nothing calls these two. With claims on the mutations themselves, the proof of `State.rules`
-// would know only what those claims say.
-
-// Her answer is saved just when the offer is still as she saw it, and only a yes changes her
-// support.
-pub fn answer_does_as_she_says(
-  edit db: State,
-  user: User,
-  now: Now,
-  seen: Seen<Offer>,
-  accepts: Bool,
-) -> ProofOnly<Bool> fails nothing {
-  claim result
-
-  me = access.as_employee(db, user) catch _ { return proof_only(not is_employee(db, user)) }
-  offer = seen.value
-  level = me.offer(db, offer.task_number)
-  spec is_valid = offer.to == level and is_current(db, user, offer)
-  answer(user, edit db, now, seen, accepts) catch _ { return proof_only(not is_valid) }
-  proof_only(
-    is_valid
-      and support_of(db, user, offer.task_number) == (if accepts { offer.to } else { offer.from })
-      and decision_count(db, user, offer.task_number) == offer.round + 1
-      and db.tasks.differs_only_at(old db.tasks, (user.id, offer.task_number))
-  )
-}
-
-pub fn more_support_is_never_refused(
-  edit db: State,
-  user: User,
-  now: Now,
-  number: Int,
-  support: Support,
-) -> ProofOnly<Bool> fails nothing {
-  claim result
-
-  spec is_more =
-    is_employee(db, user) and support_of(db, user, number) is some(was) and Int(support) < Int(was)
-  choose_more(user, edit db, now, number, support) catch _ { return proof_only(not is_more) }
-  proof_only(is_more and support_of(db, user, number) == support)
-}
-
-spec fn is_employee(db: State, user: User) -> Bool { db.people.row(user.id)?.role == :employee }
-
-spec fn support_of(db: State, user: User, number: Int) -> Support? {
-  db.tasks.row((user.id, number))?.support
-}
+pub spec fn is_employee(db: State, user: User) -> Bool { db.people.row(user.id)?.role == :employee }
 
 spec fn level_offered(db: State, user: User, number: Int) -> Support? {
   runs.offer(db, private_rows.read_as(user.id), number)
-}
-
-spec fn decision_count(db: State, user: User, number: Int) -> Int {
-  db.decisions.row((user.id, number))?.read(private_rows.read_as(user.id))?.size else 0
-}
-
-spec fn is_current(db: State, user: User, offer: Offer) -> Bool {
-  db.tasks.row((user.id, offer.task_number)) is some(saved)
-    and (offer.task_name, offer.from) == (saved.name, saved.support)
-    and offer.round == decision_count(db, user, offer.task_number)
 }

@@ -50,11 +50,3 @@ pub fn next_start(today: Date, latest_entry: Date?, last_start: Date?) -> Date {
   if latest < earliest { return earliest }
   latest.plus_days(1) else panic("the calendar has ended")
 }
-
-// The harm to rule out is that she's offered less support just after she has struggled, or on the
-// strength of too few entries.
-pub proof fn no_offer_too_soon(support: Support, newest_first: [DayMark], start: Date?) {
-  claim if offer(support, run_length(newest_first, start)) is not none {
-    newest_first.size >= 5 and every i in 0..5 { newest_first[i].mark == :fine_alone }
-  }
-}

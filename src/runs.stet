@@ -52,66 +52,7 @@ pub fn offer(db: State, reader: Reader, number: Int) -> Support? {
   if saved.is_active { pace.offer(saved.support, length(db, reader, number)) } else { none }
 }
 
-// ## What's proved
-// These read the rows for themselves, and share no code with the functions above.
-
+// For claims, this reads the row by itself, and shares no code with the functions above.
 pub spec fn mark_on(db: State, reader: Reader, number: Int, day: Date) -> Mark? {
   db.entries.row((reader.owner, number, day))?.read(reader)?.mark
-}
-
-pub spec fn last_decision(db: State, reader: Reader, number: Int) -> Decision? {
-  db.decisions.row((reader.owner, number))?.read(reader)?.last()
-}
-
-// Whether `days`, newest first, are five straight entries of fine alone since her last decision.
-// They may be any distance apart, since only a day with another mark breaks them.
-pub spec fn are_five_straight(db: State, reader: Reader, number: Int, days: [Date]) -> Bool {
-  days.size == 5
-    and (every i in 0..5 { mark_on(db, reader, number, days[i]) == :fine_alone })
-    and (every i in 1..5 { days[i] < days[i - 1] })
-    and (if last_decision(db, reader, number) is some(last) { last.next_run_starts <= days[4] })
-    and every day: Date {
-      if days[4] <= day and mark_on(db, reader, number, day) is some(mark) { mark == :fine_alone }
-    }
-}
-
-pub proof fn offer_follows_five_straight(db: State, reader: Reader, number: Int) {
-  claim if offer(db, reader, number) returns some(_) {
-    are_five_straight(db, reader, number, latest_marks(db, reader, number).map(it => it.day))
-  }
-}
-
-pub proof fn five_straight_bring_an_offer(db: State, reader: Reader, number: Int, days: [Date]) {
-  require are_five_straight(db, reader, number, days)
-
-  claim if db.tasks.row((reader.owner, number)) is some(saved)
-      and saved.is_active
-      and saved.support != :independent
-      and offer(db, reader, number) returns offered {
-    offered is some(level) and Int(level) == Int(saved.support) + 1
-  }
-
-  // Each of her latest five entries is at least as late as the matching one of those days.
-  if latest_marks(db, reader, number) returns run {
-    prove run.size > 0 and run[0].day >= days[0]
-    prove run.size > 1 and run[1].day >= days[1]
-    prove run.size > 2 and run[2].day >= days[2]
-    prove run.size > 3 and run[3].day >= days[3]
-    prove run.size > 4 and run[4].day >= days[4]
-  }
-}
-
-pub proof fn a_review_day_affects_no_run_or_offer(
-  db: State,
-  other: State,
-  her: Reader,
-  number: Int,
-) {
-  require identical((db.entries, db.decisions), (other.entries, other.decisions))
-  require db.tasks.row((her.owner, number)) is some(one)
-    and other.tasks.row((her.owner, number)) is some(another)
-    and another == Task { ..one, reviewed_on: another.reviewed_on }
-
-  claim if length(db, her, number) returns a and length(other, her, number) returns b { a == b }
-  claim if offer(db, her, number) returns a and offer(other, her, number) returns b { a == b }
 }

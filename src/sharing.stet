@@ -54,66 +54,16 @@ fn set_sharing(edit db: State, me: Employee, number: Int, day: Date, term: Int?)
   db.entries.put((me.id, number, day), Private(me.id, Entry { ..entry, shared_in_term: term }))
 }
 
-spec fn is_among(entries: [OwnEntry], owner: Str, key: (Text, Int, Date)) -> Bool {
+pub spec fn is_among(entries: [OwnEntry], owner: Str, key: (Text, Int, Date)) -> Bool {
   key.0 == owner and any it in entries { it.task_number == key.1 and it.day == key.2 }
 }
 
-spec fn is_shared_copy(now: Private<Entry>?, was: Private<Entry>?, owner: Str, term: Int) -> Bool {
+pub spec fn is_shared_copy(
+  now: Private<Entry>?,
+  was: Private<Entry>?,
+  owner: Str,
+  term: Int,
+) -> Bool {
   reader = private_rows.read_as(owner)
   was?.read(reader) is some(entry) and now?.read(reader) == Entry { ..entry, shared_in_term: term }
-}
-
-// ## What's proved
-// Nothing calls these.
-
-// Sharing shares each entry that she chose, and changes no other.
-pub fn shares_just_what_she_chose(
-  edit db: State,
-  user: User,
-  seen: Seen<Sharing>,
-) -> ProofOnly<Bool> fails nothing {
-  claim result
-
-  share(user, edit db, seen) catch _ { return proof_only(true) }
-  Sharing { coach, entries } = seen.value
-  proof_only(
-    every key: (Text, Int, Date) {
-      (was, now) = ((old db.entries).row(key), db.entries.row(key))
-      if is_among(entries, user.id, key) {
-        is_shared_copy(now, was, user.id, coach.term)
-      } else {
-        identical(now, was)
-      }
-    }
-  )
-}
-
-// What her coach can then read of each is the mark and the note that her screen sent.
-pub fn shares_the_words_she_saw(edit db: State, user: User, seen: Seen<Sharing>) -> ProofOnly<Bool>
-    fails nothing {
-  claim result
-
-  share(user, edit db, seen) catch _ { return proof_only(true) }
-  Sharing { coach, entries } = seen.value
-  proof_only(
-    every shown in entries {
-      access.shared_entry(db, user.id, coach.term, shown.task_number, shown.day) is some(sent)
-        and (sent.mark, sent.note) == (shown.mark, shown.note)
-    }
-  )
-}
-
-// She's never refused, and the entry is then shared with nobody.
-pub fn making_private_always_works(
-  edit db: State,
-  user: User,
-  number: Int,
-  day: Date,
-) -> ProofOnly<Bool> fails nothing {
-  claim result
-
-  spec is_employee = db.people.row(user.id)?.role == :employee
-  make_private(user, edit db, number, day) catch _ { return proof_only(not is_employee) }
-  stored = db.entries.get((user.id, number, day))
-  proof_only(stored?.read(private_rows.read_as(user.id))?.shared_in_term is none)
 }

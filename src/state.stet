@@ -9,7 +9,7 @@ import ../share/marks { Mark }
 import ../share/roles { Role, Seat }
 import ../share/schedules { Schedule }
 import ../share/support { Support }
-import ./over_time
+import ./promises/over_time
 import ./rules
 import ./visit_plan { Plan, Request, Status, Suggestion }
 
@@ -44,16 +44,7 @@ pub fn Person.wall_clock(self, now: Moment) -> Moment {
 
 pub fn Person.today(self, now: Moment) -> Date { day_at(@wall_clock(now), @day_ends_at) }
 
-fn day_at(clock: Moment, ends_at: DayEnd) -> Date { time.date(clock - 1h * ends_at) }
-
-// A day runs for 24 hours of her clock from the hour that she chose, so midnight can't split a
-// shift. This leaves out the calendar's first and last years.
-pub proof fn a_day_runs_from_her_hour(day: Date, ends_at: DayEnd, clock: Moment) {
-  require 0 < day.year < 9999
-
-  spec start = day.start_of_day() + 1h * ends_at
-  claim (day_at(clock, ends_at) == day) == (start <= clock < start + 24h)
-}
+pub fn day_at(clock: Moment, ends_at: DayEnd) -> Date { time.date(clock - 1h * ends_at) }
 
 // All of this is the agreed support, which her whole team may see.
 pub data Task {
@@ -217,7 +208,8 @@ pub State is saved_state.Stored {
     rules.check_requests(before, after, edit tx)
     rules.check_limits(before, after, edit tx)
 
-    // over_time.stet builds on these. The `if` leaves out the tests that break a rule on purpose.
+    // promises/over_time.stet builds on these. The `if` leaves out the tests that break a rule on
+    // purpose.
     if not tx.skips_proof {
       proved require over_time.uses_up_runs(before, after)
       proved require over_time.starts_coaches_afresh(before, after)

@@ -3,11 +3,11 @@
 // `series.agreed_to`.
 import calls { Seen }
 import server/backend { Now, User }
-import ./access { planned_visit, saved_visit }
-import ./state { State }
-import ./suggestions
-import ./visit_plan { Plan }
-import ./visits { Booking }
+import ../access { planned_visit, saved_visit }
+import ../state { State }
+import ../suggestions
+import ../visit_plan { Plan }
+import ../visits { Booking }
 
 pub fn her_yes_is_to_the_plan_she_saw(edit db: State, user: User, now: Now, seen: Seen<Booking>) {
   claim if succeeds {

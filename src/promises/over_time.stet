@@ -3,13 +3,14 @@
 // series of those. None of it is built.
 import time { Date }
 import server/private_rows { Reader }
-import ./runs
-import ./state { State }
+import ../runs
+import ../state { State }
+import ./offer_promises
 
 // ## One run can't earn two offers
 
 spec fn start_of(db: State, her: Reader, number: Int) -> Date? {
-  runs.last_decision(db, her, number)?.next_run_starts
+  offer_promises.last_decision(db, her, number)?.next_run_starts
 }
 
 spec fn goes_down(before: State, after: State, her: Reader, number: Int) -> Bool {
@@ -55,11 +56,11 @@ pub proof fn a_run_is_used_once(states: [State], her: Reader, number: Int, used:
   spec latest = states[states.size - 1]
   claim if runs.offer(latest, her, number) returns some(_) {
     days = runs.latest_marks(latest, her, number).map(it => it.day)
-    runs.are_five_straight(latest, her, number, days) and days[4] > used
+    offer_promises.are_five_straight(latest, her, number, days) and days[4] > used
   }
 
   prove every i in 1..states.size { is_left_behind(states[i], her, number, used) }
-  runs.offer_follows_five_straight(latest, her, number)
+  offer_promises.offer_follows_five_straight(latest, her, number)
 }
 
 // ## A new coach starts with nothing

@@ -6,25 +6,25 @@
 import calls { Edit, Seen }
 import time { Date, TimeOfDay }
 import server/backend { Now, User }
-import ../share/marks { Mark }
-import ../share/roles { Seat }
-import ../share/schedules { DayShifts, UsualWeek }
-import ../share/support { Support }
-import ./access
-import ./account { Profile }
-import ./check_in { OwnEntry }
-import ./limits
-import ./offers { Offer }
-import ./requests
-import ./series
-import ./sharing { CurrentCoach, Sharing }
-import ./shifts
-import ./state { Entry, Note, State, Task }
-import ./suggestions
-import ./task_list { Details }
-import ./team { Place }
-import ./visit_plan { Request, Words }
-import ./visits { Booking }
+import ../../share/marks { Mark }
+import ../../share/roles { Seat }
+import ../../share/schedules { DayShifts, UsualWeek }
+import ../../share/support { Support }
+import ../access
+import ../account { Profile }
+import ../check_in { OwnEntry }
+import ../limits
+import ../offers { Offer }
+import ../requests
+import ../series
+import ../sharing { CurrentCoach, Sharing }
+import ../shifts
+import ../state { Entry, Note, State, Task }
+import ../suggestions
+import ../task_list { Details }
+import ../team { Place }
+import ../visit_plan { Request, Words }
+import ../visits { Booking }
 
 // A refusal saves nothing, so others could notice one that depended on an entry.
 fn saved_by<E>(db: State, change: fn(edit State) fails E) -> State {
@@ -268,7 +268,7 @@ pub fn make_private(it: Trial, number: Int, day: Date) -> ProofOnly<Bool> fails 
 
 // ## Changes that are meant to show something
 
-// sharing.stet proves which entries it shares.
+// entry_promises.stet proves which entries it shares.
 pub fn sharing_shows_nothing_else(db: State, user: User, seen: Seen<Sharing>) -> ProofOnly<Bool>
     fails nothing {
   claim result

@@ -1,12 +1,12 @@
 import server/scenarios { TestClient, anonymous, checkpoint }
-import ./agreed
-import ./coaching
-import ./helpers {
+import ../agreed
+import ../coaching
+import ../helpers {
   add_note, coached, five_days, mailed_code, mark_and_share, mark_days, plan_at, Scene, signed_in,
   supervisor_of,
 }
-import ./main { play }
-import ./reset
+import ../main { play }
+import ../reset
 
 // Each of these has a proof in her_changes.stet.
 const proved = """

@@ -5,16 +5,16 @@
 import calls { Edit, Seen }
 import time { Date }
 import server/backend { Now, User }
-import ./access { Coach, Teammate }
-import ./agreed
-import ./coaching
-import ./requests
-import ./series { Weeks }
-import ./shifts
-import ./state { State }
-import ./suggestions
-import ./visit_plan { Plan, Request, Words }
-import ./visits { Booking }
+import ../access { Coach, Teammate }
+import ../agreed
+import ../coaching
+import ../requests
+import ../series { Weeks }
+import ../shifts
+import ../state { State }
+import ../suggestions
+import ../visit_plan { Plan, Request, Words }
+import ../visits { Booking }
 
 type Outcome<T, E> = replied(T) | refused(E)
 
