@@ -161,7 +161,7 @@ pub fn Employee.request(self, db: State) -> Request? { request_of(db, @reader) }
 // ## Someone who is invited
 
 // All that an invitation tells them about her.
-pub data Invitation { employee_id: Text, name: Text, email: Text, seat: Seat }
+pub data Invitation { key employee_id: Text, name: Text, email: Text, seat: Seat }
 
 pub fn invitations(db: State, user: User) -> List<Invitation> {
   email = own_profile(db, user).email

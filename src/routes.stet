@@ -19,12 +19,8 @@ import ./task_list
 import ./team
 import ./visits
 
-// To keep one user from filling the server, add `calls_per_tenant` (`stet doc OVERLOAD`).
-pub fn config() -> http.Config {
-  http.Config {
-    logged_params: ["id"],  // The log shows each mutation's id, so it mustn't be a secret.
-  }
-}
+// The log shows no call's arguments, since those can be her marks and her notes.
+pub fn config() -> http.Config { http.Config {} }
 
 // A file's add_routes serves its queries and mutations.
 pub fn add(edit router: backend.Router) {

@@ -4,7 +4,7 @@ import calls { Seen }
 import server/account as logins
 import server/backend { User }
 import ../share/roles { Seat }
-import ./access { Employee }
+import ./access { Employee, Invitation }
 import ./state { Holder, State }
 
 // ## Her side
@@ -66,16 +66,7 @@ export mutation remove(user: User, edit db: State, seen: Seen<Place>) {
 
 // ## Their side
 
-pub data Invitation { key employee_id: Text, name: Text, email: Text, seat: Seat }
-
-export query invitations(user: User, db: State) -> List<Invitation> {
-  access.invitations(db, user).map(it => Invitation {
-    employee_id: it.employee_id,
-    name: it.name,
-    email: it.email,
-    seat: it.seat,
-  })
-}
+export query invitations(user: User, db: State) -> List<Invitation> { access.invitations(db, user) }
 
 export mutation respond(user: User, edit db: State, employee_id: Text, seat: Seat, accepts: Bool) {
   access.check_invited(db, user, employee_id, seat)

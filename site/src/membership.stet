@@ -1,7 +1,8 @@
 // How a coach or a supervisor joins an employee's team, and leaves it.
 import router
 import widgets/dialog
-import ../../src/team { Invitation }
+import ../../src/access { Invitation }
+import ../../src/team
 
 pub view Invitations(invitations: List<Invitation>) {
   for invitation in invitations {
