@@ -135,8 +135,8 @@ export mutation confirm_all(
   seen: Seen<List<Booking>>,
 ) -> Int {
   me = access.as_employee(db, user)
-  (term, schedule) = (me.team(db).current_term(), me.schedule(db))
-  agreed = agreed_to(me.visits(db), me.id, term, me.clock(now), schedule, seen.value)
+  (term, clock, schedule) = (me.team(db).current_term(), me.clock(now), me.schedule(db))
+  agreed = agreed_to(me.visits(db), me.id, term, clock, schedule, seen.value)
   prove every it in agreed {
     access.saved_visit(db, me.id, it.0) is some(was)
       and was.status != :canceled
@@ -144,6 +144,14 @@ export mutation confirm_all(
   }
 
   save_all(edit db.visits, me.id, agreed)
+  prove every key: (Text, Int) {
+    identical(db.visits.row(key), (old db.visits).row(key))
+      or (key.0 == me.id
+        and access.saved_visit(db, key.0, key.1) is some(visit)
+        and is_allowed_by(schedule, visit.plan)
+        and visit.plan.end() > clock)
+  }
+
   seen.value.size - agreed.size
 }
 
@@ -161,7 +169,10 @@ fn agreed_to(
     }
   }
 
-  claim every it in result { is_allowed_by(schedule, it.1.plan) }
+  claim every it in result {
+    is_allowed_by(schedule, it.1.plan) and it.1.plan.end() > clock
+  }
+
   claim every it in result {
     any shown in seen { shown.number == it.0 and shown.plan == it.1.plan }
   }

@@ -150,6 +150,7 @@ export mutation change(
     suggestion: none,
   }))
 
+  prove access.saved_visit(db, employee_id, number)?.status == :changed
   plan
 }
 
